@@ -1,0 +1,19 @@
+# Notes
+
+## Open questions about the spec
+- **When is a melody note "reachable"?** Here, when the arms could play it together with the other
+  melody notes that are kept, if there were no accompaniment. Where melody notes rule each other
+  out, the planner tries to keep as many as it can.
+- **Can two rails serve one bar?** Here they can't. Each bar lies under one rail, as a marimba's
+  naturals and sharps lie in two rows, so arms on different rails never meet.
+- **Whose width counts, when two neighbors differ?** The wider one's, measured between their
+  mallets. That's the safer reading of "closer than their width".
+- **May a carriage move during its striking delay?** Here it may not. It stands over the bar from
+  the moment that its hammer is fired until the hammer lands.
+
+## Rules that must always hold
+1. Arms on one rail never cross, and never come closer than their width.
+2. No arm is asked to move faster than its speed, leave its rail, or strike sooner than its delay.
+3. Every note is struck on its exact tick or listed as omitted, and never both.
+4. An accompanying note is never kept at the cost of a reachable melody note.
+5. The sound and the chart show what the arms do, and nothing that was omitted is heard.
