@@ -1,0 +1,38 @@
+// What the machine's file and the score have in common: lines of words, with comments.
+
+// Something wrong with an input file. It has no line if it's about the whole file.
+pub data Mistake { line: Int?, message: Text }
+
+pub data Line { number: Int, words: List<Str> }
+
+// Returns the lines that have words. A comment begins with a word that starts with #, so that the #
+// in C#4 doesn't begin one.
+pub fn split(text: Str) -> List<Line> {
+  var lines = List<Line>()
+  for index, line in text.trim_prefix("\u{feff}").lines() {
+    var words = List<Str>()
+    for word in line.words() {
+      if word.starts_with("#") { break }
+      words.push(word)
+    }
+
+    if not words.is_empty() { lines.push(Line { number: index + 1, words }) }
+  }
+
+  lines
+}
+
+pub fn Line.mistake(self, message: Str) -> Mistake { Mistake { line: @number, message } }
+
+// Reads a whole number from low to high. `what` names it in the message.
+pub fn Line.whole_number(self, word: Str, what: Str, low: Int, high: Int) -> Int {
+  claim if succeeds { low <= result <= high }
+
+  if word.to_int() is some(number) and low <= number <= high { return number }
+  fail @mistake("{what} must be a whole number from {low} to {high}, not {word}")
+}
+
+test "blank lines and comments are skipped, but still counted" {
+  lines = split("\u{feff}# a title\r\n\r\n  bar\tC#4 # a sharp\r\n")
+  expect lines.size == 1 and lines[0].number == 3 and lines[0].words.join(" ") == "bar C#4"
+}

@@ -1,0 +1,46 @@
+// A rail, with the bars that lie under it and the arms that slide along it.
+//
+// A tick is a millisecond and positions are in micrometers. A speed in millimeters a second is then
+// also in micrometers a tick, so all of the geometry is exact.
+import ./pitch { Pitch }
+
+pub const microns_per_mm = 1000
+
+// An arm's reach is packed into 64 bits, and these two limits come from the size of its fields.
+pub const max_length_mm = 8000
+pub const max_delay = 30_000
+
+pub const max_speed = 1_000_000
+pub const max_arms = 64  // A set of arms is one word.
+
+pub type Position = Int where 0 <= it <= max_length_mm * microns_per_mm
+pub type Speed = Int where 1 <= it <= max_speed
+pub type Delay = Int where 0 <= it <= max_delay
+
+pub data Bar { pitch: Pitch, position: Position }
+
+pub data Arm {
+  name: Text,
+  width: Position,
+  speed: Speed,
+  // The ticks from firing the hammer to its landing. The carriage is still meanwhile.
+  delay: Delay,
+}
+
+// The arms are in order from the rail's left end. An arm's position is that of its mallet, which
+// can go from 0 to the rail's length.
+pub data Rail { name: Text, length: Position, arms: List<Arm> = [], bars: List<Bar> = [] }
+
+// Returns how near an arm may come to the one on its right.
+pub fn Rail.gap_after(self, arm: Int) -> Position { max(@arms[arm].width, @arms[arm + 1].width) }
+
+// Returns how far the last arm is from the first, when all of them are pushed together.
+pub fn Rail.crowded_span(self) -> Int {
+  var span = 0
+  for arm in 1..@arms.size { span += @gap_after(arm - 1) }
+  span
+}
+
+pub fn Rail.position_of(self, pitch: Pitch) -> Position? {
+  @bars.first_where(bar => bar.pitch == pitch)?.position
+}
