@@ -1,16 +1,18 @@
-// mallets MACHINE
+// mallets MACHINE SCORE
 import cli
 import io
 import system
 import ./lines { Mistake }
 import ./machine
+import ./score
 
-// Checks the description of a mechanical marimba.
+// Checks a mechanical marimba and a score for it.
 data Options {
   machine: cli.File,  // the rails, arms and bars
+  score: cli.File,    // the notes
 }
 
-Options is cli.Cli { machine as "MACHINE" }
+Options is cli.Cli { machine as "MACHINE", score as "SCORE" }
 
 // The ways that a run can fail. Each one holds the message for the user.
 type Failure = bad_input(Text)
@@ -25,9 +27,8 @@ fn load<T: Owned>(path: Path, parse: fn(Str) -> T fails Mistake) -> T {
 
 fn run(options: Options) {
   marimba = load(options.machine.path(), text => machine.parse(text))
-  for rail in marimba.rails {
-    Console.print("{rail.name}: {rail.arms.size} arms, {rail.bars.size} bars")
-  }
+  notes = load(options.score.path(), text => score.parse(text))
+  Console.print("rails: {marimba.rails.size}, notes: {notes.size}")
 }
 
 fn report_error(exit_code: u8, message: Str) -> u8 {

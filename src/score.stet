@@ -1,0 +1,90 @@
+// Reads a score, and puts each of its notes on a tick. README.md gives the format.
+import ./lines { Line, Mistake }
+import ./pitch { Pitch }
+
+pub const ticks_per_second = 1000
+const ticks_per_minute = 60 * ticks_per_second
+
+// Twelve hours of sound is about all that a WAV file can hold.
+pub const max_tick = 12 * 60 * ticks_per_minute
+
+pub type Tick = Int where 0 <= it <= max_tick
+pub type Part = melody | accompaniment
+
+// The beat and the line are only for finding the note in the score.
+pub data Note { tick: Tick, pitch: Pitch, part: Part, beat: F64, line: Int }
+
+// A number of beats. It's kept as a fraction so that triplets never drift.
+data Beats { top: u32, bottom: u32 } where bottom > 0
+
+// Returns the notes in order of time, and then of pitch. Where a pitch is written twice for one
+// tick, one strike plays both, so it's one note. That's a melody note if either of them is.
+pub fn parse(text: Str) -> List<Note> {
+  var notes = List<Note>(), tempo: Int? = none
+  for line in lines.split(text) {
+    if line.words is ["tempo", ..] {
+      if tempo is not none { fail line.mistake("a score has only one tempo") }
+      [_, word] = line.words else fail line.mistake("expected: tempo BEATS_PER_MINUTE")
+      tempo = line.whole_number(word, "the tempo", 1, ticks_per_minute)
+    } else {
+      part = Part.from_name(line.words[0])
+        else fail line.mistake("a line must begin with tempo, melody or accompaniment")
+      beats_per_minute = tempo else fail line.mistake("the tempo must come before the notes")
+      add_phrase(edit notes, line, part, beats_per_minute)
+    }
+  }
+
+  if tempo is none { fail Mistake { line: none, message: "there's no tempo" } }
+  notes.sort_by(note => (note.tick, note.pitch, Int(note.part)))
+  notes.dedup_by(note => (note.tick, note.pitch))
+  notes
+}
+
+fn add_phrase(edit notes: List<Note>, line: Line, part: Part, tempo: Int) {
+  if line.words.size < 4 {
+    fail line.mistake("expected: {part.name} START STEP NOTES...")
+  }
+
+  start = read_beats(line, line.words[1])
+  step = read_beats(line, line.words[2])
+  if step.top == 0 { fail line.mistake("the step must be more than 0") }
+
+  for index, chord in line.words[3..] {
+    if chord == "." { continue }
+    top = i128(start.top) * step.bottom + i128(index) * step.top * start.bottom
+    bottom = i128(start.bottom) * step.bottom
+    nearest = (2 * top * ticks_per_minute + bottom * tempo) / (2 * bottom * tempo)
+    if nearest > max_tick {
+      fail line.mistake("{chord} is more than 12 hours into the piece")
+    }
+
+    for name in chord.split('+') {
+      notes.push(Note {
+        tick: Int(nearest),
+        pitch: pitch.parse(name) else fail line.mistake("{chord} isn't a pitch, a chord or a rest"),
+        part,
+        beat: F64(top) / F64(bottom),
+        line: line.number,
+      })
+    }
+  }
+}
+
+fn read_beats(line: Line, word: Str) -> Beats {
+  parse_beats(word) else fail line.mistake("{word} isn't a number of beats, such as 3, 1.5 or 2/3")
+}
+
+fn parse_beats(word: Str) -> Beats? {
+  if word.cut('/') is (top, some(bottom)) {
+    return fraction(try top.parse_digits(10), try bottom.parse_digits(10))
+  }
+
+  (whole, decimals) = word.cut('.')
+  places = decimals else ""
+  fraction(try "{whole}{places}".parse_digits(10), try Int(10).checked_pow(places.size))
+}
+
+fn fraction(top: Int, bottom: Int) -> Beats? {
+  if bottom == 0 { return none }
+  Beats { top: try u32.of(top), bottom: try u32.of(bottom) }
+}

@@ -1,0 +1,45 @@
+fn describe(text: Str) -> Text {
+  notes = parse(text) catch mistake { return "{mistake.line else 0}: {mistake.message}" }
+  notes.map(note => "{note.tick} {pitch.name(note.pitch)} {note.part.name}").join(", ")
+}
+
+test "phrases are merged in order of time" {
+  expect describe("tempo 120\nmelody 1 1/2 E5 . G5\naccompaniment 0.5 1 G3+C3 E3")
+    == "250 C3 accompaniment, 250 G3 accompaniment, 500 E5 melody, 750 E3 accompaniment, 1000 G5 melody"
+}
+
+test "a beat goes to the nearest tick, and triplets don't drift" {
+  notes = parse("tempo 60\nmelody 0 1/3 {"C4 ".repeat(3001)}")
+  expect notes[1].tick == 333 and notes[2].tick == 667 and notes[3000].tick == 1_000_000
+  expect notes[3000].beat == 1000.0 and notes[3000].line == 2
+}
+
+test "a unison is one note, and it's the melody's" {
+  expect describe("tempo 60\naccompaniment 0 1 Db4\nmelody 0 1 C#4+C#4") == "0 C#4 melody"
+}
+
+test "a piece can last twelve hours and no longer" {
+  expect describe("tempo 60000\nmelody 43200000 1 C4") == "43200000 C4 melody"
+  expect describe("tempo 60000\nmelody 43200000 1 C4 D4")
+    == "2: D4 is more than 12 hours into the piece"
+}
+
+test "each mistake is explained" {
+  expect describe("") == "0: there's no tempo"
+  expect describe("tempo") == "1: expected: tempo BEATS_PER_MINUTE"
+  expect describe("tempo 0") == "1: the tempo must be a whole number from 1 to 60000, not 0"
+  expect describe("tempo 1\ntempo 2") == "2: a score has only one tempo"
+  expect describe("melody 0 1 C4") == "1: the tempo must come before the notes"
+  expect describe("bass 0 1 C4") == "1: a line must begin with tempo, melody or accompaniment"
+  expect describe("tempo 1\nmelody 0 C4") == "2: expected: melody START STEP NOTES..."
+  expect describe("tempo 1\nmelody 0 0 C4") == "2: the step must be more than 0"
+  expect describe("tempo 1\nmelody 0 1 C4+") == "2: C4+ isn't a pitch, a chord or a rest"
+
+  word = each("-1", "1/0", "1/2/3", ".", "1.2.3", "99999999999")
+  expect describe("tempo 1\nmelody {word} 1 C4")
+    == "2: {word} isn't a number of beats, such as 3, 1.5 or 2/3"
+}
+
+test "no fraction overflows" (a: u32, b: u32, c: u32, d: u32, tempo: u16) {
+  _ = describe("tempo {tempo}\nmelody {a}/{b} {c}/{d} C4 . D4")
+}
