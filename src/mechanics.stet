@@ -1,0 +1,113 @@
+// Which strikes a rail's arms can make together.
+//
+// It's enough to look at strikes two at a time. Each limit on the arms bounds the difference
+// between two positions, so a set of strikes can only be impossible if a chain of those limits
+// leads from one strike to another and doesn't stretch far enough.
+import ./rail { Delay, Position, Rail, Speed }
+import ./score { Tick }
+
+// A note as the arms see it: where a hammer has to land, and when.
+pub data Target { tick: Tick, position: Position }
+
+pub data Strike { target: Target, arm: Size }
+
+// Bit i stands for arm i.
+pub type ArmSet = u64
+
+// An arm's offset is where it stands when all the arms are pushed to the left end. Its *slide* is
+// its position less its offset. Measured by their slides, the arms are just points that can't pass
+// each other, and that all stay between 0 and the rail's slack.
+pub data Carriage { offset: Position, speed: Speed, delay: Delay }
+
+pub type Mechanics {
+  pub readonly carriages: List<Carriage>,
+  pub readonly slack: Position,
+  pub readonly horizon: Int,  // Strikes that are this many ticks apart never clash.
+  slowest: List<Speed>,       // For each pair of arms, the lowest speed from the one to the other.
+}
+
+pub fn Mechanics.new(rail: Rail) -> Mechanics {
+  var carriages = List<Carriage>(), offset = 0, horizon = 0
+  for index, arm in rail.arms {
+    if index > 0 { offset += rail.gap_after(index - 1) }
+    carriages.push(Carriage { offset, speed: arm.speed, delay: arm.delay })
+  }
+
+  slack = rail.length - offset
+  var slowest = List<Speed>()
+  for first in 0..carriages.size {
+    for second, carriage in carriages {
+      var speed = carriage.speed
+      for between in carriages[min(first, second)..max(first, second) + 1] {
+        speed = min(speed, between.speed)
+      }
+
+      slowest.push(speed)
+      horizon = max(horizon, carriage.delay + slack.ceil_div(speed))
+    }
+  }
+
+  Mechanics { carriages, slack, horizon, slowest }
+}
+
+pub fn Mechanics.arm_count(self) -> Size { @carriages.size }
+
+pub inline fn Mechanics.slide(self, strike: Strike) -> Int {
+  strike.target.position - @carriages[strike.arm].offset
+}
+
+// Returns the arms that can stand at a position without pushing another off the rail.
+pub fn Mechanics.arms_over(self, position: Position) -> ArmSet {
+  var arms: ArmSet = 0
+  for arm, carriage in @carriages {
+    if 0 <= position - carriage.offset <= @slack { arms |= only(arm) }
+  }
+
+  arms
+}
+
+// Returns true if the arms can't make both strikes. They may be given in either order.
+pub inline fn Mechanics.clash(self, a: Strike, b: Strike) -> Bool {
+  (first, second) = in_order(a, b)
+  distance = @distance_to_clear(first, second) else return false
+  travel_time = second.target.tick - @carriages[second.arm].delay - first.target.tick
+  distance > travel_time * @clearing_speed(first, second)
+}
+
+// Returns how many more ticks there would have to be between two strikes, or 0 if they don't clash.
+pub fn Mechanics.shortfall(self, a: Strike, b: Strike) -> Int {
+  claim result >= 0 and (result > 0) == @clash(a, b)
+
+  (first, second) = in_order(a, b)
+  distance = @distance_to_clear(first, second) else return 0
+  needed = distance.ceil_div(@clearing_speed(first, second)) + @carriages[second.arm].delay
+  max(needed - (second.target.tick - first.target.tick), 0)
+}
+
+inline fn in_order(a: Strike, b: Strike) -> (Strike, Strike) {
+  if a.target.tick <= b.target.tick { (a, b) } else { (b, a) }
+}
+
+// Returns how far arms have to move between two strikes, or none if they're by two arms that aren't
+// in each other's way.
+inline fn Mechanics.distance_to_clear(self, a: Strike, b: Strike) -> Int? {
+  difference = @slide(a) - @slide(b)
+  if a.arm == b.arm { return difference.abs() }
+  overlap = if a.arm < b.arm { difference } else { -difference }
+  if overlap > 0 { overlap } else { none }
+}
+
+// Two arms make way for each other at the pace of the slowest one that has to move.
+inline fn Mechanics.clearing_speed(self, a: Strike, b: Strike) -> Speed {
+  @slowest[a.arm * @carriages.size + b.arm]
+}
+
+pub inline fn only(arm: Int) -> ArmSet { u64(1) << arm }
+
+pub inline fn each_arm(arms: ArmSet, visit: fn(Size)) {
+  var left = arms
+  while left != 0 {
+    visit(left.trailing_zeros())
+    left &= left - 1
+  }
+}
