@@ -52,6 +52,11 @@ pub fn Mechanics.new(rail: Rail) -> Mechanics {
 
 pub fn Mechanics.arm_count(self) -> Size { @carriages.size }
 
+// Returns where an arm stands when the arms are spread evenly along the rail.
+pub fn Mechanics.home(self, arm: Size) -> Position {
+  @carriages[arm].offset + @slack * (2 * arm + 1) / (2 * @carriages.size)
+}
+
 pub inline fn Mechanics.slide(self, strike: Strike) -> Int {
   strike.target.position - @carriages[strike.arm].offset
 }

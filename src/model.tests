@@ -1,6 +1,7 @@
 // A slow and obvious model of a rail, which calls none of the planner's code, and tiny rails to try
 // it on. Everything on those is a whole number of millimeters, even a tick's travel.
 import random
+import ./beam { Request }
 import ./mechanics { Strike, Target }
 import ./rail { Arm, Rail }
 
@@ -29,6 +30,21 @@ pub fn targets(edit rng: random.Rng, rail: Rail, count: Size, ticks: Int) -> Lis
   all
 }
 
+pub fn requests(edit rng: random.Rng, rail: Rail, count: Size, ticks: Int) -> List<Request> {
+  targets(edit rng, rail, count, ticks).map(target => {
+    Request { target, part: if rng.chance(0.5) { :melody } else { :accompaniment } }
+  })
+}
+
+pub fn strikes(asked: [Request], arms: [Size?]) -> List<Strike> {
+  var all = List<Strike>()
+  for index, request in asked {
+    if arms[index] is some(arm) { all.push(Strike { target: request.target, arm }) }
+  }
+
+  all
+}
+
 // The first rule: the arms are on the rail, in order, and no nearer than either one's width.
 pub fn is_safe(rail: Rail, pose: [Int]) -> Bool {
   for arm, position in pose {
@@ -50,16 +66,16 @@ pub fn is_one_tick_apart(rail: Rail, before: [Int], after: [Int]) -> Bool {
 }
 
 // An arm stands over its bar from the firing of its hammer to the landing.
-pub fn is_in_place(rail: Rail, strikes: [Strike], tick: Int, pose: [Int]) -> Bool {
-  strikes.all(strike => {
+pub fn is_in_place(rail: Rail, played: [Strike], tick: Int, pose: [Int]) -> Bool {
+  played.all(strike => {
     is_striking = strike.target.tick - rail.arms[strike.arm].delay <= tick <= strike.target.tick
     not is_striking or pose[strike.arm] == strike.target.position
   })
 }
 
-pub fn fires_too_soon(rail: Rail, strikes: [Strike]) -> Bool {
-  for i, a in strikes {
-    for b in strikes[..i] {
+pub fn fires_too_soon(rail: Rail, played: [Strike]) -> Bool {
+  for i, a in played {
+    for b in played[..i] {
       apart = (a.target.tick - b.target.tick).abs()
       if a.arm == b.arm and apart < rail.arms[a.arm].delay { return true }
     }
@@ -78,16 +94,16 @@ fn safe_poses(rail: Rail) -> List<List<Int>> {
 }
 
 // Follows every pose that the arms could be in, from each tick to the next.
-pub fn can_play(rail: Rail, strikes: [Strike]) -> Bool {
+pub fn can_play(rail: Rail, played: [Strike]) -> Bool {
   all = safe_poses(rail)
-  last_tick = strikes.map(strike => strike.target.tick).max() else return true
+  last_tick = played.map(strike => strike.target.tick).max() else return true
   var possible = copy all
   for tick in -3..=last_tick {
     possible = all.filter(
-      pose => is_in_place(rail, strikes, tick, pose)
+      pose => is_in_place(rail, played, tick, pose)
         and possible.any(before => is_one_tick_apart(rail, before, pose))
     )
   }
 
-  not possible.is_empty() and not fires_too_soon(rail, strikes)
+  not possible.is_empty() and not fires_too_soon(rail, played)
 }

@@ -1,0 +1,61 @@
+import random
+import ./machine
+import ./mechanics { only }
+import ./model
+
+// Returns how many melody notes are omitted, and how many accompanying ones.
+fn losses(requests: [Request], arms: [Size?]) -> (Int, Int) {
+  var melody = 0, accompaniment = 0
+  for index, arm in arms {
+    if arm is not none { continue }
+    if requests[index].part is :melody { melody += 1 } else { accompaniment += 1 }
+  }
+
+  (melody, accompaniment)
+}
+
+// Tries every assignment that begins with `arms`. It uses the rule for pairs, and the search
+// doesn't.
+fn least_losses(mechanics: Mechanics, requests: [Request], arms: List<Size?>) -> (Int, Int) {
+  request = requests.get(arms.size) else return losses(requests, arms)
+  earlier = model.strikes(requests[..arms.size], arms)
+  var best = least_losses(mechanics, requests, arms + [none])
+  for arm in 0..mechanics.arm_count() {
+    if mechanics.arms_over(request.target.position) & only(arm) == 0 { continue }
+    if earlier.any(other => mechanics.clash(other, Strike { target: request.target, arm })) {
+      continue
+    }
+
+    found = least_losses(mechanics, requests, arms + [some(arm)])
+    if found < best { best = found }
+  }
+
+  best
+}
+
+test "a beam that never fills finds the best plan" (seed: u32) {
+  var rng = random.new(seed)
+  rail = model.tiny_rail(edit rng)
+  requests = model.requests(edit rng, rail, 7, 9)
+  arms = search(Mechanics(rail), requests, 4096)
+  expect losses(requests, arms) == least_losses(Mechanics(rail), requests, [])
+}
+
+test "a beam of any width finds a plan that can be played" (seed: u32) {
+  var rng = random.new(seed)
+  rail = model.tiny_rail(edit rng)
+  requests = model.requests(edit rng, rail, 20, 20)
+  arms = search(Mechanics(rail), requests, 1 + rng.below(8))
+  expect model.can_play(rail, model.strikes(requests, arms))
+}
+
+test "with time to spare, each note goes to the arm whose home is nearest" {
+  text = "rail r length 1000\narm a width 50 speed 900 delay 9\narm b width 50 speed 900 delay 9"
+  mechanics = Mechanics(machine.parse(text).rails[0])
+  requests = [(0, 400), (5000, 600), (10_000, 300)].map(((tick, mm)) => {
+    Request { target: Target { tick, position: mm * 1000 }, part: :melody }
+  })
+
+  expect search(mechanics, requests, 8) == [some(0), some(1), some(0)]
+  expect search(mechanics, [], 8).is_empty()
+}
