@@ -1,0 +1,64 @@
+import random
+import ./machine
+import ./model
+
+// Tries every way to give the rest of the targets to arms.
+fn has_plan(mechanics: Mechanics, targets: [Target], chosen: List<Strike>) -> Bool {
+  target = targets.get(chosen.size) else return true
+  for arm in 0..mechanics.arm_count() {
+    next = Strike { target, arm }
+    if mechanics.arms_over(target.position) & only(arm) == 0 { continue }
+    if chosen.any(other => mechanics.clash(other, next)) { continue }
+    if has_plan(mechanics, targets, chosen + [next]) { return true }
+  }
+
+  false
+}
+
+fn as_melody(targets: [Target]) -> List<Request> {
+  targets.map(target => Request { target, part: :melody })
+}
+
+test "a note stays omitted only if no choice of arms has room for it" (seed: u32) {
+  var rng = random.new(seed)
+  rail = model.tiny_rail(edit rng)
+  mechanics = Mechanics(rail)
+  requests = as_melody(model.targets(edit rng, rail, 12, 16))
+  before = beam.search(mechanics, requests, 1)
+  var arms = copy before
+  expect add_omitted(mechanics, requests, edit arms, :melody, 1_000_000).is_empty()
+
+  played = model.strikes(requests, arms)
+  expect model.can_play(rail, played)
+  for note, request in requests {
+    if arms[note] is not none { continue }
+    expect before[note] is none
+    expect not has_plan(mechanics, [request.target] + played.map(strike => strike.target), [])
+  }
+}
+
+test "however little effort is allowed, the plan holds and the other part stays put" (seed: u32) {
+  var rng = random.new(seed)
+  rail = model.tiny_rail(edit rng)
+  requests = model.requests(edit rng, rail, 20, 24)
+  before = beam.search(Mechanics(rail), requests, 1)
+  var arms = copy before
+  _ = add_omitted(Mechanics(rail), requests, edit arms, :accompaniment, rng.below(60))
+
+  expect model.can_play(rail, model.strikes(requests, arms))
+  for note, request in requests {
+    if request.part is :melody { expect arms[note] == before[note] }
+  }
+}
+
+test "a note changes hands to make room for one that only its arm can reach" {
+  text =
+    "rail r length 1000\narm a width 10 speed 1000 delay 50\narm b width 10 speed 1000 delay 50"
+  mechanics = Mechanics(machine.parse(text).rails[0])
+  requests = as_melody([Target { tick: 0, position: 500_000 }, Target { tick: 9, position: 0 }])
+
+  var arms: Assignment = [some(0), none]
+  expect add_omitted(mechanics, requests, edit arms, :melody, 0) == [1] and arms == [some(0), none]
+  expect add_omitted(mechanics, requests, edit arms, :melody, 99) == []
+    and arms == [some(1), some(0)]
+}
