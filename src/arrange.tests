@@ -1,0 +1,70 @@
+import random
+import ./machine
+import ./mechanics { Target }
+import ./model
+
+fn played_melody(requests: [Request], arms: Assignment) -> List<Strike> {
+  melody_arms: Assignment = List.filled_by(arms.size, note => {
+    if requests[note].part is :melody { arms[note] } else { none }
+  })
+
+  model.strikes(requests, melody_arms)
+}
+
+// Narrow beams and small efforts are the hard case, since the searches then lose notes.
+fn poor_effort(edit rng: random.Rng) -> Effort {
+  Effort { melody: rng.below(100), accompaniment: rng.below(100) }
+}
+
+test "the same melody notes are played with the accompaniment as without it" (seed: u32) {
+  var rng = random.new(seed)
+  rail = model.tiny_rail(edit rng)
+  requests = model.requests(edit rng, rail, 30, 30)
+  alone = requests.filter(request => request.part is :melody)
+  (width, effort) = (1 + rng.below(3), poor_effort(edit rng))
+
+  together = arrange(Mechanics(rail), requests, width, effort).arms
+  apart = arrange(Mechanics(rail), alone, width, effort).arms
+  expect model.can_play(rail, model.strikes(requests, together))
+  expect played_melody(requests, together).map(strike => strike.target)
+    == model.strikes(alone, apart).map(strike => strike.target)
+}
+
+test "no omitted note would fit, even a melody note with the accompaniment gone" (seed: u32) {
+  var rng = random.new(seed)
+  rail = model.tiny_rail(edit rng)
+  requests = model.requests(edit rng, rail, 12, 10)
+  arms = arrange(Mechanics(rail), requests, 1 + rng.below(3), poor_effort(edit rng)).arms
+
+  for note, request in requests {
+    if arms[note] is not none { continue }
+    others = match request.part {
+      :melody => played_melody(requests, arms)
+      :accompaniment => model.strikes(requests, arms)
+    }
+
+    for arm in 0..rail.arms.size {
+      expect not model.can_play(rail, others + [Strike { target: request.target, arm }])
+    }
+  }
+}
+
+fn request(tick: Int, mm: Int, is_melody: Bool) -> Request {
+  target = Target { tick, position: mm * 1000 }
+  Request { target, part: if is_melody { :melody } else { :accompaniment } }
+}
+
+test "one melody note outweighs any number of accompanying ones" {
+  rail = machine.parse("rail r length 1000\narm a width 10 speed 1000 delay 5").rails[0]
+  requests = [request(0, 1000, true)] + List.filled_by(99, i => request(10 * i + 10, 0, false))
+  arms = arrange(Mechanics(rail), requests, each(1, 64)).arms
+  expect arms[0] == 0 and arms[1..].all(arm => arm is none)
+}
+
+test "the melody gives up its nearest arm if the accompaniment needs it" {
+  text = "rail r length 1000\narm a width 10 speed 1000 delay 5\narm b width 10 speed 1000 delay 5"
+  mechanics = Mechanics(machine.parse(text).rails[0])
+  expect arrange(mechanics, [request(0, 200, true)], 64).arms == [some(0)]
+  expect arrange(mechanics, [request(0, 100, false), request(0, 200, true)], 64).arms
+    == [some(0), some(1)]
+}
