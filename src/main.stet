@@ -1,21 +1,26 @@
-// mallets MACHINE SCORE
+// mallets MACHINE SCORE FOLDER
 import cli
 import io
 import system
+import ./beam
 import ./lines { Mistake }
 import ./machine
+import ./plan
+import ./report
 import ./score
 
-// Checks a mechanical marimba and a score for it.
+// Plans a score for a mechanical marimba, and writes omitted.txt.
 data Options {
-  machine: cli.File,  // the rails, arms and bars
-  score: cli.File,    // the notes
+  machine: cli.File,       // the rails, arms and bars
+  score: cli.File,         // the notes
+  folder: cli.File,        // where to write the results
+  beam: beam.Width = 128,  // how many partial plans to keep after each note
 }
 
-Options is cli.Cli { machine as "MACHINE", score as "SCORE" }
+Options is cli.Cli { machine as "MACHINE", score as "SCORE", folder as "FOLDER" }
 
 // The ways that a run can fail. Each one holds the message for the user.
-type Failure = bad_input(Text)
+type Failure = bad_input(Text) | write_failed(Text)
 
 fn load<T: Owned>(path: Path, parse: fn(Str) -> T fails Mistake) -> T {
   text = io.read_text(path) catch e { fail Failure.bad_input(e.unquoted()) }
@@ -26,9 +31,28 @@ fn load<T: Owned>(path: Path, parse: fn(Str) -> T fails Mistake) -> T {
 }
 
 fn run(options: Options) {
-  marimba = load(options.machine.path(), text => machine.parse(text))
-  notes = load(options.score.path(), text => score.parse(text))
-  Console.print("rails: {marimba.rails.size}, notes: {notes.size}")
+  machine_path = options.machine.path()
+  score_path = options.score.path()
+  marimba = load(machine_path, text => machine.parse(text))
+  notes = load(score_path, text => score.parse(text))
+  entries = plan.make(marimba, notes, options.beam)
+
+  folder = options.folder.path()
+  list_path: Path = "{folder}/omitted.txt"
+  {
+    for output in [list_path] {
+      if io.is_same_file(output, machine_path) or io.is_same_file(output, score_path) {
+        fail Failure.bad_input("{output} is an input, so choose another folder")
+      }
+    }
+
+    io.make_folders(folder)
+    io.save(list_path, report.omitted_list(marimba, entries))
+  } catch io.Error(e) {
+    fail Failure.write_failed(e.unquoted())
+  }
+
+  for line in report.summary(entries) { Console.print(line) }
 }
 
 fn report_error(exit_code: u8, message: Str) -> u8 {
@@ -40,6 +64,7 @@ fn main() -> u8 {
   run(options) catch failure {
     return match failure {
       :bad_input(message) => report_error(2, message)
+      :write_failed(message) => report_error(3, message)
     }
   }
 

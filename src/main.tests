@@ -1,5 +1,5 @@
 // These tests run the real main on a simulated machine.
-import server/scenarios { CommandResult, run_command }
+import server/scenarios { CommandResult, read_file, run_command, write_file }
 
 const small_machine = """
   rail front length 300
@@ -27,17 +27,39 @@ fn refusal(message: Str) -> CommandResult {
   CommandResult { exit_code: 2, stderr: "mallets: {message}\n" }
 }
 
-test "both files are read" with scenarios {
+test "a score is planned, and its omitted notes are listed" with scenarios {
   with_tool(() => {
-    expect run_command("machine score") == CommandResult { stdout: "rails: 1, notes: 5\n" }
+    expect run_command("machine score out") == CommandResult {
+      stdout: "melody: 2 struck, 1 omitted\naccompaniment: 0 struck, 2 omitted\n",
+    }
+
+    expect read_file("out/omitted.txt") == """
+      0:00.100 accompaniment D4 (line 3, beat 1): front/solo needs 20 ms more between this and melody C4 at 0:00.000
+      0:00.200 accompaniment C4 (line 3, beat 2): front/solo needs 120 ms more between this and melody D4 at 0:00.200
+      0:00.300 melody E4 (line 2, beat 3): the machine has no such bar
+
+      """
   })
+}
+
+test "an input is never overwritten" with scenarios {
+  with_tool(() => {
+    write_file("omitted.txt", small_score)
+    expect run_command("machine omitted.txt .")
+      == refusal("./omitted.txt is an input, so choose another folder")
+    expect read_file("omitted.txt") == small_score
+  })
+}
+
+test "a folder that can't be made has its own exit code" with scenarios {
+  with_tool(() => { expect run_command("machine score bad").exit_code == 3 })
 }
 
 test "bad input is refused, with its file and line" with scenarios {
   with_tool(() => {
-    expect run_command("x score") == refusal("x: no such file or folder")
-    expect run_command("bad score") == refusal("bad:2: a line must begin with rail, arm or bar")
-    expect run_command("machine bad")
+    expect run_command("x score out") == refusal("x: no such file or folder")
+    expect run_command("bad score out") == refusal("bad:2: a line must begin with rail, arm or bar")
+    expect run_command("machine bad out")
       == refusal("bad:2: a line must begin with tempo, melody or accompaniment")
   })
 }

@@ -1,0 +1,39 @@
+import ./machine
+import ./score
+
+const two_arms = """
+  rail front length 300
+  arm low width 200 speed 1000 delay 20
+  arm high width 200 speed 2000 delay 10
+  bar C4 at 0
+  bar D4 at 100
+  bar E4 at 150
+  bar F4 at 200
+  bar G4 at 300
+  """
+
+// A beat is a tick.
+fn omitted(phrases: Str) -> Text {
+  marimba = machine.parse(two_arms)
+  omitted_list(marimba, plan.make(marimba, score.parse("tempo 60000\n{phrases}"), 8))
+}
+
+test "a note that no arm can ever play" {
+  expect omitted("melody 5.25 1 A4")
+    == "0:00.005 melody A4 (line 2, beat 5.25): the machine has no such bar\n"
+  expect omitted("melody 10 1 E4")
+    == "0:00.010 melody E4 (line 2, beat 10): rail front is too short for any arm to get there\n"
+}
+
+test "the time that the list asks for is just enough" {
+  expect omitted("accompaniment 0 1 D4\nmelody 109 1 F4")
+    == "0:00.000 accompaniment D4 (line 2, beat 0): "
+      + "front/low needs 1 ms more between this and melody F4 at 0:00.109\n"
+  expect omitted("accompaniment 0 1 D4\nmelody 110 1 F4") == ""
+}
+
+test "a melody note is only ever blamed on another" {
+  expect omitted("melody 0 50 C4 D4 C4\naccompaniment 50 1 F4")
+    == "0:00.050 melody D4 (line 2, beat 50): "
+      + "front/low needs 70 ms more between this and melody C4 at 0:00.000\n"
+}
