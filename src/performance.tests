@@ -1,0 +1,71 @@
+import random
+import sim
+import tasks
+import ./machine
+import ./model
+import ./rail { Bar }
+import ./score { Note }
+
+fn all_hits(performance: Performance, end: Int) -> List<Hit> {
+  var all = List<Hit>(), tick = 0
+  performance.run(end, hits => {
+    for hit in hits { all.push(Hit { ..hit, tick }) }
+    tick += 1
+  })
+
+  all
+}
+
+// Two tiny rails with a bar at each millimeter, one in each octave from C4.
+fn tiny_machine(edit rng: random.Rng) -> Machine {
+  rails = List.filled_by(2, octave => {
+    var rail = model.tiny_rail(edit rng)
+    for mm in 0..=rail.length / 1000 {
+      rail.bars.push(Bar { pitch: 60 + 12 * octave + mm, position: mm * 1000 })
+    }
+
+    rail
+  })
+
+  Machine { rails }
+}
+
+test "each note is heard on its tick or is omitted, and nothing else is heard" (seed: u32) {
+  var rng = random.new(seed)
+  marimba = tiny_machine(edit rng)
+  var notes = List<Note>()
+  for tick in 0..30 {
+    for pitch in 60..81 {
+      part = if rng.chance(0.3) { Part.melody } else { Part.accompaniment }
+      if rng.chance(0.1) { notes.push(Note { tick, pitch, part, beat: 0.0, line: 1 }) }
+    }
+  }
+
+  entries = plan.make(marimba, notes, 1 + rng.below(8))
+  hits = all_hits(Performance(marimba, entries), 40)
+  var struck = 0
+  for index, note in notes {
+    is_heard = hits.has(Hit { tick: note.tick, pitch: note.pitch, part: note.part })
+    expect is_heard == (entries[index].outcome is :struck(_, _))
+    struck += Int(is_heard)
+  }
+
+  expect hits.size == struck
+}
+
+fn two_notes() -> Performance {
+  marimba =
+    machine.parse("rail r length 9\narm a width 1 speed 1000 delay 5\nbar C4 at 0\nbar D4 at 9")
+  Performance(marimba, plan.make(marimba, score.parse("tempo 60000\nmelody 0 14 C4 D4"), 1))
+}
+
+test "a hammer is fired before the piece begins, for a note on tick 0" {
+  expect all_hits(two_notes(), 20).map(hit => (hit.tick, Int(hit.pitch))) == [(0, 60), (14, 62)]
+}
+
+test "a hammer that's fired a tick early or late stops the performance" {
+  sim.allow_panics(1)
+  var performance = two_notes()
+  performance.tracks[0].firings[each(0, 1)].tick += each(-1, 1)
+  expect tasks.isolated(() => all_hits(performance, 20).size) fails tasks.StopReport { .. }
+}
