@@ -5,11 +5,13 @@ import system
 import ./beam
 import ./lines { Mistake }
 import ./machine
+import ./performance { Performance }
 import ./plan
+import ./recording
 import ./report
 import ./score
 
-// Plans a score for a mechanical marimba, and writes omitted.txt.
+// Plans a score for a mechanical marimba, and writes sound.wav and omitted.txt.
 data Options {
   machine: cli.File,       // the rails, arms and bars
   score: cli.File,         // the notes
@@ -36,17 +38,24 @@ fn run(options: Options) {
   marimba = load(machine_path, text => machine.parse(text))
   notes = load(score_path, text => score.parse(text))
   entries = plan.make(marimba, notes, options.beam)
+  performance = Performance(marimba, entries)
+  last_note = notes.last()?.tick else 0
+
+  // This checks every hit, so nothing is written for a plan that can't be played.
+  sound = recording.rehearse(performance, last_note)
 
   folder = options.folder.path()
+  sound_path: Path = "{folder}/sound.wav"
   list_path: Path = "{folder}/omitted.txt"
   {
-    for output in [list_path] {
+    for output in [sound_path, list_path] {
       if io.is_same_file(output, machine_path) or io.is_same_file(output, score_path) {
         fail Failure.bad_input("{output} is an input, so choose another folder")
       }
     }
 
     io.make_folders(folder)
+    io.save_with(sound_path, add => sound.write(add))
     io.save(list_path, report.omitted_list(marimba, entries))
   } catch io.Error(e) {
     fail Failure.write_failed(e.unquoted())

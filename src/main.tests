@@ -1,5 +1,5 @@
 // These tests run the real main on a simulated machine.
-import server/scenarios { CommandResult, read_file, run_command, write_file }
+import server/scenarios { CommandResult, read_file, read_file_bytes, run_command, write_file }
 
 const small_machine = """
   rail front length 300
@@ -33,6 +33,7 @@ test "a score is planned, and its omitted notes are listed" with scenarios {
       stdout: "melody: 2 struck, 1 omitted\naccompaniment: 0 struck, 2 omitted\n",
     }
 
+    expect read_file_bytes("out/sound.wav")?.size == 44 + (300 + 4000) * 96
     expect read_file("out/omitted.txt") == """
       0:00.100 accompaniment D4 (line 3, beat 1): front/solo needs 20 ms more between this and melody C4 at 0:00.000
       0:00.200 accompaniment C4 (line 3, beat 2): front/solo needs 120 ms more between this and melody D4 at 0:00.200

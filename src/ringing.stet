@@ -58,7 +58,9 @@ fn Mode.new(pitch: Pitch, partial: Partial) -> Mode {
 fn frequency(pitch: Pitch) -> F64 { 440.0 * F64(2.0).pow(F64(pitch - 69) / 12.0) }
 
 // Only the modes that can be heard are in `ringing`, so silent bars cost nothing.
-pub type Bars { at_rest: Map<Pitch, List<Mode>> = Map(), ringing: List<Mode> = [] }
+pub type Bars { at_rest: Map<Pitch, List<Mode>>, ringing: List<Mode> }
+
+pub fn Bars.new() -> Bars { Bars { at_rest: Map(), ringing: [] } }
 
 // A hammer sets a bar's velocity and leaves its displacement. So striking a bar that still rings
 // makes no click, and is as loud whatever phase the bar was in.

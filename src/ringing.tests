@@ -11,7 +11,7 @@ fn peak(samples: [F32]) -> F32 {
 }
 
 test "a tick at a time gives the samples that the formula does" {
-  var bars = Bars {}
+  var bars = Bars()
   bars.strike(60, :melody)
   for index, sample in listen(edit bars, 100) {
     t = F64(index) / 48_000.0
@@ -25,7 +25,7 @@ test "a tick at a time gives the samples that the formula does" {
 }
 
 test "the lowest bar and the highest both sound, and have died away when the recording ends" {
-  var bars = Bars {}
+  var bars = Bars()
   bars.strike(each(12, 127), :melody)
   expect peak(listen(edit bars, 20)) > 0.1
   for _ in 20..ring_out_ticks { _ = bars.ring() }
@@ -33,7 +33,7 @@ test "the lowest bar and the highest both sound, and have died away when the rec
 }
 
 test "a roll doesn't build up or cancel itself" {
-  var bars = Bars {}
+  var bars = Bars()
   gap = each(50, 51, 52)
   for _ in 0..10 {
     bars.strike(60, :melody)
