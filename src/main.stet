@@ -3,6 +3,7 @@ import cli
 import io
 import system
 import ./beam
+import ./chart
 import ./lines { Mistake }
 import ./machine
 import ./performance { Performance }
@@ -11,7 +12,7 @@ import ./recording
 import ./report
 import ./score
 
-// Plans a score for a mechanical marimba, and writes sound.wav and omitted.txt.
+// Plans a score for a mechanical marimba, and writes sound.wav, motion.svg and omitted.txt.
 data Options {
   machine: cli.File,       // the rails, arms and bars
   score: cli.File,         // the notes
@@ -46,9 +47,10 @@ fn run(options: Options) {
 
   folder = options.folder.path()
   sound_path: Path = "{folder}/sound.wav"
+  chart_path: Path = "{folder}/motion.svg"
   list_path: Path = "{folder}/omitted.txt"
   {
-    for output in [sound_path, list_path] {
+    for output in [sound_path, chart_path, list_path] {
       if io.is_same_file(output, machine_path) or io.is_same_file(output, score_path) {
         fail Failure.bad_input("{output} is an input, so choose another folder")
       }
@@ -56,6 +58,7 @@ fn run(options: Options) {
 
     io.make_folders(folder)
     io.save_with(sound_path, add => sound.write(add))
+    io.save(chart_path, chart.draw(marimba, entries, performance, last_note))
     io.save(list_path, report.omitted_list(marimba, entries))
   } catch io.Error(e) {
     fail Failure.write_failed(e.unquoted())

@@ -1,0 +1,38 @@
+import ./machine
+import ./score
+
+// Its panel has a pixel for each millimeter, and position 0 is at x = 110.
+const one_arm = """
+  rail <front> length 500
+  arm a&b width 60 speed 1000 delay 100
+  bar C4 at 0
+  bar D4 at 400
+  """
+
+fn chart_of(phrases: Str) -> Text {
+  marimba = machine.parse(one_arm)
+  notes = score.parse("tempo 60\n{phrases}")
+  entries = plan.make(marimba, notes, 8)
+  draw(marimba, entries, Performance(marimba, entries), notes.last()?.tick else 0)
+}
+
+test "an arm's path goes through its strikes, and waits out each delay" {
+  svg = chart_of("melody 0 1 C4 D4")
+  expect svg.contains(`<polyline points="110.0,130.0 510.0,292.0 510.0,490.0 "`)
+  expect svg.contains(
+    `points="80.0,130.0 480.0,292.0 480.0,490.0 540.0,490.0 540.0,292.0 140.0,130.0 "`
+  )
+  expect svg.count("<circle") == 2 and svg.contains(`<circle cx="510.0" cy="310.0"`)
+}
+
+test "each omitted note is a cross that gives its reason" {
+  svg = chart_of("melody 0 1 C4 E4\naccompaniment 0 1 D4")
+  expect svg.count("<circle") == 1 and svg.count("<path") == 2
+  expect svg.contains(`<path d="M505.5,125.5 `) and svg.contains("needs 500 ms more")
+  expect svg.contains("melody E4 (line 2, beat 1): the machine has no such bar</title>")
+}
+
+test "names are escaped, and an empty score still has a chart" {
+  svg = chart_of("")
+  expect svg.contains(">&lt;front&gt;</text>") and svg.contains(">a&amp;b</text>")
+}
