@@ -1,0 +1,75 @@
+#!/usr/bin/env python3
+"""Runs the built program on a long, busy piece, and checks the rules from its files alone.
+
+The piece lasts ten minutes, or as many as the first argument says.
+"""
+import os
+import random
+import subprocess
+import sys
+import time
+import wave
+from pathlib import Path
+from xml.etree import ElementTree
+
+MINUTES = int(sys.argv[1]) if len(sys.argv) > 1 else 10
+MACHINE = Path(__file__).resolve().parent.parent / "examples" / "marimba.txt"
+NAMES = "C C# D D# E F F# G G# A A# B".split()
+SVG = "{http://www.w3.org/2000/svg}"
+
+
+def name(pitch):
+    return f"{NAMES[pitch % 12]}{pitch // 12 - 1}"
+
+
+def compose():
+    """Returns (tick, part, pitch name) for eight melody notes and four chords a second."""
+    rng = random.Random(1)
+    notes, pitch = [], 76
+    for tick in range(0, MINUTES * 60_000 + 1, 125):
+        pitch = min(93, max(67, pitch + rng.choice([-12, -7, -2, -1, 1, 2, 7, 12])))
+        notes.append((tick, "melody", name(pitch)))
+        if tick % 250 == 0:
+            notes += [(tick, "accompaniment", name(low)) for low in rng.sample(range(45, 67), 3)]
+    return notes
+
+
+def play(notes, folder):
+    lines = ["tempo 60000"] + [f"{part} {tick} 1 {pitch}" for tick, part, pitch in notes]
+    Path("score").write_text("\n".join(lines))
+    start = time.monotonic()
+    subprocess.run([os.environ["PROGRAM"], MACHINE, "score", folder], check=True)
+    seconds = time.monotonic() - start
+    print(f"{len(notes)} notes took {seconds:.1f} s")
+    assert seconds < 3 * MINUTES
+    return [note_of(line) for line in Path(folder, "omitted.txt").read_text().splitlines()]
+
+
+def note_of(description):
+    clock, part, pitch = description.split()[:3]
+    minutes, seconds = clock.split(":")
+    return (int(minutes) * 60_000 + int(seconds.replace(".", "")), part, pitch)
+
+
+def melody(notes):
+    return [note for note in notes if note[1] == "melody"]
+
+
+notes = compose()
+omitted = play(notes, "out")
+
+# Every note is struck or listed, and none is both.
+chart = ElementTree.parse("out/motion.svg").getroot()
+struck = [note_of(dot[0].text) for dot in chart.iter(SVG + "circle")]
+assert sorted(struck + omitted) == sorted(notes)
+assert len(struck) > len(notes) / 2
+
+with wave.open("out/sound.wav") as sound:
+    assert (sound.getnchannels(), sound.getsampwidth(), sound.getframerate()) == (1, 2, 48_000)
+    assert sound.getnframes() == (MINUTES * 60 + 4) * 48_000
+    assert os.path.getsize("out/sound.wav") == 44 + 2 * sound.getnframes()
+    sound.setpos(MINUTES * 60 * 48_000)
+    assert any(sound.readframes(4800))
+
+# The accompaniment costs no melody note, in a piece that's hard enough to lose some.
+assert melody(omitted) and melody(omitted) == play(melody(notes), "out")
