@@ -65,3 +65,23 @@ test "bad input is refused, with its file and line" with scenarios {
       == refusal("bad:2: a line must begin with tempo, melody or accompaniment")
   })
 }
+
+// Changes one byte of the text, or cuts the text off there.
+fn damaged(text: Str, position: u16, new_byte: u8?) -> Text {
+  var bytes = copy text.bytes
+  index = Int(position) % bytes.size
+  if new_byte is some(byte) { bytes[index] = byte } else { bytes.truncate(index) }
+  bytes.utf8_lossy()
+}
+
+test "damaged input is refused or planned, and never panics" (
+  in_score: Bool,
+  position: u16,
+  new_byte: u8?,
+) {
+  machine_text = if in_score { small_machine } else { damaged(small_machine, position, new_byte) }
+  score_text = if in_score { damaged(small_score, position, new_byte) } else { small_score }
+  marimba = machine.parse(machine_text) catch _ { return }
+  notes = score.parse(score_text) catch _ { return }
+  _ = Performance(marimba, plan.make(marimba, notes, 8))
+}

@@ -37,3 +37,11 @@ test "a melody note is only ever blamed on another" {
     == "0:00.050 melody D4 (line 2, beat 50): "
       + "front/low needs 70 ms more between this and melody C4 at 0:00.000\n"
 }
+
+test "the list says so when the search gave up on a note" {
+  note = Note { tick: 0, pitch: 60, part: :melody, beat: 0.0, line: 1 }
+  entry = Entry { note, outcome: :undecided(0, Obstacle { arm: 1, note, shortfall: 7 }) }
+  expect why_omitted(machine.parse(two_arms), entry)
+    == "front/high needs 7 ms more between this and melody C4 at 0:00.000 "
+      + "(other choices of arms weren't all tried)"
+}

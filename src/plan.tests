@@ -1,0 +1,18 @@
+import sim
+import tasks
+import ./machine
+
+test "a plan is refused if only the accompaniment is in a melody note's way" {
+  sim.allow_panics(1)
+  mechanics = Mechanics(machine.parse("rail r length 9\narm a width 1 speed 1 delay 5").rails[0])
+  requests = [
+    Request { target: Target { tick: 0, position: 0 }, part: :melody },
+    Request { target: Target { tick: 1, position: 0 }, part: :accompaniment },
+  ]
+
+  expect nearest_miss(mechanics, requests, [some(0), none], 1)
+    == Miss { arm: 0, other: 0, shortfall: 4 }
+  expect tasks.isolated(
+    () => nearest_miss(mechanics, requests, [none, some(0)], 0)
+  ) fails tasks.StopReport { .. }
+}
