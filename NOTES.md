@@ -17,3 +17,18 @@
 3. Every note is struck on its exact tick or listed as omitted, and never both.
 4. An accompanying note is never kept at the cost of a reachable melody note.
 5. The sound and the chart show what the arms do, and nothing that was omitted is heard.
+
+## Other rules that a user would notice
+- The arms are put in place before the piece starts, and a hammer may be fired before tick 0. So the
+  first notes are never lost to a starting position.
+- A carriage can start and stop at once. It has a top speed, and no limit on its acceleration.
+- An idle arm is moved out of another's way, and otherwise stays put until it's needed.
+- A pitch that's written twice for one tick is one note, and it's melody if either one is.
+- A pitch that the machine has no bar for is omitted, and isn't an error.
+- The melody is struck twice as hard as the accompaniment. The sound is scaled so that its loudest
+  moment is just under full level, and it ends four seconds after the score's last note.
+- The same input always gives the same files.
+- Each output file is replaced whole, but the three aren't replaced together. After a failed write,
+  or two runs into one folder at once, the folder can hold files from different runs.
+- A run is refused if one of its outputs would overwrite one of its inputs.
+- In both input files, a word that starts with # begins a comment.
