@@ -1,7 +1,9 @@
 import random
 import ./machine
-import ./mechanics { only }
+import ./mechanics { Strike, only }
 import ./model
+import ./plain_beam
+import ./samples
 
 // Returns how many melody notes are omitted, and how many accompanying ones.
 fn losses(requests: [Request], arms: [Size?]) -> (Int, Int) {
@@ -58,4 +60,34 @@ test "with time to spare, each note goes to the arm whose home is nearest" {
 
   expect search(mechanics, requests, 8) == [some(0), some(1), some(0)]
   expect search(mechanics, [], 8).is_empty()
+}
+
+test "the search agrees with the plain one, on any rail" (seed: u32) {
+  var rng = random.new(seed)
+  rail = samples.any_rail(edit rng)
+  requests = samples.requests(edit rng, rail, 24)
+  width = 1 + rng.below(samples.pick(edit rng, [3, 40, 100]))
+  expect search(Mechanics(rail), requests, width)
+    == plain_beam.search(Mechanics(rail), requests, width)
+}
+
+test "the search agrees with the plain one on tiny rails, where ties are common" (seed: u32) {
+  var rng = random.new(seed)
+  rail = model.tiny_rail(edit rng)
+  requests = model.requests(edit rng, rail, 30, 30)
+  width = 1 + rng.below(40)
+  expect search(Mechanics(rail), requests, width)
+    == plain_beam.search(Mechanics(rail), requests, width)
+}
+
+test "a wide beam over slow arms, whose margins take many values, agrees with the plain one" {
+  var rng = random.new(1)
+  var rail = copy samples.marimba().rails[0]
+  for edit arm in rail.arms { arm.speed /= 7 }
+  requests = List.filled_by(60, note => {
+    position = samples.pick(edit rng, rail.bars).position
+    Request { target: Target { tick: 61 * note, position }, part: :accompaniment }
+  })
+
+  expect search(Mechanics(rail), requests, 700) == plain_beam.search(Mechanics(rail), requests, 700)
 }

@@ -104,7 +104,11 @@ inline fn Mechanics.distance_to_clear(self, a: Strike, b: Strike) -> Int? {
 
 // Two arms make way for each other at the pace of the slowest one that has to move.
 inline fn Mechanics.clearing_speed(self, a: Strike, b: Strike) -> Speed {
-  @slowest[a.arm * @carriages.size + b.arm]
+  @slowest_between(a.arm, b.arm)
+}
+
+pub inline fn Mechanics.slowest_between(self, a: Size, b: Size) -> Speed {
+  @slowest[a * @carriages.size + b]
 }
 
 pub inline fn only(arm: Int) -> ArmSet { u64(1) << arm }

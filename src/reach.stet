@@ -13,12 +13,15 @@ import ./mechanics { Mechanics, Strike }
 pub type Reach = u64
 
 pub const anywhere: Reach = 0
+const left_bits: u64 = 0x7f_ffff
+const right_bits: u64 = left_bits << 24
+const hold_bits: u64 = 0x7fff << 48
 const spare_bits: u64 = (1 << 23) | (1 << 47) | (1 << 63)
 
 type Margin = Int where 0 <= it < 1 << 23
 type Hold = Int where 0 <= it < 1 << 15
 
-inline fn pack(left: Margin, right: Margin, hold: Hold) -> Reach {
+pub inline fn pack(left: Margin, right: Margin, hold: Hold) -> Reach {
   claim left_of(result) == left and right_of(result) == right and hold_of(result) == hold by bits
   claim result & spare_bits == 0 by bits
 
@@ -27,10 +30,10 @@ inline fn pack(left: Margin, right: Margin, hold: Hold) -> Reach {
 
 pub inline fn left_of(reach: Reach) -> Margin { Int(reach & 0x7f_ffff) }
 pub inline fn right_of(reach: Reach) -> Margin { Int((reach >> 24) & 0x7f_ffff) }
-inline fn hold_of(reach: Reach) -> Hold { Int((reach >> 48) & 0x7fff) }
+pub inline fn hold_of(reach: Reach) -> Hold { Int((reach >> 48) & 0x7fff) }
 
 // Compares all three fields in one subtraction. A field that's too large borrows its spare bit.
-inline fn is_as_free(a: Reach, b: Reach) -> Bool {
+pub inline fn is_as_free(a: Reach, b: Reach) -> Bool {
   claim if (a | b) & spare_bits == 0 {
     result == (left_of(a) <= left_of(b) and right_of(a) <= right_of(b) and hold_of(a) <= hold_of(b))
   } by bits
@@ -38,15 +41,22 @@ inline fn is_as_free(a: Reach, b: Reach) -> Bool {
   ((b | spare_bits) -% a) & spare_bits == spare_bits
 }
 
-// Returns true if the arms in `a` can make any earlier strikes that those in `b` can.
-pub inline fn covers(a: [Reach], b: [Reach]) -> Bool {
-  require a.size == b.size
+// Returns the freest reach that meets the demands of both.
+pub inline fn join(a: Reach, b: Reach) -> Reach {
+  claim left_of(result) == max(left_of(a), left_of(b)) by bits
+  claim right_of(result) == max(right_of(a), right_of(b)) by bits
+  claim hold_of(result) == max(hold_of(a), hold_of(b)) by bits
 
-  for arm, reach in a {
-    if not is_as_free(reach, b[arm]) { return false }
-  }
+  max(a & left_bits, b & left_bits)
+    | max(a & right_bits, b & right_bits)
+    | max(a & hold_bits, b & hold_bits)
+}
 
-  true
+// The same as `is_as_free(a, join(b, c))`, in fewer steps.
+pub inline fn is_as_free_as_join(a: Reach, b: Reach, c: Reach) -> Bool {
+  claim if (a | b | c) & spare_bits == 0 { result == is_as_free(a, join(b, c)) } by bits
+
+  (((b | spare_bits) -% a) | ((c | spare_bits) -% a)) & spare_bits == spare_bits
 }
 
 // The strike has to be on the tick that `arms` describes, as it does for `commit`.

@@ -1,5 +1,6 @@
 import random
 import ./model
+import ./plain_beam { covers }
 import ./rail { max_delay, max_length_mm, microns_per_mm }
 
 test "the packed words allow just the strikes that the model can play" (seed: u32) {
