@@ -91,3 +91,19 @@ test "a wide beam over slow arms, whose margins take many values, agrees with th
 
   expect search(Mechanics(rail), requests, 700) == plain_beam.search(Mechanics(rail), requests, 700)
 }
+
+test "dividing a search changes nothing, whether its guesses are right or wrong" (seed: u32) {
+  var rng = random.new(seed)
+  rail = model.tiny_rail(edit rng)
+  requests = model.requests(edit rng, rail, 60, 20 + rng.below(100))
+  width = 1 + rng.below(12)
+  split = Split {
+    stretch: 1 + rng.below(20),
+    warm_up: rng.below(8),
+    retry: rng.below(8),
+    trail: 1 + rng.below(12),
+  }
+
+  expect search(Mechanics(rail), requests, width, split)
+    == plain_beam.search(Mechanics(rail), requests, width)
+}
