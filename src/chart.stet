@@ -104,16 +104,15 @@ fn draw_rail(edit shapes: List<Html>, panel: Panel, rail: Rail, seconds: Int) {
 // Returns the ticks from 0 to `end` at which an arm's path bends, and its position on each.
 fn corners(motion: Motion, arm: Size, end: Int) -> List<(Int, Int)> {
   var path = List<(Int, Int)>()
-  keys = motion.keys
-  for index, key in keys {
-    if key.tick < 0 { continue }
-    position = key.pose[arm]
-    has_moved = key.tick == 0 or keys[index - 1].pose[arm] != position
-    will_move = keys.get(index + 1) is some(next) and next.pose[arm] != position
-    if has_moved or will_move { path.push((key.tick, position)) }
+  places = motion.paths[arm]
+  for index, tick in motion.keys {
+    if tick < 0 { continue }
+    has_moved = tick == 0 or places[index - 1] != places[index]
+    will_move = places.get(index + 1) is some(next) and next != places[index]
+    if has_moved or will_move { path.push((tick, places[index])) }
   }
 
-  path.push((end, keys[keys.size - 1].pose[arm]))
+  path.push((end, places[places.size - 1]))
   path
 }
 

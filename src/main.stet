@@ -43,7 +43,8 @@ fn run(options: Options) {
   last_note = notes.last()?.tick else 0
 
   // This checks every hit, so nothing is written for a plan that can't be played.
-  sound = recording.rehearse(performance, last_note)
+  hits = performance.run()
+  sound = recording.rehearse(hits, last_note)
 
   folder = options.folder.path()
   sound_path: Path = "{folder}/sound.wav"

@@ -1,18 +1,45 @@
 // The paths that a rail's carriages take between their strikes.
 import ./mechanics { Mechanics, Strike }
-import ./rail { Arm, Position, Rail, Speed }
+import ./rail { Position, Rail, Speed, max_delay, max_length_mm, microns_per_mm }
 import ./reach { Reach }
 
-// Where the arms are on a tick when some hammer is fired or lands. A hammer is fired before tick 0
-// for a note at the very start.
-pub data Key { tick: i32, pose: List<Position> }
+// A Position in half the room.
+pub type Place = u32 where it <= max_length_mm * microns_per_mm
 
+// A *key* is a tick on which some hammer is fired or lands. A hammer is fired before tick 0 for a
+// note at the very start. Each arm's path has its place at each key.
+//
 // The arms glide at a steady speed from each key to the next, and are still before the first key
 // and after the last.
-pub type Motion { pub readonly rail: Rail, pub readonly keys: List<Key> }
+pub type Motion {
+  pub readonly rail: Rail,
+  pub readonly keys: List<i32>,
+  pub readonly paths: List<List<Place>>,
+}
   where keys.size > 0
-    and (every key in keys { is_safe(rail, key.pose) })
-    and (every k in 1..keys.size { can_follow(rail.arms, keys[k - 1], keys[k]) })
+    and (every k in 1..keys.size { keys[k - 1] < keys[k] })
+    and paths.size == rail.arms.size
+    and (every arm in 0..paths.size { can_follow(rail, rail.arms[arm].speed, keys, paths[arm]) })
+    and (every arm in 1..paths.size { stay_apart(paths[arm - 1], paths[arm], gap(rail, arm)) })
+
+// Returns how near an arm may come to the one on its left.
+fn gap(rail: Rail, arm: Int) -> Int {
+  require 1 <= arm < rail.arms.size
+
+  max(rail.arms[arm].width, rail.arms[arm - 1].width)
+}
+
+fn can_follow(rail: Rail, speed: Speed, keys: [i32], path: [Place]) -> Bool {
+  path.size == keys.size
+    and (every k in 0..path.size { path[k] <= rail.length })
+    and (every k in 1..path.size {
+      (Int(path[k]) - Int(path[k - 1])).abs() <= speed * (Int(keys[k]) - Int(keys[k - 1]))
+    })
+}
+
+fn stay_apart(left: [Place], right: [Place], distance: Int) -> Bool {
+  left.size == right.size and (every k in 0..left.size { Int(right[k]) - Int(left[k]) >= distance })
+}
 
 // Every arm is on the rail, in order, and no nearer to its neighbor than either one's width.
 fn is_safe(rail: Rail, pose: [Position]) -> Bool {
@@ -23,86 +50,103 @@ fn is_safe(rail: Rail, pose: [Position]) -> Bool {
     })
 }
 
-fn can_follow(arms: [Arm], from: Key, to: Key) -> Bool {
-  span = Int(to.tick) - Int(from.tick)
-  span > 0
-    and from.pose.size == arms.size
-    and to.pose.size == arms.size
-    and (every arm in 0..arms.size {
-      (to.pose[arm] - from.pose[arm]).abs() <= arms[arm].speed * span
-    })
-}
-
 // The strikes have to be in order of time, and none of them may clash.
-pub fn Motion.new(rail: Rail, strikes: [Strike]) -> Motion {
+pub fn Motion.new(rail: Rail, strikes: [Strike], batch: Size = 4096) -> Motion {
+  require batch > 0
+
   mechanics = Mechanics(rail)
   count = mechanics.arm_count()
-  ticks = key_ticks(mechanics, strikes)
-  reaches = reach_at_each(ticks, mechanics, strikes)
+  keys = key_ticks(mechanics, strikes)
+  var paths = List.filled_by(count, _ => List.filled(keys.size, Place(0)))
 
-  // An arm stays where it is for as long as that leaves it within reach of all that's to come.
-  var keys = List<Key>(), pose = List.filled_by(count, arm => mechanics.home(arm))
-  for index, tick in ticks {
+  // Reaches take much more room than paths, so they're worked out for a batch of keys at a time. A
+  // batch has to look ahead as far as the horizon, so it lasts at least that long.
+  var reaches = List<Reach>(), first = 0
+  while first < keys.size {
+    beyond = keys.partition_point(tick => tick <= keys[first] + mechanics.horizon)
+    end = min(max(first + batch, beyond), keys.size)
+    reach_at_each(keys[first..end], mechanics, strikes, edit reaches)
+
+    // An arm stays where it is for as long as that leaves it within reach of all that's to come.
     for arm, carriage in mechanics.carriages {
-      range = reaches[index * count + arm]
-      lowest = carriage.offset + reach.left_of(range)
-      highest = carriage.offset + mechanics.slack - reach.right_of(range)
-      pose[arm] = pose[arm].clamp(lowest, highest)
+      var position = if first == 0 { mechanics.home(arm) } else { Int(paths[arm][first - 1]) }
+      for index, edit place in paths[arm][first..end] {
+        range = reaches[index * count + arm]
+        lowest = carriage.offset + reach.left_of(range)
+        highest = carriage.offset + mechanics.slack - reach.right_of(range)
+        position = position.clamp(lowest, highest)
+        place = u32(position)
+      }
     }
 
-    keys.push(Key { tick: i32(tick), pose })
+    first = end
   }
 
-  Motion { rail, keys }
+  Motion { rail, keys, paths }
 }
 
-fn key_ticks(mechanics: Mechanics, strikes: [Strike]) -> List<Int> {
-  var ticks: List<Int> = [0]
+fn key_ticks(mechanics: Mechanics, strikes: [Strike]) -> List<i32> {
+  // This has a bit for each tick, from the earliest on which a hammer can be fired.
+  var is_key = List.filled(((strikes.last()?.target.tick else 0) + max_delay) / 64 + 1, u64(0))
+  mark(edit is_key, max_delay)
   for strike in strikes {
-    ticks.push(strike.target.tick - mechanics.carriages[strike.arm].delay)
-    ticks.push(strike.target.tick)
+    mark(edit is_key, max_delay + strike.target.tick - mechanics.carriages[strike.arm].delay)
+    mark(edit is_key, max_delay + strike.target.tick)
   }
 
-  ticks.sort()
-  ticks.dedup()
+  var ticks = List<i32>()
+  ticks.reserve(is_key.sum(word => word.count_ones()))
+  for index, word in is_key {
+    var left = word
+    while left != 0 {
+      ticks.push(i32(64 * index + left.trailing_zeros() - max_delay))
+      left &= left - 1
+    }
+  }
+
   ticks
 }
 
-// Returns a run of words for each tick, with one for each arm.
-fn reach_at_each(ticks: [Int], mechanics: Mechanics, strikes: [Strike]) -> List<Reach> {
+fn mark(edit bits: [u64], at: Size) { bits[at / 64] |= u64(1) << (at % 64) }
+
+// Sets `all` to a run of words for each tick, with one for each arm.
+fn reach_at_each(ticks: [i32], mechanics: Mechanics, strikes: [Strike], edit all: List<Reach>) {
   count = mechanics.arm_count()
-  var all = List.filled(ticks.size * count, reach.anywhere)
-  var arms = List.filled(count, reach.anywhere), remaining = strikes.size
+  all.grow_to(max(all.size, ticks.size * count), reach.anywhere)
+
+  // Strikes beyond the horizon ask nothing of these ticks.
+  var now = ticks[ticks.size - 1] + mechanics.horizon
+  var remaining = strikes.partition_point(strike => strike.target.tick <= now)
+  var arms = List.filled(count, reach.anywhere)
   for index, tick in reverse ticks {
-    if ticks.get(index + 1) is some(later) { reach.rewind(edit arms, mechanics, later - tick) }
-    while remaining > 0 and strikes[remaining - 1].target.tick == tick {
+    while remaining > 0 and strikes[remaining - 1].target.tick >= tick {
       remaining -= 1
+      reach.rewind(edit arms, mechanics, now - strikes[remaining].target.tick)
       reach.commit(edit arms, mechanics, strikes[remaining])
+      now = strikes[remaining].target.tick
     }
 
+    reach.rewind(edit arms, mechanics, now - tick)
+    now = tick
     all[index * count..(index + 1) * count].copy_from(arms)
   }
-
-  all
 }
 
 // Sets `pose` to where the arms are on any tick.
 pub fn Motion.place(self, tick: i32, edit pose: [Position]) {
   require pose.size == @rail.arms.size
-  claim is_safe(@rail, pose)
+  tested claim is_safe(@rail, pose)
 
-  next = @keys.partition_point(key => key.tick <= tick)
+  next = @keys.partition_point(key => key <= tick)
   if next == 0 or next == @keys.size {
-    pose.copy_from(@keys[max(next - 1, 0)].pose)
+    for arm in 0..pose.size { pose[arm] = @paths[arm][max(next - 1, 0)] }
     return
   }
 
-  from = @keys[next - 1]
-  to = @keys[next]
-  elapsed = Int(tick) - Int(from.tick)
-  span = Int(to.tick) - Int(from.tick)
+  elapsed = Int(tick) - Int(@keys[next - 1])
+  span = Int(@keys[next]) - Int(@keys[next - 1])
   for arm in 0..pose.size {
-    pose[arm] = glide(from.pose[arm], to.pose[arm], elapsed, span)
+    pose[arm] = glide(@paths[arm][next - 1], @paths[arm][next], elapsed, span)
   }
 }
 

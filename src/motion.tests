@@ -1,8 +1,10 @@
 import random
 import ./arrange
+import ./beam
 import ./machine
 import ./mechanics { Target }
 import ./model
+import ./samples
 
 fn pose_at(motion: Motion, tick: Int) -> List<Int> {
   var pose = List.filled(motion.rail.arms.size, Position(0))
@@ -47,4 +49,12 @@ test "a pose is unsafe if its arms are too near, crossed or off the rail" {
   expect not is_safe(rail, [6001, 9000])
     and not is_safe(rail, [9000, 0])
     and not is_safe(rail, [0, 9001])
+}
+
+test "the paths are the same however few keys are worked out at a time" (seed: u32) {
+  var rng = random.new(seed)
+  rail = samples.any_rail(edit rng)
+  requests = samples.requests(edit rng, rail, 40)
+  strikes = model.strikes(requests, beam.search(Mechanics(rail), requests, 1))
+  expect Motion(rail, strikes, 1 + rng.below(5)).paths == Motion(rail, strikes).paths
 }

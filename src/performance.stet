@@ -39,35 +39,73 @@ pub fn Performance.new(marimba: Machine, entries: [Entry]) -> Performance {
   Performance { tracks, planned }
 }
 
-// Calls `listen` with the hits on each tick from 0 up to `end`, in order of pitch. The clock starts
-// sooner if a hammer has to be fired before the piece begins.
-pub fn Performance.run<E>(self, end: Int, listen: fn([Hit]) fails E) {
-  start = @tracks.filter_map(track => track.firings.first()?.tick).min() else 0
-  var players = @tracks.map(track => Player(track.motion.rail.arms.size))
-  var hits = List<Hit>(), heard = 0
-  for tick in min(start, 0)..end {
-    hits.clear()
-    for index, edit player in players { player.step(@tracks[index], tick, edit hits) }
-    if hits.size > 1 { hits.sort_by(hit => hit.pitch) }
+// Plays the piece through, and returns what the hammers hit, in order of time and then of pitch.
+//
+// The clock jumps to each tick on which anything happens. In between, no hammer is fired or lands
+// and each carriage glides steadily, so one that's in the same place at both ends hasn't moved.
+pub fn Performance.run(self) -> List<Hit> {
+  var players = @tracks.map(track => Player(track))
+  var hits = List<Hit>()
+  hits.reserve(@planned.size)
+  loop {
+    var tick = never_again
+    for player in players { tick = min(tick, player.wakes_at) }
+    if tick == never_again { break }
 
-    first = heard
-    while heard < @planned.size and @planned[heard].tick == tick { heard += 1 }
-    if hits != @planned[first..heard] { panic("the hammers didn't play the plan at tick {tick}") }
-    if tick >= 0 { listen(hits) }
+    first = hits.size
+    for index, edit player in players {
+      if player.wakes_at == tick { player.step(@tracks[index], tick, edit hits) }
+    }
+
+    if hits.size > first + 1 { hits[first..].sort_by(hit => hit.pitch) }
   }
+
+  if hits != @planned {
+    panic("the hammers didn't play the plan after {hits.common_prefix(@planned).size} hits")
+  }
+
+  hits
 }
+
+const never_again = Int.max_value()
 
 type Hammer = raised | falling(lands_at: Int, over: Position, part: Part)
 
-// One rail as it plays. `fired` counts the track's firings that are past.
-type Player { pose: List<Position>, hammers: List<Hammer>, fired: Size = 0 }
+// One rail as it plays. It counts the track's keys and firings that are past.
+type Player {
+  pose: List<Position>,
+  hammers: List<Hammer>,
+  keys_passed: Size = 0,
+  fired: Size = 0,
+  wakes_at: Int = never_again,
+}
 
-fn Player.new(arm_count: Size) -> Player {
-  Player { pose: List.filled(arm_count, 0), hammers: List.filled(arm_count, Hammer.raised) }
+fn Player.new(track: Track) -> Player {
+  arms = track.motion.rail.arms.size
+  var player = Player { pose: List.filled(arms, 0), hammers: List.filled(arms, Hammer.raised) }
+  player.wakes_at = player.next_event(track)
+  player
+}
+
+fn Player.next_event(self, track: Track) -> Int {
+  var tick = never_again
+  if track.motion.keys.get(@keys_passed) is some(key) { tick = key }
+  if track.firings.get(@fired) is some(firing) { tick = min(tick, firing.tick) }
+  for hammer in @hammers {
+    if hammer is :falling(lands_at, _, _) { tick = min(tick, lands_at) }
+  }
+
+  tick
 }
 
 fn Player.step(edit self, track: Track, tick: Int, edit hits: List<Hit>) {
-  track.motion.place(i32(tick), edit @pose)
+  if track.motion.keys.get(@keys_passed) == i32(tick) {
+    for arm, path in track.motion.paths { @pose[arm] = path[@keys_passed] }
+    @keys_passed += 1
+  } else {
+    track.motion.place(i32(tick), edit @pose)
+  }
+
   for arm in 0..@hammers.size { @let_fall(track, arm, tick, edit hits) }
 
   while track.firings.get(@fired) is some(firing) and firing.tick == tick {
@@ -77,6 +115,8 @@ fn Player.step(edit self, track: Track, tick: Int, edit hits: List<Hit>) {
     @let_fall(track, arm, tick, edit hits)  // A hammer with no delay lands at once.
     @fired += 1
   }
+
+  @wakes_at = @next_event(track)
 }
 
 fn Player.let_fall(edit self, track: Track, arm: Size, tick: Int, edit hits: List<Hit>) {

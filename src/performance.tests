@@ -6,16 +6,6 @@ import ./model
 import ./rail { Bar }
 import ./score { Note }
 
-fn all_hits(performance: Performance, end: Int) -> List<Hit> {
-  var all = List<Hit>(), tick = 0
-  performance.run(end, hits => {
-    for hit in hits { all.push(Hit { ..hit, tick }) }
-    tick += 1
-  })
-
-  all
-}
-
 // Two tiny rails with a bar at each millimeter, one in each octave from C4.
 fn tiny_machine(edit rng: random.Rng) -> Machine {
   rails = List.filled_by(2, octave => {
@@ -42,7 +32,7 @@ test "each note is heard on its tick or is omitted, and nothing else is heard" (
   }
 
   entries = plan.make(marimba, notes, 1 + rng.below(8))
-  hits = all_hits(Performance(marimba, entries), 40)
+  hits = Performance(marimba, entries).run()
   var struck = 0
   for index, note in notes {
     is_heard = hits.has(Hit { tick: note.tick, pitch: note.pitch, part: note.part })
@@ -60,12 +50,12 @@ fn two_notes() -> Performance {
 }
 
 test "a hammer is fired before the piece begins, for a note on tick 0" {
-  expect all_hits(two_notes(), 20).map(hit => (hit.tick, Int(hit.pitch))) == [(0, 60), (14, 62)]
+  expect two_notes().run().map(hit => (hit.tick, Int(hit.pitch))) == [(0, 60), (14, 62)]
 }
 
 test "a hammer that's fired a tick early or late stops the performance" {
   sim.allow_panics(1)
   var performance = two_notes()
   performance.tracks[0].firings[each(0, 1)].tick += each(-1, 1)
-  expect tasks.isolated(() => all_hits(performance, 20).size) fails tasks.StopReport { .. }
+  expect tasks.isolated(() => performance.run().size) fails tasks.StopReport { .. }
 }

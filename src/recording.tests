@@ -1,4 +1,5 @@
 import ./machine
+import ./performance { Performance }
 import ./plan
 import ./score
 
@@ -6,9 +7,11 @@ import ./score
 fn record(phrases: Str) -> List<u8> {
   marimba =
     machine.parse("rail r length 900\narm a width 9 speed 900 delay 20\nbar C4 at 0\nbar C5 at 900")
-  performance = Performance(marimba, plan.make(marimba, score.parse("tempo 60000\n{phrases}"), 1))
+  performance =
+    performance.Performance(marimba, plan.make(marimba, score.parse("tempo 60000\n{phrases}"), 1))
   var wav = List<u8>()
-  rehearse(performance, 50).write(bytes => wav.extend(bytes))
+  hits = performance.run()
+  rehearse(hits, 50).write(bytes => wav.extend(bytes))
   wav
 }
 
