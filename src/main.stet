@@ -1,5 +1,7 @@
 // mallets MACHINE SCORE FOLDER
 import cli
+import cores
+import file_changes
 import io
 import system
 import ./beam
@@ -33,6 +35,20 @@ fn load<T: Owned>(path: Path, parse: fn(Str) -> T fails Mistake) -> T {
   }
 }
 
+// Replaces a file whole. Its pieces are made on all cores, and only a few are in memory at a time.
+inline fn save_in_pieces(path: Path, count: Size, piece: concurrent fn(Size) -> List<u8>) {
+  file_changes.save_by_writer(path, (edit file) => {
+    indexes = List.filled_by(count, index => Size(index))
+    file = cores.fold(
+      indexes,
+      :in_order,
+      file.take(),
+      index => piece(index),
+      (edit out, take bytes) => out.add(bytes),
+    )
+  })
+}
+
 fn run(options: Options) {
   machine_path = options.machine.path()
   score_path = options.score.path()
@@ -58,7 +74,7 @@ fn run(options: Options) {
     }
 
     io.make_folders(folder)
-    io.save_with(sound_path, add => sound.write(add))
+    save_in_pieces(sound_path, sound.piece_count(), index => sound.piece(index))
     io.save(chart_path, chart.draw(marimba, entries, performance, last_note))
     io.save(list_path, report.omitted_list(marimba, entries))
   } catch io.Error(e) {

@@ -3,6 +3,9 @@
 // A MIDI note number, from C0 to G9.
 pub type Pitch = Int where 12 <= it <= 127
 
+// The size of a table that has an item for each pitch.
+pub const count = 128
+
 const names: List<Text> = ["C", "C#", "D", "D#", "E", "F", "F#", "G", "G#", "A", "A#", "B"]
 
 // Reads a name such as C4, F#3 or Bb5.

@@ -1,6 +1,12 @@
+import math { tau }
+
 fn listen(edit bars: Bars, ticks: Int) -> List<F32> {
-  var samples = List<F32>()
-  for _ in 0..ticks { samples.extend(bars.ring()) }
+  var samples = List<F32>(), blocks = List.filled(span, [F32(0); samples_per_tick])
+  for _ in 0..ticks {
+    bars.ring(1, edit blocks)
+    samples.extend(blocks[0])
+  }
+
   samples
 }
 
@@ -11,7 +17,8 @@ fn peak(samples: [F32]) -> F32 {
 }
 
 test "a tick at a time gives the samples that the formula does" {
-  var bars = Bars()
+  tuned = Tuning(_ => true)
+  var bars = Bars(tuned)
   bars.strike(60, :melody)
   for index, sample in listen(edit bars, 100) {
     t = F64(index) / 48_000.0
@@ -25,15 +32,17 @@ test "a tick at a time gives the samples that the formula does" {
 }
 
 test "the lowest bar and the highest both sound, and have died away when the recording ends" {
-  var bars = Bars()
+  tuned = Tuning(_ => true)
+  var bars = Bars(tuned)
   bars.strike(each(12, 127), :melody)
   expect peak(listen(edit bars, 20)) > 0.1
-  for _ in 20..ring_out_ticks { _ = bars.ring() }
+  bars.wait(ring_out_ticks - 20)
   expect peak(listen(edit bars, 70)) < 0.0004
 }
 
 test "a roll doesn't build up or cancel itself" {
-  var bars = Bars()
+  tuned = Tuning(_ => true)
+  var bars = Bars(tuned)
   gap = each(50, 51, 52)
   for _ in 0..10 {
     bars.strike(60, :melody)
@@ -41,4 +50,18 @@ test "a roll doesn't build up or cancel itself" {
   }
 
   expect bars.ringing.size == 3
+}
+
+test "every bar is at rest when it's said to be, even after the fastest roll" {
+  tuned = Tuning(_ => true)
+  for bar in 12..=127 {
+    var bars = Bars(tuned)
+    for _ in 0..500 {
+      bars.strike(bar, :melody)
+      bars.wait(1)
+    }
+
+    bars.wait(ticks_to_rest(bar) - 1)
+    expect bars.ringing.is_empty()
+  }
 }
