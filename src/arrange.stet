@@ -5,6 +5,7 @@
 import ./beam { Assignment, Request, Width }
 import ./mechanics { Mechanics, Strike }
 import ./repair
+import ./timeline { Timeline }
 
 // How hard the repair search tries for each omitted note of a part.
 pub data Effort { melody: Int = 1_000_000, accompaniment: Int = 5000 }
@@ -29,8 +30,9 @@ pub fn arrange(
 
   found = beam.search(mechanics, wanted.map(note => requests[note]), width)
   var arms = spread(found, wanted, requests.size)
-  restore_melody(mechanics, requests, melody, edit arms)
-  _ = repair.add_omitted(mechanics, requests, edit arms, :accompaniment, effort.accompaniment)
+  notes = Timeline(mechanics, requests)
+  restore_melody(notes, melody, edit arms)
+  _ = repair.add_omitted(notes, edit arms, :accompaniment, effort.accompaniment)
   Arrangement { arms, undecided: melody.undecided }
 }
 
@@ -43,7 +45,7 @@ fn arrange_melody(
   notes = indexes_where(requests.size, note => requests[note].part is :melody)
   alone = notes.map(note => requests[note])
   var arms = beam.search(mechanics, alone, width)
-  undecided = repair.add_omitted(mechanics, alone, edit arms, :melody, effort)
+  undecided = repair.add_omitted(Timeline(mechanics, alone), edit arms, :melody, effort)
   Arrangement {
     arms: spread(arms, notes, requests.size),
     undecided: undecided.map(at => notes[at]),
@@ -53,18 +55,15 @@ fn arrange_melody(
 // The joint search can lose a melody note, when its beam is full of plans that have no room for it.
 // That note gets back the arm that it had in the melody's own plan. So does any melody note that's
 // then in its way, and any accompanying note in the way is dropped.
-fn restore_melody(
-  mechanics: Mechanics,
-  requests: [Request],
-  melody: Arrangement,
-  edit arms: Assignment,
-) {
+fn restore_melody(notes: Timeline, melody: Arrangement, edit arms: Assignment) {
+  mechanics = notes.mechanics
+  requests = notes.requests
   var waiting = indexes_where(requests.size, note => arms[note] is none)
 
   // An undecided note is only known not to fit among the melody's own arms, so it keeps those
   // around it. Otherwise it could end up with nothing but the accompaniment in its way.
   for note in melody.undecided {
-    (first, end) = repair.neighbors(mechanics, requests, note)
+    (first, end) = notes.neighbors(note)
     for other in first..end { waiting.push(other) }
   }
 
@@ -74,7 +73,7 @@ fn restore_melody(
     arms[note] = arm
 
     restored = Strike { target: requests[note].target, arm }
-    (first, end) = repair.neighbors(mechanics, requests, note)
+    (first, end) = notes.neighbors(note)
     for other in first..end {
       other_arm = arms[other] else continue
       if other != note

@@ -12,7 +12,7 @@ import ./trail { Trail }
 pub data Request { target: Target, part: Part }
 
 // For each request, the arm that strikes it, or none if it's omitted.
-pub type Assignment = List<Size?>
+pub type Assignment = List<u8?>
 
 // How many partial plans are kept after each note.
 pub type Width = Int where 1 <= it <= 4096
@@ -81,8 +81,7 @@ fn Job.run<n>(self) -> Assignment {
   var assignment = Assignment(), plan: Size = 0
   assignment.reserve(notes)
   for trail in reverse trails {
-    plan =
-      trail.follow(plan, branch => assignment.push(if branch < n { Size(branch) } else { none }))
+    plan = trail.follow(plan, branch => assignment.push(if branch < n { branch } else { none }))
   }
 
   assignment

@@ -6,7 +6,7 @@ import ./plain_beam
 import ./samples
 
 // Returns how many melody notes are omitted, and how many accompanying ones.
-fn losses(requests: [Request], arms: [Size?]) -> (Int, Int) {
+fn losses(requests: [Request], arms: [u8?]) -> (Int, Int) {
   var melody = 0, accompaniment = 0
   for index, arm in arms {
     if arm is not none { continue }
@@ -18,7 +18,7 @@ fn losses(requests: [Request], arms: [Size?]) -> (Int, Int) {
 
 // Tries every assignment that begins with `arms`. It uses the rule for pairs, and the search
 // doesn't.
-fn least_losses(mechanics: Mechanics, requests: [Request], arms: List<Size?>) -> (Int, Int) {
+fn least_losses(mechanics: Mechanics, requests: [Request], arms: List<u8?>) -> (Int, Int) {
   request = requests.get(arms.size) else return losses(requests, arms)
   earlier = model.strikes(requests[..arms.size], arms)
   var best = least_losses(mechanics, requests, arms + [none])
@@ -28,7 +28,7 @@ fn least_losses(mechanics: Mechanics, requests: [Request], arms: List<Size?>) ->
       continue
     }
 
-    found = least_losses(mechanics, requests, arms + [some(arm)])
+    found = least_losses(mechanics, requests, arms + [some(u8(arm))])
     if found < best { best = found }
   }
 

@@ -36,7 +36,7 @@ pub fn requests(edit rng: random.Rng, rail: Rail, count: Size, ticks: Int) -> Li
   })
 }
 
-pub fn strikes(asked: [Request], arms: [Size?]) -> List<Strike> {
+pub fn strikes(asked: [Request], arms: [u8?]) -> List<Strike> {
   var all = List<Strike>()
   for index, request in asked {
     if arms[index] is some(arm) { all.push(Strike { target: request.target, arm }) }

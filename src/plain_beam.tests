@@ -60,7 +60,7 @@ pub fn search(mechanics: Mechanics, requests: [Request], width: Width) -> Assign
   var assignment = Assignment(), plan = 0
   for start in history_start {
     choice = history[start + plan]
-    assignment.push(choice.arm.map(arm => Size(arm)))
+    assignment.push(choice.arm)
     plan = choice.parent
   }
 

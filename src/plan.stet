@@ -3,10 +3,10 @@ import parallel
 import ./arrange
 import ./beam { Assignment, Request, Width }
 import ./machine { Machine }
-import ./mechanics { Mechanics, Strike, Target, each_arm }
+import ./mechanics { ArmSet, Mechanics, Strike, Target, each_arm, only }
 import ./rail { Rail }
-import ./repair
 import ./score { Note }
+import ./timeline { Timeline }
 
 // The arm that comes nearest to playing a note, the played note that's most in its way, and how
 // many more ticks there would have to be between the two.
@@ -61,10 +61,11 @@ fn plan_rail(rail: Rail, rail_index: Size, notes: [Note], width: Width) -> List<
   mechanics = Mechanics(rail)
   arrangement = arrange.arrange(mechanics, requests, width)
   undecided = Set.of(arrangement.undecided)
-  List.filled_by(requests.size, at => {
+  played = Played(mechanics, requests, arrangement.arms)
+  parallel.filled_by(requests.size, at => {
     outcome: Outcome = if arrangement.arms[at] is some(arm) {
       :struck(rail_index, Strike { target: requests[at].target, arm })
-    } else if nearest_miss(mechanics, requests, arrangement.arms, at) is some(miss) {
+    } else if played.nearest_miss(at) is some(miss) {
       obstacle = Obstacle {
         arm: miss.arm,
         note: notes[indexes[miss.other]],
@@ -86,39 +87,42 @@ fn plan_rail(rail: Rail, rail_index: Size, notes: [Note], width: Width) -> List<
 
 data Miss { arm: Size, other: Size, shortfall: Int }
 
+// A rail's finished plan. `arm_sets` says the same as `arms`.
+data Played { notes: Timeline, arms: [u8?], arm_sets: List<ArmSet> }
+
+fn Played.new(mechanics: Mechanics, requests: [Request], arms: [u8?]) -> Played {
+  notes = Timeline(mechanics, requests)
+  arm_sets = notes.arm_sets(note => arms[note].map(arm => only(arm)) else 0)
+  Played { notes, arms, arm_sets }
+}
+
 // Returns none if no arm can get to the note's bar at all.
-fn nearest_miss(mechanics: Mechanics, requests: [Request], arms: Assignment, note: Size) -> Miss? {
-  var misses = List<Miss>()
-  each_arm(mechanics.arms_over(requests[note].target.position), arm => {
-    misses.push(
-      worst_clash(mechanics, requests, arms, note, arm)
-        else panic("a note was omitted with nothing as important in its way")
-    )
+fn Played.nearest_miss(self, note: Size) -> Miss? {
+  var nearest: Miss? = none, clashing = List<(Size, ArmSet)>()
+  each_arm(@notes.arms_over(note), arm => {
+    @notes.find_ruled_out(note, only(arm), @arm_sets, edit clashing)
+    miss = @worst_clash(note, arm, clashing)
+      else panic("a note was omitted with nothing as important in its way")
+    if miss.shortfall < (nearest?.shortfall else Int.max_value()) { nearest = miss }
   })
 
-  misses.min_by(miss => miss.shortfall)
+  nearest
 }
 
 // The accompaniment is no excuse for omitting a melody note, so there it isn't looked at.
-fn worst_clash(
-  mechanics: Mechanics,
-  requests: [Request],
-  arms: Assignment,
-  note: Size,
-  arm: Size,
-) -> Miss? {
-  claim if result is some(miss) and requests[note].part is :melody {
-    requests[miss.other].part is :melody and arms[miss.other] is not none
+fn Played.worst_clash(self, note: Size, arm: Size, clashing: [(Size, ArmSet)]) -> Miss? {
+  claim if result is some(miss) and @notes.requests[note].part is :melody {
+    @notes.requests[miss.other].part is :melody and @arms[miss.other] is not none
   }
 
+  requests = @notes.requests
   wanted = Strike { target: requests[note].target, arm }
   var worst: Miss? = none
-  (first, end) = repair.neighbors(mechanics, requests, note)
-  for other in first..end {
-    other_arm = arms[other] else continue
+  for (other, _) in clashing {
+    other_arm = @arms[other] else continue
     if requests[note].part is :melody and requests[other].part is :accompaniment { continue }
     shortfall =
-      mechanics.shortfall(wanted, Strike { target: requests[other].target, arm: other_arm })
+      @notes.mechanics.shortfall(wanted, Strike { target: requests[other].target, arm: other_arm })
     if shortfall > (worst?.shortfall else 0) { worst = Miss { arm, other, shortfall } }
   }
 

@@ -10,9 +10,9 @@ test "a plan is refused if only the accompaniment is in a melody note's way" {
     Request { target: Target { tick: 1, position: 0 }, part: :accompaniment },
   ]
 
-  expect nearest_miss(mechanics, requests, [some(0), none], 1)
+  expect Played(mechanics, requests, [some(0), none]).nearest_miss(1)
     == Miss { arm: 0, other: 0, shortfall: 4 }
   expect tasks.isolated(
-    () => nearest_miss(mechanics, requests, [none, some(0)], 0)
+    () => Played(mechanics, requests, [none, some(0)]).nearest_miss(0)
   ) fails tasks.StopReport { .. }
 }

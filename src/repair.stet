@@ -3,9 +3,14 @@
 // A beam can miss a plan, but this search tries every way, so it can also show that there's none.
 // It keeps the set of arms that each played note could still have, and narrows those outward from
 // the new note. Only a note that has lost its own arm needs a guess, so the work stays local.
-import ./beam { Assignment, Request }
-import ./mechanics { ArmSet, Mechanics, Strike, Target, each_arm, only }
+//
+// For that reason stretches of a piece can be tried at once, each as if nothing before it had
+// changed. An attempt is only made again if it looked at a note for which that was wrong.
+import parallel
+import ./beam { Assignment }
+import ./mechanics { ArmSet, each_arm, only }
 import ./score { Part }
+import ./timeline { Timeline }
 
 type Verdict = added | impossible | undecided
 
@@ -13,84 +18,163 @@ type Verdict = added | impossible | undecided
 data Change { note: Size, before: ArmSet }
 data Guess { note: Size, arm: Size, changes_before: Size }
 
+// A note's new arm.
+data Move { note: Size, arm: u8 }
+
+// What came of trying to add a note. It depended on no note before `first_seen`.
+data Attempt { note: Size, verdict: Verdict, first_seen: Size, move_count: Size }
+
+// The moves are those of the first attempt, then those of the second, and so on.
+data Journal { attempts: List<Attempt> = [], moves: List<Move> = [] }
+
 type Search {
-  mechanics: read Mechanics,
-  requests: [Request],
-  arms: Assignment,
-  options: List<ArmSet>,  // This is empty for a note that's omitted.
+  timeline: read Timeline,
+  arms: List<ArmSet>,     // Each note's one arm.
+  options: List<ArmSet>,  // Both are empty for a note that's omitted.
   changes: List<Change> = [],
   effort_left: Int = 0,
+  first_seen: Size = 0,
+  ruled_out: List<(Size, ArmSet)> = [],
 }
+
+const most_stretches = 4
 
 // Adds each omitted note of one part that can be played along with all the notes that already are.
 // Notes of the other part keep their arms. `effort` is about how many pairs of notes may be
 // compared for one addition. Returns the notes for which that wasn't enough to decide. Even those
 // are known not to fit unless another note changes arms.
+//
+// `stretch` is the fewest omitted notes that are worth a thread, and doesn't affect the result.
 pub fn add_omitted(
-  mechanics: Mechanics,
-  requests: [Request],
+  timeline: Timeline,
   edit arms: Assignment,
   part: Part,
   effort: Int,
+  stretch: Size = 100,
 ) -> List<Size> {
-  options = List.filled_by(requests.size, note => match arms[note] {
-    none => ArmSet(0)
-    some(_) if requests[note].part == part => mechanics.arms_over(requests[note].target.position)
-    some(arm) => only(arm)
-  })
-
-  var search = Search { mechanics, requests, arms, options }, undecided = List<Size>()
-  for note, request in requests {
-    if request.part != part or arms[note] is not none { continue }
-    if not search.add_as_is(note) and search.add_by_moving(note, effort) is :undecided {
-      undecided.push(note)
-    }
+  var omitted = List<Size>()
+  for note, request in timeline.requests {
+    if request.part == part and arms[note] is none { omitted.push(note) }
   }
 
+  count = (omitted.size / stretch).clamp(1, most_stretches)
+  journals = parallel.filled_by(count, index => {
+    var search = Search(timeline, arms, part), journal = Journal {}
+    for note in omitted[omitted.size * index / count..omitted.size * (index + 1) / count] {
+      attempt = search.attempt(note, effort, edit journal.moves)
+      journal.attempts.push(attempt)
+    }
+
+    journal
+  })
+
+  var search = Search(timeline, arms, part), undecided = search.merge(journals, effort)
+
   // Later repairs may have cleared the way for some of these.
-  undecided.retain(note => not search.add_as_is(note))
-  arms = search.arms
+  undecided.retain(note => {
+    arm = search.free_arm(note) else return true
+    search.apply([Move { note, arm }])
+    false
+  })
+
+  for note, edit arm in arms {
+    if search.arms[note] != 0 { arm = u8(search.arms[note].trailing_zeros()) }
+  }
+
   undecided
 }
 
-// Returns the range of the notes that are near enough in time to clash with this one.
-pub fn neighbors(mechanics: Mechanics, requests: [Request], note: Size) -> (Size, Size) {
-  tick = requests[note].target.tick
-  first = requests.partition_point(other => other.target.tick < tick - mechanics.horizon)
-  (first, requests.partition_point(other => other.target.tick <= tick + mechanics.horizon))
+fn Search.new(timeline: Timeline, assignment: Assignment, part: Part) -> Search {
+  arms = timeline.arm_sets(note => assignment[note].map(arm => only(arm)) else 0)
+  options = timeline.arm_sets(note => {
+    may_move = arms[note] != 0 and timeline.requests[note].part == part
+    if may_move { timeline.arms_over(note) } else { arms[note] }
+  })
+
+  Search { timeline, arms, options }
 }
 
-fn Search.add_as_is(edit self, note: Size) -> Bool {
-  target = @requests[note].target
-  in_range = @mechanics.arms_over(target.position)
-  var free = in_range
-  (first, end) = neighbors(@mechanics, @requests, note)
-  for other in first..end {
-    if @arms[other] is some(arm) {
-      free = compatible(@mechanics, target, free, @requests[other].target, only(arm))
+// Has the effect of making the journals' attempts one after another. Returns the undecided notes.
+fn Search.merge(edit self, journals: [Journal], effort: Int) -> List<Size> {
+  var undecided = List<Size>(), moves = List<Move>(), moved_end = 0
+  for journal in journals {
+    // From this note on, the plan is as the journal's next attempt saw it.
+    var agreed_from = moved_end, next_move = 0
+    for attempt in journal.attempts {
+      noted = journal.moves[next_move..next_move + attempt.move_count]
+      next_move += attempt.move_count
+
+      var verdict = attempt.verdict
+      moves.clear()
+      if attempt.first_seen >= agreed_from {
+        moves.extend(noted)
+        @apply(moves)
+      } else {
+        verdict = @attempt(attempt.note, effort, edit moves).verdict
+        if moves != noted {
+          agreed_from = max(agreed_from, max(end_of(moves), end_of(noted)))
+        }
+      }
+
+      moved_end = max(moved_end, end_of(moves))
+      if verdict is :undecided { undecided.push(attempt.note) }
     }
   }
 
-  if free == 0 { return false }
-  @arms[note] = free.trailing_zeros()
-  @options[note] = in_range
-  true
+  undecided
 }
 
-fn Search.add_by_moving(edit self, note: Size, effort: Int) -> Verdict {
-  in_range = @mechanics.arms_over(@requests[note].target.position)
+fn end_of(moves: [Move]) -> Int { moves.map(move => move.note + 1).max() else 0 }
+
+// Tries to add a note. It makes the moves that this takes, and adds them to `moves`.
+fn Search.attempt(edit self, note: Size, effort: Int, edit moves: List<Move>) -> Attempt {
+  first_move = moves.size
+  @first_seen = @timeline.neighbors(note).0
+  verdict: Verdict = if @free_arm(note) is some(arm) {
+    moves.push(Move { note, arm })
+    :added
+  } else {
+    @find_moves(note, effort, edit moves)
+  }
+
+  @apply(moves[first_move..])
+  Attempt { note, verdict, first_seen: @first_seen, move_count: moves.size - first_move }
+}
+
+fn Search.apply(edit self, moves: [Move]) {
+  for move in moves {
+    @arms[move.note] = only(move.arm)
+    @options[move.note] = @timeline.arms_over(move.note)
+  }
+}
+
+// Returns the first arm that can play a note while every other note keeps its arm.
+fn Search.free_arm(edit self, note: Size) -> u8? {
+  var untried = @timeline.arms_over(note)
+  while untried != 0 {
+    arm = untried.trailing_zeros()
+    @timeline.find_ruled_out(note, only(arm), @arms, edit @ruled_out)
+    if @ruled_out.is_empty() { return u8(arm) }
+    untried &= untried - 1
+  }
+
+  none
+}
+
+fn Search.find_moves(edit self, note: Size, effort: Int, edit moves: List<Move>) -> Verdict {
+  in_range = @timeline.arms_over(note)
   if in_range == 0 { return :impossible }
 
   @effort_left = effort
   verdict = @backtrack(note, in_range)
   if verdict is :added {
     for change in @changes {
-      if @is_displaced(change.note) { @arms[change.note] = @options[change.note].trailing_zeros() }
+      if not @is_displaced(change.note) { continue }
+      moves.push(Move { note: change.note, arm: u8(@options[change.note].trailing_zeros()) })
     }
   }
 
   @undo(0)
-  if verdict is :added { @options[note] = in_range }
   verdict
 }
 
@@ -102,7 +186,7 @@ fn Search.backtrack(edit self, new_note: Size, in_range: ArmSet) -> Verdict {
     if is_possible {
       if @effort_left < 0 { return :undecided }
       note = @most_constrained() else return :added
-      arm = nearest(@options[note], @arms[note] else 0)
+      arm = nearest(@options[note], if @arms[note] == 0 { 0 } else { @arms[note].trailing_zeros() })
       guesses.push(Guess { note, arm, changes_before: @changes.size })
       is_possible = @narrow(note, only(arm))
     } else {
@@ -120,15 +204,14 @@ fn Search.narrow(edit self, note: Size, options: ArmSet) -> Bool {
   @set_options(note, options)
   while next < @changes.size and @effort_left >= 0 {
     changed = @changes[next].note
-    target = @requests[changed].target
-    (first, end) = neighbors(@mechanics, @requests, changed)
+    (first, end) = @timeline.neighbors(changed)
     @effort_left -= end - first
-    for other in first..end {
-      if other == changed or @options[other] == 0 { continue }
-      left =
-        compatible(@mechanics, @requests[other].target, @options[other], target, @options[changed])
-      if left == 0 { return false }
-      if left != @options[other] { @set_options(other, left) }
+    @first_seen = min(@first_seen, first)
+    @timeline.find_ruled_out(changed, @options[changed], @options, edit @ruled_out)
+    for at in 0..@ruled_out.size {
+      (other, lost) = @ruled_out[at]
+      if lost == @options[other] { return false }
+      @set_options(other, @options[other] & ~lost)
     }
 
     next += 1
@@ -147,10 +230,7 @@ fn Search.undo(edit self, count_to_keep: Size) {
   @changes.truncate(count_to_keep)
 }
 
-fn Search.is_displaced(self, note: Size) -> Bool {
-  arm = @arms[note] else return true
-  @options[note] & only(arm) == 0
-}
+fn Search.is_displaced(self, note: Size) -> Bool { @options[note] & @arms[note] == 0 }
 
 // Returns the displaced note with the fewest options, among those that have a choice.
 fn Search.most_constrained(self) -> Size? {
@@ -167,24 +247,4 @@ fn nearest(arms: ArmSet, wanted: Size) -> Size {
   var best: Size = arms.trailing_zeros()
   each_arm(arms, arm => if (arm - wanted).abs() < (best - wanted).abs() { best = arm })
   best
-}
-
-// Returns those of `arms` that can strike `target` while one of `other_arms` strikes `other`.
-inline fn compatible(
-  mechanics: Mechanics,
-  target: Target,
-  arms: ArmSet,
-  other: Target,
-  other_arms: ArmSet,
-) -> ArmSet {
-  var ruled_out = arms, untried = other_arms
-  while ruled_out != 0 and untried != 0 {
-    other_strike = Strike { target: other, arm: untried.trailing_zeros() }
-    untried &= untried - 1
-    each_arm(ruled_out, arm => {
-      if not mechanics.clash(Strike { target, arm }, other_strike) { ruled_out &= ~only(arm) }
-    })
-  }
-
-  arms & ~ruled_out
 }

@@ -1,6 +1,10 @@
 import random
+import ./beam { Request }
 import ./machine
+import ./mechanics { Mechanics, Strike, Target }
 import ./model
+import ./plain_repair
+import ./samples
 
 // Tries every way to give the rest of the targets to arms.
 fn has_plan(mechanics: Mechanics, targets: [Target], chosen: List<Strike>) -> Bool {
@@ -26,7 +30,7 @@ test "a note stays omitted only if no choice of arms has room for it" (seed: u32
   requests = as_melody(model.targets(edit rng, rail, 12, 16))
   before = beam.search(mechanics, requests, 1)
   var arms = copy before
-  expect add_omitted(mechanics, requests, edit arms, :melody, 1_000_000).is_empty()
+  expect add_omitted(Timeline(mechanics, requests), edit arms, :melody, 1_000_000).is_empty()
 
   played = model.strikes(requests, arms)
   expect model.can_play(rail, played)
@@ -43,7 +47,7 @@ test "however little effort is allowed, the plan holds and the other part stays 
   requests = model.requests(edit rng, rail, 20, 24)
   before = beam.search(Mechanics(rail), requests, 1)
   var arms = copy before
-  _ = add_omitted(Mechanics(rail), requests, edit arms, :accompaniment, rng.below(60))
+  _ = add_omitted(Timeline(Mechanics(rail), requests), edit arms, :accompaniment, rng.below(60))
 
   expect model.can_play(rail, model.strikes(requests, arms))
   for note, request in requests {
@@ -58,7 +62,38 @@ test "a note changes hands to make room for one that only its arm can reach" {
   requests = as_melody([Target { tick: 0, position: 500_000 }, Target { tick: 9, position: 0 }])
 
   var arms: Assignment = [some(0), none]
-  expect add_omitted(mechanics, requests, edit arms, :melody, 0) == [1] and arms == [some(0), none]
-  expect add_omitted(mechanics, requests, edit arms, :melody, 99) == []
+  expect add_omitted(Timeline(mechanics, requests), edit arms, :melody, 0) == [1]
+    and arms == [some(0), none]
+  expect add_omitted(Timeline(mechanics, requests), edit arms, :melody, 99) == []
     and arms == [some(1), some(0)]
+}
+
+fn expect_plain_repairs(edit rng: random.Rng, mechanics: Mechanics, requests: [Request]) {
+  // Dropping some notes leaves room for many repairs, so that the stretches affect each other.
+  var arms = beam.search(mechanics, requests, 1)
+  for edit arm in arms {
+    if rng.chance(0.3) { arm = none }
+  }
+
+  var plain_arms = copy arms
+  for part in Part.all {
+    effort = rng.below(samples.pick(edit rng, [50, 3000]))
+    expect add_omitted(Timeline(mechanics, requests), edit arms, part, effort, 1 + rng.below(4))
+      == plain_repair.add_omitted(mechanics, requests, edit plain_arms, part, effort)
+    expect arms == plain_arms
+  }
+}
+
+test "the repairs are those of the plain search, on any rail" (seed: u32) {
+  var rng = random.new(seed)
+  rail = samples.any_rail(edit rng)
+  requests = samples.requests(edit rng, rail, 50)
+  expect_plain_repairs(edit rng, Mechanics(rail), requests)
+}
+
+test "and on tiny rails, where strikes often only just fit" (seed: u32) {
+  var rng = random.new(seed)
+  rail = model.tiny_rail(edit rng)
+  requests = model.requests(edit rng, rail, 90, 30 + rng.below(100))
+  expect_plain_repairs(edit rng, Mechanics(rail), requests)
 }
