@@ -1,14 +1,18 @@
 // Draws the motion chart, as SVG. Time runs down the page, and each rail has a panel in which its
 // arms are ribbons as wide as they are. So two ribbons that overlapped would be a collision.
+//
+// Shapes that come by the thousand are appended as plain text, which is much faster than a
+// template. Any name from the input has been escaped before it goes into one of those.
 import markup
+import ./decimals { add_one_place, add_tenths }
 import ./machine { Machine }
-import ./motion { Motion }
+import ./motion { Place }
 import ./performance { Performance }
 import ./pitch
 import ./plan { Entry }
 import ./rail { Rail }
-import ./report
-import ./score { Part, Tick, ticks_per_second }
+import ./report { Wording }
+import ./score { Note, Part, Tick, ticks_per_second }
 
 // These are in pixels.
 const second_height = 180.0
@@ -20,9 +24,12 @@ const top_margin = 130.0
 const seconds_between_bar_names = 4
 const arm_colors: List<Text> = ["#2a6fbb", "#d98a00", "#1d9a6c", "#8b5cc7", "#0e9cb0", "#8a6642"]
 
-table dot_radius(part: Part) -> F64 {
-  :melody        => 4.5
-  :accompaniment => 2.5
+// A cross is larger than a dot, so that it's easy to find. `corner` is in tenths of a pixel.
+data Mark { radius: Str, cross: Str, corner: Int }
+
+table mark(part: Part) -> Mark {
+  :melody        => Mark { radius: "4.5", cross: "l13,13 m0,-13 l-13,13", corner: 65 }
+  :accompaniment => Mark { radius: "2.5", cross: "l9,9 m0,-9 l-9,9", corner: 45 }
 }
 
 // Where a rail's position 0 is on the page, and the pixels for each micrometer from there.
@@ -42,114 +49,254 @@ fn y(tick: Int) -> F64 {
   top_margin + second_height * F64(tick) / F64(ticks_per_second)
 }
 
+// The same in tenths of a pixel, rounded. It's never halfway between two.
+fn tenths_down(tick: Size) -> Size { (13_000 + 18 * tick + 5) / 10 }
+
 fn px(length: F64) -> Text { length.to_fixed(1) }
 
 fn color(arm: Size) -> Str { arm_colors[arm % arm_colors.size] }
 
-pub fn draw(marimba: Machine, entries: [Entry], performance: Performance, last_note: Tick) -> Text {
-  seconds = last_note / ticks_per_second + 1
+fn escape(words: Str) -> Text {
+  escaped: Html = "{words}"
+  escaped.xml()
+}
+
+// The items from `first` up to `end` of some list.
+data Run { first: Size, end: Size }
+
+// A line along an arm's path: its middle, or a side of its ribbon.
+table Edge | side: Int {
+  left     | -1
+  middle   | 0
+  right    | 1
+}
+
+// A part of the file that can be made without the others.
+type Piece =
+  | fixed(Text)
+  | bar_names(rail: Size, bar: Size, labels: Run)
+  | points(rail: Size, arm: Size, edge: Edge, keys: Run)
+  | seconds(Run)
+  | marks(Run)
+
+pub type Chart {
+  marimba: read Machine,
+  entries: [Entry],
+  performance: read Performance,
+  wording: Wording,
+  panels: List<Panel>,
+  seconds: Size,
+  width: F64,
+  shapes_per_piece: Size,
+  pieces: List<Piece> = [],
+}
+
+// A point takes about an eighth of the text that a shape does.
+const points_per_shape = 8
+
+pub fn Chart.new(
+  marimba: Machine,
+  entries: [Entry],
+  performance: Performance,
+  last_note: Tick,
+  shapes_per_piece: Size = 768,
+) -> Chart {
   panels = List.filled_by(marimba.rails.size, index => Panel(marimba.rails[index], index))
+  seconds = last_note / ticks_per_second + 1
   width = left_margin + F64(panels.size) * (panel_width + panel_gap)
   height = y(seconds * ticks_per_second) + panel_gap
-
-  var shapes = List<Html>()
-  for index, track in performance.tracks {
-    draw_rail(edit shapes, panels[index], track.motion.rail, seconds)
-    for arm in 0..track.motion.rail.arms.size {
-      draw_arm(edit shapes, panels[index], track.motion, arm, seconds * ticks_per_second)
-    }
+  wording = Wording(marimba, escape)
+  var chart = Chart {
+    marimba,
+    entries,
+    performance,
+    wording,
+    panels,
+    seconds,
+    width,
+    shapes_per_piece,
   }
 
-  for second in 0..=seconds {
-    at = y(second * ticks_per_second)
-    shapes.push("""
-      <line x1="{px(left_margin)}" y1="{px(at)}" x2="{px(width - panel_gap)}" y2="{px(at)}" stroke="#000" opacity="0.15"/>
-      <text x="10" y="{px(at + 4.0)}">{second / 60}:{(second % 60).zero_pad(2)}</text>
-      """)
-  }
-
-  for entry in entries { shapes.push(note_mark(marimba, panels, entry)) }
-
-  picture: Html = """
+  chart.add_fixed("""
     <svg xmlns="http://www.w3.org/2000/svg" width="{px(width)}" height="{px(height)}" font-family="sans-serif" font-size="12" fill="#333">
     <rect x="0" y="0" width="{px(width)}" height="{px(height)}" fill="#fff"/>
     <text x="{px(left_margin)}" y="24">Large marks are melody. Red crosses are omitted notes: point at one to see why.</text>
-    {shapes}
-    </svg>
-    """
-  picture.xml()
+
+    """)
+  for index, rail in marimba.rails {
+    chart.add_rail(index)
+    for arm in 0..rail.arms.size { chart.add_arm(index, arm) }
+  }
+
+  for run in runs(seconds + 1, shapes_per_piece) { chart.pieces.push(:seconds(run)) }
+  for run in runs(entries.size, shapes_per_piece) { chart.pieces.push(:marks(run)) }
+  chart.add_fixed("\n</svg>")
+  chart
 }
 
-fn draw_rail(edit shapes: List<Html>, panel: Panel, rail: Rail, seconds: Int) {
-  bottom = y(seconds * ticks_per_second)
-  shapes.push("""
-    <text x="{px(panel.left)}" y="56" font-size="16" font-weight="bold">{rail.name}</text>
+fn runs(count: Size, longest: Size) -> List<Run> {
+  List.filled_by(count.ceil_div(longest), index => {
+    Run { first: index * longest, end: min((index + 1) * longest, count) }
+  })
+}
+
+fn Chart.add_fixed(edit self, take text: Text) { @pieces.push(:fixed(text)) }
+
+fn Chart.add_rail(edit self, index: Size) {
+  (rail, panel) = (@marimba.rails[index], @panels[index])
+  bottom = y(@seconds * ticks_per_second)
+  @add_fixed("""
+    <text x="{px(panel.left)}" y="56" font-size="16" font-weight="bold">{escape(rail.name)}</text>
     <rect x="{px(panel.left)}" y="{px(y(0))}" width="{px(panel_width)}" height="{px(bottom - y(0))}" fill="#fbf7f0"/>
     """)
 
-  for bar in rail.bars {
-    x = panel.x(bar.position)
-    shapes.push("""
+  for bar in 0..rail.bars.size {
+    x = panel.x(rail.bars[bar].position)
+    @add_fixed("""
       <line x1="{px(x)}" y1="{px(y(0))}" x2="{px(x)}" y2="{px(bottom)}" stroke="#e6dccb"/>
       """)
-    for second in 0..seconds by seconds_between_bar_names {
-      at = y(second * ticks_per_second) - 8.0
-      shapes.push("""
-        <text transform="translate({px(x + 3.0)} {px(at)}) rotate(-90)" font-size="9" fill="#8a7b63">{pitch.name(bar.pitch)}</text>
-        """)
+    for labels in runs(@seconds.ceil_div(seconds_between_bar_names), 2 * @shapes_per_piece) {
+      @pieces.push(:bar_names(index, bar, labels))
     }
   }
 }
 
-// Returns the ticks from 0 to `end` at which an arm's path bends, and its position on each.
-fn corners(motion: Motion, arm: Size, end: Int) -> List<(Int, Int)> {
-  var path = List<(Int, Int)>()
-  places = motion.paths[arm]
-  for index, tick in motion.keys {
-    if tick < 0 { continue }
-    has_moved = tick == 0 or places[index - 1] != places[index]
-    will_move = places.get(index + 1) is some(next) and next != places[index]
-    if has_moved or will_move { path.push((tick, places[index])) }
-  }
+// The ribbon's outline goes down its left edge and back up its right one.
+fn Chart.add_arm(edit self, rail: Size, arm: Size) {
+  tick_0 = @performance.tracks[rail].motion.keys.partition_point(tick => tick < 0)
+  first_x = @panels[rail].x(@path(rail, arm)[tick_0])
+  key_runs = runs(@path(rail, arm).size, points_per_shape * @shapes_per_piece)
+  @add_fixed("""
+    <text x="{px(first_x)}" y="84" text-anchor="middle" font-weight="bold" fill="{color(arm)}">{escape(@marimba.rails[rail].arms[arm].name)}</text>
+    <polygon points="
+    """)
+  for keys in key_runs { @pieces.push(:points(rail, arm, :left, keys)) }
+  @add_fixed(@last_point(rail, arm, :left) + @last_point(rail, arm, :right))
+  for keys in reverse key_runs { @pieces.push(:points(rail, arm, :right, keys)) }
 
-  path.push((end, places[places.size - 1]))
-  path
-}
-
-fn draw_arm(edit shapes: List<Html>, panel: Panel, motion: Motion, arm: Size, end: Int) {
-  path = corners(motion, arm, end)
-  half_width = motion.rail.arms[arm].width / 2
-  points = edge(panel, path, 0)
-  outline = edge(panel, path, -half_width) + edge(panel, path.reversed(), half_width)
-  shapes.push("""
-    <text x="{px(panel.x(path[0].1))}" y="84" text-anchor="middle" font-weight="bold" fill="{color(arm)}">{motion.rail.arms[arm].name}</text>
-    <polygon points="{outline}" fill="{color(arm)}" opacity="0.25"/>
-    <polyline points="{points}" fill="none" stroke="{color(arm)}"/>
+  @add_fixed("""
+    " fill="{color(arm)}" opacity="0.25"/>
+    <polyline points="
+    """)
+  for keys in key_runs { @pieces.push(:points(rail, arm, :middle, keys)) }
+  @add_fixed("""
+    {@last_point(rail, arm, :middle)}" fill="none" stroke="{color(arm)}"/>
     """)
 }
 
-fn edge(panel: Panel, path: [(Int, Int)], shift: Int) -> Text {
-  var points = ""
-  for (tick, position) in path { points.add("{px(panel.x(position + shift))},{px(y(tick))} ") }
-  points
+fn Chart.path(self, rail: Size, arm: Size) -> [Place] {
+  @performance.tracks[rail].motion.paths[arm]
 }
 
-fn note_mark(marimba: Machine, panels: [Panel], entry: Entry) -> Html {
-  note = entry.note
-  radius = dot_radius(note.part)
-  x = match entry.outcome {
-    :struck(rail, strike) => return """
-      <circle cx="{px(panels[rail].x(strike.target.position))}" cy="{px(y(note.tick))}" r="{radius}" fill="{color(strike.arm)}"><title>{report.describe(note)}</title></circle>
-      """
-    :no_bar => left_margin - 14.0
-    :out_of_range(rail) | :blocked(rail, _) | :undecided(rail, _) =>
-      panels[rail].x(marimba.rails[rail].position_of(note.pitch) else panic("a note lost its bar"))
+fn Chart.edge_offset(self, rail: Size, arm: Size, edge: Edge) -> Int {
+  edge.side * (@marimba.rails[rail].arms[arm].width / 2)
+}
+
+fn Chart.last_point(self, rail: Size, arm: Size, edge: Edge) -> Text {
+  path = @path(rail, arm)
+  x = @panels[rail].x(path[path.size - 1] + @edge_offset(rail, arm, edge))
+  "{px(x)},{px(y(@seconds * ticks_per_second))} "
+}
+
+pub fn Chart.piece_count(self) -> Size { @pieces.size }
+
+// The file is its pieces in order.
+pub fn Chart.piece(self, index: Size) -> Text {
+  var out = ""
+  match @pieces[index] {
+    :fixed(text) => out.add(text)
+    :bar_names(rail, bar, labels) => @draw_bar_names(edit out, rail, bar, labels)
+    :points(rail, arm, edge, keys) => @draw_points(edit out, rail, arm, edge, keys)
+    :seconds(run) => @draw_seconds(edit out, run)
+    :marks(run) => @draw_marks(edit out, run)
   }
 
-  reason = report.why_omitted(marimba, entry) else panic("an omitted note has no reason")
-  half = radius + 2.0  // A cross is larger than a dot, so that it's easy to find.
-  side = 2.0 * half
-  """
-    <path d="M{px(x - half)},{px(y(note.tick) - half)} l{side},{side} m0,-{side} l-{side},{side}" stroke="#d7191c" stroke-width="2"><title>{report.describe(note)}: {reason}</title></path>
+  out
+}
+
+fn Chart.draw_bar_names(self, edit out: Text, rail: Size, index: Size, labels: Run) {
+  bar = @marimba.rails[rail].bars[index]
+  before = "<text transform=\"translate({px(@panels[rail].x(bar.position) + 3.0)} "
+  after = """
+    ) rotate(-90)" font-size="9" fill="#8a7b63">{pitch.name(bar.pitch)}</text>
     """
+  for label in labels.first..labels.end {
+    out.add(before)
+    add_tenths(edit out, tenths_down(label * seconds_between_bar_names * ticks_per_second) - 80)
+    out.add(after)
+  }
+}
+
+// Adds a point for each key from tick 0 on at which the arm's path bends.
+fn Chart.draw_points(self, edit out: Text, rail: Size, arm: Size, edge: Edge, run: Run) {
+  keys = @performance.tracks[rail].motion.keys[..]
+  path = @path(rail, arm)
+  (panel, offset) = (@panels[rail], @edge_offset(rail, arm, edge))
+
+  // Which keys those are is hard to predict, so they're picked out with no branch.
+  var corners = List.filled(run.end - run.first, Size(0)), count: Size = 0
+  for key in run.first..run.end {
+    moves = (path[key] != path[max(key - 1, 0)]) | (path[key] != path[min(key + 1, path.size - 1)])
+    corners[count] = key
+    count += Int((keys[key] == 0) | ((keys[key] > 0) & moves))
+  }
+
+  corners.truncate(count)
+  if edge is :right { corners.reverse() }
+  for key in corners {
+    add_one_place(edit out, panel.x(path[key] + offset))
+    out.push(',')
+    add_tenths(edit out, tenths_down(keys[key]))
+    out.push(' ')
+  }
+}
+
+fn Chart.draw_seconds(self, edit out: Text, run: Run) {
+  (left, right) = (px(left_margin), px(@width - panel_gap))
+  for second in run.first..run.end {
+    at = tenths_down(second * ticks_per_second) / 10
+    out.add("""
+      <line x1="{left}" y1="{at}.0" x2="{right}" y2="{at}.0" stroke="#000" opacity="0.15"/>
+      <text x="10" y="{at + 4}.0">{second / 60}:{second % 60 / 10}{second % 10}</text>
+      """)
+  }
+}
+
+fn Chart.draw_marks(self, edit out: Text, run: Run) {
+  // A note that has no bar is marked in the margin.
+  var x_by_pitch = [left_margin - 14.0; pitch.count]
+  for index, rail in @marimba.rails {
+    for bar in rail.bars { x_by_pitch[bar.pitch] = @panels[index].x(bar.position) }
+  }
+
+  for entry in @entries[run.first..run.end] {
+    x = x_by_pitch[entry.note.pitch]
+    if entry.outcome is :struck(_, strike) {
+      draw_dot(edit out, entry.note, x, strike.arm)
+    } else {
+      @draw_cross(edit out, entry, x)
+    }
+  }
+}
+
+fn draw_dot(edit out: Text, note: Note, x: F64, arm: Size) {
+  out.add(`<circle cx="`)
+  add_one_place(edit out, x)
+  out.add(`" cy="`)
+  add_tenths(edit out, tenths_down(note.tick))
+  out.add("\" r=\"{mark(note.part).radius}\" fill=\"{color(arm)}\"><title>")
+  report.describe(edit out, note)
+  out.add("</title></circle>")
+}
+
+fn Chart.draw_cross(self, edit out: Text, entry: Entry, x: F64) {
+  shape = mark(entry.note.part)
+  out.add(`<path d="M`)
+  add_one_place(edit out, x - F64(shape.corner) / 10.0)
+  out.push(',')
+  add_tenths(edit out, tenths_down(entry.note.tick) - shape.corner)
+  out.add(" {shape.cross}\" stroke=\"#d7191c\" stroke-width=\"2\"><title>")
+  report.describe(edit out, entry.note)
+  @wording.add_reason(edit out, entry)
+  out.add("</title></path>")
 }

@@ -1,4 +1,7 @@
+import random
 import ./machine
+import ./plain_text
+import ./samples
 import ./score
 
 // Its panel has a pixel for each millimeter, and position 0 is at x = 110.
@@ -13,7 +16,11 @@ fn chart_of(phrases: Str) -> Text {
   marimba = machine.parse(one_arm)
   notes = score.parse("tempo 60\n{phrases}")
   entries = plan.make(marimba, notes, 8)
-  draw(marimba, entries, Performance(marimba, entries), notes.last()?.tick else 0)
+  whole_file(Chart(marimba, entries, Performance(marimba, entries), notes.last()?.tick else 0))
+}
+
+fn whole_file(chart: Chart) -> Text {
+  List.filled_by(chart.piece_count(), index => chart.piece(index)).join("")
 }
 
 test "an arm's path goes through its strikes, and waits out each delay" {
@@ -35,4 +42,32 @@ test "each omitted note is a cross that gives its reason" {
 test "names are escaped, and an empty score still has a chart" {
   svg = chart_of("")
   expect svg.contains(">&lt;front&gt;</text>") and svg.contains(">a&amp;b</text>")
+}
+
+test "the chart and the list are those of the plain code, however they're divided up" (seed: u32) {
+  var rng = random.new(seed)
+  marimba = Machine { rails: [samples.any_rail(edit rng, 60), samples.any_rail(edit rng, 80)] }
+  var text = "tempo {20 + rng.below(400)}"
+  for part in Part.all {
+    text.add("\n{part.name} {rng.below(4)} 1/{1 + rng.below(16)}")
+    for _ in 0..12 { text.add(" {pitch.name(58 + rng.below(44))}") }
+  }
+
+  notes = score.parse(text)
+  var entries = plan.make(marimba, notes, 2)
+  for edit entry in entries {
+    if entry.outcome is :blocked(rail, obstacle) and rng.chance(0.3) {
+      entry.outcome = :undecided(rail, obstacle)
+    }
+  }
+
+  performance = Performance(marimba, entries)
+  last_note = notes[notes.size - 1].tick
+  expect whole_file(Chart(marimba, entries, performance, last_note, 1 + rng.below(5)))
+    == plain_text.draw(marimba, entries, performance, last_note)
+  expect Wording.plain(marimba).omitted_list(entries) == plain_text.omitted_list(marimba, entries)
+}
+
+test "tenths of a pixel are rounded as floats are" (tick: Tick) {
+  expect "{tenths_down(tick) / 10}.{tenths_down(tick) % 10}" == px(y(tick))
 }

@@ -5,7 +5,7 @@ import file_changes
 import io
 import system
 import ./beam
-import ./chart
+import ./chart { Chart }
 import ./lines { Mistake }
 import ./machine
 import ./performance { Performance }
@@ -49,6 +49,8 @@ inline fn save_in_pieces(path: Path, count: Size, piece: concurrent fn(Size) -> 
   })
 }
 
+const notes_per_piece = 2048
+
 fn run(options: Options) {
   machine_path = options.machine.path()
   score_path = options.score.path()
@@ -75,8 +77,12 @@ fn run(options: Options) {
 
     io.make_folders(folder)
     save_in_pieces(sound_path, sound.piece_count(), index => sound.piece(index))
-    io.save(chart_path, chart.draw(marimba, entries, performance, last_note))
-    io.save(list_path, report.omitted_list(marimba, entries))
+    picture = Chart(marimba, entries, performance, last_note)
+    save_in_pieces(chart_path, picture.piece_count(), index => picture.piece(index).into_bytes())
+    wording = report.Wording.plain(marimba)
+    save_in_pieces(list_path, entries.size.ceil_div(notes_per_piece), index => {
+      wording.omitted_list(entries.chunk_up_to(index, notes_per_piece)).into_bytes()
+    })
   } catch io.Error(e) {
     fail Failure.write_failed(e.unquoted())
   }

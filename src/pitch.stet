@@ -22,7 +22,9 @@ pub fn parse(word: Str) -> Pitch? {
   Pitch.of(12 * (octave + 1) + semitone + shift)
 }
 
-pub fn name(pitch: Pitch) -> Text { "{names[pitch % 12]}{pitch / 12 - 1}" }
+const full_names: List<Text> = List.filled_by(count, pitch => "{names[pitch % 12]}{pitch / 12 - 1}")
+
+pub fn name(pitch: Pitch) -> Str { full_names[pitch] }
 
 expect parse("C4") == 60 and parse("F#3") == 54 and parse("Bb5") == 82 and parse("Cb4") == 59
 expect parse(each("", "C", "H4", "c4", "C##4", "C10", "Cb0", "G#9")) is none

@@ -1,52 +1,88 @@
 // The list of omitted notes, and the summary of a run.
+import ./decimals { add_digit }
 import ./machine { Machine }
 import ./pitch
 import ./plan { Entry, Obstacle }
-import ./rail { Rail }
 import ./score { Note, Part, ticks_per_second }
 
+// The words of a reason that come from a rail's names.
+data RailWords { too_short: Text, arm_needs: List<Text> }
+
+// The words that may need escaping, which is done just once.
+pub type Wording { rails: List<RailWords>, gave_up: Text }
+
+pub fn Wording.new(marimba: Machine, escape: fn(Str) -> Text) -> Wording {
+  rails = marimba.rails.map(rail => RailWords {
+    too_short: escape("rail {rail.name} is too short for any arm to get there"),
+    arm_needs: rail.arms.map(arm => escape("{rail.name}/{arm.name} needs ")),
+  })
+
+  Wording { rails, gave_up: escape(" (other choices of arms weren't all tried)") }
+}
+
+pub fn Wording.plain(marimba: Machine) -> Wording { Wording(marimba, words => words) }
+
 // Has a line for each note that isn't struck, in order of time.
-pub fn omitted_list(marimba: Machine, entries: [Entry]) -> Text {
+pub fn Wording.omitted_list(self, entries: [Entry]) -> Text {
   var list = ""
   for entry in entries {
-    if why_omitted(marimba, entry) is some(reason) {
-      list.add("{describe(entry.note)}: {reason}\n")
-    }
+    if entry.outcome is :struck(_, _) { continue }
+    describe(edit list, entry.note)
+    @add_reason(edit list, entry)
+    list.push('\n')
   }
 
   list
 }
 
-pub fn why_omitted(marimba: Machine, entry: Entry) -> Text? {
-  claim (result is none) == (entry.outcome is :struck(_, _))
+// Appends a colon and why the note is omitted, or nothing if it's struck.
+pub fn Wording.add_reason(self, edit out: Text, entry: Entry) {
+  tested claim (out.size == old out.size) == (entry.outcome is :struck(_, _))
 
   match entry.outcome {
-    :struck(_, _) => none
-    :no_bar => "the machine has no such bar"
-    :out_of_range(rail) => "rail {marimba.rails[rail].name} is too short for any arm to get there"
-    :blocked(rail, obstacle) => describe_obstacle(marimba.rails[rail], obstacle)
-    :undecided(rail, obstacle) =>
-      "{describe_obstacle(marimba.rails[rail], obstacle)} (other choices of arms weren't all tried)"
+    :struck(_, _) => {}
+    :no_bar => out.add(": the machine has no such bar")
+    :out_of_range(rail) => out.add(": {@rails[rail].too_short}")
+    :blocked(rail, obstacle) => add_obstacle(edit out, @rails[rail], obstacle)
+    :undecided(rail, obstacle) => {
+      add_obstacle(edit out, @rails[rail], obstacle)
+      out.add(@gave_up)
+    }
   }
 }
 
-pub fn describe(note: Note) -> Text {
-  beat = note.beat.to_fixed(3).without_trailing_zeros()
-  "{timestamp(note.tick)} {note.part.name} {pitch.name(note.pitch)} (line {note.line}, beat {beat})"
+pub fn describe(edit out: Text, note: Note) {
+  add_timestamp(edit out, note.tick)
+  out.add(" {note.part.name} {pitch.name(note.pitch)} (line {note.line}, beat ")
+  decimals.add_up_to_three_places(edit out, note.beat)
+  out.push(')')
 }
 
-fn describe_obstacle(rail: Rail, obstacle: Obstacle) -> Text {
+fn add_obstacle(edit out: Text, words: RailWords, obstacle: Obstacle) {
   other = obstacle.note
-  "{rail.name}/{rail.arms[obstacle.arm].name} needs {obstacle.shortfall} ms more between this and "
-    + "{other.part.name} {pitch.name(other.pitch)} at {timestamp(other.tick)}"
+  out.add(": {words.arm_needs[obstacle.arm]}{obstacle.shortfall} ms more between this and ")
+  out.add("{other.part.name} {pitch.name(other.pitch)} at ")
+  add_timestamp(edit out, other.tick)
 }
 
-pub fn timestamp(tick: Size) -> Text {
+fn add_timestamp(edit out: Text, tick: Size) {
   seconds = tick / ticks_per_second
-  "{seconds / 60}:{(seconds % 60).zero_pad(2)}.{(tick % ticks_per_second).zero_pad(3)}"
+  out.add("{seconds / 60}:")
+  add_digit(edit out, seconds % 60 / 10)
+  add_digit(edit out, seconds)
+  out.push('.')
+  add_digit(edit out, tick / 100)
+  add_digit(edit out, tick / 10)
+  add_digit(edit out, tick)
 }
 
-expect timestamp(0) == "0:00.000" and timestamp(3_665_007) == "61:05.007"
+test "a timestamp has minutes, seconds and milliseconds" {
+  for (tick, expected) in [(0, "0:00.000"), (3_665_007, "61:05.007")] {
+    var out = ""
+    add_timestamp(edit out, tick)
+    expect out == expected
+  }
+}
 
 // Returns a line for each part.
 pub fn summary(entries: [Entry]) -> List<Text> {

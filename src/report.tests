@@ -15,7 +15,7 @@ const two_arms = """
 // A beat is a tick.
 fn omitted(phrases: Str) -> Text {
   marimba = machine.parse(two_arms)
-  omitted_list(marimba, plan.make(marimba, score.parse("tempo 60000\n{phrases}"), 8))
+  Wording.plain(marimba).omitted_list(plan.make(marimba, score.parse("tempo 60000\n{phrases}"), 8))
 }
 
 test "a note that no arm can ever play" {
@@ -41,7 +41,9 @@ test "a melody note is only ever blamed on another" {
 test "the list says so when the search gave up on a note" {
   note = Note { tick: 0, pitch: 60, part: :melody, beat: 0.0, line: 1 }
   entry = Entry { note, outcome: :undecided(0, Obstacle { arm: 1, note, shortfall: 7 }) }
-  expect why_omitted(machine.parse(two_arms), entry)
-    == "front/high needs 7 ms more between this and melody C4 at 0:00.000 "
+  var reason = ""
+  Wording.plain(machine.parse(two_arms)).add_reason(edit reason, entry)
+  expect reason
+    == ": front/high needs 7 ms more between this and melody C4 at 0:00.000 "
       + "(other choices of arms weren't all tried)"
 }
