@@ -1,13 +1,12 @@
 // mallets MACHINE SCORE FOLDER
 import cli
-import cores
-import file_changes
 import io
 import system
 import ./beam
 import ./chart { Chart }
 import ./lines { Mistake }
 import ./machine
+import ./output
 import ./performance { Performance }
 import ./plan
 import ./recording
@@ -35,22 +34,6 @@ fn load<T: Owned>(path: Path, parse: fn(Str) -> T fails Mistake) -> T {
   }
 }
 
-// Replaces a file whole. Its pieces are made on all cores, and only a few are in memory at a time.
-inline fn save_in_pieces(path: Path, count: Size, piece: concurrent fn(Size) -> List<u8>) {
-  file_changes.save_by_writer(path, (edit file) => {
-    indexes = List.filled_by(count, index => Size(index))
-    file = cores.fold(
-      indexes,
-      :in_order,
-      file.take(),
-      index => piece(index),
-      (edit out, take bytes) => out.add(bytes),
-    )
-  })
-}
-
-const notes_per_piece = 2048
-
 fn run(options: Options) {
   machine_path = options.machine.path()
   score_path = options.score.path()
@@ -69,20 +52,16 @@ fn run(options: Options) {
   chart_path: Path = "{folder}/motion.svg"
   list_path: Path = "{folder}/omitted.txt"
   {
-    for output in [sound_path, chart_path, list_path] {
-      if io.is_same_file(output, machine_path) or io.is_same_file(output, score_path) {
-        fail Failure.bad_input("{output} is an input, so choose another folder")
+    for path in [sound_path, chart_path, list_path] {
+      if io.is_same_file(path, machine_path) or io.is_same_file(path, score_path) {
+        fail Failure.bad_input("{path} is an input, so choose another folder")
       }
     }
 
     io.make_folders(folder)
-    save_in_pieces(sound_path, sound.piece_count(), index => sound.piece(index))
-    picture = Chart(marimba, entries, performance, last_note)
-    save_in_pieces(chart_path, picture.piece_count(), index => picture.piece(index).into_bytes())
-    wording = report.Wording.plain(marimba)
-    save_in_pieces(list_path, entries.size.ceil_div(notes_per_piece), index => {
-      wording.omitted_list(entries.chunk_up_to(index, notes_per_piece)).into_bytes()
-    })
+    output.save(sound_path, :sound(sound))
+    output.save(chart_path, :chart(Chart(marimba, entries, performance, last_note)))
+    output.save(list_path, :omitted(report.Wording.plain(marimba), entries))
   } catch io.Error(e) {
     fail Failure.write_failed(e.unquoted())
   }

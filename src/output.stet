@@ -1,0 +1,65 @@
+// Saves the output files. All cores make a file's pieces, and only a few are in memory at a time.
+import file_changes
+import parallel { Limits, Step }
+import ./chart { Chart }
+import ./plan { Entry }
+import ./recording { Recording }
+import ./report { Wording }
+
+pub type Output = sound(read Recording) | chart(read Chart) | omitted(read Wording, [Entry])
+
+const notes_per_piece = 2048
+const pieces_in_memory = 10
+
+fn Output.piece_count(self) -> Size {
+  match self {
+    :sound(recording) => recording.piece_count()
+    :chart(chart) => chart.piece_count()
+    :omitted(_, entries) => entries.size.ceil_div(notes_per_piece)
+  }
+}
+
+fn Output.piece(self, index: Size) -> List<u8> {
+  match self {
+    :sound(recording) => recording.piece(index)
+    :chart(chart) => chart.piece(index).into_bytes()
+    :omitted(wording, entries) =>
+      wording.omitted_list(entries.chunk_up_to(index, notes_per_piece)).into_bytes()
+  }
+}
+
+// A step that needs nothing from any other.
+type MakePiece { output: Output, index: Size }
+
+MakePiece is Step {
+  fn reads(self, _stage: Size, _slot: Size, _earlier: [List<u8>?]) -> Size? { none }
+  fn writes(self, _slot: Size) -> Bool { false }
+
+  fn run(
+    take self,
+    _stage: Size,
+    take _work: Bool?,
+    take _inputs: List<List<u8>?>,
+  ) -> (List<u8>, Bool?) {
+    (@output.piece(@index), none)
+  }
+}
+
+// Replaces the file whole.
+//
+// This thread does all the writing, so the disk gets the bytes as they come. With `cores.fold`,
+// whose writes move from core to core, they all waited for the last sync, which doubled the time.
+pub fn save(path: Path, output: Output) {
+  file_changes.save_by_writer(path, (edit file) => {
+    var no_slots = List<List<List<u8>>>()
+    _ = parallel.run_ahead(
+      next: (index, _) => if index < output.piece_count() { some(index) } else { none },
+      planner: (),
+      plan: (_, index) => ((), [MakePiece { output, index }].list()),
+      edit no_slots,
+      Limits { items: pieces_in_memory },
+      total: (),
+      add: (_, bytes) => file.add(bytes),
+    )
+  })
+}
