@@ -8,7 +8,6 @@
 // branches only have to be merged. It also makes the same demand of every parent, and rewinding a
 // join gives the join of its rewound parts. So only parents and demands are rewound, and a
 // candidate gets a row of its own only if it's kept.
-import hint
 import masks
 import cpu/simd512
 import ./covering { Covered, Index, PlanSet, group_size }
@@ -169,7 +168,6 @@ inline fn Brancher.find_able<n>(edit self, rows: [[Reach; n]], over_bar: [Reach;
 
 // Lists the candidates that no earlier one of their own branch covers.
 simd fn Brancher.list_candidates<n>(edit self, costs: [Int]) {
-  hint.no_inline()
   edit keys = @parent_keys[..costs.size]
   var key = 0, last_cost = 0
   for parent, cost in costs {
@@ -205,7 +203,6 @@ simd fn Brancher.list_candidates<n>(edit self, costs: [Int]) {
 // Merges the branches into `kept` until that's full, leaving out each candidate that's covered by
 // one from another branch. Returns how many it kept.
 simd fn Brancher.keep_cheapest<n>(edit self, rows: [[Reach; n]]) -> Size {
-  hint.no_inline()
   simd512.enable()
   (candidates, demands, covered) = (@candidates[..], @demands[..n + 1], @covered[..])
   groups = covered.size

@@ -271,8 +271,8 @@ fn Chart.draw_marks(self, edit out: Text, run: Run) {
 
   for entry in @entries[run.first..run.end] {
     x = x_by_pitch[entry.note.pitch]
-    if entry.outcome is :struck(_, strike) {
-      draw_dot(edit out, entry.note, x, strike.arm)
+    if entry.outcome is :struck(_, arm) {
+      draw_dot(edit out, entry.note, x, arm)
     } else {
       @draw_cross(edit out, entry, x)
     }

@@ -4,7 +4,6 @@
 // beam share most of their strikes, so each side has only a few different *levels* among them. For
 // each level the index keeps the set of the plans that are above it. The plans that don't cover a
 // row are then the union of one set for each side.
-import hint
 import cpu/simd
 import cpu/simd512
 import ./rail { microns_per_mm }
@@ -66,7 +65,6 @@ inline fn levels_of<n, count>(rows: [[Reach; n]], arm: Size) -> ([u32; count], [
 pub simd fn Index.build<n>(edit self, edit rows: List<[Reach; n]>, demands: [[Reach; n]]) {
   require demands.size == n
 
-  hint.no_inline()
   simd512.enable()
   plan_count = rows.size
   @group_count = plan_count.ceil_div(group_size)
@@ -101,7 +99,6 @@ pub simd fn Index.build<n>(edit self, edit rows: List<[Reach; n]>, demands: [[Re
 simd fn Index.index_side<n>(edit self, side: Size, demanded: [u32; n]) {
   require side < 2 * n
 
-  hint.no_inline()
   simd512.enable()
   edit groups = @groups[..@group_count]
   start = @levels.size
@@ -185,7 +182,6 @@ pub data Covered<n> {
 
 // For each group and arm, `able` has the plans that can make that arm's strike.
 pub simd fn Index.covered<n>(self, group: Size, able: [[PlanSet; n]]) -> Covered<n> {
-  hint.no_inline()
   simd512.enable()
   simd.enable_gathers()
   var covered = Covered<n> { after_strike: [PlanSet(0); n], by_same_strike: [PlanSet(0); n] }

@@ -1,17 +1,18 @@
 // mallets MACHINE SCORE FOLDER
 import cli
 import io
+import parallel
 import system
 import ./beam
 import ./chart { Chart }
 import ./lines { Mistake }
-import ./machine
+import ./machine { Machine }
 import ./output
-import ./performance { Performance }
-import ./plan
+import ./performance { Performance, planned_hits }
+import ./plan { Entry }
 import ./recording
 import ./report
-import ./score
+import ./score { Hit }
 
 // Plans a score for a mechanical marimba, and writes sound.wav, motion.svg and omitted.txt.
 data Options {
@@ -34,18 +35,25 @@ fn load<T: Owned>(path: Path, parse: fn(Str) -> T fails Mistake) -> T {
   }
 }
 
+fn checked_performance(marimba: Machine, entries: [Entry], planned: [Hit]) -> Performance {
+  performance = Performance(marimba, entries)
+  performance.check(planned)
+  performance
+}
+
 fn run(options: Options) {
   machine_path = options.machine.path()
   score_path = options.score.path()
   marimba = load(machine_path, text => machine.parse(text))
-  notes = load(score_path, text => score.parse(text))
-  entries = plan.make(marimba, notes, options.beam)
-  performance = Performance(marimba, entries)
-  last_note = notes.last()?.tick else 0
+  entries = plan.make(marimba, load(score_path, text => score.parse(text)), options.beam)
+  last_note = entries.last()?.note.tick else 0
 
-  // This checks every hit, so nothing is written for a plan that can't be played.
-  hits = performance.run()
-  sound = recording.rehearse(hits, last_note)
+  // Every hit is checked here, so nothing is written for a plan that can't be played.
+  hits = planned_hits(entries)
+  (performance, sound) = parallel.both_complete(
+    () => checked_performance(marimba, entries, hits),
+    () => recording.rehearse(hits, last_note),
+  )
 
   folder = options.folder.path()
   sound_path: Path = "{folder}/sound.wav"

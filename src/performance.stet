@@ -2,51 +2,68 @@
 //
 // A hammer isn't told its note. It's fired, and after its delay it hits whichever bar is under it.
 // What it hits is then compared with the plan, so a slip in the planner can't pass for music.
+import parallel
 import ./machine { Machine }
+import ./mechanics { Strike, Target }
 import ./motion { Motion }
-import ./pitch { Pitch }
 import ./plan { Entry }
-import ./rail { Position }
-import ./score { Part }
+import ./rail { Position, Rail }
+import ./score { Hit, Part }
 
 // The part only says how hard the hammer hits.
-data Firing { tick: Int, arm: Size, part: Part }
-pub data Hit { tick: Int, pitch: Pitch, part: Part }
+data Firing { tick: i32, arm: u8, part: Part }
 
 // All that one rail is told: where to move, and when to fire.
 pub type Track { pub readonly motion: Motion, firings: List<Firing> }
 
-pub type Performance { pub readonly tracks: List<Track>, planned: List<Hit> }
+pub type Performance { pub readonly tracks: List<Track> }
 
 pub fn Performance.new(marimba: Machine, entries: [Entry]) -> Performance {
-  var tracks = List<Track>()
-  for index, rail in marimba.rails {
-    var firings = List<Firing>()
-    for entry in entries {
-      if entry.outcome is :struck(on, strike) and on == index {
-        tick = strike.target.tick - rail.arms[strike.arm].delay
-        firings.push(Firing { tick, arm: strike.arm, part: entry.note.part })
-      }
-    }
+  rails = marimba.rails
+  Performance {
+    tracks: parallel.filled_by(rails.size, index => Track(rails[index], index, entries)),
+  }
+}
 
-    firings.sort_by(firing => firing.tick)
-    tracks.push(Track { motion: Motion(rail, plan.strikes_on(entries, index)), firings })
+fn Track.new(rail: Rail, index: Size, entries: [Entry]) -> Track {
+  positions = rail.positions_by_pitch()
+  count = entries.count(entry => entry.outcome is :struck(on, _) and on == index)
+  var strikes = List<Strike>(), firings = List<Firing>()
+  strikes.reserve(count)
+  firings.reserve(count)
+  for entry in entries {
+    if entry.outcome is :struck(on, arm) and on == index {
+      note = entry.note
+      position = positions[note.pitch] else panic("a note lost its bar")
+      strikes.push(Strike { target: Target { tick: note.tick, position }, arm })
+      firings.push(Firing { tick: i32(note.tick - rail.arms[arm].delay), arm, part: note.part })
+    }
   }
 
-  planned = entries
-    .filter(entry => entry.outcome is :struck(_, _))
-    .map(entry => Hit { tick: entry.note.tick, pitch: entry.note.pitch, part: entry.note.part })
-  Performance { tracks, planned }
+  firings.sort_by(firing => firing.tick)
+  Track { motion: Motion(rail, strikes), firings }
+}
+
+// Returns the notes that the plan calls struck.
+pub fn planned_hits(entries: [Entry]) -> List<Hit> {
+  entries.filter_map(entry => if entry.outcome is :struck(_, _) { entry.note.hit() } else { none })
+}
+
+// Stops the program unless the hammers hit just these notes, each on its tick.
+pub fn Performance.check(self, planned: [Hit]) {
+  hits = @run()
+  if hits != planned {
+    panic("the hammers didn't play the plan after {hits.common_prefix(planned).size} hits")
+  }
 }
 
 // Plays the piece through, and returns what the hammers hit, in order of time and then of pitch.
 //
 // The clock jumps to each tick on which anything happens. In between, no hammer is fired or lands
 // and each carriage glides steadily, so one that's in the same place at both ends hasn't moved.
-pub fn Performance.run(self) -> List<Hit> {
+fn Performance.run(self) -> List<Hit> {
   var players = @tracks.map(track => Player(track))
   var hits = List<Hit>()
-  hits.reserve(@planned.size)
   loop {
     var tick = never_again
     for player in players { tick = min(tick, player.wakes_at) }
@@ -58,10 +75,6 @@ pub fn Performance.run(self) -> List<Hit> {
     }
 
     if hits.size > first + 1 { hits[first..].sort_by(hit => hit.pitch) }
-  }
-
-  if hits != @planned {
-    panic("the hammers didn't play the plan after {hits.common_prefix(@planned).size} hits")
   }
 
   hits
@@ -126,6 +139,6 @@ fn Player.let_fall(edit self, track: Track, arm: Size, tick: Int, edit hits: Lis
 
   bar = track.motion.rail.bars.first_where(bar => bar.position == over)
     else panic("a hammer landed between the bars")
-  hits.push(Hit { tick, pitch: bar.pitch, part })
+  hits.push(Hit { tick: i32(tick), pitch: u8(bar.pitch), part })
   @hammers[arm] = :raised
 }

@@ -27,7 +27,9 @@ test "each note is heard on its tick or is omitted, and nothing else is heard" (
   for tick in 0..30 {
     for pitch in 60..81 {
       part = if rng.chance(0.3) { Part.melody } else { Part.accompaniment }
-      if rng.chance(0.1) { notes.push(Note { tick, pitch, part, beat: 0.0, line: 1 }) }
+      if rng.chance(0.1) {
+        notes.push(Note { tick: i32(tick), pitch: u8(pitch), part, beat: 0.0, line: 1 })
+      }
     }
   }
 
@@ -50,12 +52,14 @@ fn two_notes() -> Performance {
 }
 
 test "a hammer is fired before the piece begins, for a note on tick 0" {
-  expect two_notes().run().map(hit => (hit.tick, Int(hit.pitch))) == [(0, 60), (14, 62)]
+  expect two_notes().run().map(hit => (Int(hit.tick), Int(hit.pitch))) == [(0, 60), (14, 62)]
 }
 
 test "a hammer that's fired a tick early or late stops the performance" {
   sim.allow_panics(1)
   var performance = two_notes()
+  planned = performance.run()
+  performance.check(planned)
   performance.tracks[0].firings[each(0, 1)].tick += each(-1, 1)
-  expect tasks.isolated(() => performance.run().size) fails tasks.StopReport { .. }
+  expect tasks.isolated(() => performance.check(planned)) fails tasks.StopReport { .. }
 }

@@ -3,6 +3,9 @@
 // A MIDI note number, from C0 to G9.
 pub type Pitch = Int where 12 <= it <= 127
 
+// The same in one byte, for long lists.
+pub type SmallPitch = u8 where 12 <= it <= 127
+
 // The size of a table that has an item for each pitch.
 pub const count = 128
 

@@ -1,8 +1,7 @@
 // The sound, worked out plainly a tick at a time. The real code has to give just the same samples.
 import math { tau }
-import ./performance { Hit }
 import ./pitch { Pitch }
-import ./score { Part }
+import ./score { Hit, Part }
 
 const samples_per_tick = 48
 const sample_rate = 48_000

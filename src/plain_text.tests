@@ -132,16 +132,20 @@ fn edge(panel: Panel, path: [(Int, Int)], shift: Int) -> Text {
   points
 }
 
+fn position_of(rail: Rail, note: Note) -> Int {
+  rail.position_of(note.pitch) else panic("a note lost its bar")
+}
+
 fn note_mark(marimba: Machine, panels: [Panel], entry: Entry) -> Html {
   note = entry.note
   radius = dot_radius(note.part)
   x = match entry.outcome {
-    :struck(rail, strike) => return """
-      <circle cx="{px(panels[rail].x(strike.target.position))}" cy="{px(y(note.tick))}" r="{radius}" fill="{color(strike.arm)}"><title>{describe(note)}</title></circle>
+    :struck(rail, arm) => return """
+      <circle cx="{px(panels[rail].x(position_of(marimba.rails[rail], note)))}" cy="{px(y(note.tick))}" r="{radius}" fill="{color(arm)}"><title>{describe(note)}</title></circle>
       """
     :no_bar => left_margin - 14.0
     :out_of_range(rail) | :blocked(rail, _) | :undecided(rail, _) =>
-      panels[rail].x(marimba.rails[rail].position_of(note.pitch) else panic("a note lost its bar"))
+      panels[rail].x(position_of(marimba.rails[rail], note))
   }
 
   reason = why_omitted(marimba, entry) else panic("an omitted note has no reason")

@@ -4,20 +4,21 @@ import ./arrange
 import ./beam { Assignment, Request, Width }
 import ./machine { Machine }
 import ./mechanics { ArmSet, Mechanics, Strike, Target, each_arm, only }
+import ./pitch { SmallPitch }
 import ./rail { Rail }
-import ./score { Note }
+import ./score { Hit, Note }
 import ./timeline { Timeline }
 
 // The arm that comes nearest to playing a note, the played note that's most in its way, and how
 // many more ticks there would have to be between the two.
-pub data Obstacle { arm: Size, note: Note, shortfall: Int }
+pub data Obstacle { arm: u8, note: Hit, shortfall: u32 }
 
 pub type Outcome =
-  | struck(rail: Size, Strike)
+  | struck(rail: u32, arm: u8)
   | no_bar
-  | out_of_range(rail: Size)  // An arm could only get there by pushing another off the rail.
-  | blocked(rail: Size, Obstacle)
-  | undecided(rail: Size, Obstacle)  // It's blocked, but some other choice of arms might do.
+  | out_of_range(rail: u32)  // An arm could only get there by pushing another off the rail.
+  | blocked(rail: u32, Obstacle)
+  | undecided(rail: u32, Obstacle)  // It's blocked, but some other choice of arms might do.
 
 pub data Entry { note: Note, outcome: Outcome }
 
@@ -29,32 +30,38 @@ pub fn make(marimba: Machine, notes: [Note], width: Width) -> List<Entry> {
 
   // Each bar lies under one rail, so the rails have nothing to agree on.
   by_rail = parallel.filled_by(marimba.rails.size, index => {
-    plan_rail(marimba.rails[index], index, notes, width)
+    plan_rail(marimba.rails[index], u32(index), notes, width)
   })
 
-  var outcomes = List.filled(notes.size, Outcome.no_bar)
-  for found in by_rail {
-    for (note, outcome) in found { outcomes[note] = outcome }
+  var rail_of: List<Size?> = List.filled(pitch.count, none)
+  for index, rail in marimba.rails {
+    for bar in rail.bars { rail_of[bar.pitch] = index }
   }
 
-  List.filled_by(notes.size, i => Entry { note: notes[i], outcome: outcomes[i] })
+  var taken = List.filled(by_rail.size, 0), entries = List<Entry>()
+  entries.reserve(notes.size)
+  for note in notes {
+    var outcome = Outcome.no_bar
+    if rail_of[note.pitch] is some(rail) {
+      outcome = by_rail[rail][taken[rail]]
+      taken[rail] += 1
+    }
+
+    entries.push(Entry { note, outcome })
+  }
+
+  entries
 }
 
-// Returns one rail's strikes, in order of time.
-pub fn strikes_on(entries: [Entry], rail: Size) -> List<Strike> {
-  entries.filter_map(entry => if entry.outcome is :struck(on, strike) and on == rail {
-    strike
-  } else {
-    none
-  })
-}
-
-// Returns an outcome for each note whose bar is under this rail, with the note's index.
-fn plan_rail(rail: Rail, rail_index: Size, notes: [Note], width: Width) -> List<(Size, Outcome)> {
-  var indexes = List<Size>(), requests = List<Request>()
-  for index, note in notes {
-    position = rail.position_of(note.pitch) else continue
-    indexes.push(index)
+// Returns an outcome for each note whose bar is under this rail.
+fn plan_rail(rail: Rail, rail_index: u32, notes: [Note], width: Width) -> List<Outcome> {
+  positions = rail.positions_by_pitch()
+  count = notes.count(note => positions[note.pitch] is not none)
+  var pitches = List<SmallPitch>(), requests = List<Request>()
+  requests.reserve(count)
+  for note in notes {
+    position = positions[note.pitch] else continue
+    pitches.push(note.pitch)
     requests.push(Request { target: Target { tick: note.tick, position }, part: note.part })
   }
 
@@ -63,25 +70,20 @@ fn plan_rail(rail: Rail, rail_index: Size, notes: [Note], width: Width) -> List<
   undecided = Set.of(arrangement.undecided)
   played = Played(mechanics, requests, arrangement.arms)
   parallel.filled_by(requests.size, at => {
-    outcome: Outcome = if arrangement.arms[at] is some(arm) {
-      :struck(rail_index, Strike { target: requests[at].target, arm })
-    } else if played.nearest_miss(at) is some(miss) {
-      obstacle = Obstacle {
-        arm: miss.arm,
-        note: notes[indexes[miss.other]],
-        shortfall: miss.shortfall,
-      }
-
-      if undecided.has(at) {
-        :undecided(rail_index, obstacle)
-      } else {
-        :blocked(rail_index, obstacle)
-      }
-    } else {
-      :out_of_range(rail_index)
+    if arrangement.arms[at] is some(arm) { return Outcome.struck(rail_index, arm) }
+    miss = played.nearest_miss(at) else return Outcome.out_of_range(rail_index)
+    other = requests[miss.other]
+    obstacle = Obstacle {
+      arm: u8(miss.arm),
+      note: Hit { tick: i32(other.target.tick), pitch: pitches[miss.other], part: other.part },
+      shortfall: u32(miss.shortfall),
     }
 
-    (indexes[at], outcome)
+    if undecided.has(at) {
+      Outcome.undecided(rail_index, obstacle)
+    } else {
+      Outcome.blocked(rail_index, obstacle)
+    }
   })
 }
 

@@ -44,3 +44,10 @@ pub fn Rail.crowded_span(self) -> Int {
 pub fn Rail.position_of(self, pitch: Pitch) -> Position? {
   @bars.first_where(bar => bar.pitch == pitch)?.position
 }
+
+// Returns `position_of` as a table.
+pub fn Rail.positions_by_pitch(self) -> List<Position?> {
+  var positions: List<Position?> = List.filled(pitch.count, none)
+  for bar in @bars { positions[bar.pitch] = bar.position }
+  positions
+}

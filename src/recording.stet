@@ -1,10 +1,9 @@
 // Records a performance as a WAV file: one channel of 16-bit samples, with tick 0 as its first.
 import parallel
 import cpu/simd512
-import ./performance { Hit }
 import ./pitch { Pitch }
 import ./ringing { Bars, Voice, ring_out_ticks, span }
-import ./score { Tick }
+import ./score { Hit, Tick }
 import ./tuning { Block, Tuning, sample_rate, samples_per_tick }
 
 const bytes_per_sample = 2
@@ -14,7 +13,7 @@ const loudest_sample: F32 = 30_000.0
 // The file is made in pieces of `piece_ticks`. It knows what's ringing as each one begins, so they
 // can be made in any order.
 pub type Recording {
-  hits: [Hit],
+  hits: List<Hit>,
   tuning: Tuning,
   ticks: Size,
   piece_ticks: Size,
@@ -27,7 +26,7 @@ const most_stretches = 4
 
 // Plays the piece through once to find its loudest moment. Nothing then clips, and the samples
 // never have to be held in memory. The hits have to be in order of time, and then of pitch.
-pub fn rehearse(hits: [Hit], last_note: Tick, piece_ticks: Size = 2048) -> Recording {
+pub fn rehearse(take hits: List<Hit>, last_note: Tick, piece_ticks: Size = 2048) -> Recording {
   var is_struck = [false; pitch.count]
   for hit in hits { is_struck[hit.pitch] = true }
   tuned = Tuning(bar => is_struck[bar])

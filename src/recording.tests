@@ -1,6 +1,6 @@
 import random
 import ./machine
-import ./performance { Performance }
+import ./performance { Performance, planned_hits }
 import ./plain_sound
 import ./plan
 import ./score
@@ -9,9 +9,9 @@ import ./score
 fn record(phrases: Str) -> List<u8> {
   marimba =
     machine.parse("rail r length 900\narm a width 9 speed 900 delay 20\nbar C4 at 0\nbar C5 at 900")
-  performance =
-    performance.Performance(marimba, plan.make(marimba, score.parse("tempo 60000\n{phrases}"), 1))
-  hits = performance.run()
+  entries = plan.make(marimba, score.parse("tempo 60000\n{phrases}"), 1)
+  hits = planned_hits(entries)
+  Performance(marimba, entries).check(hits)
   whole_file(rehearse(hits, 50))
 }
 
@@ -46,7 +46,7 @@ fn any_hits(edit rng: random.Rng, count: Size, longest_rest: Size) -> List<Hit> 
   var hits = List<Hit>(), tick = 0
   for _ in 0..count {
     part = if rng.chance(0.5) { score.Part.melody } else { score.Part.accompaniment }
-    hits.push(Hit { tick, pitch: bars[rng.below(bars.size)], part })
+    hits.push(Hit { tick: i32(tick), pitch: u8(bars[rng.below(bars.size)]), part })
     tick += rng.below(if rng.chance(0.1) { longest_rest } else { [1, 3, 60][rng.below(3)] })
   }
 
@@ -72,7 +72,7 @@ test "so are those of a piece with rests in which the lowest bars fall silent" {
 }
 
 test "so are those of every bar at once, and of a roll with a hit on every tick" {
-  every_bar = List.filled_by(116, at => Hit { tick: 0, pitch: 12 + at, part: :melody })
-  roll = List.filled_by(900, at => Hit { tick: 1 + at, pitch: 12, part: :melody })
+  every_bar = List.filled_by(116, at => Hit { tick: 0, pitch: u8(12 + at), part: :melody })
+  roll = List.filled_by(900, at => Hit { tick: i32(1 + at), pitch: 12, part: :melody })
   expect_plain_samples(every_bar + roll + [Hit { tick: 11_000, pitch: 12, part: :melody }], 99)
 }

@@ -40,7 +40,11 @@ test "a melody note is only ever blamed on another" {
 
 test "the list says so when the search gave up on a note" {
   note = Note { tick: 0, pitch: 60, part: :melody, beat: 0.0, line: 1 }
-  entry = Entry { note, outcome: :undecided(0, Obstacle { arm: 1, note, shortfall: 7 }) }
+  entry = Entry {
+    note,
+    outcome: :undecided(0, Obstacle { arm: 1, note: note.hit(), shortfall: 7 }),
+  }
+
   var reason = ""
   Wording.plain(machine.parse(two_arms)).add_reason(edit reason, entry)
   expect reason

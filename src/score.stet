@@ -1,6 +1,7 @@
 // Reads a score, and puts each of its notes on a tick. README.md gives the format.
+import parallel
 import ./lines { Line, Mistake }
-import ./pitch { Pitch }
+import ./pitch { SmallPitch }
 
 pub const ticks_per_second = 1000
 const ticks_per_minute = 60 * ticks_per_second
@@ -9,10 +10,16 @@ const ticks_per_minute = 60 * ticks_per_second
 pub const max_tick = 12 * 60 * ticks_per_minute
 
 pub type Tick = Int where 0 <= it <= max_tick
+pub type SmallTick = i32 where 0 <= it <= max_tick  // The same in half the room, for long lists.
 pub type Part = melody | accompaniment
 
 // The beat and the line are only for finding the note in the score.
-pub data Note { tick: Tick, pitch: Pitch, part: Part, beat: F64, line: Int }
+pub data Note { tick: SmallTick, pitch: SmallPitch, part: Part, beat: F64, line: Int }
+
+// A note as it's heard. The part only says how hard the hammer hits.
+pub data Hit { tick: SmallTick, pitch: SmallPitch, part: Part }
+
+pub fn Note.hit(self) -> Hit { Hit { tick: @tick, pitch: @pitch, part: @part } }
 
 // A number of beats. It's kept as a fraction so that triplets never drift.
 data Beats { top: u32, bottom: u32 } where bottom > 0
@@ -35,7 +42,10 @@ pub fn parse(text: Str) -> List<Note> {
   }
 
   if tempo is none { fail Mistake { line: none, message: "there's no tempo" } }
-  notes.sort_by(note => (note.tick, note.pitch, Int(note.part)))
+  parallel.sort_by(
+    edit notes,
+    note => (Int(note.tick) * pitch.count + note.pitch) * 2 + Int(note.part),
+  )
   notes.dedup_by(note => (note.tick, note.pitch))
   notes
 }
@@ -58,14 +68,10 @@ fn add_phrase(edit notes: List<Note>, line: Line, part: Part, tempo: Int) {
       fail line.mistake("{chord} is more than 12 hours into the piece")
     }
 
+    beat = F64(top) / F64(bottom)
     for name in chord.split('+') {
-      notes.push(Note {
-        tick: Int(nearest),
-        pitch: pitch.parse(name) else fail line.mistake("{chord} isn't a pitch, a chord or a rest"),
-        part,
-        beat: F64(top) / F64(bottom),
-        line: line.number,
-      })
+      bar = pitch.parse(name) else fail line.mistake("{chord} isn't a pitch, a chord or a rest")
+      notes.push(Note { tick: i32(nearest), pitch: u8(bar), part, beat, line: line.number })
     }
   }
 }

@@ -2,18 +2,17 @@
 import cpu/simd512
 import ./beam { Request }
 import ./mechanics { ArmSet, Mechanics, only }
-import ./score { max_tick }
+import ./score { SmallTick, max_tick }
 
 const lanes = 16
 
-type NarrowTick = i32 where 0 <= it <= max_tick
 type Interval = i32 where -max_tick <= it <= max_tick
 
 // The lists have an item for each note, and the first two go on for another vector.
 pub type Timeline {
   pub readonly mechanics: read Mechanics,
   pub readonly requests: [Request],
-  ticks: List<NarrowTick>,
+  ticks: List<SmallTick>,
   positions: List<F32>,
   nearby: List<Nearby>,
   pairs: List<Pair>,  // One for each arm of this note, and then of the other.
@@ -35,7 +34,7 @@ data Pair {
 
 // The requests have to be in order of time.
 pub fn Timeline.new(mechanics: Mechanics, requests: [Request]) -> Timeline {
-  var ticks = List.filled(requests.size + lanes, NarrowTick(0))
+  var ticks = List.filled(requests.size + lanes, SmallTick(0))
   var positions = List.filled(requests.size + lanes, F32(0))
   for note, request in requests {
     (ticks[note], positions[note]) = (i32(request.target.tick), F32(request.target.position))
