@@ -24,16 +24,36 @@ pub fn arrange(
   if requests.all(request => request.part is :melody) { return melody }
 
   // Searching both parts together lets the melody take the arms that the accompaniment can spare.
-  wanted = indexes_where(requests.size, note => {
+  var arms = search_some(mechanics, requests, width, note => {
     requests[note].part is :accompaniment or melody.arms[note] is not none
   })
 
-  found = beam.search(mechanics, wanted.map(note => requests[note]), width)
-  var arms = spread(found, wanted, requests.size)
   notes = Timeline(mechanics, requests)
   restore_melody(notes, melody, edit arms)
   _ = repair.add_omitted(notes, edit arms, :accompaniment, effort.accompaniment)
   Arrangement { arms, undecided: melody.undecided }
+}
+
+// Searches as if the score had only the notes that are wanted.
+fn search_some(
+  mechanics: Mechanics,
+  requests: [Request],
+  width: Width,
+  is_wanted: fn(Size) -> Bool,
+) -> Assignment {
+  var wanted = List<Request>()
+  wanted.reserve(requests.size)
+  for note, request in requests {
+    if is_wanted(note) { wanted.push(request) }
+  }
+
+  found = beam.search(mechanics, wanted, width)
+  var arms: Assignment = List.filled(requests.size, none), next = 0
+  for note, edit arm in arms {
+    if is_wanted(note) { (arm, next) = (found[next], next + 1) }
+  }
+
+  arms
 }
 
 fn arrange_melody(

@@ -50,7 +50,7 @@ test "no omitted note would fit, even a melody note with the accompaniment gone"
 }
 
 fn request(tick: Int, mm: Int, is_melody: Bool) -> Request {
-  target = Target { tick, position: mm * 1000 }
+  target = Target(tick, mm * 1000)
   Request { target, part: if is_melody { :melody } else { :accompaniment } }
 }
 

@@ -19,10 +19,10 @@ pub type Width = Int where 1 <= it <= 4096
 
 // How a search is divided up, in notes. It only affects the time and memory that the search takes.
 pub data Split {
-  stretch: Size = 1000,  // The least that's worth a thread.
-  warm_up: Size = 48,  // Searched before a stretch, to make its guess.
-  retry: Size = 48,  // Searched again after a wrong guess, which by then has usually come right.
-  trail: Size = 256,  // Searched before the choices that led nowhere are dropped.
+  stretch: Size = 500,  // The least that's worth a thread.
+  warm_up: Size = 48,   // Searched before a stretch, to make its guess.
+  retry: Size = 48,     // Searched again after a wrong guess, which by then has usually come right.
+  trail: Size = 256,    // Searched before the choices that led nowhere are dropped.
 }
 
 // Enough to keep several cores busy. Each one holds on to three beams.

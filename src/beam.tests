@@ -55,7 +55,7 @@ test "with time to spare, each note goes to the arm whose home is nearest" {
   text = "rail r length 1000\narm a width 50 speed 900 delay 9\narm b width 50 speed 900 delay 9"
   mechanics = Mechanics(machine.parse(text).rails[0])
   requests = [(0, 400), (5000, 600), (10_000, 300)].map(((tick, mm)) => {
-    Request { target: Target { tick, position: mm * 1000 }, part: :melody }
+    Request { target: Target(tick, mm * 1000), part: :melody }
   })
 
   expect search(mechanics, requests, 8) == [some(0), some(1), some(0)]
@@ -86,7 +86,7 @@ test "a wide beam over slow arms, whose margins take many values, agrees with th
   for edit arm in rail.arms { arm.speed /= 7 }
   requests = List.filled_by(60, note => {
     position = samples.pick(edit rng, rail.bars).position
-    Request { target: Target { tick: 61 * note, position }, part: :accompaniment }
+    Request { target: Target(61 * note, position), part: :accompaniment }
   })
 
   expect search(Mechanics(rail), requests, 700) == plain_beam.search(Mechanics(rail), requests, 700)

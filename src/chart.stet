@@ -6,11 +6,10 @@
 import markup
 import ./decimals { add_one_place, add_tenths }
 import ./machine { Machine }
-import ./motion { Place }
 import ./performance { Performance }
 import ./pitch
 import ./plan { Entry }
-import ./rail { Rail }
+import ./rail { Rail, SmallPosition }
 import ./report { Wording }
 import ./score { Note, Part, Tick, ticks_per_second }
 
@@ -184,7 +183,7 @@ fn Chart.add_arm(edit self, rail: Size, arm: Size) {
     """)
 }
 
-fn Chart.path(self, rail: Size, arm: Size) -> [Place] {
+fn Chart.path(self, rail: Size, arm: Size) -> [SmallPosition] {
   @performance.tracks[rail].motion.paths[arm]
 }
 

@@ -4,6 +4,7 @@
 // beam share most of their strikes, so each side has only a few different *levels* among them. For
 // each level the index keeps the set of the plans that are above it. The plans that don't cover a
 // row are then the union of one set for each side.
+import masks
 import cpu/simd
 import cpu/simd512
 import ./rail { microns_per_mm }
@@ -145,17 +146,20 @@ inline fn level_after<n>(groups: [Group<n>], side: Size, level: u32) -> u32? {
 inline fn rank(plans: [Vector; 2], levels: [u32], edit sets: [PlanSet]) -> (Vector, Vector) {
   require sets.size == levels.size
 
-  var low = zeros, high = zeros, low_ranks = zeros, high_ranks = zeros
-  for k in 0..lanes { (low[k], high[k]) = (plans[0][k], plans[1][k]) }
+  var own = [u32(0); group_size], ranks = [u32(0); group_size], low = zeros, high = zeros
+  for half in 0..2 {
+    for k in 0..lanes { own[half * lanes + k] = plans[half][k] }
+  }
+
   for at, level in levels {
-    sets[at] = lanes_where(k => low[k] > level) | (lanes_where(k => high[k] > level) <<% lanes)
-    for k in 0..lanes {
-      low_ranks[k] = if low[k] > level { low_ranks[k] +% 1 } else { low_ranks[k] }
-      high_ranks[k] = if high[k] > level { high_ranks[k] +% 1 } else { high_ranks[k] }
+    sets[at] = masks.bitmask_x32(plan => own[plan] > level)
+    for plan in 0..group_size {
+      ranks[plan] = if own[plan] > level { ranks[plan] +% 1 } else { ranks[plan] }
     }
   }
 
-  (low_ranks, high_ranks)
+  for k in 0..lanes { (low[k], high[k]) = (ranks[k], ranks[lanes + k]) }
+  (low, high)
 }
 
 type Lane = Int where 0 <= it < lanes

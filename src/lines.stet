@@ -5,10 +5,9 @@ pub data Mistake { line: Int?, message: Text }
 
 pub data Line { number: Int, words: List<Str> }
 
-// Returns the lines that have words. A comment begins with a word that starts with #, so that the #
+// Visits the lines that have words. A comment begins with a word that starts with #, so that the #
 // in C#4 doesn't begin one.
-pub fn split(text: Str) -> List<Line> {
-  var lines = List<Line>()
+pub fn each_line<E>(text: Str, visit: fn(Line) fails E) {
   for index, line in text.trim_prefix("\u{feff}").lines() {
     var words = List<Str>()
     for word in line.words() {
@@ -16,10 +15,8 @@ pub fn split(text: Str) -> List<Line> {
       words.push(word)
     }
 
-    if not words.is_empty() { lines.push(Line { number: index + 1, words }) }
+    if not words.is_empty() { visit(Line { number: index + 1, words }) }
   }
-
-  lines
 }
 
 pub fn Line.mistake(self, message: Str) -> Mistake { Mistake { line: @number, message } }
@@ -33,6 +30,10 @@ pub fn Line.whole_number(self, word: Str, what: Str, low: Int, high: Int) -> Int
 }
 
 test "blank lines and comments are skipped, but still counted" {
-  lines = split("\u{feff}# a title\r\n\r\n  bar\tC#4 # a sharp\r\n")
-  expect lines.size == 1 and lines[0].number == 3 and lines[0].words.join(" ") == "bar C#4"
+  var seen = ""
+  each_line("\u{feff}# a title\r\n\r\n  bar\tC#4 # a sharp\r\n", line => {
+    seen.add("{line.number}: {line.words.join(",")};")
+  })
+
+  expect seen == "3: bar,C#4;"
 }

@@ -9,7 +9,7 @@ pub data Machine { rails: List<Rail> }
 
 pub fn parse(text: Str) -> Machine {
   var machine = Machine { rails: [] }
-  for line in lines.split(text) {
+  lines.each_line(text, line => {
     match line.words {
       ["rail", name, "length", length] => machine.add_rail(line, name, length)
       ["arm", name, "width", width, "speed", speed, "delay", delay] =>
@@ -20,7 +20,7 @@ pub fn parse(text: Str) -> Machine {
       ["bar", ..] => fail line.mistake("expected: bar PITCH at MM")
       else => fail line.mistake("a line must begin with rail, arm or bar")
     }
-  }
+  })
 
   if machine.rails.is_empty() { fail Mistake { line: none, message: "there are no rails" } }
   if machine.rails.first_where(rail => rail.arms.is_empty()) is some(rail) {

@@ -3,11 +3,15 @@
 // It's enough to look at strikes two at a time. Each limit on the arms bounds the difference
 // between two positions, so a set of strikes can only be impossible if a chain of those limits
 // leads from one strike to another and doesn't stretch far enough.
-import ./rail { Delay, Position, Rail, Speed }
-import ./score { Tick }
+import ./rail { Delay, Position, Rail, SmallPosition, Speed }
+import ./score { SmallTick, Tick }
 
 // A note as the arms see it: where a hammer has to land, and when.
-pub data Target { tick: Tick, position: Position }
+pub data Target { tick: SmallTick, position: SmallPosition }
+
+pub fn Target.new(tick: Tick, position: Position) -> Target {
+  Target { tick: i32(tick), position: i32(position) }
+}
 
 pub data Strike { target: Target, arm: Size }
 

@@ -3,7 +3,7 @@ import ./machine
 import ./model
 
 fn strike(arm: Size, mm: Int, tick: Tick) -> Strike {
-  Strike { arm, target: Target { tick, position: mm * 1000 } }
+  Strike { arm, target: Target(tick, mm * 1000) }
 }
 
 fn three_arms() -> Mechanics {
@@ -60,8 +60,8 @@ test "nothing clashes beyond the horizon" (seed: u32) {
   for a, first in mechanics.carriages {
     for b, second in mechanics.carriages {
       for (from, to) in [(0, mechanics.slack), (mechanics.slack, 0)] {
-        early = Target { tick: 0, position: first.offset + from }
-        late = Target { tick: mechanics.horizon, position: second.offset + to }
+        early = Target(0, first.offset + from)
+        late = Target(mechanics.horizon, second.offset + to)
         expect not mechanics.clash(
           Strike { target: early, arm: a },
           Strike { target: late, arm: b },

@@ -20,10 +20,8 @@ pub fn tiny_rail(edit rng: random.Rng) -> Rail {
 
 // Returns up to `count` different targets, in order of time.
 pub fn targets(edit rng: random.Rng, rail: Rail, count: Size, ticks: Int) -> List<Target> {
-  var all = List.filled_by(count, _ => Target {
-    tick: rng.below(ticks),
-    position: rng.below(rail.length / mm + 1) * mm,
-  })
+  var all =
+    List.filled_by(count, _ => Target(rng.below(ticks), rng.below(rail.length / mm + 1) * mm))
 
   all.sort_by(target => (target.tick, target.position))
   all.dedup()

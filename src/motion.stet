@@ -1,20 +1,17 @@
 // The paths that a rail's carriages take between their strikes.
 import ./mechanics { Mechanics, Strike }
-import ./rail { Position, Rail, Speed, max_delay, max_length_mm, microns_per_mm }
+import ./rail { Position, Rail, SmallPosition, Speed, max_delay }
 import ./reach { Reach }
 
-// A Position in half the room.
-pub type Place = u32 where it <= max_length_mm * microns_per_mm
-
 // A *key* is a tick on which some hammer is fired or lands. A hammer is fired before tick 0 for a
-// note at the very start. Each arm's path has its place at each key.
+// note at the very start. Each arm's path has its position at each key.
 //
 // The arms glide at a steady speed from each key to the next, and are still before the first key
 // and after the last.
 pub type Motion {
   pub readonly rail: Rail,
   pub readonly keys: List<i32>,
-  pub readonly paths: List<List<Place>>,
+  pub readonly paths: List<List<SmallPosition>>,
 }
   where keys.size > 0
     and (every k in 1..keys.size { keys[k - 1] < keys[k] })
@@ -29,7 +26,7 @@ fn gap(rail: Rail, arm: Int) -> Int {
   max(rail.arms[arm].width, rail.arms[arm - 1].width)
 }
 
-fn can_follow(rail: Rail, speed: Speed, keys: [i32], path: [Place]) -> Bool {
+fn can_follow(rail: Rail, speed: Speed, keys: [i32], path: [SmallPosition]) -> Bool {
   path.size == keys.size
     and (every k in 0..path.size { path[k] <= rail.length })
     and (every k in 1..path.size {
@@ -37,7 +34,7 @@ fn can_follow(rail: Rail, speed: Speed, keys: [i32], path: [Place]) -> Bool {
     })
 }
 
-fn stay_apart(left: [Place], right: [Place], distance: Int) -> Bool {
+fn stay_apart(left: [SmallPosition], right: [SmallPosition], distance: Int) -> Bool {
   left.size == right.size and (every k in 0..left.size { Int(right[k]) - Int(left[k]) >= distance })
 }
 
@@ -57,7 +54,7 @@ pub fn Motion.new(rail: Rail, strikes: [Strike], batch: Size = 4096) -> Motion {
   mechanics = Mechanics(rail)
   count = mechanics.arm_count()
   keys = key_ticks(mechanics, strikes)
-  var paths = List.filled_by(count, _ => List.filled(keys.size, Place(0)))
+  var paths = List.filled_by(count, _ => List.filled(keys.size, SmallPosition(0)))
 
   // Reaches take much more room than paths, so they're worked out for a batch of keys at a time. A
   // batch has to look ahead as far as the horizon, so it lasts at least that long.
@@ -75,7 +72,7 @@ pub fn Motion.new(rail: Rail, strikes: [Strike], batch: Size = 4096) -> Motion {
         lowest = carriage.offset + reach.left_of(range)
         highest = carriage.offset + mechanics.slack - reach.right_of(range)
         position = position.clamp(lowest, highest)
-        place = u32(position)
+        place = i32(position)
       }
     }
 

@@ -9,7 +9,7 @@ import ./report { Wording }
 pub type Output = sound(read Recording) | chart(read Chart) | omitted(read Wording, [Entry])
 
 const notes_per_piece = 2048
-const pieces_in_memory = 10
+const pieces_in_memory = 8
 
 fn Output.piece_count(self) -> Size {
   match self {

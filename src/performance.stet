@@ -35,7 +35,7 @@ fn Track.new(rail: Rail, index: Size, entries: [Entry]) -> Track {
     if entry.outcome is :struck(on, arm) and on == index {
       note = entry.note
       position = positions[note.pitch] else panic("a note lost its bar")
-      strikes.push(Strike { target: Target { tick: note.tick, position }, arm })
+      strikes.push(Strike { target: Target(note.tick, position), arm })
       firings.push(Firing { tick: i32(note.tick - rail.arms[arm].delay), arm, part: note.part })
     }
   }

@@ -62,7 +62,7 @@ fn plan_rail(rail: Rail, rail_index: u32, notes: [Note], width: Width) -> List<O
   for note in notes {
     position = positions[note.pitch] else continue
     pitches.push(note.pitch)
-    requests.push(Request { target: Target { tick: note.tick, position }, part: note.part })
+    requests.push(Request { target: Target(note.tick, position), part: note.part })
   }
 
   mechanics = Mechanics(rail)
@@ -75,7 +75,7 @@ fn plan_rail(rail: Rail, rail_index: u32, notes: [Note], width: Width) -> List<O
     other = requests[miss.other]
     obstacle = Obstacle {
       arm: u8(miss.arm),
-      note: Hit { tick: i32(other.target.tick), pitch: pitches[miss.other], part: other.part },
+      note: Hit { tick: other.target.tick, pitch: pitches[miss.other], part: other.part },
       shortfall: u32(miss.shortfall),
     }
 

@@ -14,6 +14,10 @@ pub const max_speed = 1_000_000
 pub const max_arms = 64  // A set of arms is one word.
 
 pub type Position = Int where 0 <= it <= max_length_mm * microns_per_mm
+
+// The same in half the room, for long lists.
+pub type SmallPosition = i32 where 0 <= it <= max_length_mm * microns_per_mm
+
 pub type Speed = Int where 1 <= it <= max_speed
 pub type Delay = Int where 0 <= it <= max_delay
 

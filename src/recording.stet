@@ -22,7 +22,10 @@ pub type Recording {
 }
 
 // A rehearsal is shared among threads in this many stretches, at most.
-const most_stretches = 4
+const most_stretches = 8
+
+// Each stretch first replays some of the piece before it, so a shorter one gains little.
+const fewest_pieces = 64
 
 // Plays the piece through once to find its loudest moment. Nothing then clips, and the samples
 // never have to be held in memory. The hits have to be in order of time, and then of pitch.
@@ -34,7 +37,7 @@ pub fn rehearse(take hits: List<Hit>, last_note: Tick, piece_ticks: Size = 2048)
   ticks = last_note + ring_out_ticks
   var recording = Recording { hits, tuning: tuned, ticks, piece_ticks, openings: [], gain: 1.0 }
   pieces = ticks.ceil_div(piece_ticks)
-  count = (pieces / 8).clamp(1, most_stretches)
+  count = (pieces / fewest_pieces).clamp(1, most_stretches)
   stretches = parallel.filled_by(count, index => {
     recording.rehearse_pieces(pieces * index / count, pieces * (index + 1) / count)
   })

@@ -27,8 +27,8 @@ data Beats { top: u32, bottom: u32 } where bottom > 0
 // Returns the notes in order of time, and then of pitch. Where a pitch is written twice for one
 // tick, one strike plays both, so it's one note. That's a melody note if either of them is.
 pub fn parse(text: Str) -> List<Note> {
-  var notes = List<Note>(), tempo: Int? = none
-  for line in lines.split(text) {
+  var notes = List<Note>(), is_sorted = true, tempo: Int? = none
+  lines.each_line(text, line => {
     if line.words is ["tempo", ..] {
       if tempo is not none { fail line.mistake("a score has only one tempo") }
       [_, word] = line.words else fail line.mistake("expected: tempo BEATS_PER_MINUTE")
@@ -37,17 +37,31 @@ pub fn parse(text: Str) -> List<Note> {
       part = Part.from_name(line.words[0])
         else fail line.mistake("a line must begin with tempo, melody or accompaniment")
       beats_per_minute = tempo else fail line.mistake("the tempo must come before the notes")
+      first = notes.size
       add_phrase(edit notes, line, part, beats_per_minute)
+      is_sorted = is_sorted and sort_in(edit notes, first)
     }
-  }
+  })
 
   if tempo is none { fail Mistake { line: none, message: "there's no tempo" } }
-  parallel.sort_by(
-    edit notes,
-    note => (Int(note.tick) * pitch.count + note.pitch) * 2 + Int(note.part),
-  )
+  if not is_sorted { parallel.sort_by(edit notes, order) }
   notes.dedup_by(note => (note.tick, note.pitch))
   notes
+}
+
+fn order(note: Note) -> Int {
+  (Int(note.tick) * pitch.count + note.pitch) * 2 + Int(note.part)
+}
+
+// Sorts the notes from `first` on in among the sorted ones before them. Most scores are written
+// roughly in order, so that's quick and needs little room. Where it wouldn't be, this returns
+// false.
+fn sort_in(edit notes: [Note], first: Size) -> Bool {
+  tick = notes.get(first)?.tick else return true
+  overlap_start = notes[..first].partition_point(note => note.tick < tick)
+  if first - overlap_start > 16 * (notes.size - first) { return false }
+  notes[overlap_start..].sort_by(order)
+  true
 }
 
 fn add_phrase(edit notes: List<Note>, line: Line, part: Part, tempo: Int) {

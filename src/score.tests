@@ -1,3 +1,5 @@
+import random
+
 fn describe(text: Str) -> Text {
   notes = parse(text) catch mistake { return "{mistake.line else 0}: {mistake.message}" }
   notes.map(note => "{note.tick} {pitch.name(note.pitch)} {note.part.name}").join(", ")
@@ -42,4 +44,16 @@ test "each mistake is explained" {
 
 test "no fraction overflows" (a: u32, b: u32, c: u32, d: u32, tempo: u16) {
   _ = describe("tempo {tempo}\nmelody {a}/{b} {c}/{d} C4 . D4")
+}
+
+test "the order of the lines doesn't change the notes" (seed: u32) {
+  var rng = random.new(seed)
+  var phrases = List.filled_by(60, index => {
+    words = List.filled_by(1 + rng.below(3), _ => ["C4", "E4+C4", "."][rng.below(3)]).join(" ")
+    "{Part.all[rng.below(2)].name} {index / 2} 1 {words}"
+  })
+
+  in_order = describe("tempo 60\n{phrases.join("\n")}")
+  rng.shuffle(edit phrases)
+  expect describe("tempo 60\n{phrases.join("\n")}") == in_order
 }

@@ -37,7 +37,7 @@ pub fn Timeline.new(mechanics: Mechanics, requests: [Request]) -> Timeline {
   var ticks = List.filled(requests.size + lanes, SmallTick(0))
   var positions = List.filled(requests.size + lanes, F32(0))
   for note, request in requests {
-    (ticks[note], positions[note]) = (i32(request.target.tick), F32(request.target.position))
+    (ticks[note], positions[note]) = (request.target.tick, F32(request.target.position))
   }
 
   var first = 0, end = 0
