@@ -29,6 +29,13 @@ pub data Beam<n> { rows: List<[Reach; n]>, costs: List<Int> }
 
 pub fn Beam.new<n>() -> Beam<n> { Beam { rows: [[reach.anywhere; n]], costs: [0] } }
 
+inline fn Beam.resize<n>(edit self, count: Size) {
+  @rows.truncate(count)
+  @rows.grow_to(count, [reach.anywhere; n])
+  @costs.truncate(count)
+  @costs.grow_to(count, 0)
+}
+
 // How a plan follows from one in the beam before. The branch is an arm, or n for an omission.
 pub data Choice { parent: u16, branch: u8 }
 
@@ -86,7 +93,7 @@ pub fn Brancher.new<n>(mechanics: Mechanics, width: Size) -> Brancher<n> {
 
 // Adds a note to a beam's plans, and rewinds them to the note before. Each plan that results adds
 // its choice to `history`.
-pub simd fn Brancher.advance<n>(
+pub fn Brancher.advance<n>(
   edit self,
   edit beam: Beam<n>,
   position: Position,
@@ -94,41 +101,30 @@ pub simd fn Brancher.advance<n>(
   ticks_back: Tick,
   edit history: List<Choice>,
 ) {
-  simd512.enable()
   over_bar = @set_branches(position, part, ticks_back)
   @find_able(beam.rows, over_bar)
 
   // Plans grow alike as their strikes recede, so they're compared after rewinding.
-  if ticks_back > 0 {
-    for edit arms in beam.rows { arms = @rewinder.rewound(arms, ticks_back) }
-  }
-
+  if ticks_back > 0 { @rewinder.rewind_all(edit beam.rows, ticks_back) }
   @index.build(edit beam.rows, @demands[..n])
   @covered.clear()
   for group in 0..@able.size { @covered.push(@index.covered(group, @able)) }
+
   @list_candidates(beam.costs)
   count = @keep_cheapest(beam.rows)
-
-  kept = @kept[..count]
-  least = beam.costs[kept[0].parent] + @costs[kept[0].branch]
-  @next_beam.rows.clear()
-  @next_beam.costs.clear()
-  for choice in kept {
-    @next_beam.rows.push(row.join(beam.rows[choice.parent], @demands[choice.branch]))
-    @next_beam.costs.push(beam.costs[choice.parent] + @costs[choice.branch] - least)
-  }
-
-  history.extend(kept)
+  history.extend(@kept[..count])
+  @fill_next_beam(beam, count)
   swap(edit beam, edit @next_beam)
 }
 
 // Returns the reach that would keep each arm over the bar.
-inline fn Brancher.set_branches<n>(
+simd fn Brancher.set_branches<n>(
   edit self,
   position: Position,
   part: Part,
   ticks_back: Tick,
 ) -> [Reach; n] {
+  simd512.enable()
   @in_range = @mechanics.arms_over(position)
   @costs[n] = omission_cost(part)
   var over_bar = [reach.anywhere; n]
@@ -151,7 +147,8 @@ inline fn Brancher.set_branches<n>(
   over_bar
 }
 
-inline fn Brancher.find_able<n>(edit self, rows: [[Reach; n]], over_bar: [Reach; n]) {
+simd fn Brancher.find_able<n>(edit self, rows: [[Reach; n]], over_bar: [Reach; n]) {
+  simd512.enable()
   @able.clear()
   var arms_by_plan = [ArmSet(0); group_size]
   for group in rows.chunks(group_size) {
@@ -252,6 +249,21 @@ simd fn Brancher.keep_cheapest<n>(edit self, rows: [[Reach; n]]) -> Size {
   }
 
   count
+}
+
+simd fn Brancher.fill_next_beam<n>(edit self, beam: Beam<n>, count: Size) {
+  simd512.enable()
+  (kept, demands, branch_costs) = (@kept[..count], @demands[..n + 1], @costs)
+  (parent_rows, parent_costs) = (beam.rows[..], beam.costs[..beam.rows.size])
+  least = parent_costs[kept[0].parent] + branch_costs[kept[0].branch]
+
+  @next_beam.resize(count)
+  edit rows = @next_beam.rows[..count]
+  edit costs = @next_beam.costs[..count]
+  for plan, choice in kept {
+    rows[plan] = row.join(parent_rows[choice.parent], demands[choice.branch])
+    costs[plan] = parent_costs[choice.parent] + branch_costs[choice.branch] - least
+  }
 }
 
 // Inserts a key among sorted ones, and drops the last.

@@ -63,10 +63,9 @@ inline fn levels_of<n, count>(rows: [[Reach; n]], arm: Size) -> ([u32; count], [
 }
 
 // Indexes some plans, and what each arm's strike would demand of them. `rows` is left as it was.
-pub simd fn Index.build<n>(edit self, edit rows: List<[Reach; n]>, demands: [[Reach; n]]) {
+pub fn Index.build<n>(edit self, edit rows: List<[Reach; n]>, demands: [[Reach; n]]) {
   require demands.size == n
 
-  simd512.enable()
   plan_count = rows.size
   @group_count = plan_count.ceil_div(group_size)
   while @groups.size < @group_count {
@@ -78,6 +77,15 @@ pub simd fn Index.build<n>(edit self, edit rows: List<[Reach; n]>, demands: [[Re
   }
 
   rows.grow_to(@group_count * group_size, [reach.anywhere; n])
+  @read_levels(rows)
+  rows.truncate(plan_count)
+
+  @levels.clear()
+  for side, levels in demanded_levels(demands) { @index_side(side, levels) }
+}
+
+simd fn Index.read_levels<n>(edit self, rows: [[Reach; n]]) {
+  simd512.enable()
   for half in 0..2 * @group_count {
     edit levels = @groups[half / 2].levels
     plans = rows[half * lanes..(half + 1) * lanes]
@@ -85,16 +93,19 @@ pub simd fn Index.build<n>(edit self, edit rows: List<[Reach; n]>, demands: [[Re
       (levels[arm][half % 2], levels[n + arm][half % 2]) = levels_of<n, lanes>(plans, arm)
     }
   }
+}
 
-  rows.truncate(plan_count)
+// Returns each arm's demand of each side.
+simd fn demanded_levels<n>(demands: [[Reach; n]]) -> [[u32; n]; 2 * n] {
+  require demands.size == n
 
+  simd512.enable()
   var demanded = [[u32(0); n]; 2 * n]
   for arm in 0..n {
     (demanded[arm], demanded[n + arm]) = levels_of<n, n>(demands, arm)
   }
 
-  @levels.clear()
-  for side, levels in demanded { @index_side(side, levels) }
+  demanded
 }
 
 simd fn Index.index_side<n>(edit self, side: Size, demanded: [u32; n]) {

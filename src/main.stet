@@ -12,7 +12,7 @@ import ./performance { Performance, planned_hits }
 import ./plan { Entry }
 import ./recording
 import ./report
-import ./score { Hit }
+import ./score
 
 // Plans a score for a mechanical marimba, and writes sound.wav, motion.svg and omitted.txt.
 data Options {
@@ -35,9 +35,9 @@ fn load<T: Owned>(path: Path, parse: fn(Str) -> T fails Mistake) -> T {
   }
 }
 
-fn checked_performance(marimba: Machine, entries: [Entry], planned: [Hit]) -> Performance {
+fn checked_performance(marimba: Machine, entries: [Entry]) -> Performance {
   performance = Performance(marimba, entries)
-  performance.check(planned)
+  performance.check(entries)
   performance
 }
 
@@ -49,10 +49,9 @@ fn run(options: Options) {
   last_note = entries.last()?.note.tick else 0
 
   // Every hit is checked here, so nothing is written for a plan that can't be played.
-  hits = planned_hits(entries)
   (performance, sound) = parallel.both_complete(
-    () => checked_performance(marimba, entries, hits),
-    () => recording.rehearse(hits, last_note),
+    () => checked_performance(marimba, entries),
+    () => recording.rehearse(planned_hits(entries), last_note),
   )
 
   folder = options.folder.path()

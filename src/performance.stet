@@ -46,38 +46,49 @@ fn Track.new(rail: Rail, index: Size, entries: [Entry]) -> Track {
 
 // Returns the notes that the plan calls struck.
 pub fn planned_hits(entries: [Entry]) -> List<Hit> {
-  entries.filter_map(entry => if entry.outcome is :struck(_, _) { entry.note.hit() } else { none })
-}
-
-// Stops the program unless the hammers hit just these notes, each on its tick.
-pub fn Performance.check(self, planned: [Hit]) {
-  hits = @run()
-  if hits != planned {
-    panic("the hammers didn't play the plan after {hits.common_prefix(planned).size} hits")
+  var hits = List<Hit>()
+  hits.reserve(entries.size)
+  for entry in entries {
+    if entry.is_struck() { hits.push(entry.note.hit()) }
   }
+
+  hits
 }
 
-// Plays the piece through, and returns what the hammers hit, in order of time and then of pitch.
+// Stops the program unless the hammers hit just the notes that are planned, each on its tick.
+pub fn Performance.check(self, entries: [Entry]) {
+  var passed = 0
+  @run(hit => {
+    while entries.get(passed) is some(entry) and not entry.is_struck() { passed += 1 }
+    if entries.get(passed)?.note.hit() != hit {
+      panic("the hammers didn't play the plan at tick {hit.tick}")
+    }
+
+    passed += 1
+  })
+
+  if entries[passed..].any(entry => entry.is_struck()) { panic("the hammers stopped too soon") }
+}
+
+// Plays the piece through, and calls `listen` with each hit, in order of time and then of pitch.
 //
 // The clock jumps to each tick on which anything happens. In between, no hammer is fired or lands
 // and each carriage glides steadily, so one that's in the same place at both ends hasn't moved.
-fn Performance.run(self) -> List<Hit> {
-  var players = @tracks.map(track => Player(track))
-  var hits = List<Hit>()
+fn Performance.run(self, listen: fn(Hit)) {
+  var players = @tracks.map(track => Player(track)), hits = List<Hit>()
   loop {
     var tick = never_again
     for player in players { tick = min(tick, player.wakes_at) }
-    if tick == never_again { break }
+    if tick == never_again { return }
 
-    first = hits.size
+    hits.clear()
     for index, edit player in players {
       if player.wakes_at == tick { player.step(@tracks[index], tick, edit hits) }
     }
 
-    if hits.size > first + 1 { hits[first..].sort_by(hit => hit.pitch) }
+    if hits.size > 1 { hits.sort_by(hit => hit.pitch) }
+    for hit in hits { listen(hit) }
   }
-
-  hits
 }
 
 const never_again = Int.max_value()

@@ -6,6 +6,12 @@ import ./model
 import ./rail { Bar }
 import ./score { Note }
 
+fn all_hits(performance: Performance) -> List<Hit> {
+  var all = List<Hit>()
+  performance.run(hit => all.push(hit))
+  all
+}
+
 // Two tiny rails with a bar at each millimeter, one in each octave from C4.
 fn tiny_machine(edit rng: random.Rng) -> Machine {
   rails = List.filled_by(2, octave => {
@@ -34,7 +40,7 @@ test "each note is heard on its tick or is omitted, and nothing else is heard" (
   }
 
   entries = plan.make(marimba, notes, 1 + rng.below(8))
-  hits = Performance(marimba, entries).run()
+  hits = all_hits(Performance(marimba, entries))
   var struck = 0
   for index, note in notes {
     is_heard = hits.has(Hit { tick: note.tick, pitch: note.pitch, part: note.part })
@@ -45,21 +51,35 @@ test "each note is heard on its tick or is omitted, and nothing else is heard" (
   expect hits.size == struck
 }
 
-fn two_notes() -> Performance {
+fn two_notes() -> (Performance, List<Entry>) {
   marimba =
     machine.parse("rail r length 9\narm a width 1 speed 1000 delay 5\nbar C4 at 0\nbar D4 at 9")
-  Performance(marimba, plan.make(marimba, score.parse("tempo 60000\nmelody 0 14 C4 D4"), 1))
+  entries = plan.make(marimba, score.parse("tempo 60000\nmelody 0 14 C4 D4"), 1)
+  performance = Performance(marimba, entries)
+  performance.check(entries)
+  (performance, entries)
 }
 
 test "a hammer is fired before the piece begins, for a note on tick 0" {
-  expect two_notes().run().map(hit => (Int(hit.tick), Int(hit.pitch))) == [(0, 60), (14, 62)]
+  expect all_hits(two_notes().0).map(hit => (Int(hit.tick), Int(hit.pitch))) == [(0, 60), (14, 62)]
 }
 
 test "a hammer that's fired a tick early or late stops the performance" {
   sim.allow_panics(1)
-  var performance = two_notes()
-  planned = performance.run()
-  performance.check(planned)
+  var (performance, entries) = two_notes()
   performance.tracks[0].firings[each(0, 1)].tick += each(-1, 1)
-  expect tasks.isolated(() => performance.check(planned)) fails tasks.StopReport { .. }
+  expect tasks.isolated(() => performance.check(entries)) fails tasks.StopReport { .. }
+}
+
+test "so does a hammer that's never fired, or a hit that isn't in the plan" {
+  sim.allow_panics(1)
+  var (performance, entries) = two_notes()
+  note = each(0, 1)
+  if each(true, false) {
+    _ = performance.tracks[0].firings.remove(note)
+  } else {
+    entries[note].outcome = :no_bar
+  }
+
+  expect tasks.isolated(() => performance.check(entries)) fails tasks.StopReport { .. }
 }

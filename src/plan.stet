@@ -22,6 +22,8 @@ pub type Outcome =
 
 pub data Entry { note: Note, outcome: Outcome }
 
+pub fn Entry.is_struck(self) -> Bool { @outcome is :struck(_, _) }
+
 // Returns what becomes of each note. The notes have to be in order of time.
 pub fn make(marimba: Machine, notes: [Note], width: Width) -> List<Entry> {
   // No note is lost, added or changed.

@@ -10,9 +10,8 @@ fn record(phrases: Str) -> List<u8> {
   marimba =
     machine.parse("rail r length 900\narm a width 9 speed 900 delay 20\nbar C4 at 0\nbar C5 at 900")
   entries = plan.make(marimba, score.parse("tempo 60000\n{phrases}"), 1)
-  hits = planned_hits(entries)
-  Performance(marimba, entries).check(hits)
-  whole_file(rehearse(hits, 50))
+  Performance(marimba, entries).check(entries)
+  whole_file(rehearse(planned_hits(entries), 50))
 }
 
 fn whole_file(recording: Recording) -> List<u8> {

@@ -21,11 +21,14 @@ data Guess { note: Size, arm: Size, changes_before: Size }
 // A note's new arm.
 data Move { note: Size, arm: u8 }
 
-// What came of trying to add a note. It depended on no note before `first_seen`.
-data Attempt { note: Size, verdict: Verdict, first_seen: Size, move_count: Size }
+// What came of trying to add a note. It depended only on the notes from `lowest` to `highest`, and
+// on their neighbors.
+data Attempt { note: Size, verdict: Verdict, lowest: Size, highest: Size, move_count: Size }
 
-// The moves are those of the first attempt, then those of the second, and so on.
-data Journal { attempts: List<Attempt> = [], moves: List<Move> = [] }
+// Attempts that were made as if there were only the notes from `first` up to `end`, and that count
+// notes from `first`. The moves are those of the first attempt, then those of the second, and so
+// on.
+data Journal { first: Size, end: Size, attempts: List<Attempt> = [], moves: List<Move> = [] }
 
 type Search {
   timeline: read Timeline,
@@ -33,11 +36,12 @@ type Search {
   options: List<ArmSet>,  // Both are empty for a note that's omitted.
   changes: List<Change> = [],
   effort_left: Int = 0,
-  first_seen: Size = 0,
+  lowest: Size = 0,
+  highest: Size = 0,
   ruled_out: List<(Size, ArmSet)> = [],
 }
 
-const most_stretches = 4
+const most_stretches = 12
 
 // Adds each omitted note of one part that can be played along with all the notes that already are.
 // Notes of the other part keep their arms. `effort` is about how many pairs of notes may be
@@ -57,15 +61,11 @@ pub fn add_omitted(
     if request.part == part and arms[note] is none { omitted.push(note) }
   }
 
+  if omitted.is_empty() { return [] }
   count = (omitted.size / stretch).clamp(1, most_stretches)
   journals = parallel.filled_by(count, index => {
-    var search = Search(timeline, arms, part), journal = Journal {}
-    for note in omitted[omitted.size * index / count..omitted.size * (index + 1) / count] {
-      attempt = search.attempt(note, effort, edit journal.moves)
-      journal.attempts.push(attempt)
-    }
-
-    journal
+    notes = omitted[omitted.size * index / count..omitted.size * (index + 1) / count]
+    try_apart(timeline, arms, notes, effort, margin: 2 * stretch)
   })
 
   var search = Search(timeline, arms, part), undecided = search.merge(journals, effort)
@@ -84,7 +84,21 @@ pub fn add_omitted(
   undecided
 }
 
-fn Search.new(timeline: Timeline, assignment: Assignment, part: Part) -> Search {
+// Tries to add some notes of one part, in a copy of the plan that reaches a little way past them.
+fn try_apart(timeline: Timeline, arms: [u8?], notes: [Size], effort: Int, margin: Size) -> Journal {
+  (first, end) = (max(notes[0] - margin, 0), min(notes[notes.size - 1] + margin, arms.size))
+  excerpt = Timeline(timeline.mechanics, timeline.requests[first..end])
+  var search = Search(excerpt, arms[first..end], timeline.requests[notes[0]].part)
+  var journal = Journal { first, end }
+  for note in notes {
+    attempt = search.attempt(note - first, effort, edit journal.moves)
+    journal.attempts.push(attempt)
+  }
+
+  journal
+}
+
+fn Search.new(timeline: Timeline, assignment: [u8?], part: Part) -> Search {
   arms = timeline.arm_sets(note => assignment[note].map(arm => only(arm)) else 0)
   options = timeline.arm_sets(note => {
     may_move = arms[note] != 0 and timeline.requests[note].part == part
@@ -99,25 +113,31 @@ fn Search.merge(edit self, journals: [Journal], effort: Int) -> List<Size> {
   var undecided = List<Size>(), moves = List<Move>(), moved_end = 0
   for journal in journals {
     // From this note on, the plan is as the journal's next attempt saw it.
-    var agreed_from = moved_end, next_move = 0
+    var agreed_from = max(moved_end, journal.first), next_move = 0
     for attempt in journal.attempts {
-      noted = journal.moves[next_move..next_move + attempt.move_count]
+      note = journal.first + attempt.note
+      noted = journal.moves[next_move..next_move + attempt.move_count].map(move => {
+        Move { ..move, note: journal.first + move.note }
+      })
+
       next_move += attempt.move_count
+      (first_seen, _) = @timeline.neighbors(journal.first + attempt.lowest)
+      (_, end_seen) = @timeline.neighbors(journal.first + attempt.highest)
 
       var verdict = attempt.verdict
       moves.clear()
-      if attempt.first_seen >= agreed_from {
+      if agreed_from <= first_seen and end_seen <= journal.end {
         moves.extend(noted)
         @apply(moves)
       } else {
-        verdict = @attempt(attempt.note, effort, edit moves).verdict
+        verdict = @attempt(note, effort, edit moves).verdict
         if moves != noted {
           agreed_from = max(agreed_from, max(end_of(moves), end_of(noted)))
         }
       }
 
       moved_end = max(moved_end, end_of(moves))
-      if verdict is :undecided { undecided.push(attempt.note) }
+      if verdict is :undecided { undecided.push(note) }
     }
   }
 
@@ -129,7 +149,7 @@ fn end_of(moves: [Move]) -> Int { moves.map(move => move.note + 1).max() else 0 
 // Tries to add a note. It makes the moves that this takes, and adds them to `moves`.
 fn Search.attempt(edit self, note: Size, effort: Int, edit moves: List<Move>) -> Attempt {
   first_move = moves.size
-  @first_seen = @timeline.neighbors(note).0
+  (@lowest, @highest) = (note, note)
   verdict: Verdict = if @free_arm(note) is some(arm) {
     moves.push(Move { note, arm })
     :added
@@ -138,7 +158,7 @@ fn Search.attempt(edit self, note: Size, effort: Int, edit moves: List<Move>) ->
   }
 
   @apply(moves[first_move..])
-  Attempt { note, verdict, first_seen: @first_seen, move_count: moves.size - first_move }
+  Attempt { note, verdict, lowest: @lowest, highest: @highest, move_count: moves.size - first_move }
 }
 
 fn Search.apply(edit self, moves: [Move]) {
@@ -206,7 +226,7 @@ fn Search.narrow(edit self, note: Size, options: ArmSet) -> Bool {
     changed = @changes[next].note
     (first, end) = @timeline.neighbors(changed)
     @effort_left -= end - first
-    @first_seen = min(@first_seen, first)
+    (@lowest, @highest) = (min(@lowest, changed), max(@highest, changed))
     @timeline.find_ruled_out(changed, @options[changed], @options, edit @ruled_out)
     for at in 0..@ruled_out.size {
       (other, lost) = @ruled_out[at]

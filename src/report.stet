@@ -26,7 +26,7 @@ pub fn Wording.plain(marimba: Machine) -> Wording { Wording(marimba, words => wo
 pub fn Wording.omitted_list(self, entries: [Entry]) -> Text {
   var list = ""
   for entry in entries {
-    if entry.outcome is :struck(_, _) { continue }
+    if entry.is_struck() { continue }
     describe(edit list, entry.note)
     @add_reason(edit list, entry)
     list.push('\n')
@@ -88,7 +88,7 @@ test "a timestamp has minutes, seconds and milliseconds" {
 pub fn summary(entries: [Entry]) -> List<Text> {
   Part.all.map(part => {
     written = entries.count(entry => entry.note.part == part)
-    struck = entries.count(entry => entry.note.part == part and entry.outcome is :struck(_, _))
+    struck = entries.count(entry => entry.note.part == part and entry.is_struck())
     "{part.name}: {struck} struck, {written - struck} omitted"
   })
 }

@@ -1,5 +1,6 @@
 // The reaches of all of a rail's arms, in an array of a fixed size so that it fills vectors. Where
 // the rail has fewer arms than that, the spare places hold `reach.anywhere`.
+import cpu/simd512
 import ./mechanics { ArmSet, Mechanics, only }
 import ./reach { Reach, hold_of, left_of, right_of }
 import ./score { Tick }
@@ -59,6 +60,11 @@ pub fn Rewinder.new<n>(mechanics: Mechanics) -> Rewinder<n> {
   }
 
   Rewinder { speeds, in_use }
+}
+
+pub simd fn Rewinder.rewind_all<n>(self, edit rows: [[Reach; n]], ticks: Tick) {
+  simd512.enable()
+  for edit row in rows { row = @rewound(row, ticks) }
 }
 
 pub inline fn Rewinder.rewound<n>(self, row: [Reach; n], ticks: Tick) -> [Reach; n] {
