@@ -132,7 +132,7 @@ fn reach_at_each(ticks: [i32], mechanics: Mechanics, strikes: [Strike], edit all
 // Sets `pose` to where the arms are on any tick.
 pub fn Motion.place(self, tick: i32, edit pose: [Position]) {
   require pose.size == @rail.arms.size
-  tested claim is_safe(@rail, pose)
+  claim is_safe(@rail, pose)
 
   next = @keys.partition_point(key => key <= tick)
   if next == 0 or next == @keys.size {
@@ -143,7 +143,24 @@ pub fn Motion.place(self, tick: i32, edit pose: [Position]) {
   elapsed = Int(tick) - Int(@keys[next - 1])
   span = Int(@keys[next]) - Int(@keys[next - 1])
   for arm in 0..pose.size {
+    invariant every done in 0..arm { pose[done] <= @rail.length }
+    invariant every done in 1..arm { pose[done] - pose[done - 1] >= gap(@rail, done) }
+    invariant if arm > 0 {
+      pose[arm - 1] == glide(@paths[arm - 1][next - 1], @paths[arm - 1][next], elapsed, span)
+    }
+
     pose[arm] = glide(@paths[arm][next - 1], @paths[arm][next], elapsed, span)
+    prove if arm > 0 { pose[arm] - pose[arm - 1] >= gap(@rail, arm) } by {
+      glides_stay_apart(
+        @paths[arm - 1][next - 1],
+        @paths[arm - 1][next],
+        @paths[arm][next - 1],
+        @paths[arm][next],
+        elapsed,
+        span,
+        gap(@rail, arm),
+      )
+    }
   }
 }
 
@@ -151,6 +168,22 @@ inline fn glide(from: Position, to: Position, elapsed: Int, span: Int) -> Positi
   require 0 <= elapsed <= span, span > 0
 
   (from * (span - elapsed) + to * elapsed) / span
+}
+
+// Two arms that are far enough apart at both ends of a glide are so all along it.
+proof fn glides_stay_apart(
+  left_from: Position,
+  left_to: Position,
+  right_from: Position,
+  right_to: Position,
+  elapsed: Int,
+  span: Int,
+  distance: Int,
+) {
+  require 0 <= elapsed <= span <= 1 << 32, span > 0
+  require right_from - left_from >= distance, right_to - left_to >= distance
+  claim glide(right_from, right_to, elapsed, span) - glide(left_from, left_to, elapsed, span)
+    >= distance
 }
 
 // Rounding never makes a glide faster than its arm, on any tick.

@@ -37,7 +37,7 @@ pub fn Wording.omitted_list(self, entries: [Entry]) -> Text {
 
 // Appends a colon and why the note is omitted, or nothing if it's struck.
 pub fn Wording.add_reason(self, edit out: Text, entry: Entry) {
-  tested claim (out.size == old out.size) == (entry.outcome is :struck(_, _))
+  claim (out.size == old out.size) == (entry.outcome is :struck(_, _))
 
   match entry.outcome {
     :struck(_, _) => {}

@@ -1,0 +1,16 @@
+#!/bin/sh
+# Plays ten minutes of the concert load, on one core and on several, since only the built program
+# uses threads. The checksums are those of the files that it wrote before it was tuned.
+set -eu
+top=$(dirname "$0")/..
+python3 "$top/bench/concert.py" 10 > score
+
+check() {
+  for cores in 1 4; do
+    STET_CORES=$cores "$PROGRAM" "$top/$1" score out --beam 512 > summary
+    test "$(cat out/sound.wav out/motion.svg out/omitted.txt | cksum)" = "$2"
+  done
+}
+
+check examples/marimba.txt "3723951665 62331889"
+check bench/twelve_arms.txt "2425882180 61841020"
