@@ -93,24 +93,32 @@ pub simd fn Timeline.find_ruled_out(
   (first, end) = @neighbors(note)
   (tick, position) = (@ticks[note], @positions[note])
   for start in first..end by lanes {
+    choices = options[start..start + lanes]
+    var ruled_out = [ArmSet(0); lanes]
+    for k in 0..lanes { ruled_out[k] = choices[k] }
+
+    // Only these arms have to be tried, which on a rail of many is few of them.
+    var in_question = union(ruled_out)
+    if in_question == 0 { continue }
+
     ticks = @ticks[start..start + lanes]
     positions = @positions[start..start + lanes]
-    choices = options[start..start + lanes]
-    var later_by = [Interval(0); lanes], right_by = [F32(0); lanes], ruled_out = [ArmSet(0); lanes]
+    var later_by = [Interval(0); lanes], right_by = [F32(0); lanes]
     for k in 0..lanes {
       (later_by[k], right_by[k]) = (ticks[k] - tick, positions[k] - position)
     }
 
-    for k in 0..lanes { ruled_out[k] = choices[k] }
-
-    var untried = arms, affected: u32 = 1
-    while untried != 0 and affected != 0 {
+    var untried = arms
+    while untried != 0 and in_question != 0 {
       arm = untried.trailing_zeros()
       untried &= untried - 1
+      pairs = @pairs[arm * count..(arm + 1) * count]
 
       // A set of arms is built in halves, which are as wide as the floats that they depend on.
       var low = [u32(0); lanes], high = [u32(0); lanes]
-      for pair in @pairs[arm * count..(arm + 1) * count] {
+      while in_question != 0 {
+        pair = pairs[in_question.trailing_zeros()]
+        in_question &= in_question - 1
         clashes = pair.clashes(later_by, right_by)
         for k in 0..lanes {
           low[k] = if clashes[k] > 0.0 { low[k] | pair.other_arm[0] } else { low[k] }
@@ -119,10 +127,12 @@ pub simd fn Timeline.find_ruled_out(
       }
 
       for k in 0..lanes { ruled_out[k] &= u64(low[k]) | (u64(high[k]) << 32) }
-      affected = 0
-      for k in 0..lanes {
-        affected |= if ruled_out[k] != 0 { u32(1) << k } else { 0 }
-      }
+      in_question = union(ruled_out)
+    }
+
+    var affected: u32 = 0
+    for k in 0..lanes {
+      affected |= if ruled_out[k] != 0 { u32(1) << k } else { 0 }
     }
 
     while affected != 0 {
@@ -131,6 +141,12 @@ pub simd fn Timeline.find_ruled_out(
       if start + k != note and start + k < end { found.push((start + k, ruled_out[k])) }
     }
   }
+}
+
+inline fn union(sets: [ArmSet; lanes]) -> ArmSet {
+  var all: ArmSet = 0
+  for k in 0..lanes { all |= sets[k] }
+  all
 }
 
 // Does what `Mechanics.clash` does. A lane of the result is above 0 if its note clashes.
