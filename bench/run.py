@@ -26,10 +26,10 @@ def measure(program, machine, score, folder, beam):
     os.sync()
     start = time.monotonic()
     command = [program, machine, score, folder, "--beam", str(beam)]
-    child = subprocess.Popen(command, stdout=subprocess.DEVNULL)
-    _, status, usage = os.wait4(child.pid, 0)
-    assert status == 0
-    return time.monotonic() - start, usage.ru_utime + usage.ru_stime, usage.ru_maxrss / 1024
+    # A child of Python would count Python's own memory in its peak, so GNU time starts it.
+    timed = subprocess.run(["time", "-f", "%U %S %M", *command], capture_output=True, check=True)
+    user, system, kilobytes = map(float, timed.stderr.split())
+    return time.monotonic() - start, user + system, kilobytes / 1024
 
 
 parser = argparse.ArgumentParser()
@@ -47,5 +47,5 @@ with tempfile.TemporaryDirectory() as scratch:
             runs = [measure(program, machine, score, folder, beam) for _ in range(options.runs)]
             seconds, busy, megabytes = map(median, zip(*runs))
             print(f"{machine.stem:12} {minutes} min, beam {beam}: {seconds:.3f} s, "
-                  f"{busy:.3f} s busy, {megabytes:.0f} MB  {program}")
+                  f"{busy:.3f} s busy, {megabytes:.1f} MB  {program}")
             assert filecmp.cmpfiles(Path(scratch, "0"), folder, FILES, shallow=False)[0] == FILES
