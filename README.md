@@ -16,9 +16,9 @@ That prints how many notes of each part were struck, and writes three files in t
 
       0:04.750 accompaniment B3 (line 10, beat 9.5): naturals/bass needs 45 ms more between this and accompaniment E3 at 0:04.500
 
-A ten-minute piece of 12,000 notes takes about a second on the example's six arms. `--beam N` sets
-how many partial plans the search keeps (128 by default). More is slower, and may save a few notes.
-The exit code is 0 even if notes were omitted, 2 for bad input, and 3 if a file couldn't be written.
+`--beam N` sets how many partial plans the search keeps (128 by default). More is slower, and may
+save a few notes. The exit code is 0 even if notes were omitted, 2 for bad input, and 3 if a file
+couldn't be written.
 
 ## The machine
 
@@ -53,6 +53,19 @@ with each arm's range of positions packed in one word (src/reach.stet). A second
 Both run on the melody alone first, and that settles which melody notes are played
 (src/arrange.stet). The beam doesn't promise the fewest omissions that are possible.
 
+## How fast it is
+
+These are for a busy concert of 85,000 notes an hour, with all three files written, on four cores
+with AVX-512. `python3 bench/run.py tmp/main` measures them, and needs GNU time.
+
+| Piece | Beam | Six arms | Twelve arms |
+|-|-|-|-|
+| An hour | 128 | 0.4 s, 20 MB | 0.5 s, 22 MB |
+| Ten minutes | 512 | 0.12 s, 11 MB | 0.21 s, 12 MB |
+
+Stretches of a piece are planned and recorded on all cores, and the files are written a piece at a
+time (src/output.stet). The beam compares its plans through an index of bit sets (src/covering.stet).
+
 ## What's proved
 
 - On every tick, a rail's arms are on the rail, in order, and no nearer than their widths. The proof
@@ -62,7 +75,8 @@ Both run on the melody alone first, and that settles which melody notes are play
 - The plan has exactly one entry for each note that was read, and an entry has a reason for being
   omitted just when it isn't struck.
 - For two strikes, the time that's said to be missing is more than 0 just when they clash.
-- Packing an arm's range into a word loses nothing, and one subtraction compares two words rightly.
+- Packing an arm's range into a word loses nothing, one subtraction compares two words rightly, and
+  joining two keeps the tighter of each limit.
 
 ## What's checked on every run
 
@@ -80,4 +94,7 @@ A failed check stops the program before it writes anything.
   very crowded rail the search can give up before it knows, and the note's line then says so.
 - The rule for which strikes clash agrees with a model that tries every position on every tick, and
   a beam that never fills finds the best plan. These use tiny rails.
+- The two searches, which apply that rule in vectors, give the same plans as plain versions that
+  are kept in src/plain_*.tests. The sound, the chart and the list match their plain versions too.
+- The files are the same however the work is divided, and on one core as on four.
 - Reading the two files, the sound, the chart and the wording of the list.
