@@ -71,7 +71,8 @@ time (src/output.stet). The beam compares its plans through an index of bit sets
 - On every tick, a rail's arms are on the rail, in order, and no nearer than their widths. The proof
   starts from their positions on the ticks when a hammer is fired or lands, which are checked on
   every run.
-- Rounding never makes a glide between two such positions faster than its arm.
+- From any tick to the next, no arm moves further than its speed allows. This starts from the same
+  checked positions.
 - The plan has exactly one entry for each note that was read, and an entry has a reason for being
   omitted just when it isn't struck.
 - For two strikes, the time that's said to be missing is more than 0 just when they clash.

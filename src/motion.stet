@@ -129,10 +129,42 @@ fn reach_at_each(ticks: [i32], mechanics: Mechanics, strikes: [Strike], edit all
   }
 }
 
+// Where an arm is on any tick.
+pub spec fn Motion.position_at(self, arm: Int, tick: Int) -> Int {
+  require 0 <= arm < @paths.size
+
+  path = @paths[arm]
+  next = @keys.partition_point(key => key <= tick)
+  if next == 0 or next == @keys.size { return path[max(next - 1, 0)] }
+  glide(path[next - 1], path[next], tick - @keys[next - 1], Int(@keys[next]) - @keys[next - 1])
+}
+
+// No arm is ever further from where it was a tick before than its speed allows.
+pub proof fn keeps_to_speed(motion: Motion, arm: Size, tick: i32) {
+  require arm < motion.rail.arms.size
+  claim (motion.position_at(arm, tick + 1) - motion.position_at(arm, tick)).abs()
+    <= motion.rail.arms[arm].speed
+
+  (keys, path) = (motion.keys, motion.paths[arm])
+  next = keys.partition_point(key => key <= tick)
+  after = keys.partition_point(key => key <= tick + 1)
+  prove every j in 0..keys.size {
+    every i in 0..j { keys[i] < keys[j] }
+  }
+
+  prove after == if next < keys.size and keys[next] == tick + 1 { next + 1 } else { next }
+  if 0 < next < keys.size {
+    (elapsed, span) = (tick - keys[next - 1], Int(keys[next]) - keys[next - 1])
+    glide_keeps_to_speed(path[next - 1], path[next], elapsed, span, motion.rail.arms[arm].speed)
+    prove motion.position_at(arm, tick + 1) == glide(path[next - 1], path[next], elapsed + 1, span)
+  }
+}
+
 // Sets `pose` to where the arms are on any tick.
 pub fn Motion.place(self, tick: i32, edit pose: [Position]) {
   require pose.size == @rail.arms.size
   claim is_safe(@rail, pose)
+  claim every arm in 0..pose.size { pose[arm] == @position_at(arm, tick) }
 
   next = @keys.partition_point(key => key <= tick)
   if next == 0 or next == @keys.size {
@@ -145,8 +177,8 @@ pub fn Motion.place(self, tick: i32, edit pose: [Position]) {
   for arm in 0..pose.size {
     invariant every done in 0..arm { pose[done] <= @rail.length }
     invariant every done in 1..arm { pose[done] - pose[done - 1] >= gap(@rail, done) }
-    invariant if arm > 0 {
-      pose[arm - 1] == glide(@paths[arm - 1][next - 1], @paths[arm - 1][next], elapsed, span)
+    invariant every done in 0..arm {
+      pose[done] == glide(@paths[done][next - 1], @paths[done][next], elapsed, span)
     }
 
     pose[arm] = glide(@paths[arm][next - 1], @paths[arm][next], elapsed, span)
@@ -187,13 +219,7 @@ proof fn glides_stay_apart(
 }
 
 // Rounding never makes a glide faster than its arm, on any tick.
-pub proof fn glide_keeps_to_speed(
-  from: Position,
-  to: Position,
-  elapsed: Int,
-  span: Int,
-  speed: Speed,
-) {
+proof fn glide_keeps_to_speed(from: Position, to: Position, elapsed: Int, span: Int, speed: Speed) {
   require 0 <= elapsed < span <= 1 << 32, (to - from).abs() <= speed * span
   claim (glide(from, to, elapsed + 1, span) - glide(from, to, elapsed, span)).abs() <= speed
 }
