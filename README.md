@@ -75,6 +75,8 @@ time (src/output.stet). The beam compares its plans through an index of bit sets
   checked positions.
 - The plan has exactly one entry for each note that was read, and an entry has a reason for being
   omitted just when it isn't struck.
+- The pieces of omitted.txt, joined in order, have one line for each entry that isn't struck, and
+  nothing else. A line's wording, and writing the pieces in that order, are only tested.
 - For two strikes, the time that's said to be missing is more than 0 just when they clash.
 - Packing an arm's range into a word loses nothing, one subtraction compares two words rightly, and
   joining two keeps the tighter of each limit.

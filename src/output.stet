@@ -28,6 +28,30 @@ fn Output.piece(self, index: Size) -> List<u8> {
   }
 }
 
+// The list's pieces, joined in order, have one line for each omitted note and nothing else.
+pub proof fn pieces_make_the_list(wording: Wording, entries: [Entry], pieces: [List<u8>]) {
+  spec list = Output.omitted(wording, entries)
+
+  require pieces.size == list.piece_count()
+  require every index, piece in pieces {
+    list.piece(index) returns _ and list.piece(index) == piece
+  }
+
+  claim pieces.flat_map(piece => piece) == wording.lines_for(entries)
+
+  prove every count in 0..=pieces.size {
+    pieces[..count].flat_map(piece => piece)
+      == wording.lines_for(entries[..min(count * notes_per_piece, entries.size)])
+  } by {
+    if count > 0 {
+      (start, end) = ((count - 1) * notes_per_piece, min(count * notes_per_piece, entries.size))
+      prove pieces[count - 1] == wording.lines_for(entries[start..end])
+      prove wording.lines_for(entries[..end])
+        == wording.lines_for(entries[..start]) + wording.lines_for(entries[start..end])
+    }
+  }
+}
+
 // A step that needs nothing from any other.
 type MakePiece { output: Output, index: Size }
 

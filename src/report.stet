@@ -22,17 +22,30 @@ pub fn Wording.new(marimba: Machine, escape: fn(Str) -> Text) -> Wording {
 
 pub fn Wording.plain(marimba: Machine) -> Wording { Wording(marimba, words => words) }
 
-// Has a line for each note that isn't struck, in order of time.
+// One line for each note that isn't struck, in order, and nothing else.
+pub spec fn Wording.lines_for(self, entries: [Entry]) -> [u8] {
+  entries.flat_map(entry => if entry.outcome is :struck(_, _) { [] } else { @line(entry).bytes })
+}
+
 pub fn Wording.omitted_list(self, entries: [Entry]) -> Text {
+  claim result == @lines_for(entries)
+
   var list = ""
   for entry in entries {
-    if entry.is_struck() { continue }
-    describe(edit list, entry.note)
-    @add_reason(edit list, entry)
-    list.push('\n')
+    if not entry.is_struck() { list.add(@line(entry)) }
   }
 
   list
+}
+
+fn Wording.line(self, entry: Entry) -> Text {
+  claim result.bytes.last() == '\n'
+
+  var line = ""
+  describe(edit line, entry.note)
+  @add_reason(edit line, entry)
+  line.push('\n')
+  line
 }
 
 // Appends a colon and why the note is omitted, or nothing if it's struck.

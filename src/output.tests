@@ -1,0 +1,25 @@
+import io
+import system { FakeDisk }
+import ./machine
+import ./plain_text
+import ./score { Note }
+
+with Fs, Disk, FileInfo, FileControl = FakeDisk.new()
+
+test "the saved list has each omitted note once, on either side of every cut" {
+  // The last size has more pieces than are in memory at once.
+  count =
+    each(0, 1, notes_per_piece, notes_per_piece + 1, (pieces_in_memory + 1) * notes_per_piece + 2)
+  entries = List.filled_by(count, at => {
+    // Every third piece has no omitted note at all.
+    is_near_cut = (at + 2) % notes_per_piece < 4 and at / notes_per_piece % 3 != 2
+    Entry {
+      note: Note { tick: i32(at), pitch: 60, part: :melody, beat: F64(at), line: 1 },
+      outcome: if is_near_cut { :no_bar } else { :struck(0, 0) },
+    }
+  })
+
+  marimba = machine.parse("rail r length 9\narm a width 1 speed 1 delay 0")
+  save("list", :omitted(Wording.plain(marimba), entries))
+  expect io.read_text("list") == plain_text.omitted_list(marimba, entries)
+}
