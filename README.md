@@ -77,7 +77,9 @@ time (src/output.stet). The beam compares its plans through an index of bit sets
   omitted just when it isn't struck.
 - The pieces of omitted.txt, joined in order, have one line for each entry that isn't struck, and
   nothing else. A line's wording, and writing the pieces in that order, are only tested.
-- For two strikes, the time that's said to be missing is more than 0 just when they clash.
+- The planner's tables say that two strikes clash just when the rule in src/rules.stet does, and
+  just then is the time that's said to be missing more than 0. Strikes that are further apart than
+  the planner looks never clash.
 - Packing an arm's range into a word loses nothing, one subtraction compares two words rightly, and
   joining two keeps the tighter of each limit.
 

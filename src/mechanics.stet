@@ -3,7 +3,8 @@
 // It's enough to look at strikes two at a time. Each limit on the arms bounds the difference
 // between two positions, so a set of strikes can only be impossible if a chain of those limits
 // leads from one strike to another and doesn't stretch far enough.
-import ./rail { Delay, Position, Rail, SmallPosition, Speed }
+import ./rail { Delay, Position, Rail, SmallPosition, Speed, max_arms }
+import ./rules
 import ./score { SmallTick, Tick }
 
 // A note as the arms see it: where a hammer has to land, and when.
@@ -24,34 +25,69 @@ pub type ArmSet = u64
 pub data Carriage { offset: Position, speed: Speed, delay: Delay }
 
 pub type Mechanics {
+  pub readonly rail: ProofOnly<Rail>,
   pub readonly carriages: List<Carriage>,
   pub readonly slack: Position,
-  pub readonly horizon: Int,  // Strikes that are this many ticks apart never clash.
-  slowest: List<Speed>,       // For each pair of arms, the lowest speed from the one to the other.
+  pub readonly horizon: Int,   // Strikes that are this many ticks apart never clash.
+  slowest: List<List<Speed>>,  // For each pair of arms, the lowest speed from the one to the other.
+}
+  claim @carriages.size == @rail.arms.size and @slack == rules.slack(@rail)
+  claim every arm, carriage in @carriages { is_carriage(@rail, arm, carriage) }
+  claim @slowest.size == @carriages.size
+  claim every arm, speeds in @slowest { are_slowest(@rail, arm, speeds) }
+  claim @horizon >= 0 and rules.is_horizon(@rail, @horizon)
+
+spec fn is_carriage(rail: Rail, arm: Int, carriage: Carriage) -> Bool {
+  carriage.offset == rules.offset(rail, arm)
+    and carriage.speed == rules.speed(rail, arm)
+    and carriage.delay == rules.delay(rail, arm)
+}
+
+spec fn are_slowest(rail: Rail, arm: Int, speeds: [Speed]) -> Bool {
+  speeds.size == rail.arms.size
+    and every other, speed in speeds { speed == rules.slowest(rail, arm, other) }
 }
 
 pub fn Mechanics.new(rail: Rail) -> Mechanics {
-  var carriages = List<Carriage>(), offset = 0, horizon = 0
+  claim identical(result.rail, rail)
+
+  var carriages = List<Carriage>(), offset = 0
   for index, arm in rail.arms {
+    invariant carriages.size == index and offset == rules.offset(rail, index - 1)
+    invariant every done, carriage in carriages { is_carriage(rail, done, carriage) }
+
     if index > 0 { offset += rail.gap_after(index - 1) }
     carriages.push(Carriage { offset, speed: arm.speed, delay: arm.delay })
   }
 
-  slack = rail.length - offset
-  var slowest = List<Speed>()
-  for first in 0..carriages.size {
-    for second, carriage in carriages {
-      var speed = carriage.speed
-      for between in carriages[min(first, second)..max(first, second) + 1] {
-        speed = min(speed, between.speed)
-      }
+  slack = Position(rail.length - offset)
+  var slowest = List<List<Speed>>(), horizon = 0
+  for first, carriage in carriages {
+    invariant slowest.size == first and horizon >= 0
+    invariant every done, speeds in slowest { are_slowest(rail, done, speeds) }
+    invariant every done in 0..first { rules.has_time_to_clear(rail, done, horizon) }
 
-      slowest.push(speed)
-      horizon = max(horizon, carriage.delay + slack.ceil_div(speed))
-    }
+    speeds = List.filled_by(carriages.size, second => lowest_speed(rail, first, second))
+    crossing = slack.ceil_div(speeds.min() else carriage.speed)
+    horizon = max(horizon, carriage.delay + crossing)
+    slowest.push(speeds)
   }
 
-  Mechanics { carriages, slack, horizon, slowest }
+  Mechanics { rail: proof_only(rail), carriages, slack, horizon, slowest }
+}
+
+fn lowest_speed(rail: Rail, a: Size, b: Size) -> Speed {
+  claim result == rules.slowest(rail, a, b)
+
+  var speed = rail.arms[a].speed
+  for arm in min(a, b)..max(a, b) + 1 {
+    invariant every done in min(a, b)..arm { speed <= rules.speed(rail, done) }
+    invariant speed >= rules.slowest(rail, a, b)
+
+    speed = min(speed, rail.arms[arm].speed)
+  }
+
+  speed
 }
 
 pub fn Mechanics.arm_count(self) -> Size { @carriages.size }
@@ -67,8 +103,17 @@ pub inline fn Mechanics.slide(self, strike: Strike) -> Int {
 
 // Returns the arms that can stand at a position without pushing another off the rail.
 pub fn Mechanics.arms_over(self, position: Position) -> ArmSet {
+  claim every arm in 0..max_arms {
+    has_bit(result, arm)
+      == (arm < @carriages.size and 0 <= position - rules.offset(@rail, arm) <= @slack)
+  }
+
   var arms: ArmSet = 0
   for arm, carriage in @carriages {
+    invariant every other in 0..max_arms {
+      has_bit(arms, other) == (other < arm and 0 <= position - rules.offset(@rail, other) <= @slack)
+    }
+
     if 0 <= position - carriage.offset <= @slack { arms |= only(arm) }
   }
 
@@ -77,6 +122,8 @@ pub fn Mechanics.arms_over(self, position: Position) -> ArmSet {
 
 // Returns true if the arms can't make both strikes. They may be given in either order.
 pub inline fn Mechanics.clash(self, a: Strike, b: Strike) -> Bool {
+  claim result == not rules.can_make_both(@rail, a, b)
+
   (first, second) = in_order(a, b)
   distance = @distance_to_clear(first, second) else return false
   travel_time = second.target.tick - @carriages[second.arm].delay - first.target.tick
@@ -85,7 +132,7 @@ pub inline fn Mechanics.clash(self, a: Strike, b: Strike) -> Bool {
 
 // Returns how many more ticks there would have to be between two strikes, or 0 if they don't clash.
 pub fn Mechanics.shortfall(self, a: Strike, b: Strike) -> Int {
-  claim result >= 0 and (result > 0) == @clash(a, b)
+  claim result >= 0 and (result > 0) == not rules.can_make_both(@rail, a, b)
 
   (first, second) = in_order(a, b)
   distance = @distance_to_clear(first, second) else return 0
@@ -111,9 +158,7 @@ inline fn Mechanics.clearing_speed(self, a: Strike, b: Strike) -> Speed {
   @slowest_between(a.arm, b.arm)
 }
 
-pub inline fn Mechanics.slowest_between(self, a: Size, b: Size) -> Speed {
-  @slowest[a * @carriages.size + b]
-}
+pub inline fn Mechanics.slowest_between(self, a: Size, b: Size) -> Speed { @slowest[a][b] }
 
 pub inline fn only(arm: Int) -> ArmSet { u64(1) << arm }
 
