@@ -81,7 +81,8 @@ time (src/output.stet). The beam compares its plans through an index of bit sets
   just then is the time that's said to be missing more than 0. Strikes that are further apart than
   the planner looks never clash.
 - Packing an arm's range into a word loses nothing, one subtraction compares two words rightly, and
-  joining two keeps the tighter of each limit.
+  joining two keeps the tighter of each limit. As src/reach.stet goes back through a piece, the
+  words allow a strike just when it's in range and clashes with none of the later ones.
 
 ## What's checked on every run
 

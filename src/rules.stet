@@ -37,6 +37,16 @@ pub spec fn slowest(rail: Rail, a: Int, b: Int) -> Int {
   min(slowest(rail, a, if a < b { b - 1 } else { b + 1 }), speed(rail, b))
 }
 
+pub spec fn slowest_arm(rail: Rail, a: Int, b: Int) -> Int {
+  opaque
+
+  decreases (a - b).abs()
+  claim min(a, b) <= result <= max(a, b) and speed(rail, result) == slowest(rail, a, b)
+
+  if a == b or speed(rail, b) == slowest(rail, a, b) { return b }
+  slowest_arm(rail, a, if a < b { b - 1 } else { b + 1 })
+}
+
 // A run of arms is as slow as any run inside it.
 pub proof fn slowest_of_part(rail: Rail, a: Int, b: Int, c: Int, d: Int) {
   require min(a, b) <= min(c, d), max(c, d) <= max(a, b)
@@ -67,6 +77,20 @@ pub spec fn pushes(side: Side, pusher: Int, arm: Int) -> Bool {
 // them are to be out of the way when the hammer is fired.
 pub spec fn needed_depth(rail: Rail, side: Side, strike: Strike, arm: Int, tick: Int) -> Int {
   depth(rail, side, strike) - slowest(rail, strike.arm, arm) * max(fired_at(rail, strike) - tick, 0)
+}
+
+// An arm that moves at its own speed keeps up with what's needed of it.
+pub proof fn need_wears_off(
+  rail: Rail,
+  side: Side,
+  strike: Strike,
+  arm: Int,
+  tick: Int,
+  step: Int,
+) {
+  require step >= 0
+  claim needed_depth(rail, side, strike, arm, tick - step)
+    >= needed_depth(rail, side, strike, arm, tick) - speed(rail, arm) * step
 }
 
 pub spec fn makes_way(rail: Rail, side: Side, first: Strike, second: Strike) -> Bool {
