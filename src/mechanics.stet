@@ -169,3 +169,13 @@ pub inline fn each_arm(arms: ArmSet, visit: fn(Size)) {
     left &= left - 1
   }
 }
+
+// One step of a loop over a word's bits.
+pub proof fn lowest_bit_is_cleared(word: u64) {
+  require word != 0
+  claim has_bit(word, word.trailing_zeros()) by bits
+  claim (word & (word - 1)).trailing_zeros() > word.trailing_zeros() by bits
+  claim every k in 0..64 {
+    has_bit(word & (word - 1), k) == (has_bit(word, k) and k != word.trailing_zeros())
+  } by bits
+}

@@ -1,7 +1,10 @@
 // The paths that a rail's carriages take between their strikes.
-import ./mechanics { Mechanics, Strike }
+part proofs/motion
+
+import ./mechanics { Mechanics, Strike, lowest_bit_is_cleared }
 import ./rail { Position, Rail, SmallPosition, Speed, max_delay }
-import ./reach { Reach }
+import ./reach { Future, Reach }
+import ./rules { Side, is_playable, needed_depth, pushes }
 
 // A *key* is a tick on which some hammer is fired or lands. A hammer is fired before tick 0 for a
 // note at the very start. Each arm's path has its position at each key.
@@ -13,11 +16,13 @@ pub type Motion {
   pub readonly keys: List<i32>,
   pub readonly paths: List<List<SmallPosition>>,
 }
-  where keys.size > 0
-    and (every k in 1..keys.size { keys[k - 1] < keys[k] })
-    and paths.size == rail.arms.size
-    and (every arm in 0..paths.size { can_follow(rail, rail.arms[arm].speed, keys, paths[arm]) })
-    and (every arm in 1..paths.size { stay_apart(paths[arm - 1], paths[arm], gap(rail, arm)) })
+  claim @keys.size > 0 and is_ascending(@keys) and @paths.size == @rail.arms.size
+  claim every arm in 0..@paths.size { can_follow(@rail, @rail.arms[arm].speed, @keys, @paths[arm]) }
+  claim every arm in 1..@paths.size { stay_apart(@paths[arm - 1], @paths[arm], gap(@rail, arm)) }
+
+spec fn is_ascending(keys: [i32]) -> Bool {
+  every k in 1..keys.size { keys[k - 1] < keys[k] }
+}
 
 // Returns how near an arm may come to the one on its left.
 fn gap(rail: Rail, arm: Int) -> Int {
@@ -26,7 +31,7 @@ fn gap(rail: Rail, arm: Int) -> Int {
   max(rail.arms[arm].width, rail.arms[arm - 1].width)
 }
 
-fn can_follow(rail: Rail, speed: Speed, keys: [i32], path: [SmallPosition]) -> Bool {
+spec fn can_follow(rail: Rail, speed: Speed, keys: [i32], path: [SmallPosition]) -> Bool {
   path.size == keys.size
     and (every k in 0..path.size { path[k] <= rail.length })
     and (every k in 1..path.size {
@@ -34,7 +39,7 @@ fn can_follow(rail: Rail, speed: Speed, keys: [i32], path: [SmallPosition]) -> B
     })
 }
 
-fn stay_apart(left: [SmallPosition], right: [SmallPosition], distance: Int) -> Bool {
+spec fn stay_apart(left: [SmallPosition], right: [SmallPosition], distance: Int) -> Bool {
   left.size == right.size and (every k in 0..left.size { Int(right[k]) - Int(left[k]) >= distance })
 }
 
@@ -47,55 +52,147 @@ fn is_safe(rail: Rail, pose: [Position]) -> Bool {
     })
 }
 
-// The strikes have to be in order of time, and none of them may clash.
+// The arm is over the strike's bar on each tick from the firing of its hammer to the landing.
+pub spec fn Motion.stands_for(self, strike: Strike) -> Bool {
+  strike.arm < @paths.size and every tick in rules.fired_at(@rail, strike)..strike.target.tick + 1 {
+    @position_at(strike.arm, tick) == strike.target.position
+  }
+}
+
 pub fn Motion.new(rail: Rail, strikes: [Strike], batch: Size = 4096) -> Motion {
   require batch > 0
+  proved require is_playable(rail, strikes)
+  claim identical(result.rail, rail)
+  claim every strike in strikes { result.stands_for(strike) }
 
   mechanics = Mechanics(rail)
-  count = mechanics.arm_count()
   keys = key_ticks(mechanics, strikes)
+  paths = lay_paths(mechanics, strikes, keys, batch)
+  prove every arm in 0..paths.size { can_follow(rail, rail.arms[arm].speed, keys, paths[arm]) } by {
+    path_can_be_followed(rail, strikes, keys, arm, paths[arm])
+  }
+
+  prove every arm in 1..paths.size { stay_apart(paths[arm - 1], paths[arm], gap(rail, arm)) } by {
+    paths_stay_apart(rail, strikes, keys, arm, paths[arm - 1], paths[arm])
+  }
+
+  motion = Motion { rail, keys, paths }
+  prove every strike in strikes { motion.stands_for(strike) } by {
+    stands_for_strike(motion, strikes, strike)
+  }
+
+  motion
+}
+
+fn lay_paths(
+  mechanics: Mechanics,
+  strikes: [Strike],
+  keys: [i32],
+  batch: Size,
+) -> List<List<SmallPosition>> {
+  spec rail = mechanics.rail
+  proved require is_playable(rail, strikes), is_ascending(keys)
+  claim result.size == rail.arms.size
+  claim every arm, path in result { is_laid(rail, strikes, keys, arm, path, keys.size) }
+
+  count = mechanics.arm_count()
   var paths = List.filled_by(count, _ => List.filled(keys.size, SmallPosition(0)))
 
   // Reaches take much more room than paths, so they're worked out for a batch of keys at a time. A
   // batch has to look ahead as far as the horizon, so it lasts at least that long.
   var reaches = List<Reach>(), first = 0
   while first < keys.size {
+    invariant paths.size == count and 0 <= first <= keys.size
+    invariant every arm, path in paths { is_laid(rail, strikes, keys, arm, path, first) }
+
     beyond = keys.partition_point(tick => tick <= keys[first] + mechanics.horizon)
     end = min(max(first + batch, beyond), keys.size)
     reach_at_each(keys[first..end], mechanics, strikes, edit reaches)
 
     // An arm stays where it is for as long as that leaves it within reach of all that's to come.
     for arm, carriage in mechanics.carriages {
-      var position = if first == 0 { mechanics.home(arm) } else { Int(paths[arm][first - 1]) }
-      for index, edit place in paths[arm][first..end] {
-        range = reaches[index * count + arm]
+      invariant paths.size == count
+      invariant every other, path in paths {
+        is_laid(rail, strikes, keys, other, path, if other < arm { end } else { first })
+      }
+
+      edit path = paths[arm]
+      var position = if first == 0 { mechanics.home(arm) } else { Int(path[first - 1]) }
+      for key in first..end {
+        invariant is_laid(rail, strikes, keys, arm, path, key)
+        invariant position == carriage.offset + slide_after(rail, strikes, keys, arm, key)
+
+        range = reaches[(key - first) * count + arm]
+        prove is_range(rail, strikes, arm, keys[first..end][key - first], range)
+        proof range_is_open(rail, strikes, arm, keys[key])
         lowest = carriage.offset + reach.left_of(range)
         highest = carriage.offset + mechanics.slack - reach.right_of(range)
         position = position.clamp(lowest, highest)
-        place = i32(position)
+        path[key] = i32(position)
       }
     }
 
     first = end
   }
 
-  Motion { rail, keys, paths }
+  paths
 }
 
 fn key_ticks(mechanics: Mechanics, strikes: [Strike]) -> List<i32> {
+  claim result.size > 0 and is_ascending(result)
+  claim every strike in strikes { has_keys_for(mechanics.rail, result, strike) }
+
   // This has a bit for each tick, from the earliest on which a hammer can be fired.
-  var is_key = List.filled(((strikes.last()?.target.tick else 0) + max_delay) / 64 + 1, u64(0))
-  mark(edit is_key, max_delay)
-  for strike in strikes {
-    mark(edit is_key, max_delay + strike.target.tick - mechanics.carriages[strike.arm].delay)
-    mark(edit is_key, max_delay + strike.target.tick)
+  var bits = List.filled(((strikes.last()?.target.tick else 0) + max_delay) / 64 + 1, u64(0))
+  mark(edit bits, max_delay)
+  for at, strike in strikes {
+    invariant is_marked(bits, max_delay)
+    invariant every done in strikes[..at] {
+      is_marked(bits, max_delay + rules.fired_at(mechanics.rail, done))
+        and is_marked(bits, max_delay + done.target.tick)
+    }
+
+    mark(edit bits, max_delay + strike.target.tick - mechanics.carriages[strike.arm].delay)
+    mark(edit bits, max_delay + strike.target.tick)
+  }
+
+  marked_ticks(bits)
+}
+
+fn mark(edit bits: [u64], at: Size) {
+  claim is_marked(bits, at)
+  claim every other in 0..64 * bits.size {
+    if is_marked(old bits, other) { is_marked(bits, other) }
+  }
+
+  bits[at / 64] |= u64(1) << (at % 64)
+}
+
+fn marked_ticks(bits: [u64]) -> List<i32> {
+  claim is_ascending(result)
+  claim every at in 0..64 * bits.size {
+    if is_marked(bits, at) { is_key(result, at - max_delay) }
   }
 
   var ticks = List<i32>()
-  ticks.reserve(is_key.sum(word => word.count_ones()))
-  for index, word in is_key {
+  ticks.reserve(bits.sum(word => word.count_ones()))
+  for index, word in bits {
+    invariant is_ascending(ticks) and every tick in ticks { tick + max_delay < 64 * index }
+    invariant every at in 0..64 * index {
+      if is_marked(bits, at) { is_key(ticks, at - max_delay) }
+    }
+
     var left = word
     while left != 0 {
+      invariant is_ascending(ticks)
+        and every tick in ticks { tick + max_delay < 64 * index + left.trailing_zeros() }
+      invariant every at in 0..64 * (index + 1) {
+        if is_marked(bits, at) {
+          is_key(ticks, at - max_delay) or (at >= 64 * index and has_bit(left, at % 64))
+        }
+      }
+
+      proof lowest_bit_is_cleared(left)
       ticks.push(i32(64 * index + left.trailing_zeros() - max_delay))
       left &= left - 1
     }
@@ -104,27 +201,61 @@ fn key_ticks(mechanics: Mechanics, strikes: [Strike]) -> List<i32> {
   ticks
 }
 
-fn mark(edit bits: [u64], at: Size) { bits[at / 64] |= u64(1) << (at % 64) }
-
 // Sets `all` to a run of words for each tick, with one for each arm.
 fn reach_at_each(ticks: [i32], mechanics: Mechanics, strikes: [Strike], edit all: List<Reach>) {
+  spec rail = mechanics.rail
+  spec arm_count = mechanics.carriages.size
+  proved require is_playable(rail, strikes), is_ascending(ticks)
+  claim all.size >= ticks.size * arm_count
+  claim every index, tick in ticks {
+    every arm in 0..arm_count {
+      is_range(rail, strikes, arm, tick, all[index * arm_count + arm])
+    }
+  }
+
   count = mechanics.arm_count()
   all.grow_to(max(all.size, ticks.size * count), reach.anywhere)
 
   // Strikes beyond the horizon ask nothing of these ticks.
   var now = ticks[ticks.size - 1] + mechanics.horizon
-  var remaining = strikes.partition_point(strike => strike.target.tick <= now)
-  var arms = List.filled(count, reach.anywhere)
+  end = strikes.partition_point(strike => strike.target.tick <= now)
+  var remaining = end, arms = List.filled(count, reach.anywhere)
+  prove every index in 0..ticks.size {
+    every earlier in 0..index { ticks[earlier] < ticks[index] }
+  }
+
   for index, tick in reverse ticks {
+    invariant all.size >= ticks.size * count and 0 <= remaining <= end
+    invariant reach.describes(rail, arms, Future { now, strikes: strikes[remaining..end] })
+    invariant every done in index..ticks.size {
+      every arm in 0..count {
+        is_range(rail, strikes, arm, ticks[done], all[done * count + arm])
+      }
+    }
+
     while remaining > 0 and strikes[remaining - 1].target.tick >= tick {
+      invariant 0 <= remaining <= end
+      invariant reach.describes(rail, arms, Future { now, strikes: strikes[remaining..end] })
+
+      spec future = Future { now, strikes: strikes[remaining..end] }
       remaining -= 1
-      reach.rewind(edit arms, mechanics, now - strikes[remaining].target.tick)
-      reach.commit(edit arms, mechanics, strikes[remaining])
-      now = strikes[remaining].target.tick
+      strike = strikes[remaining]
+      reach.rewind(edit arms, mechanics, now - strike.target.tick)
+      spec then = future.earlier(now - strike.target.tick)
+      prove reach.describes(rail, arms, then)
+      prove then.has_room_for(rail, strike)
+      reach.commit(edit arms, mechanics, strike)
+      prove then.with_first(strike).strikes == strikes[remaining..end]
+      now = strike.target.tick
     }
 
     reach.rewind(edit arms, mechanics, now - tick)
     now = tick
+    prove every arm in 0..count { is_range(rail, strikes, arm, tick, arms[arm]) } by {
+      horizon_is_enough(rail, mechanics.horizon, strikes, remaining, end, arms, tick, :left, arm)
+      horizon_is_enough(rail, mechanics.horizon, strikes, remaining, end, arms, tick, :right, arm)
+    }
+
     all[index * count..(index + 1) * count].copy_from(arms)
   }
 }

@@ -21,6 +21,11 @@ pub spec fn offset(rail: Rail, arm: Int) -> Int {
   }
 }
 
+pub proof fn offsets_are_in_order(rail: Rail, a: Int, b: Int) {
+  require a <= b
+  claim offset(rail, a) <= offset(rail, b)
+}
+
 // How far the arms can then go to the right together.
 pub spec fn slack(rail: Rail) -> Int { rail.length - offset(rail, rail.arms.size - 1) }
 
@@ -108,6 +113,16 @@ pub spec fn leaves_time(rail: Rail, first: Strike, second: Strike) -> Bool {
 
 pub spec fn can_make_both(rail: Rail, a: Strike, b: Strike) -> Bool {
   if a.target.tick <= b.target.tick { leaves_time(rail, a, b) } else { leaves_time(rail, b, a) }
+}
+
+// The strikes are in order of time and in range, and no two of them clash.
+pub spec fn is_playable(rail: Rail, strikes: [Strike]) -> Bool {
+  (every strike in strikes { is_in_range(rail, strike) }) and every j in 0..strikes.size {
+    every i in 0..j {
+      strikes[i].target.tick <= strikes[j].target.tick
+        and can_make_both(rail, strikes[i], strikes[j])
+    }
+  }
 }
 
 pub proof fn order_is_ignored(rail: Rail, a: Strike, b: Strike) {
