@@ -160,6 +160,18 @@ inline fn Mechanics.clearing_speed(self, a: Strike, b: Strike) -> Speed {
 
 pub inline fn Mechanics.slowest_between(self, a: Size, b: Size) -> Speed { @slowest[a][b] }
 
+// Returns the ticks after which a speed has cleared any distance. Vector code stops counting there,
+// so that a distance traveled fits in 32 bits.
+pub fn patience_at(speed: Speed) -> i32 {
+  claim is_patience(speed, result)
+
+  i32((1 << 24) / speed + 1)
+}
+
+pub spec fn is_patience(speed: Int, ticks: Int) -> Bool {
+  speed >= 1 and 1 << 24 <= speed * ticks <= 1 << 25
+}
+
 pub inline fn only(arm: Int) -> ArmSet { u64(1) << arm }
 
 pub inline fn each_arm(arms: ArmSet, visit: fn(Size)) {
