@@ -109,7 +109,7 @@ fn Job.search_leg<n>(
     Request { target, part } = @requests[index]
     ticks_back = if index > 0 { target.tick - @requests[index - 1].target.tick } else { 0 }
     starts.push(history.size)
-    brancher.advance(edit beam, target.position, part, ticks_back, edit history)
+    brancher.advance(edit beam, target, part, ticks_back, edit history)
     if starts.size == @split.trail or index == first {
       trails.push(Trail(history, starts, @width))
       history.clear()

@@ -8,13 +8,16 @@
 // branches only have to be merged. It also makes the same demand of every parent, and rewinding a
 // join gives the join of its rewound parts. So only parents and demands are rewound, and a
 // candidate gets a row of its own only if it's kept.
+part proofs/branching
+
 import masks
 import cpu/simd512
 import ./covering { Covered, Index, PlanSet, group_size }
-import ./mechanics { ArmSet, Mechanics, each_arm, only }
-import ./rail { Position, microns_per_mm }
+import ./mechanics { ArmSet, Mechanics, Strike, Target, each_arm, only }
+import ./rail { Position, Rail, microns_per_mm }
 import ./reach { Reach }
 import ./row { Rewinder }
+import ./rules
 import ./score { Part, Tick }
 
 // A strike costs its distance from the arm's home in millimeters, so that among plans that omit as
@@ -29,6 +32,12 @@ pub data Beam<n> { rows: List<[Reach; n]>, costs: List<Int> }
 
 pub fn Beam.new<n>() -> Beam<n> { Beam { rows: [[reach.anywhere; n]], costs: [0] } }
 
+pub spec fn Beam.is_packed<n>(self) -> Bool {
+  every row in @rows {
+    every arm in 0..n { reach.is_packed(row[arm]) }
+  }
+}
+
 inline fn Beam.resize<n>(edit self, count: Size) {
   @rows.truncate(count)
   @rows.grow_to(count, [reach.anywhere; n])
@@ -39,6 +48,33 @@ inline fn Beam.resize<n>(edit self, count: Size) {
 // How a plan follows from one in the beam before. The branch is an arm, or n for an omission.
 pub data Choice { parent: u16, branch: u8 }
 
+// Each strike that one row keeps in mind `now`, another keeps in mind as of an earlier tick.
+pub spec fn remembers(rail: Rail, parent: [Reach], now: Int, child: [Reach], earlier: Int) -> Bool {
+  every strike: Strike {
+    if reach.is_kept_in_mind(rail, parent, strike, now) {
+      reach.is_kept_in_mind(rail, child, strike, earlier)
+    }
+  }
+}
+
+// Plan `child` goes on from `parent` by this branch, and is as of some ticks before the note. It
+// keeps in mind all that its parent did, and any new strike is one that its parent allows.
+pub spec fn follows<n>(
+  rail: Rail,
+  target: Target,
+  ticks_back: Int,
+  parent: [Reach; n],
+  branch: u8,
+  child: [Reach; n],
+) -> Bool {
+  strike = Strike { target, arm: branch }
+  remembers(rail, parent, target.tick, child, target.tick - ticks_back)
+    and if branch < n {
+      reach.is_kept_in_mind(rail, child, strike, target.tick - ticks_back)
+        and reach.is_within(rail, parent[branch], strike)
+    }
+}
+
 // Candidates are merged by a key, which has their cost above their branch.
 const branch_bits = 7
 const no_key = Int.max_value()
@@ -47,11 +83,11 @@ const no_key = Int.max_value()
 // keeps the keys of the widest beam within a word.
 const widest_gap = 2 * omission_cost(:melody)
 
-data Candidate { key: Int, parent: Size }
+data Candidate { key: Int, choice: Choice }
 
 // The space that the work needs, which is kept from note to note.
 pub type Brancher<n> {
-  mechanics: read Mechanics,
+  pub readonly mechanics: read Mechanics,
   rewinder: Rewinder<n>,
   index: Index<n>,
 
@@ -76,8 +112,11 @@ pub type Brancher<n> {
   kept_parents: List<PlanSet> = [],
   next_beam: Beam<n>,
 }
+  claim identical(@rewinder.rail, @mechanics.rail)
 
 pub fn Brancher.new<n>(mechanics: Mechanics, width: Size) -> Brancher<n> {
+  claim identical(result.mechanics.rail, mechanics.rail)
+
   Brancher {
     mechanics,
     rewinder: Rewinder<n>.new(mechanics),
@@ -96,16 +135,43 @@ pub fn Brancher.new<n>(mechanics: Mechanics, width: Size) -> Brancher<n> {
 pub fn Brancher.advance<n>(
   edit self,
   edit beam: Beam<n>,
-  position: Position,
+  target: Target,
   part: Part,
   ticks_back: Tick,
   edit history: List<Choice>,
 ) {
-  over_bar = @set_branches(position, part, ticks_back)
+  proved require beam.is_packed()
+  claim beam.is_packed() and beam.rows.size > 0
+  claim identical(@mechanics.rail, old @mechanics.rail)
+  claim history.size == old history.size + beam.rows.size and (old history).is_prefix_of(history)
+  claim every plan, child in beam.rows {
+    choice = history[old history.size + plan]
+    choice.parent < old beam.rows.size
+      and follows(
+        @mechanics.rail,
+        target,
+        ticks_back,
+        (old beam.rows)[choice.parent],
+        choice.branch,
+        child,
+      )
+  }
+
+  spec rail = @mechanics.rail
+  spec parents = beam.rows
+  over_bar = @set_branches(target, part, ticks_back)
   @find_able(beam.rows, over_bar)
 
   // Plans grow alike as their strikes recede, so they're compared after rewinding.
   if ticks_back > 0 { @rewinder.rewind_all(edit beam.rows, ticks_back) }
+  prove every plan in 0..parents.size {
+    remembers(rail, parents[plan], target.tick, beam.rows[plan], target.tick - ticks_back)
+  } by {
+    if ticks_back > 0 {
+      rewinding_remembers(rail, parents[plan], beam.rows[plan], target.tick, ticks_back)
+    }
+  }
+
   @index.build(edit beam.rows, @demands[..n])
   @covered.clear()
   for group in 0..@able.size { @covered.push(@index.covered(group, @able)) }
@@ -114,21 +180,70 @@ pub fn Brancher.advance<n>(
   count = @keep_cheapest(beam.rows)
   history.extend(@kept[..count])
   @fill_next_beam(beam, count)
+  prove every plan in 0..count {
+    follows(
+      rail,
+      target,
+      ticks_back,
+      parents[@kept[plan].parent],
+      @kept[plan].branch,
+      @next_beam.rows[plan],
+    )
+  } by {
+    choice = @kept[plan]
+    prove is_open(@in_range, @able, choice)
+    join_remembers(
+      rail,
+      beam.rows[choice.parent],
+      @demands[choice.branch],
+      @next_beam.rows[plan],
+      target.tick - ticks_back,
+    )
+    if choice.branch < n {
+      prove reach.is_as_free(parents[choice.parent][choice.branch], over_bar[choice.branch])
+      prove is_branch(
+        rail,
+        target,
+        ticks_back,
+        choice.branch,
+        over_bar[choice.branch],
+        @demands[choice.branch],
+      )
+    }
+  }
+
   swap(edit beam, edit @next_beam)
 }
 
 // Returns the reach that would keep each arm over the bar.
 simd fn Brancher.set_branches<n>(
   edit self,
-  position: Position,
+  target: Target,
   part: Part,
   ticks_back: Tick,
 ) -> [Reach; n] {
+  claim every arm in 0..n {
+    if has_bit(@in_range, arm) {
+      arm < @demands.size
+        and is_branch(@mechanics.rail, target, ticks_back, arm, result[arm], @demands[arm])
+    }
+  }
+
   simd512.enable()
+  position = Position(target.position)
   @in_range = @mechanics.arms_over(position)
   @costs[n] = omission_cost(part)
   var over_bar = [reach.anywhere; n]
-  each_arm(@in_range, arm => {
+  for arm in 0..n {
+    invariant every done in 0..arm {
+      if has_bit(@in_range, done) {
+        done < @demands.size
+          and is_branch(@mechanics.rail, target, ticks_back, done, over_bar[done], @demands[done])
+      }
+    }
+
+    if @in_range & only(arm) == 0 { continue }
+    prove has_bit(@in_range, arm)
     carriage = @mechanics.carriages[arm]
     slide = position - carriage.offset
     if slide % microns_per_mm != 0 { panic("a bar or a width isn't in whole millimeters") }
@@ -141,22 +256,55 @@ simd fn Brancher.set_branches<n>(
     }
 
     @demands[arm] = @rewinder.rewound(alone, ticks_back)
+    proof demand_is_kept_in_mind(
+      @mechanics.rail,
+      alone,
+      @demands[arm],
+      Strike { target, arm },
+      ticks_back,
+    )
     @costs[arm] = (position - @mechanics.home(arm)).abs() / microns_per_mm
-  })
+  }
 
   over_bar
 }
 
 simd fn Brancher.find_able<n>(edit self, rows: [[Reach; n]], over_bar: [Reach; n]) {
+  claim every plan in 0..rows.size {
+    every arm in 0..n {
+      if is_able(@able, plan, arm) { reach.is_as_free(rows[plan][arm], over_bar[arm]) }
+    }
+  }
+
   simd512.enable()
   @able.clear()
   var arms_by_plan = [ArmSet(0); group_size]
-  for group in rows.chunks(group_size) {
+  for index in 0..rows.size.ceil_div(group_size) {
+    invariant @able.size == index
+    invariant every plan in 0..rows.size {
+      every arm in 0..n {
+        if is_able(@able, plan, arm) { reach.is_as_free(rows[plan][arm], over_bar[arm]) }
+      }
+    }
+
+    group = rows.chunk_up_to(index, group_size)
     for plan, arms in group { arms_by_plan[plan] = row.arms_as_free(arms, over_bar) }
 
     var plans_by_arm = [PlanSet(0); n]
     for arm in 0..n {
+      invariant every done in 0..arm {
+        every plan in 0..group_size {
+          if has_bit32(plans_by_arm[done], plan) { has_bit(arms_by_plan[plan], done) }
+        }
+      }
+
       plans_by_arm[arm] = masks.bitmask_x32(plan => arms_by_plan[plan] & only(arm) != 0)
+    }
+
+    prove every plan in 0..group.size {
+      every arm in 0..n {
+        if has_bit32(plans_by_arm[arm], plan) { reach.is_as_free(group[plan][arm], over_bar[arm]) }
+      }
     }
 
     @able.push(plans_by_arm)
@@ -165,6 +313,8 @@ simd fn Brancher.find_able<n>(edit self, rows: [[Reach; n]], over_bar: [Reach; n
 
 // Lists the candidates that no earlier one of their own branch covers.
 simd fn Brancher.list_candidates<n>(edit self, costs: [Int]) {
+  claim every candidate in @candidates { is_open(@in_range, @able, candidate.choice) }
+
   edit keys = @parent_keys[..costs.size]
   var key = 0, last_cost = 0
   for parent, cost in costs {
@@ -174,10 +324,14 @@ simd fn Brancher.list_candidates<n>(edit self, costs: [Int]) {
 
   @candidates.clear()
   for branch in 0..@demands.size {
+    invariant every candidate in @candidates { is_open(@in_range, @able, candidate.choice) }
+
     if branch < n and @in_range & only(branch) == 0 { continue }
     @starts[branch] = @candidates.size
     branch_key = (@costs[branch] << branch_bits) + branch
     for group, covered in @covered {
+      invariant every candidate in @candidates { is_open(@in_range, @able, candidate.choice) }
+
       first = group * group_size
       var parents = u32.max_value() >> max(first + group_size - keys.size, 0)
       parents &= if branch < n {
@@ -187,19 +341,27 @@ simd fn Brancher.list_candidates<n>(edit self, costs: [Int]) {
       }
 
       while parents != 0 {
+        invariant every candidate in @candidates { is_open(@in_range, @able, candidate.choice) }
+        invariant branch >= n or parents & ~@able[group][branch] == 0
+
         parent = first + parents.trailing_zeros()
+        prove branch >= n or has_bit32(@able[group][branch], parents.trailing_zeros())
         parents &= parents - 1
-        @candidates.push(Candidate { key: keys[parent] + branch_key, parent })
+        choice = Choice { parent: u16(parent), branch: u8(branch) }
+        @candidates.push(Candidate { key: keys[parent] + branch_key, choice })
       }
     }
 
-    @candidates.push(Candidate { key: no_key, parent: 0 })
+    @candidates.push(Candidate { key: no_key, choice: Choice { parent: 0, branch: u8(n) } })
   }
 }
 
 // Merges the branches into `kept` until that's full, leaving out each candidate that's covered by
 // one from another branch. Returns how many it kept.
 simd fn Brancher.keep_cheapest<n>(edit self, rows: [[Reach; n]]) -> Size {
+  proved require every candidate in @candidates { is_open(@in_range, @able, candidate.choice) }
+  claim result <= @kept.size and every plan in 0..result { is_open(@in_range, @able, @kept[plan]) }
+
   simd512.enable()
   (candidates, demands, covered) = (@candidates[..], @demands[..n + 1], @covered[..])
   groups = covered.size
@@ -218,12 +380,15 @@ simd fn Brancher.keep_cheapest<n>(edit self, rows: [[Reach; n]]) -> Size {
 
   var count: Size = 0
   while count < kept.size {
+    invariant count <= kept.size
+      and every plan in 0..count { is_open(@in_range, @able, kept[plan]) }
+
     branch = heads[0] & ((1 << branch_bits) - 1)
     if branch > n { break }  // Only `no_key` is left.
     at = next[branch]
     next[branch] = at + 1
     heads = replacing_first(heads, candidates[at + 1].key)
-    parent = candidates[at].parent
+    parent = Size(candidates[at].choice.parent)
     (group, bit) = (parent / group_size, u32(1) << (parent % group_size))
 
     is_covered_by_omission = branch < n
@@ -244,7 +409,7 @@ simd fn Brancher.keep_cheapest<n>(edit self, rows: [[Reach; n]]) -> Size {
 
     if rivals != 0 { continue }
     kept_parents[branch * groups + group] |= bit
-    kept[count] = Choice { parent: u16(parent), branch: u8(branch) }
+    kept[count] = candidates[at].choice
     count += 1
   }
 
@@ -252,6 +417,11 @@ simd fn Brancher.keep_cheapest<n>(edit self, rows: [[Reach; n]]) -> Size {
 }
 
 simd fn Brancher.fill_next_beam<n>(edit self, beam: Beam<n>, count: Size) {
+  claim 0 < count <= @kept.size and @next_beam.rows.size == count
+  claim every plan in 0..count {
+    is_join(beam.rows, @demands, @kept[plan], @next_beam.rows[plan])
+  }
+
   simd512.enable()
   (kept, demands, branch_costs) = (@kept[..count], @demands[..n + 1], @costs)
   (parent_rows, parent_costs) = (beam.rows[..], beam.costs[..beam.rows.size])
@@ -261,6 +431,8 @@ simd fn Brancher.fill_next_beam<n>(edit self, beam: Beam<n>, count: Size) {
   edit rows = @next_beam.rows[..count]
   edit costs = @next_beam.costs[..count]
   for plan, choice in kept {
+    invariant every done in 0..plan { is_join(parent_rows, demands, kept[done], rows[done]) }
+
     rows[plan] = row.join(parent_rows[choice.parent], demands[choice.branch])
     costs[plan] = parent_costs[choice.parent] + branch_costs[choice.branch] - least
   }

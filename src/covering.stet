@@ -65,6 +65,7 @@ inline fn levels_of<n, count>(rows: [[Reach; n]], arm: Size) -> ([u32; count], [
 // Indexes some plans, and what each arm's strike would demand of them. `rows` is left as it was.
 pub fn Index.build<n>(edit self, edit rows: List<[Reach; n]>, demands: [[Reach; n]]) {
   require demands.size == n
+  claim rows == old rows
 
   plan_count = rows.size
   @group_count = plan_count.ceil_div(group_size)

@@ -25,9 +25,12 @@ const spare_bits: u64 = (1 << 23) | (1 << 47) | (1 << 63)
 type Margin = Int where 0 <= it < 1 << 23
 type Hold = Int where 0 <= it < 1 << 15
 
+// The spare bits are clear, as they are in any word that's made here.
+pub spec fn is_packed(reach: Reach) -> Bool { reach & spare_bits == 0 }
+
 pub inline fn pack(left: Margin, right: Margin, hold: Hold) -> Reach {
   claim left_of(result) == left and right_of(result) == right and hold_of(result) == hold by bits
-  claim result & spare_bits == 0 by bits
+  claim is_packed(result) by bits
 
   u64(left) | (u64(right) << 24) | (u64(hold) << 48)
 }
@@ -50,6 +53,7 @@ pub inline fn join(a: Reach, b: Reach) -> Reach {
   claim left_of(result) == max(left_of(a), left_of(b)) by bits
   claim right_of(result) == max(right_of(a), right_of(b)) by bits
   claim hold_of(result) == max(hold_of(a), hold_of(b)) by bits
+  claim is_packed(result) by bits
 
   max(a & left_bits, b & left_bits)
     | max(a & right_bits, b & right_bits)
@@ -101,12 +105,12 @@ pub spec fn is_in_order(side: Side, arms: [Reach]) -> Bool {
 }
 
 pub spec fn is_kept_in_mind(rail: Rail, arms: [Reach], strike: Strike, now: Int) -> Bool {
-  strike.arm < arms.size
+  rail.arms.size <= arms.size
     and rules.is_in_range(rail, strike)
     and now <= strike.target.tick
     and hold_of(arms[strike.arm]) >= now - rules.fired_at(rail, strike)
-    and (every arm in 0..arms.size { has_room(rail, :left, arms[arm], arm, strike, now) })
-    and (every arm in 0..arms.size { has_room(rail, :right, arms[arm], arm, strike, now) })
+    and (every arm in 0..rail.arms.size { has_room(rail, :left, arms[arm], arm, strike, now) })
+    and (every arm in 0..rail.arms.size { has_room(rail, :right, arms[arm], arm, strike, now) })
 }
 
 pub spec fn has_room(
@@ -148,7 +152,7 @@ spec fn is_held_for(rail: Rail, reach: Reach, arm: Int, strike: Strike, now: Int
     and right_of(reach) <= depth(rail, :right, strike)
 }
 
-spec fn is_within(rail: Rail, reach: Reach, strike: Strike) -> Bool {
+pub spec fn is_within(rail: Rail, reach: Reach, strike: Strike) -> Bool {
   hold_of(reach) == 0
     and left_of(reach) <= depth(rail, :left, strike)
     and right_of(reach) <= depth(rail, :right, strike)

@@ -9,8 +9,14 @@ import ./score { Tick }
 
 // Returns the arms that are at least as free in `a` as in `b`.
 pub inline fn arms_as_free<n>(a: [Reach; n], b: [Reach; n]) -> ArmSet {
+  claim every arm in 0..n { has_bit(result, arm) == reach.is_as_free(a[arm], b[arm]) }
+
   var arms: ArmSet = 0
   for arm in 0..n {
+    invariant every other in 0..n {
+      has_bit(arms, other) == (other < arm and reach.is_as_free(a[other], b[other]))
+    }
+
     arms |= if reach.is_as_free(a[arm], b[arm]) { only(arm) } else { 0 }
   }
 
@@ -33,6 +39,8 @@ pub inline fn covers_join<n>(a: [Reach; n], b: [Reach; n], c: [Reach; n]) -> Boo
 }
 
 pub inline fn join<n>(a: [Reach; n], b: [Reach; n]) -> [Reach; n] {
+  claim every arm in 0..n { result[arm] == reach.join(a[arm], b[arm]) }
+
   var both = [reach.anywhere; n]
   for arm in 0..n { both[arm] = reach.join(a[arm], b[arm]) }
   both
