@@ -78,13 +78,10 @@ fn Job.run<n>(self) -> Assignment {
     }
   }
 
-  var assignment = Assignment(), plan: Size = 0
-  assignment.reserve(notes)
-  for trail in reverse trails {
-    plan = trail.follow(plan, branch => assignment.push(if branch < n { branch } else { none }))
-  }
-
-  assignment
+  var branches = List<u8>(), plan: Size = 0
+  branches.reserve(notes)
+  for trail in reverse trails { plan = trail.follow(plan, edit branches) }
+  branches.map(branch => if branch < n { some(branch) } else { none })
 }
 
 fn Job.search_stretch<n>(self, first: Size, end: Size) -> Stretch<n> {
