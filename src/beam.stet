@@ -3,16 +3,44 @@
 // A beam soon forgets where it began. So stretches of a long piece are searched at once, each from
 // a guess at the beam that will reach it. A part whose guess turns out wrong is searched again, so
 // the result is always that of one search from end to end.
+part proofs/beam
+
 import parallel
 import ./branching { Beam, Brancher, Choice }
-import ./mechanics { Mechanics, Target }
+import ./mechanics { Mechanics, Strike, Target }
+import ./rail { Rail }
+import ./reach { Reach, is_kept_in_mind }
+import ./rules
 import ./score { Part }
-import ./trail { Trail }
+import ./trail { Route, Trail, route_in }
 
 pub data Request { target: Target, part: Part }
 
 // For each request, the arm that strikes it, or none if it's omitted.
 pub type Assignment = List<u8?>
+
+pub spec fn strike_of(requests: [Request], arms: [u8?], note: Int) -> Strike? {
+  request = try requests.get(note)
+  arm = try try arms.get(note)
+  Strike { target: request.target, arm }
+}
+
+pub spec fn fit_together(rail: Rail, a: Strike?, b: Strike?) -> Bool {
+  if a is some(first) and b is some(second) { rules.can_make_both(rail, first, second) }
+}
+
+// Each note that has an arm is in that arm's range, and no two of them clash.
+pub spec fn is_plan(rail: Rail, requests: [Request], arms: [u8?]) -> Bool {
+  arms.size == requests.size
+    and (every note in 0..arms.size {
+      if strike_of(requests, arms, note) is some(strike) { rules.is_in_range(rail, strike) }
+    })
+    and every i in 0..arms.size {
+      every j in 0..arms.size {
+        i == j or fit_together(rail, strike_of(requests, arms, i), strike_of(requests, arms, j))
+      }
+    }
+}
 
 // How many partial plans are kept after each note.
 pub type Width = Int where 1 <= it <= 4096
@@ -36,6 +64,8 @@ pub fn search(
   width: Width,
   split: Split = Split {},
 ) -> Assignment {
+  claim is_plan(mechanics.rail, requests, result)
+
   job = Job { mechanics, requests, width, split }
   match mechanics.arm_count() {
     0..=4 => job.run<4>()
@@ -55,36 +85,101 @@ data Stretch<n> { guess: Beam<n>, legs: List<Leg<n>> }
 
 // Searches with rows of n arms.
 fn Job.run<n>(self) -> Assignment {
+  spec rail = @mechanics.rail
+  claim is_plan(rail, @requests, result)
+
   notes = @requests.size
   count = (notes / @split.stretch).clamp(1, most_stretches)
   stretches = parallel.filled_by(count, index => {
-    @search_stretch<n>(notes * (count - index - 1) / count, notes * (count - index) / count)
+    @search_stretch<n>(cut(notes, count, index + 1), cut(notes, count, index))
   })
 
-  var beam = Beam<n>.new(), trails = List<Trail>()
-  for stretch in take stretches {
-    var is_on_course = stretch.guess == beam
-    for guessed in take stretch.legs {
-      var leg = take guessed
-      if not is_on_course {
-        var brancher = Brancher<n>.new(@mechanics, @width)
-        real = @search_leg(edit brancher, beam, leg.first, leg.end)
-        is_on_course = real.beam == leg.beam
-        leg = real
-      }
-
-      trails.append(take leg.trails)
-      beam = take leg.beam
-    }
+  var whole = Leg { first: notes, end: notes, trails: [], beam: Beam<n>.new() }
+  spec start = whole.beam.rows
+  spec all = stretches
+  prove every index, stretch in all {
+    is_stretch(rail, @requests, cut(notes, count, index + 1), cut(notes, count, index), stretch)
   }
 
+  proof no_notes_lead(rail, @requests, notes, start)
+  for index, stretch in take stretches {
+    invariant is_leg(rail, @requests, start, whole)
+      and whole.end == notes
+      and whole.first == cut(notes, count, index)
+
+    @add_stretch(edit whole, proof_only(start), stretch, proof_only(cut(notes, count, index + 1)))
+  }
+
+  spec route = route_through(whole.trails, 0)
+  prove goes(rail, @requests, 0, notes, start, route, whole.beam.rows[0])
   var branches = List<u8>(), plan: Size = 0
   branches.reserve(notes)
-  for trail in reverse trails { plan = trail.follow(plan, edit branches) }
-  branches.map(branch => if branch < n { some(branch) } else { none })
+  for at, trail in reverse whole.trails {
+    invariant route_through(whole.trails[..at], plan).origin >= 0
+    invariant branches + route_through(whole.trails[..at], plan).branches == route.branches
+
+    prove whole.trails[..at + 1][..at] == whole.trails[..at]
+    plan = trail.follow(plan, edit branches)
+  }
+
+  arms = branches.map(branch => if branch < n { some(branch) } else { none })
+  proof branches_make_a_plan(
+    rail,
+    @requests,
+    start[route.origin],
+    branches,
+    whole.beam.rows[0],
+    arms,
+  )
+  arms
+}
+
+// Returns the first note of those that `index` stretches cover, working back from the end.
+fn cut(notes: Size, count: Size, index: Int) -> Int { notes * (count - index) / count }
+
+// Takes the search of the whole piece back through one more stretch.
+fn Job.add_stretch<n>(
+  self,
+  edit whole: Leg<n>,
+  start: ProofOnly<List<[Reach; n]>>,
+  take stretch: Stretch<n>,
+  first: ProofOnly<Int>,
+) {
+  spec rail = @mechanics.rail
+  proved require is_leg(rail, @requests, start, whole),
+    is_stretch(rail, @requests, first, whole.first, stretch)
+  claim is_leg(rail, @requests, start, whole)
+    and whole.first == first
+    and whole.end == old whole.end
+
+  spec legs = stretch.legs
+  var is_on_course = stretch.guess == whole.beam
+  for at, guessed in take stretch.legs {
+    invariant is_leg(rail, @requests, start, whole) and whole.end == old whole.end
+    invariant whole.first == if at < 2 { legs[at].end } else { legs[1].first }
+    invariant if is_on_course and at < 2 { is_leg(rail, @requests, whole.beam.rows, legs[at]) }
+
+    var leg = take guessed
+    if not is_on_course {
+      var brancher = Brancher<n>.new(@mechanics, @width)
+      real = @search_leg(edit brancher, whole.beam, leg.first, leg.end)
+      is_on_course = real.beam == leg.beam
+      leg = real
+    }
+
+    proof connects_on(
+      rail, @requests, leg.first, whole.first, whole.end, start, whole.trails, whole.beam.rows,
+      leg.trails, leg.beam.rows,
+    )
+    whole.trails.append(take leg.trails)
+    whole.beam = take leg.beam
+    whole.first = leg.first
+  }
 }
 
 fn Job.search_stretch<n>(self, first: Size, end: Size) -> Stretch<n> {
+  claim is_stretch(@mechanics.rail, @requests, first, end, result)
+
   var brancher = Brancher<n>.new(@mechanics, @width)
   warm_up_end = min(end + @split.warm_up, @requests.size)
   guess = @search_leg(edit brancher, Beam<n>.new(), end, warm_up_end).beam
@@ -101,16 +196,77 @@ fn Job.search_leg<n>(
   first: Size,
   end: Size,
 ) -> Leg<n> {
+  spec rail = @mechanics.rail
+  require first <= end <= @requests.size
+  proved require beam.is_packed(), beam.rows.size > 0, identical(brancher.mechanics.rail, rail)
+  claim is_leg(rail, @requests, old beam.rows, result)
+    and result.first == first
+    and result.end == end
+  claim identical(brancher.mechanics.rail, rail)
+
   var history = List<Choice>(), starts = List<Size>(), trails = List<Trail>()
+
+  // The trails lead back from these rows, and the history leads back to them.
+  spec from = beam.rows
+  spec var via = beam.rows
+  proof no_notes_lead(rail, @requests, end, via)
   for index in reverse first..end {
+    invariant beam.is_packed() and beam.rows.size > 0 and identical(brancher.mechanics.rail, rail)
+    invariant if index == first { starts.is_empty() }
+    invariant if starts.is_empty() { via == beam.rows }
+    invariant connects(rail, @requests, index + starts.size, end, from, trails, via)
+    invariant is_history(
+      rail,
+      @requests,
+      index,
+      index + starts.size,
+      via,
+      history,
+      starts,
+      beam.rows,
+    )
+
     Request { target, part } = @requests[index]
     ticks_back = if index > 0 { target.tick - @requests[index - 1].target.tick } else { 0 }
+    spec (shorter, fewer, parents) = (history, starts, beam.rows)
     starts.push(history.size)
     brancher.advance(edit beam, target, part, ticks_back, edit history)
+    proof history_goes_on(
+      rail,
+      @requests,
+      index,
+      index + starts.size,
+      via,
+      shorter,
+      fewer,
+      parents,
+      history,
+      starts,
+      beam.rows,
+    )
     if starts.size == @split.trail or index == first {
-      trails.push(Trail(history, starts, @width))
+      added = Trail(history, starts, @width)
+      prove every plan in 0..beam.rows.size {
+        route_through([added], plan) == route_in(history, starts, starts.size, plan)
+      }
+
+      proof connects_on(
+        rail,
+        @requests,
+        index,
+        index + starts.size,
+        end,
+        from,
+        trails,
+        via,
+        [added],
+        beam.rows,
+      )
+      trails.push(added)
       history.clear()
       starts.clear()
+      spec via = beam.rows
+      proof no_notes_lead(rail, @requests, index, via)
     }
   }
 
