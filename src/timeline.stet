@@ -1,81 +1,250 @@
 // A rail's notes, laid out so that one strike can be tried against sixteen notes at a time.
 import cpu/simd512
 import ./beam { Request }
-import ./mechanics { ArmSet, Mechanics, only }
+import ./mechanics {
+  ArmSet, Mechanics, Strike, is_patience, lowest_bit_is_cleared, only, patience_at,
+}
+import ./rail { Rail, SmallPosition, max_arms }
+import ./rules
 import ./score { SmallTick, max_tick }
 
 const lanes = 16
 
 type Interval = i32 where -max_tick <= it <= max_tick
+type Shift = i32 where -(1 << 23) <= it <= 1 << 23
 
 // The lists have an item for each note, and the first two go on for another vector.
 pub type Timeline {
   pub readonly mechanics: read Mechanics,
   pub readonly requests: [Request],
   ticks: List<SmallTick>,
-  positions: List<F32>,
+  positions: List<SmallPosition>,
   nearby: List<Nearby>,
-  pairs: List<Pair>,  // One for each arm of this note, and then of the other.
+  pairs: List<List<Pair>>,  // One for each arm of this note, and then of the other.
 }
+  claim @ticks.size == @requests.size + lanes and @positions.size == @ticks.size
+  claim every note, request in @requests {
+    @ticks[note] == request.target.tick and @positions[note] == request.target.position
+  }
+  claim @nearby.size == @requests.size
+  claim every note, near in @nearby {
+    spans_horizon(@requests, @mechanics.horizon, note, note - near.before, note + near.after)
+  }
+  claim @pairs.size == @mechanics.rail.arms.size
+  claim every arm, pairs in @pairs { are_pairs(@mechanics.rail, arm, pairs) }
 
 // How many notes before one are within its horizon, and how many from it on.
 data Nearby { before: u32, after: u32 }
 
+// The notes from `first` up to `end` are just those within the horizon of this one.
+pub spec fn spans_horizon(
+  requests: [Request],
+  horizon: Int,
+  note: Int,
+  first: Int,
+  end: Int,
+) -> Bool {
+  0 <= first <= note < end <= requests.size and every other, request in requests {
+    (first <= other < end)
+      == ((Int(request.target.tick) - requests[note].target.tick).abs() <= horizon)
+  }
+}
+
 // What decides whether one arm's strike of this note clashes with an arm's strike of another.
-// Floats are exact up to twice the longest rail, and any longer travel clears every distance.
 data Pair {
-  offset: F32,  // The other arm's offset, less this one's.
-  side: F32,    // 1 if the other arm is to the left of this one, and -1 if it's to the right.
-  speed: F32,
+  offset: Shift,  // The other arm's offset, less this one's.
+  side: i32,      // 1 if the other arm is to the left of this one, and -1 if it's to the right.
+  speed: i32,
+  patience: i32,
   delay: u16,
   other_delay: u16,
   other_arm: [u32; 2],  // The halves of the set that has just that arm.
 }
 
-// The requests have to be in order of time.
-pub fn Timeline.new(mechanics: Mechanics, requests: [Request]) -> Timeline {
-  var ticks = List.filled(requests.size + lanes, SmallTick(0))
-  var positions = List.filled(requests.size + lanes, F32(0))
-  for note, request in requests {
-    (ticks[note], positions[note]) = (request.target.tick, F32(request.target.position))
-  }
-
-  var first = 0, end = 0
-  nearby = List.filled_by(requests.size, note => {
-    while ticks[first] < ticks[note] - mechanics.horizon { first += 1 }
-    while end < requests.size and ticks[end] <= ticks[note] + mechanics.horizon { end += 1 }
-    Nearby { before: u32(note - first), after: u32(end - note) }
-  })
-
-  var pairs = List<Pair>()
-  for arm, carriage in mechanics.carriages {
-    for other_arm, other in mechanics.carriages {
-      pairs.push(Pair {
-        offset: F32(other.offset - carriage.offset),
-        side: F32((arm - other_arm).sign()),
-        speed: F32(mechanics.slowest_between(arm, other_arm)),
-        delay: u16(carriage.delay),
-        other_delay: u16(other.delay),
-        other_arm: [u32.wrap(only(other_arm)), u32(only(other_arm) >> 32)],
-      })
+spec fn is_pair(rail: Rail, arm: Int, other: Int, pair: Pair) -> Bool {
+  pair.offset == rules.offset(rail, other) - rules.offset(rail, arm)
+    and pair.side == (arm - other).sign()
+    and pair.speed == rules.slowest(rail, arm, other)
+    and is_patience(pair.speed, pair.patience)
+    and pair.delay == rules.delay(rail, arm)
+    and pair.other_delay == rules.delay(rail, other)
+    and every bit in 0..max_arms {
+      has_bit(joined(pair.other_arm[0], pair.other_arm[1]), bit) == (bit == other)
     }
+}
+
+spec fn are_pairs(rail: Rail, arm: Int, pairs: [Pair]) -> Bool {
+  pairs.size == rail.arms.size and every other, pair in pairs { is_pair(rail, arm, other, pair) }
+}
+
+fn Pair.new(mechanics: Mechanics, arm: Size, other: Size) -> Pair {
+  claim is_pair(mechanics.rail, arm, other, result)
+
+  speed = mechanics.slowest_between(arm, other)
+  Pair {
+    offset: i32(mechanics.carriages[other].offset - mechanics.carriages[arm].offset),
+    side: i32((arm - other).sign()),
+    speed: i32(speed),
+    patience: patience_at(speed),
+    delay: u16(mechanics.carriages[arm].delay),
+    other_delay: u16(mechanics.carriages[other].delay),
+    other_arm: [u32.wrap(only(other)), u32(only(other) >> 32)],
+  }
+}
+
+pub fn Timeline.new(mechanics: Mechanics, requests: [Request]) -> Timeline {
+  require every note in 1..requests.size {
+    requests[note - 1].target.tick <= requests[note].target.tick
   }
 
+  claim identical(result.mechanics, mechanics) and result.requests == requests
+
+  var ticks = List.filled(requests.size + lanes, SmallTick(0))
+  var positions = List.filled(requests.size + lanes, SmallPosition(0))
+  for note, request in requests {
+    (ticks[note], positions[note]) = (request.target.tick, request.target.position)
+  }
+
+  prove every j in 0..requests.size {
+    every i in 0..j { ticks[i] <= ticks[j] }
+  }
+
+  var nearby = List<Nearby>(), first = 0, end = 0
+  nearby.reserve(requests.size)
+  for note in 0..requests.size {
+    invariant nearby.size == note and 0 <= first <= note and 0 <= end <= requests.size
+    invariant first == 0 or ticks[first - 1] < ticks[note - 1] - mechanics.horizon
+    invariant end == 0 or (note > 0 and ticks[end - 1] <= ticks[note - 1] + mechanics.horizon)
+    invariant every done, near in nearby {
+      spans_horizon(requests, mechanics.horizon, done, done - near.before, done + near.after)
+    }
+
+    while ticks[first] < ticks[note] - mechanics.horizon {
+      invariant 0 <= first <= note
+        and (first == 0 or ticks[first - 1] < ticks[note] - mechanics.horizon)
+
+      first += 1
+    }
+
+    while end < requests.size and ticks[end] <= ticks[note] + mechanics.horizon {
+      invariant 0 <= end <= requests.size
+        and (end == 0 or ticks[end - 1] <= ticks[note] + mechanics.horizon)
+
+      end += 1
+    }
+
+    prove spans_horizon(requests, mechanics.horizon, note, first, end)
+    nearby.push(Nearby { before: u32(note - first), after: u32(end - note) })
+  }
+
+  count = mechanics.arm_count()
+  pairs = List.filled_by(count, arm => List.filled_by(count, other => Pair(mechanics, arm, other)))
   Timeline { mechanics, requests, ticks, positions, nearby, pairs }
 }
 
 // Returns the range of the notes that are near enough in time to clash with this one.
 pub inline fn Timeline.neighbors(self, note: Size) -> (Size, Size) {
+  claim spans_horizon(@requests, @mechanics.horizon, note, result.0, result.1)
+
   (note - @nearby[note].before, note + @nearby[note].after)
 }
 
+pub spec fn Timeline.is_near(self, note: Int, other: Int) -> Bool {
+  other != note
+    and @requests.get(note) is some(a)
+    and @requests.get(other) is some(b)
+    and (Int(a.target.tick) - b.target.tick).abs() <= @mechanics.horizon
+}
+
 pub fn Timeline.arms_over(self, note: Size) -> ArmSet {
+  claim note < @requests.size
+  claim every arm in 0..max_arms {
+    has_bit(result, arm) == can_reach(@mechanics.rail, @requests, note, arm)
+  }
+
   @mechanics.arms_over(@requests[note].target.position)
 }
 
+pub spec fn can_reach(rail: Rail, requests: [Request], note: Int, arm: Int) -> Bool {
+  0 <= arm < max_arms
+    and requests.get(note) is some(request)
+    and rules.is_in_range(rail, Strike { target: request.target, arm })
+}
+
+// One arm's strike of a note clashes with an arm's strike of another.
+pub spec fn clash(
+  rail: Rail,
+  requests: [Request],
+  note: Int,
+  arm: Int,
+  other: Int,
+  other_arm: Int,
+) -> Bool {
+  0 <= arm < max_arms
+    and 0 <= other_arm < max_arms
+    and requests.get(note) is some(a)
+    and requests.get(other) is some(b)
+    and not rules.can_make_both(
+      rail,
+      Strike { target: a.target, arm },
+      Strike { target: b.target, arm: other_arm },
+    )
+}
+
+// Another note's option clashes with each of `arms` striking this one.
+pub spec fn Timeline.rules_out(self, note: Int, arms: ArmSet, other: Int, option: Int) -> Bool {
+  every arm in 0..max_arms {
+    if has_bit(arms, arm) { clash(@mechanics.rail, @requests, note, arm, other, option) }
+  }
+}
+
+// `lost` has just those of another note's options that are ruled out.
+pub spec fn Timeline.is_loss(
+  self,
+  note: Int,
+  arms: ArmSet,
+  other: Int,
+  options: ArmSet,
+  lost: ArmSet,
+) -> Bool {
+  every option in 0..max_arms {
+    has_bit(lost, option) == (has_bit(options, option) and @rules_out(note, arms, other, option))
+  }
+}
+
+// `found` has, in order, each neighbor before `end` that loses any options, and those that it
+// loses.
+pub spec fn Timeline.lists_losses(
+  self,
+  note: Int,
+  arms: ArmSet,
+  options: [ArmSet],
+  end: Int,
+  found: [(Size, ArmSet)],
+) -> Bool {
+  (every j in 0..found.size {
+    every i in 0..j { found[i].0 < found[j].0 }
+  })
+    and (every loss in found {
+      loss.0 < min(end, options.size)
+        and @is_near(note, loss.0)
+        and loss.1 != 0
+        and @is_loss(note, arms, loss.0, options[loss.0], loss.1)
+    })
+    and every other in 0..min(end, options.size) {
+      not @is_near(note, other)
+        or @is_loss(note, arms, other, options[other], 0)
+        or any loss in found { loss.0 == other }
+    }
+}
+
 // Returns a set of arms for each note, in the form that `find_ruled_out` takes.
-pub fn Timeline.arm_sets(self, arms_of: fn(Size) -> ArmSet) -> List<ArmSet> {
-  List.filled_by(@ticks.size, note => if note < @requests.size { arms_of(note) } else { 0 })
+pub inline fn Timeline.arm_sets(self, arms_of: fn(Size) -> ArmSet) -> List<ArmSet> {
+  List.filled_by(@requests.size + lanes, note => if note < @requests.size {
+    arms_of(note)
+  } else {
+    0
+  })
 }
 
 // Finds the neighbors of a note that have an option which clashes with each of `arms` striking it.
@@ -87,84 +256,230 @@ pub simd fn Timeline.find_ruled_out(
   options: [ArmSet],
   edit found: List<(Size, ArmSet)>,
 ) {
+  claim @lists_losses(note, arms, options, @requests.size, found)
+
   simd512.enable()
   found.clear()
-  count = @mechanics.arm_count()
   (first, end) = @neighbors(note)
-  (tick, position) = (@ticks[note], @positions[note])
-  for start in first..end by lanes {
-    choices = options[start..start + lanes]
-    var ruled_out = [ArmSet(0); lanes]
-    for k in 0..lanes { ruled_out[k] = choices[k] }
+  var start = first
+  while start < end {
+    invariant first <= start and @lists_losses(note, arms, options, start, found)
 
-    // Only these arms have to be tried, which on a rail of many is few of them.
-    var in_question = union(ruled_out)
-    if in_question == 0 { continue }
-
-    ticks = @ticks[start..start + lanes]
-    positions = @positions[start..start + lanes]
-    var later_by = [Interval(0); lanes], right_by = [F32(0); lanes]
-    for k in 0..lanes {
-      (later_by[k], right_by[k]) = (ticks[k] - tick, positions[k] - position)
-    }
-
-    var untried = arms
-    while untried != 0 and in_question != 0 {
-      arm = untried.trailing_zeros()
-      untried &= untried - 1
-      pairs = @pairs[arm * count..(arm + 1) * count]
-
-      // A set of arms is built in halves, which are as wide as the floats that they depend on.
-      var low = [u32(0); lanes], high = [u32(0); lanes]
-      while in_question != 0 {
-        pair = pairs[in_question.trailing_zeros()]
-        in_question &= in_question - 1
-        clashes = pair.clashes(later_by, right_by)
-        for k in 0..lanes {
-          low[k] = if clashes[k] > 0.0 { low[k] | pair.other_arm[0] } else { low[k] }
-          high[k] = if clashes[k] > 0.0 { high[k] | pair.other_arm[1] } else { high[k] }
-        }
-      }
-
-      for k in 0..lanes { ruled_out[k] &= u64(low[k]) | (u64(high[k]) << 32) }
-      in_question = union(ruled_out)
-    }
-
+    ruled_out = @rule_out(note, arms, start, options[start..start + lanes])
     var affected: u32 = 0
     for k in 0..lanes {
+      invariant every lane in 0..32 {
+        has_bit32(affected, lane) == (lane < k and ruled_out[lane] != 0)
+      }
+
       affected |= if ruled_out[k] != 0 { u32(1) << k } else { 0 }
     }
 
+    prove every other in start..min(start + lanes, end) {
+      @is_loss(note, arms, other, options[other], ruled_out[other - start])
+    }
+
+    spec var done = 0
     while affected != 0 {
+      invariant 0 <= done <= lanes and @lists_losses(note, arms, options, start + done, found)
+      invariant every lane in 0..32 {
+        has_bit32(affected, lane) == (done <= lane < lanes and ruled_out[lane] != 0)
+      }
+
       k = affected.trailing_zeros()
+      prove has_bit32(affected, k) and every lane in 0..k { not has_bit32(affected, lane) }
+      prove every other in start + done..start + k { ruled_out[other - start] == 0 }
+      prove @lists_losses(note, arms, options, start + k, found)
       affected &= affected - 1
       if start + k != note and start + k < end { found.push((start + k, ruled_out[k])) }
+      spec done = k + 1
     }
+
+    prove every other in start + done..start + lanes { ruled_out[other - start] == 0 }
+    start += lanes
   }
 }
 
+// Returns the options that are ruled out, for each of a vector of notes.
+inline fn Timeline.rule_out(
+  self,
+  note: Size,
+  arms: ArmSet,
+  start: Size,
+  choices: [ArmSet],
+) -> [ArmSet; lanes] {
+  require choices.size == lanes
+  proved require note < @requests.size
+  claim every k in 0..min(lanes, @requests.size - start) {
+    @is_loss(note, arms, start + k, choices[k], result[k])
+  }
+
+  var ruled_out = [ArmSet(0); lanes]
+  for k in 0..lanes { ruled_out[k] = choices[k] }
+
+  // Only these arms have to be tried, which on a rail of many is few of them.
+  var in_question = union(ruled_out)
+  if in_question == 0 { return ruled_out }
+
+  (tick, position) = (@ticks[note], @positions[note])
+  ticks = @ticks[start..start + lanes]
+  positions = @positions[start..start + lanes]
+  var later_by = [Interval(0); lanes], right_by = [Shift(0); lanes]
+  for k in 0..lanes {
+    (later_by[k], right_by[k]) = (ticks[k] - tick, positions[k] - position)
+  }
+
+  var untried = arms
+  while untried != 0 and in_question != 0 {
+    invariant untried & ~arms == 0
+    invariant every k in 0..lanes { ruled_out[k] & ~in_question == 0 }
+    invariant every k in 0..min(lanes, @requests.size - start) {
+      @is_loss(note, arms & ~untried, start + k, choices[k], ruled_out[k])
+    }
+
+    arm = untried.trailing_zeros()
+    proof lowest_bit_is_cleared(untried)
+    spec (tried, before) = (arms & ~untried, ruled_out)
+    untried &= untried - 1
+    clashing = clashing_arms(@pairs[arm], in_question, later_by, right_by)
+    for k in 0..lanes { ruled_out[k] &= clashing[k] }
+    prove every bit in 0..max_arms {
+      has_bit(arms & ~untried, bit) == (has_bit(tried, bit) or bit == arm)
+    }
+
+    prove every k in 0..min(lanes, @requests.size - start) {
+      @is_loss(note, arms & ~untried, start + k, choices[k], ruled_out[k])
+    } by {
+      prove every option in 0..max_arms {
+        has_bit(ruled_out[k], option)
+          == (has_bit(before[k], option)
+            and clash(@mechanics.rail, @requests, note, arm, start + k, option))
+      } by {
+        if has_bit(before[k], option) {
+          prove has_bit(in_question, option)
+          excess_is_clash(
+            @mechanics.rail,
+            Strike { target: @requests[note].target, arm },
+            Strike { target: @requests[start + k].target, arm: option },
+            @pairs[arm][option],
+            later_by[k],
+            right_by[k],
+          )
+        }
+      }
+    }
+
+    in_question = union(ruled_out)
+  }
+
+  ruled_out
+}
+
+// Returns, for each lane's note, those of some arms that would clash with one arm's strike.
+inline fn clashing_arms(
+  pairs: [Pair],
+  arms: ArmSet,
+  later_by: [Interval; lanes],
+  right_by: [Shift; lanes],
+) -> [ArmSet; lanes] {
+  proved require every arm, pair in pairs {
+    every bit in 0..max_arms {
+      has_bit(joined(pair.other_arm[0], pair.other_arm[1]), bit) == (bit == arm)
+    }
+  }
+
+  claim every arm in 0..max_arms {
+    if has_bit(arms, arm) { arm < pairs.size }
+  }
+
+  claim every k in 0..lanes {
+    every arm in 0..max_arms {
+      has_bit(result[k], arm)
+        == (has_bit(arms, arm) and pairs[arm].excess(later_by[k], right_by[k]) > 0)
+    }
+  }
+
+  // A set of arms is built in halves, which are as wide as the numbers that they depend on.
+  var low = [u32(0); lanes], high = [u32(0); lanes], untried = arms
+  while untried != 0 {
+    invariant untried & ~arms == 0
+    invariant every arm in 0..max_arms {
+      if has_bit(arms, arm) and not has_bit(untried, arm) { arm < pairs.size }
+    }
+
+    invariant every k in 0..lanes {
+      every arm in 0..max_arms {
+        has_bit(joined(low[k], high[k]), arm)
+          == (has_bit(arms, arm)
+            and not has_bit(untried, arm)
+            and pairs[arm].excess(later_by[k], right_by[k]) > 0)
+      }
+    }
+
+    pair = pairs[untried.trailing_zeros()]
+    proof lowest_bit_is_cleared(untried)
+    prove has_bit(arms, untried.trailing_zeros())
+    untried &= untried - 1
+    spec (old_low, old_high) = (low, high)
+    var excess = [i32(0); lanes]
+    for k in 0..lanes { excess[k] = pair.excess(later_by[k], right_by[k]) }
+    for k in 0..lanes {
+      low[k] = if excess[k] > 0 { low[k] | pair.other_arm[0] } else { low[k] }
+      high[k] = if excess[k] > 0 { high[k] | pair.other_arm[1] } else { high[k] }
+    }
+
+    prove every k in 0..lanes {
+      every arm in 0..max_arms {
+        has_bit(joined(low[k], high[k]), arm)
+          == (has_bit(joined(old_low[k], old_high[k]), arm)
+            or (excess[k] > 0 and has_bit(joined(pair.other_arm[0], pair.other_arm[1]), arm)))
+      }
+    }
+  }
+
+  var sets = [ArmSet(0); lanes]
+  for k in 0..lanes { sets[k] = joined(low[k], high[k]) }
+  sets
+}
+
+inline fn joined(low: u32, high: u32) -> ArmSet { u64(low) | (u64(high) << 32) }
+
 inline fn union(sets: [ArmSet; lanes]) -> ArmSet {
+  claim every k in 0..lanes { sets[k] & ~result == 0 }
+
   var all: ArmSet = 0
   for k in 0..lanes { all |= sets[k] }
   all
 }
 
-// Does what `Mechanics.clash` does. A lane of the result is above 0 if its note clashes.
-inline fn Pair.clashes(self, later_by: [Interval; lanes], right_by: [F32; lanes]) -> [F32; lanes] {
-  var travel = [F32(0); lanes], excess = [F32(0); lanes]
-  for k in 0..lanes {
-    time = if later_by[k] > 0 { later_by[k] - @other_delay } else { -later_by[k] - @delay }
-    travel[k] = F32(time) * @speed
-  }
+// Does what `Mechanics.clash` does, with no branch. The result is above 0 if the strikes clash.
+inline fn Pair.excess(self, later_by: Interval, right_by: Shift) -> i32 {
+  time = if later_by > 0 { later_by - @other_delay } else { -later_by - @delay }
 
-  if @side == 0.0 {
-    for k in 0..lanes { excess[k] = right_by[k].abs() - travel[k] }
-  } else {
-    for k in 0..lanes {
-      overlap = (right_by[k] - @offset) * @side
-      excess[k] = overlap - (if travel[k] > 0.0 { travel[k] } else { 0.0 })
-    }
-  }
+  // An arm is in its own way until its hammer has landed, wherever the bars are.
+  travel = @speed *% min(max(time, if @side == 0 { -1 } else { 0 }), @patience)
+  apart = right_by - @offset
+  overlap = max(if @side >= 0 { apart } else { -apart }, if @side > 0 { apart } else { -apart })
+  overlap -% travel
+}
 
-  excess
+proof fn excess_is_clash(
+  rail: Rail,
+  a: Strike,
+  b: Strike,
+  pair: Pair,
+  later_by: Interval,
+  right_by: Shift,
+) {
+  require is_pair(rail, a.arm, b.arm, pair)
+  require later_by == b.target.tick - a.target.tick,
+    right_by == b.target.position - a.target.position
+  claim (pair.excess(later_by, right_by) > 0) == not rules.can_make_both(rail, a, b)
+
+  time = if later_by > 0 { later_by - pair.other_delay } else { -later_by - pair.delay }
+  counted = min(max(time, if pair.side == 0 { -1 } else { 0 }), pair.patience)
+  rules.slowest_of_part(rail, a.arm, b.arm, b.arm, a.arm)
+  rules.slowest_of_part(rail, b.arm, a.arm, a.arm, b.arm)
+  prove -pair.speed <= pair.speed * counted <= pair.speed * pair.patience
+  prove time <= pair.patience or pair.speed * time >= pair.speed * pair.patience
 }
