@@ -8,6 +8,7 @@ part proofs/beam
 import parallel
 import ./branching { Beam, Brancher, Choice }
 import ./mechanics { Mechanics, Strike, Target }
+import ./plans { is_plan }
 import ./rail { Rail }
 import ./reach { Reach, is_kept_in_mind }
 import ./rules
@@ -18,29 +19,6 @@ pub data Request { target: Target, part: Part }
 
 // For each request, the arm that strikes it, or none if it's omitted.
 pub type Assignment = List<u8?>
-
-pub spec fn strike_of(requests: [Request], arms: [u8?], note: Int) -> Strike? {
-  request = try requests.get(note)
-  arm = try try arms.get(note)
-  Strike { target: request.target, arm }
-}
-
-pub spec fn fit_together(rail: Rail, a: Strike?, b: Strike?) -> Bool {
-  if a is some(first) and b is some(second) { rules.can_make_both(rail, first, second) }
-}
-
-// Each note that has an arm is in that arm's range, and no two of them clash.
-pub spec fn is_plan(rail: Rail, requests: [Request], arms: [u8?]) -> Bool {
-  arms.size == requests.size
-    and (every note in 0..arms.size {
-      if strike_of(requests, arms, note) is some(strike) { rules.is_in_range(rail, strike) }
-    })
-    and every i in 0..arms.size {
-      every j in 0..arms.size {
-        i == j or fit_together(rail, strike_of(requests, arms, i), strike_of(requests, arms, j))
-      }
-    }
-}
 
 // How many partial plans are kept after each note.
 pub type Width = Int where 1 <= it <= 4096

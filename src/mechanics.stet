@@ -191,3 +191,17 @@ pub proof fn lowest_bit_is_cleared(word: u64) {
     has_bit(word & (word - 1), k) == (has_bit(word, k) and k != word.trailing_zeros())
   } by bits
 }
+
+// A set has just this arm, or none if that's -1.
+pub spec fn is_only(set: ArmSet, arm: Int) -> Bool {
+  every bit in 0..max_arms { has_bit(set, bit) == (bit == arm) }
+}
+
+pub proof fn part_leaves_rest(set: ArmSet, part: ArmSet) {
+  require part != set,
+    every arm in 0..64 {
+      if has_bit(part, arm) { has_bit(set, arm) }
+    }
+
+  claim set & ~part != 0 by bits
+}

@@ -6,9 +6,14 @@
 //
 // For that reason stretches of a piece can be tried at once, each as if nothing before it had
 // changed. An attempt is only made again if it looked at a note for which that was wrong.
+part proofs/repair
+
 import parallel
-import ./beam { Assignment }
-import ./mechanics { ArmSet, each_arm, only }
+import ./beam { Assignment, Request }
+import ./mechanics { ArmSet, each_arm, is_only, only }
+import ./plans { arm_at, is_plan }
+import ./rail { Rail, max_arms }
+import ./rules
 import ./score { Part }
 import ./timeline { Timeline }
 
@@ -23,12 +28,11 @@ data Move { note: Size, arm: u8 }
 
 // What came of trying to add a note. It depended only on the notes from `lowest` to `highest`, and
 // on their neighbors.
-data Attempt { note: Size, verdict: Verdict, lowest: Size, highest: Size, move_count: Size }
+data Attempt { note: Size, verdict: Verdict, lowest: Size, highest: Size, moves: List<Move> }
 
 // Attempts that were made as if there were only the notes from `first` up to `end`, and that count
-// notes from `first`. The moves are those of the first attempt, then those of the second, and so
-// on.
-data Journal { first: Size, end: Size, attempts: List<Attempt> = [], moves: List<Move> = [] }
+// notes from `first`.
+data Journal { first: Size, end: Size, attempts: List<Attempt> }
 
 type Search {
   timeline: read Timeline,
@@ -39,6 +43,23 @@ type Search {
   lowest: Size = 0,
   highest: Size = 0,
   ruled_out: List<(Size, ArmSet)> = [],
+
+  part: ProofOnly<Part>,
+  plan: ProofOnly<List<u8?>>,             // The same as `arms`.
+  states: ProofOnly<List<List<ArmSet>>>,  // The options before each change, and then now.
+}
+  claim Piece.of(@timeline, @part).is_plan(@plan) and @arms.size >= @plan.size
+  claim every note in 0..@plan.size { is_only(@arms[note], arm_at(@plan, note)) }
+  claim is_log(@changes, @states, @options)
+  claim Piece.of(@timeline, @part).is_start(@plan, -1, @states[0])
+
+spec fn Search.piece(self) -> Piece { Piece.of(@timeline, @part) }
+
+// The changes so far have all been followed up.
+spec fn Search.has_seen(self, count: Int) -> Bool {
+  count <= @changes.size
+    and @highest < @plan.size
+    and every at in 0..count { @lowest <= @changes[at].note <= @highest }
 }
 
 const most_stretches = 12
@@ -89,173 +110,486 @@ fn try_apart(timeline: Timeline, arms: [u8?], notes: [Size], effort: Int, margin
   (first, end) = (max(notes[0] - margin, 0), min(notes[notes.size - 1] + margin, arms.size))
   excerpt = Timeline(timeline.mechanics, timeline.requests[first..end])
   var search = Search(excerpt, arms[first..end], timeline.requests[notes[0]].part)
-  var journal = Journal { first, end }
+  var attempts = List<Attempt>()
   for note in notes {
-    attempt = search.attempt(note - first, effort, edit journal.moves)
-    journal.attempts.push(attempt)
+    attempt = search.attempt(note - first, effort)
+    search.apply(attempt.moves)
+    attempts.push(attempt)
   }
 
-  journal
+  Journal { first, end, attempts }
 }
 
-fn Search.new(timeline: Timeline, assignment: [u8?], part: Part) -> Search {
-  arms = timeline.arm_sets(note => assignment[note].map(arm => only(arm)) else 0)
+fn Search.new(timeline: Timeline, plan: [u8?], part: Part) -> Search {
+  proved require is_plan(timeline.mechanics.rail, timeline.requests, plan)
+  claim identical(result.timeline, timeline) and result.part == part and result.plan == plan
+  claim result.changes.is_empty()
+
+  arms = timeline.arm_sets(note => plan[note].map(arm => only(arm)) else 0)
+  prove every note in 0..plan.size { is_only(arms[note], arm_at(plan, note)) }
   options = timeline.arm_sets(note => {
-    may_move = arms[note] != 0 and timeline.requests[note].part == part
+    may_move = plan[note] is not none and timeline.requests[note].part == part
     if may_move { timeline.arms_over(note) } else { arms[note] }
   })
 
-  Search { timeline, arms, options }
+  Search {
+    timeline,
+    arms,
+    options,
+    part: proof_only(part),
+    plan: proof_only(plan),
+    states: proof_only([options]),
+  }
 }
 
 // Has the effect of making the journals' attempts one after another. Returns the undecided notes.
 fn Search.merge(edit self, journals: [Journal], effort: Int) -> List<Size> {
-  var undecided = List<Size>(), moves = List<Move>(), moved_end = 0
+  var undecided = List<Size>(), moved_end = 0
   for journal in journals {
     // From this note on, the plan is as the journal's next attempt saw it.
-    var agreed_from = max(moved_end, journal.first), next_move = 0
-    for attempt in journal.attempts {
-      note = journal.first + attempt.note
-      noted = journal.moves[next_move..next_move + attempt.move_count].map(move => {
-        Move { ..move, note: journal.first + move.note }
-      })
-
-      next_move += attempt.move_count
-      (first_seen, _) = @timeline.neighbors(journal.first + attempt.lowest)
-      (_, end_seen) = @timeline.neighbors(journal.first + attempt.highest)
-
-      var verdict = attempt.verdict
-      moves.clear()
-      if agreed_from <= first_seen and end_seen <= journal.end {
-        moves.extend(noted)
-        @apply(moves)
-      } else {
-        verdict = @attempt(note, effort, edit moves).verdict
-        if moves != noted {
-          agreed_from = max(agreed_from, max(end_of(moves), end_of(noted)))
+    var agreed_from = max(moved_end, journal.first)
+    for noted in journal.attempts {
+      var attempt = noted.shifted(journal.first)
+      (first_seen, _) = @timeline.neighbors(attempt.lowest)
+      (_, end_seen) = @timeline.neighbors(attempt.highest)
+      if first_seen < agreed_from or end_seen > journal.end {
+        real = @attempt(attempt.note, effort)
+        if real.moves != attempt.moves {
+          agreed_from = max(agreed_from, max(end_of(real.moves), end_of(attempt.moves)))
         }
+
+        attempt = real
       }
 
-      moved_end = max(moved_end, end_of(moves))
-      if verdict is :undecided { undecided.push(note) }
+      @apply(attempt.moves)
+      moved_end = max(moved_end, end_of(attempt.moves))
+      if attempt.verdict is :undecided { undecided.push(attempt.note) }
     }
   }
 
   undecided
 }
 
+fn Attempt.shifted(self, by: Size) -> Attempt {
+  Attempt {
+    note: @note + by,
+    verdict: @verdict,
+    lowest: @lowest + by,
+    highest: @highest + by,
+    moves: @moves.map(move => Move { ..move, note: move.note + by }),
+  }
+}
+
 fn end_of(moves: [Move]) -> Int { moves.map(move => move.note + 1).max() else 0 }
 
-// Tries to add a note. It makes the moves that this takes, and adds them to `moves`.
-fn Search.attempt(edit self, note: Size, effort: Int, edit moves: List<Move>) -> Attempt {
-  first_move = moves.size
-  (@lowest, @highest) = (note, note)
-  verdict: Verdict = if @free_arm(note) is some(arm) {
-    moves.push(Move { note, arm })
-    :added
-  } else {
-    @find_moves(note, effort, edit moves)
+// Looks for the moves that would add a note, and leaves the plan as it is.
+fn Search.attempt(edit self, note: Size, effort: Int) -> Attempt {
+  proved require @changes.is_empty(), @piece().may_move(note)
+  claim @changes.is_empty() and result.note == note and @piece().is_right(@plan, result)
+
+  if @free_arm(note) is some(arm) {
+    return Attempt {
+      note,
+      verdict: :added,
+      lowest: note,
+      highest: note,
+      moves: [Move { note, arm }],
+    }
   }
 
-  @apply(moves[first_move..])
-  Attempt { note, verdict, lowest: @lowest, highest: @highest, move_count: moves.size - first_move }
+  in_range = @timeline.arms_over(note)
+  if in_range == 0 {
+    prove @piece().is_in_view(note, note, note)
+    return Attempt { note, verdict: :impossible, lowest: note, highest: note, moves: [] }
+  }
+
+  (@lowest, @highest, @effort_left) = (note, note, effort)
+  verdict = @backtrack(note, in_range)
+  moves = if verdict is :added { @displaced_moves(proof_only(note)) } else { List<Move>() }
+  @undo(0)
+  Attempt { note, verdict, lowest: @lowest, highest: @highest, moves }
 }
 
 fn Search.apply(edit self, moves: [Move]) {
-  for move in moves {
+  proved require @changes.is_empty(), @piece().are_safe(@plan, moves)
+  claim @changes.is_empty() and is_moved(old @plan, moves, @plan)
+
+  spec piece = @piece()
+  spec var plan = @plan
+  for at, move in moves {
+    invariant is_moved(@plan, moves[..at], plan) and @arms.size >= plan.size
+    invariant every note in 0..plan.size { is_only(@arms[note], arm_at(plan, note)) }
+    invariant piece.is_start(plan, -1, @options)
+
+    prove piece.is_clear(@plan, moves, move) and piece.can_reach(move.note, move.arm)
     @arms[move.note] = only(move.arm)
     @options[move.note] = @timeline.arms_over(move.note)
+    spec plan = plan.with_item_at(move.note, some(move.arm))
   }
+
+  proof safe_moves_make_a_plan(piece, @plan, moves, plan)
+  (@plan, @states) = (proof_only(plan), proof_only([@options]))
 }
 
 // Returns the first arm that can play a note while every other note keeps its arm.
 fn Search.free_arm(edit self, note: Size) -> u8? {
+  spec piece = (old @piece())
+  claim if result is some(arm) {
+    piece.can_reach(note, arm) and piece.is_clear(@plan, [Move { note, arm }], Move { note, arm })
+  }
+
+  claim if result is none { plans.is_blocked(piece.rail, piece.requests, @plan, note) }
+
   var untried = @timeline.arms_over(note)
   while untried != 0 {
+    invariant every arm in 0..max_arms {
+      if has_bit(untried, arm) {
+        piece.can_reach(note, arm)
+      } else {
+        not piece.can_reach(note, arm)
+          or plans.has_clash(piece.rail, piece.requests, @plan, note, arm)
+      }
+    }
+
     arm = untried.trailing_zeros()
+    proof mechanics.lowest_bit_is_cleared(untried)
     @timeline.find_ruled_out(note, only(arm), @arms, edit @ruled_out)
+    proof @timeline.losses_are_clashes(note, arm, @plan, @arms, @ruled_out)
     if @ruled_out.is_empty() { return u8(arm) }
+    prove piece.clash(note, arm, @ruled_out[0].0, arm_at(@plan, @ruled_out[0].0))
     untried &= untried - 1
   }
 
   none
 }
 
-fn Search.find_moves(edit self, note: Size, effort: Int, edit moves: List<Move>) -> Verdict {
-  in_range = @timeline.arms_over(note)
-  if in_range == 0 { return :impossible }
+fn Search.displaced_moves(self, new_note: ProofOnly<Size>) -> List<Move> {
+  proved require @piece().is_settled(@plan, new_note, @options), @piece().may_move(new_note)
+  proved require @has_seen(@changes.size), @has_no_choice()
+  claim @piece().are_safe(@plan, result)
+  claim every move in result { @lowest <= move.note <= @highest }
+  claim arm_at(@plan, new_note) >= 0 or moves_note(result, new_note)
 
-  @effort_left = effort
-  verdict = @backtrack(note, in_range)
-  if verdict is :added {
-    for change in @changes {
-      if not @is_displaced(change.note) { continue }
-      moves.push(Move { note: change.note, arm: u8(@options[change.note].trailing_zeros()) })
+  var moves = List<Move>()
+  for at, change in @changes {
+    invariant every move in moves {
+      @lowest <= move.note <= @highest
+        and move.arm < max_arms
+        and is_only(@options[move.note], move.arm)
+        and move.arm != arm_at(@plan, move.note)
+    }
+
+    invariant every done in 0..at {
+      not @is_displaced(@changes[done].note)
+        or moves_note(moves, @changes[done].note)
+        or @options[@changes[done].note] == 0
+    }
+
+    if not @is_displaced(change.note) or @options[change.note] == 0 { continue }
+    arm = @options[change.note].trailing_zeros()
+    proof count_of_arms(@options[change.note], arm)
+    moves.push(Move { note: change.note, arm: u8(arm) })
+  }
+
+  prove every note in 0..@plan.size {
+    is_changed(@changes, 0, note) or @options[note] == @states[0][note]
+  } by {
+    if not is_changed(@changes, 0, note) {
+      only_changed_notes_differ(@changes, @states, @options, note, @changes.size)
     }
   }
 
-  @undo(0)
-  verdict
+  prove lists_displaced(@plan, @options, @plan.size, moves)
+  proof mechanics.lowest_bit_is_cleared(@options[new_note])
+  proof settled_moves_are_safe(@piece(), @plan, new_note, @options, moves)
+  moves
 }
 
 // Guesses until each displaced note has just one option. That clashes with no option of any other
 // note, and the notes that keep their arms didn't clash before, so the whole is then a plan.
 fn Search.backtrack(edit self, new_note: Size, in_range: ArmSet) -> Verdict {
-  var guesses = List<Guess>(), is_possible = @narrow(new_note, in_range)
+  spec piece = (old @piece())
+  proved require @changes.is_empty(),
+    @lowest == new_note,
+    @highest == new_note,
+    new_note < piece.size(),
+    in_range != 0
+  proved require every arm in 0..max_arms {
+    has_bit(in_range, arm) == piece.can_reach(new_note, arm)
+  }
+
+  claim @lowest <= new_note <= @highest < piece.size()
+  claim if result is :added {
+    piece.is_settled(@plan, new_note, @options) and @has_seen(@changes.size) and @has_no_choice()
+  }
+
+  claim if result is :impossible { piece.is_hopeless(@plan, new_note, @lowest, @highest) }
+
+  proof new_note_starts(piece, @plan, new_note, @options, in_range)
+  var guesses = List<Guess>(), is_possible = @narrow(new_note, in_range, proof_only(new_note))
   loop {
+    invariant @lowest <= new_note <= @highest < piece.size()
+    invariant every guess in guesses {
+      piece.is_guess(@plan, new_note, @states, guess) and @has_seen(guess.changes_before)
+    }
+
+    invariant every j in 0..guesses.size {
+      every i in 0..j { guesses[i].changes_before <= guesses[j].changes_before }
+    }
+
+    invariant if is_possible and @effort_left >= 0 {
+      piece.is_settled(@plan, new_note, @options) and @has_seen(@changes.size)
+    }
+
+    // Each way to add the note is either still open, or is among what a guess has left to try.
+    invariant every way: List<u8?> {
+      if piece.is_way(@plan, new_note, @lowest, @highest, way) {
+        (is_possible and piece.is_open(@plan, new_note, @options, way))
+          or piece.is_left_to_try(@plan, new_note, @states, guesses, way)
+      }
+    }
+
+    spec (lowest, highest, states, earlier) = (@lowest, @highest, @states, guesses)
     if is_possible {
       if @effort_left < 0 { return :undecided }
       note = @most_constrained() else return :added
       arm = nearest(@options[note], if @arms[note] == 0 { 0 } else { @arms[note].trailing_zeros() })
-      guesses.push(Guess { note, arm, changes_before: @changes.size })
-      is_possible = @narrow(note, only(arm))
+      guess = Guess { note, arm, changes_before: @changes.size }
+      guesses.push(guess)
+      proof count_of_arms(@options[note], arm)
+      proof narrowing_keeps_support(piece, @plan, new_note, @options, note, only(arm))
+      spec options = @options
+      prove every way: List<u8?> {
+        if piece.is_open(@plan, new_note, options, way) {
+          piece.is_open(@plan, new_note, options.with_item_at(note, only(arm)), way)
+            or piece.is_open(@plan, new_note, otherwise(states, guess), way)
+        }
+      } by {
+        guess_loses_no_way(piece, @plan, new_note, options, note, arm, way)
+      }
+
+      proof guess_is_pushed(piece, @plan, new_note, states, earlier, guess)
+      is_possible = @narrow(note, only(arm), proof_only(new_note))
     } else {
       wrong = guesses.pop() else return :impossible
       @undo(wrong.changes_before)
-      is_possible = @narrow(wrong.note, @options[wrong.note] & ~only(wrong.arm))
+      others = @options[wrong.note] & ~only(wrong.arm)
+      proof narrowing_keeps_support(piece, @plan, new_note, @options, wrong.note, others)
+      prove @options == states[wrong.changes_before]
+      prove otherwise(states, wrong) == @options.with_item_at(wrong.note, others)
+      prove earlier == guesses + [wrong]
+      proof guess_is_pushed(piece, @plan, new_note, states, guesses, wrong)
+      is_possible = @narrow(wrong.note, others, proof_only(new_note))
     }
+
+    proof guesses_stand(piece, @plan, new_note, states, @states, guesses)
+    proof ways_need_less_view(piece, @plan, new_note, lowest, highest, @lowest, @highest)
   }
 }
 
 // Sets a note's options, and takes from other notes the arms that this rules out, and so on.
 // Returns false if that leaves some note with none. It stops early if the effort runs out.
-fn Search.narrow(edit self, note: Size, options: ArmSet) -> Bool {
+fn Search.narrow(edit self, note: Size, options: ArmSet, new_note: ProofOnly<Size>) -> Bool {
+  spec piece = (old @piece())
+  proved require note < piece.size(), options != 0, @has_seen(@changes.size)
+  proved require piece.is_settled_but(@plan, new_note, @options.with_item_at(note, options), note)
+  claim (old @changes).is_prefix_of(@changes) and (old @states).is_prefix_of(@states)
+  claim @lowest <= old @lowest and old @highest <= @highest < piece.size()
+  claim if result and @effort_left >= 0 {
+    piece.is_settled(@plan, new_note, @options) and @has_seen(@changes.size)
+  }
+
+  claim every way: List<u8?> {
+    if piece.is_way(@plan, new_note, @lowest, @highest, way)
+        and piece.is_open(@plan, new_note, (old @options).with_item_at(note, options), way) {
+      result and piece.is_open(@plan, new_note, @options, way)
+    }
+  }
+
   var next = @changes.size
   @set_options(note, options)
+  spec start = @options
+  prove is_changed(@changes, next, note)
   while next < @changes.size and @effort_left >= 0 {
+    invariant (old @changes).is_prefix_of(@changes) and (old @states).is_prefix_of(@states)
+    invariant @lowest <= old @lowest and old @highest <= @highest and next >= 0 and @has_seen(next)
+    invariant @is_narrowing(new_note, next)
+    invariant every way: List<u8?> {
+      if piece.is_way(@plan, new_note, @lowest, @highest, way)
+          and piece.is_open(@plan, new_note, start, way) {
+        piece.is_open(@plan, new_note, @options, way)
+      }
+    }
+
     changed = @changes[next].note
     (first, end) = @timeline.neighbors(changed)
     @effort_left -= end - first
+    proof ways_need_less_view(
+      piece,
+      @plan,
+      new_note,
+      @lowest,
+      @highest,
+      min(@lowest, changed),
+      max(@highest, changed),
+    )
     (@lowest, @highest) = (min(@lowest, changed), max(@highest, changed))
-    @timeline.find_ruled_out(changed, @options[changed], @options, edit @ruled_out)
-    for at in 0..@ruled_out.size {
-      (other, lost) = @ruled_out[at]
-      if lost == @options[other] { return false }
-      @set_options(other, @options[other] & ~lost)
-    }
-
+    if not @follow_up(next, new_note) { return false }
     next += 1
   }
 
   true
 }
 
+// Each note is supported, or has a change from `next` on that's yet to be followed up.
+spec fn Search.is_narrowing(self, new_note: Int, next: Int) -> Bool {
+  @piece().is_narrowed(@plan, new_note, @options)
+    and (every at in max(next, 0)..@changes.size {
+      @changes[at].note < @plan.size and @options[@changes[at].note] != 0
+    })
+    and every note in 0..@plan.size {
+      @piece().is_supported(@plan, @options, note) or is_changed(@changes, next, note)
+    }
+}
+
+// Takes from other notes the arms that one change rules out. Returns false if that leaves one with
+// none.
+fn Search.follow_up(edit self, next: Size, new_note: ProofOnly<Size>) -> Bool {
+  spec piece = (old @piece())
+  proved require next < @changes.size,
+    @is_narrowing(new_note, next),
+    @lowest <= @changes[next].note <= @highest
+  claim (old @changes).is_prefix_of(@changes) and (old @states).is_prefix_of(@states)
+  claim if result { @is_narrowing(new_note, next + 1) }
+  claim every way: List<u8?> {
+    if piece.is_way(@plan, new_note, @lowest, @highest, way)
+        and piece.is_open(@plan, new_note, old @options, way) {
+      result and piece.is_open(@plan, new_note, @options, way)
+    }
+  }
+
+  changed = @changes[next].note
+  @timeline.find_ruled_out(changed, @options[changed], @options, edit @ruled_out)
+  spec start = @options
+  for at in 0..@ruled_out.size {
+    invariant (old @changes).is_prefix_of(@changes) and (old @states).is_prefix_of(@states)
+    invariant @is_narrowing(new_note, next) and @options.size == start.size
+    invariant every done in 0..at {
+      @options[@ruled_out[done].0] == start[@ruled_out[done].0] & ~@ruled_out[done].1
+    }
+
+    invariant every other in 0..start.size {
+      @options[other] == start[other] or any done in 0..at { @ruled_out[done].0 == other }
+    }
+
+    invariant every way: List<u8?> {
+      if piece.is_way(@plan, new_note, @lowest, @highest, way)
+          and piece.is_open(@plan, new_note, start, way) {
+        piece.is_open(@plan, new_note, @options, way)
+      }
+    }
+
+    (other, lost) = @ruled_out[at]
+    prove @options[other] == start[other] and @options[changed] == start[changed]
+    prove every way: List<u8?> {
+      if piece.is_way(@plan, new_note, @lowest, @highest, way)
+          and piece.is_open(@plan, new_note, @options, way) {
+        lost != @options[other]
+          and piece.is_open(
+            @plan,
+            new_note,
+            @options.with_item_at(other, @options[other] & ~lost),
+            way,
+          )
+      }
+    } by {
+      loss_spares_way(
+        @timeline, @part, @plan, new_note, @lowest, @highest, @options, changed, other, lost, way,
+      )
+    }
+
+    if lost == @options[other] { return false }
+    proof mechanics.part_leaves_rest(@options[other], lost)
+    proof narrowing_keeps_support(piece, @plan, new_note, @options, other, @options[other] & ~lost)
+    @set_options(other, @options[other] & ~lost)
+    prove @changes[@changes.size - 1].note == other and is_changed(@changes, next, other)
+  }
+
+  prove @options[changed] == start[changed]
+  prove every other in 0..@plan.size {
+    every option in 0..max_arms {
+      if piece.is_near(changed, other) and has_bit(@options[other], option) {
+        not @timeline.rules_out(changed, start[changed], other, option)
+      }
+    }
+  }
+
+  prove piece.is_supported(@plan, @options, changed)
+  true
+}
+
 fn Search.set_options(edit self, note: Size, options: ArmSet) {
+  claim @options == (old @options).with_item_at(note, options)
+    and @states == old @states + [@options]
+  claim @changes == old @changes + [Change { note, before: (old @options)[note] }]
+
   @changes.push(Change { note, before: @options[note] })
   @options[note] = options
+  @states = proof_only(@states + [@options])
 }
 
 fn Search.undo(edit self, count_to_keep: Size) {
-  for change in reverse @changes[count_to_keep..] { @options[change.note] = change.before }
+  claim @changes == (old @changes)[..count_to_keep]
+    and @states == (old @states)[..count_to_keep + 1]
+
+  for at, change in reverse @changes[count_to_keep..] {
+    invariant @options == @states[count_to_keep + at]
+
+    @options[change.note] = change.before
+  }
+
   @changes.truncate(count_to_keep)
+  @states = proof_only(@states[..count_to_keep + 1])
 }
 
-fn Search.is_displaced(self, note: Size) -> Bool { @options[note] & @arms[note] == 0 }
+fn Search.is_displaced(self, note: Size) -> Bool {
+  claim if note < @plan.size {
+    result == (arm_at(@plan, note) < 0 or not has_bit(@options[note], arm_at(@plan, note)))
+  }
+
+  @options[note] & @arms[note] == 0
+}
+
+// A note can keep its arm, or is down to one option.
+spec fn Search.is_decided(self, note: Int) -> Bool {
+  @options.get(note) is some(options)
+    and (options.count_ones() <= 1
+      or (arm_at(@plan, note) >= 0 and has_bit(options, arm_at(@plan, note))))
+}
+
+spec fn Search.has_no_choice(self) -> Bool {
+  every change in @changes { @is_decided(change.note) }
+}
 
 // Returns the displaced note with the fewest options, among those that have a choice.
 fn Search.most_constrained(self) -> Size? {
+  proved require @has_seen(@changes.size)
+  claim if result is some(note) {
+    note < @plan.size and @options[note].count_ones() > 1
+  } else {
+    @has_no_choice()
+  }
+
   var best: Size? = none, fewest = Int.max_value()
-  for change in @changes {
+  for at, change in @changes {
+    invariant if best is some(note) {
+      note < @plan.size and @options[note].count_ones() > 1
+    } else {
+      fewest == Int.max_value()
+    }
+
+    invariant best is not none or every done in @changes[..at] { @is_decided(done.note) }
+
     count = @options[change.note].count_ones()
     if 1 < count < fewest and @is_displaced(change.note) { (best, fewest) = (change.note, count) }
   }
@@ -264,6 +598,8 @@ fn Search.most_constrained(self) -> Size? {
 }
 
 fn nearest(arms: ArmSet, wanted: Size) -> Size {
+  claim if arms != 0 { result < max_arms and has_bit(arms, result) }
+
   var best: Size = arms.trailing_zeros()
   each_arm(arms, arm => if (arm - wanted).abs() < (best - wanted).abs() { best = arm })
   best

@@ -2,8 +2,9 @@
 import cpu/simd512
 import ./beam { Request }
 import ./mechanics {
-  ArmSet, Mechanics, Strike, is_patience, lowest_bit_is_cleared, only, patience_at,
+  ArmSet, Mechanics, Strike, is_only, is_patience, lowest_bit_is_cleared, only, patience_at,
 }
+import ./plans { arm_at, can_reach, clash, is_near }
 import ./rail { Rail, SmallPosition, max_arms }
 import ./rules
 import ./score { SmallTick, max_tick }
@@ -149,11 +150,8 @@ pub inline fn Timeline.neighbors(self, note: Size) -> (Size, Size) {
   (note - @nearby[note].before, note + @nearby[note].after)
 }
 
-pub spec fn Timeline.is_near(self, note: Int, other: Int) -> Bool {
-  other != note
-    and @requests.get(note) is some(a)
-    and @requests.get(other) is some(b)
-    and (Int(a.target.tick) - b.target.tick).abs() <= @mechanics.horizon
+spec fn Timeline.is_near(self, note: Int, other: Int) -> Bool {
+  is_near(@requests, @mechanics.horizon, note, other)
 }
 
 pub fn Timeline.arms_over(self, note: Size) -> ArmSet {
@@ -163,32 +161,6 @@ pub fn Timeline.arms_over(self, note: Size) -> ArmSet {
   }
 
   @mechanics.arms_over(@requests[note].target.position)
-}
-
-pub spec fn can_reach(rail: Rail, requests: [Request], note: Int, arm: Int) -> Bool {
-  0 <= arm < max_arms
-    and requests.get(note) is some(request)
-    and rules.is_in_range(rail, Strike { target: request.target, arm })
-}
-
-// One arm's strike of a note clashes with an arm's strike of another.
-pub spec fn clash(
-  rail: Rail,
-  requests: [Request],
-  note: Int,
-  arm: Int,
-  other: Int,
-  other_arm: Int,
-) -> Bool {
-  0 <= arm < max_arms
-    and 0 <= other_arm < max_arms
-    and requests.get(note) is some(a)
-    and requests.get(other) is some(b)
-    and not rules.can_make_both(
-      rail,
-      Strike { target: a.target, arm },
-      Strike { target: b.target, arm: other_arm },
-    )
 }
 
 // Another note's option clashes with each of `arms` striking this one.
@@ -236,6 +208,37 @@ pub spec fn Timeline.lists_losses(
         or @is_loss(note, arms, other, options[other], 0)
         or any loss in found { loss.0 == other }
     }
+}
+
+// When each note has one arm, the losses are the notes that an arm's strike clashes with.
+pub proof fn Timeline.losses_are_clashes(
+  self,
+  note: Int,
+  arm: Int,
+  plan: [u8?],
+  arms: [ArmSet],
+  found: [(Size, ArmSet)],
+) {
+  require 0 <= arm < max_arms, plan.size == @requests.size, arms.size >= plan.size
+  require every other in 0..plan.size { is_only(arms[other], arm_at(plan, other)) }
+  require @lists_losses(note, only(arm), arms, @requests.size, found)
+  claim every loss in found {
+    loss.0 != note and clash(@mechanics.rail, @requests, note, arm, loss.0, arm_at(plan, loss.0))
+  }
+
+  claim every other in 0..plan.size {
+    if @is_near(note, other)
+        and clash(@mechanics.rail, @requests, note, arm, other, arm_at(plan, other)) {
+      any loss in found { loss.0 == other }
+    }
+  }
+
+  prove is_only(only(arm), arm)
+  prove every loss in found {
+    clash(@mechanics.rail, @requests, note, arm, loss.0, arm_at(plan, loss.0))
+  } by {
+    lowest_bit_is_cleared(loss.1)
+  }
 }
 
 // Returns a set of arms for each note, in the form that `find_ruled_out` takes.

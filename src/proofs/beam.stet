@@ -13,6 +13,10 @@ spec fn strike_on<n>(requests: [Request], first: Int, branches: [u8], note: Int)
   if branch < n { Strike { target: request.target, arm: branch } } else { none }
 }
 
+spec fn fit_together(rail: Rail, a: Strike?, b: Strike?) -> Bool {
+  if a is some(first) and b is some(second) { rules.can_make_both(rail, first, second) }
+}
+
 // Some branches take a row back past the notes from `first` up to `end`. Their strikes clash
 // neither with each other nor with any that `from` has in mind, and `to` has them all in mind.
 spec fn leads<n>(
@@ -307,18 +311,16 @@ proof fn branches_make_a_plan<n>(
     arms[note] == if branch < n { some(branch) } else { none }
   }
 
+  require n <= 64
   claim is_plan(rail, requests, arms)
 
-  prove every note in 0..requests.size {
-    strike_of(requests, arms, note) == strike_on<n>(requests, 0, branches, note)
-  }
-
-  prove every i in 0..requests.size {
-    every j in 0..requests.size {
-      i == j or fit_together(rail, strike_of(requests, arms, i), strike_of(requests, arms, j))
+  prove every i in 0..arms.size {
+    every j in 0..arms.size {
+      i == j or not plans.clash(rail, requests, i, plans.arm_at(arms, i), j, plans.arm_at(arms, j))
     }
   } by {
-    if strike_of(requests, arms, i) is some(a) and strike_of(requests, arms, j) is some(b) {
+    if strike_on<n>(requests, 0, branches, i) is some(a)
+        and strike_on<n>(requests, 0, branches, j) is some(b) {
       rules.order_is_ignored(rail, a, b)
     }
   }

@@ -1,0 +1,106 @@
+// What it means for an assignment of arms to be a plan. This is only for claims, and is never run.
+import ./beam { Request }
+import ./mechanics { Strike }
+import ./rail { Rail, max_arms }
+import ./rules
+
+// A note's arm, or -1 if it has none.
+pub spec fn arm_at(arms: [u8?], note: Int) -> Int {
+  if arms.get(note) is some(some(arm)) { arm } else { -1 }
+}
+
+// Each note that has an arm is in that arm's range, and no two of them clash.
+pub spec fn is_plan(rail: Rail, requests: [Request], arms: [u8?]) -> Bool {
+  arms.size == requests.size
+    and (every note in 0..arms.size {
+      arm_at(arms, note) < 0 or can_reach(rail, requests, note, arm_at(arms, note))
+    })
+    and every i in 0..arms.size {
+      every j in 0..arms.size {
+        i == j or not clash(rail, requests, i, arm_at(arms, i), j, arm_at(arms, j))
+      }
+    }
+}
+
+pub spec fn is_near(requests: [Request], horizon: Int, note: Int, other: Int) -> Bool {
+  other != note
+    and requests.get(note) is some(a)
+    and requests.get(other) is some(b)
+    and (Int(a.target.tick) - b.target.tick).abs() <= horizon
+}
+
+pub spec fn can_reach(rail: Rail, requests: [Request], note: Int, arm: Int) -> Bool {
+  0 <= arm < max_arms
+    and requests.get(note) is some(request)
+    and rules.is_in_range(rail, Strike { target: request.target, arm })
+}
+
+// One arm's strike of a note clashes with an arm's strike of another.
+pub spec fn clash(
+  rail: Rail,
+  requests: [Request],
+  note: Int,
+  arm: Int,
+  other: Int,
+  other_arm: Int,
+) -> Bool {
+  0 <= arm < max_arms
+    and 0 <= other_arm < max_arms
+    and requests.get(note) is some(a)
+    and requests.get(other) is some(b)
+    and not rules.can_make_both(
+      rail,
+      Strike { target: a.target, arm },
+      Strike { target: b.target, arm: other_arm },
+    )
+}
+
+pub proof fn clashes_are_near(
+  rail: Rail,
+  horizon: Int,
+  requests: [Request],
+  note: Int,
+  arm: Int,
+  other: Int,
+  other_arm: Int,
+) {
+  require rules.is_horizon(rail, horizon)
+  claim clash(rail, requests, note, arm, other, other_arm)
+    == clash(rail, requests, other, other_arm, note, arm)
+  claim if note != other
+      and can_reach(rail, requests, note, arm)
+      and can_reach(rail, requests, other, other_arm)
+      and clash(rail, requests, note, arm, other, other_arm) {
+    is_near(requests, horizon, note, other)
+  }
+
+  if 0 <= arm < max_arms
+      and 0 <= other_arm < max_arms
+      and 0 <= note < requests.size
+      and 0 <= other < requests.size {
+    (a, b) = (
+      Strike { target: requests[note].target, arm },
+      Strike { target: requests[other].target, arm: other_arm },
+    )
+    rules.order_is_ignored(rail, a, b)
+    if rules.is_in_range(rail, a)
+        and rules.is_in_range(rail, b)
+        and (Int(a.target.tick) - b.target.tick).abs() > horizon {
+      rules.far_apart(rail, horizon, a, b)
+    }
+  }
+}
+
+// If this arm struck a note, it would clash with another that's played.
+pub spec fn has_clash(rail: Rail, requests: [Request], arms: [u8?], note: Int, arm: Int) -> Bool {
+  any other in 0..requests.size {
+    other != note and clash(rail, requests, note, arm, other, arm_at(arms, other))
+  }
+}
+
+// That's so of every arm that can get to the note's bar.
+pub spec fn is_blocked(rail: Rail, requests: [Request], arms: [u8?], note: Int) -> Bool {
+  every arm in 0..max_arms {
+    if can_reach(rail, requests, note, arm) { has_clash(rail, requests, arms, note, arm) }
+  }
+}
