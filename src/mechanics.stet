@@ -205,3 +205,8 @@ pub proof fn part_leaves_rest(set: ArmSet, part: ArmSet) {
 
   claim set & ~part != 0 by bits
 }
+
+pub proof fn lowest_of_only(set: ArmSet, arm: Int) {
+  require -1 <= arm < max_arms, is_only(set, arm)
+  claim if arm < 0 { set == 0 } else { set != 0 and set.trailing_zeros() == arm }
+}

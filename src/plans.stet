@@ -3,6 +3,7 @@ import ./beam { Request }
 import ./mechanics { Strike }
 import ./rail { Rail, max_arms }
 import ./rules
+import ./score { Part }
 
 // A note's arm, or -1 if it has none.
 pub spec fn arm_at(arms: [u8?], note: Int) -> Int {
@@ -102,5 +103,137 @@ pub spec fn has_clash(rail: Rail, requests: [Request], arms: [u8?], note: Int, a
 pub spec fn is_blocked(rail: Rail, requests: [Request], arms: [u8?], note: Int) -> Bool {
   every arm in 0..max_arms {
     if can_reach(rail, requests, note, arm) { has_clash(rail, requests, arms, note, arm) }
+  }
+}
+
+pub spec fn is_in_order(requests: [Request]) -> Bool {
+  every j in 0..requests.size {
+    every i in 0..j { requests[i].target.tick <= requests[j].target.tick }
+  }
+}
+
+// No note is dropped, and only those of one part are added or change arms.
+pub spec fn grows(requests: [Request], part: Part, arms: [u8?], next: [u8?]) -> Bool {
+  every note, request in requests {
+    if request.part == part {
+      arm_at(arms, note) < 0 or arm_at(next, note) >= 0
+    } else {
+      arm_at(next, note) == arm_at(arms, note)
+    }
+  }
+}
+
+// Another plan has this note along with those that are played, by handing one part's notes to other
+// arms.
+pub spec fn has_room(
+  rail: Rail,
+  requests: [Request],
+  part: Part,
+  arms: [u8?],
+  note: Int,
+  other_plan: [u8?],
+) -> Bool {
+  is_plan(rail, requests, other_plan)
+    and arm_at(other_plan, note) >= 0
+    and every other, request in requests {
+      if arm_at(arms, other) >= 0 {
+        arm_at(other_plan, other) >= 0
+          and (request.part == part or arm_at(other_plan, other) == arm_at(arms, other))
+      }
+    }
+}
+
+pub spec fn has_no_room(
+  rail: Rail,
+  requests: [Request],
+  part: Part,
+  arms: [u8?],
+  note: Int,
+) -> Bool {
+  opaque
+
+  every other_plan: List<u8?> { not has_room(rail, requests, part, arms, note, other_plan) }
+}
+
+pub proof fn no_room_lasts(
+  rail: Rail,
+  requests: [Request],
+  part: Part,
+  arms: [u8?],
+  next: [u8?],
+  note: Int,
+) {
+  require grows(requests, part, arms, next), has_no_room(rail, requests, part, arms, note)
+  claim has_no_room(rail, requests, part, next, note)
+
+  prove every other_plan: List<u8?> {
+    not has_room(rail, requests, part, next, note, other_plan)
+  } by {
+    prove not has_room(rail, requests, part, arms, note, other_plan)
+  }
+}
+
+pub proof fn no_room_is_blocked(
+  rail: Rail,
+  requests: [Request],
+  part: Part,
+  arms: [u8?],
+  note: Int,
+) {
+  require is_plan(rail, requests, arms),
+    0 <= note < requests.size <= 1 << 48,
+    arm_at(arms, note) < 0
+  require has_no_room(rail, requests, part, arms, note)
+  claim is_blocked(rail, requests, arms, note)
+
+  prove every arm in 0..max_arms {
+    if can_reach(rail, requests, note, arm) { has_clash(rail, requests, arms, note, arm) }
+  } by {
+    tried = arms.with_item_at(note, some(u8(arm)))
+    prove not has_room(rail, requests, part, arms, note, tried)
+    prove every other in 0..arms.size {
+      arm_at(tried, other) == if other == note { arm } else { arm_at(arms, other) }
+    }
+
+    prove every other in 0..arms.size {
+      clash(rail, requests, note, arm, other, arm_at(arms, other))
+        == clash(rail, requests, other, arm_at(arms, other), note, arm)
+    } by {
+      clash_is_mutual(rail, requests, note, arm, other, arm_at(arms, other))
+    }
+  }
+}
+
+pub proof fn clash_is_mutual(
+  rail: Rail,
+  requests: [Request],
+  note: Int,
+  arm: Int,
+  other: Int,
+  other_arm: Int,
+) {
+  claim clash(rail, requests, note, arm, other, other_arm)
+    == clash(rail, requests, other, other_arm, note, arm)
+
+  if 0 <= arm < max_arms
+      and 0 <= other_arm < max_arms
+      and 0 <= note < requests.size
+      and 0 <= other < requests.size {
+    rules.order_is_ignored(
+      rail,
+      Strike { target: requests[note].target, arm },
+      Strike { target: requests[other].target, arm: other_arm },
+    )
+  }
+}
+
+// A note stays blocked while the played ones keep their arms.
+pub proof fn blocks_last(rail: Rail, requests: [Request], arms: [u8?], next: [u8?]) {
+  require every note in 0..requests.size {
+    arm_at(arms, note) < 0 or arm_at(next, note) == arm_at(arms, note)
+  }
+
+  claim every note in 0..requests.size {
+    if is_blocked(rail, requests, arms, note) { is_blocked(rail, requests, next, note) }
   }
 }

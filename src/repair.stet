@@ -6,7 +6,7 @@
 //
 // For that reason stretches of a piece can be tried at once, each as if nothing before it had
 // changed. An attempt is only made again if it looked at a note for which that was wrong.
-part proofs/repair
+part proofs/repair, proofs/journals
 
 import parallel
 import ./beam { Assignment, Request }
@@ -31,8 +31,8 @@ data Move { note: Size, arm: u8 }
 data Attempt { note: Size, verdict: Verdict, lowest: Size, highest: Size, moves: List<Move> }
 
 // Attempts that were made as if there were only the notes from `first` up to `end`, and that count
-// notes from `first`.
-data Journal { first: Size, end: Size, attempts: List<Attempt> }
+// notes from `first`. The steps are the plan before each attempt, and after the last.
+data Journal { first: Size, end: Size, attempts: List<Attempt>, steps: ProofOnly<List<List<u8?>>> }
 
 type Search {
   timeline: read Timeline,
@@ -77,47 +77,133 @@ pub fn add_omitted(
   effort: Int,
   stretch: Size = 100,
 ) -> List<Size> {
+  spec rail = timeline.mechanics.rail
+  spec requests = timeline.requests
+  proved require is_plan(rail, requests, arms)
+  claim is_plan(rail, requests, arms) and plans.grows(requests, part, old arms, arms)
+  claim every note in result { note < requests.size }
+  claim every note, request in requests {
+    if request.part == part and arms[note] is none {
+      plans.is_blocked(rail, requests, arms, note)
+        and (result.has(note) or plans.has_no_room(rail, requests, part, arms, note))
+    }
+  }
+
   var omitted = List<Size>()
   for note, request in timeline.requests {
+    invariant every j in 0..omitted.size {
+      every i in 0..j { omitted[i] < omitted[j] }
+    }
+
+    invariant every listed in omitted { listed < note and requests[listed].part == part }
+    invariant every done in 0..note {
+      if requests[done].part == part and arms[done] is none { omitted.has(done) }
+    }
+
     if request.part == part and arms[note] is none { omitted.push(note) }
   }
 
   if omitted.is_empty() { return [] }
   count = (omitted.size / stretch).clamp(1, most_stretches)
   journals = parallel.filled_by(count, index => {
-    notes = omitted[omitted.size * index / count..omitted.size * (index + 1) / count]
-    try_apart(timeline, arms, notes, effort, margin: 2 * stretch)
+    notes = omitted[cut(omitted.size, count, index)..cut(omitted.size, count, index + 1)]
+    try_apart(timeline, arms, part, notes, effort, margin: 2 * stretch)
   })
 
-  var search = Search(timeline, arms, part), undecided = search.merge(journals, effort)
+  spec piece = Piece.of(timeline, part)
+  var search = Search(timeline, arms, part), undecided = List<Size>(), moved_end = 0
+  for index, journal in journals {
+    invariant search.changes.is_empty()
+      and identical(search.piece(), piece)
+      and piece.grows(arms, search.plan)
+    invariant agree(search.plan, arms, 0, moved_end)
+      and every note in undecided { piece.may_move(note) }
+    invariant every at in 0..cut(omitted.size, count, index) {
+      at < omitted.size and piece.is_answered(search.plan, undecided, omitted[at])
+    }
+
+    spec first = cut(omitted.size, count, index)
+    prove piece.is_journal(arms, journal)
+      and is_about(journal, omitted[first..cut(omitted.size, count, index + 1)])
+    spec (plan, listed) = (search.plan, undecided)
+    search.merge(journal, effort, edit moved_end, edit undecided, proof_only(arms))
+    proof answers_last(piece, plan, listed, search.plan, undecided)
+    prove every at in first..cut(omitted.size, count, index + 1) {
+      omitted[at] == journal.first + journal.attempts[at - first].note
+    }
+  }
 
   // Later repairs may have cleared the way for some of these.
-  undecided.retain(note => {
-    arm = search.free_arm(note) else return true
-    search.apply([Move { note, arm }])
-    false
-  })
-
+  spec (plan, listed) = (search.plan, undecided)
+  undecided = search.add_free(undecided)
   for note, edit arm in arms {
     if search.arms[note] != 0 { arm = u8(search.arms[note].trailing_zeros()) }
+  }
+
+  prove every note in 0..arms.size { arms[note] == search.plan[note] } by {
+    mechanics.lowest_of_only(search.arms[note], arm_at(search.plan, note))
+  }
+
+  prove arms == search.plan
+  prove every note, request in requests {
+    if request.part == part and arms[note] is none {
+      plans.is_blocked(rail, requests, arms, note)
+        and (undecided.has(note) or plans.has_no_room(rail, requests, part, arms, note))
+    }
+  } by {
+    prove omitted.has(note) and piece.is_answered(plan, listed, note)
+    if not listed.has(note) {
+      plans.no_room_lasts(rail, requests, part, plan, arms, note)
+      plans.no_room_is_blocked(rail, requests, part, arms, note)
+    }
   }
 
   undecided
 }
 
+// Returns where a stretch begins, among some omitted notes.
+fn cut(notes: Size, count: Size, index: Int) -> Int { notes * index / count }
+
 // Tries to add some notes of one part, in a copy of the plan that reaches a little way past them.
-fn try_apart(timeline: Timeline, arms: [u8?], notes: [Size], effort: Int, margin: Size) -> Journal {
+fn try_apart(
+  timeline: Timeline,
+  arms: [u8?],
+  part: Part,
+  notes: [Size],
+  effort: Int,
+  margin: Size,
+) -> Journal {
+  spec piece = Piece.of(timeline, part)
+  proved require piece.is_plan(arms), margin > 0
+  proved require every note in notes {
+    piece.may_move(note) and notes[0] <= note <= notes[notes.size - 1]
+  }
+
+  claim piece.is_journal(arms, result) and is_about(result, notes)
+
   (first, end) = (max(notes[0] - margin, 0), min(notes[notes.size - 1] + margin, arms.size))
   excerpt = Timeline(timeline.mechanics, timeline.requests[first..end])
-  var search = Search(excerpt, arms[first..end], timeline.requests[notes[0]].part)
-  var attempts = List<Attempt>()
-  for note in notes {
+  proof excerpt_of_plan(piece, arms, first, end)
+  var search = Search(excerpt, arms[first..end], part), attempts = List<Attempt>()
+  spec var steps: List<List<u8?>> = [search.plan]
+  for at, note in notes {
+    invariant search.changes.is_empty() and identical(search.piece(), piece.excerpt(first, end))
+    invariant attempts.size == at and piece.excerpt(first, end).is_course(attempts, steps)
+    invariant steps[0] == arms[first..end] and steps[at] == search.plan
+    invariant every done in 0..at { notes[done] == first + attempts[done].note }
+
     attempt = search.attempt(note - first, effort)
     search.apply(attempt.moves)
     attempts.push(attempt)
+    spec steps = steps + [search.plan]
   }
 
-  Journal { first, end, attempts }
+  Journal { first, end, attempts, steps: proof_only(steps) }
+}
+
+spec fn is_about(journal: Journal, notes: [Size]) -> Bool {
+  journal.attempts.size == notes.size
+    and every at, note in notes { note == journal.first + journal.attempts[at].note }
 }
 
 fn Search.new(timeline: Timeline, plan: [u8?], part: Part) -> Search {
@@ -142,35 +228,126 @@ fn Search.new(timeline: Timeline, plan: [u8?], part: Part) -> Search {
   }
 }
 
-// Has the effect of making the journals' attempts one after another. Returns the undecided notes.
-fn Search.merge(edit self, journals: [Journal], effort: Int) -> List<Size> {
-  var undecided = List<Size>(), moved_end = 0
-  for journal in journals {
-    // From this note on, the plan is as the journal's next attempt saw it.
-    var agreed_from = max(moved_end, journal.first)
-    for noted in journal.attempts {
-      var attempt = noted.shifted(journal.first)
-      (first_seen, _) = @timeline.neighbors(attempt.lowest)
-      (_, end_seen) = @timeline.neighbors(attempt.highest)
-      if first_seen < agreed_from or end_seen > journal.end {
-        real = @attempt(attempt.note, effort)
-        if real.moves != attempt.moves {
-          agreed_from = max(agreed_from, max(end_of(real.moves), end_of(attempt.moves)))
-        }
+// Has the effect of making a journal's attempts one after another. No note from `moved_end` on has
+// been moved since the journals were made.
+fn Search.merge(
+  edit self,
+  journal: Journal,
+  effort: Int,
+  edit moved_end: Int,
+  edit undecided: List<Size>,
+  start: ProofOnly<List<u8?>>,
+) {
+  spec piece = (old @piece())
+  proved require @changes.is_empty(),
+    piece.is_journal(start, journal),
+    agree(@plan, start, 0, moved_end)
+  proved require every note in undecided { piece.may_move(note) }
+  claim @changes.is_empty() and piece.grows(old @plan, @plan) and agree(@plan, start, 0, moved_end)
+  claim (old undecided).is_prefix_of(undecided) and every note in undecided { piece.may_move(note) }
+  claim every attempt in journal.attempts {
+    piece.is_answered(@plan, undecided, journal.first + attempt.note)
+  }
 
-        attempt = real
+  // From this note on, the plan is as the journal's next attempt saw it.
+  var agreed_from = max(moved_end, journal.first)
+  for at, noted in journal.attempts {
+    invariant @changes.is_empty()
+      and piece.grows(old @plan, @plan)
+      and agree(@plan, start, 0, moved_end)
+    invariant (old undecided).is_prefix_of(undecided)
+      and every note in undecided { piece.may_move(note) }
+    invariant agree(@plan, journal.steps[at], journal.first, agreed_from)
+    invariant every done in 0..at {
+      piece.is_answered(@plan, undecided, journal.first + journal.attempts[done].note)
+    }
+
+    spec (plan, listed, from) = (@plan, undecided, agreed_from)
+    var attempt = noted.shifted(journal.first)
+    spec shifted = attempt.moves
+    prove piece.excerpt(journal.first, journal.end).is_right(journal.steps[at], noted)
+      and piece.may_move(attempt.note)
+    (first_seen, lowest_end) = @timeline.neighbors(attempt.lowest)
+    (highest_first, end_seen) = @timeline.neighbors(attempt.highest)
+    if agreed_from <= first_seen and end_seen <= journal.end {
+      proof view_is_between(piece, attempt, first_seen, lowest_end, highest_first, end_seen)
+      proof attempt_holds_in_whole(
+        piece,
+        plan,
+        journal.first,
+        journal.end,
+        from,
+        journal.steps[at],
+        noted,
+        attempt,
+      )
+    } else {
+      real = @attempt(attempt.note, effort)
+      if real.moves != attempt.moves {
+        agreed_from = max(agreed_from, max(end_of(real.moves), end_of(attempt.moves)))
       }
 
-      @apply(attempt.moves)
-      moved_end = max(moved_end, end_of(attempt.moves))
-      if attempt.verdict is :undecided { undecided.push(attempt.note) }
+      attempt = real
+    }
+
+    prove piece.is_right(plan, attempt) and attempt.note == journal.first + noted.note
+    @apply(attempt.moves)
+    moved_end = max(moved_end, end_of(attempt.moves))
+    if attempt.verdict is :undecided { undecided.push(attempt.note) }
+    proof agreement_lasts(
+      plan,
+      attempt.moves,
+      @plan,
+      journal.steps[at],
+      noted.moves,
+      journal.steps[at + 1],
+      shifted,
+      journal.first,
+      from,
+      agreed_from,
+    )
+    proof attempt_answers(piece, plan, attempt, @plan)
+    proof answers_last(piece, plan, listed, @plan, undecided)
+    prove piece.is_answered(@plan, undecided, attempt.note)
+  }
+}
+
+// Adds each of these notes that fits while the others keep their arms, and returns the rest.
+fn Search.add_free(edit self, notes: [Size]) -> List<Size> {
+  spec piece = (old @piece())
+  proved require @changes.is_empty(), every note in notes { piece.may_move(note) }
+  claim piece.grows(old @plan, @plan) and every note in result { note < piece.size() }
+  claim every note in notes {
+    arm_at(@plan, note) >= 0
+      or (result.has(note) and plans.is_blocked(piece.rail, piece.requests, @plan, note))
+  }
+
+  var blocked = List<Size>()
+  for at, note in notes {
+    invariant @changes.is_empty()
+      and piece.grows(old @plan, @plan)
+      and every listed in blocked { listed < piece.size() }
+    invariant every done in notes[..at] {
+      arm_at(@plan, done) >= 0
+        or (blocked.has(done) and plans.is_blocked(piece.rail, piece.requests, @plan, done))
+    }
+
+    if @arms[note] != 0 { continue }
+    spec plan = @plan
+    if @free_arm(note) is some(arm) {
+      @apply([Move { note, arm }])
+      proof plans.blocks_last(piece.rail, piece.requests, plan, @plan)
+    } else {
+      blocked.push(note)
     }
   }
 
-  undecided
+  blocked
 }
 
 fn Attempt.shifted(self, by: Size) -> Attempt {
+  claim is_shifted(self, by, result)
+
   Attempt {
     note: @note + by,
     verdict: @verdict,
@@ -180,7 +357,11 @@ fn Attempt.shifted(self, by: Size) -> Attempt {
   }
 }
 
-fn end_of(moves: [Move]) -> Int { moves.map(move => move.note + 1).max() else 0 }
+fn end_of(moves: [Move]) -> Int {
+  claim are_before(moves, result)
+
+  moves.map(move => move.note + 1).max() else 0
+}
 
 // Looks for the moves that would add a note, and leaves the plan as it is.
 fn Search.attempt(edit self, note: Size, effort: Int) -> Attempt {

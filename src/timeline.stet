@@ -27,7 +27,7 @@ pub type Timeline {
   claim every note, request in @requests {
     @ticks[note] == request.target.tick and @positions[note] == request.target.position
   }
-  claim @nearby.size == @requests.size
+  claim plans.is_in_order(@requests) and @nearby.size == @requests.size
   claim every note, near in @nearby {
     spans_horizon(@requests, @mechanics.horizon, note, note - near.before, note + near.after)
   }
