@@ -7,9 +7,24 @@ import ./rail { max_arms, max_delay, max_length_mm, max_speed, microns_per_mm }
 // Every rail has at least one arm and room for all of them, and no pitch has two bars.
 pub data Machine { rails: List<Rail> }
 
+// No pitch has bars under two rails.
+pub spec fn Machine.has_separate_rails(self) -> Bool {
+  every i, a in @rails {
+    every j, b in @rails {
+      i == j or every bar in a.bars {
+        every other in b.bars { bar.pitch != other.pitch }
+      }
+    }
+  }
+}
+
 pub fn parse(text: Str) -> Machine {
+  claim if succeeds { result.has_separate_rails() }
+
   var machine = Machine { rails: [] }
   lines.each_line(text, line => {
+    invariant machine.has_separate_rails()
+
     match line.words {
       ["rail", name, "length", length] => machine.add_rail(line, name, length)
       ["arm", name, "width", width, "speed", speed, "delay", delay] =>
@@ -44,11 +59,15 @@ fn read_arm(line: Line, name: Str, width: Str, speed: Str, delay: Str) -> Arm {
 }
 
 fn Machine.add_rail(edit self, line: Line, name: Str, length: Str) {
+  claim if (old self).has_separate_rails() { @has_separate_rails() }
+
   if @rails.any(rail => rail.name == name) { fail line.mistake("there's already a rail {name}") }
   @rails.push(Rail { name, length: read_distance(line, length, "the length", 1, max_length_mm) })
 }
 
 fn Machine.add_arm(edit self, line: Line, take arm: Arm) {
+  claim if (old self).has_separate_rails() { @has_separate_rails() }
+
   if @rails.is_empty() { fail line.mistake("an arm must come after its rail") }
   edit rail = @rails[@rails.size - 1]
   if rail.arms.any(other => other.name == arm.name) {
@@ -63,6 +82,8 @@ fn Machine.add_arm(edit self, line: Line, take arm: Arm) {
 }
 
 fn Machine.add_bar(edit self, line: Line, name: Str, at: Str) {
+  claim if (old self).has_separate_rails() { @has_separate_rails() }
+
   if @rails.is_empty() { fail line.mistake("a bar must come after its rail") }
   tuning = pitch.parse(name) else fail line.mistake("{name} isn't a pitch from C0 to G9")
   if @rails.any(rail => rail.position_of(tuning) is not none) {

@@ -1,11 +1,15 @@
 // Plans a score on a whole machine, and finds out why each omitted note is omitted.
+part proofs/plan
+
 import parallel
-import ./arrange
+import ./arrange { Effort, melody_of }
 import ./beam { Assignment, Request, Width }
 import ./machine { Machine }
-import ./mechanics { ArmSet, Mechanics, Strike, Target, each_arm, only }
+import ./mechanics { ArmSet, Mechanics, Strike, Target, only }
 import ./pitch { SmallPitch }
-import ./rail { Rail }
+import ./plans { arm_at, can_reach, has_no_room, is_plan }
+import ./rail { Rail, max_arms }
+import ./rules
 import ./score { Hit, Note }
 import ./timeline { Timeline }
 
@@ -24,25 +28,207 @@ pub data Entry { note: Note, outcome: Outcome }
 
 pub fn Entry.is_struck(self) -> Bool { @outcome is :struck(_, _) }
 
+// The strike that an entry asks of a rail, if it's struck there.
+pub spec fn Entry.strike_on(self, rail: Rail, index: Int) -> Strike? {
+  :struck(on, arm) = @outcome else return none
+  if on != index { return none }
+  Strike { target: Target { tick: @note.tick, position: i32(try rail.bar_for(@note.pitch)) }, arm }
+}
+
+// Each struck note has a bar under its rail, in its arm's range. A rail's strikes are in order of
+// time, and no two of them clash.
+pub spec fn can_be_played(marimba: Machine, entries: [Entry]) -> Bool {
+  (every entry in entries {
+    if entry.outcome is :struck(on, _) {
+      marimba.rails.get(on) is some(rail)
+        and entry.strike_on(rail, on) is some(strike)
+        and rules.is_in_range(rail, strike)
+    }
+  }) and every index, rail in marimba.rails { never_clash(rail, index, entries) }
+}
+
+pub spec fn never_clash(rail: Rail, index: Int, entries: [Entry]) -> Bool {
+  every j in 0..entries.size {
+    every i in 0..j {
+      if entries[i].strike_on(rail, index) is some(a)
+          and entries[j].strike_on(rail, index) is some(b) {
+        a.target.tick <= b.target.tick and rules.can_make_both(rail, a, b)
+      }
+    }
+  }
+}
+
+spec fn is_under(rail: Rail, note: Note) -> Bool { rail.bar_for(note.pitch) is not none }
+
+spec fn request_for(rail: Rail, note: Note) -> Request {
+  Request {
+    target: Target { tick: note.tick, position: i32(rail.bar_for(note.pitch) else 0) },
+    part: note.part,
+  }
+}
+
+spec fn requests_on(rail: Rail, notes: [Note]) -> List<Request> {
+  notes.filter(note => is_under(rail, note)).map(note => request_for(rail, note))
+}
+
+spec fn outcomes_on(rail: Rail, entries: [Entry]) -> List<Outcome> {
+  entries.filter(entry => is_under(rail, entry.note)).map(entry => entry.outcome)
+}
+
+spec fn arms_of(outcomes: [Outcome]) -> List<u8?> {
+  outcomes.map(outcome => if outcome is :struck(_, arm) { some(arm) } else { none })
+}
+
+// What's said of a note on a rail is so.
+spec fn is_true(
+  rail: Rail,
+  index: Int,
+  requests: [Request],
+  arms: [u8?],
+  note: Int,
+  outcome: Outcome,
+) -> Bool {
+  is_melody = requests.get(note)?.part == :melody
+  match outcome {
+    :struck(on, _) => on == index
+    :no_bar => false
+    :out_of_range(on) => on == index
+      and every arm in 0..max_arms { not can_reach(rail, requests, note, arm) }
+    :blocked(on, obstacle) => on == index
+      and if is_melody {
+        obstacle.note.part is :melody
+          and has_no_room(rail, requests, :melody, melody_of(requests, arms), note)
+      }
+    :undecided(on, obstacle) => on == index and if is_melody { obstacle.note.part is :melody }
+  }
+}
+
+spec fn is_rail_plan(rail: Rail, index: Int, requests: [Request], outcomes: [Outcome]) -> Bool {
+  plans.is_in_order(requests)
+    and is_plan(rail, requests, arms_of(outcomes))
+    and every note, outcome in outcomes {
+      is_true(rail, index, requests, arms_of(outcomes), note, outcome)
+    }
+}
+
+const effort = Effort {}
+
 // Returns what becomes of each note. The notes have to be in order of time.
 pub fn make(marimba: Machine, notes: [Note], width: Width) -> List<Entry> {
+  proved require marimba.has_separate_rails()
+
   // No note is lost, added or changed.
   claim result.size == notes.size
   claim every i in 0..notes.size { identical(result[i].note, notes[i]) }
+
+  claim can_be_played(marimba, result)
+
+  // The reasons for omitting notes are true.
+  claim every entry in result {
+    (entry.outcome is :no_bar) == every rail in marimba.rails { not is_under(rail, entry.note) }
+  }
+
+  claim every index, rail in marimba.rails {
+    is_rail_plan(rail, index, requests_on(rail, notes), outcomes_on(rail, result))
+  }
+
+  // Which melody notes are struck is settled by code that's shown only the melody.
+  claim every rail in marimba.rails {
+    requests = requests_on(rail, notes)
+    arrange.plays_same_melody(
+      requests,
+      arms_of(outcomes_on(rail, result)),
+      arrange.arrange_alone(
+        Mechanics(rail),
+        requests.filter(request => request.part is :melody),
+        width,
+        effort.melody,
+      ).arms,
+    )
+  }
 
   // Each bar lies under one rail, so the rails have nothing to agree on.
   by_rail = parallel.filled_by(marimba.rails.size, index => {
     plan_rail(marimba.rails[index], u32(index), notes, width)
   })
 
-  var rail_of: List<Size?> = List.filled(pitch.count, none)
-  for index, rail in marimba.rails {
-    for bar in rail.bars { rail_of[bar.pitch] = index }
+  prove every index, rail in marimba.rails {
+    is_rail_plan(rail, index, requests_on(rail, notes), by_rail[index])
   }
 
+  entries = gather(marimba, notes, by_rail)
+  prove every index, rail in marimba.rails { outcomes_on(rail, entries) == by_rail[index] }
+  proof rail_plans_can_be_played(marimba, notes, entries)
+  entries
+}
+
+// The same melody notes are struck with the accompaniment as without it.
+pub proof fn accompaniment_costs_no_melody(
+  marimba: Machine,
+  notes: [Note],
+  width: Width,
+  at: Size,
+) {
+  spec melody = notes.filter(note => note.part is :melody)
+  spec place = notes[..at].count(note => note.part is :melody)
+
+  require marimba.has_separate_rails(), at < notes.size, notes[at].part is :melody
+  require make(marimba, notes, width) returns _, make(marimba, melody, width) returns _
+
+  claim make(marimba, notes, width)[at].is_struck()
+    == make(marimba, melody, width)[place].is_struck()
+
+  (together, apart) = (make(marimba, notes, width), make(marimba, melody, width))
+  melody_place_is_right(notes, at)
+  if marimba.rails.find_where(rail => is_under(rail, notes[at])) is some(index) {
+    rail = marimba.rails[index]
+    melody_has_same_requests(rail, notes, at)
+    place_is_right(rail, notes, together, at)
+    place_is_right(rail, melody, apart, place)
+    prove together[at].is_struck()
+      == (arm_at(arms_of(outcomes_on(rail, together)), place_on(rail, notes, at)) >= 0)
+    prove apart[place].is_struck()
+      == (arm_at(arms_of(outcomes_on(rail, apart)), place_on(rail, melody, place)) >= 0)
+  } else {
+    prove together[at].outcome is :no_bar and apart[place].outcome is :no_bar
+  }
+}
+
+// Puts the rails' outcomes back in the order of the notes.
+fn gather(marimba: Machine, notes: [Note], by_rail: [List<Outcome>]) -> List<Entry> {
+  proved require marimba.has_separate_rails(), by_rail.size == marimba.rails.size
+  claim has_notes(result, notes)
+  claim every entry in result {
+    entry.outcome is :no_bar or any rail in marimba.rails { is_under(rail, entry.note) }
+  }
+
+  claim every index, rail in marimba.rails {
+    outcomes_on(rail, result).is_prefix_of(by_rail[index])
+      and outcomes_on(rail, result).size == requests_on(rail, notes).size
+  }
+
+  rail_of = List.filled_by(
+    pitch.count,
+    tuning => marimba.rails.find_where(rail => rail.bars.any(bar => bar.pitch == tuning)),
+  )
   var taken = List.filled(by_rail.size, 0), entries = List<Entry>()
   entries.reserve(notes.size)
-  for note in notes {
+  for at, note in notes {
+    invariant has_notes(entries, notes[..at]) and taken.size == by_rail.size
+    invariant every entry in entries {
+      entry.outcome is :no_bar or any rail in marimba.rails { is_under(rail, entry.note) }
+    }
+
+    invariant every index, rail in marimba.rails {
+      0 <= taken[index] <= by_rail[index].size
+        and outcomes_on(rail, entries) == by_rail[index][..taken[index]]
+        and taken[index] == requests_on(rail, notes[..at]).size
+    }
+
+    prove every index, rail in marimba.rails {
+      is_under(rail, note) == (rail_of[note.pitch] == index)
+    }
+
     var outcome = Outcome.no_bar
     if rail_of[note.pitch] is some(rail) {
       outcome = by_rail[rail][taken[rail]]
@@ -57,72 +243,216 @@ pub fn make(marimba: Machine, notes: [Note], width: Width) -> List<Entry> {
 
 // Returns an outcome for each note whose bar is under this rail.
 fn plan_rail(rail: Rail, rail_index: u32, notes: [Note], width: Width) -> List<Outcome> {
+  spec asked = requests_on(rail, notes)
+  claim is_rail_plan(rail, rail_index, asked, result)
+  claim arrange.plays_same_melody(
+    asked,
+    arms_of(result),
+    arrange.arrange_alone(
+      Mechanics(rail),
+      asked.filter(request => request.part is :melody),
+      width,
+      effort.melody,
+    ).arms,
+  )
+
   positions = rail.positions_by_pitch()
   count = notes.count(note => positions[note.pitch] is not none)
   var pitches = List<SmallPitch>(), requests = List<Request>()
   requests.reserve(count)
-  for note in notes {
+  for at, note in notes {
+    invariant requests == requests_on(rail, notes[..at])
+
     position = positions[note.pitch] else continue
     pitches.push(note.pitch)
     requests.push(Request { target: Target(note.tick, position), part: note.part })
   }
 
+  prove requests == asked
   mechanics = Mechanics(rail)
-  arrangement = arrange.arrange(mechanics, requests, width)
+  arrangement = arrange.arrange(mechanics, requests, width, effort)
   undecided = Set.of(arrangement.undecided)
   played = Played(mechanics, requests, arrangement.arms)
-  parallel.filled_by(requests.size, at => {
-    if arrangement.arms[at] is some(arm) { return Outcome.struck(rail_index, arm) }
-    miss = played.nearest_miss(at) else return Outcome.out_of_range(rail_index)
-    other = requests[miss.other]
-    obstacle = Obstacle {
-      arm: u8(miss.arm),
-      note: Hit { tick: other.target.tick, pitch: pitches[miss.other], part: other.part },
-      shortfall: u32(miss.shortfall),
-    }
+  prove every note in 0..requests.size {
+    arrangement.arms[note] is not none or played.has_excuse(note)
+  }
 
-    if undecided.has(at) {
-      Outcome.undecided(rail_index, obstacle)
-    } else {
-      Outcome.blocked(rail_index, obstacle)
-    }
-  })
+  outcomes = parallel.filled_by(
+    requests.size,
+    at => played.outcome(at, rail_index, pitches, undecided.has(at)),
+  )
+  prove arms_of(outcomes) == arrangement.arms
+  outcomes
 }
 
 data Miss { arm: Size, other: Size, shortfall: Int }
 
 // A rail's finished plan. `arm_sets` says the same as `arms`.
-data Played { notes: Timeline, arms: [u8?], arm_sets: List<ArmSet> }
+type Played { notes: Timeline, arms: [u8?], arm_sets: List<ArmSet> }
+  claim is_plan(@notes.mechanics.rail, @notes.requests, @arms) and @arm_sets.size >= @arms.size
+  claim every note in 0..@arms.size { mechanics.is_only(@arm_sets[note], arm_at(@arms, note)) }
 
 fn Played.new(mechanics: Mechanics, requests: [Request], arms: [u8?]) -> Played {
+  proved require is_plan(mechanics.rail, requests, arms)
+  claim identical(result.notes.mechanics, mechanics)
+    and result.notes.requests == requests
+    and result.arms == arms
+
   notes = Timeline(mechanics, requests)
   arm_sets = notes.arm_sets(note => arms[note].map(arm => only(arm)) else 0)
   Played { notes, arms, arm_sets }
 }
 
+// The played notes that can be blamed for omitting one. The accompaniment is no excuse for omitting
+// a melody note.
+spec fn Played.rivals(self, note: Int) -> [u8?] {
+  if @notes.requests.get(note)?.part == :melody { melody_of(@notes.requests, @arms) } else { @arms }
+}
+
+spec fn Played.has_excuse(self, note: Int) -> Bool {
+  plans.is_blocked(@notes.mechanics.rail, @notes.requests, @rivals(note), note)
+}
+
+fn Played.outcome(
+  self,
+  note: Size,
+  rail: u32,
+  pitches: [SmallPitch],
+  is_undecided: Bool,
+) -> Outcome {
+  spec requests = @notes.requests
+  proved require note < @arms.size, @arms[note] is not none or @has_excuse(note)
+  claim match result {
+    :struck(on, arm) => on == rail and @arms[note] == arm
+    :no_bar => false
+    :out_of_range(on) => on == rail
+      and @arms[note] is none
+      and every arm in 0..max_arms { not can_reach(@notes.mechanics.rail, requests, note, arm) }
+    :blocked(on, obstacle) | :undecided(on, obstacle) => on == rail
+      and @arms[note] is none
+      and (result is :undecided(_, _)) == is_undecided
+      and (requests[note].part is :accompaniment or obstacle.note.part is :melody)
+  }
+
+  if @arms[note] is some(arm) { return :struck(rail, arm) }
+  miss = @nearest_miss(note) else return :out_of_range(rail)
+  other = @notes.requests[miss.other]
+  obstacle = Obstacle {
+    arm: u8(miss.arm),
+    note: Hit { tick: other.target.tick, pitch: pitches[miss.other], part: other.part },
+    shortfall: u32(miss.shortfall),
+  }
+
+  if is_undecided { :undecided(rail, obstacle) } else { :blocked(rail, obstacle) }
+}
+
 // Returns none if no arm can get to the note's bar at all.
 fn Played.nearest_miss(self, note: Size) -> Miss? {
+  spec rail = @notes.mechanics.rail
+  spec requests = @notes.requests
+  proved require note < @arms.size, @has_excuse(note)
+  claim if result is some(miss) {
+    @is_miss(note, miss)
+  } else {
+    every arm in 0..max_arms { not can_reach(rail, requests, note, arm) }
+  }
+
   var nearest: Miss? = none, clashing = List<(Size, ArmSet)>()
-  each_arm(@notes.arms_over(note), arm => {
+  in_range = @notes.arms_over(note)
+  for arm in 0..@notes.mechanics.arm_count() {
+    invariant if nearest is some(miss) {
+      @is_miss(note, miss)
+    } else {
+      every done in 0..arm { not can_reach(rail, requests, note, done) }
+    }
+
+    if in_range & only(arm) == 0 { continue }
     @notes.find_ruled_out(note, only(arm), @arm_sets, edit clashing)
-    miss = @worst_clash(note, arm, clashing)
-      else panic("a note was omitted with nothing as important in its way")
-    if miss.shortfall < (nearest?.shortfall else Int.max_value()) { nearest = miss }
-  })
+    worst = @worst_clash(note, arm, clashing)
+
+    // So a plan from `arrange` never gets to the panic.
+    prove worst is not none by {
+      @notes.losses_are_clashes(note, arm, @arms, @arm_sets, clashing)
+      prove plans.has_clash(rail, requests, @rivals(note), note, arm)
+      prove every other in 0..requests.size {
+        if other != note
+            and plans.clash(rail, requests, note, arm, other, arm_at(@rivals(note), other)) {
+          any loss in clashing { loss.0 == other }
+        }
+      } by {
+        prove arm_at(@rivals(note), other) == arm_at(@arms, other)
+        plans.clashes_are_near(
+          rail,
+          @notes.mechanics.horizon,
+          requests,
+          note,
+          arm,
+          other,
+          arm_at(@arms, other),
+        )
+      }
+    }
+
+    miss = worst else panic("a note was omitted with nothing as important in its way")
+    if nearest.map(best => miss.shortfall < best.shortfall) else true { nearest = miss }
+  }
 
   nearest
 }
 
-// The accompaniment is no excuse for omitting a melody note, so there it isn't looked at.
+// The arm's strike would clash with a played note that can be blamed.
+spec fn Played.is_miss(self, note: Int, miss: Miss) -> Bool {
+  miss.shortfall > 0
+    and plans.clash(
+      @notes.mechanics.rail,
+      @notes.requests,
+      note,
+      miss.arm,
+      miss.other,
+      arm_at(@rivals(note), miss.other),
+    )
+}
+
 fn Played.worst_clash(self, note: Size, arm: Size, clashing: [(Size, ArmSet)]) -> Miss? {
+  proved require note < @arms.size, arm < max_arms
   claim if result is some(miss) and @notes.requests[note].part is :melody {
     @notes.requests[miss.other].part is :melody and @arms[miss.other] is not none
+  }
+
+  claim if result is some(miss) {
+    @is_miss(note, miss)
+  } else {
+    every loss in clashing {
+      not plans.clash(
+        @notes.mechanics.rail,
+        @notes.requests,
+        note,
+        arm,
+        loss.0,
+        arm_at(@rivals(note), loss.0),
+      )
+    }
   }
 
   requests = @notes.requests
   wanted = Strike { target: requests[note].target, arm }
   var worst: Miss? = none
-  for (other, _) in clashing {
+  for at, (other, _) in clashing {
+    invariant if worst is some(miss) {
+      @is_miss(note, miss)
+    } else {
+      every loss in clashing[..at] {
+        not plans.clash(
+          @notes.mechanics.rail,
+          requests,
+          note,
+          arm,
+          loss.0,
+          arm_at(@rivals(note), loss.0),
+        )
+      }
+    }
+
     other_arm = @arms[other] else continue
     if requests[note].part is :melody and requests[other].part is :accompaniment { continue }
     shortfall =

@@ -45,13 +45,26 @@ pub fn Rail.crowded_span(self) -> Int {
   span
 }
 
+// Where the bar for a pitch is, if it's under this rail.
+pub spec fn Rail.bar_for(self, tuning: Int) -> Position? {
+  claim (result is none) == every bar in @bars { bar.pitch != tuning }
+  claim if result is some(position) {
+    any bar in @bars { bar.pitch == tuning and bar.position == position }
+  }
+
+  @bars.first_where(bar => bar.pitch == tuning)?.position
+}
+
 pub fn Rail.position_of(self, pitch: Pitch) -> Position? {
+  claim result == @bar_for(pitch)
+
   @bars.first_where(bar => bar.pitch == pitch)?.position
 }
 
 // Returns `position_of` as a table.
 pub fn Rail.positions_by_pitch(self) -> List<Position?> {
-  var positions: List<Position?> = List.filled(pitch.count, none)
-  for bar in @bars { positions[bar.pitch] = bar.position }
-  positions
+  claim result.size == pitch.count
+    and every tuning, position in result { position == @bar_for(tuning) }
+
+  List.filled_by(pitch.count, tuning => @position_of(try Pitch.of(tuning)))
 }
