@@ -36,6 +36,8 @@ fn load<T: Owned>(path: Path, parse: fn(Str) -> T fails Mistake) -> T {
 }
 
 fn checked_performance(marimba: Machine, entries: [Entry]) -> Performance {
+  proved require plan.can_be_played(marimba, entries)
+
   performance = Performance(marimba, entries)
   performance.check(entries)
   performance

@@ -8,6 +8,7 @@ import ./mechanics { Strike, Target }
 import ./motion { Motion }
 import ./plan { Entry }
 import ./rail { Position, Rail }
+import ./rules
 import ./score { Hit, Part }
 
 // The part only says how hard the hammer hits.
@@ -18,7 +19,29 @@ pub type Track { pub readonly motion: Motion, firings: List<Firing> }
 
 pub type Performance { pub readonly tracks: List<Track> }
 
+// The hammers are fired once for each note that's struck on this rail, just its arm's delay before
+// its tick, and at no other time. Each arm stands over its note's bar from then until that tick.
+spec fn Track.plays(self, index: Int, entries: [Entry]) -> Bool {
+  rail = @motion.rail
+  is_permutation(@firings, entries.flat_map(entry => firings_for(rail, index, entry)))
+    and every entry in entries {
+      if entry.strike_on(rail, index) is some(strike) { @motion.stands_for(strike) }
+    }
+}
+
+spec fn firings_for(rail: Rail, index: Int, entry: Entry) -> [Firing] {
+  :struck(on, arm) = entry.outcome else return []
+  if on != index { return [] }
+  [Firing { tick: i32(entry.note.tick - rules.delay(rail, arm)), arm, part: entry.note.part }]
+}
+
 pub fn Performance.new(marimba: Machine, entries: [Entry]) -> Performance {
+  proved require plan.can_be_played(marimba, entries)
+  claim result.tracks.size == marimba.rails.size
+  claim every index, track in result.tracks {
+    identical(track.motion.rail, marimba.rails[index]) and track.plays(index, entries)
+  }
+
   rails = marimba.rails
   Performance {
     tracks: parallel.filled_by(rails.size, index => Track(rails[index], index, entries)),
@@ -26,16 +49,39 @@ pub fn Performance.new(marimba: Machine, entries: [Entry]) -> Performance {
 }
 
 fn Track.new(rail: Rail, index: Size, entries: [Entry]) -> Track {
+  proved require plan.never_clash(rail, index, entries)
+  proved require every entry in entries {
+    if entry.strike_on(rail, index) is some(strike) { rules.is_in_range(rail, strike) }
+  }
+
+  claim identical(result.motion.rail, rail) and result.plays(index, entries)
+
   positions = rail.positions_by_pitch()
   count = entries.count(entry => entry.outcome is :struck(on, _) and on == index)
   var strikes = List<Strike>(), firings = List<Firing>()
   strikes.reserve(count)
   firings.reserve(count)
-  for entry in entries {
+  for at, entry in entries {
+    invariant firings == entries[..at].flat_map(done => firings_for(rail, index, done))
+    invariant rules.is_playable(rail, strikes)
+    invariant every strike in strikes {
+      any done in 0..at { entries[done].strike_on(rail, index) == strike }
+    }
+
+    invariant every done in 0..at {
+      if entries[done].strike_on(rail, index) is some(strike) { strikes.has(strike) }
+    }
+
     if entry.outcome is :struck(on, arm) and on == index {
       note = entry.note
       position = positions[note.pitch] else panic("a note lost its bar")
-      strikes.push(Strike { target: Target(note.tick, position), arm })
+      strike = Strike { target: Target(note.tick, position), arm }
+      prove entry.strike_on(rail, index) == strike
+      prove every earlier in strikes {
+        earlier.target.tick <= strike.target.tick and rules.can_make_both(rail, earlier, strike)
+      }
+
+      strikes.push(strike)
       firings.push(Firing { tick: i32(note.tick - rail.arms[arm].delay), arm, part: note.part })
     }
   }
@@ -44,8 +90,16 @@ fn Track.new(rail: Rail, index: Size, entries: [Entry]) -> Track {
   Track { motion: Motion(rail, strikes), firings }
 }
 
-// Returns the notes that the plan calls struck.
+// A hit for each note that the plan calls struck, with its tick, pitch and part.
+pub spec fn hits_for(entries: [Entry]) -> List<Hit> {
+  entries
+    .filter(entry => entry.outcome is :struck(_, _))
+    .map(entry => Hit { tick: entry.note.tick, pitch: entry.note.pitch, part: entry.note.part })
+}
+
 pub fn planned_hits(entries: [Entry]) -> List<Hit> {
+  claim result == hits_for(entries)
+
   var hits = List<Hit>()
   hits.reserve(entries.size)
   for entry in entries {
