@@ -79,9 +79,9 @@ type Piece =
   | marks(Run)
 
 pub type Chart {
-  marimba: read Machine,
-  entries: [Entry],
-  performance: read Performance,
+  pub readonly marimba: read Machine,
+  pub readonly entries: [Entry],
+  pub readonly performance: read Performance,
   wording: Wording,
   panels: List<Panel>,
   seconds: Size,
@@ -100,6 +100,9 @@ pub fn Chart.new(
   last_note: Tick,
   shapes_per_piece: Size = 768,
 ) -> Chart {
+  claim identical(result.marimba, marimba) and identical(result.entries, entries)
+  claim identical(result.performance, performance)
+
   panels = List.filled_by(marimba.rails.size, index => Panel(marimba.rails[index], index))
   seconds = last_note / ticks_per_second + 1
   width = left_margin + F64(panels.size) * (panel_width + panel_gap)

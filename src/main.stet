@@ -10,9 +10,9 @@ import ./machine { Machine }
 import ./output
 import ./performance { Performance, planned_hits }
 import ./plan { Entry }
-import ./recording
+import ./recording { Recording }
 import ./report
-import ./score
+import ./score { Tick }
 
 // Plans a score for a mechanical marimba, and writes sound.wav, motion.svg and omitted.txt.
 data Options {
@@ -37,24 +37,49 @@ fn load<T: Owned>(path: Path, parse: fn(Str) -> T fails Mistake) -> T {
 
 fn checked_performance(marimba: Machine, entries: [Entry]) -> Performance {
   proved require plan.can_be_played(marimba, entries)
+  claim result.plays(marimba, entries) and Performance.check returned _
 
-  performance = Performance(marimba, entries)
-  performance.check(entries)
-  performance
+  played = Performance(marimba, entries)
+  played.check(entries)
+  played
+}
+
+// Every hit is checked here, so nothing is written for a plan that can't be played.
+fn perform(marimba: Machine, entries: [Entry], last_note: Tick) -> (Performance, Recording) {
+  proved require plan.can_be_played(marimba, entries)
+  claim result.0.plays(marimba, entries) and result.1.hits == performance.hits_for(entries)
+
+  parallel.both_complete(
+    () => checked_performance(marimba, entries),
+    () => recording.rehearse(planned_hits(entries), last_note),
+  )
 }
 
 fn run(options: Options) {
+  // There's one plan. Nothing is written until it has been played, and each file is made from it.
+  claim plan.make.calls.size <= 1
+  claim before output.save(_, saved) {
+    perform returned _ and any plan.make(_, _, _) returned entries { saved.is_made_from(entries) }
+  }
+
+  // No input is overwritten.
+  claim never uses files except [files.read, io.make_folders, output.save]
+  claim before output.save(path, _) {
+    io.is_same_file(path, options.machine.path()) returned false
+      and io.is_same_file(path, options.score.path()) returned false
+  }
+
+  // A run that succeeds has saved the list.
+  claim if succeeds {
+    any output.save(_, saved) returned _ { saved is :omitted(_, _) }
+  }
+
   machine_path = options.machine.path()
   score_path = options.score.path()
   marimba = load(machine_path, text => machine.parse(text))
   entries = plan.make(marimba, load(score_path, text => score.parse(text)), options.beam)
   last_note = entries.last()?.note.tick else 0
-
-  // Every hit is checked here, so nothing is written for a plan that can't be played.
-  (performance, sound) = parallel.both_complete(
-    () => checked_performance(marimba, entries),
-    () => recording.rehearse(planned_hits(entries), last_note),
-  )
+  (played, sound) = perform(marimba, entries, last_note)
 
   folder = options.folder.path()
   sound_path: Path = "{folder}/sound.wav"
@@ -69,7 +94,7 @@ fn run(options: Options) {
 
     io.make_folders(folder)
     output.save(sound_path, :sound(sound))
-    output.save(chart_path, :chart(Chart(marimba, entries, performance, last_note)))
+    output.save(chart_path, :chart(Chart(marimba, entries, played, last_note)))
     output.save(list_path, :omitted(report.Wording.plain(marimba), entries))
   } catch io.Error(e) {
     fail Failure.write_failed(e.unquoted())

@@ -2,11 +2,22 @@
 import file_changes
 import parallel { Limits, Step }
 import ./chart { Chart }
+import ./performance
 import ./plan { Entry }
 import ./recording { Recording }
 import ./report { Wording }
 
 pub type Output = sound(read Recording) | chart(read Chart) | omitted(read Wording, [Entry])
+
+// The sound has just the notes that are struck, and the chart has paths that play them.
+pub spec fn Output.is_made_from(self, entries: [Entry]) -> Bool {
+  match self {
+    :sound(recording) => recording.hits == performance.hits_for(entries)
+    :chart(chart) =>
+      identical(chart.entries, entries) and chart.performance.plays(chart.marimba, entries)
+    :omitted(_, listed) => identical(listed, entries)
+  }
+}
 
 const notes_per_piece = 2048
 const pieces_in_memory = 8

@@ -35,12 +35,15 @@ spec fn firings_for(rail: Rail, index: Int, entry: Entry) -> [Firing] {
   [Firing { tick: i32(entry.note.tick - rules.delay(rail, arm)), arm, part: entry.note.part }]
 }
 
-pub fn Performance.new(marimba: Machine, entries: [Entry]) -> Performance {
-  proved require plan.can_be_played(marimba, entries)
-  claim result.tracks.size == marimba.rails.size
-  claim every index, track in result.tracks {
+pub spec fn Performance.plays(self, marimba: Machine, entries: [Entry]) -> Bool {
+  @tracks.size == marimba.rails.size and every index, track in @tracks {
     identical(track.motion.rail, marimba.rails[index]) and track.plays(index, entries)
   }
+}
+
+pub fn Performance.new(marimba: Machine, entries: [Entry]) -> Performance {
+  proved require plan.can_be_played(marimba, entries)
+  claim result.plays(marimba, entries)
 
   rails = marimba.rails
   Performance {

@@ -13,7 +13,7 @@ const loudest_sample: F32 = 30_000.0
 // The file is made in pieces of `piece_ticks`. It knows what's ringing as each one begins, so they
 // can be made in any order.
 pub type Recording {
-  hits: List<Hit>,
+  pub readonly hits: List<Hit>,
   tuning: Tuning,
   ticks: Size,
   piece_ticks: Size,
@@ -30,6 +30,8 @@ const fewest_pieces = 64
 // Plays the piece through once to find its loudest moment. Nothing then clips, and the samples
 // never have to be held in memory. The hits have to be in order of time, and then of pitch.
 pub fn rehearse(take hits: List<Hit>, last_note: Tick, piece_ticks: Size = 2048) -> Recording {
+  claim result.hits == old hits
+
   var is_struck = [false; pitch.count]
   for hit in hits { is_struck[hit.pitch] = true }
   tuned = Tuning(bar => is_struck[bar])

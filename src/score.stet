@@ -27,8 +27,16 @@ data Beats { top: u32, bottom: u32 } where bottom > 0
 // Returns the notes in order of time, and then of pitch. Where a pitch is written twice for one
 // tick, one strike plays both, so it's one note. That's a melody note if either of them is.
 pub fn parse(text: Str) -> List<Note> {
+  claim if succeeds {
+    every at in 1..result.size {
+      (result[at - 1].tick, result[at - 1].pitch) < (result[at].tick, result[at].pitch)
+    }
+  }
+
   var notes = List<Note>(), is_sorted = true, tempo: Int? = none
   lines.each_line(text, line => {
+    invariant if is_sorted { is_in_order(notes) }
+
     if line.words is ["tempo", ..] {
       if tempo is not none { fail line.mistake("a score has only one tempo") }
       [_, word] = line.words else fail line.mistake("expected: tempo BEATS_PER_MINUTE")
@@ -45,6 +53,7 @@ pub fn parse(text: Str) -> List<Note> {
 
   if tempo is none { fail Mistake { line: none, message: "there's no tempo" } }
   if not is_sorted { parallel.sort_by(edit notes, order) }
+  prove is_in_order(notes)
   notes.dedup_by(note => (note.tick, note.pitch))
   notes
 }
@@ -53,18 +62,46 @@ fn order(note: Note) -> Int {
   (Int(note.tick) * pitch.count + note.pitch) * 2 + Int(note.part)
 }
 
+spec fn is_in_order(notes: [Note]) -> Bool {
+  every j in 0..notes.size {
+    every i in 0..j { order(notes[i]) <= order(notes[j]) }
+  }
+}
+
+// None of the notes from `first` on is earlier than that one.
+spec fn starts_at(notes: [Note], first: Int) -> Bool {
+  0 <= first <= notes.size and every at in first..notes.size { notes[at].tick >= notes[first].tick }
+}
+
 // Sorts the notes from `first` on in among the sorted ones before them. Most scores are written
 // roughly in order, so that's quick and needs little room. Where it wouldn't be, this returns
 // false.
 fn sort_in(edit notes: [Note], first: Size) -> Bool {
+  proved require starts_at(notes, first)
+  claim if result and is_in_order((old notes)[..first]) { is_in_order(notes) }
+
   tick = notes.get(first)?.tick else return true
   overlap_start = notes[..first].partition_point(note => note.tick < tick)
   if first - overlap_start > 16 * (notes.size - first) { return false }
+  spec before = notes
+  prove if is_in_order(before[..first]) {
+    (every at in 0..overlap_start { notes[at].tick < tick })
+      and every note in notes[overlap_start..] { note.tick >= tick }
+  }
+
   notes[overlap_start..].sort_by(order)
+  prove if is_in_order(before[..first]) {
+    every note in notes[overlap_start..] { note.tick >= tick }
+  }
+
   true
 }
 
 fn add_phrase(edit notes: List<Note>, line: Line, part: Part, tempo: Int) {
+  require tempo > 0
+  claim starts_at(notes, old notes.size) and identical(notes[..old notes.size], old notes)
+
+  spec first = notes.size
   if line.words.size < 4 {
     fail line.mistake("expected: {part.name} START STEP NOTES...")
   }
@@ -74,6 +111,10 @@ fn add_phrase(edit notes: List<Note>, line: Line, part: Part, tempo: Int) {
   if step.top == 0 { fail line.mistake("the step must be more than 0") }
 
   for index, chord in line.words[3..] {
+    invariant starts_at(notes, first) and identical(notes[..first], old notes)
+    invariant notes.size == first or notes[first].tick <= tick_of(start, step, index, tempo)
+
+    proof ticks_ascend(start, step, index, tempo)
     if chord == "." { continue }
     top = i128(start.top) * step.bottom + i128(index) * step.top * start.bottom
     bottom = i128(start.bottom) * step.bottom
@@ -83,11 +124,27 @@ fn add_phrase(edit notes: List<Note>, line: Line, part: Part, tempo: Int) {
     }
 
     beat = F64(top) / F64(bottom)
+    prove nearest == tick_of(start, step, index, tempo)
     for name in chord.split('+') {
+      invariant starts_at(notes, first) and identical(notes[..first], old notes)
+      invariant notes.size == first or notes[first].tick <= nearest
+
       bar = pitch.parse(name) else fail line.mistake("{chord} isn't a pitch, a chord or a rest")
       notes.push(Note { tick: i32(nearest), pitch: u8(bar), part, beat, line: line.number })
     }
   }
+}
+
+// The tick that's nearest to some steps after a start.
+spec fn tick_of(start: Beats, step: Beats, steps: Int, tempo: Int) -> Int {
+  top = Int(start.top) * step.bottom + steps * step.top * start.bottom
+  bottom = Int(start.bottom) * step.bottom * tempo
+  if bottom <= 0 { 0 } else { (2 * top * ticks_per_minute + bottom) / (2 * bottom) }
+}
+
+proof fn ticks_ascend(start: Beats, step: Beats, steps: Int, tempo: Int) {
+  require steps >= 0
+  claim tick_of(start, step, steps, tempo) <= tick_of(start, step, steps + 1, tempo)
 }
 
 fn read_beats(line: Line, word: Str) -> Beats {
