@@ -176,6 +176,7 @@ pub inline fn allows(arms: [Reach], mechanics: Mechanics, strike: Strike) -> Boo
 // Fixes an arm over its bar, which also fences in the arms on either side of it.
 pub fn commit(edit arms: [Reach], mechanics: Mechanics, strike: Strike) {
   require allows(arms, mechanics, strike)
+  proved require strike.arm < min(arms.size, mechanics.arm_count()), allows(arms, mechanics, strike)
   claim every future: Future {
     if describes(mechanics.rail, old arms, future) and future.now == strike.target.tick {
       describes(mechanics.rail, arms, future.with_first(strike))

@@ -157,3 +157,49 @@ pub proof fn far_apart(rail: Rail, horizon: Int, a: Strike, b: Strike) {
   (first, second) = if a.target.tick <= b.target.tick { (a, b) } else { (b, a) }
   beyond_horizon(rail, horizon, second, first.arm, first.target.tick)
 }
+
+// The arms are on the rail, in order, and no nearer to each other than either one's width.
+spec fn is_pose(rail: Rail, pose: [Int]) -> Bool {
+  pose.size == rail.arms.size
+    and (every position in pose { 0 <= position <= rail.length })
+    and every arm in 1..pose.size {
+      pose[arm] - pose[arm - 1] >= max(rail.arms[arm - 1].width, rail.arms[arm].width)
+    }
+}
+
+// The rule refuses nothing that real arms could do. Say that they're in one pose as a hammer lands,
+// and can get to another by the time that the next is fired. Then it allows both strikes.
+pub proof fn refuses_only_the_impossible(
+  rail: Rail,
+  first: Strike,
+  second: Strike,
+  landing: [Int],
+  firing: [Int],
+) {
+  spec ticks = fired_at(rail, second) - first.target.tick
+
+  require first.target.tick <= second.target.tick, first.arm != second.arm or ticks >= 0
+  require is_pose(rail, landing), landing.get(first.arm) == Int(first.target.position)
+  require is_pose(rail, firing), firing.get(second.arm) == Int(second.target.position)
+  require every arm in 0..rail.arms.size {
+    (firing[arm] - landing[arm]).abs() <= rail.arms[arm].speed * max(ticks, 0)
+  }
+
+  claim is_in_range(rail, first)
+    and is_in_range(rail, second)
+    and can_make_both(rail, first, second)
+
+  slides_ascend(rail, landing)
+  slides_ascend(rail, firing)
+  slow = slowest_arm(rail, second.arm, first.arm)
+  prove (firing[slow] - landing[slow]).abs() <= slowest(rail, second.arm, first.arm) * max(ticks, 0)
+}
+
+proof fn slides_ascend(rail: Rail, pose: [Int]) {
+  require is_pose(rail, pose)
+  claim every j in 0..pose.size {
+    every i in 0..j { pose[i] - offset(rail, i) <= pose[j] - offset(rail, j) }
+  }
+
+  claim every arm, position in pose { 0 <= position - offset(rail, arm) <= slack(rail) }
+}
