@@ -1,7 +1,8 @@
 import random
 import ./machine
-import ./mechanics { Target }
+import ./mechanics { Target, each_arm }
 import ./model
+import ./samples
 
 fn played_melody(requests: [Request], arms: Assignment) -> List<Strike> {
   melody_arms: Assignment = List.filled_by(arms.size, note => {
@@ -28,6 +29,27 @@ test "the same melody notes are played with the accompaniment as without it" (se
   expect model.can_play(rail, model.strikes(requests, together))
   expect played_melody(requests, together).map(strike => strike.target)
     == model.strikes(alone, apart).map(strike => strike.target)
+}
+
+test "and on any rail, where each omitted melody note is blocked by others" (seed: u32) {
+  var rng = random.new(seed)
+  rail = samples.any_rail(edit rng)
+  mechanics = Mechanics(rail)
+  requests = samples.requests(edit rng, rail, 60)
+  alone = requests.filter(request => request.part is :melody)
+  (width, effort) = (1 + rng.below(3), poor_effort(edit rng))
+
+  together = arrange(mechanics, requests, width, effort).arms
+  melody = played_melody(requests, together)
+  apart = model.strikes(alone, arrange(mechanics, alone, width, effort).arms)
+  expect melody.map(strike => strike.target) == apart.map(strike => strike.target)
+
+  for request in alone {
+    if melody.any(strike => strike.target == request.target) { continue }
+    each_arm(mechanics.arms_over(request.target.position), arm => {
+      expect melody.any(strike => mechanics.clash(strike, Strike { target: request.target, arm }))
+    })
+  }
 }
 
 test "no omitted note would fit, even a melody note with the accompaniment gone" (seed: u32) {

@@ -46,10 +46,11 @@ test "a score is planned, and its omitted notes are listed" with scenarios {
 
 test "an input is never overwritten" with scenarios {
   with_tool(() => {
-    write_file("omitted.txt", small_score)
-    expect run_command("machine omitted.txt .")
-      == refusal("./omitted.txt is an input, so choose another folder")
-    expect read_file("omitted.txt") == small_score
+    name = each("sound.wav", "motion.svg", "omitted.txt")
+    (text, command) = each((small_score, "machine {name} ."), (small_machine, "{name} score ."))
+    write_file(name, text)
+    expect run_command(command) == refusal("./{name} is an input, so choose another folder")
+    expect read_file(name) == text
   })
 }
 

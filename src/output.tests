@@ -1,4 +1,5 @@
 import io
+import sim
 import system { FakeDisk }
 import ./machine
 import ./plain_text
@@ -22,4 +23,21 @@ test "the saved list has each omitted note once, on either side of every cut" {
   marimba = machine.parse("rail r length 9\narm a width 1 speed 1 delay 0")
   save("list", :omitted(Wording.plain(marimba), entries))
   expect io.read_text("list") == plain_text.omitted_list(marimba, entries)
+}
+
+test "whatever fails, a file is either left as it was or replaced whole" {
+  entries = List.filled_by(2 * notes_per_piece + 1, at => Entry {
+    note: Note { tick: i32(at), pitch: 60, part: :melody, beat: 0.0, line: 1 },
+    outcome: if at % notes_per_piece == 0 { :no_bar } else { :struck(0, 0) },
+  })
+
+  wording = Wording.plain(machine.parse("rail r length 9\narm a width 1 speed 1 delay 0"))
+  io.save("list", "old")
+  simulate(() => sim.with_crashes(() => {
+    save("list", :omitted(wording, entries)) catch _ {}
+  }))
+
+  Disk.restart(Sim.below(9))
+  saved = io.read_text("list")
+  expect saved == wording.omitted_list(entries) or saved == "old"
 }

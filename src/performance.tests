@@ -4,7 +4,9 @@ import tasks
 import ./machine
 import ./model
 import ./rail { Bar }
+import ./samples
 import ./score { Note }
+import ./pitch
 
 fn all_hits(performance: Performance) -> List<Hit> {
   var all = List<Hit>()
@@ -49,6 +51,34 @@ test "each note is heard on its tick or is omitted, and nothing else is heard" (
   }
 
   expect hits.size == struck
+}
+
+test "the hammers play the plan on any rails, from the crawling to the instant" (seed: u32) {
+  var rng = random.new(seed)
+  marimba = Machine { rails: [samples.any_rail(edit rng, 60), samples.any_rail(edit rng, 80)] }
+  var text = "tempo 60000", tick = samples.pick(edit rng, [0, 0, 0, 200_000])
+  for _ in 0..40 {
+    part = samples.pick(edit rng, Part.all)
+    text.add("\n{part.name} {tick} 1 {pitch.name(58 + rng.below(44))}")
+    tick += rng.below(samples.pick(edit rng, [1, 3, 30, 200, 9000]))
+  }
+
+  entries = plan.make(marimba, score.parse(text), 1 + rng.below(8))
+  expect all_hits(Performance(marimba, entries)) == planned_hits(entries)
+}
+
+test "at the limits of length, speed and delay, a leap is played just if there's time for it" {
+  (speed, delay, spare) = (each(1, 7, 999_999, 1_000_000), each(0, 30_000), each(-1, 0))
+  marimba = machine.parse(
+    "rail r length 8000\narm a width 1 speed {speed} delay {delay}\nbar C4 at 0\nbar D4 at 8000"
+  )
+
+  ticks = Int(8_000_000).ceil_div(speed) + delay + spare
+  notes = score.parse("tempo 60000\nmelody 0 1 C4\naccompaniment {ticks} 1 D4")
+  entries = plan.make(marimba, notes, 8)
+  expect all_hits(Performance(marimba, entries)).map(hit => Int(hit.tick))
+    == if spare == 0 { [0, ticks].list() } else { [0].list() }
+  expect spare == 0 or (entries[1].outcome is :blocked(_, obstacle) and obstacle.shortfall == 1)
 }
 
 fn two_notes() -> (Performance, List<Entry>) {

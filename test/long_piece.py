@@ -3,6 +3,7 @@
 
 The piece lasts ten minutes, or as many as the first argument says.
 """
+import bisect
 import os
 import random
 import subprocess
@@ -55,6 +56,17 @@ def melody(notes):
     return [note for note in notes if note[1] == "melody"]
 
 
+def points(shape):
+    pairs = [point.split(",") for point in shape.get("points").split()]
+    return [float(x) for x, _ in pairs], [float(y) for _, y in pairs]
+
+
+def x_at(xs, ys, y):
+    """Returns where a path is, some way down the page."""
+    at = min(bisect.bisect_right(ys, y), len(ys) - 1)
+    return xs[at - 1] + (xs[at] - xs[at - 1]) * (y - ys[at - 1]) / (ys[at] - ys[at - 1])
+
+
 notes = compose()
 omitted = play(notes, "out")
 
@@ -63,6 +75,20 @@ chart = ElementTree.parse("out/motion.svg").getroot()
 struck = [note_of(dot[0].text) for dot in chart.iter(SVG + "circle")]
 assert sorted(struck + omitted) == sorted(notes)
 assert len(struck) > len(notes) / 2
+
+# Each dot lies on the path of its own arm, and no two ribbons on a rail overlap. The chart is drawn
+# to a tenth of a pixel. Both rails use the same colors.
+paths = []
+for ribbon, line in zip(chart.iter(SVG + "polygon"), chart.iter(SVG + "polyline")):
+    xs, ys = points(line)
+    paths.append((line.get("stroke"), xs, ys, xs[0] - points(ribbon)[0][0]))
+for dot in chart.iter(SVG + "circle"):
+    x, y = float(dot.get("cx")), float(dot.get("cy"))
+    assert abs(y - (130 + 0.18 * note_of(dot[0].text)[0])) < 0.06
+    assert any(color == dot.get("fill") and abs(x_at(xs, ys, y) - x) < 0.01 for color, xs, ys, _ in paths)
+for (_, xs, ys, half), (_, next_xs, next_ys, next_half) in zip(paths, paths[1:]):
+    for y in ys + next_ys:
+        assert x_at(next_xs, next_ys, y) - x_at(xs, ys, y) > half + next_half - 0.5
 
 with wave.open("out/sound.wav") as sound:
     assert (sound.getnchannels(), sound.getsampwidth(), sound.getframerate()) == (1, 2, 48_000)
