@@ -159,17 +159,7 @@ fn melody_notes(requests: [Request]) -> List<Size> {
 
   var notes = List<Size>()
   for note, request in requests {
-    invariant is_choice(
-      requests[..note],
-      notes,
-      requests[..note].filter(earlier => earlier.part is :melody),
-    )
     invariant notes.size == requests[..note].count(earlier => earlier.part is :melody)
-    invariant every done in 0..note {
-      if requests[done].part is :melody {
-        notes.get(requests[..done].count(earlier => earlier.part is :melody)) == done
-      }
-    }
 
     if request.part is :melody { notes.push(note) }
   }
@@ -220,15 +210,9 @@ fn search_together(
     requests.size,
     note => requests[note].part is :accompaniment or melody[note] is not none,
   )
-  prove every note in notes {
-    requests[note].part is :accompaniment or melody[note] is not none
-  }
-
   wanted = notes.map(note => requests[note])
   found = beam.search(mechanics, wanted, width)
-  arms = spread(found, notes, requests.size)
-  proof spread_is_plan(mechanics.rail, requests, notes, wanted, found, arms)
-  arms
+  spread(found, notes, requests.size)
 }
 
 // The joint search can lose a melody note, when its beam is full of plans that have no room for it.
@@ -305,24 +289,9 @@ fn give_arm(notes: Timeline, note: Size, arm: u8, edit arms: Assignment, edit dr
   strike = Strike { target: requests[note].target, arm }
   (first, end) = notes.neighbors(note)
   for other in first..end {
-    invariant arms.size == requests.size
-      and arms[note] == arm
-      and (old dropped).is_prefix_of(dropped)
-    invariant every any_note in 0..arms.size {
-      any_note == note
-        or arms[any_note] == (old arms)[any_note]
-        or (arms[any_note] is none and dropped.has(any_note))
-    }
-
-    invariant every done in first..other {
-      done == note or not clash(rail, requests, note, arm, done, arm_at(arms, done))
-    }
-
     other_arm = arms[other] else continue
-    if other != note and notes.mechanics.clash(strike, Strike {
-      target: requests[other].target,
-      arm: other_arm,
-    }) {
+    rival = Strike { target: requests[other].target, arm: other_arm }
+    if other != note and notes.mechanics.clash(strike, rival) {
       arms[other] = none
       dropped.push(other)
     }
@@ -354,11 +323,6 @@ inline fn indexes_where(count: Size, test: fn(Size) -> Bool) -> List<Size> {
 
   var indexes = List<Size>()
   for index in 0..count {
-    invariant is_ascending(indexes) and every done in indexes { done < index and test(done) }
-    invariant every done in 0..index {
-      if test(done) { indexes.has(done) }
-    }
-
     if test(index) { indexes.push(index) }
   }
 
@@ -371,11 +335,7 @@ fn spread(arms: Assignment, notes: [Size], count: Size) -> Assignment {
   claim result.size == count and is_spread(arms, notes, result)
 
   var all: Assignment = List.filled(count, none)
-  for at, note in notes {
-    invariant all.size == count and is_spread(arms[..at], notes[..at], all)
-
-    all[note] = arms[at]
-  }
+  for at, note in notes { all[note] = arms[at] }
 
   all
 }

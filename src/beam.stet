@@ -133,7 +133,6 @@ fn Job.add_stretch<n>(
   spec legs = stretch.legs
   var is_on_course = stretch.guess == whole.beam
   for at, guessed in take stretch.legs {
-    invariant is_leg(rail, @requests, start, whole) and whole.end == old whole.end
     invariant whole.first == if at < 2 { legs[at].end } else { legs[1].first }
     invariant if is_on_course and at < 2 { is_leg(rail, @requests, whole.beam.rows, legs[at]) }
 
@@ -184,15 +183,14 @@ fn Job.search_leg<n>(
 
   var history = List<Choice>(), starts = List<Size>(), trails = List<Trail>()
 
-  // The trails lead back from these rows, and the history leads back to them.
   spec from = beam.rows
   spec var via = beam.rows
   proof no_notes_lead(rail, @requests, end, via)
   for index in reverse first..end {
-    invariant beam.is_packed() and beam.rows.size > 0 and identical(brancher.mechanics.rail, rail)
     invariant if index == first { starts.is_empty() }
     invariant if starts.is_empty() { via == beam.rows }
-    invariant connects(rail, @requests, index + starts.size, end, from, trails, via)
+
+    // Each plan goes back to `via` through the history, and from there to the start by the trails.
     invariant is_history(
       rail,
       @requests,
@@ -202,7 +200,7 @@ fn Job.search_leg<n>(
       history,
       starts,
       beam.rows,
-    )
+    ) and connects(rail, @requests, index + starts.size, end, from, trails, via)
 
     Request { target, part } = @requests[index]
     ticks_back = if index > 0 { target.tick - @requests[index - 1].target.tick } else { 0 }
@@ -224,9 +222,6 @@ fn Job.search_leg<n>(
     )
     if starts.size == @split.trail or index == first {
       added = Trail(history, starts, @width)
-      prove every plan in 0..beam.rows.size {
-        route_through([added], plan) == route_in(history, starts, starts.size, plan)
-      }
 
       proof connects_on(
         rail,
@@ -244,7 +239,6 @@ fn Job.search_leg<n>(
       history.clear()
       starts.clear()
       spec via = beam.rows
-      proof no_notes_lead(rail, @requests, index, via)
     }
   }
 

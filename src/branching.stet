@@ -191,7 +191,6 @@ pub fn Brancher.advance<n>(
     )
   } by {
     choice = @kept[plan]
-    prove is_open(@in_range, @able, choice)
     join_remembers(
       rail,
       beam.rows[choice.parent],
@@ -199,17 +198,6 @@ pub fn Brancher.advance<n>(
       @next_beam.rows[plan],
       target.tick - ticks_back,
     )
-    if choice.branch < n {
-      prove reach.is_as_free(parents[choice.parent][choice.branch], over_bar[choice.branch])
-      prove is_branch(
-        rail,
-        target,
-        ticks_back,
-        choice.branch,
-        over_bar[choice.branch],
-        @demands[choice.branch],
-      )
-    }
   }
 
   swap(edit beam, edit @next_beam)
@@ -292,19 +280,7 @@ simd fn Brancher.find_able<n>(edit self, rows: [[Reach; n]], over_bar: [Reach; n
 
     var plans_by_arm = [PlanSet(0); n]
     for arm in 0..n {
-      invariant every done in 0..arm {
-        every plan in 0..group_size {
-          if has_bit32(plans_by_arm[done], plan) { has_bit(arms_by_plan[plan], done) }
-        }
-      }
-
       plans_by_arm[arm] = masks.bitmask_x32(plan => arms_by_plan[plan] & only(arm) != 0)
-    }
-
-    prove every plan in 0..group.size {
-      every arm in 0..n {
-        if has_bit32(plans_by_arm[arm], plan) { reach.is_as_free(group[plan][arm], over_bar[arm]) }
-      }
     }
 
     @able.push(plans_by_arm)
@@ -330,8 +306,6 @@ simd fn Brancher.list_candidates<n>(edit self, costs: [Int]) {
     @starts[branch] = @candidates.size
     branch_key = (@costs[branch] << branch_bits) + branch
     for group, covered in @covered {
-      invariant every candidate in @candidates { is_open(@in_range, @able, candidate.choice) }
-
       first = group * group_size
       var parents = u32.max_value() >> max(first + group_size - keys.size, 0)
       parents &= if branch < n {
@@ -341,17 +315,16 @@ simd fn Brancher.list_candidates<n>(edit self, costs: [Int]) {
       }
 
       while parents != 0 {
-        invariant every candidate in @candidates { is_open(@in_range, @able, candidate.choice) }
         invariant branch >= n or parents & ~@able[group][branch] == 0
 
         parent = first + parents.trailing_zeros()
-        prove branch >= n or has_bit32(@able[group][branch], parents.trailing_zeros())
         parents &= parents - 1
         choice = Choice { parent: u16(parent), branch: u8(branch) }
         @candidates.push(Candidate { key: keys[parent] + branch_key, choice })
       }
     }
 
+    // Even the end of a run is a choice that's open, so the merge can't pick one that isn't.
     @candidates.push(Candidate { key: no_key, choice: Choice { parent: 0, branch: u8(n) } })
   }
 }
@@ -380,8 +353,8 @@ simd fn Brancher.keep_cheapest<n>(edit self, rows: [[Reach; n]]) -> Size {
 
   var count: Size = 0
   while count < kept.size {
-    invariant count <= kept.size
-      and every plan in 0..count { is_open(@in_range, @able, kept[plan]) }
+    // Whichever candidates the merge and the covering pick, each is open to its parent.
+    invariant every plan in 0..count { is_open(@in_range, @able, kept[plan]) }
 
     branch = heads[0] & ((1 << branch_bits) - 1)
     if branch > n { break }  // Only `no_key` is left.
@@ -431,8 +404,6 @@ simd fn Brancher.fill_next_beam<n>(edit self, beam: Beam<n>, count: Size) {
   edit rows = @next_beam.rows[..count]
   edit costs = @next_beam.costs[..count]
   for plan, choice in kept {
-    invariant every done in 0..plan { is_join(parent_rows, demands, kept[done], rows[done]) }
-
     rows[plan] = row.join(parent_rows[choice.parent], demands[choice.branch])
     costs[plan] = parent_costs[choice.parent] + branch_costs[choice.branch] - least
   }

@@ -23,8 +23,6 @@ pub fn parse(text: Str) -> Machine {
 
   var machine = Machine { rails: [] }
   lines.each_line(text, line => {
-    invariant machine.has_separate_rails()
-
     match line.words {
       ["rail", name, "length", length] => machine.add_rail(line, name, length)
       ["arm", name, "width", width, "speed", speed, "delay", delay] =>

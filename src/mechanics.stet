@@ -64,7 +64,6 @@ pub fn Mechanics.new(rail: Rail) -> Mechanics {
   var slowest = List<List<Speed>>(), horizon = 0
   for first, carriage in carriages {
     invariant slowest.size == first and horizon >= 0
-    invariant every done, speeds in slowest { are_slowest(rail, done, speeds) }
     invariant every done in 0..first { rules.has_time_to_clear(rail, done, horizon) }
 
     speeds = List.filled_by(carriages.size, second => lowest_speed(rail, first, second))
@@ -82,7 +81,6 @@ fn lowest_speed(rail: Rail, a: Size, b: Size) -> Speed {
   var speed = rail.arms[a].speed
   for arm in min(a, b)..max(a, b) + 1 {
     invariant every done in min(a, b)..arm { speed <= rules.speed(rail, done) }
-    invariant speed >= rules.slowest(rail, a, b)
 
     speed = min(speed, rail.arms[arm].speed)
   }
@@ -110,10 +108,6 @@ pub fn Mechanics.arms_over(self, position: Position) -> ArmSet {
 
   var arms: ArmSet = 0
   for arm, carriage in @carriages {
-    invariant every other in 0..max_arms {
-      has_bit(arms, other) == (other < arm and 0 <= position - rules.offset(@rail, other) <= @slack)
-    }
-
     if 0 <= position - carriage.offset <= @slack { arms |= only(arm) }
   }
 

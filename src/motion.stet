@@ -102,7 +102,6 @@ fn lay_paths(
   // batch has to look ahead as far as the horizon, so it lasts at least that long.
   var reaches = List<Reach>(), first = 0
   while first < keys.size {
-    invariant paths.size == count and 0 <= first <= keys.size
     invariant every arm, path in paths { is_laid(rail, strikes, keys, arm, path, first) }
 
     beyond = keys.partition_point(tick => tick <= keys[first] + mechanics.horizon)
@@ -111,7 +110,6 @@ fn lay_paths(
 
     // An arm stays where it is for as long as that leaves it within reach of all that's to come.
     for arm, carriage in mechanics.carriages {
-      invariant paths.size == count
       invariant every other, path in paths {
         is_laid(rail, strikes, keys, other, path, if other < arm { end } else { first })
       }
@@ -124,6 +122,8 @@ fn lay_paths(
 
         range = reaches[(key - first) * count + arm]
         prove is_range(rail, strikes, arm, keys[first..end][key - first], range)
+
+        // The strikes don't clash, so there's always somewhere for the arm to be.
         proof range_is_open(rail, strikes, arm, keys[key])
         lowest = carriage.offset + reach.left_of(range)
         highest = carriage.offset + mechanics.slack - reach.right_of(range)
@@ -177,11 +177,6 @@ fn marked_ticks(bits: [u64]) -> List<i32> {
   var ticks = List<i32>()
   ticks.reserve(bits.sum(word => word.count_ones()))
   for index, word in bits {
-    invariant is_ascending(ticks) and every tick in ticks { tick + max_delay < 64 * index }
-    invariant every at in 0..64 * index {
-      if is_marked(bits, at) { is_key(ticks, at - max_delay) }
-    }
-
     var left = word
     while left != 0 {
       invariant is_ascending(ticks)
@@ -225,7 +220,6 @@ fn reach_at_each(ticks: [i32], mechanics: Mechanics, strikes: [Strike], edit all
   }
 
   for index, tick in reverse ticks {
-    invariant all.size >= ticks.size * count and 0 <= remaining <= end
     invariant reach.describes(rail, arms, Future { now, strikes: strikes[remaining..end] })
     invariant every done in index..ticks.size {
       every arm in 0..count {
@@ -234,7 +228,6 @@ fn reach_at_each(ticks: [i32], mechanics: Mechanics, strikes: [Strike], edit all
     }
 
     while remaining > 0 and strikes[remaining - 1].target.tick >= tick {
-      invariant 0 <= remaining <= end
       invariant reach.describes(rail, arms, Future { now, strikes: strikes[remaining..end] })
 
       spec future = Future { now, strikes: strikes[remaining..end] }
@@ -245,7 +238,6 @@ fn reach_at_each(ticks: [i32], mechanics: Mechanics, strikes: [Strike], edit all
       prove reach.describes(rail, arms, then)
       prove then.has_room_for(rail, strike)
       reach.commit(edit arms, mechanics, strike)
-      prove then.with_first(strike).strikes == strikes[remaining..end]
       now = strike.target.tick
     }
 
@@ -287,7 +279,6 @@ pub proof fn keeps_to_speed(motion: Motion, arm: Size, tick: i32) {
   if 0 < next < keys.size {
     (elapsed, span) = (tick - keys[next - 1], Int(keys[next]) - keys[next - 1])
     glide_keeps_to_speed(path[next - 1], path[next], elapsed, span, motion.rail.arms[arm].speed)
-    prove motion.position_at(arm, tick + 1) == glide(path[next - 1], path[next], elapsed + 1, span)
   }
 }
 

@@ -66,7 +66,6 @@ fn Track.new(rail: Rail, index: Size, entries: [Entry]) -> Track {
   firings.reserve(count)
   for at, entry in entries {
     invariant firings == entries[..at].flat_map(done => firings_for(rail, index, done))
-    invariant rules.is_playable(rail, strikes)
     invariant every strike in strikes {
       any done in 0..at { entries[done].strike_on(rail, index) == strike }
     }
@@ -78,13 +77,7 @@ fn Track.new(rail: Rail, index: Size, entries: [Entry]) -> Track {
     if entry.outcome is :struck(on, arm) and on == index {
       note = entry.note
       position = positions[note.pitch] else panic("a note lost its bar")
-      strike = Strike { target: Target(note.tick, position), arm }
-      prove entry.strike_on(rail, index) == strike
-      prove every earlier in strikes {
-        earlier.target.tick <= strike.target.tick and rules.can_make_both(rail, earlier, strike)
-      }
-
-      strikes.push(strike)
+      strikes.push(Strike { target: Target(note.tick, position), arm })
       firings.push(Firing { tick: i32(note.tick - rail.arms[arm].delay), arm, part: note.part })
     }
   }

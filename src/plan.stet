@@ -152,12 +152,7 @@ pub fn make(marimba: Machine, notes: [Note], width: Width) -> List<Entry> {
     plan_rail(marimba.rails[index], u32(index), notes, width)
   })
 
-  prove every index, rail in marimba.rails {
-    is_rail_plan(rail, index, requests_on(rail, notes), by_rail[index])
-  }
-
   entries = gather(marimba, notes, by_rail)
-  prove every index, rail in marimba.rails { outcomes_on(rail, entries) == by_rail[index] }
   proof rail_plans_can_be_played(marimba, notes, entries)
   entries
 }
@@ -189,8 +184,6 @@ pub proof fn accompaniment_costs_no_melody(
       == (arm_at(arms_of(outcomes_on(rail, together)), place_on(rail, notes, at)) >= 0)
     prove apart[place].is_struck()
       == (arm_at(arms_of(outcomes_on(rail, apart)), place_on(rail, melody, place)) >= 0)
-  } else {
-    prove together[at].outcome is :no_bar and apart[place].outcome is :no_bar
   }
 }
 
@@ -214,19 +207,10 @@ fn gather(marimba: Machine, notes: [Note], by_rail: [List<Outcome>]) -> List<Ent
   var taken = List.filled(by_rail.size, 0), entries = List<Entry>()
   entries.reserve(notes.size)
   for at, note in notes {
-    invariant has_notes(entries, notes[..at]) and taken.size == by_rail.size
-    invariant every entry in entries {
-      entry.outcome is :no_bar or any rail in marimba.rails { is_under(rail, entry.note) }
-    }
-
     invariant every index, rail in marimba.rails {
       0 <= taken[index] <= by_rail[index].size
         and outcomes_on(rail, entries) == by_rail[index][..taken[index]]
         and taken[index] == requests_on(rail, notes[..at]).size
-    }
-
-    prove every index, rail in marimba.rails {
-      is_under(rail, note) == (rail_of[note.pitch] == index)
     }
 
     var outcome = Outcome.no_bar
@@ -373,7 +357,6 @@ fn Played.nearest_miss(self, note: Size) -> Miss? {
     // So a plan from `arrange` never gets to the panic.
     prove worst is not none by {
       @notes.losses_are_clashes(note, arm, @arms, @arm_sets, clashing)
-      prove plans.has_clash(rail, requests, @rivals(note), note, arm)
       prove every other in 0..requests.size {
         if other != note
             and plans.clash(rail, requests, note, arm, other, arm_at(@rivals(note), other)) {

@@ -74,22 +74,6 @@ pub proof fn clashes_are_near(
       and clash(rail, requests, note, arm, other, other_arm) {
     is_near(requests, horizon, note, other)
   }
-
-  if 0 <= arm < max_arms
-      and 0 <= other_arm < max_arms
-      and 0 <= note < requests.size
-      and 0 <= other < requests.size {
-    (a, b) = (
-      Strike { target: requests[note].target, arm },
-      Strike { target: requests[other].target, arm: other_arm },
-    )
-    rules.order_is_ignored(rail, a, b)
-    if rules.is_in_range(rail, a)
-        and rules.is_in_range(rail, b)
-        and (Int(a.target.tick) - b.target.tick).abs() > horizon {
-      rules.far_apart(rail, horizon, a, b)
-    }
-  }
 }
 
 // If this arm struck a note, it would clash with another that's played.
@@ -165,12 +149,6 @@ pub proof fn no_room_lasts(
 ) {
   require grows(requests, part, arms, next), has_no_room(rail, requests, part, arms, note)
   claim has_no_room(rail, requests, part, next, note)
-
-  prove every other_plan: List<u8?> {
-    not has_room(rail, requests, part, next, note, other_plan)
-  } by {
-    prove not has_room(rail, requests, part, arms, note, other_plan)
-  }
 }
 
 pub proof fn no_room_is_blocked(
@@ -191,39 +169,6 @@ pub proof fn no_room_is_blocked(
   } by {
     tried = arms.with_item_at(note, some(u8(arm)))
     prove not has_room(rail, requests, part, arms, note, tried)
-    prove every other in 0..arms.size {
-      arm_at(tried, other) == if other == note { arm } else { arm_at(arms, other) }
-    }
-
-    prove every other in 0..arms.size {
-      clash(rail, requests, note, arm, other, arm_at(arms, other))
-        == clash(rail, requests, other, arm_at(arms, other), note, arm)
-    } by {
-      clash_is_mutual(rail, requests, note, arm, other, arm_at(arms, other))
-    }
-  }
-}
-
-pub proof fn clash_is_mutual(
-  rail: Rail,
-  requests: [Request],
-  note: Int,
-  arm: Int,
-  other: Int,
-  other_arm: Int,
-) {
-  claim clash(rail, requests, note, arm, other, other_arm)
-    == clash(rail, requests, other, other_arm, note, arm)
-
-  if 0 <= arm < max_arms
-      and 0 <= other_arm < max_arms
-      and 0 <= note < requests.size
-      and 0 <= other < requests.size {
-    rules.order_is_ignored(
-      rail,
-      Strike { target: requests[note].target, arm },
-      Strike { target: requests[other].target, arm: other_arm },
-    )
   }
 }
 

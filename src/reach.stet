@@ -164,8 +164,6 @@ pub inline fn allows(arms: [Reach], mechanics: Mechanics, strike: Strike) -> Boo
     if describes(mechanics.rail, arms, future) and future.now == strike.target.tick {
       result == future.has_room_for(mechanics.rail, strike)
     }
-  } by {
-    allows_by_the_rule(mechanics.rail, arms, strike, future)
   }
 
   reach = arms[strike.arm]
@@ -188,7 +186,6 @@ pub fn commit(edit arms: [Reach], mechanics: Mechanics, strike: Strike) {
   arms[strike.arm] = pack(slide, mechanics.slack - slide, mechanics.carriages[strike.arm].delay)
   spec fixed = arms
   fence_in(edit arms)
-  prove is_commit(mechanics.rail, before, fixed, arms, strike)
   prove every future: Future {
     if describes(mechanics.rail, before, future) and future.now == strike.target.tick {
       describes(mechanics.rail, arms, future.with_first(strike))
@@ -224,7 +221,6 @@ pub fn rewind(edit arms: [Reach], mechanics: Mechanics, ticks: Size) {
     wear(edit arms, mechanics, step)
     spec worn = arms
     fence_in(edit arms)
-    prove is_step(mechanics.rail, before, worn, arms, step)
     prove every future: Future {
       if describes(mechanics.rail, old arms, future) {
         describes(mechanics.rail, arms, future.earlier(ticks - remaining + step))
@@ -258,7 +254,6 @@ inline fn fence_in(edit arms: [Reach]) {
 
   var left: Margin = 0, right: Margin = 0
   for arm in 0..arms.size {
-    invariant every other in arm..arms.size { arms[other] == (old arms)[other] }
     invariant left == if arm == 0 { 0 } else { left_of(arms[arm - 1]) }
     invariant every done in 0..arm {
       is_fenced(:left, old arms, arms, done) and right_of(arms[done]) == right_of((old arms)[done])
@@ -269,9 +264,7 @@ inline fn fence_in(edit arms: [Reach]) {
   }
 
   for arm in reverse 0..arms.size {
-    invariant every other in 0..arm { right_of(arms[other]) == right_of((old arms)[other]) }
     invariant right == if arm == arms.size { 0 } else { right_of(arms[arm]) }
-    invariant every done in 0..arms.size { is_fenced(:left, old arms, arms, done) }
     invariant every done in arm..arms.size { is_fenced(:right, old arms, arms, done) }
 
     right = max(right, right_of(arms[arm]))

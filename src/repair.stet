@@ -187,10 +187,8 @@ fn try_apart(
   var search = Search(excerpt, arms[first..end], part), attempts = List<Attempt>()
   spec var steps: List<List<u8?>> = [search.plan]
   for at, note in notes {
-    invariant search.changes.is_empty() and identical(search.piece(), piece.excerpt(first, end))
     invariant attempts.size == at and piece.excerpt(first, end).is_course(attempts, steps)
     invariant steps[0] == arms[first..end] and steps[at] == search.plan
-    invariant every done in 0..at { notes[done] == first + attempts[done].note }
 
     attempt = search.attempt(note - first, effort)
     search.apply(attempt.moves)
@@ -212,7 +210,6 @@ fn Search.new(timeline: Timeline, plan: [u8?], part: Part) -> Search {
   claim result.changes.is_empty()
 
   arms = timeline.arm_sets(note => plan[note].map(arm => only(arm)) else 0)
-  prove every note in 0..plan.size { is_only(arms[note], arm_at(plan, note)) }
   options = timeline.arm_sets(note => {
     may_move = plan[note] is not none and timeline.requests[note].part == part
     if may_move { timeline.arms_over(note) } else { arms[note] }
@@ -255,8 +252,6 @@ fn Search.merge(
     invariant @changes.is_empty()
       and piece.grows(old @plan, @plan)
       and agree(@plan, start, 0, moved_end)
-    invariant (old undecided).is_prefix_of(undecided)
-      and every note in undecided { piece.may_move(note) }
     invariant agree(@plan, journal.steps[at], journal.first, agreed_from)
     invariant every done in 0..at {
       piece.is_answered(@plan, undecided, journal.first + journal.attempts[done].note)
@@ -290,7 +285,6 @@ fn Search.merge(
       attempt = real
     }
 
-    prove piece.is_right(plan, attempt) and attempt.note == journal.first + noted.note
     @apply(attempt.moves)
     moved_end = max(moved_end, end_of(attempt.moves))
     if attempt.verdict is :undecided { undecided.push(attempt.note) }
@@ -308,7 +302,6 @@ fn Search.merge(
     )
     proof attempt_answers(piece, plan, attempt, @plan)
     proof answers_last(piece, plan, listed, @plan, undecided)
-    prove piece.is_answered(@plan, undecided, attempt.note)
   }
 }
 
@@ -323,14 +316,10 @@ fn Search.add_free(edit self, notes: [Size]) -> List<Size> {
   }
 
   var blocked = List<Size>()
-  for at, note in notes {
+  for note in notes {
     invariant @changes.is_empty()
       and piece.grows(old @plan, @plan)
       and every listed in blocked { listed < piece.size() }
-    invariant every done in notes[..at] {
-      arm_at(@plan, done) >= 0
-        or (blocked.has(done) and plans.is_blocked(piece.rail, piece.requests, @plan, done))
-    }
 
     if @arms[note] != 0 { continue }
     spec plan = @plan
@@ -397,12 +386,7 @@ fn Search.apply(edit self, moves: [Move]) {
 
   spec piece = @piece()
   spec var plan = @plan
-  for at, move in moves {
-    invariant is_moved(@plan, moves[..at], plan) and @arms.size >= plan.size
-    invariant every note in 0..plan.size { is_only(@arms[note], arm_at(plan, note)) }
-    invariant piece.is_start(plan, -1, @options)
-
-    prove piece.is_clear(@plan, moves, move) and piece.can_reach(move.note, move.arm)
+  for move in moves {
     @arms[move.note] = only(move.arm)
     @options[move.note] = @timeline.arms_over(move.note)
     spec plan = plan.with_item_at(move.note, some(move.arm))
@@ -433,7 +417,6 @@ fn Search.free_arm(edit self, note: Size) -> u8? {
     }
 
     arm = untried.trailing_zeros()
-    proof mechanics.lowest_bit_is_cleared(untried)
     @timeline.find_ruled_out(note, only(arm), @arms, edit @ruled_out)
     proof @timeline.losses_are_clashes(note, arm, @plan, @arms, @ruled_out)
     if @ruled_out.is_empty() { return u8(arm) }
@@ -509,7 +492,6 @@ fn Search.backtrack(edit self, new_note: Size, in_range: ArmSet) -> Verdict {
   proof new_note_starts(piece, @plan, new_note, @options, in_range)
   var guesses = List<Guess>(), is_possible = @narrow(new_note, in_range, proof_only(new_note))
   loop {
-    invariant @lowest <= new_note <= @highest < piece.size()
     invariant every guess in guesses {
       piece.is_guess(@plan, new_note, @states, guess) and @has_seen(guess.changes_before)
     }
@@ -555,9 +537,7 @@ fn Search.backtrack(edit self, new_note: Size, in_range: ArmSet) -> Verdict {
       wrong = guesses.pop() else return :impossible
       @undo(wrong.changes_before)
       others = @options[wrong.note] & ~only(wrong.arm)
-      proof narrowing_keeps_support(piece, @plan, new_note, @options, wrong.note, others)
       prove @options == states[wrong.changes_before]
-      prove otherwise(states, wrong) == @options.with_item_at(wrong.note, others)
       prove earlier == guesses + [wrong]
       proof guess_is_pushed(piece, @plan, new_note, states, guesses, wrong)
       is_possible = @narrow(wrong.note, others, proof_only(new_note))
@@ -592,8 +572,6 @@ fn Search.narrow(edit self, note: Size, options: ArmSet, new_note: ProofOnly<Siz
   spec start = @options
   prove is_changed(@changes, next, note)
   while next < @changes.size and @effort_left >= 0 {
-    invariant (old @changes).is_prefix_of(@changes) and (old @states).is_prefix_of(@states)
-    invariant @lowest <= old @lowest and old @highest <= @highest and next >= 0 and @has_seen(next)
     invariant @is_narrowing(new_note, next)
     invariant every way: List<u8?> {
       if piece.is_way(@plan, new_note, @lowest, @highest, way)
@@ -663,13 +641,6 @@ fn Search.follow_up(edit self, next: Size, new_note: ProofOnly<Size>) -> Bool {
       @options[other] == start[other] or any done in 0..at { @ruled_out[done].0 == other }
     }
 
-    invariant every way: List<u8?> {
-      if piece.is_way(@plan, new_note, @lowest, @highest, way)
-          and piece.is_open(@plan, new_note, start, way) {
-        piece.is_open(@plan, new_note, @options, way)
-      }
-    }
-
     (other, lost) = @ruled_out[at]
     prove @options[other] == start[other] and @options[changed] == start[changed]
     prove every way: List<u8?> {
@@ -691,9 +662,7 @@ fn Search.follow_up(edit self, next: Size, new_note: ProofOnly<Size>) -> Bool {
 
     if lost == @options[other] { return false }
     proof mechanics.part_leaves_rest(@options[other], lost)
-    proof narrowing_keeps_support(piece, @plan, new_note, @options, other, @options[other] & ~lost)
     @set_options(other, @options[other] & ~lost)
-    prove @changes[@changes.size - 1].note == other and is_changed(@changes, next, other)
   }
 
   prove @options[changed] == start[changed]

@@ -108,20 +108,7 @@ pub fn Rewinder.new<n>(mechanics: Mechanics) -> Rewinder<n> {
     ceilings[lane] = if lane % n < count { largest_margin } else { 0 }
   }
 
-  for from in 0..count {
-    invariant every done in 0..from {
-      every to in 0..count {
-        is_pace(rules.slowest(mechanics.rail, done, to), speeds[done][to], patience[done][to])
-          and is_pace(
-            rules.slowest(mechanics.rail, done, to),
-            speeds[done][n + to],
-            patience[done][n + to],
-          )
-      }
-    }
-
-    (speeds[from], patience[from]) = paces<n>(mechanics, from)
-  }
+  for from in 0..count { (speeds[from], patience[from]) = paces<n>(mechanics, from) }
 
   Rewinder { rail: mechanics.rail, speeds, patience, ceilings }
 }
@@ -211,27 +198,9 @@ inline fn Rewinder.tightest_fences<n>(
 
   var remaining = [i32(0); 2 * n]
   for from in 0..n {
-    invariant every done in 0..from {
-      every lane in done..n + done + 1 {
-        remaining[lane] >= worn(
-          margins[if lane < n { done } else { n + done }],
-          @speeds[done][lane],
-          @patience[done][lane],
-          moving[done],
-        )
-      }
-    }
-
     var margin = [i32(0); 2 * n]
     for lane in 0..2 * n { margin[lane] = margins[lane / n * n + from] }
-    spec before = remaining
     for lane in 0..2 * n {
-      invariant every other in 0..2 * n { remaining[other] >= before[other] }
-      invariant every done in from..min(lane, n + from + 1) {
-        remaining[done]
-          >= worn(margin[done], @speeds[from][done], @patience[from][done], moving[from])
-      }
-
       fence = worn(margin[lane], @speeds[from][lane], @patience[from][lane], moving[from])
       tighter = max(fence, remaining[lane])
       remaining[lane] = if (from <= lane) & (lane <= n + from) { tighter } else { remaining[lane] }
@@ -249,6 +218,4 @@ inline fn worn(margin: i32, speed: i32, patience: i32, ticks: i32) -> i32 {
 proof fn travel_is_exact(margin: Lane, speed: i32, patience: i32, ticks: i32) {
   require is_patience(speed, patience), ticks >= 0
   claim max(worn(margin, speed, patience, ticks), 0) == max(margin - speed * ticks, 0)
-
-  prove 0 <= speed * min(ticks, patience) <= speed * patience
 }

@@ -21,11 +21,6 @@ pub spec fn offset(rail: Rail, arm: Int) -> Int {
   }
 }
 
-pub proof fn offsets_are_in_order(rail: Rail, a: Int, b: Int) {
-  require a <= b
-  claim offset(rail, a) <= offset(rail, b)
-}
-
 // How far the arms can then go to the right together.
 pub spec fn slack(rail: Rail) -> Int { rail.length - offset(rail, rail.arms.size - 1) }
 
@@ -125,10 +120,6 @@ pub spec fn is_playable(rail: Rail, strikes: [Strike]) -> Bool {
   }
 }
 
-pub proof fn order_is_ignored(rail: Rail, a: Strike, b: Strike) {
-  claim can_make_both(rail, a, b) == can_make_both(rail, b, a)
-}
-
 // This many ticks are enough for an arm to push any others across the whole rail, and then strike.
 pub spec fn has_time_to_clear(rail: Rail, arm: Int, ticks: Int) -> Bool {
   delay(rail, arm) <= ticks and every other in 0..rail.arms.size {
@@ -140,22 +131,11 @@ pub spec fn is_horizon(rail: Rail, ticks: Int) -> Bool {
   every arm in 0..rail.arms.size { has_time_to_clear(rail, arm, ticks) }
 }
 
-// A strike that's beyond the horizon asks nothing of any arm.
-pub proof fn beyond_horizon(rail: Rail, horizon: Int, strike: Strike, arm: Int, tick: Int) {
-  require is_horizon(rail, horizon), is_in_range(rail, strike), 0 <= arm < rail.arms.size
-  require tick + horizon <= strike.target.tick
-  claim tick <= fired_at(rail, strike)
-  claim needed_depth(rail, :left, strike, arm, tick) <= 0
-  claim needed_depth(rail, :right, strike, arm, tick) <= 0
-}
-
+// Strikes that are further apart than a horizon never clash.
 pub proof fn far_apart(rail: Rail, horizon: Int, a: Strike, b: Strike) {
   require is_horizon(rail, horizon), is_in_range(rail, a), is_in_range(rail, b)
   require (Int(a.target.tick) - b.target.tick).abs() > horizon
   claim can_make_both(rail, a, b)
-
-  (first, second) = if a.target.tick <= b.target.tick { (a, b) } else { (b, a) }
-  beyond_horizon(rail, horizon, second, first.arm, first.target.tick)
 }
 
 // The arms are on the rail, in order, and no nearer to each other than either one's width.
@@ -191,8 +171,6 @@ pub proof fn refuses_only_the_impossible(
 
   slides_ascend(rail, landing)
   slides_ascend(rail, firing)
-  slow = slowest_arm(rail, second.arm, first.arm)
-  prove (firing[slow] - landing[slow]).abs() <= slowest(rail, second.arm, first.arm) * max(ticks, 0)
 }
 
 proof fn slides_ascend(rail: Rail, pose: [Int]) {

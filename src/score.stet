@@ -53,7 +53,6 @@ pub fn parse(text: Str) -> List<Note> {
 
   if tempo is none { fail Mistake { line: none, message: "there's no tempo" } }
   if not is_sorted { parallel.sort_by(edit notes, order) }
-  prove is_in_order(notes)
   notes.dedup_by(note => (note.tick, note.pitch))
   notes
 }
@@ -83,17 +82,7 @@ fn sort_in(edit notes: [Note], first: Size) -> Bool {
   tick = notes.get(first)?.tick else return true
   overlap_start = notes[..first].partition_point(note => note.tick < tick)
   if first - overlap_start > 16 * (notes.size - first) { return false }
-  spec before = notes
-  prove if is_in_order(before[..first]) {
-    (every at in 0..overlap_start { notes[at].tick < tick })
-      and every note in notes[overlap_start..] { note.tick >= tick }
-  }
-
   notes[overlap_start..].sort_by(order)
-  prove if is_in_order(before[..first]) {
-    every note in notes[overlap_start..] { note.tick >= tick }
-  }
-
   true
 }
 
@@ -112,9 +101,7 @@ fn add_phrase(edit notes: List<Note>, line: Line, part: Part, tempo: Int) {
 
   for index, chord in line.words[3..] {
     invariant starts_at(notes, first) and identical(notes[..first], old notes)
-    invariant notes.size == first or notes[first].tick <= tick_of(start, step, index, tempo)
 
-    proof ticks_ascend(start, step, index, tempo)
     if chord == "." { continue }
     top = i128(start.top) * step.bottom + i128(index) * step.top * start.bottom
     bottom = i128(start.bottom) * step.bottom
@@ -124,27 +111,13 @@ fn add_phrase(edit notes: List<Note>, line: Line, part: Part, tempo: Int) {
     }
 
     beat = F64(top) / F64(bottom)
-    prove nearest == tick_of(start, step, index, tempo)
     for name in chord.split('+') {
-      invariant starts_at(notes, first) and identical(notes[..first], old notes)
       invariant notes.size == first or notes[first].tick <= nearest
 
       bar = pitch.parse(name) else fail line.mistake("{chord} isn't a pitch, a chord or a rest")
       notes.push(Note { tick: i32(nearest), pitch: u8(bar), part, beat, line: line.number })
     }
   }
-}
-
-// The tick that's nearest to some steps after a start.
-spec fn tick_of(start: Beats, step: Beats, steps: Int, tempo: Int) -> Int {
-  top = Int(start.top) * step.bottom + steps * step.top * start.bottom
-  bottom = Int(start.bottom) * step.bottom * tempo
-  if bottom <= 0 { 0 } else { (2 * top * ticks_per_minute + bottom) / (2 * bottom) }
-}
-
-proof fn ticks_ascend(start: Beats, step: Beats, steps: Int, tempo: Int) {
-  require steps >= 0
-  claim tick_of(start, step, steps, tempo) <= tick_of(start, step, steps + 1, tempo)
 }
 
 fn read_beats(line: Line, word: Str) -> Beats {

@@ -1,4 +1,6 @@
 // A rail's notes, laid out so that one strike can be tried against sixteen notes at a time.
+part proofs/timeline
+
 import cpu/simd512
 import ./beam { Request }
 import ./mechanics {
@@ -62,22 +64,6 @@ data Pair {
   other_arm: [u32; 2],  // The halves of the set that has just that arm.
 }
 
-spec fn is_pair(rail: Rail, arm: Int, other: Int, pair: Pair) -> Bool {
-  pair.offset == rules.offset(rail, other) - rules.offset(rail, arm)
-    and pair.side == (arm - other).sign()
-    and pair.speed == rules.slowest(rail, arm, other)
-    and is_patience(pair.speed, pair.patience)
-    and pair.delay == rules.delay(rail, arm)
-    and pair.other_delay == rules.delay(rail, other)
-    and every bit in 0..max_arms {
-      has_bit(joined(pair.other_arm[0], pair.other_arm[1]), bit) == (bit == other)
-    }
-}
-
-spec fn are_pairs(rail: Rail, arm: Int, pairs: [Pair]) -> Bool {
-  pairs.size == rail.arms.size and every other, pair in pairs { is_pair(rail, arm, other, pair) }
-}
-
 fn Pair.new(mechanics: Mechanics, arm: Size, other: Size) -> Pair {
   claim is_pair(mechanics.rail, arm, other, result)
 
@@ -116,25 +102,9 @@ pub fn Timeline.new(mechanics: Mechanics, requests: [Request]) -> Timeline {
     invariant nearby.size == note and 0 <= first <= note and 0 <= end <= requests.size
     invariant first == 0 or ticks[first - 1] < ticks[note - 1] - mechanics.horizon
     invariant end == 0 or (note > 0 and ticks[end - 1] <= ticks[note - 1] + mechanics.horizon)
-    invariant every done, near in nearby {
-      spans_horizon(requests, mechanics.horizon, done, done - near.before, done + near.after)
-    }
 
-    while ticks[first] < ticks[note] - mechanics.horizon {
-      invariant 0 <= first <= note
-        and (first == 0 or ticks[first - 1] < ticks[note] - mechanics.horizon)
-
-      first += 1
-    }
-
-    while end < requests.size and ticks[end] <= ticks[note] + mechanics.horizon {
-      invariant 0 <= end <= requests.size
-        and (end == 0 or ticks[end - 1] <= ticks[note] + mechanics.horizon)
-
-      end += 1
-    }
-
-    prove spans_horizon(requests, mechanics.horizon, note, first, end)
+    while ticks[first] < ticks[note] - mechanics.horizon { first += 1 }
+    while end < requests.size and ticks[end] <= ticks[note] + mechanics.horizon { end += 1 }
     nearby.push(Nearby { before: u32(note - first), after: u32(end - note) })
   }
 
@@ -210,44 +180,9 @@ pub spec fn Timeline.lists_losses(
     }
 }
 
-// When each note has one arm, the losses are the notes that an arm's strike clashes with.
-pub proof fn Timeline.losses_are_clashes(
-  self,
-  note: Int,
-  arm: Int,
-  plan: [u8?],
-  arms: [ArmSet],
-  found: [(Size, ArmSet)],
-) {
-  require 0 <= arm < max_arms, plan.size == @requests.size, arms.size >= plan.size
-  require every other in 0..plan.size { is_only(arms[other], arm_at(plan, other)) }
-  require @lists_losses(note, only(arm), arms, @requests.size, found)
-  claim every loss in found {
-    loss.0 != note and clash(@mechanics.rail, @requests, note, arm, loss.0, arm_at(plan, loss.0))
-  }
-
-  claim every other in 0..plan.size {
-    if @is_near(note, other)
-        and clash(@mechanics.rail, @requests, note, arm, other, arm_at(plan, other)) {
-      any loss in found { loss.0 == other }
-    }
-  }
-
-  prove is_only(only(arm), arm)
-  prove every loss in found {
-    clash(@mechanics.rail, @requests, note, arm, loss.0, arm_at(plan, loss.0))
-  } by {
-    lowest_bit_is_cleared(loss.1)
-  }
-}
-
 // Returns a set of arms for each note, in the form that `find_ruled_out` takes.
 pub inline fn Timeline.arm_sets(self, arms_of: fn(Size) -> ArmSet) -> List<ArmSet> {
-  List.filled_by(@requests.size + lanes, note => if note < @requests.size {
-    arms_of(note)
-  } else {
-    0
-  })
+  List.filled_by(@ticks.size, note => if note < @requests.size { arms_of(note) } else { 0 })
 }
 
 // Finds the neighbors of a note that have an option which clashes with each of `arms` striking it.
@@ -266,8 +201,6 @@ pub simd fn Timeline.find_ruled_out(
   (first, end) = @neighbors(note)
   var start = first
   while start < end {
-    invariant first <= start and @lists_losses(note, arms, options, start, found)
-
     ruled_out = @rule_out(note, arms, start, options[start..start + lanes])
     var affected: u32 = 0
     for k in 0..lanes {
@@ -276,10 +209,6 @@ pub simd fn Timeline.find_ruled_out(
       }
 
       affected |= if ruled_out[k] != 0 { u32(1) << k } else { 0 }
-    }
-
-    prove every other in start..min(start + lanes, end) {
-      @is_loss(note, arms, other, options[other], ruled_out[other - start])
     }
 
     spec var done = 0
@@ -292,7 +221,6 @@ pub simd fn Timeline.find_ruled_out(
       k = affected.trailing_zeros()
       prove has_bit32(affected, k) and every lane in 0..k { not has_bit32(affected, lane) }
       prove every other in start + done..start + k { ruled_out[other - start] == 0 }
-      prove @lists_losses(note, arms, options, start + k, found)
       affected &= affected - 1
       if start + k != note and start + k < end { found.push((start + k, ruled_out[k])) }
       spec done = k + 1
@@ -341,7 +269,6 @@ inline fn Timeline.rule_out(
     }
 
     arm = untried.trailing_zeros()
-    proof lowest_bit_is_cleared(untried)
     spec (tried, before) = (arms & ~untried, ruled_out)
     untried &= untried - 1
     clashing = clashing_arms(@pairs[arm], in_question, later_by, right_by)
@@ -464,25 +391,4 @@ inline fn Pair.excess(self, later_by: Interval, right_by: Shift) -> i32 {
   apart = right_by - @offset
   overlap = max(if @side >= 0 { apart } else { -apart }, if @side > 0 { apart } else { -apart })
   overlap -% travel
-}
-
-proof fn excess_is_clash(
-  rail: Rail,
-  a: Strike,
-  b: Strike,
-  pair: Pair,
-  later_by: Interval,
-  right_by: Shift,
-) {
-  require is_pair(rail, a.arm, b.arm, pair)
-  require later_by == b.target.tick - a.target.tick,
-    right_by == b.target.position - a.target.position
-  claim (pair.excess(later_by, right_by) > 0) == not rules.can_make_both(rail, a, b)
-
-  time = if later_by > 0 { later_by - pair.other_delay } else { -later_by - pair.delay }
-  counted = min(max(time, if pair.side == 0 { -1 } else { 0 }), pair.patience)
-  rules.slowest_of_part(rail, a.arm, b.arm, b.arm, a.arm)
-  rules.slowest_of_part(rail, b.arm, a.arm, a.arm, b.arm)
-  prove -pair.speed <= pair.speed * counted <= pair.speed * pair.patience
-  prove time <= pair.patience or pair.speed * time >= pair.speed * pair.patience
 }

@@ -47,10 +47,8 @@ pub fn Trail.new(history: [Choice], starts: [Size], width: Size) -> Trail {
   spec var runs: List<Run> = [first_run]
   for step, start in reverse starts {
     invariant sizes.size == starts.size - step and are_linked(choices, sizes, runs, starts.size)
-    invariant runs[0] == first_run
     invariant runs[sizes.size]
       == Run { start: choices.size, routes: routes_of(history, starts, step, needed) }
-    invariant parents.is_empty() and every place in places { place is none }
 
     spec before = choices
     for at, plan in needed {
@@ -74,9 +72,7 @@ pub fn Trail.new(history: [Choice], starts: [Size], width: Size) -> Trail {
     }
 
     spec next = Run { start: choices.size, routes: routes_of(history, starts, step, parents) }
-    prove is_linked(choices, runs[sizes.size], next, step == 0)
     size = u16(needed.size)
-    proof adding_a_run(before, choices, sizes, runs, starts.size, next, size)
     spec runs = runs + [next]
     sizes.push(size)
     for at, parent in parents {
@@ -114,7 +110,6 @@ pub fn Trail.follow(self, plan: Size, edit branches: List<u8>) -> Size {
         and rest.origin == @route(plan).origin
     }
 
-    prove is_linked(@choices, @runs[run], @runs[run + 1], run == @sizes.size - 1)
     choice = @choices[start + place]
     branches.push(choice.branch)
     (start, place) = (start + size, choice.parent)

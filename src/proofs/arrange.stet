@@ -31,22 +31,6 @@ proof fn spread_is_plan(
   require is_choice(requests, notes, chosen), is_spread(arms, notes, all), all.size == requests.size
   require is_plan(rail, chosen, arms)
   claim is_plan(rail, requests, all)
-
-  prove every i in 0..notes.size {
-    every j in 0..notes.size {
-      i == j
-        or not clash(
-          rail,
-          requests,
-          notes[i],
-          arm_at(all, notes[i]),
-          notes[j],
-          arm_at(all, notes[j]),
-        )
-    }
-  } by {
-    prove i == j or not clash(rail, chosen, i, arm_at(arms, i), j, arm_at(arms, j))
-  }
 }
 
 proof fn spread_is_blocked(
@@ -61,18 +45,6 @@ proof fn spread_is_blocked(
   require is_choice(requests, notes, chosen), is_spread(arms, notes, all), 0 <= at < notes.size
   require is_blocked(rail, chosen, arms, at)
   claim is_blocked(rail, requests, all, notes[at])
-
-  prove every arm in 0..max_arms {
-    if plans.can_reach(rail, requests, notes[at], arm) {
-      plans.has_clash(rail, requests, all, notes[at], arm)
-    }
-  } by {
-    prove plans.can_reach(rail, chosen, at, arm)
-    prove every other in 0..notes.size {
-      clash(rail, chosen, at, arm, other, arm_at(arms, other))
-        == clash(rail, requests, notes[at], arm, notes[other], arm_at(all, notes[other]))
-    }
-  }
 }
 
 proof fn spread_has_no_room(
@@ -170,10 +142,6 @@ proof fn melody_keeps_its_reasons(
   spec alone = melody_of(requests, arms)
   claim is_blocked(rail, requests, alone, note)
   claim melody.undecided.has(note) or has_no_room(rail, requests, :melody, alone, note)
-
-  prove every other in 0..requests.size {
-    arm_at(alone, other) == if requests[other].part is :melody { arm_at(arms, other) } else { -1 }
-  }
 
   if melody.undecided.has(note) {
     prove every arm in 0..max_arms {

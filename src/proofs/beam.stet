@@ -119,36 +119,6 @@ proof fn no_notes_lead<n>(rail: Rail, requests: [Request], at: Int, rows: [[Reac
   }
 }
 
-proof fn one_note_leads<n>(
-  rail: Rail,
-  requests: [Request],
-  note: Int,
-  parent: [Reach; n],
-  branch: u8,
-  child: [Reach; n],
-) {
-  require 0 <= note < requests.size
-  require branching.follows(
-    rail,
-    requests[note].target,
-    requests[note].target.tick - tick_before(requests, note),
-    parent,
-    branch,
-    child,
-  )
-  claim leads(rail, requests, note, note + 1, parent, [branch], child)
-
-  strike = Strike { target: requests[note].target, arm: branch }
-  prove every later: Strike {
-    if branch < n and is_kept_in_mind(rail, parent, later, strike.target.tick) {
-      rules.can_make_both(rail, strike, later)
-    }
-  } by {
-    prove reach.has_room(rail, :left, parent[branch], branch, later, strike.target.tick)
-    prove reach.has_room(rail, :right, parent[branch], branch, later, strike.target.tick)
-  }
-}
-
 proof fn leads_on<n>(
   rail: Rail,
   requests: [Request],
@@ -164,15 +134,6 @@ proof fn leads_on<n>(
   require leads(rail, requests, middle, end, from, later, via),
     leads(rail, requests, first, middle, via, earlier, to)
   claim leads(rail, requests, first, end, from, earlier + later, to)
-
-  prove every note in first..end {
-    strike_on<n>(requests, first, earlier + later, note)
-      == if note < middle {
-        strike_on<n>(requests, first, earlier, note)
-      } else {
-        strike_on<n>(requests, middle, later, note)
-      }
-  }
 }
 
 proof fn routes_join(later: [Trail], earlier: [Trail], plan: Int) {
@@ -182,7 +143,6 @@ proof fn routes_join(later: [Trail], earlier: [Trail], plan: Int) {
     == Route { branches: start.branches + rest.branches, origin: rest.origin }
 
   if earlier.last() is some(last) {
-    prove (later + earlier)[..later.size + earlier.size - 1] == later + earlier[..earlier.size - 1]
     routes_join(later, earlier[..earlier.size - 1], last.route(plan).origin)
   }
 }
@@ -208,8 +168,6 @@ proof fn connects_on<n>(
   } by {
     start = route_through(earlier, plan)
     rest = route_through(later, start.origin)
-    prove goes(rail, requests, first, middle, via, start, row)
-    prove goes(rail, requests, middle, end, from, rest, via[start.origin])
     routes_join(later, earlier, plan)
     leads_on(
       rail,
@@ -279,10 +237,7 @@ proof fn history_goes_on<n>(
   } by {
     choice = longer[history.size + plan]
     rest = route_in(history, starts, starts.size, choice.parent)
-    prove goes(rail, requests, note + 1, end, from, rest, parents[choice.parent])
     trail.route_is_settled(history, starts, longer, more, starts.size, choice.parent)
-    prove route_in(longer, more, more.size, plan) == rest.with_first(choice.branch)
-    one_note_leads(rail, requests, note, parents[choice.parent], choice.branch, row)
     leads_on(
       rail,
       requests,
@@ -317,11 +272,6 @@ proof fn branches_make_a_plan<n>(
   prove every i in 0..arms.size {
     every j in 0..arms.size {
       i == j or not plans.clash(rail, requests, i, plans.arm_at(arms, i), j, plans.arm_at(arms, j))
-    }
-  } by {
-    if strike_on<n>(requests, 0, branches, i) is some(a)
-        and strike_on<n>(requests, 0, branches, j) is some(b) {
-      rules.order_is_ignored(rail, a, b)
     }
   }
 }

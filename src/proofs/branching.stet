@@ -57,10 +57,6 @@ proof fn demand_is_kept_in_mind(
   require reach.right_of(alone[strike.arm]) == rules.depth(rail, :right, strike)
   require reach.hold_of(alone[strike.arm]) == rules.delay(rail, strike.arm)
   claim reach.is_kept_in_mind(rail, demand, strike, strike.target.tick - ticks)
-
-  prove every arm in 0..rail.arms.size {
-    row.is_fenced_by(rail, alone[strike.arm], strike.arm, demand[arm], arm, ticks)
-  }
 }
 
 proof fn rewinding_remembers(rail: Rail, before: [Reach], after: [Reach], now: Int, ticks: Int) {
@@ -104,16 +100,9 @@ proof fn rewinding_keeps_room(
       rules.slowest_arm(rail, strike.arm, arm)
     }
 
-    rules.slowest_of_part(rail, strike.arm, arm, strike.arm, fence)
-    rules.slowest_of_part(rail, strike.arm, arm, fence, arm)
-    prove rules.slowest(rail, fence, arm) == rules.slowest(rail, strike.arm, arm)
-    prove reach.has_room(rail, side, before[fence], fence, strike, now) by { cases side }
-    prove row.is_fenced_by(rail, before[fence], fence, after[arm], arm, ticks)
     moving = max(ticks - reach.hold_of(before[fence]), 0)
     prove reach.margin(side, after[arm])
       >= reach.margin(side, before[fence]) - rules.slowest(rail, strike.arm, arm) * moving
     prove reach.margin(side, before[fence]) >= rules.needed_depth(rail, side, strike, arm, now)
-    prove max(rules.fired_at(rail, strike) - now, 0) + moving
-      <= max(rules.fired_at(rail, strike) - now + ticks, 0)
   }
 }

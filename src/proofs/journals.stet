@@ -56,26 +56,9 @@ spec fn Piece.is_answered(self, plan: [u8?], undecided: [Size], note: Int) -> Bo
     or plans.has_no_room(@rail, @requests, @part, plan, note)
 }
 
-proof fn excerpt_is_alike(piece: Piece, first: Int, end: Int) {
-  require 0 <= first <= end <= piece.size()
-
-  spec part = piece.excerpt(first, end)
-  claim every note in first..end { part.may_move(note - first) == piece.may_move(note) }
-  claim every note in first..end { part.requests[note - first] == piece.requests[note] }
-}
-
 proof fn excerpt_of_plan(piece: Piece, plan: [u8?], first: Int, end: Int) {
   require 0 <= first <= end <= piece.size(), piece.is_plan(plan)
   claim piece.excerpt(first, end).is_plan(plan[first..end])
-
-  prove every note in 0..end - first {
-    arm_at(plan[first..end], note) == arm_at(plan, first + note)
-  }
-}
-
-proof fn shifting_moves_notes(noted: [Move], first: Int, moves: [Move]) {
-  require are_shifted(noted, first, moves)
-  claim every note: Int { moves_note(moves, note) == moves_note(noted, note - first) }
 }
 
 // All that an attempt saw is where the plans agree.
@@ -116,63 +99,15 @@ proof fn attempt_holds_in_whole(
   require agree(plan, part, first, from), piece.sees_within(attempt, from, end)
   claim piece.is_right(plan, attempt)
 
-  excerpt = piece.excerpt(first, end)
-  shifting_moves_notes(noted.moves, first, attempt.moves)
-  excerpt_is_alike(piece, first, end)
-  prove piece.is_in_view(attempt.lowest, attempt.highest, attempt.note)
-  prove every at in 0..attempt.moves.size {
-    piece.is_clear(plan, attempt.moves, attempt.moves[at])
-  } by {
-    move_holds_in_whole(piece, plan, first, end, from, part, noted, attempt, at)
-  }
+  prove every at in 0..attempt.moves.size { piece.is_clear(plan, attempt.moves, attempt.moves[at]) }
 
-  prove piece.are_safe(plan, attempt.moves)
   if attempt.verdict is :impossible {
     prove every way: List<u8?> {
       not piece.is_way(plan, attempt.note, attempt.lowest, attempt.highest, way)
     } by {
       if piece.is_way(plan, attempt.note, attempt.lowest, attempt.highest, way) {
         way_holds_in_excerpt(piece, plan, first, end, from, part, noted, attempt, way)
-        prove not excerpt.is_way(part, noted.note, noted.lowest, noted.highest, way[first..end])
       }
-    }
-  }
-}
-
-proof fn move_holds_in_whole(
-  piece: Piece,
-  plan: [u8?],
-  first: Int,
-  end: Int,
-  from: Int,
-  part: [u8?],
-  noted: Attempt,
-  attempt: Attempt,
-  at: Int,
-) {
-  require 0 <= first <= end <= piece.size(),
-    part.size == end - first,
-    is_shifted(noted, first, attempt),
-    0 <= at < noted.moves.size
-  require every move in noted.moves { noted.lowest <= move.note <= noted.highest < end - first }
-  require piece.excerpt(first, end).is_clear(part, noted.moves, noted.moves[at])
-  require agree(plan, part, first, from), piece.sees_within(attempt, from, end)
-  claim piece.is_clear(plan, attempt.moves, attempt.moves[at])
-
-  (excerpt, move) = (piece.excerpt(first, end), attempt.moves[at])
-  shifting_moves_notes(noted.moves, first, attempt.moves)
-  prove every other in 0..piece.size() {
-    if piece.is_near(move.note, other) {
-      from <= other < end and excerpt.is_near(move.note - first, other - first)
-    }
-  } by {
-    prove piece.is_in_view(attempt.lowest, attempt.highest, other)
-  }
-
-  prove every other in first..end {
-    every arm in -1..256 {
-      piece.clash(move.note, move.arm, other, arm)
-        == excerpt.clash(move.note - first, move.arm, other - first, arm)
     }
   }
 }
@@ -197,23 +132,6 @@ proof fn way_holds_in_excerpt(
   claim way.size == piece.size()
     and piece.excerpt(first, end)
       .is_way(part, noted.note, noted.lowest, noted.highest, way[first..end])
-
-  excerpt = piece.excerpt(first, end)
-  excerpt_of_plan(piece, way, first, end)
-  prove every note in 0..end - first {
-    if excerpt.is_in_view(noted.lowest, noted.highest, note)
-        and (note == noted.note or arm_at(part, note) >= 0) {
-      excerpt.may_have(part, noted.note, note, arm_at(way[first..end], note))
-    }
-  } by {
-    prove every seen in noted.lowest..noted.highest + 1 {
-      excerpt.is_near(seen, note) == piece.is_near(seen + first, note + first)
-    }
-
-    prove piece.is_in_view(attempt.lowest, attempt.highest, note + first)
-    prove arm_at(plan, note + first) == arm_at(part, note)
-    prove piece.may_have(plan, attempt.note, note + first, arm_at(way, note + first))
-  }
 }
 
 // Plans go on agreeing where they make the same moves, and where neither makes any.
@@ -238,9 +156,6 @@ proof fn agreement_lasts(
     first + part.size <= plan.size
   require moves == shifted or (are_before(moves, next_from) and are_before(shifted, next_from))
   claim agree(next, next_part, first, next_from)
-
-  shifting_moves_notes(noted, first, shifted)
-  prove every move in shifted { arm_at(next_part, move.note - first) == move.arm }
 }
 
 spec fn are_before(moves: [Move], end: Int) -> Bool {
@@ -254,16 +169,6 @@ proof fn attempt_answers(piece: Piece, plan: [u8?], attempt: Attempt, next: [u8?
   claim if attempt.verdict is :impossible {
     plans.has_no_room(piece.rail, piece.requests, piece.part, next, attempt.note)
   }
-
-  prove piece.grows(plan, next)
-
-  if attempt.verdict is :impossible {
-    prove every way: List<u8?> {
-      not plans.has_room(piece.rail, piece.requests, piece.part, next, attempt.note, way)
-    } by {
-      prove not piece.is_way(plan, attempt.note, attempt.lowest, attempt.highest, way)
-    }
-  }
 }
 
 proof fn answers_last(piece: Piece, plan: [u8?], undecided: [Size], next: [u8?], more: [Size]) {
@@ -271,14 +176,4 @@ proof fn answers_last(piece: Piece, plan: [u8?], undecided: [Size], next: [u8?],
   claim every note in 0..piece.size() {
     if piece.is_answered(plan, undecided, note) { piece.is_answered(next, more, note) }
   }
-
-  prove every note in 0..piece.size() {
-    if plans.has_no_room(piece.rail, piece.requests, piece.part, plan, note) {
-      plans.has_no_room(piece.rail, piece.requests, piece.part, next, note)
-    }
-  } by {
-    plans.no_room_lasts(piece.rail, piece.requests, piece.part, plan, next, note)
-  }
-
-  prove every at in 0..undecided.size { more[at] == undecided[at] }
 }

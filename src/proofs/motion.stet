@@ -55,20 +55,6 @@ proof fn horizon_is_enough(
   (margin, least) = (reach.margin(side, arms[arm]), least_depth(rail, strikes, side, arm, tick))
   prove every at in 0..strikes.size {
     if is_need(rail, strikes[at], side, arm, tick, least) { least <= margin }
-  } by {
-    if at >= end {
-      rules.beyond_horizon(rail, horizon, strikes[at], arm, tick)
-    } else {
-      prove reach.is_kept_in_mind(rail, arms, strikes[first..end][at - first], tick)
-      prove reach.has_room(rail, side, arms[arm], arm, strikes[at], tick) by { cases side }
-    }
-  }
-
-  prove reach.is_needed(rail, side, margin, arm, Future {
-    now: tick,
-    strikes: strikes[first..end],
-  }) by {
-    cases side
   }
 }
 
@@ -80,10 +66,6 @@ proof fn range_is_open(rail: Rail, strikes: [Strike], arm: Int, tick: Int) {
 
   (left, right) =
     (least_depth(rail, strikes, :left, arm, tick), least_depth(rail, strikes, :right, arm, tick))
-  prove every strike in strikes {
-    needed_depth(rail, :left, strike, arm, tick) <= rules.depth(rail, :left, strike)
-      and needed_depth(rail, :right, strike, arm, tick) <= rules.depth(rail, :right, strike)
-  }
 
   prove every i in 0..strikes.size {
     every j in 0..strikes.size {
@@ -103,8 +85,6 @@ proof fn needs_meet(rail: Rail, side: Side, first: Strike, second: Strike, arm: 
   require tick <= first.target.tick, rules.makes_way(rail, side, first, second)
   require pushes(side, second.arm, arm), pushes(side, arm, first.arm)
   claim needed_depth(rail, side, second, arm, tick) <= rules.depth(rail, side, first)
-
-  rules.slowest_of_part(rail, second.arm, first.arm, second.arm, arm)
 }
 
 // What's needed of an arm grows no faster than it can move.
@@ -128,28 +108,6 @@ proof fn need_grows_slowly(
     }
   } by {
     rules.need_wears_off(rail, side, strike, arm, later, later - tick)
-  }
-}
-
-proof fn need_passes_on(
-  rail: Rail,
-  strikes: [Strike],
-  side: Side,
-  pusher: Int,
-  arm: Int,
-  tick: Int,
-) {
-  require pushes(side, pusher, arm)
-  claim least_depth(rail, strikes, side, pusher, tick)
-    <= least_depth(rail, strikes, side, arm, tick)
-
-  least = least_depth(rail, strikes, side, pusher, tick)
-  prove every strike in strikes {
-    if is_need(rail, strike, side, pusher, tick, least) {
-      least <= least_depth(rail, strikes, side, arm, tick)
-    }
-  } by {
-    rules.slowest_of_part(rail, strike.arm, arm, strike.arm, pusher)
   }
 }
 
@@ -188,11 +146,7 @@ proof fn slides_are_in_order(rail: Rail, strikes: [Strike], keys: [i32], arm: In
   claim slide_after(rail, strikes, keys, arm - 1, count)
     <= slide_after(rail, strikes, keys, arm, count)
 
-  if count > 0 {
-    slides_are_in_order(rail, strikes, keys, arm, count - 1)
-    need_passes_on(rail, strikes, :left, arm - 1, arm, keys[count - 1])
-    need_passes_on(rail, strikes, :right, arm, arm - 1, keys[count - 1])
-  }
+  if count > 0 { slides_are_in_order(rail, strikes, keys, arm, count - 1) }
 }
 
 proof fn path_can_be_followed(
@@ -209,12 +163,10 @@ proof fn path_can_be_followed(
     (Int(path[k]) - path[k - 1]).abs() <= rules.speed(rail, arm) * (Int(keys[k]) - keys[k - 1])
   }
 
-  rules.offsets_are_in_order(rail, arm, rail.arms.size - 1)
   prove every k in 1..path.size {
     (Int(path[k]) - path[k - 1]).abs() <= rules.speed(rail, arm) * (Int(keys[k]) - keys[k - 1])
   } by {
     range_is_open(rail, strikes, arm, keys[k - 1])
-    range_is_open(rail, strikes, arm, keys[k])
     need_grows_slowly(rail, strikes, :left, arm, keys[k - 1], keys[k])
     need_grows_slowly(rail, strikes, :right, arm, keys[k - 1], keys[k])
   }
@@ -253,9 +205,6 @@ proof fn stands_for_strike(motion: Motion, strikes: [Strike], strike: Strike) {
     if fired <= keys[k] <= strike.target.tick { path[k] == strike.target.position }
   } by {
     range_is_open(rail, strikes, strike.arm, keys[k])
-    prove needed_depth(rail, :left, strike, strike.arm, keys[k]) == rules.depth(rail, :left, strike)
-    prove needed_depth(rail, :right, strike, strike.arm, keys[k])
-      == rules.depth(rail, :right, strike)
   }
 
   prove every tick in fired..strike.target.tick + 1 {
@@ -282,13 +231,9 @@ proof fn stands_between_keys(
 
   claim motion.position_at(arm, tick) == position
 
-  next = keys.partition_point(key => key <= tick)
   prove every j in 0..keys.size {
     every i in 0..j { keys[i] < keys[j] }
   }
-
-  prove next > 0 and from <= keys[next - 1] <= tick
-  prove keys[next - 1] == tick or (next < keys.size and keys[next] <= to)
 }
 
 spec fn is_key(keys: [i32], tick: Int) -> Bool {

@@ -26,10 +26,6 @@ proof fn place_is_right(rail: Rail, notes: [Note], entries: [Entry], at: Int) {
     == requests_on(rail, notes[..at])
       + [request_for(rail, notes[at])]
       + requests_on(rail, notes[at + 1..])
-  prove outcomes_on(rail, entries)
-    == outcomes_on(rail, entries[..at])
-      + [entries[at].outcome]
-      + outcomes_on(rail, entries[at + 1..])
 }
 
 // It makes no difference whether the melody is picked out before a rail's notes are, or after.
@@ -48,13 +44,6 @@ proof fn melody_place_is_right(notes: [Note], at: Int) {
 
   claim place < melody.size and identical(melody[place], notes[at])
   claim identical(melody[..place], notes[..at].filter(note => note.part is :melody))
-
-  prove identical(
-    melody,
-    notes[..at].filter(note => note.part is :melody)
-      + [notes[at]]
-      + notes[at + 1..].filter(note => note.part is :melody),
-  )
 }
 
 // With the accompaniment gone, a rail has the same melody, and a note has the same place in it.
@@ -72,8 +61,6 @@ proof fn melody_has_same_requests(rail: Rail, notes: [Note], at: Int) {
 
   melody_place_is_right(notes, at)
   melody_requests(rail, notes)
-  melody_requests(rail, notes[..at])
-  prove every request in requests_on(rail, melody) { request.part is :melody }
   prove every request in requests_on(rail, melody[..place]) { request.part is :melody }
 }
 
@@ -133,11 +120,6 @@ proof fn entry_is_in_range(rail: Rail, index: Int, notes: [Note], entries: [Entr
   claim is_in_range_on(rail, index, entries[at])
 
   place_is_right(rail, notes, entries, at)
-  place = place_on(rail, notes, at)
-  prove is_true(rail, index, requests, arms_of(outcomes), place, outcomes[place])
-  prove if entries[at].outcome is :struck(_, arm) {
-    arm_at(arms_of(outcomes), place) == arm and can_reach(rail, requests, place, arm)
-  }
 }
 
 proof fn entries_never_clash(rail: Rail, index: Int, notes: [Note], entries: [Entry]) {
@@ -162,8 +144,6 @@ proof fn entries_never_clash(rail: Rail, index: Int, notes: [Note], entries: [En
       place_is_right(rail, notes, entries, j)
       places_ascend(rail, notes, i, j)
       (first, second) = (place_on(rail, notes, i), place_on(rail, notes, j))
-      prove arm_at(arms, first) == a.arm and arm_at(arms, second) == b.arm
-      prove can_reach(rail, requests, first, a.arm) and can_reach(rail, requests, second, b.arm)
       prove not plans.clash(rail, requests, first, a.arm, second, b.arm)
     }
   }

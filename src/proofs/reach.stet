@@ -54,8 +54,6 @@ proof fn right_fence_has_pusher(before: [Reach], after: [Reach], arm: Int) {
   decreases after.size - arm
   claim is_from_pusher(:right, before, arm, right_of(after[arm]))
 
-  prove is_fenced(:right, before, after, arm)
-
   if arm + 1 < after.size { right_fence_has_pusher(before, after, arm + 1) }
 }
 
@@ -145,8 +143,6 @@ proof fn step_keeps_room(
   require 0 <= arm < after.size
   claim has_room(rail, side, after[arm], arm, strike, now - step)
 
-  prove is_fence_of(side, worn, after) by { cases side }
-
   if pushes(side, strike.arm, arm) {
     // Until its hammer is fired, the striking arm is the fence. Before then, the slowest arm is.
     fence = if rules.fired_at(rail, strike) < now {
@@ -156,13 +152,9 @@ proof fn step_keeps_room(
     }
 
     rules.slowest_of_part(rail, strike.arm, arm, strike.arm, fence)
-    prove has_room(rail, side, before[fence], fence, strike, now) by { cases side }
+    prove has_room(rail, side, before[fence], fence, strike, now)
     prove is_worn(rail, fence, before[fence], worn[fence], step)
-    prove margin(side, worn[fence]) >= needed_depth(rail, side, strike, arm, now - step) by {
-      cases rules.fired_at(rail, strike) < now
-    }
-
-    prove margin(side, after[arm]) >= margin(side, after[fence]) >= margin(side, worn[fence])
+    prove margin(side, worn[fence]) >= needed_depth(rail, side, strike, arm, now - step)
   }
 }
 
@@ -181,14 +173,12 @@ proof fn step_explains_margin(
     0 <= arm < after.size
   claim is_needed(rail, side, margin(side, after[arm]), arm, future.earlier(step))
 
-  prove is_fence_of(side, worn, after) by { cases side }
   prove every pusher in 0..worn.size {
     if pushes(side, pusher, arm) {
       is_needed(rail, side, margin(side, worn[pusher]), arm, future.earlier(step))
     }
   } by {
     wearing_explains(rail, before[pusher], worn[pusher], step, future, side, pusher)
-    need_passes_on(rail, side, margin(side, worn[pusher]), pusher, arm, future.earlier(step))
   }
 }
 
@@ -204,14 +194,7 @@ proof fn wearing_explains(
   require step > 0, is_explained(rail, before, arm, future), is_worn(rail, arm, before, worn, step)
   claim is_needed(rail, side, margin(side, worn), arm, future.earlier(step))
 
-  if hold_of(before) > 0 {
-    prove every strike in future.strikes {
-      if is_held_for(rail, before, arm, strike, future.now) {
-        needs(rail, side, strike, margin(side, worn), arm, future.now - step)
-      }
-    }
-  } else if margin(side, worn) > 0 {
-    prove is_needed(rail, side, margin(side, before), arm, future) by { cases side }
+  if hold_of(before) > 0 {} else if margin(side, worn) > 0 {
     prove every strike in future.strikes {
       if needs(rail, side, strike, margin(side, before), arm, future.now) {
         needs(rail, side, strike, margin(side, worn), arm, future.now - step)
@@ -226,14 +209,6 @@ proof fn wearing_explains(
 proof fn need_passes_on(rail: Rail, side: Side, value: Int, pusher: Int, arm: Int, future: Future) {
   require pushes(side, pusher, arm), is_needed(rail, side, value, pusher, future)
   claim is_needed(rail, side, value, arm, future)
-
-  prove every strike in future.strikes {
-    if needs(rail, side, strike, value, pusher, future.now) {
-      needs(rail, side, strike, value, arm, future.now)
-    }
-  } by {
-    rules.slowest_of_part(rail, strike.arm, arm, strike.arm, pusher)
-  }
 }
 
 proof fn step_explains_hold(
@@ -251,32 +226,6 @@ proof fn step_explains_hold(
   claim is_hold_needed(rail, after[arm], arm, future.earlier(step))
 
   prove is_worn(rail, arm, before[arm], worn[arm], step)
-  prove every other in 0..worn.size {
-    left_of(worn[other]) <= left_of(before[other])
-      and right_of(worn[other]) <= right_of(before[other])
-  }
-
-  prove margin(:left, after[arm]) <= margin(:left, before[arm])
-  prove margin(:right, after[arm]) <= margin(:right, before[arm])
-  prove is_hold_needed(rail, before[arm], arm, future)
-}
-
-proof fn allows_by_the_rule(rail: Rail, arms: [Reach], strike: Strike, future: Future) {
-  require describes(rail, arms, future), future.now == strike.target.tick, strike.arm < arms.size
-  claim is_within(rail, arms[strike.arm], strike) == future.has_room_for(rail, strike)
-
-  prove is_explained(rail, arms[strike.arm], strike.arm, future)
-  prove every later in future.strikes {
-    rules.can_make_both(rail, strike, later) == rules.leaves_time(rail, strike, later)
-  }
-
-  if is_within(rail, arms[strike.arm], strike) {
-    prove every later in future.strikes { rules.leaves_time(rail, strike, later) } by {
-      prove is_kept_in_mind(rail, arms, later, future.now)
-      prove has_room(rail, :left, arms[strike.arm], strike.arm, later, future.now)
-      prove has_room(rail, :right, arms[strike.arm], strike.arm, later, future.now)
-    }
-  }
 }
 
 spec fn is_commit(
@@ -311,14 +260,8 @@ proof fn commit_describes(
   claim describes(rail, after, future.with_first(strike))
 
   next = future.with_first(strike)
-  prove every arm in 0..after.size {
-    left_of(after[arm]) >= left_of(before[arm])
-      and right_of(after[arm]) >= right_of(before[arm])
-      and hold_of(after[arm]) >= hold_of(before[arm])
-  }
 
   prove every later in future.strikes { is_kept_in_mind(rail, after, later, future.now) }
-  prove is_kept_in_mind(rail, after, strike, future.now)
   prove every arm in 0..after.size { is_explained(rail, after[arm], arm, next) } by {
     commit_explains_margin(rail, before, fixed, after, strike, future, :left, arm)
     commit_explains_margin(rail, before, fixed, after, strike, future, :right, arm)
@@ -343,16 +286,12 @@ proof fn commit_explains_margin(
   claim is_needed(rail, side, margin(side, after[arm]), arm, future.with_first(strike))
 
   next = future.with_first(strike)
-  prove is_fence_of(side, fixed, after) by { cases side }
   prove every pusher in 0..fixed.size {
     if pushes(side, pusher, arm) {
       is_needed(rail, side, margin(side, fixed[pusher]), arm, next)
     }
   } by {
-    if pusher == strike.arm {
-      prove needs(rail, side, next.strikes[0], margin(side, fixed[pusher]), arm, next.now)
-    } else {
-      prove is_needed(rail, side, margin(side, before[pusher]), pusher, future) by { cases side }
+    if pusher == strike.arm {} else {
       need_passes_on(rail, side, margin(side, before[pusher]), pusher, arm, future)
     }
   }
@@ -373,25 +312,15 @@ proof fn commit_explains_hold(
   require 0 <= arm < after.size
   claim is_hold_needed(rail, after[arm], arm, future.with_first(strike))
 
-  next = future.with_first(strike)
-  if arm == strike.arm {
-    prove margin(:left, after[arm]) <= depth(rail, :left, strike)
-    prove margin(:right, after[arm]) <= depth(rail, :right, strike)
-    prove is_held_for(rail, after[arm], arm, next.strikes[0], next.now)
-  } else {
+  if arm == strike.arm {} else {
     // An arm that's held has no room to give, so a strike that's allowed doesn't push it.
     prove every later in future.strikes {
       if hold_of(before[arm]) > 0 and is_held_for(rail, before[arm], arm, later, future.now) {
         is_held_for(rail, after[arm], arm, later, future.now)
       }
     } by {
-      prove is_kept_in_mind(rail, before, later, future.now)
       prove has_room(rail, :left, before[strike.arm], strike.arm, later, future.now)
-      prove has_room(rail, :right, before[strike.arm], strike.arm, later, future.now)
-      prove margin(:left, after[arm]) <= depth(rail, :left, later)
       prove margin(:right, after[arm]) <= depth(rail, :right, later)
     }
-
-    prove is_hold_needed(rail, before[arm], arm, future)
   }
 }

@@ -118,18 +118,6 @@ proof fn safe_moves_make_a_plan(piece: Piece, plan: [u8?], moves: [Move], next: 
     is_moved(plan, moves, next)
   claim piece.is_plan(next)
 
-  prove every note in 0..next.size {
-    arm_at(next, note) < 0 or piece.can_reach(note, arm_at(next, note))
-  }
-
-  prove every i in 0..next.size {
-    every j in 0..next.size {
-      if moves_note(moves, i) and piece.is_near(i, j) {
-        not piece.clash(i, arm_at(next, i), j, arm_at(next, j))
-      }
-    }
-  }
-
   prove every i in 0..next.size {
     every j in 0..next.size {
       i == j or not piece.clash(i, arm_at(next, i), j, arm_at(next, j))
@@ -290,10 +278,8 @@ proof fn loss_spares_way(
   claim lost != options[other]
   claim piece.is_open(plan, new_note, options.with_item_at(other, options[other] & ~lost), way)
 
-  mechanics.lowest_bit_is_cleared(lost)
   mechanics.lowest_bit_is_cleared(options[changed])
   prove has_bit(options[other], lost.trailing_zeros())
-  prove piece.is_in_view(lowest, highest, changed) and piece.is_in_view(lowest, highest, other)
   prove piece.may_have(plan, new_note, changed, arm_at(way, changed))
     and piece.may_have(plan, new_note, other, arm_at(way, other))
   prove has_bit(options[changed], arm_at(way, changed))
@@ -367,9 +353,6 @@ proof fn guess_is_pushed(
       == (piece.is_left_to_try(plan, new_note, states, guesses, way)
         or piece.is_open(plan, new_note, otherwise(states, guess), way))
   }
-
-  prove (guesses + [guess])[guesses.size] == guess
-  prove every at in 0..guesses.size { (guesses + [guess])[at] == guesses[at] }
 }
 
 // What guesses have left to try depends only on the states that they were made in.
@@ -391,8 +374,6 @@ proof fn guesses_stand(
       piece.is_left_to_try(plan, new_note, later, guesses, way)
     }
   }
-
-  prove every guess in guesses { otherwise(later, guess) == otherwise(states, guess) }
 }
 
 proof fn guess_loses_no_way(
@@ -425,10 +406,6 @@ proof fn new_note_starts(
   claim every way: List<u8?> {
     piece.is_open(plan, new_note, options.with_item_at(new_note, in_range), way)
   }
-
-  prove every note in 0..piece.size() {
-    if arm_at(plan, note) >= 0 { has_bit(options[note], arm_at(plan, note)) }
-  }
 }
 
 // The moves give each displaced note its one option.
@@ -460,10 +437,6 @@ proof fn settled_moves_are_safe(
 
   prove every move in moves {
     has_bit(options[move.note], move.arm) and piece.may_have(plan, new_note, move.note, move.arm)
-  }
-
-  prove every move in moves { piece.is_clear(plan, moves, move) } by {
-    prove piece.is_supported(plan, options, move.note)
   }
 }
 

@@ -42,23 +42,6 @@ spec fn is_copy(history: [Choice], at: Int, choice: Choice, parents: [u16], is_l
     }
 }
 
-proof fn adding_a_run(
-  before: [Choice],
-  choices: [Choice],
-  sizes: [u16],
-  runs: [Run],
-  count: Int,
-  next: Run,
-  size: u16,
-) {
-  require are_linked(before, sizes, runs, count), before.is_prefix_of(choices)
-  require size == runs[sizes.size].routes.size,
-    is_linked(choices, runs[sizes.size], next, sizes.size == count - 1)
-  claim are_linked(choices, sizes + [size], runs + [next], count)
-
-  prove every at in 0..sizes.size { is_linked(choices, runs[at], runs[at + 1], at == count - 1) }
-}
-
 // A route that leads somewhere isn't changed by what's added to the history later.
 pub proof fn route_is_settled(
   history: [Choice],
