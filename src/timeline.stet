@@ -7,14 +7,16 @@ import ./mechanics {
   ArmSet, Mechanics, Strike, is_only, is_patience, lowest_bit_is_cleared, only, patience_at,
 }
 import ./plans { arm_at, can_reach, clash, is_near }
-import ./rail { Rail, SmallPosition, max_arms }
+import ./rail { Rail, SmallPosition, max_arms, max_delay }
 import ./rules
 import ./score { SmallTick, max_tick }
 
 const lanes = 16
+const furthest = 1 << 23  // No rail is this long.
 
 type Interval = i32 where -max_tick <= it <= max_tick
-type Shift = i32 where -(1 << 23) <= it <= 1 << 23
+type Shift = i32 where -furthest <= it <= furthest
+type SmallDelay = i32 where 0 <= it <= max_delay
 
 // The lists have an item for each note, and the first two go on for another vector.
 pub type Timeline {
@@ -55,12 +57,16 @@ pub spec fn spans_horizon(
 
 // What decides whether one arm's strike of this note clashes with an arm's strike of another.
 data Pair {
-  offset: Shift,  // The other arm's offset, less this one's.
-  side: i32,      // 1 if the other arm is to the left of this one, and -1 if it's to the right.
+  // No arm has to make way if the other bar's position, less this one's, is between these.
+  leftmost: Shift,
+  rightmost: Shift,
+
   speed: i32,
   patience: i32,
-  delay: u16,
-  other_delay: u16,
+  // -1 for one arm, which is in its own way until its hammer has landed, or else 0.
+  least_time: i32,
+  delay: SmallDelay,
+  other_delay: SmallDelay,
   other_arm: [u32; 2],  // The halves of the set that has just that arm.
 }
 
@@ -68,13 +74,15 @@ fn Pair.new(mechanics: Mechanics, arm: Size, other: Size) -> Pair {
   claim is_pair(mechanics.rail, arm, other, result)
 
   speed = mechanics.slowest_between(arm, other)
+  offset = mechanics.carriages[other].offset - mechanics.carriages[arm].offset
   Pair {
-    offset: i32(mechanics.carriages[other].offset - mechanics.carriages[arm].offset),
-    side: i32((arm - other).sign()),
+    leftmost: i32(if other < arm { -furthest } else { offset }),
+    rightmost: i32(if other > arm { furthest } else { offset }),
     speed: i32(speed),
     patience: patience_at(speed),
-    delay: u16(mechanics.carriages[arm].delay),
-    other_delay: u16(mechanics.carriages[other].delay),
+    least_time: if other == arm { -1 } else { 0 },
+    delay: i32(mechanics.carriages[arm].delay),
+    other_delay: i32(mechanics.carriages[other].delay),
     other_arm: [u32.wrap(only(other)), u32(only(other) >> 32)],
   }
 }
@@ -384,11 +392,7 @@ inline fn union(sets: [ArmSet; lanes]) -> ArmSet {
 
 // Does what `Mechanics.clash` does, with no branch. The result is above 0 if the strikes clash.
 inline fn Pair.excess(self, later_by: Interval, right_by: Shift) -> i32 {
-  time = if later_by > 0 { later_by - @other_delay } else { -later_by - @delay }
-
-  // An arm is in its own way until its hammer has landed, wherever the bars are.
-  travel = @speed *% min(max(time, if @side == 0 { -1 } else { 0 }), @patience)
-  apart = right_by - @offset
-  overlap = max(if @side >= 0 { apart } else { -apart }, if @side > 0 { apart } else { -apart })
-  overlap -% travel
+  time = max(max(later_by - @other_delay, -later_by - @delay), @least_time)
+  overlap = max(@leftmost - right_by, right_by - @rightmost)
+  overlap -% @speed *% min(time, @patience)
 }

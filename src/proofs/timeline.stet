@@ -2,8 +2,10 @@
 part of timeline
 
 spec fn is_pair(rail: Rail, arm: Int, other: Int, pair: Pair) -> Bool {
-  pair.offset == rules.offset(rail, other) - rules.offset(rail, arm)
-    and pair.side == (arm - other).sign()
+  offset = rules.offset(rail, other) - rules.offset(rail, arm)
+  pair.leftmost == (if other < arm { -furthest } else { offset })
+    and pair.rightmost == (if other > arm { furthest } else { offset })
+    and pair.least_time == (if other == arm { -1 } else { 0 })
     and pair.speed == rules.slowest(rail, arm, other)
     and is_patience(pair.speed, pair.patience)
     and pair.delay == rules.delay(rail, arm)
