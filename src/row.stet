@@ -71,6 +71,7 @@ pub spec fn is_fenced_by(
     and (from < to or right_of(reach) >= right_of(fence) - travel)
 }
 
+const lanes = 16
 const largest_margin = (1 << 23) - 1
 type Lane = i32 where 0 <= it <= largest_margin
 
@@ -200,10 +201,20 @@ inline fn Rewinder.tightest_fences<n>(
   for from in 0..n {
     var margin = [i32(0); 2 * n]
     for lane in 0..2 * n { margin[lane] = margins[lane / n * n + from] }
-    for lane in 0..2 * n {
-      fence = worn(margin[lane], @speeds[from][lane], @patience[from][lane], moving[from])
-      tighter = max(fence, remaining[lane])
-      remaining[lane] = if (from <= lane) & (lane <= n + from) { tighter } else { remaining[lane] }
+
+    // In a wide row, nearly half of the vectors have no lane that this arm fences in.
+    for vector in 0..(2 * n + lanes - 1) / lanes {
+      if lanes * (vector + 1) <= from or lanes * vector > n + from { continue }
+      for k in 0..min(lanes, 2 * n) {
+        lane = lanes * vector + k
+        fence = worn(margin[lane], @speeds[from][lane], @patience[from][lane], moving[from])
+        tighter = if fence > remaining[lane] { fence } else { remaining[lane] }
+        remaining[lane] = if (from <= lane) & (lane <= n + from) {
+          tighter
+        } else {
+          remaining[lane]
+        }
+      }
     }
   }
 
