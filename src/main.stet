@@ -56,7 +56,7 @@ fn perform(marimba: Machine, entries: [Entry], last_note: Tick) -> (Performance,
 }
 
 fn run(options: Options) {
-  // There's one plan. Nothing is written until it has been played, and each file is made from it.
+  // There's one plan. Nothing is written until `perform` returns, and each file is made from it.
   claim plan.make.calls.size <= 1
   claim before output.save(_, saved) {
     perform returned _ and any plan.make(_, _, _) returned entries { saved.is_made_from(entries) }

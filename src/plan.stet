@@ -89,17 +89,18 @@ spec fn is_true(
   outcome: Outcome,
 ) -> Bool {
   is_melody = requests.get(note)?.part == :melody
+  rivals = if is_melody { melody_of(requests, arms) } else { arms }
   match outcome {
     :struck(on, _) => on == index
     :no_bar => false
     :out_of_range(on) => on == index
       and every arm in 0..max_arms { not can_reach(rail, requests, note, arm) }
-    :blocked(on, obstacle) => on == index
+    :blocked(on, obstacle) | :undecided(on, obstacle) => on == index
+      and plans.is_blocked(rail, requests, rivals, note)
       and if is_melody {
         obstacle.note.part is :melody
-          and has_no_room(rail, requests, :melody, melody_of(requests, arms), note)
+          and (outcome is :undecided(_, _) or has_no_room(rail, requests, :melody, rivals, note))
       }
-    :undecided(on, obstacle) => on == index and if is_melody { obstacle.note.part is :melody }
   }
 }
 
