@@ -68,39 +68,60 @@ time (src/output.stet). The beam compares its plans through an index of bit sets
 
 ## What's proved
 
-- On every tick, a rail's arms are on the rail, in order, and no nearer than their widths. The proof
-  starts from their positions on the ticks when a hammer is fired or lands, which are checked on
-  every run.
-- From any tick to the next, no arm moves further than its speed allows. This starts from the same
-  checked positions.
-- The plan has exactly one entry for each note that was read, and an entry has a reason for being
-  omitted just when it isn't struck.
-- The pieces of omitted.txt, joined in order, have one line for each entry that isn't struck, and
-  nothing else. A line's wording, and writing the pieces in that order, are only tested.
-- The planner's tables say that two strikes clash just when the rule in src/rules.stet does, and
-  just then is the time that's said to be missing more than 0. Strikes that are further apart than
-  the planner looks never clash.
-- Packing an arm's range into a word loses nothing, one subtraction compares two words rightly, and
-  joining two keeps the tighter of each limit. As src/reach.stet goes back through a piece, the
-  words allow a strike just when it's in range and clashes with none of the later ones.
+These hold for every machine, score and beam, on any run that finishes. They're claims on the tuned
+code itself. src/rules.stet says when two strikes clash, src/plans.stet says what a plan is, and the
+longer lemmas are in src/proofs/.
+
+**The arms** (src/motion.stet)
+- On every tick, a rail's arms are on the rail, in order, and no nearer than their widths.
+- From any tick to the next, no arm moves further than its speed allows.
+
+**The notes that are struck** (src/plan.stet, src/performance.stet)
+- The plan has exactly one entry for each note that was read.
+- The planner's strikes never clash, however its searches are divided among cores. So no hammer is
+  fired again before it lands.
+- A hammer is fired once for each struck note, its arm's delay before the note's tick, and at no
+  other time. From then until that tick, the arm stands over the note's bar.
+
+**The notes that are omitted** (src/plan.stet, src/arrange.stet)
+- The same melody notes are struck with the accompaniment as without it.
+- A note is omitted only if it has no bar, if no arm can get to its bar, or if each arm that can
+  would clash with a note that's played. For a melody note, those are other melody notes.
+- No other choice of arms has room for an omitted melody note beside the melody notes that are
+  played, even with the accompaniment gone. That leaves out any note whose line says that the search
+  gave up, as it can on a very crowded rail.
+- The rule for clashes refuses no two strikes that arms of those widths and speeds could make.
+
+**The files** (src/main.stet, src/output.stet)
+- All three come from one plan. The sound is given just the notes that are struck, each with its
+  tick, pitch and part. The chart is given paths that play those notes.
+- The pieces of omitted.txt, joined in order, have one line for each note that isn't struck, and
+  nothing else.
+- A file is saved only after it's been found not to be one of the inputs.
+- A score's notes come out in order of time, with no pitch twice on one tick. No pitch has bars under
+  two rails.
+
+The proofs stop where that data becomes samples, shapes and words, and they begin after the two
+files have been read. They don't show that a run always finishes, or that it never panics.
 
 ## What's checked on every run
 
 A failed check stops the program before it writes anything.
 
-- No arm has to go faster than its speed, move while its hammer falls, or fire again before it lands.
-- The hammers hit just the notes that the plan calls struck, each on its exact tick.
-- For each omitted melody note, every arm that can get to its bar is blocked by another melody note.
-  So dropping accompanying notes wouldn't free an arm for it.
+- The carriages and hammers are run on one clock, and have to hit just the notes that the plan calls
+  struck, each on its exact tick (`Performance.check`). That's a second opinion on what's proved
+  above. That its own bookkeeping accepts every plan is only tested, on rails of every size.
 
 ## What's only tested
 
-- The same melody notes are played with the accompaniment as without it.
-- No other choice of arms has room for an omitted melody note beside those that are played. On a
-  very crowded rail the search can give up before it knows, and the note's line then says so.
-- The rule for which strikes clash agrees with a model that tries every position on every tick, and
-  a beam that never fills finds the best plan. These use tiny rails.
-- The two searches, which apply that rule in vectors, give the same plans as plain versions that
-  are kept in src/plain_*.tests. The sound, the chart and the list match their plain versions too.
+- The program doesn't panic on valid input, or on damaged input.
+- How many notes are played. A beam that never fills finds the best plan on tiny rails, and the two
+  searches give the same plans as plain versions that are kept in src/plain_*.tests. So it's only
+  tested that the beam keeps the right plans, and that the search gives up only when its effort is
+  spent.
+- Reading the two files, and putting a beat on its tick.
+- The samples, the chart's shapes and a line's wording, including which arm and note it names. Each
+  matches a plain version. A script also reads a ten-minute chart back, and checks that each dot
+  is on its arm's path and that no ribbons overlap.
+- A file's pieces are written once each and in order, and the file is replaced whole whatever fails.
 - The files are the same however the work is divided, and on one core as on four.
-- Reading the two files, the sound, the chart and the wording of the list.
