@@ -89,18 +89,45 @@ pub fn add_omitted(
     }
   }
 
+  omitted = omitted_notes(timeline.requests, arms, part)
+  add_each(timeline, edit arms, part, omitted, effort, stretch)
+}
+
+fn omitted_notes(requests: [Request], arms: [u8?], part: Part) -> List<Size> {
+  proved require arms.size == requests.size
+  claim every note in result { note < requests.size and requests[note].part == part }
+  claim every note, request in requests {
+    if request.part == part and arms[note] is none { result.has(note) }
+  }
+
   var omitted = List<Size>()
-  for note, request in timeline.requests {
-    invariant every j in 0..omitted.size {
-      every i in 0..j { omitted[i] < omitted[j] }
-    }
-
-    invariant every listed in omitted { listed < note and requests[listed].part == part }
-    invariant every done in 0..note {
-      if requests[done].part == part and arms[done] is none { omitted.has(done) }
-    }
-
+  for note, request in requests {
     if request.part == part and arms[note] is none { omitted.push(note) }
+  }
+
+  omitted
+}
+
+// Does what `add_omitted` does, for just some of the part's omitted notes.
+fn add_each(
+  timeline: Timeline,
+  edit arms: Assignment,
+  part: Part,
+  omitted: [Size],
+  effort: Int,
+  stretch: Size,
+) -> List<Size> {
+  spec rail = timeline.mechanics.rail
+  spec requests = timeline.requests
+  spec piece = Piece.of(timeline, part)
+  proved require is_plan(rail, requests, arms), every note in omitted { piece.may_move(note) }
+  claim is_plan(rail, requests, arms) and plans.grows(requests, part, old arms, arms)
+  claim every note in result { piece.may_move(note) }
+  claim every note in omitted {
+    if arms[note] is none {
+      plans.is_blocked(rail, requests, arms, note)
+        and (result.has(note) or plans.has_no_room(rail, requests, part, arms, note))
+    }
   }
 
   if omitted.is_empty() { return [] }
@@ -110,7 +137,6 @@ pub fn add_omitted(
     try_apart(timeline, arms, part, notes, effort, margin: 2 * stretch)
   })
 
-  spec piece = Piece.of(timeline, part)
   var search = Search(timeline, arms, part), undecided = List<Size>(), moved_end = 0
   for index, journal in journals {
     invariant search.changes.is_empty()
@@ -145,13 +171,13 @@ pub fn add_omitted(
   }
 
   prove arms == search.plan
-  prove every note, request in requests {
-    if request.part == part and arms[note] is none {
+  prove every note in omitted {
+    if arms[note] is none {
       plans.is_blocked(rail, requests, arms, note)
         and (undecided.has(note) or plans.has_no_room(rail, requests, part, arms, note))
     }
   } by {
-    prove omitted.has(note) and piece.is_answered(plan, listed, note)
+    prove piece.is_answered(plan, listed, note)
     if not listed.has(note) {
       plans.no_room_lasts(rail, requests, part, plan, arms, note)
       plans.no_room_is_blocked(rail, requests, part, arms, note)
@@ -175,13 +201,11 @@ fn try_apart(
 ) -> Journal {
   spec piece = Piece.of(timeline, part)
   proved require piece.is_plan(arms), margin > 0
-  proved require every note in notes {
-    piece.may_move(note) and notes[0] <= note <= notes[notes.size - 1]
-  }
-
+  proved require every note in notes { piece.may_move(note) }
   claim piece.is_journal(arms, result) and is_about(result, notes)
 
-  (first, end) = (max(notes[0] - margin, 0), min(notes[notes.size - 1] + margin, arms.size))
+  (some(lowest), some(highest)) = (notes.min(), notes.max()) else panic("a stretch has no notes")
+  (first, end) = (max(lowest - margin, 0), min(highest + margin, arms.size))
   excerpt = Timeline(timeline.mechanics, timeline.requests[first..end])
   proof excerpt_of_plan(piece, arms, first, end)
   var search = Search(excerpt, arms[first..end], part), attempts = List<Attempt>()
@@ -309,7 +333,7 @@ fn Search.merge(
 fn Search.add_free(edit self, notes: [Size]) -> List<Size> {
   spec piece = (old @piece())
   proved require @changes.is_empty(), every note in notes { piece.may_move(note) }
-  claim piece.grows(old @plan, @plan) and every note in result { note < piece.size() }
+  claim piece.grows(old @plan, @plan) and every note in result { piece.may_move(note) }
   claim every note in notes {
     arm_at(@plan, note) >= 0
       or (result.has(note) and plans.is_blocked(piece.rail, piece.requests, @plan, note))
@@ -319,7 +343,7 @@ fn Search.add_free(edit self, notes: [Size]) -> List<Size> {
   for note in notes {
     invariant @changes.is_empty()
       and piece.grows(old @plan, @plan)
-      and every listed in blocked { listed < piece.size() }
+      and every listed in blocked { piece.may_move(listed) }
 
     if @arms[note] != 0 { continue }
     spec plan = @plan
