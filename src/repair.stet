@@ -14,7 +14,7 @@ import ./mechanics { ArmSet, each_arm, is_only, only }
 import ./plans { arm_at, is_plan }
 import ./rail { Rail, max_arms }
 import ./rules
-import ./score { Part }
+import ./score { Part, ticks_per_second }
 import ./timeline { Timeline }
 
 type Verdict = added | impossible | undecided
@@ -63,6 +63,24 @@ spec fn Search.has_seen(self, count: Int) -> Bool {
 }
 
 const most_stretches = 12
+
+// A round of attempts may compare about this many pairs of strikes, for each tick of the piece.
+// That's some seconds of work for ten minutes, and a shorter piece gets as much.
+const pairs_per_tick = 160_000
+const ten_minutes = 600 * ticks_per_second
+
+// Comparing two notes compares each arm of one with each arm of the other. Fewer arms than this
+// save little time.
+const fewest_arms = 8
+
+// Spending this effort on each of so many notes would take seconds, and not minutes.
+spec fn is_affordable(timeline: Timeline, notes: Int, effort: Int) -> Bool {
+  opaque
+
+  arms = max(timeline.mechanics.rail.arms.size, fewest_arms)
+  ticks = max(Int(timeline.requests.last()?.target.tick else 0), ten_minutes)
+  effort * (notes * arms * arms) <= pairs_per_tick * ticks
+}
 
 // Adds each omitted note of one part that can be played along with all the notes that already are.
 // Notes of the other part keep their arms. `effort` is about how many pairs of notes may be
@@ -121,6 +139,7 @@ fn add_each(
   spec requests = timeline.requests
   spec piece = Piece.of(timeline, part)
   proved require is_plan(rail, requests, arms), every note in omitted { piece.may_move(note) }
+  proved require is_affordable(timeline, omitted.size, effort)
   claim is_plan(rail, requests, arms) and plans.grows(requests, part, old arms, arms)
   claim every note in result { piece.may_move(note) }
   claim every note in omitted {
