@@ -51,7 +51,8 @@ Each rail is planned by itself. A beam search (src/beam.stet) runs from the last
 with each arm's range of positions packed in one word (src/reach.stet). A second search
 (src/repair.stet) then tries to fit each omitted note in, by handing other notes to different arms.
 Both run on the melody alone first, and that settles which melody notes are played
-(src/arrange.stet). The beam doesn't promise the fewest omissions that are possible.
+(src/arrange.stet). The beam doesn't promise the fewest omissions that are possible. The second
+search has a limited effort for each note, and less where thousands of them are hard to decide.
 
 ## How fast it is
 

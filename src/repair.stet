@@ -84,8 +84,9 @@ spec fn is_affordable(timeline: Timeline, notes: Int, effort: Int) -> Bool {
 
 // Adds each omitted note of one part that can be played along with all the notes that already are.
 // Notes of the other part keep their arms. `effort` is about how many pairs of notes may be
-// compared for one addition. Returns the notes for which that wasn't enough to decide. Even those
-// are known not to fit unless another note changes arms.
+// compared for one addition, and each gets less if there are too many to afford that. Returns the
+// notes for which it wasn't enough to decide. Even those are known not to fit unless another note
+// changes arms.
 //
 // `stretch` is the fewest omitted notes that are worth a thread, and doesn't affect the result.
 pub fn add_omitted(
@@ -108,7 +109,39 @@ pub fn add_omitted(
   }
 
   omitted = omitted_notes(timeline.requests, arms, part)
-  add_each(timeline, edit arms, part, omitted, effort, stretch)
+  share = share_of_effort(timeline, omitted.size, effort)
+  undecided = add_each(timeline, edit arms, part, omitted, share, stretch)
+
+  // Where most of them were quick to decide, much more can be afforded for the rest.
+  larger_share = share_of_effort(timeline, undecided.size, effort)
+  if larger_share <= 2 * share { return undecided }
+
+  spec plan = arms
+  still_undecided = add_each(timeline, edit arms, part, undecided, larger_share, stretch)
+  prove every note in omitted {
+    if arms[note] is none and not undecided.has(note) {
+      plans.is_blocked(rail, requests, arms, note)
+        and plans.has_no_room(rail, requests, part, arms, note)
+    }
+  } by {
+    if arms[note] is none and not undecided.has(note) {
+      plans.no_room_lasts(rail, requests, part, plan, arms, note)
+      plans.no_room_is_blocked(rail, requests, part, arms, note)
+    }
+  }
+
+  still_undecided
+}
+
+// Returns the effort for each of so many notes, which is `most` if that can be afforded.
+fn share_of_effort(timeline: Timeline, notes: Size, most: Int) -> Int {
+  claim is_affordable(timeline, notes, result)
+  claim if is_affordable(timeline, notes, most) { result == most }
+
+  if notes == 0 { return most }
+  arms = max(timeline.mechanics.arm_count(), fewest_arms)
+  ticks = max(Int(timeline.requests.last()?.target.tick else 0), ten_minutes)
+  min(most, pairs_per_tick * ticks / (notes * arms * arms))
 }
 
 fn omitted_notes(requests: [Request], arms: [u8?], part: Part) -> List<Size> {

@@ -1,28 +1,37 @@
 #!/usr/bin/env python3
-"""Plans ten minutes of a melody that's far too thick for its rail, which has to take seconds."""
+"""Plans ten minutes that are far too much for their rail, which has to take seconds."""
 import os
 import random
 import resource
 import subprocess
+import sys
 from pathlib import Path
 
 NAMES = "C C# D D# E F F# G G# A A# B".split()
 BARS = [f"{NAMES[pitch % 12]}{pitch // 12 - 1}" for pitch in range(45, 94)]
+CONCERT = Path(__file__).resolve().parent.parent / "bench" / "concert.py"
 
 # The time on all cores together, which other scripts can't stretch as they can the clock's.
 BUSY_SECONDS = 90
 
-machine = ["rail row length 2500"]
-machine += [f"arm a{arm} width 60 speed 200 delay 40" for arm in range(16)]
-machine += [f"bar {bar} at {50 * (index + 1)}" for index, bar in enumerate(BARS)]
-Path("machine").write_text("\n".join(machine))
 
-rng = random.Random(1)
-chords = ["+".join(rng.sample(BARS, 6)) for _ in range(6400)]
-Path("score").write_text(f"tempo 160\nmelody 0 1/4 {' '.join(chords)}\n")
+def melody_struck(arm_count, arm, score):
+    machine = ["rail row length 2500"] + [f"arm a{index} {arm}" for index in range(arm_count)]
+    machine += [f"bar {bar} at {50 * (index + 1)}" for index, bar in enumerate(BARS)]
+    Path("machine").write_text("\n".join(machine))
+    Path("score").write_text(score)
+    summary = subprocess.check_output([os.environ["PROGRAM"], "machine", "score", "out"])
+    return int(summary.split()[1])
+
 
 resource.setrlimit(resource.RLIMIT_CPU, (BUSY_SECONDS, BUSY_SECONDS))
-summary = subprocess.check_output([os.environ["PROGRAM"], "machine", "score", "out"], text=True)
 
-# That's as many as are struck when the search spends its whole effort on every note.
-assert summary.startswith("melody: 22981 struck, 15419 omitted\n"), summary
+# Each count is what's struck when the search may spend its whole effort on every note.
+rng = random.Random(1)
+chords = " ".join("+".join(rng.sample(BARS, 6)) for _ in range(6400))
+thick = f"tempo 160\nmelody 0 1/4 {chords}"
+assert melody_struck(16, "width 60 speed 200 delay 40", thick) == 22981
+
+# Here a few notes take much more than an even share of the effort to fit in.
+concert = subprocess.check_output([sys.executable, CONCERT, "10"], text=True)
+assert melody_struck(20, "width 43 speed 200 delay 600", concert) == 2941
