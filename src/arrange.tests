@@ -1,4 +1,5 @@
 import random
+import tasks
 import ./machine
 import ./mechanics { Target, each_arm }
 import ./model
@@ -89,4 +90,17 @@ test "the melody gives up its nearest arm if the accompaniment needs it" {
   expect arrange(mechanics, [request(0, 200, true)], 64).arms == [some(0)]
   expect arrange(mechanics, [request(0, 100, false), request(0, 200, true)], 64).arms
     == [some(0), some(1)]
+}
+
+test "the memory doesn't grow with the square of the notes, however slow an arm is" {
+  // Every note is within the crawling arm's horizon of every other.
+  text = "rail r length 8000\narm a width 10 speed 1 delay 50\narm b width 10 speed 1000 delay 50"
+  rail = machine.parse(text).rails[0]
+  requests = List.filled_by(3000, i => request(20 * i, 1000 + i % 7 * 100, i > 0))
+  limits = tasks.Limits { memory: 8 << 20 }
+  undecided = tasks.isolated(limits: limits, () => {
+    arrange(Mechanics(rail), requests, 1, Effort { melody: 0, accompaniment: 0 }).undecided.size
+  })
+
+  expect undecided > 1000
 }
