@@ -104,3 +104,21 @@ test "the memory doesn't grow with the square of the notes, however slow an arm 
 
   expect undecided > 1000
 }
+
+test "and it's under a kilobyte a note, whatever the arms' speeds and delays" (seed: u32) {
+  var rng = random.new(seed)
+  var rail = samples.any_rail(edit rng)
+  rail.arms.truncate(4)
+  for edit arm in rail.arms {
+    if rng.chance(0.3) { arm.speed = 1 }
+  }
+
+  var requests = samples.requests(edit rng, rail, 2000)
+  for edit request in requests {
+    if rng.chance(0.9) { request.part = :melody }
+  }
+
+  effort = poor_effort(edit rng)
+  limits = tasks.Limits { memory: 1024 * requests.size }
+  _ = tasks.isolated(limits: limits, () => arrange(Mechanics(rail), requests, 1, effort))
+}
