@@ -228,29 +228,21 @@ fn restore_melody(notes: Timeline, melody: Arrangement, edit arms: Assignment) {
 
   claim is_plan(rail, notes.requests, arms) and keeps_melody(notes.requests, horizon, melody, arms)
 
-  var waiting = indexes_where(arms.size, note => arms[note] is none)
-
   // An undecided note is only known not to fit among the melody's own arms, so it keeps those
   // around it. Otherwise it could end up with nothing but the accompaniment in its way.
+  var is_kept = List.filled(arms.size, false)
   for at, note in melody.undecided {
-    invariant every other, arm in arms { arm is not none or waiting.has(other) }
     invariant every done in 0..at {
       every other in 0..arms.size {
-        if plans.is_near(notes.requests, horizon, melody.undecided[done], other) {
-          waiting.has(other)
-        }
+        if plans.is_near(notes.requests, horizon, melody.undecided[done], other) { is_kept[other] }
       }
     }
 
     (first, end) = notes.neighbors(note)
-    spec before = waiting
-    for other in first..end {
-      invariant before.is_prefix_of(waiting) and every done in first..other { waiting.has(done) }
-
-      waiting.push(other)
-    }
+    is_kept[first..end].fill(true)
   }
 
+  var waiting = indexes_where(arms.size, note => arms[note] is none or is_kept[note])
   loop {
     invariant is_plan(rail, notes.requests, arms)
     invariant every note, request in notes.requests {
