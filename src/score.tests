@@ -57,3 +57,10 @@ test "the order of the lines doesn't change the notes" (seed: u32) {
   rng.shuffle(edit phrases)
   expect describe("tempo 60\n{phrases.join("\n")}") == in_order
 }
+
+test "a beat may have many decimal places, as a script would write it" {
+  expect describe("tempo 120\nmelody 500.3333333 1 C4") == "250167 C4 melody"
+  expect describe("tempo 120\nmelody 4295.000000 1 C4") == "2147500 C4 melody"
+  expect describe("tempo 60\nmelody 0 0.3333333333333333 C4 D4 E4 F4")
+    == "0 C4 melody, 333 D4 melody, 667 E4 melody, 1000 F4 melody"
+}
