@@ -64,3 +64,25 @@ test "a beat may have many decimal places, as a script would write it" {
   expect describe("tempo 60\nmelody 0 0.3333333333333333 C4 D4 E4 F4")
     == "0 C4 melody, 333 D4 melody, 667 E4 melody, 1000 F4 melody"
 }
+
+test "any decimal beat within twelve hours goes on its nearest tick" (seed: u32) {
+  var rng = random.new(seed)
+  tempo = 1 + rng.below([300, 60_000][rng.below(2)])
+  [start, step] = List.filled_by(2, _ => {
+    places = List.filled_by(rng.below(25), _ => "{rng.below(10)}").join("")
+    "{1 + rng.below(200 * tempo)}.{places}"
+  }) else panic("there are two")
+
+  notes = parse("tempo {tempo}\nmelody {start} {step} C4 C4 C4")
+  expect notes.size == 3
+  for index, note in notes {
+    beat = (start.to_float() else 0.0) + F64(index) * (step.to_float() else 0.0)
+    expect (F64(note.tick) - beat * 60_000.0 / F64(tempo)).abs() < 0.501
+  }
+}
+
+test "the largest numbers are too late, and don't overflow" {
+  start = each("4294967295.999999999999", "1/4294967295")
+  expect describe("tempo 60000\nmelody {start} 4294967295.999999999 {". ".repeat(100_000)}C4")
+    == "2: C4 is more than 12 hours into the piece"
+}
