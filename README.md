@@ -43,7 +43,8 @@ with up to 64 arms, a speed up to 1,000,000, and a delay up to 30,000.
 After the tempo, each line gives a part, the beat that it starts on (from 0), the beats from one
 note to the next, and the notes. `.` is a rest and `+` makes a chord. Lines may overlap and come in
 any order. A tick is a millisecond, and each note goes on the one nearest its beat, so at
-`tempo 60000` a beat is a tick. A piece can last up to 12 hours.
+`tempo 60000` a beat is a tick. A decimal is rounded to nine places, and a fraction is exact. A piece
+can last up to 12 hours.
 
 ## How it plans
 

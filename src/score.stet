@@ -22,7 +22,10 @@ pub data Hit { tick: SmallTick, pitch: SmallPitch, part: Part }
 pub fn Note.hit(self) -> Hit { Hit { tick: @tick, pitch: @pitch, part: @part } }
 
 // A number of beats. It's kept as a fraction so that triplets never drift.
-data Beats { top: u32, bottom: u32 } where bottom > 0
+data Beats { top: Int, bottom: u32 } where top >= 0 and bottom > 0
+
+// A decimal is rounded to this many places, the most that `bottom` has room for.
+const most_places = 9
 
 // Returns the notes in order of time, and then of pitch. Where a pitch is written twice for one
 // tick, one strike plays both, so it's one note. That's a melody note if either of them is.
@@ -105,10 +108,11 @@ fn add_phrase(edit notes: List<Note>, line: Line, part: Part, tempo: Int) {
     if chord == "." { continue }
     top = i128(start.top) * step.bottom + i128(index) * step.top * start.bottom
     bottom = i128(start.bottom) * step.bottom
+
+    // A beat lasts at least a tick, so the first test only keeps the product from overflowing.
+    if top > bottom * (max_tick + 1) { fail too_late(line, chord) }
     nearest = (2 * top * ticks_per_minute + bottom * tempo) / (2 * bottom * tempo)
-    if nearest > max_tick {
-      fail line.mistake("{chord} is more than 12 hours into the piece")
-    }
+    if nearest > max_tick { fail too_late(line, chord) }
 
     beat = F64(top) / F64(bottom)
     for name in chord.split('+') {
@@ -118,6 +122,10 @@ fn add_phrase(edit notes: List<Note>, line: Line, part: Part, tempo: Int) {
       notes.push(Note { tick: i32(nearest), pitch: u8(bar), part, beat, line: line.number })
     }
   }
+}
+
+fn too_late(line: Line, chord: Str) -> Mistake {
+  line.mistake("{chord} is more than 12 hours into the piece")
 }
 
 fn read_beats(line: Line, word: Str) -> Beats {
@@ -131,10 +139,14 @@ fn parse_beats(word: Str) -> Beats? {
 
   (whole, decimals) = word.cut('.')
   places = decimals else ""
-  fraction(try "{whole}{places}".parse_digits(10), try Int(10).checked_pow(places.size))
+  if not places.bytes.all(byte => byte.is_digit()) { return none }
+  kept = places.first_bytes(most_places)
+  rounds_up = places.get(most_places) is some('5'..='9')
+  digits = try "{whole}{kept}".parse_digits(10)
+  fraction(try digits.checked_add(Int(rounds_up)), Int(10).pow(kept.size))
 }
 
 fn fraction(top: Int, bottom: Int) -> Beats? {
   if bottom == 0 { return none }
-  Beats { top: try u32.of(top), bottom: try u32.of(bottom) }
+  Beats { top, bottom: try u32.of(bottom) }
 }

@@ -37,12 +37,12 @@ test "each mistake is explained" {
   expect describe("tempo 1\nmelody 0 0 C4") == "2: the step must be more than 0"
   expect describe("tempo 1\nmelody 0 1 C4+") == "2: C4+ isn't a pitch, a chord or a rest"
 
-  word = each("-1", "1/0", "1/2/3", ".", "1.2.3", "99999999999")
+  word = each("-1", "1/0", "1/2/3", ".", "1.2.3", "0.1234567890x", "99999999999999999999")
   expect describe("tempo 1\nmelody {word} 1 C4")
     == "2: {word} isn't a number of beats, such as 3, 1.5 or 2/3"
 }
 
-test "no fraction overflows" (a: u32, b: u32, c: u32, d: u32, tempo: u16) {
+test "no fraction overflows" (a: u64, b: u32, c: u64, d: u32, tempo: u16) {
   _ = describe("tempo {tempo}\nmelody {a}/{b} {c}/{d} C4 . D4")
 }
 
@@ -82,7 +82,7 @@ test "any decimal beat within twelve hours goes on its nearest tick" (seed: u32)
 }
 
 test "the largest numbers are too late, and don't overflow" {
-  start = each("4294967295.999999999999", "1/4294967295")
+  start = each("99999999999", "9223372036.854775807", "4294967295.999999999999", "1/4294967295")
   expect describe("tempo 60000\nmelody {start} 4294967295.999999999 {". ".repeat(100_000)}C4")
     == "2: C4 is more than 12 hours into the piece"
 }
