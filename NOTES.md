@@ -10,6 +10,11 @@
   mallets. That's the safer reading of "closer than their width".
 - **May a carriage move during its striking delay?** Here it may not. It stands over the bar from
   the moment that its hammer is fired until the hammer lands.
+- **Does "in seconds" cover an arm that takes minutes to cross its rail?** Here it doesn't. Such an
+  arm is planned for correctly, but the time grows with the square of the notes.
+- **Which way does "needs 45 ms more" count, for two notes on one tick?** Here it's how much earlier
+  the omitted note would have to be. If the two arms' delays differ, moving it later takes another
+  amount, which the line doesn't give.
 
 ## Rules that must always hold
 1. Arms on one rail never cross, and never come closer than their width.
@@ -22,7 +27,9 @@
 - The arms are put in place before the piece starts, and a hammer may be fired before tick 0. So the
   first notes are never lost to a starting position.
 - A carriage can start and stop at once. It has a top speed, and no limit on its acceleration.
-- An idle arm is moved out of another's way, and otherwise stays put until it's needed.
+- An idle arm moves only to get to its next bar or out of another's way. It sets off as some hammer
+  on its rail is fired or lands, or at tick 0, so during a long rest it glides slowly all the way.
+- The search may give up on an accompanying note without its line saying so.
 - A pitch that's written twice for one tick is one note, and it's melody if either one is.
 - A pitch that the machine has no bar for is omitted, and isn't an error.
 - The melody is struck twice as hard as the accompaniment. The sound is scaled so that its loudest

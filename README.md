@@ -65,6 +65,10 @@ with AVX-512. `python3 bench/run.py tmp/main` measures them, and needs GNU time.
 | An hour | 128 | 0.4 s, 20 MB | 0.5 s, 22 MB |
 | Ten minutes | 512 | 0.12 s, 11 MB | 0.21 s, 12 MB |
 
+Ten minutes with thousands of melody notes that a rail of many arms can't fit take some 10 s. An arm
+that needs minutes to cross its rail is worse, since any note can then be in any other's way. With
+one of the six arms at 1 mm/s, ten minutes of the concert take 1 s, and an hour takes 16 s.
+
 Stretches of a piece are planned and recorded on all cores, and the files are written a piece at a
 time (src/output.stet). The beam compares its plans through an index of bit sets (src/covering.stet).
 
@@ -121,6 +125,7 @@ A failed check stops the program before it writes anything.
   searches give the same plans as plain versions that are kept in src/plain_*.tests. So it's only
   tested that the beam keeps the right plans, and that the search gives up only when its effort is
   spent.
+- The time that a crowded rail takes, and the memory that a slow arm does.
 - Reading the two files, and putting a beat on its tick.
 - The samples, the chart's shapes and a line's wording, including which arm and note it names. Each
   matches a plain version. A script also reads a ten-minute chart back, and checks that each dot
