@@ -118,6 +118,8 @@ pub fn add_omitted(
 
   spec plan = arms
   still_undecided = add_each(timeline, edit arms, part, undecided, larger_share, stretch)
+
+  // The second round drops no note, so one that had no room after the first still has none.
   prove every note in omitted {
     if arms[note] is none and not undecided.has(note) {
       plans.is_blocked(rail, requests, arms, note)
