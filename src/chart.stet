@@ -273,7 +273,7 @@ fn Chart.draw_marks(self, edit out: Text, run: Run) {
 
   for entry in @entries[run.first..run.end] {
     x = x_by_pitch[entry.note.pitch]
-    if entry.outcome is :struck(_, arm) {
+    if entry.outcome is :struck(_, arm, _) {
       draw_dot(edit out, entry.note, x, arm)
     } else {
       @draw_cross(edit out, entry, x)

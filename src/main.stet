@@ -47,7 +47,7 @@ fn checked_performance(marimba: Machine, entries: [Entry]) -> Performance {
 // Every hit is checked here, so nothing is written for a plan that can't be played.
 fn perform(marimba: Machine, entries: [Entry], last_note: Tick) -> (Performance, Recording) {
   proved require plan.can_be_played(marimba, entries)
-  claim result.0.plays(marimba, entries) and result.1.hits == performance.hits_for(entries)
+  claim result.0.plays(marimba, entries) and performance.are_hits_for(result.1.hits, entries)
 
   parallel.both_complete(
     () => checked_performance(marimba, entries),

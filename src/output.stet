@@ -12,7 +12,7 @@ pub type Output = sound(read Recording) | chart(read Chart) | omitted(read Wordi
 // The sound has just the notes that are struck, and the chart has paths that play them.
 pub spec fn Output.is_made_from(self, entries: [Entry]) -> Bool {
   match self {
-    :sound(recording) => recording.hits == performance.hits_for(entries)
+    :sound(recording) => performance.are_hits_for(recording.hits, entries)
     :chart(chart) =>
       identical(chart.entries, entries) and chart.performance.plays(chart.marimba, entries)
     :omitted(_, listed) => identical(listed, entries)

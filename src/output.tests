@@ -16,7 +16,7 @@ test "the saved list has each omitted note once, on either side of every cut" {
     is_near_cut = (at + 2) % notes_per_piece < 4 and at / notes_per_piece % 3 != 2
     Entry {
       note: Note { tick: i32(at), pitch: 60, part: :melody, beat: F64(at), line: 1 },
-      outcome: if is_near_cut { :no_bar } else { :struck(0, 0) },
+      outcome: if is_near_cut { :no_bar } else { :struck(0, 0, 60) },
     }
   })
 
@@ -28,7 +28,7 @@ test "the saved list has each omitted note once, on either side of every cut" {
 test "whatever fails, a file is either left as it was or replaced whole" {
   entries = List.filled_by(2 * notes_per_piece + 1, at => Entry {
     note: Note { tick: i32(at), pitch: 60, part: :melody, beat: 0.0, line: 1 },
-    outcome: if at % notes_per_piece == 0 { :no_bar } else { :struck(0, 0) },
+    outcome: if at % notes_per_piece == 0 { :no_bar } else { :struck(0, 0, 60) },
   })
 
   wording = Wording.plain(machine.parse("rail r length 9\narm a width 1 speed 1 delay 0"))

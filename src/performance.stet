@@ -30,7 +30,7 @@ spec fn Track.plays(self, index: Int, entries: [Entry]) -> Bool {
 }
 
 spec fn firings_for(rail: Rail, index: Int, entry: Entry) -> [Firing] {
-  :struck(on, arm) = entry.outcome else return []
+  :struck(on, arm, _) = entry.outcome else return []
   if on != index { return [] }
   [Firing { tick: i32(entry.note.tick - rules.delay(rail, arm)), arm, part: entry.note.part }]
 }
@@ -60,7 +60,7 @@ fn Track.new(rail: Rail, index: Size, entries: [Entry]) -> Track {
   claim identical(result.motion.rail, rail) and result.plays(index, entries)
 
   positions = rail.positions_by_pitch()
-  count = entries.count(entry => entry.outcome is :struck(on, _) and on == index)
+  count = entries.count(entry => entry.outcome is :struck(on, _, _) and on == index)
   var strikes = List<Strike>(), firings = List<Firing>()
   strikes.reserve(count)
   firings.reserve(count)
@@ -74,8 +74,8 @@ fn Track.new(rail: Rail, index: Size, entries: [Entry]) -> Track {
       if entries[done].strike_on(rail, index) is some(strike) { strikes.has(strike) }
     }
 
-    if entry.outcome is :struck(on, arm) and on == index {
-      note = entry.note
+    if entry.outcome is :struck(on, arm, _) and on == index {
+      note = entry.hit()
       position = positions[note.pitch] else panic("a note lost its bar")
       strikes.push(Strike { target: Target(note.tick, position), arm })
       firings.push(Firing { tick: i32(note.tick - rail.arms[arm].delay), arm, part: note.part })
@@ -86,38 +86,40 @@ fn Track.new(rail: Rail, index: Size, entries: [Entry]) -> Track {
   Track { motion: Motion(rail, strikes), firings }
 }
 
-// A hit for each note that the plan calls struck, with its tick, pitch and part.
-pub spec fn hits_for(entries: [Entry]) -> List<Hit> {
-  entries
-    .filter(entry => entry.outcome is :struck(_, _))
-    .map(entry => Hit { tick: entry.note.tick, pitch: entry.note.pitch, part: entry.note.part })
+// A hit for each note that the plan calls struck, with its tick, its part and the pitch that's
+// struck.
+pub spec fn are_hits_for(hits: [Hit], entries: [Entry]) -> Bool {
+  is_permutation(
+    hits,
+    entries.filter(entry => entry.outcome is :struck(_, _, _)).map(entry => entry.hit()),
+  )
 }
 
+// Returns them in order of time, and then of pitch.
 pub fn planned_hits(entries: [Entry]) -> List<Hit> {
-  claim result == hits_for(entries)
+  claim are_hits_for(result, entries)
 
   var hits = List<Hit>()
   hits.reserve(entries.size)
   for entry in entries {
-    if entry.is_struck() { hits.push(entry.note.hit()) }
+    if entry.is_struck() { hits.push(entry.hit()) }
   }
 
+  // A moved note may have passed others on its tick.
+  if entries.any(entry => entry.is_moved()) { hits.sort_by(hit => (hit.tick, hit.pitch)) }
   hits
 }
 
 // Stops the program unless the hammers hit just the notes that are planned, each on its tick.
 pub fn Performance.check(self, entries: [Entry]) {
+  planned = planned_hits(entries)
   var passed = 0
   @run(hit => {
-    while entries.get(passed) is some(entry) and not entry.is_struck() { passed += 1 }
-    if entries.get(passed)?.note.hit() != hit {
-      panic("the hammers didn't play the plan at tick {hit.tick}")
-    }
-
+    if planned.get(passed) != hit { panic("the hammers didn't play the plan at tick {hit.tick}") }
     passed += 1
   })
 
-  if entries[passed..].any(entry => entry.is_struck()) { panic("the hammers stopped too soon") }
+  if passed < planned.size { panic("the hammers stopped too soon") }
 }
 
 // Plays the piece through, and calls `listen` with each hit, in order of time and then of pitch.

@@ -46,7 +46,7 @@ test "each note is heard on its tick or is omitted, and nothing else is heard" (
   var struck = 0
   for index, note in notes {
     is_heard = hits.has(Hit { tick: note.tick, pitch: note.pitch, part: note.part })
-    expect is_heard == (entries[index].outcome is :struck(_, _))
+    expect is_heard == (entries[index].outcome is :struck(_, _, _))
     struck += Int(is_heard)
   }
 
@@ -112,4 +112,26 @@ test "so does a hammer that's never fired, or a hit that isn't in the plan" {
   }
 
   expect tasks.isolated(() => performance.check(entries)) fails tasks.StopReport { .. }
+}
+
+test "a moved note is hit at its new pitch, even if that passes another on its tick" {
+  marimba = machine.parse("""
+    rail r length 900
+    arm a width 9 speed 900 delay 5
+    arm b width 9 speed 900 delay 5
+    bar E4 at 0
+    bar C5 at 900
+    """)
+  notes = score.parse("tempo 60\naccompaniment 1 1 C4\nmelody 1 1 E4")
+  entries = [
+    Entry { note: notes[0], outcome: :struck(0, 1, 72) },
+    Entry { note: notes[1], outcome: :struck(0, 0, 64) },
+  ]
+
+  performance = Performance(marimba, entries)
+  performance.check(entries)
+  expect all_hits(performance) == [
+    Hit { tick: 1000, pitch: 64, part: :melody },
+    Hit { tick: 1000, pitch: 72, part: :accompaniment },
+  ]
 }

@@ -140,7 +140,7 @@ fn note_mark(marimba: Machine, panels: [Panel], entry: Entry) -> Html {
   note = entry.note
   radius = dot_radius(note.part)
   x = match entry.outcome {
-    :struck(rail, arm) => return """
+    :struck(rail, arm, _) => return """
       <circle cx="{px(panels[rail].x(position_of(marimba.rails[rail], note)))}" cy="{px(y(note.tick))}" r="{radius}" fill="{color(arm)}"><title>{describe(note)}</title></circle>
       """
     :no_bar => left_margin - 14.0
@@ -169,10 +169,10 @@ pub fn omitted_list(marimba: Machine, entries: [Entry]) -> Text {
 }
 
 fn why_omitted(marimba: Machine, entry: Entry) -> Text? {
-  claim (result is none) == (entry.outcome is :struck(_, _))
+  claim (result is none) == (entry.outcome is :struck(_, _, _))
 
   match entry.outcome {
-    :struck(_, _) => none
+    :struck(_, _, _) => none
     :no_bar => "the machine has no such bar"
     :out_of_range(rail) => "rail {marimba.rails[rail].name} is too short for any arm to get there"
     :blocked(rail, obstacle) => describe_obstacle(marimba.rails[rail], obstacle)

@@ -18,7 +18,7 @@ import ./timeline { Timeline }
 pub data Obstacle { arm: u8, note: Hit, shortfall: u32 }
 
 pub type Outcome =
-  | struck(rail: u32, arm: u8)
+  | struck(rail: u32, arm: u8, pitch: SmallPitch)  // A moved note's pitch isn't the written one.
   | no_bar
   | out_of_range(rail: u32)  // An arm could only get there by pushing another off the rail.
   | blocked(rail: u32, Obstacle)
@@ -26,20 +26,29 @@ pub type Outcome =
 
 pub data Entry { note: Note, outcome: Outcome }
 
-pub fn Entry.is_struck(self) -> Bool { @outcome is :struck(_, _) }
+pub fn Entry.is_struck(self) -> Bool { @outcome is :struck(_, _, _) }
+
+// The pitch that's struck, or the written one if the note is omitted.
+pub fn Entry.pitch(self) -> SmallPitch {
+  if @outcome is :struck(_, _, struck) { struck } else { @note.pitch }
+}
+
+pub fn Entry.is_moved(self) -> Bool { @pitch() != @note.pitch }
+
+pub fn Entry.hit(self) -> Hit { Hit { tick: @note.tick, pitch: @pitch(), part: @note.part } }
 
 // The strike that an entry asks of a rail, if it's struck there.
 pub spec fn Entry.strike_on(self, rail: Rail, index: Int) -> Strike? {
-  :struck(on, arm) = @outcome else return none
+  :struck(on, arm, struck) = @outcome else return none
   if on != index { return none }
-  Strike { target: Target { tick: @note.tick, position: i32(try rail.bar_for(@note.pitch)) }, arm }
+  Strike { target: Target { tick: @note.tick, position: i32(try rail.bar_for(struck)) }, arm }
 }
 
 // Each struck note has a bar under its rail, in its arm's range. A rail's strikes are in order of
 // time, and no two of them clash.
 pub spec fn can_be_played(marimba: Machine, entries: [Entry]) -> Bool {
   (every entry in entries {
-    if entry.outcome is :struck(on, _) {
+    if entry.outcome is :struck(on, _, _) {
       marimba.rails.get(on) is some(rail)
         and entry.strike_on(rail, on) is some(strike)
         and rules.is_in_range(rail, strike)
@@ -76,7 +85,7 @@ spec fn outcomes_on(rail: Rail, entries: [Entry]) -> List<Outcome> {
 }
 
 spec fn arms_of(outcomes: [Outcome]) -> List<u8?> {
-  outcomes.map(outcome => if outcome is :struck(_, arm) { some(arm) } else { none })
+  outcomes.map(outcome => if outcome is :struck(_, arm, _) { some(arm) } else { none })
 }
 
 // What's said of a note on a rail is so.
@@ -91,7 +100,7 @@ spec fn is_true(
   is_melody = requests.get(note)?.part == :melody
   rivals = if is_melody { melody_of(requests, arms) } else { arms }
   match outcome {
-    :struck(on, _) => on == index
+    :struck(on, _, _) => on == index
     :no_bar => false
     :out_of_range(on) => on == index
       and every arm in 0..max_arms { not can_reach(rail, requests, note, arm) }
@@ -308,7 +317,7 @@ fn Played.outcome(
   spec requests = @notes.requests
   proved require note < @arms.size, @arms[note] is not none or @has_excuse(note)
   claim match result {
-    :struck(on, arm) => on == rail and @arms[note] == arm
+    :struck(on, arm, _) => on == rail and @arms[note] == arm
     :no_bar => false
     :out_of_range(on) => on == rail
       and @arms[note] is none
@@ -319,7 +328,7 @@ fn Played.outcome(
       and (requests[note].part is :accompaniment or obstacle.note.part is :melody)
   }
 
-  if @arms[note] is some(arm) { return :struck(rail, arm) }
+  if @arms[note] is some(arm) { return :struck(rail, arm, pitches[note]) }
   miss = @nearest_miss(note) else return :out_of_range(rail)
   other = @notes.requests[miss.other]
   obstacle = Obstacle {

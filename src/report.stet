@@ -24,7 +24,7 @@ pub fn Wording.plain(marimba: Machine) -> Wording { Wording(marimba, words => wo
 
 // One line for each note that isn't struck, in order, and nothing else.
 pub spec fn Wording.lines_for(self, entries: [Entry]) -> [u8] {
-  entries.flat_map(entry => if entry.outcome is :struck(_, _) { [] } else { @line(entry).bytes })
+  entries.flat_map(entry => if entry.outcome is :struck(_, _, _) { [] } else { @line(entry).bytes })
 }
 
 pub fn Wording.omitted_list(self, entries: [Entry]) -> Text {
@@ -50,10 +50,10 @@ fn Wording.line(self, entry: Entry) -> Text {
 
 // Appends a colon and why the note is omitted, or nothing if it's struck.
 pub fn Wording.add_reason(self, edit out: Text, entry: Entry) {
-  claim (out.size == old out.size) == (entry.outcome is :struck(_, _))
+  claim (out.size == old out.size) == (entry.outcome is :struck(_, _, _))
 
   match entry.outcome {
-    :struck(_, _) => {}
+    :struck(_, _, _) => {}
     :no_bar => out.add(": the machine has no such bar")
     :out_of_range(rail) => out.add(": {@rails[rail].too_short}")
     :blocked(rail, obstacle) => add_obstacle(edit out, @rails[rail], obstacle)

@@ -101,7 +101,7 @@ proof fn rail_plans_can_be_played(marimba: Machine, notes: [Note], entries: [Ent
 
 spec fn is_in_range_on(rail: Rail, index: Int, entry: Entry) -> Bool {
   entry.outcome is not :no_bar
-    and if entry.outcome is :struck(on, _) {
+    and if entry.outcome is :struck(on, _, _) {
       on == index
         and entry.strike_on(rail, index) is some(strike)
         and rules.is_in_range(rail, strike)
