@@ -24,11 +24,12 @@ const seconds_between_bar_names = 4
 const arm_colors: List<Text> = ["#2a6fbb", "#d98a00", "#1d9a6c", "#8b5cc7", "#0e9cb0", "#8a6642"]
 
 // A cross is larger than a dot, so that it's easy to find. `corner` is in tenths of a pixel.
-data Mark { radius: Str, cross: Str, corner: Int }
+// A diamond is a square that's turned, and `half_side` is in pixels.
+data Mark { radius: Str, cross: Str, corner: Int, half_side: Size }
 
 table mark(part: Part) -> Mark {
-  :melody        => Mark { radius: "4.5", cross: "l13,13 m0,-13 l-13,13", corner: 65 }
-  :accompaniment => Mark { radius: "2.5", cross: "l9,9 m0,-9 l-9,9", corner: 45 }
+  :melody        => Mark { radius: "4.5", cross: "l13,13 m0,-13 l-13,13", corner: 65, half_side: 5 }
+  :accompaniment => Mark { radius: "2.5", cross: "l9,9 m0,-9 l-9,9", corner: 45, half_side: 3 }
 }
 
 // Where a rail's position 0 is on the page, and the pixels for each micrometer from there.
@@ -125,6 +126,12 @@ pub fn Chart.new(
     <text x="{px(left_margin)}" y="24">Large marks are melody. Red crosses are omitted notes: point at one to see why.</text>
 
     """)
+  if entries.any(entry => entry.fate() is :moved) {
+    chart.add_fixed("""
+      <text x="{px(left_margin)}" y="39">Diamonds are notes moved by octaves, at their new bars: point at one to see both pitches.</text>
+      """)
+  }
+
   for index, rail in marimba.rails {
     chart.add_rail(index)
     for arm in 0..rail.arms.size { chart.add_arm(index, arm) }
@@ -272,11 +279,11 @@ fn Chart.draw_marks(self, edit out: Text, run: Run) {
   }
 
   for entry in @entries[run.first..run.end] {
-    x = x_by_pitch[entry.note.pitch]
-    if entry.outcome is :struck(_, arm, _) {
-      draw_dot(edit out, entry.note, x, arm)
-    } else {
-      @draw_cross(edit out, entry, x)
+    x = x_by_pitch[entry.pitch()]
+    match entry.outcome {
+      :struck(_, arm, _) if entry.fate() is :moved => @draw_diamond(edit out, entry, x, arm)
+      :struck(_, arm, _) => draw_dot(edit out, entry.note, x, arm)
+      else => @draw_cross(edit out, entry, x)
     }
   }
 }
@@ -289,6 +296,20 @@ fn draw_dot(edit out: Text, note: Note, x: F64, arm: Size) {
   out.add("\" r=\"{mark(note.part).radius}\" fill=\"{color(arm)}\"><title>")
   report.describe(edit out, note)
   out.add("</title></circle>")
+}
+
+fn Chart.draw_diamond(self, edit out: Text, entry: Entry, x: F64, arm: Size) {
+  half = mark(entry.note.part).half_side
+  out.add(`<rect transform="translate(`)
+  add_one_place(edit out, x)
+  out.push(' ')
+  add_tenths(edit out, tenths_down(entry.note.tick))
+  out.add("""
+    ) rotate(45)" x="-{half}" y="-{half}" width="{2 * half}" height="{2 * half}" fill="{color(arm)}" stroke="#000"><title>
+    """)
+  report.describe(edit out, entry.note)
+  @wording.add_reason(edit out, entry)
+  out.add("</title></rect>")
 }
 
 fn Chart.draw_cross(self, edit out: Text, entry: Entry, x: F64) {

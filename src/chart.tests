@@ -39,12 +39,22 @@ test "each omitted note is a cross that gives its reason" {
   expect svg.contains("melody E4 (line 2, beat 1): the machine has no such bar</title>")
 }
 
+test "a moved note is a diamond at its new bar, which the chart explains" {
+  marimba = machine.parse(one_arm)
+  entries = [Entry { note: score.parse("tempo 60\nmelody 1 1 D6")[0], outcome: :struck(0, 0, 62) }]
+  svg = whole_file(Chart(marimba, entries, Performance(marimba, entries), 1000))
+  expect svg.count("<circle") == 0 and svg.count("<path") == 0
+  expect svg.contains(`<rect transform="translate(510.0 310.0) rotate(45)"`)
+  expect svg.contains("melody D6 (line 2, beat 1): moved to D4, on &lt;front&gt;/a&amp;b</title>")
+  expect svg.contains("Diamonds are") and not chart_of("melody 1 1 D6").contains("Diamonds")
+}
+
 test "names are escaped, and an empty score still has a chart" {
   svg = chart_of("")
   expect svg.contains(">&lt;front&gt;</text>") and svg.contains(">a&amp;b</text>")
 }
 
-test "the chart and the list are those of the plain code, however they're divided up" (seed: u32) {
+test "the chart and the lists are those of the plain code, however they're divided up" (seed: u32) {
   var rng = random.new(seed)
   marimba = Machine { rails: [samples.any_rail(edit rng, 60), samples.any_rail(edit rng, 80)] }
   var text = "tempo {20 + rng.below(400)}"
@@ -65,7 +75,9 @@ test "the chart and the list are those of the plain code, however they're divide
   last_note = notes[notes.size - 1].tick
   expect whole_file(Chart(marimba, entries, performance, last_note, 1 + rng.below(5)))
     == plain_text.draw(marimba, entries, performance, last_note)
-  expect Wording.plain(marimba).omitted_list(entries) == plain_text.omitted_list(marimba, entries)
+  wording = Wording.plain(marimba)
+  expect wording.list(:omitted, entries) == plain_text.omitted_list(marimba, entries)
+  expect wording.list(:moved, entries) == plain_text.moved_list(marimba, entries)
 }
 
 test "tenths of a pixel are rounded as floats are" (tick: Tick) {

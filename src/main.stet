@@ -14,7 +14,8 @@ import ./recording { Recording }
 import ./report
 import ./score { Tick }
 
-// Plans a score for a mechanical marimba, and writes sound.wav, motion.svg and omitted.txt.
+// Plans a score for a mechanical marimba, and writes sound.wav, motion.svg, omitted.txt and
+// moved.txt.
 data Options {
   machine: cli.File,       // the rails, arms and bars
   score: cli.File,         // the notes
@@ -69,9 +70,10 @@ fn run(options: Options) {
       and io.is_same_file(path, options.score.path()) returned false
   }
 
-  // A run that succeeds has saved the list.
+  // A run that succeeds has saved both lists.
   claim if succeeds {
-    any output.save(_, saved) returned _ { saved is :omitted(_, _) }
+    (any output.save(_, saved) returned _ { saved is :list(_, :omitted, _) })
+      and any output.save(_, saved) returned _ { saved is :list(_, :moved, _) }
   }
 
   machine_path = options.machine.path()
@@ -84,9 +86,11 @@ fn run(options: Options) {
   folder = options.folder.path()
   sound_path: Path = "{folder}/sound.wav"
   chart_path: Path = "{folder}/motion.svg"
-  list_path: Path = "{folder}/omitted.txt"
+  omitted_path: Path = "{folder}/omitted.txt"
+  moved_path: Path = "{folder}/moved.txt"
+  wording = report.Wording.plain(marimba)
   {
-    for path in [sound_path, chart_path, list_path] {
+    for path in [sound_path, chart_path, omitted_path, moved_path] {
       if io.is_same_file(path, machine_path) or io.is_same_file(path, score_path) {
         fail Failure.bad_input("{path} is an input, so choose another folder")
       }
@@ -95,7 +99,8 @@ fn run(options: Options) {
     io.make_folders(folder)
     output.save(sound_path, :sound(sound))
     output.save(chart_path, :chart(Chart(marimba, entries, played, last_note)))
-    output.save(list_path, :omitted(report.Wording.plain(marimba), entries))
+    output.save(omitted_path, :list(wording, :omitted, entries))
+    output.save(moved_path, :list(wording, :moved, entries))
   } catch io.Error(e) {
     fail Failure.write_failed(e.unquoted())
   }

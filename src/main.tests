@@ -35,6 +35,7 @@ test "a score is planned, and its omitted notes are listed" with scenarios {
 
     expect read_file_bytes("out/sound.wav")?.size == 44 + (300 + 4000) * 96
     expect read_file("out/motion.svg")?.count("<circle") == 2
+    expect read_file("out/moved.txt") == ""
     expect read_file("out/omitted.txt") == """
       0:00.100 accompaniment D4 (line 3, beat 1): front/solo needs 20 ms more between this and melody C4 at 0:00.000
       0:00.200 accompaniment C4 (line 3, beat 2): front/solo needs 120 ms more between this and melody D4 at 0:00.200
@@ -46,7 +47,7 @@ test "a score is planned, and its omitted notes are listed" with scenarios {
 
 test "an input is never overwritten" with scenarios {
   with_tool(() => {
-    name = each("sound.wav", "motion.svg", "omitted.txt")
+    name = each("sound.wav", "motion.svg", "omitted.txt", "moved.txt")
     (text, command) = each((small_score, "machine {name} ."), (small_machine, "{name} score ."))
     write_file(name, text)
     expect run_command(command) == refusal("./{name} is an input, so choose another folder")

@@ -3,11 +3,11 @@ import file_changes
 import parallel { Limits, Step }
 import ./chart { Chart }
 import ./performance
-import ./plan { Entry }
+import ./plan { Entry, Fate }
 import ./recording { Recording }
 import ./report { Wording }
 
-pub type Output = sound(read Recording) | chart(read Chart) | omitted(read Wording, [Entry])
+pub type Output = sound(read Recording) | chart(read Chart) | list(read Wording, Fate, [Entry])
 
 // The sound has just the notes that are struck, and the chart has paths that play them.
 pub spec fn Output.is_made_from(self, entries: [Entry]) -> Bool {
@@ -15,7 +15,7 @@ pub spec fn Output.is_made_from(self, entries: [Entry]) -> Bool {
     :sound(recording) => performance.are_hits_for(recording.hits, entries)
     :chart(chart) =>
       identical(chart.entries, entries) and chart.performance.plays(chart.marimba, entries)
-    :omitted(_, listed) => identical(listed, entries)
+    :list(_, _, listed) => identical(listed, entries)
   }
 }
 
@@ -26,7 +26,7 @@ fn Output.piece_count(self) -> Size {
   match self {
     :sound(recording) => recording.piece_count()
     :chart(chart) => chart.piece_count()
-    :omitted(_, entries) => entries.size.ceil_div(notes_per_piece)
+    :list(_, _, entries) => entries.size.ceil_div(notes_per_piece)
   }
 }
 
@@ -34,31 +34,36 @@ fn Output.piece(self, index: Size) -> List<u8> {
   match self {
     :sound(recording) => recording.piece(index)
     :chart(chart) => chart.piece(index).into_bytes()
-    :omitted(wording, entries) =>
-      wording.omitted_list(entries.chunk_up_to(index, notes_per_piece)).into_bytes()
+    :list(wording, fate, entries) =>
+      wording.list(fate, entries.chunk_up_to(index, notes_per_piece)).into_bytes()
   }
 }
 
-// The list's pieces, joined in order, have one line for each omitted note and nothing else.
-pub proof fn pieces_make_the_list(wording: Wording, entries: [Entry], pieces: [List<u8>]) {
-  spec list = Output.omitted(wording, entries)
+// A list's pieces, joined in order, have one line for each note of its fate and nothing else.
+pub proof fn pieces_make_the_list(
+  wording: Wording,
+  fate: Fate,
+  entries: [Entry],
+  pieces: [List<u8>],
+) {
+  spec list = Output.list(wording, fate, entries)
 
   require pieces.size == list.piece_count()
   require every index, piece in pieces {
     list.piece(index) returns _ and list.piece(index) == piece
   }
 
-  claim pieces.flat_map(piece => piece) == wording.lines_for(entries)
+  claim pieces.flat_map(piece => piece) == wording.lines_for(fate, entries)
 
   prove every count in 0..=pieces.size {
     pieces[..count].flat_map(piece => piece)
-      == wording.lines_for(entries[..min(count * notes_per_piece, entries.size)])
+      == wording.lines_for(fate, entries[..min(count * notes_per_piece, entries.size)])
   } by {
     if count > 0 {
       (start, end) = ((count - 1) * notes_per_piece, min(count * notes_per_piece, entries.size))
-      prove pieces[count - 1] == wording.lines_for(entries[start..end])
-      prove wording.lines_for(entries[..end])
-        == wording.lines_for(entries[..start]) + wording.lines_for(entries[start..end])
+      prove pieces[count - 1] == wording.lines_for(fate, entries[start..end])
+      prove wording.lines_for(fate, entries[..end])
+        == wording.lines_for(fate, entries[..start]) + wording.lines_for(fate, entries[start..end])
     }
   }
 }

@@ -21,7 +21,7 @@ test "the saved list has each omitted note once, on either side of every cut" {
   })
 
   marimba = machine.parse("rail r length 9\narm a width 1 speed 1 delay 0")
-  save("list", :omitted(Wording.plain(marimba), entries))
+  save("list", :list(Wording.plain(marimba), :omitted, entries))
   expect io.read_text("list") == plain_text.omitted_list(marimba, entries)
 }
 
@@ -34,10 +34,10 @@ test "whatever fails, a file is either left as it was or replaced whole" {
   wording = Wording.plain(machine.parse("rail r length 9\narm a width 1 speed 1 delay 0"))
   io.save("list", "old")
   simulate(() => sim.with_crashes(() => {
-    save("list", :omitted(wording, entries)) catch _ {}
+    save("list", :list(wording, :omitted, entries)) catch _ {}
   }))
 
   Disk.restart(Sim.below(9))
   saved = io.read_text("list")
-  expect saved == wording.omitted_list(entries) or saved == "old"
+  expect saved == wording.list(:omitted, entries) or saved == "old"
 }

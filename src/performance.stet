@@ -106,7 +106,7 @@ pub fn planned_hits(entries: [Entry]) -> List<Hit> {
   }
 
   // A moved note may have passed others on its tick.
-  if entries.any(entry => entry.is_moved()) { hits.sort_by(hit => (hit.tick, hit.pitch)) }
+  if entries.any(entry => entry.fate() is :moved) { hits.sort_by(hit => (hit.tick, hit.pitch)) }
   hits
 }
 

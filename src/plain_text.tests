@@ -1,4 +1,4 @@
-// The chart and the list, written plainly. The real code has to give just the same text.
+// The chart and the lists, written plainly. The real code has to give just the same text.
 import markup
 import ./machine { Machine }
 import ./motion { Motion }
@@ -51,6 +51,12 @@ pub fn draw(marimba: Machine, entries: [Entry], performance: Performance, last_n
   height = y(seconds * ticks_per_second) + panel_gap
 
   var shapes = List<Html>()
+  if entries.any(entry => where_moved(marimba, entry) is not none) {
+    shapes.push("""
+      <text x="{px(left_margin)}" y="39">Diamonds are notes moved by octaves, at their new bars: point at one to see both pitches.</text>
+      """)
+  }
+
   for index, track in performance.tracks {
     draw_rail(edit shapes, panels[index], track.motion.rail, seconds)
     for arm in 0..track.motion.rail.arms.size {
@@ -139,6 +145,14 @@ fn position_of(rail: Rail, note: Note) -> Int {
 fn note_mark(marimba: Machine, panels: [Panel], entry: Entry) -> Html {
   note = entry.note
   radius = dot_radius(note.part)
+  if entry.outcome is :struck(rail, arm, struck) and where_moved(marimba, entry) is some(place) {
+    middle = panels[rail].x(position_of(marimba.rails[rail], Note { ..note, pitch: struck }))
+    half_side = radius + 0.5
+    return """
+      <rect transform="translate({px(middle)} {px(y(note.tick))}) rotate(45)" x="-{half_side}" y="-{half_side}" width="{2.0 * half_side}" height="{2.0 * half_side}" fill="{color(arm)}" stroke="#000"><title>{describe(note)}: {place}</title></rect>
+      """
+  }
+
   x = match entry.outcome {
     :struck(rail, arm, _) => return """
       <circle cx="{px(panels[rail].x(position_of(marimba.rails[rail], note)))}" cy="{px(y(note.tick))}" r="{radius}" fill="{color(arm)}"><title>{describe(note)}</title></circle>
@@ -166,6 +180,23 @@ pub fn omitted_list(marimba: Machine, entries: [Entry]) -> Text {
   }
 
   list
+}
+
+// Has a line for each note that's struck at another pitch than its own, in order of time.
+pub fn moved_list(marimba: Machine, entries: [Entry]) -> Text {
+  var list = ""
+  for entry in entries {
+    if where_moved(marimba, entry) is some(place) { list.add("{describe(entry.note)}: {place}\n") }
+  }
+
+  list
+}
+
+fn where_moved(marimba: Machine, entry: Entry) -> Text? {
+  :struck(index, arm, struck) = entry.outcome else return none
+  if struck == entry.note.pitch { return none }
+  rail = marimba.rails[index]
+  "moved to {pitch.name(struck)}, on {rail.name}/{rail.arms[arm].name}"
 }
 
 fn why_omitted(marimba: Machine, entry: Entry) -> Text? {

@@ -33,7 +33,12 @@ pub fn Entry.pitch(self) -> SmallPitch {
   if @outcome is :struck(_, _, struck) { struck } else { @note.pitch }
 }
 
-pub fn Entry.is_moved(self) -> Bool { @pitch() != @note.pitch }
+pub type Fate = as_written | moved | omitted
+
+pub fn Entry.fate(self) -> Fate {
+  :struck(_, _, struck) = @outcome else return :omitted
+  if struck == @note.pitch { :as_written } else { :moved }
+}
 
 pub fn Entry.hit(self) -> Hit { Hit { tick: @note.tick, pitch: @pitch(), part: @note.part } }
 

@@ -1,12 +1,12 @@
-// The list of omitted notes, and the summary of a run.
+// The lists of moved and omitted notes, and the summary of a run.
 import ./decimals { add_digit }
 import ./machine { Machine }
 import ./pitch
-import ./plan { Entry, Obstacle }
+import ./plan { Entry, Fate, Obstacle }
 import ./score { Note, Part, ticks_per_second }
 
 // The words of a reason that come from a rail's names.
-data RailWords { too_short: Text, arm_needs: List<Text> }
+data RailWords { too_short: Text, arms: List<Text> }
 
 // The words that may need escaping, which is done just once.
 pub type Wording { rails: List<RailWords>, gave_up: Text }
@@ -14,7 +14,7 @@ pub type Wording { rails: List<RailWords>, gave_up: Text }
 pub fn Wording.new(marimba: Machine, escape: fn(Str) -> Text) -> Wording {
   rails = marimba.rails.map(rail => RailWords {
     too_short: escape("rail {rail.name} is too short for any arm to get there"),
-    arm_needs: rail.arms.map(arm => escape("{rail.name}/{arm.name} needs ")),
+    arms: rail.arms.map(arm => escape("{rail.name}/{arm.name}")),
   })
 
   Wording { rails, gave_up: escape(" (other choices of arms weren't all tried)") }
@@ -22,17 +22,17 @@ pub fn Wording.new(marimba: Machine, escape: fn(Str) -> Text) -> Wording {
 
 pub fn Wording.plain(marimba: Machine) -> Wording { Wording(marimba, words => words) }
 
-// One line for each note that isn't struck, in order, and nothing else.
-pub spec fn Wording.lines_for(self, entries: [Entry]) -> [u8] {
-  entries.flat_map(entry => if entry.outcome is :struck(_, _, _) { [] } else { @line(entry).bytes })
+// One line for each note that has this fate, in order, and nothing else.
+pub spec fn Wording.lines_for(self, fate: Fate, entries: [Entry]) -> [u8] {
+  entries.flat_map(entry => if entry.fate() == fate { @line(entry).bytes } else { [] })
 }
 
-pub fn Wording.omitted_list(self, entries: [Entry]) -> Text {
-  claim result == @lines_for(entries)
+pub fn Wording.list(self, fate: Fate, entries: [Entry]) -> Text {
+  claim result == @lines_for(fate, entries)
 
   var list = ""
   for entry in entries {
-    if not entry.is_struck() { list.add(@line(entry)) }
+    if entry.fate() == fate { list.add(@line(entry)) }
   }
 
   list
@@ -48,12 +48,14 @@ fn Wording.line(self, entry: Entry) -> Text {
   line
 }
 
-// Appends a colon and why the note is omitted, or nothing if it's struck.
+// Appends a colon and why the note is omitted or where it's moved, or nothing if it's as written.
 pub fn Wording.add_reason(self, edit out: Text, entry: Entry) {
-  claim (out.size == old out.size) == (entry.outcome is :struck(_, _, _))
+  claim (out.size == old out.size) == (entry.fate() is :as_written)
 
   match entry.outcome {
-    :struck(_, _, _) => {}
+    :struck(rail, arm, struck) => if entry.fate() is :moved {
+      out.add(": moved to {pitch.name(struck)}, on {@rails[rail].arms[arm]}")
+    }
     :no_bar => out.add(": the machine has no such bar")
     :out_of_range(rail) => out.add(": {@rails[rail].too_short}")
     :blocked(rail, obstacle) => add_obstacle(edit out, @rails[rail], obstacle)
@@ -73,7 +75,7 @@ pub fn describe(edit out: Text, note: Note) {
 
 fn add_obstacle(edit out: Text, words: RailWords, obstacle: Obstacle) {
   other = obstacle.note
-  out.add(": {words.arm_needs[obstacle.arm]}{obstacle.shortfall} ms more between this and ")
+  out.add(": {words.arms[obstacle.arm]} needs {obstacle.shortfall} ms more between this and ")
   out.add("{other.part.name} {pitch.name(other.pitch)} at ")
   add_timestamp(edit out, other.tick)
 }

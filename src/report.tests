@@ -15,7 +15,8 @@ const two_arms = """
 // A beat is a tick.
 fn omitted(phrases: Str) -> Text {
   marimba = machine.parse(two_arms)
-  Wording.plain(marimba).omitted_list(plan.make(marimba, score.parse("tempo 60000\n{phrases}"), 8))
+  Wording.plain(marimba)
+    .list(:omitted, plan.make(marimba, score.parse("tempo 60000\n{phrases}"), 8))
 }
 
 test "a note that no arm can ever play" {
