@@ -5,6 +5,23 @@ import ./mechanics { Target, each_arm }
 import ./model
 import ./samples
 
+// Plans a rail's melody and then its accompaniment, as a score's first two passes do.
+pub fn arrange(
+  mechanics: Mechanics,
+  requests: [Request],
+  width: Width,
+  effort: Effort = Effort {},
+) -> Arrangement {
+  notes = indexes_where(requests.size, note => requests[note].part is :melody)
+  alone = arrange_alone(mechanics, notes.map(note => requests[note]), width, effort.melody)
+  var is_pinned = List.filled(requests.size, false)
+  for at, note in notes { is_pinned[note] = alone.is_pinned[at] }
+
+  melody = spread(alone.arms, notes, requests.size)
+  arms = accompany(mechanics, requests, melody, is_pinned, width, effort.accompaniment)
+  Arrangement { arms, undecided: alone.undecided.map(at => notes[at]), is_pinned }
+}
+
 fn played_melody(requests: [Request], arms: Assignment) -> List<Strike> {
   melody_arms: Assignment = List.filled_by(arms.size, note => {
     if requests[note].part is :melody { arms[note] } else { none }

@@ -1,16 +1,17 @@
 // Plans a score on a whole machine, and finds out why each omitted note is omitted.
-part proofs/plan
-
 import parallel
-import ./arrange { Effort, melody_of }
+import ./arrange { Effort }
 import ./beam { Assignment, Request, Width }
+import ./draft
 import ./machine { Machine }
 import ./mechanics { ArmSet, Mechanics, Strike, Target, only }
+import ./passes
 import ./pitch { SmallPitch }
 import ./plans { arm_at, can_reach, has_no_room, is_plan }
 import ./rail { Rail, max_arms }
 import ./rules
 import ./score { Hit, Note }
+import ./slots { Slot, is_under }
 import ./timeline { Timeline }
 
 // The arm that comes nearest to playing a note, the played note that's most in its way, and how
@@ -72,64 +73,41 @@ pub spec fn never_clash(rail: Rail, index: Int, entries: [Entry]) -> Bool {
   }
 }
 
-spec fn is_under(rail: Rail, note: Note) -> Bool { rail.bar_for(note.pitch) is not none }
-
-spec fn request_for(rail: Rail, note: Note) -> Request {
-  Request {
-    target: Target { tick: note.tick, position: i32(rail.bar_for(note.pitch) else 0) },
-    part: note.part,
-  }
+// An entry in the terms of src/slots.stet. It isn't pinned, so it could go to another arm.
+pub spec fn Entry.slot(self) -> Slot {
+  :struck(_, arm, _) = @outcome else return Slot { hit: @hit() }
+  Slot { hit: @hit(), status: :struck(arm, false) }
 }
 
-spec fn requests_on(rail: Rail, notes: [Note]) -> List<Request> {
-  notes.filter(note => is_under(rail, note)).map(note => request_for(rail, note))
-}
+pub spec fn slots_of(entries: [Entry]) -> List<Slot> { entries.map(entry => entry.slot()) }
 
-spec fn outcomes_on(rail: Rail, entries: [Entry]) -> List<Outcome> {
-  entries.filter(entry => is_under(rail, entry.note)).map(entry => entry.outcome)
-}
-
-spec fn arms_of(outcomes: [Outcome]) -> List<u8?> {
-  outcomes.map(outcome => if outcome is :struck(_, arm, _) { some(arm) } else { none })
-}
-
-// What's said of a note on a rail is so.
-spec fn is_true(
-  rail: Rail,
-  index: Int,
-  requests: [Request],
-  arms: [u8?],
-  note: Int,
-  outcome: Outcome,
-) -> Bool {
-  is_melody = requests.get(note)?.part == :melody
-  rivals = if is_melody { melody_of(requests, arms) } else { arms }
-  match outcome {
-    :struck(on, _, _) => on == index
-    :no_bar => false
-    :out_of_range(on) => on == index
-      and every arm in 0..max_arms { not can_reach(rail, requests, note, arm) }
-    :blocked(on, obstacle) | :undecided(on, obstacle) => on == index
-      and plans.is_blocked(rail, requests, rivals, note)
-      and if is_melody {
+// What's said of a note is so.
+spec fn is_true(marimba: Machine, entries: [Entry], at: Int) -> Bool {
+  entry = entries.get(at) else return false
+  (hit, rivals) = (entry.hit(), slots.rivals(slots_of(entries), at))
+  match entry.outcome {
+    :struck(on, _, _) => marimba.rails.get(on) is some(rail) and is_under(rail, hit)
+    :no_bar => not slots.has_bar(marimba, hit)
+    :out_of_range(on) => marimba.rails.get(on) is some(rail)
+      and is_under(rail, hit)
+      and every arm in 0..max_arms { not slots.can_reach(rail, hit, arm) }
+    :blocked(on, obstacle) | :undecided(on, obstacle) => marimba.rails.get(on) is some(rail)
+      and is_under(rail, hit)
+      and slots.is_blocked(rail, rivals, hit)
+      and if hit.part is :melody {
         obstacle.note.part is :melody
-          and (outcome is :undecided(_, _) or has_no_room(rail, requests, :melody, rivals, note))
+          and (entry.outcome is :undecided(_, _) or slots.has_no_room(rail, rivals, hit))
       }
   }
 }
 
-spec fn is_rail_plan(rail: Rail, index: Int, requests: [Request], outcomes: [Outcome]) -> Bool {
-  plans.is_in_order(requests)
-    and is_plan(rail, requests, arms_of(outcomes))
-    and every note, outcome in outcomes {
-      is_true(rail, index, requests, arms_of(outcomes), note, outcome)
-    }
-}
-
-const effort = Effort {}
-
 // Returns what becomes of each note. The notes have to be in order of time.
-pub fn make(marimba: Machine, notes: [Note], width: Width) -> List<Entry> {
+pub fn make(
+  marimba: Machine,
+  notes: [Note],
+  width: Width,
+  effort: Effort = Effort {},
+) -> List<Entry> {
   proved require marimba.has_separate_rails()
 
   // No note is lost, added or changed.
@@ -139,37 +117,9 @@ pub fn make(marimba: Machine, notes: [Note], width: Width) -> List<Entry> {
   claim can_be_played(marimba, result)
 
   // The reasons for omitting notes are true.
-  claim every entry in result {
-    (entry.outcome is :no_bar) == every rail in marimba.rails { not is_under(rail, entry.note) }
-  }
+  claim every at in 0..notes.size { is_true(marimba, result, at) }
 
-  claim every index, rail in marimba.rails {
-    is_rail_plan(rail, index, requests_on(rail, notes), outcomes_on(rail, result))
-  }
-
-  // Which melody notes are struck is settled by code that's shown only the melody.
-  claim every rail in marimba.rails {
-    requests = requests_on(rail, notes)
-    arrange.plays_same_melody(
-      requests,
-      arms_of(outcomes_on(rail, result)),
-      arrange.arrange_alone(
-        Mechanics(rail),
-        requests.filter(request => request.part is :melody),
-        width,
-        effort.melody,
-      ).arms,
-    )
-  }
-
-  // Each bar lies under one rail, so the rails have nothing to agree on.
-  by_rail = parallel.filled_by(marimba.rails.size, index => {
-    plan_rail(marimba.rails[index], u32(index), notes, width)
-  })
-
-  entries = gather(marimba, notes, by_rail)
-  proof rail_plans_can_be_played(marimba, notes, entries)
-  entries
+  explain(marimba, notes, draft.make(marimba, notes, width, effort))
 }
 
 // The same melody notes are struck with the accompaniment as without it.
@@ -187,101 +137,32 @@ pub proof fn accompaniment_costs_no_melody(
 
   claim make(marimba, notes, width)[at].is_struck()
     == make(marimba, melody, width)[place].is_struck()
-
-  (together, apart) = (make(marimba, notes, width), make(marimba, melody, width))
-  melody_place_is_right(notes, at)
-  if marimba.rails.find_where(rail => is_under(rail, notes[at])) is some(index) {
-    rail = marimba.rails[index]
-    melody_has_same_requests(rail, notes, at)
-    place_is_right(rail, notes, together, at)
-    place_is_right(rail, melody, apart, place)
-    prove together[at].is_struck()
-      == (arm_at(arms_of(outcomes_on(rail, together)), place_on(rail, notes, at)) >= 0)
-    prove apart[place].is_struck()
-      == (arm_at(arms_of(outcomes_on(rail, apart)), place_on(rail, melody, place)) >= 0)
-  }
 }
 
-// Puts the rails' outcomes back in the order of the notes.
-fn gather(marimba: Machine, notes: [Note], by_rail: [List<Outcome>]) -> List<Entry> {
-  proved require marimba.has_separate_rails(), by_rail.size == marimba.rails.size
-  claim has_notes(result, notes)
-  claim every entry in result {
-    entry.outcome is :no_bar or any rail in marimba.rails { is_under(rail, entry.note) }
-  }
+fn explain(marimba: Machine, notes: [Note], planned: [Slot]) -> List<Entry> {
+  by_rail = parallel.filled_by(marimba.rails.size, index => {
+    rail = marimba.rails[index]
+    chosen = passes.notes_on(rail, planned)
+    (chosen, explain_rail(rail, u32(index), chosen.map(note => planned[note])))
+  })
 
-  claim every index, rail in marimba.rails {
-    outcomes_on(rail, result).is_prefix_of(by_rail[index])
-      and outcomes_on(rail, result).size == requests_on(rail, notes).size
-  }
-
-  rail_of = List.filled_by(
-    pitch.count,
-    tuning => marimba.rails.find_where(rail => rail.bars.any(bar => bar.pitch == tuning)),
-  )
-  var taken = List.filled(by_rail.size, 0), entries = List<Entry>()
-  entries.reserve(notes.size)
-  for at, note in notes {
-    invariant every index, rail in marimba.rails {
-      0 <= taken[index] <= by_rail[index].size
-        and outcomes_on(rail, entries) == by_rail[index][..taken[index]]
-        and taken[index] == requests_on(rail, notes[..at]).size
-    }
-
-    var outcome = Outcome.no_bar
-    if rail_of[note.pitch] is some(rail) {
-      outcome = by_rail[rail][taken[rail]]
-      taken[rail] += 1
-    }
-
-    entries.push(Entry { note, outcome })
+  var entries = notes.map(note => Entry { note, outcome: :no_bar })
+  for (chosen, outcomes) in by_rail {
+    for at, note in chosen { entries[note].outcome = outcomes[at] }
   }
 
   entries
 }
 
-// Returns an outcome for each note whose bar is under this rail.
-fn plan_rail(rail: Rail, rail_index: u32, notes: [Note], width: Width) -> List<Outcome> {
-  spec asked = requests_on(rail, notes)
-  claim is_rail_plan(rail, rail_index, asked, result)
-  claim arrange.plays_same_melody(
-    asked,
-    arms_of(result),
-    arrange.arrange_alone(
-      Mechanics(rail),
-      asked.filter(request => request.part is :melody),
-      width,
-      effort.melody,
-    ).arms,
+// Returns an outcome for each of a rail's notes.
+fn explain_rail(rail: Rail, rail_index: u32, planned: [Slot]) -> List<Outcome> {
+  (mechanics, requests) = (Mechanics(rail), passes.requests_for(rail, planned))
+  (arms, pitches) = (planned.map(slot => slot.arm()), planned.map(slot => slot.hit.pitch))
+  played = Played(mechanics, requests, arms)
+  parallel.filled_by(
+    planned.size,
+    at => played.outcome(at, rail_index, pitches, planned[at].is_undecided),
   )
-
-  positions = rail.positions_by_pitch()
-  count = notes.count(note => positions[note.pitch] is not none)
-  var pitches = List<SmallPitch>(), requests = List<Request>()
-  requests.reserve(count)
-  for at, note in notes {
-    invariant requests == requests_on(rail, notes[..at])
-
-    position = positions[note.pitch] else continue
-    pitches.push(note.pitch)
-    requests.push(Request { target: Target(note.tick, position), part: note.part })
-  }
-
-  prove requests == asked
-  mechanics = Mechanics(rail)
-  arrangement = arrange.arrange(mechanics, requests, width, effort)
-  undecided = Set.of(arrangement.undecided)
-  played = Played(mechanics, requests, arrangement.arms)
-  prove every note in 0..requests.size {
-    arrangement.arms[note] is not none or played.has_excuse(note)
-  }
-
-  outcomes = parallel.filled_by(
-    requests.size,
-    at => played.outcome(at, rail_index, pitches, undecided.has(at)),
-  )
-  prove arms_of(outcomes) == arrangement.arms
-  outcomes
 }
 
 data Miss { arm: Size, other: Size, shortfall: Int }
@@ -300,6 +181,12 @@ fn Played.new(mechanics: Mechanics, requests: [Request], arms: [u8?]) -> Played 
   notes = Timeline(mechanics, requests)
   arm_sets = notes.arm_sets(note => arms[note].map(arm => only(arm)) else 0)
   Played { notes, arms, arm_sets }
+}
+
+// An assignment with its accompanying notes dropped.
+spec fn melody_of(requests: [Request], arms: [u8?]) -> List<u8?> {
+  range_list(0, requests.size)
+    .map(note => if requests.get(note)?.part == :melody { arms.get(note) else none } else { none })
 }
 
 // The played notes that can be blamed for omitting one. The accompaniment is no excuse for omitting
