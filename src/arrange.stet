@@ -22,9 +22,20 @@ pub fn arrange_alone(
   width: Width,
   effort: Int,
 ) -> Arrangement {
-  var arms = beam.search(mechanics, requests, width)
+  add_melody(mechanics, requests, beam.search(mechanics, requests, width), effort, calls: 1)
+}
+
+// Adds the melody notes that fit in a plan, by handing other melody notes to different arms. It's
+// one of so many calls that share what can be afforded.
+pub fn add_melody(
+  mechanics: Mechanics,
+  requests: [Request],
+  take arms: Assignment,
+  effort: Int,
+  calls: Size,
+) -> Arrangement {
   notes = Timeline(mechanics, requests)
-  undecided = repair.add_omitted(notes, edit arms, :melody, effort)
+  undecided = repair.add_omitted(notes, edit arms, :melody, effort, calls: calls)
   Arrangement { arms, undecided, is_pinned: pin_around(notes, undecided) }
 }
 

@@ -1,5 +1,6 @@
 import random
 import ./machine
+import ./octaves { Leeway }
 import ./plain_text
 import ./samples
 import ./score
@@ -64,7 +65,7 @@ test "the chart and the lists are those of the plain code, however they're divid
   }
 
   notes = score.parse(text)
-  var entries = plan.make(marimba, notes, 2)
+  var entries = plan.make(marimba, notes, 2, Leeway { melody: rng.below(3) })
   for edit entry in entries {
     if entry.outcome is :blocked(rail, obstacle) and rng.chance(0.3) {
       entry.outcome = :undecided(rail, obstacle)

@@ -1,27 +1,73 @@
 // Decides which notes are struck, one rank of notes after another.
 //
 // Which melody notes are played is settled first, by code that isn't shown the accompaniment. The
-// rest may change which arm plays one of them, but never whether it's played.
+// rest may change which arm plays one of them, but never whether it's played, or at what pitch.
 import ./arrange { Effort }
 import ./beam { Width }
 import ./machine { Machine }
+import ./octaves { Leeway, Octaves }
 import ./passes
-import ./score { Note }
-import ./slots { Slot }
+import ./pitch { SmallPitch }
+import ./score { Hit, Note }
+import ./slots { Slot, Status }
 
-// Returns a slot for each note. The notes have to be in order of time.
-pub fn make(marimba: Machine, notes: [Note], width: Width, effort: Effort) -> List<Slot> {
-  melody = plan_melody(marimba, notes.filter(note => note.part is :melody), width, effort.melody)
-  var slots = with_accompaniment(melody, notes)
+// Returns a slot for each note, with the written pitch unless it's moved. A note is set aside if a
+// moved melody note has its bar. The notes have to be in order of time, and then of pitch.
+pub fn make(
+  marimba: Machine,
+  notes: [Note],
+  width: Width,
+  leeway: Leeway,
+  effort: Effort,
+) -> List<Slot> {
+  alone = notes.filter(note => note.part is :melody)
+  melody = plan_melody(marimba, alone, width, leeway.melody, effort.melody)
+  var slots = offer_as_written(notes, with_accompaniment(melody, notes))
   passes.run(marimba, edit slots, :accompaniment(width, effort.accompaniment))
   slots
 }
 
 // Plans notes that are all melody.
-pub fn plan_melody(marimba: Machine, notes: [Note], width: Width, effort: Int) -> List<Slot> {
+pub fn plan_melody(
+  marimba: Machine,
+  notes: [Note],
+  width: Width,
+  leeway: Octaves,
+  effort: Int,
+) -> List<Slot> {
   var slots = notes.map(note => Slot { hit: note.hit() })
   passes.run(marimba, edit slots, :melody(width, effort))
+  for turn in 1..2 * leeway + 1 {
+    slots = offer(slots, notes.map(note => octaves.pitch_on_turn(note, turn)))
+    passes.run(marimba, edit slots, :turn(effort))
+  }
+
   slots
+}
+
+// Has each note that isn't struck wait at a new pitch. It's set aside if it's given none, or one
+// that's struck on its tick.
+fn offer(slots: [Slot], pitches: [SmallPitch?]) -> List<Slot> {
+  List.filled_by(slots.size, note => {
+    slot = slots[note]
+    if slot.is_struck() { return slot }
+    wanted = pitches[note] else return Slot { ..slot, status: :set_aside }
+    status = if is_struck_with(slots, note, wanted) { Status.set_aside } else { Status.waiting }
+    Slot { ..slot, hit: Hit { ..slot.hit, pitch: wanted }, status }
+  })
+}
+
+fn offer_as_written(notes: [Note], slots: [Slot]) -> List<Slot> {
+  offer(slots, notes.map(note => some(note.pitch)))
+}
+
+// Returns true if a pitch is struck on a note's tick.
+fn is_struck_with(slots: [Slot], note: Size, wanted: SmallPitch) -> Bool {
+  tick = slots[note].hit.tick
+  var (first, end) = (note, note + 1)
+  while first > 0 and slots[first - 1].hit.tick == tick { first -= 1 }
+  while end < slots.size and slots[end].hit.tick == tick { end += 1 }
+  slots[first..end].any(slot => slot.is_struck() and slot.hit.pitch == wanted)
 }
 
 // Turns the slots of the melody into those of all the notes.

@@ -7,6 +7,7 @@ import ./beam
 import ./chart { Chart }
 import ./lines { Mistake }
 import ./machine { Machine }
+import ./octaves { Leeway, Octaves }
 import ./output
 import ./performance { Performance, planned_hits }
 import ./plan { Entry }
@@ -17,10 +18,11 @@ import ./score { Tick }
 // Plans a score for a mechanical marimba, and writes sound.wav, motion.svg, omitted.txt and
 // moved.txt.
 data Options {
-  machine: cli.File,       // the rails, arms and bars
-  score: cli.File,         // the notes
-  folder: cli.File,        // where to write the results
-  beam: beam.Width = 128,  // how many partial plans to keep after each note
+  machine: cli.File,         // the rails, arms and bars
+  score: cli.File,           // the notes
+  folder: cli.File,          // where to write the results
+  beam: beam.Width = 128,    // how many partial plans to keep after each note
+  move_melody: Octaves = 0,  // move a melody note that doesn't fit by up to N octaves
 }
 
 Options is cli.Cli { machine as "MACHINE", score as "SCORE", folder as "FOLDER" }
@@ -60,7 +62,8 @@ fn run(options: Options) {
   // There's one plan. Nothing is written until `perform` returns, and each file is made from it.
   claim plan.make.calls.size <= 1
   claim before output.save(_, saved) {
-    perform returned _ and any plan.make(_, _, _) returned entries { saved.is_made_from(entries) }
+    perform returned _
+      and any plan.make(_, _, _, _, _) returned entries { saved.is_made_from(entries) }
   }
 
   // No input is overwritten.
@@ -79,7 +82,8 @@ fn run(options: Options) {
   machine_path = options.machine.path()
   score_path = options.score.path()
   marimba = load(machine_path, text => machine.parse(text))
-  entries = plan.make(marimba, load(score_path, text => score.parse(text)), options.beam)
+  leeway = Leeway { melody: options.move_melody }
+  entries = plan.make(marimba, load(score_path, text => score.parse(text)), options.beam, leeway)
   last_note = entries.last()?.note.tick else 0
   (played, sound) = perform(marimba, entries, last_note)
 
@@ -105,7 +109,7 @@ fn run(options: Options) {
     fail Failure.write_failed(e.unquoted())
   }
 
-  for line in report.summary(entries) { Console.print(line) }
+  for line in report.summary(entries, leeway) { Console.print(line) }
 }
 
 fn report_error(exit_code: u8, message: Str) -> u8 {

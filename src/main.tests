@@ -45,6 +45,81 @@ test "a score is planned, and its omitted notes are listed" with scenarios {
   })
 }
 
+const one_arm = """
+  rail front length 1000
+  arm solo width 50 speed 1000 delay 50
+  bar C3 at 100
+  bar C4 at 500
+  bar E4 at 600
+  bar E5 at 1000
+  """
+
+// With no delay, one arm could strike one bar twice on a tick, and the strikes wouldn't clash.
+const instant_arms = """
+  rail front length 1000
+  arm left width 50 speed 1000 delay 0
+  arm right width 50 speed 1000 delay 0
+  bar C4 at 200
+  bar C5 at 700
+  """
+
+// Runs the command with some options, and returns its summary.
+fn summary_of(machine_text: Str, score_text: Str, options: Str) -> Text {
+  write_file("machine", machine_text)
+  write_file("score", score_text)
+  ran = run_command("machine score out {options}")
+  expect ran.exit_code == 0 and ran.stderr == ""
+  ran.stdout
+}
+
+test "a moved melody note pushes out an accompanying one, and never a melody note" with scenarios {
+  with_tool(() => {
+    piece = "tempo 60\nmelody 0 2 E6 C4+E6\naccompaniment 0 4 C3 C3"
+    expect summary_of(one_arm, piece, "--move-melody 1")
+      == "melody: 1 struck, 1 moved, 1 omitted\naccompaniment: 1 struck, 0 moved, 1 omitted\n"
+    expect read_file("out/moved.txt")
+      == "0:00.000 melody E6 (line 2, beat 0): moved to E5, on front/solo\n"
+    expect read_file("out/omitted.txt") == """
+      0:00.000 accompaniment C3 (line 3, beat 0): front/solo needs 950 ms more between this and melody E5 at 0:00.000
+      0:02.000 melody E6 (line 2, beat 2): the machine has no such bar
+
+      """
+  })
+}
+
+test "a moved melody note may take an accompanying note's bar" with scenarios {
+  with_tool(() => {
+    piece = "tempo 60\nmelody 0 2 C6 C5+C6\naccompaniment 0 1 C5"
+    expect summary_of(instant_arms, piece, "--move-melody 1")
+      == "melody: 1 struck, 1 moved, 1 omitted\naccompaniment: 0 struck, 0 moved, 1 omitted\n"
+    expect read_file("out/omitted.txt") == """
+      0:00.000 accompaniment C5 (line 3, beat 0): a moved melody note has its bar
+      0:02.000 melody C6 (line 2, beat 2): the machine has no such bar
+
+      """
+  })
+}
+
+test "a moved note sounds as if it were written at its new pitch" with scenarios {
+  with_tool(() => {
+    _ = summary_of(instant_arms, "tempo 60\nmelody 0 1 C6\naccompaniment 0 1 C5", "")
+    unmoved = read_file_bytes("out/sound.wav")
+    _ = summary_of(instant_arms, "tempo 60\nmelody 0 1 C4+C5", "")
+    written = read_file_bytes("out/sound.wav")
+    _ = summary_of(instant_arms, "tempo 60\nmelody 0 1 C5+C6", "--move-melody 2")
+    expect read_file_bytes("out/sound.wav") == written and written != unmoved
+  })
+}
+
+test "a note may be moved by 0 to 4 octaves, and anything else is bad input" with scenarios {
+  with_tool(() => {
+    option = "move-melody"
+    ran = run_command("machine score out --{option} {each("5", "-1", "1.5", "up", "")}")
+    expect ran.exit_code == 2 and ran.stdout == "" and ran.stderr.contains(option)
+    expect read_file("out/moved.txt") is none
+  })
+}
+
 test "an input is never overwritten" with scenarios {
   with_tool(() => {
     name = each("sound.wav", "motion.svg", "omitted.txt", "moved.txt")

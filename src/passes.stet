@@ -4,6 +4,7 @@ import ./arrange { Arrangement }
 import ./beam { Request, Width }
 import ./machine { Machine }
 import ./mechanics { Mechanics, Target }
+import ./octaves
 import ./rail { Rail }
 import ./slots { Slot, Status }
 
@@ -11,6 +12,7 @@ import ./slots { Slot, Status }
 pub type Pass =
   | melody(Width, effort: Int)         // Plans melody notes from nothing.
   | accompaniment(Width, effort: Int)  // Fits the accompaniment around the melody that's struck.
+  | turn(effort: Int)                  // Adds the waiting notes that fit, at their turn's octave.
 
 // The slots have to be in order of time.
 pub fn run(marimba: Machine, edit slots: List<Slot>, pass: Pass) {
@@ -55,6 +57,18 @@ fn run_on(rail: Rail, slots: [Slot], pass: Pass) -> List<Slot> {
       (melody, is_pinned) = (slots.map(slot => slot.arm()), slots.map(slot => slot.is_pinned()))
       arms = arrange.accompany(mechanics, requests, melody, is_pinned, width, effort)
       with_arms(slots, arms, is_pinned)
+    }
+    :turn(effort) => {
+      // The search only hands over notes of the part that it's adding, and here any note may change
+      // arms unless it's pinned. So it's told that all those are melody.
+      relabeled = List.filled_by(slots.size, note => Request {
+        ..requests[note],
+        part: if slots[note].is_pinned() { :accompaniment } else { :melody },
+      })
+
+      arms = slots.map(slot => slot.arm())
+      found = arrange.add_melody(mechanics, relabeled, arms, effort, octaves.most_turns)
+      with_arms(slots, found.arms, found.is_pinned)
     }
   }
 }

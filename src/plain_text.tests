@@ -158,6 +158,11 @@ fn note_mark(marimba: Machine, panels: [Panel], entry: Entry) -> Html {
       <circle cx="{px(panels[rail].x(position_of(marimba.rails[rail], note)))}" cy="{px(y(note.tick))}" r="{radius}" fill="{color(arm)}"><title>{describe(note)}</title></circle>
       """
     :no_bar => left_margin - 14.0
+    :bar_taken => {
+      rail = marimba.rails.find_where(rail => rail.position_of(note.pitch) is not none)
+        else panic("a note lost its bar")
+      panels[rail].x(position_of(marimba.rails[rail], note))
+    }
     :out_of_range(rail) | :blocked(rail, _) | :undecided(rail, _) =>
       panels[rail].x(position_of(marimba.rails[rail], note))
   }
@@ -205,6 +210,7 @@ fn why_omitted(marimba: Machine, entry: Entry) -> Text? {
   match entry.outcome {
     :struck(_, _, _) => none
     :no_bar => "the machine has no such bar"
+    :bar_taken => "a moved melody note has its bar"
     :out_of_range(rail) => "rail {marimba.rails[rail].name} is too short for any arm to get there"
     :blocked(rail, obstacle) => describe_obstacle(marimba.rails[rail], obstacle)
     :undecided(rail, obstacle) =>

@@ -5,6 +5,7 @@ import ./beam { Assignment, Request, Width }
 import ./draft
 import ./machine { Machine }
 import ./mechanics { ArmSet, Mechanics, Strike, Target, only }
+import ./octaves { Leeway }
 import ./passes
 import ./pitch { SmallPitch }
 import ./plans { arm_at, can_reach, has_no_room, is_plan }
@@ -21,6 +22,7 @@ pub data Obstacle { arm: u8, note: Hit, shortfall: u32 }
 pub type Outcome =
   | struck(rail: u32, arm: u8, pitch: SmallPitch)  // A moved note's pitch isn't the written one.
   | no_bar
+  | bar_taken                // A moved melody note has it.
   | out_of_range(rail: u32)  // An arm could only get there by pushing another off the rail.
   | blocked(rail: u32, Obstacle)
   | undecided(rail: u32, Obstacle)  // It's blocked, but some other choice of arms might do.
@@ -87,6 +89,9 @@ spec fn is_true(marimba: Machine, entries: [Entry], at: Int) -> Bool {
   (hit, rivals) = (entry.hit(), slots.rivals(slots_of(entries), at))
   match entry.outcome {
     :struck(on, _, _) => marimba.rails.get(on) is some(rail) and is_under(rail, hit)
+    :bar_taken => hit.part is :accompaniment and any other in entries {
+      other.note.part is :melody and other.fate() is :moved and slots.is_unison(other.hit(), hit)
+    }
     :no_bar => not slots.has_bar(marimba, hit)
     :out_of_range(on) => marimba.rails.get(on) is some(rail)
       and is_under(rail, hit)
@@ -101,11 +106,12 @@ spec fn is_true(marimba: Machine, entries: [Entry], at: Int) -> Bool {
   }
 }
 
-// Returns what becomes of each note. The notes have to be in order of time.
+// Returns what becomes of each note. The notes have to be in order of time, and then of pitch.
 pub fn make(
   marimba: Machine,
   notes: [Note],
   width: Width,
+  leeway: Leeway = Leeway {},
   effort: Effort = Effort {},
 ) -> List<Entry> {
   proved require marimba.has_separate_rails()
@@ -119,7 +125,7 @@ pub fn make(
   // The reasons for omitting notes are true.
   claim every at in 0..notes.size { is_true(marimba, result, at) }
 
-  explain(marimba, notes, draft.make(marimba, notes, width, effort))
+  explain(marimba, notes, draft.make(marimba, notes, width, leeway, effort))
 }
 
 // The same melody notes are struck with the accompaniment as without it.
@@ -146,7 +152,12 @@ fn explain(marimba: Machine, notes: [Note], planned: [Slot]) -> List<Entry> {
     (chosen, explain_rail(rail, u32(index), chosen.map(note => planned[note])))
   })
 
-  var entries = notes.map(note => Entry { note, outcome: :no_bar })
+  // These are the outcomes of the notes that no rail has.
+  var entries = List.filled_by(notes.size, at => Entry {
+    note: notes[at],
+    outcome: if planned[at].status is :set_aside { :bar_taken } else { :no_bar },
+  })
+
   for (chosen, outcomes) in by_rail {
     for at, note in chosen { entries[note].outcome = outcomes[at] }
   }
@@ -210,7 +221,7 @@ fn Played.outcome(
   proved require note < @arms.size, @arms[note] is not none or @has_excuse(note)
   claim match result {
     :struck(on, arm, _) => on == rail and @arms[note] == arm
-    :no_bar => false
+    :no_bar | :bar_taken => false
     :out_of_range(on) => on == rail
       and @arms[note] is none
       and every arm in 0..max_arms { not can_reach(@notes.mechanics.rail, requests, note, arm) }

@@ -89,16 +89,18 @@ spec fn is_affordable(timeline: Timeline, notes: Int, effort: Int) -> Bool {
 // changes arms.
 //
 // `stretch` is the fewest omitted notes that are worth a thread, and doesn't affect the result.
+// `calls` is how many calls like this one have to share what can be afforded.
 pub fn add_omitted(
   timeline: Timeline,
   edit arms: Assignment,
   part: Part,
   effort: Int,
   stretch: Size = 100,
+  calls: Size = 1,
 ) -> List<Size> {
   spec rail = timeline.mechanics.rail
   spec requests = timeline.requests
-  proved require is_plan(rail, requests, arms)
+  proved require is_plan(rail, requests, arms), calls >= 1
   claim is_plan(rail, requests, arms) and plans.grows(requests, part, old arms, arms)
   claim every note in result { note < requests.size }
   claim every note, request in requests {
@@ -109,11 +111,11 @@ pub fn add_omitted(
   }
 
   omitted = omitted_notes(timeline.requests, arms, part)
-  share = share_of_effort(timeline, omitted.size, effort)
+  share = share_of_effort(timeline, omitted.size * calls, effort)
   undecided = add_each(timeline, edit arms, part, omitted, share, stretch)
 
   // Where most of them were quick to decide, much more can be afforded for the rest.
-  larger_share = share_of_effort(timeline, undecided.size, effort)
+  larger_share = share_of_effort(timeline, undecided.size * calls, effort)
   if larger_share <= 2 * share { return undecided }
 
   spec plan = arms

@@ -1,6 +1,7 @@
 // The lists of moved and omitted notes, and the summary of a run.
 import ./decimals { add_digit }
 import ./machine { Machine }
+import ./octaves { Leeway }
 import ./pitch
 import ./plan { Entry, Fate, Obstacle }
 import ./score { Note, Part, ticks_per_second }
@@ -57,6 +58,7 @@ pub fn Wording.add_reason(self, edit out: Text, entry: Entry) {
       out.add(": moved to {pitch.name(struck)}, on {@rails[rail].arms[arm]}")
     }
     :no_bar => out.add(": the machine has no such bar")
+    :bar_taken => out.add(": a moved melody note has its bar")
     :out_of_range(rail) => out.add(": {@rails[rail].too_short}")
     :blocked(rail, obstacle) => add_obstacle(edit out, @rails[rail], obstacle)
     :undecided(rail, obstacle) => {
@@ -99,11 +101,15 @@ test "a timestamp has minutes, seconds and milliseconds" {
   }
 }
 
-// Returns a line for each part.
-pub fn summary(entries: [Entry]) -> List<Text> {
+// Returns a line for each part. They only count the moved notes if any were allowed.
+pub fn summary(entries: [Entry], leeway: Leeway) -> List<Text> {
   Part.all.map(part => {
-    written = entries.count(entry => entry.note.part == part)
-    struck = entries.count(entry => entry.note.part == part and entry.is_struck())
-    "{part.name}: {struck} struck, {written - struck} omitted"
+    moved = if leeway == Leeway {} { "" } else { "{count(entries, part, :moved)} moved, " }
+    (struck, omitted) = (count(entries, part, :as_written), count(entries, part, :omitted))
+    "{part.name}: {struck} struck, {moved}{omitted} omitted"
   })
+}
+
+fn count(entries: [Entry], part: Part, fate: Fate) -> Size {
+  entries.count(entry => entry.note.part == part and entry.fate() == fate)
 }
