@@ -65,7 +65,8 @@ test "the chart and the lists are those of the plain code, however they're divid
   }
 
   notes = score.parse(text)
-  var entries = plan.make(marimba, notes, 2, Leeway { melody: rng.below(3) })
+  leeway = Leeway { melody: rng.below(3), accompaniment: rng.below(3) }
+  var entries = plan.make(marimba, notes, 2, leeway)
   for edit entry in entries {
     if entry.outcome is :blocked(rail, obstacle) and rng.chance(0.3) {
       entry.outcome = :undecided(rail, obstacle)

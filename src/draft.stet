@@ -5,10 +5,10 @@
 import ./arrange { Effort }
 import ./beam { Width }
 import ./machine { Machine }
-import ./octaves { Leeway, Octaves }
+import ./octaves { Leeway, Octaves, Tune, Turn }
 import ./passes
 import ./pitch { SmallPitch }
-import ./score { Hit, Note }
+import ./score { Hit, Note, Part }
 import ./slots { Slot, Status }
 
 // Returns a slot for each note, with the written pitch unless it's moved. A note is set aside if a
@@ -20,8 +20,29 @@ pub fn make(
   leeway: Leeway,
   effort: Effort,
 ) -> List<Slot> {
+  var slots = accompanied(marimba, notes, width, leeway.melody, effort)
+  if leeway.accompaniment == 0 { return slots }
+
+  // The melody may now change arms too, which can make room for more notes as they're written. So
+  // this begins with turn 0.
+  tune = tune_of(slots)
+  for turn in 0..2 * leeway.accompaniment + 1 {
+    take_turn(marimba, notes, edit slots, :accompaniment, turn, tune, effort.accompaniment)
+  }
+
+  offer_as_written(notes, slots)
+}
+
+// Does all of that but move the accompaniment.
+pub fn accompanied(
+  marimba: Machine,
+  notes: [Note],
+  width: Width,
+  leeway: Octaves,
+  effort: Effort,
+) -> List<Slot> {
   alone = notes.filter(note => note.part is :melody)
-  melody = plan_melody(marimba, alone, width, leeway.melody, effort.melody)
+  melody = plan_melody(marimba, alone, width, leeway, effort.melody)
   var slots = offer_as_written(notes, with_accompaniment(melody, notes))
   passes.run(marimba, edit slots, :accompaniment(width, effort.accompaniment))
   slots
@@ -38,11 +59,33 @@ pub fn plan_melody(
   var slots = notes.map(note => Slot { hit: note.hit() })
   passes.run(marimba, edit slots, :melody(width, effort))
   for turn in 1..2 * leeway + 1 {
-    slots = offer(slots, notes.map(note => octaves.pitch_on_turn(note, turn)))
-    passes.run(marimba, edit slots, :turn(effort))
+    take_turn(marimba, notes, edit slots, :melody, turn, Tune([]), effort)
   }
 
   slots
+}
+
+fn tune_of(slots: [Slot]) -> Tune {
+  Tune(slots.filter(slot => slot.is_struck() and slot.hit.part is :melody).map(slot => slot.hit))
+}
+
+// Tries one part's unstruck notes at one octave. They all go the same way, so no two of them can
+// want one bar on one tick.
+fn take_turn(
+  marimba: Machine,
+  notes: [Note],
+  edit slots: List<Slot>,
+  part: Part,
+  turn: Turn,
+  tune: Tune,
+  effort: Int,
+) {
+  pitches = notes.map(note => {
+    if note.part == part { octaves.pitch_on_turn(note, turn, tune) } else { none }
+  })
+
+  slots = offer(slots, pitches)
+  passes.run(marimba, edit slots, :turn(effort))
 }
 
 // Has each note that isn't struck wait at a new pitch. It's set aside if it's given none, or one

@@ -18,11 +18,12 @@ import ./score { Tick }
 // Plans a score for a mechanical marimba, and writes sound.wav, motion.svg, omitted.txt and
 // moved.txt.
 data Options {
-  machine: cli.File,         // the rails, arms and bars
-  score: cli.File,           // the notes
-  folder: cli.File,          // where to write the results
-  beam: beam.Width = 128,    // how many partial plans to keep after each note
-  move_melody: Octaves = 0,  // move a melody note that doesn't fit by up to N octaves
+  machine: cli.File,                // the rails, arms and bars
+  score: cli.File,                  // the notes
+  folder: cli.File,                 // where to write the results
+  beam: beam.Width = 128,           // how many partial plans to keep after each note
+  move_melody: Octaves = 0,         // move a melody note that doesn't fit by up to N octaves
+  move_accompaniment: Octaves = 0,  // the same for an accompanying note
 }
 
 Options is cli.Cli { machine as "MACHINE", score as "SCORE", folder as "FOLDER" }
@@ -82,7 +83,7 @@ fn run(options: Options) {
   machine_path = options.machine.path()
   score_path = options.score.path()
   marimba = load(machine_path, text => machine.parse(text))
-  leeway = Leeway { melody: options.move_melody }
+  leeway = Leeway { melody: options.move_melody, accompaniment: options.move_accompaniment }
   entries = plan.make(marimba, load(score_path, text => score.parse(text)), options.beam, leeway)
   last_note = entries.last()?.note.tick else 0
   (played, sound) = perform(marimba, entries, last_note)

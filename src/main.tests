@@ -72,6 +72,81 @@ fn summary_of(machine_text: Str, score_text: Str, options: Str) -> Text {
   ran.stdout
 }
 
+const both_by_one = "--move-melody 1 --move-accompaniment 1"
+
+test "notes are moved by octaves only if that's asked for, and are then listed" with scenarios {
+  with_tool(() => {
+    piece = "tempo 120\nmelody 0 4 E4 E6\naccompaniment 0.5 1.5 C3 C1"
+    expect summary_of(one_arm, piece, both_by_one)
+      == "melody: 1 struck, 1 moved, 0 omitted\naccompaniment: 0 struck, 1 moved, 1 omitted\n"
+    expect read_file("out/moved.txt") == """
+      0:00.250 accompaniment C3 (line 3, beat 0.5): moved to C4, on front/solo
+      0:02.000 melody E6 (line 2, beat 4): moved to E5, on front/solo
+
+      """
+    expect read_file("out/omitted.txt")
+      == "0:01.000 accompaniment C1 (line 3, beat 2): the machine has no such bar\n"
+
+    expect summary_of(one_arm, piece, "--move-melody 0 --move-accompaniment 0")
+      == "melody: 1 struck, 1 omitted\naccompaniment: 0 struck, 2 omitted\n"
+    expect read_file("out/moved.txt") == ""
+  })
+}
+
+fn two_arms_over(bars: Str) -> Text {
+  """
+    rail front length 1000
+    arm left width 50 speed 1000 delay 50
+    arm right width 50 speed 1000 delay 50
+    {bars}
+    """
+}
+
+test "the melody changes arms to make room for a moved accompanying note" with scenarios {
+  with_tool(() => {
+    marimba = two_arms_over("bar E3 at 200\nbar C4 at 500\nbar G4 at 800")
+    piece = "tempo 60\nmelody 0 4 C4 C4\naccompaniment 0 4 E1 G5"
+    expect summary_of(marimba, piece, "--move-accompaniment 2")
+      == "melody: 2 struck, 0 moved, 0 omitted\naccompaniment: 0 struck, 2 moved, 0 omitted\n"
+  })
+}
+
+test "the accompaniment doesn't move up over the tune" with scenarios {
+  with_tool(() => {
+    marimba = two_arms_over("bar E4 at 200\nbar G4 at 400\nbar A4 at 600")
+    piece = "tempo 60\nmelody 1 3 E4 A4\naccompaniment 0 1 G3 G3 G3 . G3 G3"
+    expect summary_of(marimba, piece, "--move-accompaniment 1")
+      == "melody: 2 struck, 0 moved, 0 omitted\naccompaniment: 0 struck, 3 moved, 2 omitted\n"
+    expect read_file("out/omitted.txt") == """
+      0:01.000 accompaniment G3 (line 3, beat 1): the machine has no such bar
+      0:02.000 accompaniment G3 (line 3, beat 2): the machine has no such bar
+
+      """
+  })
+}
+
+test "a note may move to any rail, and the tune is where it's struck" with scenarios {
+  with_tool(() => {
+    marimba = """
+      rail low length 1000
+      arm a width 50 speed 1000 delay 50
+      bar D3 at 100
+      bar G4 at 900
+      rail high length 1000
+      arm b width 50 speed 1000 delay 50
+      bar D5 at 500
+      """
+    piece = "tempo 60\nmelody 0 1 D4\naccompaniment 0 1 G3"
+    expect summary_of(marimba, piece, "--move-melody 4 --move-accompaniment 4")
+      == "melody: 0 struck, 1 moved, 0 omitted\naccompaniment: 0 struck, 1 moved, 0 omitted\n"
+    expect read_file("out/moved.txt") == """
+      0:00.000 accompaniment G3 (line 3, beat 0): moved to G4, on low/a
+      0:00.000 melody D4 (line 2, beat 0): moved to D5, on high/b
+
+      """
+  })
+}
+
 test "a moved melody note pushes out an accompanying one, and never a melody note" with scenarios {
   with_tool(() => {
     piece = "tempo 60\nmelody 0 2 E6 C4+E6\naccompaniment 0 4 C3 C3"
@@ -97,6 +172,10 @@ test "a moved melody note may take an accompanying note's bar" with scenarios {
       0:02.000 melody C6 (line 2, beat 2): the machine has no such bar
 
       """
+
+    // That note is then moved in its turn, if it may be.
+    expect summary_of(instant_arms, piece, both_by_one)
+      == "melody: 1 struck, 1 moved, 1 omitted\naccompaniment: 0 struck, 1 moved, 0 omitted\n"
   })
 }
 
@@ -113,7 +192,7 @@ test "a moved note sounds as if it were written at its new pitch" with scenarios
 
 test "a note may be moved by 0 to 4 octaves, and anything else is bad input" with scenarios {
   with_tool(() => {
-    option = "move-melody"
+    option = each("move-melody", "move-accompaniment")
     ran = run_command("machine score out --{option} {each("5", "-1", "1.5", "up", "")}")
     expect ran.exit_code == 2 and ran.stdout == "" and ran.stderr.contains(option)
     expect read_file("out/moved.txt") is none
