@@ -7,8 +7,9 @@ import ./repair
 import ./rules
 import ./timeline { Timeline }
 
-// How hard the repair search tries for each omitted note of a part.
-pub data Effort { melody: Int = 1_000_000, accompaniment: Int = 5000 }
+// How hard the repair search tries for each omitted note of a part, and for a note on one of its
+// turns at an octave. No beam has searched for those, so they get as much as the melody.
+pub data Effort { melody: Int = 1_000_000, accompaniment: Int = 5000, turn: Int = 1_000_000 }
 
 // `undecided` has the omitted notes that the search couldn't show to be impossible. They're only
 // known not to fit among these arms, so the notes around them are pinned, and have to keep theirs.

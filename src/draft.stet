@@ -27,7 +27,7 @@ pub fn make(
   // this begins with turn 0.
   tune = tune_of(slots)
   for turn in 0..2 * leeway.accompaniment + 1 {
-    take_turn(marimba, notes, edit slots, :accompaniment, turn, tune, effort.accompaniment)
+    take_turn(marimba, notes, edit slots, :accompaniment, turn, tune, effort.turn)
   }
 
   offer_as_written(notes, slots)
@@ -42,7 +42,7 @@ pub fn accompanied(
   effort: Effort,
 ) -> List<Slot> {
   alone = notes.filter(note => note.part is :melody)
-  melody = plan_melody(marimba, alone, width, leeway, effort.melody)
+  melody = plan_melody(marimba, alone, width, leeway, effort)
   var slots = offer_as_written(notes, with_accompaniment(melody, notes))
   passes.run(marimba, edit slots, :accompaniment(width, effort.accompaniment))
   slots
@@ -54,12 +54,12 @@ pub fn plan_melody(
   notes: [Note],
   width: Width,
   leeway: Octaves,
-  effort: Int,
+  effort: Effort,
 ) -> List<Slot> {
   var slots = notes.map(note => Slot { hit: note.hit() })
-  passes.run(marimba, edit slots, :melody(width, effort))
+  passes.run(marimba, edit slots, :melody(width, effort.melody))
   for turn in 1..2 * leeway + 1 {
-    take_turn(marimba, notes, edit slots, :melody, turn, Tune([]), effort)
+    take_turn(marimba, notes, edit slots, :melody, turn, Tune([]), effort.turn)
   }
 
   slots

@@ -7,7 +7,7 @@ import ./plain_repair
 import ./samples
 
 // Tries every way to give the rest of the targets to arms.
-fn has_plan(mechanics: Mechanics, targets: [Target], chosen: List<Strike>) -> Bool {
+pub fn has_plan(mechanics: Mechanics, targets: [Target], chosen: List<Strike>) -> Bool {
   target = targets.get(chosen.size) else return true
   for arm in 0..mechanics.arm_count() {
     next = Strike { target, arm }

@@ -1,0 +1,196 @@
+// The rules for moving notes, in the ticket's words, tried on whole plans.
+import random
+import ./mechanics { Mechanics, Strike, Target, only }
+import ./model
+import ./performance { Performance }
+import ./plan { Entry }
+import ./rail { Bar }
+import ./repair
+import ./samples
+
+// Two tiny rails, which share out the Cs and Ds of five octaves at random, and leave some out.
+fn tiny_machine(edit rng: random.Rng) -> Machine {
+  var pitches = List.filled_by(10, at => 48 + 12 * (at / 2) + 2 * (at % 2))
+  rng.shuffle(edit pitches)
+  rails = List.filled_by(2, index => {
+    var rail = model.tiny_rail(edit rng)
+    for mm in 0..4 {
+      rail.bars.push(Bar { pitch: pitches[4 * index + mm], position: mm * 1000 })
+    }
+
+    rail
+  })
+
+  Machine { rails }
+}
+
+fn in_order(take notes: List<Note>) -> List<Note> {
+  notes.sort_by(note => (note.tick, note.pitch))
+  notes.dedup_by(note => (note.tick, note.pitch))
+  notes
+}
+
+fn any_note(edit rng: random.Rng, tick: Int, written: Int) -> Note {
+  part = samples.pick(edit rng, Part.all)
+  Note { tick: i32(tick), pitch: u8(written), part, beat: 0.0, line: 1 }
+}
+
+fn tiny_score(edit rng: random.Rng, count: Size) -> List<Note> {
+  ticks = 1 + rng.below(count)
+  in_order(List.filled_by(count, _ => {
+    any_note(edit rng, rng.below(ticks), 36 + 12 * rng.below(7) + 2 * rng.below(2))
+  }))
+}
+
+// Chords, quick runs and long rests, which run off both ends of `samples.any_rail`'s bars.
+fn wide_score(edit rng: random.Rng, count: Size) -> List<Note> {
+  var notes = List<Note>(), tick = 0
+  for _ in 0..count {
+    notes.push(any_note(edit rng, tick, 48 + rng.below(64)))
+    tick += rng.below(if rng.chance(0.02) { 9000 } else { samples.pick(edit rng, [1, 1, 30, 200]) })
+  }
+
+  in_order(notes)
+}
+
+fn any_leeway(edit rng: random.Rng) -> Leeway {
+  Leeway { melody: rng.below(5), accompaniment: rng.below(5) }
+}
+
+fn rank(entry: Entry) -> Int { 2 * Int(entry.note.part) + Int(entry.fate() is :moved) }
+
+// The pitches that a note is allowed, beginning with the one that it likes best.
+fn allowed_pitches(entries: [Entry], note: Note, leeway: Leeway) -> List<Int> {
+  tune = entries.filter(
+    entry => entry.note.part is :melody and entry.is_struck() and entry.note.tick <= note.tick
+  )
+  top = tune.max_by(entry => (entry.note.tick, entry.pitch()))?.pitch() else 255
+
+  var pitches: List<Int> = [note.pitch]
+  for octaves in 1..=4 {
+    (up, down) = (Int(note.pitch) + 12 * octaves, Int(note.pitch) - 12 * octaves)
+    if note.part is :melody and octaves <= leeway.melody { pitches.extend([up, down]) }
+    if note.part is :accompaniment and octaves <= leeway.accompaniment {
+      pitches.push(down)
+      if up < top { pitches.push(up) }
+    }
+  }
+
+  pitches.filter(allowed => 12 <= allowed <= 127)
+}
+
+// Those that it would rather have had than what it got.
+fn better_pitches(entries: [Entry], entry: Entry, leeway: Leeway) -> List<Int> {
+  allowed = allowed_pitches(entries, entry.note, leeway)
+  if not entry.is_struck() { return allowed }
+  copy allowed[..allowed.find(entry.pitch()) else panic("a note has a pitch that it isn't allowed")]
+}
+
+// Returns true if a pitch could be struck on a tick along with some others, by `fits`.
+fn could_add(
+  marimba: Machine,
+  others: [Entry],
+  tick: Int,
+  wanted: Int,
+  fits: fn(Mechanics, Target, List<Strike>) -> Bool,
+) -> Bool {
+  played = others.filter(other => other.is_struck())
+  if played.any(other => other.note.tick == tick and other.pitch() == wanted) { return false }
+  for rail in marimba.rails {
+    position = rail.position_of(wanted) else continue
+    strikes = played.filter_map(other => {
+      :struck(_, arm, struck) = other.outcome else return none
+      Strike { target: Target(other.note.tick, try rail.position_of(struck)), arm }
+    })
+
+    return fits(Mechanics(rail), Target(tick, position), strikes)
+  }
+
+  false
+}
+
+fn has_free_arm(mechanics: Mechanics, target: Target, played: List<Strike>) -> Bool {
+  for arm in 0..mechanics.arm_count() {
+    if mechanics.arms_over(target.position) & only(arm) == 0 { continue }
+    if not played.any(other => mechanics.clash(other, Strike { target, arm })) { return true }
+  }
+
+  false
+}
+
+fn has_room(mechanics: Mechanics, target: Target, played: List<Strike>) -> Bool {
+  repair.has_plan(mechanics, [target] + played.map(strike => strike.target), [])
+}
+
+test "a note takes the nearest octave that fits, and gives way to no later rank" (seed: u32) {
+  var rng = random.new(seed)
+  (marimba, notes) = (tiny_machine(edit rng), tiny_score(edit rng, 14))
+  leeway = Leeway { melody: rng.below(5), accompaniment: 1 + rng.below(4) }
+  entries = plan.make(marimba, notes, 1 + rng.below(3), leeway)
+  for entry in entries {
+    note = entry.note
+    for wanted in better_pitches(entries, entry, leeway) {
+      wanted_rank = 2 * Int(note.part) + Int(wanted != note.pitch)
+      others = entries.filter(other => other != entry and rank(other) <= wanted_rank)
+      expect not could_add(marimba, others, note.tick, wanted, has_room)
+    }
+  }
+}
+
+fn struck_hits(entries: [Entry], keep: fn(Entry) -> Bool) -> List<(Hit, Hit)> {
+  entries
+    .filter(entry => entry.is_struck() and keep(entry))
+    .map(entry => (entry.note.hit(), entry.hit()))
+}
+
+// Narrow beams and small efforts are the hard case, since the searches then give up on notes.
+fn expect_rules_hold(edit rng: random.Rng, marimba: Machine, notes: [Note]) {
+  (width, leeway) = (1 + rng.below(3), any_leeway(edit rng))
+  effort = Effort { melody: rng.below(100), accompaniment: rng.below(100), turn: rng.below(300) }
+  entries = plan.make(marimba, notes, width, leeway, effort)
+  Performance(marimba, entries).check(entries)
+  all = struck_hits(entries, _ => true)
+  melody = struck_hits(entries, entry => entry.note.part is :melody)
+
+  // Neither option costs what was struck without it.
+  unmoved = plan.make(marimba, notes, width, Leeway {}, effort)
+  expect struck_hits(unmoved, entry => entry.note.part is :melody).all(hit => melody.has(hit))
+  half_moved = plan.make(marimba, notes, width, Leeway { ..leeway, accompaniment: 0 }, effort)
+  expect struck_hits(half_moved, _ => true).all(hit => all.has(hit))
+
+  alone = plan.make(marimba, notes.filter(note => note.part is :melody), width, leeway, effort)
+  expect struck_hits(alone, _ => true) == melody
+
+  // One strike plays one note.
+  expect Set.of(all.map(((_, hit)) => (hit.tick, hit.pitch))).size == all.size
+
+  for entry in entries {
+    note = entry.note
+    others = entries.filter(
+      other => other != entry and (note.part is :accompaniment or other.note.part is :melody)
+    )
+    for wanted in better_pitches(entries, entry, leeway) {
+      expect not could_add(marimba, others, note.tick, wanted, has_free_arm)
+    }
+
+    if entry.is_struck() { continue }
+    expect (entry.outcome is :bar_taken)
+      == melody.any(((_, hit)) => hit.tick == note.tick and hit.pitch == note.pitch)
+    if entry.outcome is :blocked(_, obstacle) | :undecided(_, obstacle) {
+      expect others.any(other => other.is_struck() and other.hit() == obstacle.note)
+    }
+  }
+}
+
+test "moving costs no note, and leaves no arm free for one that's omitted" (seed: u32) {
+  var rng = random.new(seed)
+  (marimba, notes) = (tiny_machine(edit rng), tiny_score(edit rng, 50))
+  expect_rules_hold(edit rng, marimba, notes)
+}
+
+test "and that's so on any rails, from the crawling to the instant" (seed: u32) {
+  var rng = random.new(seed)
+  marimba = Machine { rails: [samples.any_rail(edit rng, 60), samples.any_rail(edit rng, 80)] }
+  notes = wide_score(edit rng, 40)
+  expect_rules_hold(edit rng, marimba, notes)
+}
