@@ -14,3 +14,11 @@ check() {
 
 check examples/marimba.txt "3723951665 62331889"
 check bench/twelve_arms.txt "2425882180 61841020"
+
+# Moved notes don't depend on the cores either.
+for cores in 1 4; do
+  STET_CORES=$cores "$PROGRAM" "$top/examples/marimba.txt" score "moved$cores" \
+    --move-melody 4 --move-accompaniment 4 > summary
+done
+test -s moved1/moved.txt
+diff -r moved1 moved4

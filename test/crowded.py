@@ -15,12 +15,12 @@ CONCERT = Path(__file__).resolve().parent.parent / "bench" / "concert.py"
 BUSY_SECONDS = 90
 
 
-def melody_struck(arm_count, arm, score):
+def melody_struck(arm_count, arm, score, *options):
     machine = ["rail row length 2500"] + [f"arm a{index} {arm}" for index in range(arm_count)]
     machine += [f"bar {bar} at {50 * (index + 1)}" for index, bar in enumerate(BARS)]
     Path("machine").write_text("\n".join(machine))
     Path("score").write_text(score)
-    summary = subprocess.check_output([os.environ["PROGRAM"], "machine", "score", "out"])
+    summary = subprocess.check_output([os.environ["PROGRAM"], "machine", "score", "out", *options])
     return int(summary.split()[1])
 
 
@@ -35,3 +35,8 @@ assert melody_struck(16, "width 60 speed 200 delay 40", thick) == 22981
 # Here a few notes take much more than an even share of the effort to fit in.
 concert = subprocess.check_output([sys.executable, CONCERT, "10"], text=True)
 assert melody_struck(20, "width 43 speed 200 delay 600", concert) == 2941
+
+# It still takes seconds when each note that doesn't fit has eight more octaves to try.
+options = ["--move-melody", "4", "--move-accompaniment", "4"]
+assert melody_struck(20, "width 43 speed 200 delay 600", concert, *options) == 2941
+assert Path("out/moved.txt").read_text()

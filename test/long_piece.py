@@ -6,6 +6,7 @@ The piece lasts ten minutes, or as many as the first argument says.
 import bisect
 import os
 import random
+import re
 import subprocess
 import sys
 import time
@@ -35,11 +36,11 @@ def compose():
     return notes
 
 
-def play(notes, folder):
+def play(notes, folder, *options):
     lines = ["tempo 60000"] + [f"{part} {tick} 1 {pitch}" for tick, part, pitch in notes]
     Path("score").write_text("\n".join(lines))
     start = time.monotonic()
-    subprocess.run([os.environ["PROGRAM"], MACHINE, "score", folder], check=True)
+    subprocess.run([os.environ["PROGRAM"], MACHINE, "score", folder, *options], check=True)
     seconds = time.monotonic() - start
     print(f"{len(notes)} notes took {seconds:.1f} s")
     assert seconds < 3 * MINUTES
@@ -67,35 +68,64 @@ def x_at(xs, ys, y):
     return xs[at - 1] + (xs[at] - xs[at - 1]) * (y - ys[at - 1]) / (ys[at] - ys[at - 1])
 
 
+def marks(chart):
+    """Yields the place, the color and the label of each dot and each diamond."""
+    for dot in chart.iter(SVG + "circle"):
+        yield float(dot.get("cx")), float(dot.get("cy")), dot.get("fill"), dot[0].text
+    for diamond in chart.iterfind(SVG + "rect[@transform]"):
+        x, y = re.match(r"translate\((\S+) (\S+)\)", diamond.get("transform")).groups()
+        yield float(x), float(y), diamond.get("fill"), diamond[0].text
+
+
+def check(notes, *options):
+    """Returns the notes that are struck as written, the moved ones' lines and the omitted ones."""
+    omitted = play(notes, "out", *options)
+    moved = Path("out/moved.txt").read_text().splitlines()
+
+    # Every note is struck or is in one list, and none is in two places.
+    chart = ElementTree.parse("out/motion.svg").getroot()
+    struck = [note_of(dot[0].text) for dot in chart.iter(SVG + "circle")]
+    assert sorted(struck + [note_of(line) for line in moved] + omitted) == sorted(notes)
+    assert len(struck) > len(notes) / 2
+    assert [label for *_, label in marks(chart)][len(struck):] == moved
+
+    # Each mark lies on the path of its own arm, and no two ribbons on a rail overlap. The chart is
+    # drawn to a tenth of a pixel. Both rails use the same colors.
+    paths = []
+    for ribbon, line in zip(chart.iter(SVG + "polygon"), chart.iter(SVG + "polyline")):
+        xs, ys = points(line)
+        paths.append((line.get("stroke"), xs, ys, xs[0] - points(ribbon)[0][0]))
+    for x, y, fill, label in marks(chart):
+        assert abs(y - (130 + 0.18 * note_of(label)[0])) < 0.06
+        assert any(color == fill and abs(x_at(xs, ys, y) - x) < 0.01 for color, xs, ys, _ in paths)
+    for (_, xs, ys, half), (_, next_xs, next_ys, next_half) in zip(paths, paths[1:]):
+        for y in ys + next_ys:
+            assert x_at(next_xs, next_ys, y) - x_at(xs, ys, y) > half + next_half - 0.5
+
+    with wave.open("out/sound.wav") as sound:
+        assert (sound.getnchannels(), sound.getsampwidth(), sound.getframerate()) == (1, 2, 48_000)
+        assert sound.getnframes() == (MINUTES * 60 + 4) * 48_000
+        assert os.path.getsize("out/sound.wav") == 44 + 2 * sound.getnframes()
+        sound.setpos(MINUTES * 60 * 48_000)
+        assert any(sound.readframes(4800))
+    return struck, moved, omitted
+
+
+def melody_moves(lines):
+    """Returns each moved melody note with its new pitch."""
+    return [(note_of(line), line.split()[-3]) for line in lines if " melody " in line]
+
+
 notes = compose()
-omitted = play(notes, "out")
-
-# Every note is struck or listed, and none is both.
-chart = ElementTree.parse("out/motion.svg").getroot()
-struck = [note_of(dot[0].text) for dot in chart.iter(SVG + "circle")]
-assert sorted(struck + omitted) == sorted(notes)
-assert len(struck) > len(notes) / 2
-
-# Each dot lies on the path of its own arm, and no two ribbons on a rail overlap. The chart is drawn
-# to a tenth of a pixel. Both rails use the same colors.
-paths = []
-for ribbon, line in zip(chart.iter(SVG + "polygon"), chart.iter(SVG + "polyline")):
-    xs, ys = points(line)
-    paths.append((line.get("stroke"), xs, ys, xs[0] - points(ribbon)[0][0]))
-for dot in chart.iter(SVG + "circle"):
-    x, y = float(dot.get("cx")), float(dot.get("cy"))
-    assert abs(y - (130 + 0.18 * note_of(dot[0].text)[0])) < 0.06
-    assert any(color == dot.get("fill") and abs(x_at(xs, ys, y) - x) < 0.01 for color, xs, ys, _ in paths)
-for (_, xs, ys, half), (_, next_xs, next_ys, next_half) in zip(paths, paths[1:]):
-    for y in ys + next_ys:
-        assert x_at(next_xs, next_ys, y) - x_at(xs, ys, y) > half + next_half - 0.5
-
-with wave.open("out/sound.wav") as sound:
-    assert (sound.getnchannels(), sound.getsampwidth(), sound.getframerate()) == (1, 2, 48_000)
-    assert sound.getnframes() == (MINUTES * 60 + 4) * 48_000
-    assert os.path.getsize("out/sound.wav") == 44 + 2 * sound.getnframes()
-    sound.setpos(MINUTES * 60 * 48_000)
-    assert any(sound.readframes(4800))
+struck, moved, omitted = check(notes)
+assert not moved
 
 # The accompaniment costs no melody note, in a piece that's hard enough to lose some.
 assert melody(omitted) and melody(omitted) == play(melody(notes), "out")
+
+# That's still so when notes may move, and moving costs no melody note either.
+options = ["--move-melody", "4", "--move-accompaniment", "4"]
+still_struck, moved, omitted = check(notes, *options)
+assert melody(still_struck) == melody(struck) and 0 < len(melody_moves(moved)) < len(moved)
+assert melody(omitted) == play(melody(notes), "out", *options)
+assert melody_moves(moved) == melody_moves(Path("out/moved.txt").read_text().splitlines())
