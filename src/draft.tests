@@ -1,5 +1,6 @@
 // The rules for moving notes, in the ticket's words, tried on whole plans.
 import random
+import ./machine
 import ./mechanics { Mechanics, Strike, Target, only }
 import ./model
 import ./performance { Performance }
@@ -7,6 +8,7 @@ import ./plan { Entry }
 import ./rail { Bar }
 import ./repair
 import ./samples
+import ./score
 
 // Two tiny rails, which share out the Cs and Ds of five octaves at random, and leave some out.
 fn tiny_machine(edit rng: random.Rng) -> Machine {
@@ -144,9 +146,17 @@ fn struck_hits(entries: [Entry], keep: fn(Entry) -> Bool) -> List<(Hit, Hit)> {
 }
 
 // Narrow beams and small efforts are the hard case, since the searches then give up on notes.
-fn expect_rules_hold(edit rng: random.Rng, marimba: Machine, notes: [Note]) {
-  (width, leeway) = (1 + rng.below(3), any_leeway(edit rng))
-  effort = Effort { melody: rng.below(100), accompaniment: rng.below(100), turn: rng.below(300) }
+fn poor_effort(edit rng: random.Rng) -> Effort {
+  Effort { melody: rng.below(100), accompaniment: rng.below(100), turn: rng.below(300) }
+}
+
+fn expect_rules_hold(
+  marimba: Machine,
+  notes: [Note],
+  width: Width,
+  leeway: Leeway,
+  effort: Effort,
+) {
   entries = plan.make(marimba, notes, width, leeway, effort)
   Performance(marimba, entries).check(entries)
   all = struck_hits(entries, _ => true)
@@ -185,12 +195,32 @@ fn expect_rules_hold(edit rng: random.Rng, marimba: Machine, notes: [Note]) {
 test "moving costs no note, and leaves no arm free for one that's omitted" (seed: u32) {
   var rng = random.new(seed)
   (marimba, notes) = (tiny_machine(edit rng), tiny_score(edit rng, 50))
-  expect_rules_hold(edit rng, marimba, notes)
+  expect_rules_hold(marimba, notes, 1 + rng.below(3), any_leeway(edit rng), poor_effort(edit rng))
 }
 
 test "and that's so on any rails, from the crawling to the instant" (seed: u32) {
   var rng = random.new(seed)
   marimba = Machine { rails: [samples.any_rail(edit rng, 60), samples.any_rail(edit rng, 80)] }
   notes = wide_score(edit rng, 40)
-  expect_rules_hold(edit rng, marimba, notes)
+  expect_rules_hold(marimba, notes, 1 + rng.below(3), any_leeway(edit rng), poor_effort(edit rng))
+}
+
+test "where the search gave up on an octave, the accompaniment can't change what's in the way" {
+  marimba = machine.parse("""
+    rail r length 1000
+    arm a width 10 speed 1000 delay 50
+    arm b width 10 speed 1000 delay 50
+    bar C4 at 0
+    bar D4 at 100
+    bar E4 at 400
+    """)
+
+  // Either C or D fits if E goes to arm b, but this effort is too little to find that for the C.
+  notes = score.parse("tempo 60000\nmelody 0 9 E4 C3\naccompaniment 0 1 D4")
+  (leeway, effort) = (Leeway { melody: 1, accompaniment: each(0, 1) }, Effort { turn: 0 })
+  expect_rules_hold(marimba, notes, 8, leeway, effort)
+  expect plan.make(marimba, notes, 8, leeway, effort).map(entry => entry.fate())
+    == [:omitted, :as_written, :omitted]
+  expect plan.make(marimba, notes, 8, leeway).map(entry => entry.fate())
+    == [:omitted, :as_written, :moved]
 }
