@@ -16,6 +16,25 @@ pub data Effort { melody: Int = 1_000_000, accompaniment: Int = 5000, turn: Int 
 // Otherwise one could end up with an arm free, or with nothing but the accompaniment in its way.
 pub data Arrangement { arms: Assignment, undecided: List<Size>, is_pinned: List<Bool> }
 
+// Each melody note that the plan omits is blocked. Either no choice of arms has room for it, or
+// it's listed as undecided and the notes around it are pinned.
+pub spec fn is_arranged(mechanics: Mechanics, requests: [Request], found: Arrangement) -> Bool {
+  rail = mechanics.rail
+  is_plan(rail, requests, found.arms)
+    and found.is_pinned.size == requests.size
+    and (every note in found.undecided {
+      note < requests.size and every other in 0..requests.size {
+        if plans.is_near(requests, mechanics.horizon, note, other) { found.is_pinned[other] }
+      }
+    })
+    and every note, request in requests {
+      if request.part is :melody and found.arms[note] is none {
+        is_blocked(rail, requests, found.arms, note)
+          and (found.undecided.has(note) or has_no_room(rail, requests, :melody, found.arms, note))
+      }
+    }
+}
+
 // Plans notes that are all melody. The requests have to be in order of time.
 pub fn arrange_alone(
   mechanics: Mechanics,
@@ -23,6 +42,8 @@ pub fn arrange_alone(
   width: Width,
   effort: Int,
 ) -> Arrangement {
+  claim is_arranged(mechanics, requests, result)
+
   add_melody(mechanics, requests, beam.search(mechanics, requests, width), effort, calls: 1)
 }
 
@@ -35,6 +56,10 @@ pub fn add_melody(
   effort: Int,
   calls: Size,
 ) -> Arrangement {
+  proved require is_plan(mechanics.rail, requests, arms), calls >= 1
+  claim is_arranged(mechanics, requests, result)
+  claim plans.grows(requests, :melody, old arms, result.arms)
+
   notes = Timeline(mechanics, requests)
   undecided = repair.add_omitted(notes, edit arms, :melody, effort, calls: calls)
   Arrangement { arms, undecided, is_pinned: pin_around(notes, undecided) }

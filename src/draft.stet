@@ -1,18 +1,105 @@
-// Decides which notes are struck, one rank of notes after another.
+// Decides which notes are struck, and at what pitch, one rank of notes after another.
 //
 // Which melody notes are played is settled first, by code that isn't shown the accompaniment. The
 // rest may change which arm plays one of them, but never whether it's played, or at what pitch.
+part proofs/draft
+
 import ./arrange { Effort }
 import ./beam { Width }
 import ./machine { Machine }
-import ./octaves { Leeway, Octaves, Tune, Turn }
+import ./octaves { Leeway, Octaves, Tune, Turn, is_allowed, most_octaves, prefers, turn_of }
 import ./passes
 import ./pitch { SmallPitch }
-import ./score { Hit, Note, Part }
-import ./slots { Slot, Status }
+import ./rail { Rail }
+import ./score { Hit, Note, Part, is_score }
+import ./slots as terms { Slot, Status, covers, has_no_room, is_taken, is_under, rivals, unpinned }
 
-// Returns a slot for each note, with the written pitch unless it's moved. A note is set aside if a
-// moved melody note has its bar. The notes have to be in order of time, and then of pitch.
+// The melody as it's struck.
+pub spec fn tune_in(slots: [Slot]) -> List<Hit> {
+  slots.filter(slot => slot.is_struck() and slot.hit.part is :melody).map(slot => slot.hit)
+}
+
+// If a note is struck, that's at a pitch that it's allowed. No arm is free for it at one that it
+// would rather have, or at any if it's omitted. That's so of a melody note with the accompaniment
+// gone.
+pub spec fn is_well_placed(
+  marimba: Machine,
+  leeway: Leeway,
+  note: Note,
+  slots: [Slot],
+  at: Int,
+) -> Bool {
+  slot = slots.get(at) else return false
+  (most, tune) = (leeway.of(note.part), tune_in(slots))
+  (not slot.is_struck() or is_allowed(note, slot.hit.pitch, most, tune))
+    and every pitch: SmallPitch {
+      if is_allowed(note, pitch, most, tune)
+          and (not slot.is_struck() or prefers(note, pitch, slot.hit.pitch)) {
+        terms.has_no_arm(marimba, rivals(slots, at), Hit { ..note.hit(), pitch })
+      }
+    }
+}
+
+// A note that's set aside is accompaniment, and the melody has its bar. One that's left waiting is
+// blocked, and if it's melody then it has no room or is undecided.
+pub spec fn has_reason(marimba: Machine, slots: [Slot], at: Int) -> Bool {
+  slot = slots.get(at) else return false
+  others = rivals(unpinned(slots), at)
+  if slot.status is :set_aside {
+    return slot.hit.part is :accompaniment and any other in slots {
+      other.is_struck() and other.hit.part is :melody and terms.is_unison(other.hit, slot.hit)
+    }
+  }
+
+  every rail in marimba.rails {
+    if is_under(rail, slot.hit) {
+      terms.is_blocked(rail, others, slot.hit)
+        and (slot.hit.part is :accompaniment
+          or slot.is_undecided
+          or has_no_room(rail, others, slot.hit))
+    }
+  }
+}
+
+// There's a slot for each note, and the rails can play those that are struck.
+pub spec fn is_draft(marimba: Machine, notes: [Note], slots: [Slot]) -> Bool {
+  slots.size == notes.size
+    and (every at, slot in slots {
+      slot.hit.tick == notes[at].tick
+        and slot.hit.part == notes[at].part
+        and (not slot.is_struck() or terms.has_bar(marimba, slot.hit))
+    })
+    and every rail in marimba.rails { terms.is_plan(rail, slots) }
+}
+
+pub spec fn is_finished(marimba: Machine, notes: [Note], leeway: Leeway, slots: [Slot]) -> Bool {
+  is_draft(marimba, notes, slots) and every at, note in notes {
+    is_well_placed(marimba, leeway, note, unpinned(slots), at)
+      and (slots[at].is_struck()
+        or (slots[at].hit == note.hit() and has_reason(marimba, slots, at)))
+  }
+}
+
+// Each note that's struck still is, at the same pitch.
+pub spec fn keeps(slots: [Slot], later: [Slot]) -> Bool {
+  later.size == slots.size and every at, slot in slots {
+    not slot.is_struck() or (later[at].is_struck() and later[at].hit == slot.hit)
+  }
+}
+
+// Each melody note is struck just if it is in `alone`, which is for the melody by itself, and at
+// the same pitch.
+pub spec fn plays_same_melody(notes: [Note], slots: [Slot], alone: [Slot]) -> Bool {
+  slots.size == notes.size and every at, note in notes {
+    if note.part is :melody {
+      alone.get(notes[..at].count(earlier => earlier.part is :melody)) is some(slot)
+        and slots[at].is_struck() == slot.is_struck()
+        and (not slot.is_struck() or slots[at].hit == slot.hit)
+    }
+  }
+}
+
+// Returns a slot for each note, with the written pitch unless it's moved.
 pub fn make(
   marimba: Machine,
   notes: [Note],
@@ -20,17 +107,47 @@ pub fn make(
   leeway: Leeway,
   effort: Effort,
 ) -> List<Slot> {
+  spec alone = notes.filter(note => note.part is :melody)
+  proved require marimba.has_separate_rails(), is_score(notes)
+  claim is_finished(marimba, notes, leeway, result)
+  claim keeps(accompanied(marimba, notes, width, leeway.melody, effort), result)
+  claim if leeway.accompaniment == 0 {
+    result == accompanied(marimba, notes, width, leeway.melody, effort)
+  }
+
+  claim plays_same_melody(notes, result, plan_melody(marimba, alone, width, leeway.melody, effort))
+
   var slots = accompanied(marimba, notes, width, leeway.melody, effort)
   if leeway.accompaniment == 0 { return slots }
 
   // The melody may now change arms too, which can make room for more notes as they're written. So
   // this begins with turn 0.
-  tune = tune_of(slots)
+  spec first = slots
+  tune =
+    Tune(slots.filter(slot => slot.is_struck() and slot.hit.part is :melody).map(slot => slot.hit))
   for turn in 0..2 * leeway.accompaniment + 1 {
+    invariant is_draft(marimba, notes, slots)
+      and grows(first, slots)
+      and is_same_for(:melody, first, slots)
+    invariant have_had(marimba, notes, slots, :accompaniment, turn, tune.given)
+
     take_turn(marimba, notes, edit slots, :accompaniment, turn, tune, effort.turn)
   }
 
-  offer_as_written(notes, slots)
+  finished = offer_as_written(proof_only(marimba), notes, slots)
+  proof turns_last(marimba, notes, first, finished, :melody, 2 * leeway.melody + 1, [])
+  proof turns_last(
+    marimba,
+    notes,
+    slots,
+    finished,
+    :accompaniment,
+    2 * leeway.accompaniment + 1,
+    tune.given,
+  )
+  proof same_tune(first, finished)
+  proof all_turns_finish(marimba, notes, leeway, finished)
+  finished
 }
 
 // Does all of that but move the accompaniment.
@@ -41,10 +158,32 @@ pub fn accompanied(
   leeway: Octaves,
   effort: Effort,
 ) -> List<Slot> {
+  proved require marimba.has_separate_rails(), is_score(notes)
+  claim is_finished(marimba, notes, Leeway { melody: leeway }, result)
+  claim have_had(marimba, notes, result, :melody, 2 * leeway + 1, [])
+  claim every at, slot in result { slot.hit.part is :melody or slot.hit == notes[at].hit() }
+  claim plays_same_melody(
+    notes,
+    result,
+    plan_melody(marimba, notes.filter(note => note.part is :melody), width, leeway, effort),
+  )
+
   alone = notes.filter(note => note.part is :melody)
+  proof melody_is_score(notes)
   melody = plan_melody(marimba, alone, width, leeway, effort)
-  var slots = offer_as_written(notes, with_accompaniment(melody, notes))
+  places = melody_notes(notes)
+  var slots = notes.map(note => Slot { hit: note.hit() })
+  passes.put_back(places, melody, edit slots)
+  proof spread_keeps_turns(marimba, notes, places, alone, melody, slots, 2 * leeway + 1)
+
+  spec spread = slots
+  slots = offer_as_written(proof_only(marimba), notes, slots)
+  spec offered = slots
   passes.run(marimba, edit slots, :accompaniment(width, effort.accompaniment))
+  prove grows(spread, slots) and is_same_for(:melody, spread, slots)
+  prove is_draft(marimba, notes, slots)
+  proof turns_last(marimba, notes, spread, slots, :melody, 2 * leeway + 1, [])
+  proof accompaniment_finishes(marimba, notes, leeway, offered, slots)
   slots
 }
 
@@ -56,17 +195,39 @@ pub fn plan_melody(
   leeway: Octaves,
   effort: Effort,
 ) -> List<Slot> {
-  var slots = notes.map(note => Slot { hit: note.hit() })
-  passes.run(marimba, edit slots, :melody(width, effort.melody))
+  proved require marimba.has_separate_rails(), is_score(notes), is_all_melody(notes)
+  claim is_draft(marimba, notes, result)
+    and have_had(marimba, notes, result, :melody, 2 * leeway + 1, [])
+  claim keeps(as_written(marimba, notes, width, effort.melody), result)
+  claim if leeway == 0 { result == as_written(marimba, notes, width, effort.melody) }
+
+  var slots = as_written(marimba, notes, width, effort.melody)
+  spec first = slots
   for turn in 1..2 * leeway + 1 {
+    invariant is_draft(marimba, notes, slots)
+      and keeps(first, slots)
+      and (turn > 1 or slots == first)
+    invariant have_had(marimba, notes, slots, :melody, turn, [])
+
     take_turn(marimba, notes, edit slots, :melody, turn, Tune([]), effort.turn)
   }
 
   slots
 }
 
-fn tune_of(slots: [Slot]) -> Tune {
-  Tune(slots.filter(slot => slot.is_struck() and slot.hit.part is :melody).map(slot => slot.hit))
+// Does the same, and moves none of them. That's their turn 0.
+pub fn as_written(marimba: Machine, notes: [Note], width: Width, effort: Int) -> List<Slot> {
+  proved require marimba.has_separate_rails(), is_score(notes), is_all_melody(notes)
+  claim is_draft(marimba, notes, result) and have_had(marimba, notes, result, :melody, 1, [])
+  claim every at, slot in result { slot.hit == notes[at].hit() }
+
+  var slots = notes.map(note => Slot { hit: note.hit() })
+  passes.run(marimba, edit slots, :melody(width, effort))
+  prove every at, note in notes { has_had(marimba, note, slots[at], rivals(slots, at), 1, []) } by {
+    first_turn_is_had(marimba, notes, slots, :melody(width, effort), at)
+  }
+
+  slots
 }
 
 // Tries one part's unstruck notes at one octave. They all go the same way, so no two of them can
@@ -80,51 +241,99 @@ fn take_turn(
   tune: Tune,
   effort: Int,
 ) {
+  proved require marimba.has_separate_rails(), is_score(notes), is_draft(marimba, notes, slots)
+  proved require part is :accompaniment or (is_all_melody(notes) and turn > 0)
+  proved require have_had(marimba, notes, slots, part, turn, tune.given)
+  claim is_draft(marimba, notes, slots)
+    and have_had(marimba, notes, slots, part, turn + 1, tune.given)
+  claim grows(old slots, slots) and (part is :melody or is_same_for(:melody, old slots, slots))
+
   pitches = notes.map(note => {
     if note.part == part { octaves.pitch_on_turn(note, turn, tune) } else { none }
   })
 
+  spec before = slots
+  prove are_for_turn(notes, pitches, part, turn, tune.given)
   slots = offer(slots, pitches)
+  proof offer_is_draft(marimba, notes, before, pitches, slots)
+  proof turn_is_apart(notes, pitches, part, turn, tune.given)
+  spec offered = slots
   passes.run(marimba, edit slots, :turn(effort))
+  prove grows(before, slots) and is_draft(marimba, notes, slots)
+  prove every at, note in notes {
+    if note.part == part {
+      has_had(marimba, note, slots[at], rivals(slots, at), turn + 1, tune.given)
+    }
+  } by {
+    turn_is_had(marimba, notes, before, pitches, offered, slots, part, turn, tune.given, effort, at)
+  }
 }
 
 // Has each note that isn't struck wait at a new pitch. It's set aside if it's given none, or one
 // that's struck on its tick.
 fn offer(slots: [Slot], pitches: [SmallPitch?]) -> List<Slot> {
+  proved require is_in_time(slots), pitches.size == slots.size
+  claim is_offer(slots, pitches, result)
+
   List.filled_by(slots.size, note => {
     slot = slots[note]
     if slot.is_struck() { return slot }
-    wanted = pitches[note] else return Slot { ..slot, status: :set_aside }
-    status = if is_struck_with(slots, note, wanted) { Status.set_aside } else { Status.waiting }
-    Slot { ..slot, hit: Hit { ..slot.hit, pitch: wanted }, status }
+    pitch = pitches[note] else return Slot { ..slot, status: :set_aside }
+    status = if is_struck_with(slots, note, pitch) { Status.set_aside } else { Status.waiting }
+    Slot { ..slot, hit: Hit { ..slot.hit, pitch }, status }
   })
 }
 
-fn offer_as_written(notes: [Note], slots: [Slot]) -> List<Slot> {
-  offer(slots, notes.map(note => some(note.pitch)))
+fn offer_as_written(marimba: ProofOnly<Machine>, notes: [Note], slots: [Slot]) -> List<Slot> {
+  proved require is_score(notes), is_draft(marimba, notes, slots)
+  claim is_draft(marimba, notes, result) and terms.are_apart(result) and grows(slots, result)
+  claim every at, slot in result {
+    slot.is_struck() == slots[at].is_struck() and is_back(notes[at], slot, result)
+  }
+
+  pitches = notes.map(note => some(note.pitch))
+  offered = offer(slots, pitches)
+  proof offer_is_draft(marimba, notes, slots, pitches, offered)
+  offered
 }
 
 // Returns true if a pitch is struck on a note's tick.
-fn is_struck_with(slots: [Slot], note: Size, wanted: SmallPitch) -> Bool {
+fn is_struck_with(slots: [Slot], note: Size, pitch: SmallPitch) -> Bool {
+  proved require is_in_time(slots), note < slots.size
+  claim result == is_taken(slots, Hit { ..slots[note].hit, pitch })
+
   tick = slots[note].hit.tick
   var (first, end) = (note, note + 1)
-  while first > 0 and slots[first - 1].hit.tick == tick { first -= 1 }
-  while end < slots.size and slots[end].hit.tick == tick { end += 1 }
-  slots[first..end].any(slot => slot.is_struck() and slot.hit.pitch == wanted)
-}
+  while first > 0 and slots[first - 1].hit.tick == tick {
+    invariant first <= note and slots[first].hit.tick == tick
 
-// Turns the slots of the melody into those of all the notes.
-fn with_accompaniment(melody: [Slot], notes: [Note]) -> List<Slot> {
-  var slots = notes.map(note => Slot { hit: note.hit() })
-  for at, note in melody_notes(notes) { slots[note] = melody[at] }
-  slots
+    first -= 1
+  }
+
+  while end < slots.size and slots[end].hit.tick == tick {
+    invariant note < end <= slots.size and slots[end - 1].hit.tick == tick
+
+    end += 1
+  }
+
+  prove every at, slot in slots { (slot.hit.tick == tick) == (first <= at < end) }
+  slots[first..end].any(slot => slot.is_struck() and slot.hit.pitch == pitch)
 }
 
 fn melody_notes(notes: [Note]) -> List<Size> {
-  var chosen = List<Size>()
-  for at, note in notes {
-    if note.part is :melody { chosen.push(at) }
+  claim is_choice(notes, result, notes.filter(note => note.part is :melody))
+  claim every at, note in notes {
+    if note.part is :melody {
+      result.get(notes[..at].count(earlier => earlier.part is :melody)) == at
+    }
   }
 
-  chosen
+  var places = List<Size>()
+  for at, note in notes {
+    invariant places.size == notes[..at].count(earlier => earlier.part is :melody)
+
+    if note.part is :melody { places.push(at) }
+  }
+
+  places
 }

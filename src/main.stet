@@ -59,6 +59,12 @@ fn perform(marimba: Machine, entries: [Entry], last_note: Tick) -> (Performance,
   )
 }
 
+fn refuse_input(path: Path, options: Options) {
+  if io.is_same_file(path, options.machine.path()) or io.is_same_file(path, options.score.path()) {
+    fail Failure.bad_input("{path} is an input, so choose another folder")
+  }
+}
+
 fn run(options: Options) {
   // There's one plan. Nothing is written until `perform` returns, and each file is made from it.
   claim plan.make.calls.size <= 1
@@ -80,11 +86,10 @@ fn run(options: Options) {
       and any output.save(_, saved) returned _ { saved is :list(_, :moved, _) }
   }
 
-  machine_path = options.machine.path()
-  score_path = options.score.path()
-  marimba = load(machine_path, text => machine.parse(text))
+  marimba = load(options.machine.path(), text => machine.parse(text))
+  notes = load(options.score.path(), text => score.parse(text))
   leeway = Leeway { melody: options.move_melody, accompaniment: options.move_accompaniment }
-  entries = plan.make(marimba, load(score_path, text => score.parse(text)), options.beam, leeway)
+  entries = plan.make(marimba, notes, options.beam, leeway)
   last_note = entries.last()?.note.tick else 0
   (played, sound) = perform(marimba, entries, last_note)
 
@@ -95,11 +100,10 @@ fn run(options: Options) {
   moved_path: Path = "{folder}/moved.txt"
   wording = report.Wording.plain(marimba)
   {
-    for path in [sound_path, chart_path, omitted_path, moved_path] {
-      if io.is_same_file(path, machine_path) or io.is_same_file(path, score_path) {
-        fail Failure.bad_input("{path} is an input, so choose another folder")
-      }
-    }
+    refuse_input(sound_path, options)
+    refuse_input(chart_path, options)
+    refuse_input(omitted_path, options)
+    refuse_input(moved_path, options)
 
     io.make_folders(folder)
     output.save(sound_path, :sound(sound))

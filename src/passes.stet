@@ -1,12 +1,15 @@
 // Takes all of a score's notes through one search, with each rail working by itself.
+part proofs/passes
+
 import parallel
 import ./arrange { Arrangement }
 import ./beam { Request, Width }
 import ./machine { Machine }
 import ./mechanics { Mechanics, Target }
 import ./octaves
+import ./plans
 import ./rail { Rail }
-import ./slots { Slot, Status }
+import ./slots as terms { Slot, are_apart, has_no_room, is_plan, is_under, stand_for, unpinned }
 
 // No pass drops a note that's struck, or changes its pitch, or the arm of one that's pinned.
 pub type Pass =
@@ -14,22 +17,108 @@ pub type Pass =
   | accompaniment(Width, effort: Int)  // Fits the accompaniment around the melody that's struck.
   | turn(effort: Int)                  // Adds the waiting notes that fit, at their turn's octave.
 
-// The slots have to be in order of time.
-pub fn run(marimba: Machine, edit slots: List<Slot>, pass: Pass) {
-  // Each bar lies under one rail, so the rails have nothing to agree on.
-  by_rail = parallel.filled_by(marimba.rails.size, index => {
-    rail = marimba.rails[index]
-    notes = notes_on(rail, slots)
-    (notes, run_on(rail, notes.map(note => slots[note]), pass))
-  })
-
-  for (notes, planned) in by_rail {
-    for at, note in notes { slots[note] = planned[at] }
+pub spec fn Pass.can_begin_with(self, slot: Slot) -> Bool {
+  match self {
+    :melody(_, _) => slot.hit.part is :melody and not slot.is_struck()
+    :accompaniment(_, _) => slot.hit.part is :melody or not slot.is_struck()
+    :turn(_) => true
   }
 }
 
-// Returns the notes whose bars are under a rail, leaving out any that are set aside.
+// What a pass may do to one slot.
+pub spec fn Pass.may_change(self, slot: Slot, next: Slot) -> Bool {
+  next.hit == slot.hit
+    and (next.status is :set_aside) == (slot.status is :set_aside)
+    and (not slot.is_struck() or slot.is_kept_as(next))
+    and (self is :melody(_, _) or next.is_undecided == slot.is_undecided)
+    and if self is :accompaniment(_, _) and slot.hit.part is :melody {
+      next.is_struck() == slot.is_struck()
+    }
+}
+
+// Why a pass leaves a note waiting.
+pub spec fn Pass.has_excuse(self, rail: Rail, slots: [Slot], slot: Slot) -> Bool {
+  match self {
+    :melody(_, _) => has_no_room(rail, slots, slot.hit)
+      and (slot.is_undecided or has_no_room(rail, unpinned(slots), slot.hit))
+    :accompaniment(_, _) => slot.hit.part is :melody or terms.is_blocked(rail, slots, slot.hit)
+    :turn(_) => has_no_room(rail, slots, slot.hit)
+  }
+}
+
+pub spec fn Pass.is_done(self, rail: Rail, slots: [Slot]) -> Bool {
+  is_plan(rail, slots) and every slot in slots {
+    if slot.status is :waiting and is_under(rail, slot.hit) { @has_excuse(rail, slots, slot) }
+  }
+}
+
+// The slots have to be in order of time.
+pub fn run(marimba: Machine, edit slots: List<Slot>, pass: Pass) {
+  proved require marimba.has_separate_rails(), are_apart(slots)
+  proved require every rail in marimba.rails { is_plan(rail, slots) }
+  proved require every slot in slots { pass.can_begin_with(slot) }
+  claim slots.size == old slots.size and every note, slot in slots {
+    pass.may_change((old slots)[note], slot)
+      and (slot == (old slots)[note] or terms.has_bar(marimba, slot.hit))
+  }
+
+  claim every rail in marimba.rails { pass.is_done(rail, slots) }
+
+  // Each bar lies under one rail, so the rails have nothing to agree on.
+  by_rail = parallel.filled_by(marimba.rails.size, index => {
+    run_share(marimba.rails[index], slots, pass)
+  })
+
+  spec before = slots
+  for index, share in by_rail {
+    invariant is_merged(before, by_rail, index, slots)
+
+    spec earlier = slots
+    put_back(share.notes, share.planned, edit slots)
+    proof merge_goes_on(marimba, pass, before, by_rail, index, earlier, slots)
+  }
+
+  proof merged_is_done(marimba, pass, before, by_rail, slots)
+}
+
+// The notes that a rail was given, and what it made of them.
+data Share { notes: List<Size>, planned: List<Slot> }
+
+fn run_share(rail: Rail, slots: [Slot], pass: Pass) -> Share {
+  proved require are_apart(slots), is_plan(rail, slots)
+  proved require every slot in slots { pass.can_begin_with(slot) }
+  claim is_share(rail, pass, slots, result)
+
+  notes = notes_on(rail, slots)
+  given = notes.map(note => slots[note])
+  proof choice_is_plan(rail, slots, notes, given)
+  Share { notes, planned: run_on(rail, given, pass) }
+}
+
+// Writes some items to their places in a longer list.
+pub fn put_back<T: Plain>(places: [Size], items: [T], edit all: [T]) {
+  proved require arrange.is_ascending(places), items.size == places.size
+  claim all.size == old all.size
+  claim every at, place in places { place < all.size and identical(all[place], items[at]) }
+  claim every place in 0..all.size { places.has(place) or identical(all[place], (old all)[place]) }
+
+  for at, place in places { all[place] = items[at] }
+}
+
+// These are the notes whose bars are under a rail, in order, but for any that are set aside.
+pub spec fn are_notes_on(rail: Rail, slots: [Slot], notes: [Size]) -> Bool {
+  arrange.is_ascending(notes)
+    and (every note in notes {
+      note < slots.size and slots[note].status is not :set_aside and is_under(rail, slots[note].hit)
+    })
+    and every note, slot in slots {
+      if slot.status is not :set_aside and is_under(rail, slot.hit) { notes.has(note) }
+    }
+}
+
 pub fn notes_on(rail: Rail, slots: [Slot]) -> List<Size> {
+  claim are_notes_on(rail, slots, result)
+
   positions = rail.positions_by_pitch()
   arrange.indexes_where(slots.size, note => {
     slots[note].status is not :set_aside and positions[slots[note].hit.pitch] is not none
@@ -37,6 +126,10 @@ pub fn notes_on(rail: Rail, slots: [Slot]) -> List<Size> {
 }
 
 pub fn requests_for(rail: Rail, slots: [Slot]) -> List<Request> {
+  claim result.size == slots.size and every note, slot in slots {
+    result[note] == Request { target: terms.target_on(rail, slot.hit), part: slot.hit.part }
+  }
+
   positions = rail.positions_by_pitch()
   slots.map(slot => {
     position = positions[slot.hit.pitch] else panic("a note lost its bar")
@@ -45,36 +138,94 @@ pub fn requests_for(rail: Rail, slots: [Slot]) -> List<Request> {
 }
 
 fn run_on(rail: Rail, slots: [Slot], pass: Pass) -> List<Slot> {
-  (mechanics, requests) = (Mechanics(rail), requests_for(rail, slots))
-  match pass {
-    :melody(width, effort) => {
-      found = arrange.arrange_alone(mechanics, requests, width, effort)
-      var planned = with_arms(slots, found.arms, found.is_pinned)
-      for note in found.undecided { planned[note].is_undecided = true }
-      planned
-    }
-    :accompaniment(width, effort) => {
-      (melody, is_pinned) = (slots.map(slot => slot.arm()), slots.map(slot => slot.is_pinned()))
-      arms = arrange.accompany(mechanics, requests, melody, is_pinned, width, effort)
-      with_arms(slots, arms, is_pinned)
-    }
-    :turn(effort) => {
-      // The search only hands over notes of the part that it's adding, and here any note may change
-      // arms unless it's pinned. So it's told that all those are melody.
-      relabeled = List.filled_by(slots.size, note => Request {
-        ..requests[note],
-        part: if slots[note].is_pinned() { :accompaniment } else { :melody },
-      })
+  proved require are_given(rail, slots), every slot in slots { pass.can_begin_with(slot) }
+  claim is_result(rail, pass, slots, result)
 
-      arms = slots.map(slot => slot.arm())
-      found = arrange.add_melody(mechanics, relabeled, arms, effort, octaves.most_turns)
-      with_arms(slots, found.arms, found.is_pinned)
-    }
+  match pass {
+    :melody(width, effort) => plan_melody(rail, slots, width, effort)
+    :accompaniment(width, effort) => accompany(rail, slots, width, effort)
+    :turn(effort) => add_waiting(rail, slots, effort)
   }
+}
+
+fn plan_melody(rail: Rail, slots: [Slot], width: Width, effort: Int) -> List<Slot> {
+  spec pass = Pass.melody(width, effort)
+  proved require are_given(rail, slots), every slot in slots { pass.can_begin_with(slot) }
+  claim is_result(rail, pass, slots, result)
+
+  (mechanics, requests) = (Mechanics(rail), requests_for(rail, slots))
+  found = arrange.arrange_alone(mechanics, requests, width, effort)
+  (struck, undecided) = (with_arms(slots, found.arms, found.is_pinned), Set.of(found.undecided))
+  planned =
+    List.filled_by(slots.size, note => Slot { ..struck[note], is_undecided: undecided.has(note) })
+  proof arranged_has_no_room(mechanics, planned, requests, found)
+  prove every note, slot in planned {
+    if not slot.is_struck() and not slot.is_undecided {
+      has_no_room(rail, unpinned(planned), slot.hit)
+    }
+  } by {
+    terms.no_room_agrees(rail, unpinned(planned), requests, found.arms, note)
+  }
+
+  planned
+}
+
+fn accompany(rail: Rail, slots: [Slot], width: Width, effort: Int) -> List<Slot> {
+  spec pass = Pass.accompaniment(width, effort)
+  proved require are_given(rail, slots), every slot in slots { pass.can_begin_with(slot) }
+  claim is_result(rail, pass, slots, result)
+
+  requests = requests_for(rail, slots)
+  (melody, is_pinned) = (slots.map(slot => slot.arm()), slots.map(slot => slot.is_pinned()))
+  proof terms.plans_agree(rail, slots, requests, melody)
+  arms = arrange.accompany(Mechanics(rail), requests, melody, is_pinned, width, effort)
+  planned = with_arms(slots, arms, is_pinned)
+  prove every note, slot in slots { pass.may_change(slot, planned[note]) }
+  proof terms.plans_agree(rail, planned, requests, arms)
+  prove every note, slot in planned {
+    if slot.hit.part is :accompaniment and not slot.is_struck() {
+      terms.is_blocked(rail, planned, slot.hit)
+    }
+  } by {
+    terms.blocks_agree(rail, planned, requests, arms, note)
+  }
+
+  planned
+}
+
+fn add_waiting(rail: Rail, slots: [Slot], effort: Int) -> List<Slot> {
+  proved require are_given(rail, slots)
+  claim is_result(rail, :turn(effort), slots, result)
+
+  // The search only hands over notes of the part that it's adding, and here any note may change
+  // arms unless it's pinned. So it's told that all those are melody.
+  targets = requests_for(rail, slots)
+  requests = List.filled_by(slots.size, note => Request {
+    ..targets[note],
+    part: if slots[note].is_pinned() { :accompaniment } else { :melody },
+  })
+
+  (mechanics, arms) = (Mechanics(rail), slots.map(slot => slot.arm()))
+  proof terms.plans_agree(rail, slots, requests, arms)
+  found = arrange.add_melody(mechanics, requests, arms, effort, octaves.most_turns)
+  planned = with_arms(slots, found.arms, found.is_pinned)
+  prove every note, slot in slots { Pass.turn(effort).may_change(slot, planned[note]) }
+  proof arranged_has_no_room(mechanics, planned, requests, found)
+  planned
 }
 
 // A note that was pinned stays so.
 fn with_arms(slots: [Slot], arms: [u8?], is_pinned: [Bool]) -> List<Slot> {
+  proved require arms.size == slots.size, is_pinned.size == slots.size
+  claim result.size == slots.size and every note, slot in slots {
+    result[note]
+      == if arms[note] is some(arm) {
+        Slot { ..slot, status: :struck(arm, slot.is_pinned() or is_pinned[note]) }
+      } else {
+        slot
+      }
+  }
+
   List.filled_by(slots.size, note => {
     slot = slots[note]
     arm = arms[note] else return slot

@@ -1,4 +1,6 @@
 // Plans a score on a whole machine, and finds out why each omitted note is omitted.
+part proofs/plan
+
 import parallel
 import ./arrange { Effort }
 import ./beam { Assignment, Request, Width }
@@ -11,8 +13,8 @@ import ./pitch { SmallPitch }
 import ./plans { arm_at, can_reach, has_no_room, is_plan }
 import ./rail { Rail, max_arms }
 import ./rules
-import ./score { Hit, Note }
-import ./slots { Slot, is_under }
+import ./score { Hit, Note, is_score }
+import ./slots { Slot, is_under, unpinned }
 import ./timeline { Timeline }
 
 // The arm that comes nearest to playing a note, the played note that's most in its way, and how
@@ -106,7 +108,7 @@ spec fn is_true(marimba: Machine, entries: [Entry], at: Int) -> Bool {
   }
 }
 
-// Returns what becomes of each note. The notes have to be in order of time, and then of pitch.
+// Returns what becomes of each note.
 pub fn make(
   marimba: Machine,
   notes: [Note],
@@ -114,7 +116,7 @@ pub fn make(
   leeway: Leeway = Leeway {},
   effort: Effort = Effort {},
 ) -> List<Entry> {
-  proved require marimba.has_separate_rails()
+  proved require marimba.has_separate_rails(), is_score(notes)
 
   // No note is lost, added or changed.
   claim result.size == notes.size
@@ -122,58 +124,173 @@ pub fn make(
 
   claim can_be_played(marimba, result)
 
+  // One strike plays one note.
+  claim every j in 0..result.size {
+    every i in 0..j {
+      not (result[i].is_struck()
+        and result[j].is_struck()
+        and slots.is_unison(result[i].hit(), result[j].hit()))
+    }
+  }
+
+  // No note is moved further than it may be or has to be, or is omitted while an arm is free.
+  claim every at, note in notes {
+    draft.is_well_placed(marimba, leeway, note, slots_of(result), at)
+  }
+
   // The reasons for omitting notes are true.
   claim every at in 0..notes.size { is_true(marimba, result, at) }
 
-  explain(marimba, notes, draft.make(marimba, notes, width, leeway, effort))
+  claim slots_of(result) == unpinned(draft.make(marimba, notes, width, leeway, effort))
+
+  planned = draft.make(marimba, notes, width, leeway, effort)
+  entries = explain(marimba, notes, planned)
+  proof entries_are_true(marimba, notes, leeway, planned, entries)
+  proof entries_can_be_played(marimba, notes, planned, entries)
+  entries
 }
 
-// The same melody notes are struck with the accompaniment as without it.
+// The same melody notes are struck, at the same pitches, with the accompaniment as without it.
 pub proof fn accompaniment_costs_no_melody(
   marimba: Machine,
   notes: [Note],
   width: Width,
+  leeway: Leeway,
   at: Size,
 ) {
   spec melody = notes.filter(note => note.part is :melody)
   spec place = notes[..at].count(note => note.part is :melody)
 
-  require marimba.has_separate_rails(), at < notes.size, notes[at].part is :melody
-  require make(marimba, notes, width) returns _, make(marimba, melody, width) returns _
+  require marimba.has_separate_rails(), is_score(notes), at < notes.size, notes[at].part is :melody
+  require make(marimba, notes, width, leeway) returns _,
+    make(marimba, melody, width, leeway) returns _
 
-  claim make(marimba, notes, width)[at].is_struck()
-    == make(marimba, melody, width)[place].is_struck()
+  claim is_played_alike(
+    make(marimba, notes, width, leeway)[at],
+    make(marimba, melody, width, leeway)[place],
+  )
+
+  draft.melody_is_score(notes)
+  melody_place_is_right(notes, at)
+  (together, apart) = (make(marimba, notes, width, leeway), make(marimba, melody, width, leeway))
+  prove slots_of(together)[at] == together[at].slot()
+    and slots_of(apart)[place] == apart[place].slot()
 }
 
+// A melody note that's struck when no note may move is still struck as written when they may.
+pub proof fn moving_costs_no_melody(
+  marimba: Machine,
+  notes: [Note],
+  width: Width,
+  leeway: Leeway,
+  at: Size,
+) {
+  require marimba.has_separate_rails(), is_score(notes), at < notes.size, notes[at].part is :melody
+  require make(marimba, notes, width) returns _, make(marimba, notes, width, leeway) returns _
+  require make(marimba, notes, width)[at].is_struck()
+
+  claim make(marimba, notes, width, leeway)[at].fate() is :as_written
+
+  draft.melody_is_score(notes)
+  melody_place_is_right(notes, at)
+  (unmoved, moved) = (make(marimba, notes, width), make(marimba, notes, width, leeway))
+  prove slots_of(unmoved)[at] == unmoved[at].slot() and slots_of(moved)[at] == moved[at].slot()
+}
+
+// A note that's struck when the accompaniment may not move is struck at that pitch when it may.
+pub proof fn moving_accompaniment_costs_nothing(
+  marimba: Machine,
+  notes: [Note],
+  width: Width,
+  leeway: Leeway,
+  at: Size,
+) {
+  spec less = Leeway { ..leeway, accompaniment: 0 }
+
+  require marimba.has_separate_rails(), is_score(notes), at < notes.size
+  require make(marimba, notes, width, less) returns _, make(marimba, notes, width, leeway) returns _
+  require make(marimba, notes, width, less)[at].is_struck()
+
+  claim is_played_alike(
+    make(marimba, notes, width, less)[at],
+    make(marimba, notes, width, leeway)[at],
+  )
+
+  (unmoved, moved) = (make(marimba, notes, width, less), make(marimba, notes, width, leeway))
+  prove slots_of(unmoved)[at] == unmoved[at].slot() and slots_of(moved)[at] == moved[at].slot()
+}
+
+spec fn is_played_alike(a: Entry, b: Entry) -> Bool {
+  a.is_struck() == b.is_struck() and a.pitch() == b.pitch()
+}
+
+// The notes that a rail has, and what's to be said of each.
+data Account { notes: List<Size>, outcomes: List<Outcome> }
+
 fn explain(marimba: Machine, notes: [Note], planned: [Slot]) -> List<Entry> {
+  proved require marimba.has_separate_rails(), draft.is_draft(marimba, notes, planned)
+  proved require every at, slot in planned {
+    slot.is_struck() or draft.has_reason(marimba, planned, at)
+  }
+
+  claim result.size == notes.size and every at, entry in result {
+    identical(entry.note, notes[at]) and tells(marimba, planned[at], entry.outcome)
+  }
+
   by_rail = parallel.filled_by(marimba.rails.size, index => {
-    rail = marimba.rails[index]
-    chosen = passes.notes_on(rail, planned)
-    (chosen, explain_rail(rail, u32(index), chosen.map(note => planned[note])))
+    explain_rail(marimba.rails[index], u32(index), planned)
   })
 
   // These are the outcomes of the notes that no rail has.
-  var entries = List.filled_by(notes.size, at => Entry {
-    note: notes[at],
-    outcome: if planned[at].status is :set_aside { :bar_taken } else { :no_bar },
-  })
+  var outcomes =
+    planned.map(slot => if slot.status is :set_aside { Outcome.bar_taken } else { Outcome.no_bar })
+  for index, account in by_rail {
+    invariant outcomes.size == planned.size
+    invariant every at, slot in planned {
+      tells(marimba, slot, outcomes[at])
+        or (outcomes[at] is :no_bar
+          and any later in index..by_rail.size { by_rail[later].notes.has(at) })
+    }
 
-  for (chosen, outcomes) in by_rail {
-    for at, note in chosen { entries[note].outcome = outcomes[at] }
+    prove every at, note in account.notes { tells(marimba, planned[note], account.outcomes[at]) }
+    passes.put_back(account.notes, account.outcomes, edit outcomes)
   }
 
-  entries
+  List.filled_by(notes.size, at => Entry { note: notes[at], outcome: outcomes[at] })
 }
 
-// Returns an outcome for each of a rail's notes.
-fn explain_rail(rail: Rail, rail_index: u32, planned: [Slot]) -> List<Outcome> {
-  (mechanics, requests) = (Mechanics(rail), passes.requests_for(rail, planned))
-  (arms, pitches) = (planned.map(slot => slot.arm()), planned.map(slot => slot.hit.pitch))
+fn explain_rail(rail: Rail, rail_index: u32, planned: [Slot]) -> Account {
+  proved require slots.is_plan(rail, planned)
+  proved require every at, slot in planned {
+    if slot.status is :waiting and is_under(rail, slot.hit) {
+      slots.is_blocked(rail, slots.rivals(unpinned(planned), at), slot.hit)
+    }
+  }
+
+  claim passes.are_notes_on(rail, planned, result.notes)
+    and result.outcomes.size == result.notes.size
+  claim every at, note in result.notes {
+    tells_on(rail, rail_index, planned[note], result.outcomes[at])
+  }
+
+  notes = passes.notes_on(rail, planned)
+  chosen = notes.map(note => planned[note])
+  (mechanics, requests) = (Mechanics(rail), passes.requests_for(rail, chosen))
+  (arms, pitches) = (chosen.map(slot => slot.arm()), chosen.map(slot => slot.hit.pitch))
+  proof passes.choice_is_plan(rail, planned, notes, chosen)
+  proof slots.plans_agree(rail, chosen, requests, arms)
   played = Played(mechanics, requests, arms)
-  parallel.filled_by(
-    planned.size,
-    at => played.outcome(at, rail_index, pitches, planned[at].is_undecided),
+  prove every at in 0..chosen.size {
+    if arms[at] is none { played.has_excuse(at) }
+  } by {
+    rail_has_excuse(rail, planned, notes, chosen, requests, arms, at)
+  }
+
+  outcomes = parallel.filled_by(
+    chosen.size,
+    at => played.outcome(at, rail_index, pitches, chosen[at].is_undecided),
   )
+  Account { notes, outcomes }
 }
 
 data Miss { arm: Size, other: Size, shortfall: Int }
@@ -220,7 +337,7 @@ fn Played.outcome(
   spec requests = @notes.requests
   proved require note < @arms.size, @arms[note] is not none or @has_excuse(note)
   claim match result {
-    :struck(on, arm, _) => on == rail and @arms[note] == arm
+    :struck(on, arm, struck) => on == rail and @arms[note] == arm and pitches.get(note) == struck
     :no_bar | :bar_taken => false
     :out_of_range(on) => on == rail
       and @arms[note] is none

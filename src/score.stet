@@ -27,14 +27,19 @@ data Beats { top: Int, bottom: u32 } where top >= 0 and bottom > 0
 // A decimal is rounded to this many places, the most that `bottom` has room for.
 const most_places = 9
 
+// The notes are in order of time and then of pitch, and no pitch is there twice for one tick.
+pub spec fn is_score(notes: [Note]) -> Bool {
+  every j in 0..notes.size {
+    every i in 0..j {
+      (notes[i].tick, notes[i].pitch) < (notes[j].tick, notes[j].pitch)
+    }
+  }
+}
+
 // Returns the notes in order of time, and then of pitch. Where a pitch is written twice for one
 // tick, one strike plays both, so it's one note. That's a melody note if either of them is.
 pub fn parse(text: Str) -> List<Note> {
-  claim if succeeds {
-    every at in 1..result.size {
-      (result[at - 1].tick, result[at - 1].pitch) < (result[at].tick, result[at].pitch)
-    }
-  }
+  claim if succeeds { is_score(result) }
 
   var notes = List<Note>(), is_sorted = true, tempo: Int? = none
   lines.each_line(text, line => {

@@ -1,6 +1,10 @@
 // Where each note of a score stands while it's planned, and the terms for claims about that.
+part proofs/slots
+
+import ./beam { Request }
 import ./machine { Machine }
 import ./mechanics { Strike, Target }
+import ./plans { arm_at }
 import ./rail { Rail, max_arms }
 import ./rules
 import ./score { Hit }
@@ -99,6 +103,32 @@ pub spec fn has_no_room(rail: Rail, slots: [Slot], hit: Hit) -> Bool {
     not (is_plan(rail, way) and covers(way, slots) and is_taken(way, hit))
   }
 }
+
+// No arm is free for the hit.
+pub spec fn has_no_arm(marimba: Machine, slots: [Slot], hit: Hit) -> Bool {
+  is_taken(slots, hit) or every rail in marimba.rails {
+    if is_under(rail, hit) { is_blocked(rail, slots, hit) }
+  }
+}
+
+// No two notes want one bar on one tick, unless one is set aside.
+pub spec fn are_apart(slots: [Slot]) -> Bool {
+  every i, a in slots {
+    every j, b in slots {
+      i == j or a.status is :set_aside or b.status is :set_aside or not is_unison(a.hit, b.hit)
+    }
+  }
+}
+
+// All that's left is its hit and any arm.
+pub spec fn Slot.unpinned(self) -> Slot {
+  Slot {
+    hit: @hit,
+    status: if @status is :struck(arm, _) { :struck(arm, false) } else { :waiting },
+  }
+}
+
+pub spec fn unpinned(slots: [Slot]) -> List<Slot> { slots.map(slot => slot.unpinned()) }
 
 // The slots, with only those struck that can be blamed for not striking one note. The accompaniment
 // is no excuse for a melody note.

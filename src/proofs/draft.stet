@@ -1,0 +1,482 @@
+// Why a pitch that was ruled out on its turn is still ruled out at the end.
+part of draft
+
+pub spec fn is_all_melody(notes: [Note]) -> Bool {
+  every note in notes { note.part is :melody }
+}
+
+spec fn is_in_time(slots: [Slot]) -> Bool {
+  every j in 0..slots.size {
+    every i in 0..j { slots[i].hit.tick <= slots[j].hit.tick }
+  }
+}
+
+// All that can happen to the slots once the melody has had its first pass.
+spec fn grows(slots: [Slot], later: [Slot]) -> Bool {
+  later.size == slots.size and every at, slot in slots {
+    later[at].hit.part == slot.hit.part
+      and later[at].is_undecided == slot.is_undecided
+      and (not slot.is_struck() or slot.is_kept_as(later[at]))
+  }
+}
+
+// No more of a part's notes are struck.
+spec fn is_same_for(part: Part, slots: [Slot], later: [Slot]) -> Bool {
+  later.size == slots.size and every at, slot in slots {
+    slot.hit.part != part or later[at].is_struck() == slot.is_struck()
+  }
+}
+
+// There's no room for a note at this pitch, or another note has that bar. Only the other part can
+// have its written one.
+spec fn is_ruled_out(marimba: Machine, note: Note, others: [Slot], pitch: SmallPitch) -> Bool {
+  opaque
+
+  hit = Hit { ..note.hit(), pitch }
+  (every rail in marimba.rails {
+    if is_under(rail, hit) { has_no_room(rail, others, hit) }
+  })
+    or any other in others {
+      other.is_struck()
+        and terms.is_unison(other.hit, hit)
+        and (pitch != note.pitch or other.hit.part != note.part)
+    }
+}
+
+// A melody note that's omitted and isn't undecided has no room as written, whatever is pinned.
+spec fn is_decided(marimba: Machine, note: Note, slot: Slot, others: [Slot]) -> Bool {
+  slot.is_struck()
+    or slot.is_undecided
+    or note.part is :accompaniment
+    or every rail in marimba.rails {
+      if is_under(rail, note.hit()) { has_no_room(rail, unpinned(others), note.hit()) }
+    }
+}
+
+// A note has had so many turns. Each pitch was ruled out, up to any at which it's struck.
+spec fn has_had(
+  marimba: Machine,
+  note: Note,
+  slot: Slot,
+  others: [Slot],
+  turns: Int,
+  tune: [Hit],
+) -> Bool {
+  failed = if slot.is_struck() { turn_of(note, slot.hit.pitch) } else { turns }
+  (not slot.is_struck()
+      or (is_allowed(note, slot.hit.pitch, most_octaves, tune) and failed < max(turns, 1)))
+    and is_decided(marimba, note, slot, others)
+    and every pitch: SmallPitch {
+      if is_allowed(note, pitch, most_octaves, tune) and turn_of(note, pitch) < failed {
+        is_ruled_out(marimba, note, others, pitch)
+      }
+    }
+}
+
+pub spec fn have_had(
+  marimba: Machine,
+  notes: [Note],
+  slots: [Slot],
+  part: Part,
+  turns: Int,
+  tune: [Hit],
+) -> Bool {
+  slots.size == notes.size and every at, note in notes {
+    if note.part == part {
+      has_had(marimba, note, slots[at], rivals(slots, at), turns, tune)
+    }
+  }
+}
+
+proof fn rulings_last(marimba: Machine, note: Note, slot: Slot, others: [Slot], later: [Slot]) {
+  require covers(later, others)
+  claim every pitch: SmallPitch {
+    if is_ruled_out(marimba, note, others, pitch) { is_ruled_out(marimba, note, later, pitch) }
+  }
+
+  claim if is_decided(marimba, note, slot, others) { is_decided(marimba, note, slot, later) }
+
+  prove every hit: Hit {
+    every rail in marimba.rails {
+      if has_no_room(rail, others, hit) { has_no_room(rail, later, hit) }
+    }
+  } by {
+    terms.no_room_lasts(rail, others, later, hit)
+  }
+
+  terms.unpinned_is_covered(others, later)
+  prove every rail in marimba.rails {
+    if has_no_room(rail, unpinned(others), note.hit()) {
+      has_no_room(rail, unpinned(later), note.hit())
+    }
+  } by {
+    terms.no_room_lasts(rail, unpinned(others), unpinned(later), note.hit())
+  }
+}
+
+proof fn rivals_grow(slots: [Slot], later: [Slot], at: Int) {
+  require grows(slots, later), 0 <= at < slots.size
+  claim covers(rivals(later, at), rivals(slots, at))
+
+  prove every other, slot in rivals(slots, at) {
+    not slot.is_struck() or slot.is_kept_as(rivals(later, at)[other])
+  }
+}
+
+proof fn turns_last(
+  marimba: Machine,
+  notes: [Note],
+  slots: [Slot],
+  later: [Slot],
+  part: Part,
+  turns: Int,
+  tune: [Hit],
+) {
+  require have_had(marimba, notes, slots, part, turns, tune), grows(slots, later)
+  require is_same_for(part, slots, later),
+    every at, slot in slots { slot.hit.part == notes[at].part }
+  claim have_had(marimba, notes, later, part, turns, tune)
+
+  prove every at, note in notes {
+    if note.part == part {
+      has_had(marimba, note, later[at], rivals(later, at), turns, tune)
+    }
+  } by {
+    rivals_grow(slots, later, at)
+    rulings_last(marimba, note, slots[at], rivals(slots, at), rivals(later, at))
+  }
+}
+
+// All the notes that are struck are rivals of one that isn't, unless it outranks some.
+proof fn rivals_cover_all(slots: [Slot], at: Int) {
+  require 0 <= at < slots.size, not slots[at].is_struck()
+  require slots[at].hit.part is :accompaniment or every slot in slots { slot.hit.part is :melody }
+  claim covers(rivals(slots, at), slots)
+
+  prove every other, slot in slots { not slot.is_struck() or rivals(slots, at)[other] == slot }
+}
+
+proof fn first_turn_is_had(
+  marimba: Machine,
+  notes: [Note],
+  slots: [Slot],
+  pass: passes.Pass,
+  at: Int,
+) {
+  require slots.size == notes.size,
+    is_all_melody(notes),
+    0 <= at < notes.size,
+    pass is :melody(_, _)
+  require every i, slot in slots { slot.hit == notes[i].hit() and slot.status is not :set_aside }
+  require every rail in marimba.rails { pass.is_done(rail, slots) }
+  claim has_had(marimba, notes[at], slots[at], rivals(slots, at), 1, [])
+
+  if not slots[at].is_struck() {
+    prove is_ruled_out(marimba, notes[at], slots, notes[at].pitch)
+    prove is_decided(marimba, notes[at], slots[at], slots)
+    rivals_cover_all(slots, at)
+    rulings_last(marimba, notes[at], slots[at], slots, rivals(slots, at))
+  }
+}
+
+spec fn is_offer(slots: [Slot], pitches: [SmallPitch?], offered: [Slot]) -> Bool {
+  offered.size == slots.size and pitches.size == slots.size and every at, slot in slots {
+    offered[at]
+      == if slot.is_struck() {
+        slot
+      } else if pitches[at] is some(pitch) {
+        hit = Hit { ..slot.hit, pitch }
+        Slot { ..slot, hit, status: if is_taken(slots, hit) { :set_aside } else { :waiting } }
+      } else {
+        Slot { ..slot, status: :set_aside }
+      }
+  }
+}
+
+// A note that isn't struck has its written pitch, and is set aside just if that's taken.
+spec fn is_back(note: Note, slot: Slot, slots: [Slot]) -> Bool {
+  slot.is_struck()
+    or (slot.hit == note.hit() and (slot.status is :set_aside) == is_taken(slots, slot.hit))
+}
+
+// No two notes on one tick are given the same pitch.
+spec fn differ(notes: [Note], pitches: [SmallPitch?]) -> Bool {
+  pitches.size == notes.size and every i, a in notes {
+    every j, b in notes {
+      i == j or a.tick != b.tick or pitches[i] is none or pitches[i] != pitches[j]
+    }
+  }
+}
+
+proof fn offer_is_draft(
+  marimba: Machine,
+  notes: [Note],
+  slots: [Slot],
+  pitches: [SmallPitch?],
+  offered: [Slot],
+) {
+  require is_draft(marimba, notes, slots), is_offer(slots, pitches, offered)
+  claim is_draft(marimba, notes, offered) and grows(slots, offered)
+  claim every hit: Hit { is_taken(offered, hit) == is_taken(slots, hit) }
+  claim if differ(notes, pitches) { terms.are_apart(offered) }
+
+  prove every at, slot in slots {
+    offered[at].is_struck() == slot.is_struck() and (not slot.is_struck() or offered[at] == slot)
+  }
+
+  prove every i, a in slots {
+    every j, b in slots {
+      i == j or not a.is_struck() or not b.is_struck() or not terms.is_unison(a.hit, b.hit)
+    }
+  }
+}
+
+spec fn are_for_turn(
+  notes: [Note],
+  pitches: [SmallPitch?],
+  part: Part,
+  turn: Int,
+  tune: [Hit],
+) -> Bool {
+  pitches.size == notes.size and every at, note in notes {
+    every pitch: SmallPitch {
+      (pitches[at] == pitch)
+        == (note.part == part
+          and is_allowed(note, pitch, most_octaves, tune)
+          and turn_of(note, pitch) == turn)
+    }
+  }
+}
+
+proof fn turn_is_apart(notes: [Note], pitches: [SmallPitch?], part: Part, turn: Int, tune: [Hit]) {
+  require is_score(notes), are_for_turn(notes, pitches, part, turn, tune)
+  claim differ(notes, pitches)
+}
+
+proof fn turn_is_had(
+  marimba: Machine,
+  notes: [Note],
+  before: [Slot],
+  pitches: [SmallPitch?],
+  offered: [Slot],
+  slots: [Slot],
+  part: Part,
+  turn: Int,
+  tune: [Hit],
+  effort: Int,
+  at: Int,
+) {
+  spec pass = passes.Pass.turn(effort)
+
+  require is_score(notes), is_draft(marimba, notes, before), 0 <= at < notes.size
+  require notes[at].part == part,
+    turn >= 0,
+    part is :accompaniment or (is_all_melody(notes) and turn > 0)
+  require have_had(marimba, notes, before, part, turn, tune)
+  require are_for_turn(notes, pitches, part, turn, tune), is_offer(before, pitches, offered)
+  require grows(before, slots), pass.may_change(offered[at], slots[at])
+  require every rail in marimba.rails { pass.is_done(rail, slots) }
+
+  claim has_had(marimba, notes[at], slots[at], rivals(slots, at), turn + 1, tune)
+
+  (note, others) = (notes[at], rivals(slots, at))
+  rivals_grow(before, slots, at)
+  rulings_last(marimba, note, before[at], rivals(before, at), others)
+  prove has_had(marimba, note, before[at], others, turn, tune)
+  if not slots[at].is_struck() and pitches[at] is some(pitch) {
+    hit = Hit { ..note.hit(), pitch }
+    prove slots[at].hit == hit
+    if offered[at].status is :set_aside {
+      prove is_taken(before, hit)
+      prove every other, slot in before {
+        if slot.is_struck() and terms.is_unison(slot.hit, hit) {
+          pitch != note.pitch or slot.hit.part != note.part
+        }
+      }
+
+      prove is_ruled_out(marimba, note, before, pitch)
+      prove every other, slot in before { not slot.is_struck() or slot.is_kept_as(slots[other]) }
+      rulings_last(marimba, note, before[at], before, slots)
+    }
+
+    prove is_ruled_out(marimba, note, slots, pitch)
+    rivals_cover_all(slots, at)
+    rulings_last(marimba, note, slots[at], slots, others)
+    prove is_ruled_out(marimba, note, others, pitch)
+  }
+}
+
+// `chosen` has the notes that `places` picks out, in order.
+spec fn is_choice(notes: [Note], places: [Size], chosen: [Note]) -> Bool {
+  arrange.is_ascending(places)
+    and chosen.size == places.size
+    and every at, place in places { place < notes.size and identical(chosen[at], notes[place]) }
+}
+
+pub proof fn melody_is_score(notes: [Note]) {
+  require is_score(notes)
+  claim is_score(notes.filter(note => note.part is :melody))
+}
+
+proof fn spread_keeps_turns(
+  marimba: Machine,
+  notes: [Note],
+  places: [Size],
+  alone: [Note],
+  melody: [Slot],
+  slots: [Slot],
+  turns: Int,
+) {
+  require is_choice(notes, places, alone), is_all_melody(alone), is_draft(marimba, alone, melody)
+  require have_had(marimba, alone, melody, :melody, turns, []), slots.size == notes.size
+  require every at, place in places { slots[place] == melody[at] }
+  require every at, note in notes {
+    places.has(at) or (note.part is :accompaniment and slots[at] == Slot { hit: note.hit() })
+  }
+
+  claim is_draft(marimba, notes, slots) and have_had(marimba, notes, slots, :melody, turns, [])
+
+  prove every rail in marimba.rails { terms.is_plan(rail, slots) }
+  prove every at, place in places {
+    has_had(marimba, notes[place], slots[place], rivals(slots, place), turns, [])
+  } by {
+    prove every other, slot in rivals(melody, at) {
+      not slot.is_struck() or rivals(slots, place)[places[other]] == slot
+    }
+
+    rulings_last(marimba, alone[at], melody[at], rivals(melody, at), rivals(slots, place))
+  }
+}
+
+proof fn same_tune(slots: [Slot], later: [Slot]) {
+  require later.size == slots.size
+  require every at, slot in slots {
+    later[at].hit.part == slot.hit.part
+      and (slot.hit.part is :accompaniment
+        or (later[at].is_struck() == slot.is_struck()
+          and (not slot.is_struck() or later[at].hit == slot.hit)))
+  }
+
+  claim tune_in(later) == tune_in(slots)
+
+  if slots.size > 0 { same_tune(slots[..slots.size - 1], later[..slots.size - 1]) }
+}
+
+// A note's rivals are the same notes, whatever is pinned.
+proof fn rivals_unpinned(slots: [Slot], at: Int) {
+  claim rivals(unpinned(slots), at) == unpinned(rivals(slots, at))
+  claim every hit: Hit {
+    if is_taken(rivals(slots, at), hit) { is_taken(rivals(unpinned(slots), at), hit) }
+  }
+}
+
+proof fn no_room_blocks(rail: Rail, slots: [Slot], at: Int, hit: Hit) {
+  require 0 <= at < slots.size <= 1 << 48
+  require terms.is_plan(rail, slots), is_under(rail, hit), has_no_room(rail, rivals(slots, at), hit)
+  claim terms.is_blocked(rail, rivals(unpinned(slots), at), hit) and not is_taken(slots, hit)
+
+  others = rivals(slots, at)
+  prove every other, slot in others { not slot.is_struck() or slot == slots[other] }
+  terms.no_room_is_untaken(rail, others, slots, hit)
+  terms.no_room_is_blocked(rail, others, hit, at)
+  prove every other, slot in others { rivals(unpinned(slots), at)[other] == slot.unpinned() }
+}
+
+// A note that has had all its turns is well placed, or has a reason to be omitted.
+proof fn turns_finish(marimba: Machine, notes: [Note], leeway: Leeway, slots: [Slot], at: Int) {
+  spec note = notes[at]
+  spec turns = 2 * leeway.of(note.part) + 1
+
+  require is_draft(marimba, notes, slots),
+    0 <= at < notes.size,
+    is_back(notes[at], slots[at], slots)
+  require has_had(marimba, note, slots[at], rivals(slots, at), turns, tune_in(slots))
+
+  require slots.size <= 1 << 48
+
+  claim is_well_placed(marimba, leeway, note, unpinned(slots), at)
+  claim slots[at].is_struck() or has_reason(marimba, slots, at)
+
+  same_tune(slots, unpinned(slots))
+  rivals_unpinned(slots, at)
+  prove every hit: Hit {
+    every rail in marimba.rails {
+      if is_under(rail, hit) and has_no_room(rail, rivals(slots, at), hit) {
+        terms.is_blocked(rail, rivals(unpinned(slots), at), hit) and not is_taken(slots, hit)
+      }
+    }
+  } by {
+    no_room_blocks(rail, slots, at, hit)
+  }
+
+  prove every pitch: SmallPitch {
+    if is_ruled_out(marimba, note, rivals(slots, at), pitch) {
+      terms.has_no_arm(marimba, rivals(unpinned(slots), at), Hit { ..note.hit(), pitch })
+    }
+  }
+
+  prove slots[at].is_struck() or is_ruled_out(marimba, note, rivals(slots, at), note.pitch)
+}
+
+proof fn all_turns_finish(marimba: Machine, notes: [Note], leeway: Leeway, slots: [Slot]) {
+  require is_draft(marimba, notes, slots),
+    every at, slot in slots { is_back(notes[at], slot, slots) }
+  require have_had(marimba, notes, slots, :melody, 2 * leeway.melody + 1, [])
+  require have_had(
+    marimba,
+    notes,
+    slots,
+    :accompaniment,
+    2 * leeway.accompaniment + 1,
+    tune_in(slots),
+  )
+  require slots.size <= 1 << 48
+  claim is_finished(marimba, notes, leeway, slots)
+
+  prove every at, note in notes {
+    is_well_placed(marimba, leeway, note, unpinned(slots), at)
+      and (slots[at].is_struck() or has_reason(marimba, slots, at))
+  } by {
+    turns_finish(marimba, notes, leeway, slots, at)
+  }
+}
+
+// Accompaniment that may not move needs no turn, since its own pass left it blocked.
+proof fn accompaniment_finishes(
+  marimba: Machine,
+  notes: [Note],
+  leeway: Octaves,
+  offered: [Slot],
+  slots: [Slot],
+) {
+  spec pass = passes.Pass.accompaniment(1, 0)
+
+  require is_draft(marimba, notes, slots), offered.size == slots.size, terms.are_apart(offered)
+  require every at, slot in offered {
+    pass.can_begin_with(slot)
+      and is_back(notes[at], slot, offered)
+      and pass.may_change(slot, slots[at])
+  }
+
+  require have_had(marimba, notes, slots, :melody, 2 * leeway + 1, [])
+  require every rail in marimba.rails { pass.is_done(rail, slots) }
+
+  require slots.size <= 1 << 48
+
+  claim is_finished(marimba, notes, Leeway { melody: leeway }, slots)
+
+  prove every at, slot in slots { is_back(notes[at], slot, slots) }
+  prove every at, note in notes {
+    is_well_placed(marimba, Leeway { melody: leeway }, note, unpinned(slots), at)
+      and (slots[at].is_struck() or has_reason(marimba, slots, at))
+  } by {
+    if note.part is :melody {
+      turns_finish(marimba, notes, Leeway { melody: leeway }, slots, at)
+    } else if not slots[at].is_struck() {
+      others = rivals(unpinned(slots), at)
+      prove every other, slot in slots { not slot.is_struck() or others[other] == slot.unpinned() }
+      prove has_reason(marimba, slots, at)
+      prove terms.has_no_arm(marimba, others, note.hit())
+    }
+  }
+}

@@ -1,0 +1,175 @@
+// Why a note that has no room never gets any, and how slots stand for a rail's requests and arms.
+part of slots
+
+pub proof fn no_room_lasts(rail: Rail, slots: [Slot], later: [Slot], hit: Hit) {
+  require covers(later, slots), has_no_room(rail, slots, hit)
+  claim has_no_room(rail, later, hit)
+
+  prove every way: List<Slot> {
+    if covers(way, later) { covers(way, slots) }
+  }
+}
+
+pub proof fn unpinned_is_covered(slots: [Slot], later: [Slot]) {
+  require covers(later, slots)
+  claim covers(unpinned(later), unpinned(slots))
+}
+
+pub proof fn no_room_is_untaken(rail: Rail, slots: [Slot], later: [Slot], hit: Hit) {
+  require has_no_room(rail, slots, hit), later.size <= 1 << 48
+  claim not (is_plan(rail, later) and covers(later, slots) and is_taken(later, hit))
+}
+
+// If an arm were free, the hit could go in the spare slot.
+pub proof fn no_room_is_blocked(rail: Rail, slots: [Slot], hit: Hit, spare: Int) {
+  require is_plan(rail, slots), is_under(rail, hit), has_no_room(rail, slots, hit)
+  require 0 <= spare < slots.size <= 1 << 48, not slots[spare].is_struck()
+  claim is_blocked(rail, slots, hit)
+
+  no_room_is_untaken(rail, slots, slots, hit)
+  prove not is_taken(slots, hit)
+  prove every arm in 0..max_arms {
+    if can_reach(rail, hit, arm) {
+      any other in slots { clash(rail, hit, arm, other) }
+    }
+  } by {
+    way = slots.with_item_at(spare, Slot { hit, status: :struck(u8(arm), false) })
+    prove every at, slot in slots { at == spare or way[at] == slot }
+    prove covers(way, slots)
+    prove way[spare].is_struck() and is_taken(way, hit)
+    no_room_is_untaken(rail, slots, way, hit)
+    prove not is_plan(rail, way)
+  }
+}
+
+// The requests and the arms say what the slots do, all of which are under this rail.
+pub spec fn stand_for(rail: Rail, slots: [Slot], requests: [Request], arms: [u8?]) -> Bool {
+  requests.size == slots.size and arms.size == slots.size and every note, slot in slots {
+    is_under(rail, slot.hit)
+      and requests[note].target == target_on(rail, slot.hit)
+      and arms[note] == slot.arm()
+      and slot.status is not :set_aside
+  }
+}
+
+pub proof fn plans_agree(rail: Rail, slots: [Slot], requests: [Request], arms: [u8?]) {
+  require stand_for(rail, slots, requests, arms)
+  claim if is_plan(rail, slots) { plans.is_plan(rail, requests, arms) }
+  claim if plans.is_plan(rail, requests, arms) and are_apart(slots) { is_plan(rail, slots) }
+
+  prove every note, slot in slots {
+    arm_at(arms, note) == if slot.status is :struck(arm, _) { Int(arm) } else { -1 }
+  }
+}
+
+pub proof fn blocks_agree(rail: Rail, slots: [Slot], requests: [Request], arms: [u8?], note: Int) {
+  require stand_for(rail, slots, requests, arms), 0 <= note < slots.size
+  require plans.is_blocked(rail, requests, arms, note)
+  claim is_blocked(rail, slots, slots[note].hit)
+}
+
+// The arm that strikes a hit's bar on its tick.
+spec fn arm_for(way: [Slot], hit: Hit) -> u8? {
+  claim (result is not none) == is_taken(way, hit)
+  claim if result is some(arm) {
+    any slot in way { slot.arm() == arm and is_unison(slot.hit, hit) }
+  }
+
+  slot = way.first_where(slot => slot.is_struck() and is_unison(slot.hit, hit)) else return none
+  slot.arm()
+}
+
+// The search found no room for a note, when only pinned notes had to keep their arms.
+pub proof fn no_room_agrees(
+  rail: Rail,
+  slots: [Slot],
+  requests: [Request],
+  arms: [u8?],
+  note: Int,
+) {
+  require stand_for(rail, slots, requests, arms),
+    are_apart(slots),
+    0 <= note < slots.size <= 1 << 48
+  require every at, slot in slots { requests[at].part is :melody or slot.is_pinned() }
+  require plans.has_no_room(rail, requests, :melody, arms, note)
+  claim has_no_room(rail, slots, slots[note].hit)
+
+  prove every way: List<Slot> {
+    not (is_plan(rail, way) and covers(way, slots) and is_taken(way, slots[note].hit))
+  } by {
+    if is_plan(rail, way) and covers(way, slots) and is_taken(way, slots[note].hit) {
+      picked = slots.map(slot => arm_for(way, slot.hit))
+      way_is_plan(rail, slots, requests, arms, way, picked)
+      prove every at, slot in slots {
+        if slot.is_struck() {
+          arm_at(picked, at) >= 0 and (not slot.is_pinned() or picked[at] == slot.arm())
+        }
+      }
+
+      prove plans.has_room(rail, requests, :melody, arms, note, picked)
+    }
+  }
+}
+
+proof fn way_is_plan(
+  rail: Rail,
+  slots: [Slot],
+  requests: [Request],
+  arms: [u8?],
+  way: [Slot],
+  picked: [u8?],
+) {
+  require stand_for(rail, slots, requests, arms), are_apart(slots), is_plan(rail, way)
+  require picked.size == slots.size,
+    every at, slot in slots { picked[at] == arm_for(way, slot.hit) }
+  claim plans.is_plan(rail, requests, picked)
+
+  prove every at in 0..slots.size {
+    arm_at(picked, at) < 0 or plans.can_reach(rail, requests, at, arm_at(picked, at))
+  }
+
+  prove every i in 0..slots.size {
+    every j in 0..slots.size {
+      i == j or not plans.clash(rail, requests, i, arm_at(picked, i), j, arm_at(picked, j))
+    }
+  }
+}
+
+// The search gave up on a note, and the notes in its way were pinned.
+pub proof fn pins_leave_no_room(
+  rail: Rail,
+  horizon: Int,
+  slots: [Slot],
+  requests: [Request],
+  arms: [u8?],
+  note: Int,
+) {
+  require stand_for(rail, slots, requests, arms), are_apart(slots), 0 <= note < slots.size
+  require rules.is_horizon(rail, horizon), plans.is_plan(rail, requests, arms)
+  require plans.is_blocked(rail, requests, arms, note)
+  require every other, slot in slots {
+    if slot.is_struck() and plans.is_near(requests, horizon, note, other) { slot.is_pinned() }
+  }
+
+  spec hit = slots[note].hit
+  claim has_no_room(rail, slots, hit)
+
+  prove every arm in 0..max_arms {
+    if can_reach(rail, hit, arm) {
+      any other in slots {
+        other.is_pinned() and not is_unison(other.hit, hit) and clash(rail, hit, arm, other)
+      }
+    }
+  } by {
+    prove plans.has_clash(rail, requests, arms, note, arm)
+    prove every other in 0..slots.size {
+      if other != note and plans.clash(rail, requests, note, arm, other, arm_at(arms, other)) {
+        slots[other].is_pinned()
+          and not is_unison(slots[other].hit, hit)
+          and clash(rail, hit, arm, slots[other])
+      }
+    } by {
+      plans.clashes_are_near(rail, horizon, requests, note, arm, other, arm_at(arms, other))
+    }
+  }
+}
