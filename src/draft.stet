@@ -99,7 +99,8 @@ pub spec fn plays_same_melody(notes: [Note], slots: [Slot], alone: [Slot]) -> Bo
   }
 }
 
-// Returns a slot for each note, with the written pitch unless it's moved.
+// Returns a slot for each note, with the written pitch unless it's moved. A note is set aside if a
+// moved melody note has its bar.
 pub fn make(
   marimba: Machine,
   notes: [Note],
@@ -150,7 +151,7 @@ pub fn make(
   finished
 }
 
-// Does all of that but move the accompaniment.
+// Plans all the notes, and moves only the melody.
 pub fn accompanied(
   marimba: Machine,
   notes: [Note],
@@ -169,7 +170,6 @@ pub fn accompanied(
   )
 
   alone = notes.filter(note => note.part is :melody)
-  proof melody_is_score(notes)
   melody = plan_melody(marimba, alone, width, leeway, effort)
   places = melody_notes(notes)
   var slots = notes.map(note => Slot { hit: note.hit() })
@@ -207,6 +207,8 @@ pub fn plan_melody(
     invariant is_draft(marimba, notes, slots)
       and keeps(first, slots)
       and (turn > 1 or slots == first)
+
+    // A pitch that's ruled out on one turn stays so, since later turns only add notes.
     invariant have_had(marimba, notes, slots, :melody, turn, [])
 
     take_turn(marimba, notes, edit slots, :melody, turn, Tune([]), effort.turn)
@@ -215,7 +217,7 @@ pub fn plan_melody(
   slots
 }
 
-// Does the same, and moves none of them. That's their turn 0.
+// Plans notes that are all melody, and moves none of them. That's their turn 0.
 pub fn as_written(marimba: Machine, notes: [Note], width: Width, effort: Int) -> List<Slot> {
   proved require marimba.has_separate_rails(), is_score(notes), is_all_melody(notes)
   claim is_draft(marimba, notes, result) and have_had(marimba, notes, result, :melody, 1, [])
@@ -253,13 +255,9 @@ fn take_turn(
   })
 
   spec before = slots
-  prove are_for_turn(notes, pitches, part, turn, tune.given)
   slots = offer(slots, pitches)
-  proof offer_is_draft(marimba, notes, before, pitches, slots)
-  proof turn_is_apart(notes, pitches, part, turn, tune.given)
   spec offered = slots
   passes.run(marimba, edit slots, :turn(effort))
-  prove grows(before, slots) and is_draft(marimba, notes, slots)
   prove every at, note in notes {
     if note.part == part {
       has_had(marimba, note, slots[at], rivals(slots, at), turn + 1, tune.given)
@@ -292,9 +290,7 @@ fn offer_as_written(marimba: ProofOnly<Machine>, notes: [Note], slots: [Slot]) -
   }
 
   pitches = notes.map(note => some(note.pitch))
-  offered = offer(slots, pitches)
-  proof offer_is_draft(marimba, notes, slots, pitches, offered)
-  offered
+  offer(slots, pitches)
 }
 
 // Returns true if a pitch is struck on a note's tick.
@@ -316,7 +312,6 @@ fn is_struck_with(slots: [Slot], note: Size, pitch: SmallPitch) -> Bool {
     end += 1
   }
 
-  prove every at, slot in slots { (slot.hit.tick == tick) == (first <= at < end) }
   slots[first..end].any(slot => slot.is_struck() and slot.hit.pitch == pitch)
 }
 
@@ -330,8 +325,6 @@ fn melody_notes(notes: [Note]) -> List<Size> {
 
   var places = List<Size>()
   for at, note in notes {
-    invariant places.size == notes[..at].count(earlier => earlier.part is :melody)
-
     if note.part is :melody { places.push(at) }
   }
 

@@ -71,6 +71,7 @@ pub fn run(marimba: Machine, edit slots: List<Slot>, pass: Pass) {
 
   spec before = slots
   for index, share in by_rail {
+    // No two rails have the same note, so none undoes another's work.
     invariant is_merged(before, by_rail, index, slots)
 
     spec earlier = slots
@@ -91,7 +92,6 @@ fn run_share(rail: Rail, slots: [Slot], pass: Pass) -> Share {
 
   notes = notes_on(rail, slots)
   given = notes.map(note => slots[note])
-  proof choice_is_plan(rail, slots, notes, given)
   Share { notes, planned: run_on(rail, given, pass) }
 }
 
@@ -177,10 +177,8 @@ fn accompany(rail: Rail, slots: [Slot], width: Width, effort: Int) -> List<Slot>
 
   requests = requests_for(rail, slots)
   (melody, is_pinned) = (slots.map(slot => slot.arm()), slots.map(slot => slot.is_pinned()))
-  proof terms.plans_agree(rail, slots, requests, melody)
   arms = arrange.accompany(Mechanics(rail), requests, melody, is_pinned, width, effort)
   planned = with_arms(slots, arms, is_pinned)
-  prove every note, slot in slots { pass.may_change(slot, planned[note]) }
   proof terms.plans_agree(rail, planned, requests, arms)
   prove every note, slot in planned {
     if slot.hit.part is :accompaniment and not slot.is_struck() {
@@ -206,10 +204,8 @@ fn add_waiting(rail: Rail, slots: [Slot], effort: Int) -> List<Slot> {
   })
 
   (mechanics, arms) = (Mechanics(rail), slots.map(slot => slot.arm()))
-  proof terms.plans_agree(rail, slots, requests, arms)
   found = arrange.add_melody(mechanics, requests, arms, effort, octaves.most_turns)
   planned = with_arms(slots, found.arms, found.is_pinned)
-  prove every note, slot in slots { Pass.turn(effort).may_change(slot, planned[note]) }
   proof arranged_has_no_room(mechanics, planned, requests, found)
   planned
 }

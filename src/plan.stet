@@ -170,7 +170,6 @@ pub proof fn accompaniment_costs_no_melody(
     make(marimba, melody, width, leeway)[place],
   )
 
-  draft.melody_is_score(notes)
   melody_place_is_right(notes, at)
   (together, apart) = (make(marimba, notes, width, leeway), make(marimba, melody, width, leeway))
   prove slots_of(together)[at] == together[at].slot()
@@ -245,7 +244,6 @@ fn explain(marimba: Machine, notes: [Note], planned: [Slot]) -> List<Entry> {
   var outcomes =
     planned.map(slot => if slot.status is :set_aside { Outcome.bar_taken } else { Outcome.no_bar })
   for index, account in by_rail {
-    invariant outcomes.size == planned.size
     invariant every at, slot in planned {
       tells(marimba, slot, outcomes[at])
         or (outcomes[at] is :no_bar
@@ -277,7 +275,6 @@ fn explain_rail(rail: Rail, rail_index: u32, planned: [Slot]) -> Account {
   chosen = notes.map(note => planned[note])
   (mechanics, requests) = (Mechanics(rail), passes.requests_for(rail, chosen))
   (arms, pitches) = (chosen.map(slot => slot.arm()), chosen.map(slot => slot.hit.pitch))
-  proof passes.choice_is_plan(rail, planned, notes, chosen)
   proof slots.plans_agree(rail, chosen, requests, arms)
   played = Played(mechanics, requests, arms)
   prove every at in 0..chosen.size {

@@ -120,7 +120,7 @@ pub spec fn are_apart(slots: [Slot]) -> Bool {
   }
 }
 
-// All that's left is its hit and any arm.
+// The same note with only its hit and any arm, so that it's free to change arms.
 pub spec fn Slot.unpinned(self) -> Slot {
   Slot {
     hit: @hit,

@@ -105,22 +105,6 @@ proof fn rulings_last(marimba: Machine, note: Note, slot: Slot, others: [Slot], 
   }
 
   terms.unpinned_is_covered(others, later)
-  prove every rail in marimba.rails {
-    if has_no_room(rail, unpinned(others), note.hit()) {
-      has_no_room(rail, unpinned(later), note.hit())
-    }
-  } by {
-    terms.no_room_lasts(rail, unpinned(others), unpinned(later), note.hit())
-  }
-}
-
-proof fn rivals_grow(slots: [Slot], later: [Slot], at: Int) {
-  require grows(slots, later), 0 <= at < slots.size
-  claim covers(rivals(later, at), rivals(slots, at))
-
-  prove every other, slot in rivals(slots, at) {
-    not slot.is_struck() or slot.is_kept_as(rivals(later, at)[other])
-  }
 }
 
 proof fn turns_last(
@@ -142,7 +126,6 @@ proof fn turns_last(
       has_had(marimba, note, later[at], rivals(later, at), turns, tune)
     }
   } by {
-    rivals_grow(slots, later, at)
     rulings_last(marimba, note, slots[at], rivals(slots, at), rivals(later, at))
   }
 }
@@ -152,8 +135,6 @@ proof fn rivals_cover_all(slots: [Slot], at: Int) {
   require 0 <= at < slots.size, not slots[at].is_struck()
   require slots[at].hit.part is :accompaniment or every slot in slots { slot.hit.part is :melody }
   claim covers(rivals(slots, at), slots)
-
-  prove every other, slot in slots { not slot.is_struck() or rivals(slots, at)[other] == slot }
 }
 
 proof fn first_turn_is_had(
@@ -172,9 +153,6 @@ proof fn first_turn_is_had(
   claim has_had(marimba, notes[at], slots[at], rivals(slots, at), 1, [])
 
   if not slots[at].is_struck() {
-    prove is_ruled_out(marimba, notes[at], slots, notes[at].pitch)
-    prove is_decided(marimba, notes[at], slots[at], slots)
-    rivals_cover_all(slots, at)
     rulings_last(marimba, notes[at], slots[at], slots, rivals(slots, at))
   }
 }
@@ -199,38 +177,6 @@ spec fn is_back(note: Note, slot: Slot, slots: [Slot]) -> Bool {
     or (slot.hit == note.hit() and (slot.status is :set_aside) == is_taken(slots, slot.hit))
 }
 
-// No two notes on one tick are given the same pitch.
-spec fn differ(notes: [Note], pitches: [SmallPitch?]) -> Bool {
-  pitches.size == notes.size and every i, a in notes {
-    every j, b in notes {
-      i == j or a.tick != b.tick or pitches[i] is none or pitches[i] != pitches[j]
-    }
-  }
-}
-
-proof fn offer_is_draft(
-  marimba: Machine,
-  notes: [Note],
-  slots: [Slot],
-  pitches: [SmallPitch?],
-  offered: [Slot],
-) {
-  require is_draft(marimba, notes, slots), is_offer(slots, pitches, offered)
-  claim is_draft(marimba, notes, offered) and grows(slots, offered)
-  claim every hit: Hit { is_taken(offered, hit) == is_taken(slots, hit) }
-  claim if differ(notes, pitches) { terms.are_apart(offered) }
-
-  prove every at, slot in slots {
-    offered[at].is_struck() == slot.is_struck() and (not slot.is_struck() or offered[at] == slot)
-  }
-
-  prove every i, a in slots {
-    every j, b in slots {
-      i == j or not a.is_struck() or not b.is_struck() or not terms.is_unison(a.hit, b.hit)
-    }
-  }
-}
-
 spec fn are_for_turn(
   notes: [Note],
   pitches: [SmallPitch?],
@@ -246,11 +192,6 @@ spec fn are_for_turn(
           and turn_of(note, pitch) == turn)
     }
   }
-}
-
-proof fn turn_is_apart(notes: [Note], pitches: [SmallPitch?], part: Part, turn: Int, tune: [Hit]) {
-  require is_score(notes), are_for_turn(notes, pitches, part, turn, tune)
-  claim differ(notes, pitches)
 }
 
 proof fn turn_is_had(
@@ -280,29 +221,13 @@ proof fn turn_is_had(
   claim has_had(marimba, notes[at], slots[at], rivals(slots, at), turn + 1, tune)
 
   (note, others) = (notes[at], rivals(slots, at))
-  rivals_grow(before, slots, at)
   rulings_last(marimba, note, before[at], rivals(before, at), others)
-  prove has_had(marimba, note, before[at], others, turn, tune)
   if not slots[at].is_struck() and pitches[at] is some(pitch) {
-    hit = Hit { ..note.hit(), pitch }
-    prove slots[at].hit == hit
     if offered[at].status is :set_aside {
-      prove is_taken(before, hit)
-      prove every other, slot in before {
-        if slot.is_struck() and terms.is_unison(slot.hit, hit) {
-          pitch != note.pitch or slot.hit.part != note.part
-        }
-      }
-
-      prove is_ruled_out(marimba, note, before, pitch)
       prove every other, slot in before { not slot.is_struck() or slot.is_kept_as(slots[other]) }
-      rulings_last(marimba, note, before[at], before, slots)
     }
 
-    prove is_ruled_out(marimba, note, slots, pitch)
     rivals_cover_all(slots, at)
-    rulings_last(marimba, note, slots[at], slots, others)
-    prove is_ruled_out(marimba, note, others, pitch)
   }
 }
 
@@ -336,7 +261,6 @@ proof fn spread_keeps_turns(
 
   claim is_draft(marimba, notes, slots) and have_had(marimba, notes, slots, :melody, turns, [])
 
-  prove every rail in marimba.rails { terms.is_plan(rail, slots) }
   prove every at, place in places {
     has_had(marimba, notes[place], slots[place], rivals(slots, place), turns, [])
   } by {
@@ -377,7 +301,6 @@ proof fn no_room_blocks(rail: Rail, slots: [Slot], at: Int, hit: Hit) {
 
   others = rivals(slots, at)
   prove every other, slot in others { not slot.is_struck() or slot == slots[other] }
-  terms.no_room_is_untaken(rail, others, slots, hit)
   terms.no_room_is_blocked(rail, others, hit, at)
   prove every other, slot in others { rivals(unpinned(slots), at)[other] == slot.unpinned() }
 }
@@ -407,12 +330,6 @@ proof fn turns_finish(marimba: Machine, notes: [Note], leeway: Leeway, slots: [S
     }
   } by {
     no_room_blocks(rail, slots, at, hit)
-  }
-
-  prove every pitch: SmallPitch {
-    if is_ruled_out(marimba, note, rivals(slots, at), pitch) {
-      terms.has_no_arm(marimba, rivals(unpinned(slots), at), Hit { ..note.hit(), pitch })
-    }
   }
 
   prove slots[at].is_struck() or is_ruled_out(marimba, note, rivals(slots, at), note.pitch)
@@ -465,7 +382,6 @@ proof fn accompaniment_finishes(
 
   claim is_finished(marimba, notes, Leeway { melody: leeway }, slots)
 
-  prove every at, slot in slots { is_back(notes[at], slot, slots) }
   prove every at, note in notes {
     is_well_placed(marimba, Leeway { melody: leeway }, note, unpinned(slots), at)
       and (slots[at].is_struck() or has_reason(marimba, slots, at))

@@ -21,13 +21,6 @@ spec fn is_share(rail: Rail, pass: Pass, slots: [Slot], share: Share) -> Bool {
     and pass.is_done(rail, share.planned)
 }
 
-pub proof fn choice_is_plan(rail: Rail, slots: [Slot], notes: [Size], chosen: [Slot]) {
-  require are_notes_on(rail, slots, notes), chosen.size == notes.size
-  require every at, note in notes { chosen[at] == slots[note] }
-  claim if is_plan(rail, slots) { is_plan(rail, chosen) }
-  claim if are_apart(slots) { are_apart(chosen) }
-}
-
 proof fn arranged_has_no_room(
   mechanics: Mechanics,
   planned: [Slot],
@@ -46,7 +39,6 @@ proof fn arranged_has_no_room(
   claim is_plan(rail, planned)
   claim every slot in planned { slot.is_struck() or has_no_room(rail, planned, slot.hit) }
 
-  terms.plans_agree(rail, planned, requests, found.arms)
   prove every note, slot in planned {
     if not slot.is_struck() { has_no_room(rail, planned, slot.hit) }
   } by {
@@ -92,10 +84,6 @@ proof fn merge_goes_on(
   require every at, note in shares[index].notes { next[note] == shares[index].planned[at] }
   require every note in 0..next.size { shares[index].notes.has(note) or next[note] == slots[note] }
   claim is_merged(before, shares, index + 1, next)
-
-  prove every done in 0..index {
-    every note in shares[done].notes { not shares[index].notes.has(note) }
-  }
 }
 
 proof fn merged_is_done(
@@ -115,9 +103,7 @@ proof fn merged_is_done(
   claim every rail in marimba.rails { pass.is_done(rail, slots) }
 
   prove every note, slot in slots { pass.may_change(before[note], slot) }
-  prove are_apart(slots)
   prove every index, rail in marimba.rails { pass.is_done(rail, slots) } by {
-    prove are_notes_on(rail, slots, shares[index].notes)
     choice_is_done(rail, pass, slots, shares[index].notes, shares[index].planned)
   }
 }
@@ -128,16 +114,10 @@ proof fn choice_is_done(rail: Rail, pass: Pass, slots: [Slot], notes: [Size], ch
   require pass.is_done(rail, chosen)
   claim pass.is_done(rail, slots)
 
-  prove is_plan(rail, slots)
-  prove terms.covers(slots, chosen)
-
   terms.unpinned_is_covered(chosen, slots)
   prove every slot in chosen {
     if pass.has_excuse(rail, chosen, slot) { pass.has_excuse(rail, slots, slot) }
   } by {
     if has_no_room(rail, chosen, slot.hit) { terms.no_room_lasts(rail, chosen, slots, slot.hit) }
-    if has_no_room(rail, unpinned(chosen), slot.hit) {
-      terms.no_room_lasts(rail, unpinned(chosen), unpinned(slots), slot.hit)
-    }
   }
 }

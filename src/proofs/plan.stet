@@ -58,23 +58,14 @@ proof fn rail_has_excuse(
     if other.is_struck() and is_under(rail, other.hit) { notes.has(note) }
   }
 
-  prove every i, note in notes {
-    if others[note].status is :struck(arm, _) {
-      i != at and arm_at(rivals, i) == arm and others[note].hit == chosen[i].hit
-    }
-  }
-
   prove every arm in 0..max_arms {
     if plans.can_reach(rail, requests, at, arm) { plans.has_clash(rail, requests, rivals, at, arm) }
   } by {
-    prove slots.can_reach(rail, chosen[at].hit, arm)
     prove every i, note in notes {
       if slots.clash(rail, chosen[at].hit, arm, others[note]) {
         i != at and plans.clash(rail, requests, at, arm, i, arm_at(rivals, i))
       }
     }
-
-    prove any note in notes { slots.clash(rail, chosen[at].hit, arm, others[note]) }
   }
 }
 
@@ -95,12 +86,6 @@ proof fn entries_are_true(
       and entry.hit() == planned[at].hit
       and entry.is_struck() == planned[at].is_struck()
   }
-
-  prove slots_of(entries) == unpinned(planned)
-  prove every at in 0..notes.size { is_true(marimba, entries, at) } by {
-    prove tells(marimba, planned[at], entries[at].outcome)
-    prove planned[at].is_struck() or draft.has_reason(marimba, planned, at)
-  }
 }
 
 proof fn entries_can_be_played(marimba: Machine, notes: [Note], planned: [Slot], entries: [Entry]) {
@@ -117,16 +102,6 @@ proof fn entries_can_be_played(marimba: Machine, notes: [Note], planned: [Slot],
 
   prove every at, entry in entries {
     if entry.is_struck() { planned[at].is_struck() and entry.hit() == planned[at].hit }
-  }
-
-  prove every index, rail in marimba.rails {
-    every at, entry in entries {
-      if entry.strike_on(rail, index) is some(strike) {
-        planned[at].status is :struck(arm, _)
-          and is_under(rail, planned[at].hit)
-          and strike == Strike { target: slots.target_on(rail, planned[at].hit), arm }
-      }
-    }
   }
 
   prove every index, rail in marimba.rails { never_clash(rail, index, entries) }

@@ -4,10 +4,6 @@ part of slots
 pub proof fn no_room_lasts(rail: Rail, slots: [Slot], later: [Slot], hit: Hit) {
   require covers(later, slots), has_no_room(rail, slots, hit)
   claim has_no_room(rail, later, hit)
-
-  prove every way: List<Slot> {
-    if covers(way, later) { covers(way, slots) }
-  }
 }
 
 pub proof fn unpinned_is_covered(slots: [Slot], later: [Slot]) {
@@ -26,16 +22,12 @@ pub proof fn no_room_is_blocked(rail: Rail, slots: [Slot], hit: Hit, spare: Int)
   require 0 <= spare < slots.size <= 1 << 48, not slots[spare].is_struck()
   claim is_blocked(rail, slots, hit)
 
-  no_room_is_untaken(rail, slots, slots, hit)
-  prove not is_taken(slots, hit)
   prove every arm in 0..max_arms {
     if can_reach(rail, hit, arm) {
       any other in slots { clash(rail, hit, arm, other) }
     }
   } by {
     way = slots.with_item_at(spare, Slot { hit, status: :struck(u8(arm), false) })
-    prove every at, slot in slots { at == spare or way[at] == slot }
-    prove covers(way, slots)
     prove way[spare].is_struck() and is_taken(way, hit)
     no_room_is_untaken(rail, slots, way, hit)
     prove not is_plan(rail, way)
@@ -56,10 +48,6 @@ pub proof fn plans_agree(rail: Rail, slots: [Slot], requests: [Request], arms: [
   require stand_for(rail, slots, requests, arms)
   claim if is_plan(rail, slots) { plans.is_plan(rail, requests, arms) }
   claim if plans.is_plan(rail, requests, arms) and are_apart(slots) { is_plan(rail, slots) }
-
-  prove every note, slot in slots {
-    arm_at(arms, note) == if slot.status is :struck(arm, _) { Int(arm) } else { -1 }
-  }
 }
 
 pub proof fn blocks_agree(rail: Rail, slots: [Slot], requests: [Request], arms: [u8?], note: Int) {
@@ -105,8 +93,6 @@ pub proof fn no_room_agrees(
           arm_at(picked, at) >= 0 and (not slot.is_pinned() or picked[at] == slot.arm())
         }
       }
-
-      prove plans.has_room(rail, requests, :melody, arms, note, picked)
     }
   }
 }
@@ -123,16 +109,6 @@ proof fn way_is_plan(
   require picked.size == slots.size,
     every at, slot in slots { picked[at] == arm_for(way, slot.hit) }
   claim plans.is_plan(rail, requests, picked)
-
-  prove every at in 0..slots.size {
-    arm_at(picked, at) < 0 or plans.can_reach(rail, requests, at, arm_at(picked, at))
-  }
-
-  prove every i in 0..slots.size {
-    every j in 0..slots.size {
-      i == j or not plans.clash(rail, requests, i, arm_at(picked, i), j, arm_at(picked, j))
-    }
-  }
 }
 
 // The search gave up on a note, and the notes in its way were pinned.
@@ -162,14 +138,5 @@ pub proof fn pins_leave_no_room(
     }
   } by {
     prove plans.has_clash(rail, requests, arms, note, arm)
-    prove every other in 0..slots.size {
-      if other != note and plans.clash(rail, requests, note, arm, other, arm_at(arms, other)) {
-        slots[other].is_pinned()
-          and not is_unison(slots[other].hit, hit)
-          and clash(rail, hit, arm, slots[other])
-      }
-    } by {
-      plans.clashes_are_near(rail, horizon, requests, note, arm, other, arm_at(arms, other))
-    }
   }
 }
