@@ -23,7 +23,8 @@ None.
 - Where two neighbors' widths differ, the wider one counts, measured between their mallets.
 - A carriage stands over its bar from the moment that its hammer is fired until the hammer lands.
 - An arm that takes minutes to cross its rail is planned for correctly, but not in seconds.
-- For two notes on one tick, "needs 45 ms more" is how much earlier the omitted one would have to be.
+- For two notes on one tick, "needs 45 ms more" is how much earlier the omitted one would have to
+  be.
 - Notes rank in this order: melody as written, moved melody, accompaniment as written, moved
   accompaniment. None gives way to a later rank.
 - A note takes the nearest octave that fits. Of two equally near, melody goes up and accompaniment
@@ -31,9 +32,11 @@ None.
 - A note can't move to a pitch that's struck on its tick, except that melody may take an
   accompanying note's.
 - Accompaniment that moves up stays below the highest melody pitch struck on its tick or, if there's
-  none, on the latest earlier tick that has any. Before the first struck melody note it has no limit.
-- An omitted note's line is about its written pitch. The note in its way is named by the pitch that's
-  struck, and may be a moved one.
+  none, on the latest earlier tick that has any. Before the first struck melody note it has no
+  limit.
+- An omitted note's line is about its written pitch. The note in its way is named by the pitch
+  that's struck, and may be a moved one.
+- With `--move-accompaniment`, the melody may change arms to fit a few more notes in as written.
 - The chart explains the mark for a moved note only if it has one.
 - The arms are put in place before the piece starts, and a hammer may be fired before tick 0. So the
   first notes are never lost to a starting position.

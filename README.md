@@ -6,15 +6,25 @@ rails, plays the result, and says why each note that it left out wouldn't fit.
     stet build
     tmp/main examples/marimba.txt examples/rondo.txt out/rondo
 
-That prints how many notes of each part were struck, and writes three files in the folder:
+That prints how many notes of each part were struck, and writes four files in the folder:
 
 - **sound.wav** is what the hammers hit, at 48 kHz.
 - **motion.svg** is the motion chart, for a browser. Time runs down the page, arms are ribbons,
-  strikes are dots and omitted notes are red crosses.
+  strikes are dots, moved notes are diamonds and omitted notes are red crosses.
 - **omitted.txt** has a line for each omitted note. It names the arm that came nearest, and the
   played note that was most in that arm's way:
 
       0:04.750 accompaniment B3 (line 10, beat 9.5): naturals/bass needs 45 ms more between this and accompaniment E3 at 0:04.500
+
+- **moved.txt** has a line for each moved note, and is empty if there are none:
+
+      0:00.250 accompaniment C3 (line 3, beat 0.5): moved to C4, on front/solo
+
+`--move-melody N` and `--move-accompaniment N` let a note of that part that can't be struck as
+written move up or down by as many as N octaves, to any rail. N is from 0 to 4, and 0 by default. A
+note takes the nearest octave that fits. A moved melody note may push out an accompanying one, and
+accompaniment that moves up stays below the tune. NOTES.md has the exact rules. With either option,
+the summary reads like `melody: 7 struck, 2 moved, 1 omitted`.
 
 `--beam N` sets how many partial plans the search keeps (128 by default). More is slower, and may
 save a few notes. The exit code is 0 even if notes were omitted, 2 for bad input, and 3 if a file
@@ -42,22 +52,28 @@ with up to 64 arms, a speed up to 1,000,000, and a delay up to 30,000.
 
 After the tempo, each line gives a part, the beat that it starts on (from 0), the beats from one
 note to the next, and the notes. `.` is a rest and `+` makes a chord. Lines may overlap and come in
-any order. A tick is a millisecond, and each note goes on the one nearest its beat, so at
-`tempo 60000` a beat is a tick. A decimal is rounded to nine places, and a fraction is exact. A piece
-can last up to 12 hours.
+any order. A tick is a millisecond, and each note goes on the one nearest its beat, so at `tempo
+60000` a beat is a tick. A decimal is rounded to nine places, and a fraction is exact. A piece can
+last up to 12 hours.
 
 ## How it plans
 
-Each rail is planned by itself. A beam search (src/beam.stet) runs from the last note to the first,
-with each arm's range of positions packed in one word (src/reach.stet). A second search
-(src/repair.stet) then tries to fit each omitted note in, by handing other notes to different arms.
-Both run on the melody alone first, and that settles which melody notes are played
-(src/arrange.stet). The beam doesn't promise the fewest omissions that are possible. The second
-search has a limited effort for each note, and less where thousands of them are hard to decide.
+A score is planned in passes, and in each one the rails work by themselves (src/passes.stet). A beam
+search (src/beam.stet) runs from the last note to the first, with each arm's range of positions
+packed in one word (src/reach.stet). A second search (src/repair.stet) then tries to fit each
+omitted note in, by handing other notes to different arms. The beam doesn't promise the fewest
+omissions that are possible. The second search has a limited effort for each note, and less where
+thousands of them are hard to decide.
+
+Both searches run on the melody alone first. The notes that are left then take turns at their other
+octaves, nearest first, by the second search (src/octaves.stet). That settles which melody notes are
+played, and the accompaniment then goes through the same steps around them (src/draft.stet). Where
+the search gives up on a melody note or on an octave, the notes around it keep their arms from then
+on, so that no later pass leaves an arm free for it.
 
 ## How fast it is
 
-These are for a busy concert of 85,000 notes an hour, with all three files written, on four cores
+These are for a busy concert of 85,000 notes an hour, with all the files written, on four cores
 with AVX-512. `python3 bench/run.py tmp/main` measures them, and needs GNU time.
 
 | Piece | Beam | Six arms | Twelve arms |
@@ -65,18 +81,23 @@ with AVX-512. `python3 bench/run.py tmp/main` measures them, and needs GNU time.
 | An hour | 128 | 0.4 s, 20 MB | 0.5 s, 22 MB |
 | Ten minutes | 512 | 0.12 s, 11 MB | 0.21 s, 12 MB |
 
-Ten minutes with thousands of melody notes that a rail of many arms can't fit take some 10 s. An arm
-that needs minutes to cross its rail is worse, since any note can then be in any other's way. With
-one of the six arms at 1 mm/s, ten minutes of the concert take 1 s, and an hour takes 16 s.
+With both `--move` options at 4, the hour takes about 1 s, and ten minutes of thick piano music with
+its bass off the instrument take 0.8 s.
+
+Ten minutes with thousands of melody notes that a rail of many arms can't fit take some 10 s, or 20
+s with both options at 4. An arm that needs minutes to cross its rail is worse, since any note can
+then be in any other's way. With one of the six arms at 1 mm/s, ten minutes of the concert take 1 s,
+and an hour takes 16 s.
 
 Stretches of a piece are planned and recorded on all cores, and the files are written a piece at a
-time (src/output.stet). The beam compares its plans through an index of bit sets (src/covering.stet).
+time (src/output.stet). The beam compares its plans through an index of bit sets
+(src/covering.stet).
 
 ## What's proved
 
-These hold for every machine, score and beam, on any run that finishes. They're claims on the tuned
-code itself. src/rules.stet says when two strikes clash, src/plans.stet says what a plan is, and the
-longer lemmas are in src/proofs/.
+These hold for every machine, score and choice of options, on any run that finishes. They're claims
+on the tuned code itself. src/rules.stet says when two strikes clash, src/plans.stet and
+src/slots.stet say what a plan is, and the longer lemmas are in src/proofs/.
 
 **The arms** (src/motion.stet)
 - On every tick, a rail's arms are on the rail, in order, and no nearer than their widths.
@@ -85,27 +106,37 @@ longer lemmas are in src/proofs/.
 **The notes that are struck** (src/plan.stet, src/performance.stet)
 - The plan has exactly one entry for each note that was read.
 - The planner's strikes never clash, however its searches are divided among cores. So no hammer is
-  fired again before it lands.
+  fired again before it lands. No two notes are struck on one bar on one tick.
 - A hammer is fired once for each struck note, its arm's delay before the note's tick, and at no
-  other time. From then until that tick, the arm stands over the note's bar.
+  other time. From then until that tick, the arm stands over the bar of the pitch that's struck.
 
-**The notes that are omitted** (src/plan.stet, src/arrange.stet)
-- The same melody notes are struck with the accompaniment as without it.
-- A note is omitted only if it has no bar, if no arm can get to its bar, or if each arm that can
-  would clash with a note that's played. For a melody note, those are other melody notes.
-- No other choice of arms has room for an omitted melody note beside the melody notes that are
-  played, even with the accompaniment gone. That leaves out any note whose line says that the search
-  gave up, as it can on a very crowded rail.
+**The notes that are moved** (src/plan.stet, src/draft.stet, src/octaves.stet)
+- A note moves by whole octaves, and no further than its part's option allows. Accompaniment that
+  moves up stays below the tune.
+- No arm is free for a moved note at its written pitch, or at an allowed octave that comes before
+  the one that it took.
+- A melody note that's struck without the options is still struck as written with them.
+- A note that's struck without `--move-accompaniment` is struck at the same pitch with it.
+
+**The notes that are omitted** (src/plan.stet, src/draft.stet)
+- The same melody notes are struck, at the same pitches, with the accompaniment as without it.
+- A note is omitted only if, at each octave that it's allowed, there's no bar, or another note has
+  the bar, or no arm can get to it, or each arm that can would clash with a note that's played. For
+  a melody note, those are other melody notes. The kind of reason that it's given is true of its
+  written pitch.
+- No other choice of arms has room for an omitted melody note, as written, beside the melody notes
+  that are played, even with the accompaniment gone. That leaves out any note whose line says that
+  the search gave up, as it can on a very crowded rail.
 - The rule for clashes refuses no two strikes that arms of those widths and speeds could make.
 
 **The files** (src/main.stet, src/output.stet)
-- All three come from one plan. The sound is given just the notes that are struck, each with its
-  tick, pitch and part. The chart is given paths that play those notes.
+- All four come from one plan. The sound is given just the notes that are struck, each with its
+  tick, its part and the pitch that's struck. The chart is given paths that play those notes.
 - The pieces of omitted.txt, joined in order, have one line for each note that isn't struck, and
-  nothing else.
+  nothing else. Those of moved.txt have one for each note that's struck at another pitch.
 - A file is saved only after it's been found not to be one of the inputs.
-- A score's notes come out in order of time, with no pitch twice on one tick. No pitch has bars under
-  two rails.
+- A score's notes come out in order of time, with no pitch twice on one tick. No pitch has bars
+  under two rails.
 
 The proofs stop where that data becomes samples, shapes and words, and they begin after the two
 files have been read. They don't show that a run always finishes, or that it never panics.
@@ -125,10 +156,13 @@ A failed check stops the program before it writes anything.
   searches give the same plans as plain versions that are kept in src/plain_*.tests. So it's only
   tested that the beam keeps the right plans, and that the search gives up only when its effort is
   spent.
+- That a note moves or is omitted only when no other choice of arms has room for it at a better
+  octave, even with the later ranks gone. That's tried against every choice on tiny rails, and
+  needn't hold where the search gives up.
 - The time that a crowded rail takes, and the memory that a slow arm does.
-- Reading the two files, and putting a beat on its tick.
+- Reading the options and the two files, putting a beat on its tick, and the summary's counts.
 - The samples, the chart's shapes and a line's wording, including which arm and note it names. Each
   matches a plain version. A script also reads a ten-minute chart back, and checks that each dot
-  is on its arm's path and that no ribbons overlap.
+  and diamond is on its arm's path and that no ribbons overlap.
 - A file's pieces are written once each and in order, and the file is replaced whole whatever fails.
 - The files are the same however the work is divided, and on one core as on four.
