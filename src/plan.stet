@@ -41,6 +41,8 @@ pub fn Entry.pitch(self) -> SmallPitch {
 pub type Fate = as_written | moved | omitted
 
 pub fn Entry.fate(self) -> Fate {
+  claim (result is :omitted) == not @is_struck() and (result is :moved) == (@pitch() != @note.pitch)
+
   :struck(_, _, struck) = @outcome else return :omitted
   if struck == @note.pitch { :as_written } else { :moved }
 }
