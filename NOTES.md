@@ -14,6 +14,9 @@ None.
 6. Every melody note that's struck without the `--move` options is still struck as written, and
    `--move-accompaniment` never loses or changes the pitch of a note that's struck without it.
 7. The sound and the chart show what the arms do, and nothing that was omitted is heard.
+8. A marked note is never moved or omitted to leave room for an unmarked accompanying one. The same
+   marked notes are struck as written with the unmarked accompaniment as without it.
+9. A score with no marks is planned in the same way, and as fast, as if marks didn't exist.
 
 ## Other rules that a user would notice
 - A melody note is reachable when the arms could play it, as written or at any octave that it's
@@ -25,8 +28,11 @@ None.
 - An arm that takes minutes to cross its rail is planned for correctly, but not in seconds.
 - For two notes on one tick, "needs 45 ms more" is how much earlier the omitted one would have to
   be.
-- Notes rank in this order: melody as written, moved melody, accompaniment as written, moved
-  accompaniment. None gives way to a later rank.
+- Notes rank in this order: melody as written, moved melody, marked notes as written, other
+  accompaniment as written, moved accompaniment. None gives way to a later rank.
+- Where marked notes rule each other out, the planner tries to keep as many as it can.
+- A mark only counts at the written pitch. So a marked note that can't be struck there is omitted if
+  unmarked notes have the room at its other octaves.
 - A note takes the nearest octave that fits. Of two equally near, melody goes up and accompaniment
   goes down. Where moved notes of one part want the same room, the one that moves less has it.
 - A note can't move to a pitch that's struck on its tick, except that melody may take an
@@ -35,17 +41,21 @@ None.
   none, on the latest earlier tick that has any. Before the first struck melody note it has no
   limit.
 - An omitted note's line is about its written pitch. The note in its way is named by the pitch
-  that's struck, and may be a moved one.
-- With `--move-accompaniment`, the melody may change arms to fit a few more notes in as written.
+  that's struck, with no `!`, and may be a moved one. For a marked note, it's melody or a marked
+  note that's struck as written.
+- With `--move-accompaniment`, or if any note is marked, the melody may change arms to fit a few
+  more notes in as written, anywhere in the piece.
 - The chart explains the mark for a moved note only if it has one.
 - The arms are put in place before the piece starts, and a hammer may be fired before tick 0. So the
   first notes are never lost to a starting position.
 - A carriage can start and stop at once. It has a top speed, and no limit on its acceleration.
 - An idle arm moves only to get to its next bar or out of another's way. It sets off as some hammer
   on its rail is fired or lands, or at tick 0, so during a long rest it glides slowly all the way.
-- The search may give up on an accompanying note, or on another octave of any note, without its line
-  saying so.
-- A pitch that's written twice for one tick is one note, and it's melody if either one is.
+- The search may give up on an accompanying note, marked or not, or on another octave of any note,
+  without its line saying so.
+- A pitch that's written twice for one tick is one note. It's plain melody if either one is melody,
+  and otherwise it's marked if either one is, and has that one's line. A mark that's lost to the
+  melody doesn't bring the summary's third line.
 - A pitch that the machine has no bar for is moved or omitted, and isn't an error.
 - The melody is struck twice as hard as the accompaniment. The sound is scaled so that its loudest
   moment is just under full level, and it ends four seconds after the score's last note.
