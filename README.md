@@ -131,7 +131,8 @@ src/slots.stet say what a plan is, and the longer lemmas are in src/proofs/.
 
 **The files** (src/main.stet, src/output.stet)
 - All four come from one plan. The sound is given just the notes that are struck, each with its
-  tick, its part and the pitch that's struck. The chart is given paths that play those notes.
+  tick, its part and the pitch that's struck. They're in order of time and then of that pitch, even
+  where notes are moved. The chart is given paths that play those notes.
 - The pieces of omitted.txt, joined in order, have one line for each note that isn't struck, and
   nothing else. Those of moved.txt have one for each note that's struck at another pitch.
 - A file is saved only after it's been found not to be one of the inputs.

@@ -40,7 +40,7 @@ fn load<T: Owned>(path: Path, parse: fn(Str) -> T fails Mistake) -> T {
 }
 
 fn checked_performance(marimba: Machine, entries: [Entry]) -> Performance {
-  proved require plan.can_be_played(marimba, entries)
+  proved require plan.can_be_played(marimba, entries), plan.is_in_score_order(entries)
   claim result.plays(marimba, entries) and Performance.check returned _
 
   played = Performance(marimba, entries)
@@ -50,7 +50,7 @@ fn checked_performance(marimba: Machine, entries: [Entry]) -> Performance {
 
 // Every hit is checked here, so nothing is written for a plan that can't be played.
 fn perform(marimba: Machine, entries: [Entry], last_note: Tick) -> (Performance, Recording) {
-  proved require plan.can_be_played(marimba, entries)
+  proved require plan.can_be_played(marimba, entries), plan.is_in_score_order(entries)
   claim result.0.plays(marimba, entries) and performance.are_hits_for(result.1.hits, entries)
 
   parallel.both_complete(

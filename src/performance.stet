@@ -88,22 +88,28 @@ fn Track.new(rail: Rail, index: Size, entries: [Entry]) -> Track {
 
 // A hit for each note that the plan calls struck, with its tick, its part and the pitch that's
 // struck.
-pub spec fn are_hits_for(hits: [Hit], entries: [Entry]) -> Bool {
-  is_permutation(
-    hits,
-    entries.filter(entry => entry.outcome is :struck(_, _, _)).map(entry => entry.hit()),
-  )
+spec fn struck_hits(entries: [Entry]) -> List<Hit> {
+  entries.filter(entry => entry.outcome is :struck(_, _, _)).map(entry => entry.hit())
 }
 
-// Returns them in order of time, and then of pitch.
+// The hits are just those, in order of time and then of pitch.
+pub spec fn are_hits_for(hits: [Hit], entries: [Entry]) -> Bool {
+  is_permutation(hits, struck_hits(entries)) and score.are_in_order(hits)
+}
+
 pub fn planned_hits(entries: [Entry]) -> List<Hit> {
+  proved require plan.is_in_score_order(entries)
   claim are_hits_for(result, entries)
 
   var hits = List<Hit>()
   hits.reserve(entries.size)
-  for entry in entries {
+  for at, entry in entries {
+    invariant hits == struck_hits(entries[..at])
+
     if entry.is_struck() { hits.push(entry.hit()) }
   }
+
+  prove hits == struck_hits(entries)
 
   // A moved note may have passed others on its tick.
   if entries.any(entry => entry.fate() is :moved) { hits.sort_by(hit => (hit.tick, hit.pitch)) }
@@ -112,6 +118,8 @@ pub fn planned_hits(entries: [Entry]) -> List<Hit> {
 
 // Stops the program unless the hammers hit just the notes that are planned, each on its tick.
 pub fn Performance.check(self, entries: [Entry]) {
+  proved require plan.is_in_score_order(entries)
+
   planned = planned_hits(entries)
   var passed = 0
   @run(hit => {

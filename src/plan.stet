@@ -49,6 +49,11 @@ pub fn Entry.fate(self) -> Fate {
 
 pub fn Entry.hit(self) -> Hit { Hit { tick: @note.tick, pitch: @pitch(), part: @note.part } }
 
+// The entries are in order of time, and then of written pitch.
+pub spec fn is_in_score_order(entries: [Entry]) -> Bool {
+  score.are_in_order(entries.map(entry => entry.note.hit()))
+}
+
 // The strike that an entry asks of a rail, if it's struck there.
 pub spec fn Entry.strike_on(self, rail: Rail, index: Int) -> Strike? {
   :struck(on, arm, struck) = @outcome else return none
@@ -124,7 +129,7 @@ pub fn make(
   claim result.size == notes.size
   claim every i in 0..notes.size { identical(result[i].note, notes[i]) }
 
-  claim can_be_played(marimba, result)
+  claim can_be_played(marimba, result) and is_in_score_order(result)
 
   // One strike plays one note.
   claim every j in 0..result.size {

@@ -28,8 +28,9 @@ const most_stretches = 8
 const fewest_pieces = 64
 
 // Plays the piece through once to find its loudest moment. Nothing then clips, and the samples
-// never have to be held in memory. The hits have to be in order of time, and then of pitch.
+// never have to be held in memory.
 pub fn rehearse(take hits: List<Hit>, last_note: Tick, piece_ticks: Size = 2048) -> Recording {
+  proved require score.are_in_order(hits)
   claim result.hits == old hits
 
   var is_struck = [false; pitch.count]

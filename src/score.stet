@@ -19,6 +19,15 @@ pub data Note { tick: SmallTick, pitch: SmallPitch, part: Part, beat: F64, line:
 // A note as it's heard. The part only says how hard the hammer hits.
 pub data Hit { tick: SmallTick, pitch: SmallPitch, part: Part }
 
+// The hits are in order of time, and then of pitch.
+pub spec fn are_in_order(hits: [Hit]) -> Bool {
+  every j in 0..hits.size {
+    every i in 0..j {
+      (hits[i].tick, hits[i].pitch) <= (hits[j].tick, hits[j].pitch)
+    }
+  }
+}
+
 pub fn Note.hit(self) -> Hit { Hit { tick: @tick, pitch: @pitch, part: @part } }
 
 // A number of beats. It's kept as a fraction so that triplets never drift.
