@@ -199,6 +199,17 @@ test "a note may be moved by 0 to 4 octaves, and anything else is bad input" wit
   })
 }
 
+test "a mark on the melody, or two on one pitch, is refused with its line" with scenarios {
+  with_tool(() => {
+    write_file("score", "tempo 120\nmelody 0 1 E4!\n")
+    expect run_command("machine score out")
+      == refusal("score:2: E4! is melody, and only accompaniment can be marked")
+    write_file("score", "tempo 120\nmelody 0 1 E4\naccompaniment 4 1 C3!!\n")
+    expect run_command("machine score out")
+      == refusal("score:3: C3!! isn't a pitch, a chord or a rest")
+  })
+}
+
 test "an input is never overwritten" with scenarios {
   with_tool(() => {
     name = each("sound.wav", "motion.svg", "omitted.txt", "moved.txt")

@@ -14,7 +14,21 @@ pub type SmallTick = i32 where 0 <= it <= max_tick  // The same in half the room
 pub type Part = melody | accompaniment
 
 // The beat and the line are only for finding the note in the score.
-pub data Note { tick: SmallTick, pitch: SmallPitch, part: Part, beat: F64, line: Int }
+pub data Note {
+  tick: SmallTick,
+  pitch: SmallPitch,
+  part: Part,
+  is_marked: Bool = false,
+  beat: F64,
+  line: Int,
+} where part is :accompaniment or not is_marked
+
+// Where notes want the same room, the one of the earlier rank has it.
+pub type Rank = melody | marked | unmarked
+
+pub fn Note.rank(self) -> Rank {
+  if @part is :melody { :melody } else if @is_marked { :marked } else { :unmarked }
+}
 
 // A note as it's heard. The part only says how hard the hammer hits.
 pub data Hit { tick: SmallTick, pitch: SmallPitch, part: Part }
@@ -46,7 +60,7 @@ pub spec fn is_score(notes: [Note]) -> Bool {
 }
 
 // Returns the notes in order of time, and then of pitch. Where a pitch is written twice for one
-// tick, one strike plays both, so it's one note. That's a melody note if either of them is.
+// tick, one strike plays both, so it's one note. That's the one of the earlier rank.
 pub fn parse(text: Str) -> List<Note> {
   claim if succeeds { is_score(result) }
 
@@ -75,7 +89,7 @@ pub fn parse(text: Str) -> List<Note> {
 }
 
 fn order(note: Note) -> Int {
-  (Int(note.tick) * pitch.count + note.pitch) * 2 + Int(note.part)
+  (Int(note.tick) * pitch.count + note.pitch) * Rank.all.size + Int(note.rank())
 }
 
 spec fn is_in_order(notes: [Note]) -> Bool {
@@ -129,11 +143,24 @@ fn add_phrase(edit notes: List<Note>, line: Line, part: Part, tempo: Int) {
     if nearest > max_tick { fail too_late(line, chord) }
 
     beat = F64(top) / F64(bottom)
-    for name in chord.split('+') {
+    for written in chord.split('+') {
       invariant notes.size == first or notes[first].tick <= nearest
 
-      bar = pitch.parse(name) else fail line.mistake("{chord} isn't a pitch, a chord or a rest")
-      notes.push(Note { tick: i32(nearest), pitch: u8(bar), part, beat, line: line.number })
+      bar = pitch.parse(written.strip_suffix("!") else written)
+        else fail line.mistake("{chord} isn't a pitch, a chord or a rest")
+      is_marked = written.ends_with("!")
+      if is_marked and part is :melody {
+        fail line.mistake("{chord} is melody, and only accompaniment can be marked")
+      }
+
+      notes.push(Note {
+        tick: i32(nearest),
+        pitch: u8(bar),
+        part,
+        is_marked,
+        beat,
+        line: line.number,
+      })
     }
   }
 }

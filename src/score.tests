@@ -2,7 +2,11 @@ import random
 
 fn describe(text: Str) -> Text {
   notes = parse(text) catch mistake { return "{mistake.line else 0}: {mistake.message}" }
-  notes.map(note => "{note.tick} {pitch.name(note.pitch)} {note.part.name}").join(", ")
+  notes
+    .map(note => {
+      "{note.tick} {pitch.name(note.pitch)}{if note.is_marked { "!" } else { "" }} {note.part.name}"
+    })
+    .join(", ")
 }
 
 test "phrases are merged in order of time" {
@@ -18,6 +22,34 @@ test "a beat goes to the nearest tick, and triplets don't drift" {
 
 test "a unison is one note, and it's the melody's" {
   expect describe("tempo 60\naccompaniment 0 1 Db4\nmelody 0 1 C#4+C#4") == "0 C#4 melody"
+}
+
+test "a mark is for just the pitch that it follows" {
+  expect describe("tempo 60\naccompaniment 0 1 C#3! E4+C3! G3!+E4 # so!")
+    == "0 C#3! accompaniment, 1000 C3! accompaniment, 1000 E4 accompaniment, "
+      + "2000 G3! accompaniment, 2000 E4 accompaniment"
+}
+
+test "a unison is marked if either note is, unless either is melody" {
+  (first, second) = each(("C4", "C4!"), ("C4!", "C4"), ("C4!", "C4!"))
+  expect describe("tempo 60\naccompaniment 0 1 {first}+{second}") == "0 C4! accompaniment"
+
+  text = "tempo 60\naccompaniment 0 1 {first}\naccompaniment 0 1 {second}"
+  expect describe(text) == "0 C4! accompaniment"
+  expect parse(text)[0].line == if first == "C4!" { 2 } else { 3 }
+  expect describe("{text}\nmelody 0 1 C4") == "0 C4 melody"
+}
+
+test "a mark anywhere else, or a second one, is a mistake" {
+  chord = each("C3!!", "!C3", "C!3", "!", ".!", "C3+!", "C3!E3", "C3!!+E3")
+  expect describe("tempo 1\naccompaniment 0 1 C4 {chord}")
+    == "2: {chord} isn't a pitch, a chord or a rest"
+  expect describe("tempo 1\nmelody 0 1 C4!+E4")
+    == "2: C4!+E4 is melody, and only accompaniment can be marked"
+  expect describe(
+    "tempo 1\n{each("accompaniment! 0 1", "accompaniment 0! 1", "accompaniment 0 1!")} C4"
+  ).starts_with("2: ")
+  expect describe("tempo 1!").starts_with("1: ")
 }
 
 test "a piece can last twelve hours and no longer" {
@@ -49,8 +81,11 @@ test "no fraction overflows" (a: u64, b: u32, c: u64, d: u32, tempo: u16) {
 test "the order of the lines doesn't change the notes" (seed: u32) {
   var rng = random.new(seed)
   var phrases = List.filled_by(60, index => {
-    words = List.filled_by(1 + rng.below(3), _ => ["C4", "E4+C4", "."][rng.below(3)]).join(" ")
-    "{Part.all[rng.below(2)].name} {index / 2} 1 {words}"
+    part = Part.all[rng.below(2)]
+    mark = if part is :accompaniment and rng.chance(0.4) { "!" } else { "" }
+    chords: List<Text> = ["C4{mark}", "E4{mark}+C4", "."]
+    words = List.filled_by(1 + rng.below(3), _ => chords[rng.below(3)]).join(" ")
+    "{part.name} {index / 2} 1 {words}"
   })
 
   in_order = describe("tempo 60\n{phrases.join("\n")}")
