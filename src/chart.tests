@@ -61,7 +61,10 @@ test "the chart and the lists are those of the plain code, however they're divid
   var text = "tempo {20 + rng.below(400)}"
   for part in Part.all {
     text.add("\n{part.name} {rng.below(4)} 1/{1 + rng.below(16)}")
-    for _ in 0..12 { text.add(" {pitch.name(58 + rng.below(44))}") }
+    for _ in 0..12 {
+      text.add(" {pitch.name(58 + rng.below(44))}")
+      if part is :accompaniment and rng.chance(0.15) { text.push('!') }
+    }
   }
 
   notes = score.parse(text)

@@ -199,6 +199,44 @@ test "a note may be moved by 0 to 4 octaves, and anything else is bad input" wit
   })
 }
 
+test "marked notes have a line in the summary, and a ! in their own lines" with scenarios {
+  with_tool(() => {
+    piece = "tempo 120\naccompaniment 0 4 C3! C1! E3! C4"
+    expect summary_of(one_arm, piece, "--move-accompaniment 1") == """
+      melody: 0 struck, 0 moved, 0 omitted
+      accompaniment: 2 struck, 1 moved, 1 omitted
+      marked: 1 struck, 1 moved, 1 omitted
+
+      """
+    moved = "0:04.000 accompaniment E3! (line 2, beat 8): moved to E4, on front/solo"
+    omitted = "0:02.000 accompaniment C1! (line 2, beat 4): the machine has no such bar"
+    expect read_file("out/moved.txt") == "{moved}\n"
+    expect read_file("out/omitted.txt") == "{omitted}\n"
+
+    svg = read_file("out/motion.svg") else panic("there's no chart")
+    expect svg.contains("<title>0:00.000 accompaniment C3! (line 2, beat 0)</title></circle>")
+    expect svg.contains("<title>{moved}</title>") and svg.contains("<title>{omitted}</title>")
+    expect svg.count("!") == 3
+  })
+}
+
+test "a marked note sounds like any accompanying one" with scenarios {
+  with_tool(() => {
+    _ = summary_of(one_arm, "tempo 60\nmelody 0 1 E5\naccompaniment 2 1 C4", "")
+    unmarked = read_file_bytes("out/sound.wav")
+    _ = summary_of(one_arm, "tempo 60\nmelody 0 1 E5\naccompaniment 2 1 C4!", "")
+    expect read_file_bytes("out/sound.wav") == unmarked
+  })
+}
+
+test "a mark that's lost to the melody leaves no trace" with scenarios {
+  with_tool(() => {
+    expect summary_of(one_arm, "tempo 60\naccompaniment 0 1 E5!\nmelody 0 1 E5", "")
+      == "melody: 1 struck, 0 omitted\naccompaniment: 0 struck, 0 omitted\n"
+    expect read_file("out/motion.svg")?.count("!") == 0
+  })
+}
+
 test "a mark on the melody, or two on one pitch, is refused with its line" with scenarios {
   with_tool(() => {
     write_file("score", "tempo 120\nmelody 0 1 E4!\n")

@@ -220,7 +220,8 @@ fn why_omitted(marimba: Machine, entry: Entry) -> Text? {
 
 fn describe(note: Note) -> Text {
   beat = note.beat.to_fixed(3).without_trailing_zeros()
-  "{timestamp(note.tick)} {note.part.name} {pitch.name(note.pitch)} (line {note.line}, beat {beat})"
+  written = pitch.name(note.pitch) + if note.is_marked { "!" } else { "" }
+  "{timestamp(note.tick)} {note.part.name} {written} (line {note.line}, beat {beat})"
 }
 
 fn describe_obstacle(rail: Rail, obstacle: Obstacle) -> Text {

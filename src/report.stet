@@ -70,7 +70,9 @@ pub fn Wording.add_reason(self, edit out: Text, entry: Entry) {
 
 pub fn describe(edit out: Text, note: Note) {
   add_timestamp(edit out, note.tick)
-  out.add(" {note.part.name} {pitch.name(note.pitch)} (line {note.line}, beat ")
+  out.add(" {note.part.name} {pitch.name(note.pitch)}")
+  if note.is_marked { out.push('!') }
+  out.add(" (line {note.line}, beat ")
   decimals.add_up_to_three_places(edit out, note.beat)
   out.push(')')
 }
@@ -101,15 +103,23 @@ test "a timestamp has minutes, seconds and milliseconds" {
   }
 }
 
-// Returns a line for each part. They only count the moved notes if any were allowed.
+// Returns a line for each part, and one for the marked notes if there are any.
 pub fn summary(entries: [Entry], leeway: Leeway) -> List<Text> {
-  Part.all.map(part => {
-    moved = if leeway == Leeway {} { "" } else { "{count(entries, part, :moved)} moved, " }
-    (struck, omitted) = (count(entries, part, :as_written), count(entries, part, :omitted))
-    "{part.name}: {struck} struck, {moved}{omitted} omitted"
-  })
+  var lines = Part.all.map(part => tally(part.name, entries, leeway, note => note.part == part))
+  if entries.any(entry => entry.note.is_marked) {
+    lines.push(tally("marked", entries, leeway, note => note.is_marked))
+  }
+
+  lines
 }
 
-fn count(entries: [Entry], part: Part, fate: Fate) -> Size {
-  entries.count(entry => entry.note.part == part and entry.fate() == fate)
+// It only counts the moved notes if any were allowed.
+fn tally(label: Str, entries: [Entry], leeway: Leeway, includes: fn(Note) -> Bool) -> Text {
+  moved = if leeway == Leeway {} { "" } else { "{count(entries, includes, :moved)} moved, " }
+  (struck, omitted) = (count(entries, includes, :as_written), count(entries, includes, :omitted))
+  "{label}: {struck} struck, {moved}{omitted} omitted"
+}
+
+fn count(entries: [Entry], includes: fn(Note) -> Bool, fate: Fate) -> Size {
+  entries.count(entry => includes(entry.note) and entry.fate() == fate)
 }
