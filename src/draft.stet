@@ -1,7 +1,9 @@
 // Decides which notes are struck, and at what pitch, one rank of notes after another.
 //
 // Which melody notes are played is settled first, by code that isn't shown the accompaniment. The
-// rest may change which arm plays one of them, but never whether it's played, or at what pitch.
+// rest may change which arm plays one of them, but never whether it's played, or at what pitch. In
+// the same way, which marked notes are struck as written is settled next, without the unmarked
+// ones.
 part proofs/draft
 
 import ./arrange { Effort }
@@ -11,7 +13,7 @@ import ./octaves { Leeway, Octaves, Tune, Turn, is_allowed, most_octaves, prefer
 import ./passes
 import ./pitch { SmallPitch }
 import ./rail { Rail }
-import ./score { Hit, Note, Part, is_score }
+import ./score { Hit, Note, Part, has_marks, is_score }
 import ./slots as terms { Slot, Status, covers, has_no_room, is_taken, is_under, rivals, unpinned }
 
 // The melody as it's struck.
@@ -122,11 +124,11 @@ pub fn make(
   if leeway.accompaniment == 0 { return slots }
 
   // The melody may now change arms too, which can make room for more notes as they're written. So
-  // this begins with turn 0.
+  // this begins with turn 0, unless the marks have brought that forward.
   spec first = slots
   tune =
     Tune(slots.filter(slot => slot.is_struck() and slot.hit.part is :melody).map(slot => slot.hit))
-  for turn in 0..2 * leeway.accompaniment + 1 {
+  for turn in Int(has_marks(notes))..2 * leeway.accompaniment + 1 {
     invariant is_draft(marimba, notes, slots)
       and grows(first, slots)
       and is_same_for(:melody, first, slots)
@@ -160,6 +162,48 @@ pub fn accompanied(
   effort: Effort,
 ) -> List<Slot> {
   proved require marimba.has_separate_rails(), is_score(notes)
+
+  if not has_marks(notes) { return around_melody(marimba, notes, width, leeway, effort) }
+
+  leading = notes.filter(note => note.is_leading())
+  settled = plan_leading(marimba, leading, width, leeway, effort)
+  places = places_where(notes, note => note.is_leading())
+  var slots = notes.map(note => Slot { hit: note.hit() })
+  passes.put_back(places, settled, edit slots)
+
+  // The marked notes that are left have no room, so the beam isn't spent on them.
+  slots = offer(slots, notes.map(note => if note.is_marked { none } else { some(note.pitch) }))
+  passes.run(marimba, edit slots, :accompaniment(width, effort.accompaniment))
+
+  // A note only gives way to a marked one if it doesn't fit, even with the rest on other arms.
+  take_turn(marimba, notes, edit slots, :accompaniment, 0, Tune([]), effort.turn)
+  offer_as_written(proof_only(marimba), notes, slots)
+}
+
+// Plans notes that are all melody or marked. A marked one is left out only if it has no room.
+pub fn plan_leading(
+  marimba: Machine,
+  notes: [Note],
+  width: Width,
+  leeway: Octaves,
+  effort: Effort,
+) -> List<Slot> {
+  proved require marimba.has_separate_rails(), is_score(notes)
+
+  var slots = around_melody(marimba, notes, width, leeway, effort)
+  take_turn(marimba, notes, edit slots, :accompaniment, 0, Tune([]), effort.turn)
+  slots
+}
+
+// Plans the melody, and then the accompaniment as written, with no regard to marks.
+pub fn around_melody(
+  marimba: Machine,
+  notes: [Note],
+  width: Width,
+  leeway: Octaves,
+  effort: Effort,
+) -> List<Slot> {
+  proved require marimba.has_separate_rails(), is_score(notes)
   claim is_finished(marimba, notes, Leeway { melody: leeway }, result)
   claim have_had(marimba, notes, result, :melody, 2 * leeway + 1, [])
   claim every at, slot in result { slot.hit.part is :melody or slot.hit == notes[at].hit() }
@@ -171,7 +215,7 @@ pub fn accompanied(
 
   alone = notes.filter(note => note.part is :melody)
   melody = plan_melody(marimba, alone, width, leeway, effort)
-  places = melody_notes(notes)
+  places = places_where(notes, note => note.part is :melody)
   var slots = notes.map(note => Slot { hit: note.hit() })
   passes.put_back(places, melody, edit slots)
   proof spread_keeps_turns(marimba, notes, places, alone, melody, slots, 2 * leeway + 1)
@@ -315,17 +359,15 @@ fn is_struck_with(slots: [Slot], note: Size, pitch: SmallPitch) -> Bool {
   slots[first..end].any(slot => slot.is_struck() and slot.hit.pitch == pitch)
 }
 
-fn melody_notes(notes: [Note]) -> List<Size> {
-  claim is_choice(notes, result, notes.filter(note => note.part is :melody))
+inline fn places_where(notes: [Note], test: fn(Note) -> Bool) -> List<Size> {
+  claim is_choice(notes, result, notes.filter(test))
   claim every at, note in notes {
-    if note.part is :melody {
-      result.get(notes[..at].count(earlier => earlier.part is :melody)) == at
-    }
+    if test(note) { result.get(notes[..at].count(test)) == at }
   }
 
   var places = List<Size>()
   for at, note in notes {
-    if note.part is :melody { places.push(at) }
+    if test(note) { places.push(at) }
   }
 
   places

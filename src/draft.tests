@@ -1,4 +1,4 @@
-// The rules for moving notes, in the ticket's words, tried on whole plans.
+// The rules for moving and marking notes, in the tickets' words, tried on whole plans.
 import random
 import ./machine
 import ./mechanics { Mechanics, Strike, Target, only }
@@ -55,11 +55,29 @@ fn wide_score(edit rng: random.Rng, count: Size) -> List<Note> {
   in_order(notes)
 }
 
+// Marks a few of the accompanying notes, or most or all of them.
+fn with_marks(edit rng: random.Rng, take notes: List<Note>) -> List<Note> {
+  share = samples.pick(edit rng, [0.1, 0.4, 0.4, 0.8, 1.0])
+  for edit note in notes {
+    if note.part is :accompaniment and rng.chance(share) { note.is_marked = true }
+  }
+
+  notes
+}
+
 fn any_leeway(edit rng: random.Rng) -> Leeway {
   Leeway { melody: rng.below(5), accompaniment: rng.below(5) }
 }
 
-fn rank(entry: Entry) -> Int { 2 * Int(entry.note.part) + Int(entry.fate() is :moved) }
+table rank_of(part: Part, is_moved: Bool, is_marked: Bool) -> Int {
+  :melody        | false | _     => 0
+  :melody        | true  | _     => 1
+  :accompaniment | false | true  => 2
+  :accompaniment | false | false => 3
+  :accompaniment | true  | _     => 4
+}
+
+fn rank(note: Note, struck: Int) -> Int { rank_of(note.part, struck != note.pitch, note.is_marked) }
 
 // The pitches that a note is allowed, beginning with the one that it likes best.
 fn allowed_pitches(entries: [Entry], note: Note, leeway: Leeway) -> List<Int> {
@@ -124,19 +142,33 @@ fn has_room(mechanics: Mechanics, target: Target, played: List<Strike>) -> Bool 
   repair.has_plan(mechanics, [target] + played.map(strike => strike.target), [])
 }
 
+// No choice of arms has room for a note at a better pitch, even with the later ranks gone.
+fn expect_ranks_hold(marimba: Machine, notes: [Note], width: Width, leeway: Leeway) {
+  entries = plan.make(marimba, notes, width, leeway)
+  for entry in entries {
+    note = entry.note
+    for wanted in better_pitches(entries, entry, leeway) {
+      others = entries.filter(
+        other => other != entry and rank(other.note, other.pitch()) <= rank(note, wanted)
+      )
+      expect not could_add(marimba, others, note.tick, wanted, has_room)
+    }
+  }
+}
+
 test "a note takes the nearest octave that fits, and gives way to no later rank" (seed: u32) {
   var rng = random.new(seed)
   (marimba, notes) = (tiny_machine(edit rng), tiny_score(edit rng, 14))
   leeway = Leeway { melody: rng.below(5), accompaniment: 1 + rng.below(4) }
-  entries = plan.make(marimba, notes, 1 + rng.below(3), leeway)
-  for entry in entries {
-    note = entry.note
-    for wanted in better_pitches(entries, entry, leeway) {
-      wanted_rank = 2 * Int(note.part) + Int(wanted != note.pitch)
-      others = entries.filter(other => other != entry and rank(other) <= wanted_rank)
-      expect not could_add(marimba, others, note.tick, wanted, has_room)
-    }
-  }
+  expect_ranks_hold(marimba, notes, 1 + rng.below(3), leeway)
+}
+
+test "with marks too, and then even a note that may not move is kept if it fits" (seed: u32) {
+  var rng = random.new(seed)
+  marimba = tiny_machine(edit rng)
+  notes = with_marks(edit rng, tiny_score(edit rng, 20))
+  leeway = Leeway { melody: rng.below(2), accompaniment: rng.below(3) }
+  if has_marks(notes) { expect_ranks_hold(marimba, notes, 1 + rng.below(3), leeway) }
 }
 
 fn struck_hits(entries: [Entry], keep: fn(Entry) -> Bool) -> List<(Hit, Hit)> {
@@ -149,6 +181,8 @@ fn struck_hits(entries: [Entry], keep: fn(Entry) -> Bool) -> List<(Hit, Hit)> {
 fn poor_effort(edit rng: random.Rng) -> Effort {
   Effort { melody: rng.below(100), accompaniment: rng.below(100), turn: rng.below(300) }
 }
+
+fn is_kept_mark(entry: Entry) -> Bool { entry.note.is_marked and entry.fate() is :as_written }
 
 fn expect_rules_hold(
   marimba: Machine,
@@ -171,6 +205,11 @@ fn expect_rules_hold(
   alone = plan.make(marimba, notes.filter(note => note.part is :melody), width, leeway, effort)
   expect struck_hits(alone, _ => true) == melody
 
+  // The unmarked accompaniment costs no marked note.
+  leading = notes.filter(note => note.part is :melody or note.is_marked)
+  expect struck_hits(plan.make(marimba, leading, width, leeway, effort), is_kept_mark)
+    == struck_hits(entries, is_kept_mark)
+
   // One strike plays one note.
   expect Set.of(all.map(((_, hit)) => (hit.tick, hit.pitch))).size == all.size
 
@@ -181,6 +220,11 @@ fn expect_rules_hold(
     )
     for wanted in better_pitches(entries, entry, leeway) {
       expect not could_add(marimba, others, note.tick, wanted, has_free_arm)
+    }
+
+    rivals = others.filter(other => rank(other.note, other.pitch()) <= rank(note, note.pitch))
+    if note.is_marked and not is_kept_mark(entry) {
+      expect not could_add(marimba, rivals, note.tick, note.pitch, has_free_arm)
     }
 
     if entry.is_struck() { continue }
@@ -202,6 +246,22 @@ test "and that's so on any rails, from the crawling to the instant" (seed: u32) 
   var rng = random.new(seed)
   marimba = Machine { rails: [samples.any_rail(edit rng, 60), samples.any_rail(edit rng, 80)] }
   notes = wide_score(edit rng, 40)
+  expect_rules_hold(marimba, notes, 1 + rng.below(3), any_leeway(edit rng), poor_effort(edit rng))
+}
+
+test "marks break none of those rules, and no marked note gives way to an unmarked one" (
+  seed: u32,
+) {
+  var rng = random.new(seed)
+  marimba = tiny_machine(edit rng)
+  notes = with_marks(edit rng, tiny_score(edit rng, 50))
+  expect_rules_hold(marimba, notes, 1 + rng.below(3), any_leeway(edit rng), poor_effort(edit rng))
+}
+
+test "and that's so with marks on any rails" (seed: u32) {
+  var rng = random.new(seed)
+  marimba = Machine { rails: [samples.any_rail(edit rng, 60), samples.any_rail(edit rng, 80)] }
+  notes = with_marks(edit rng, wide_score(edit rng, 40))
   expect_rules_hold(marimba, notes, 1 + rng.below(3), any_leeway(edit rng), poor_effort(edit rng))
 }
 

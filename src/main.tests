@@ -199,6 +199,88 @@ test "a note may be moved by 0 to 4 octaves, and anything else is bad input" wit
   })
 }
 
+test "a marked note is struck, however many unmarked ones are in its way" with scenarios {
+  with_tool(() => {
+    expect summary_of(one_arm, "tempo 120\nmelody 4 1 E5\naccompaniment 0 1/2 E4 C3 E4", "")
+      == "melody: 1 struck, 0 omitted\naccompaniment: 2 struck, 1 omitted\n"
+
+    // In the second of these, the C3 and the E5 are written twice.
+    piece = each(
+      "melody 4 1 E5\naccompaniment 0 1/2 E4 C3! E4",
+      "melody 8 1 E5\naccompaniment 0 1/2 E4 C3 E4\naccompaniment 0.5 7.5 C3! E5!",
+    )
+    expect summary_of(one_arm, "tempo 120\n{piece}", "") == """
+      melody: 1 struck, 0 omitted
+      accompaniment: 1 struck, 2 omitted
+      marked: 1 struck, 0 omitted
+
+      """
+  })
+}
+
+test "only the notes that no longer fit give way to a marked one" with scenarios {
+  with_tool(() => {
+    marimba = two_arms_over("bar C3 at 100\nbar C4 at 500\nbar E4 at 600\nbar E5 at 1000")
+    expect summary_of(marimba, "tempo 120\naccompaniment 0 1/2 C4+E4 E4+C3! C4+E4", "") == """
+      melody: 0 struck, 0 omitted
+      accompaniment: 4 struck, 2 omitted
+      marked: 1 struck, 0 omitted
+
+      """
+  })
+}
+
+test "one of two marked notes that rule each other out is kept" with scenarios {
+  with_tool(() => {
+    expect summary_of(one_arm, "tempo 120\naccompaniment 0 4 C3!+E4! C1! C4", "") == """
+      melody: 0 struck, 0 omitted
+      accompaniment: 2 struck, 2 omitted
+      marked: 1 struck, 2 omitted
+
+      """
+  })
+}
+
+test "the notes that give way to a marked one are moved, if they may be" with scenarios {
+  with_tool(() => {
+    piece = "tempo 120\naccompaniment 0 1/2 C4 C3! C4\naccompaniment 8 1 E3!"
+    expect summary_of(one_arm, piece, "--move-accompaniment 1") == """
+      melody: 0 struck, 0 moved, 0 omitted
+      accompaniment: 1 struck, 3 moved, 0 omitted
+      marked: 1 struck, 1 moved, 0 omitted
+
+      """
+    expect read_file("out/moved.txt") == """
+      0:00.000 accompaniment C4 (line 2, beat 0): moved to C3, on front/solo
+      0:00.500 accompaniment C4 (line 2, beat 1): moved to C3, on front/solo
+      0:04.000 accompaniment E3! (line 3, beat 8): moved to E4, on front/solo
+
+      """
+  })
+}
+
+test "a mark has no say in moving by octaves" with scenarios {
+  with_tool(() => {
+    // The unmarked note is struck as written, or its turn at an octave comes first.
+    marimba = "{one_arm}\nbar D3 at 200"
+    piece = "tempo 120\naccompaniment 0 1 {each("C5!+E4", "C2!+D4", "C6!+E3")}"
+    expect summary_of(marimba, piece, "--move-accompaniment 2").lines()[2]
+      == "marked: 0 struck, 0 moved, 1 omitted"
+  })
+}
+
+test "a marked note gives way to the melody, even where that's moved" with scenarios {
+  with_tool(() => {
+    piece = "tempo 60\nmelody 0 2 E5 E6 E6\naccompaniment 0 2 C3! C3! E5!"
+    expect summary_of(one_arm, piece, "--move-melody 1") == """
+      melody: 1 struck, 2 moved, 0 omitted
+      accompaniment: 0 struck, 0 moved, 3 omitted
+      marked: 0 struck, 0 moved, 3 omitted
+
+      """
+  })
+}
+
 test "marked notes have a line in the summary, and a ! in their own lines" with scenarios {
   with_tool(() => {
     piece = "tempo 120\naccompaniment 0 4 C3! C1! E3! C4"

@@ -14,15 +14,11 @@ import ./slots as terms { Slot, are_apart, has_no_room, is_plan, is_under, stand
 // No pass drops a note that's struck, or changes its pitch, or the arm of one that's pinned.
 pub type Pass =
   | melody(Width, effort: Int)         // Plans melody notes from nothing.
-  | accompaniment(Width, effort: Int)  // Fits the accompaniment around the melody that's struck.
+  | accompaniment(Width, effort: Int)  // Fits the accompaniment around the notes that are struck.
   | turn(effort: Int)                  // Adds the waiting notes that fit, at their turn's octave.
 
 pub spec fn Pass.can_begin_with(self, slot: Slot) -> Bool {
-  match self {
-    :melody(_, _) => slot.hit.part is :melody and not slot.is_struck()
-    :accompaniment(_, _) => slot.hit.part is :melody or not slot.is_struck()
-    :turn(_) => true
-  }
+  self is not :melody(_, _) or (slot.hit.part is :melody and not slot.is_struck())
 }
 
 // What a pass may do to one slot.
@@ -175,7 +171,12 @@ fn accompany(rail: Rail, slots: [Slot], width: Width, effort: Int) -> List<Slot>
   proved require are_given(rail, slots), every slot in slots { pass.can_begin_with(slot) }
   claim is_result(rail, pass, slots, result)
 
-  requests = requests_for(rail, slots)
+  // A marked note that's struck has to be kept, so the searches are told that it's melody.
+  var requests = requests_for(rail, slots)
+  for note, edit request in requests {
+    if slots[note].is_struck() { request.part = :melody }
+  }
+
   (melody, is_pinned) = (slots.map(slot => slot.arm()), slots.map(slot => slot.is_pinned()))
   arms = arrange.accompany(Mechanics(rail), requests, melody, is_pinned, width, effort)
   planned = with_arms(slots, arms, is_pinned)

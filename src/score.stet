@@ -30,6 +30,11 @@ pub fn Note.rank(self) -> Rank {
   if @part is :melody { :melody } else if @is_marked { :marked } else { :unmarked }
 }
 
+// The leading notes are planned before the rest are looked at.
+pub fn Note.is_leading(self) -> Bool { @part is :melody or @is_marked }
+
+pub fn has_marks(notes: [Note]) -> Bool { notes.any(note => note.is_marked) }
+
 // A note as it's heard. The part only says how hard the hammer hits.
 pub data Hit { tick: SmallTick, pitch: SmallPitch, part: Part }
 
