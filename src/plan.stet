@@ -13,7 +13,7 @@ import ./pitch { SmallPitch }
 import ./plans { arm_at, can_reach, has_no_room, is_plan }
 import ./rail { Rail, max_arms }
 import ./rules
-import ./score { Hit, Note, is_score }
+import ./score { Hit, Note, Rank, is_score }
 import ./slots { Slot, is_under, unpinned }
 import ./timeline { Timeline }
 
@@ -243,8 +243,9 @@ fn explain(marimba: Machine, notes: [Note], planned: [Slot]) -> List<Entry> {
     identical(entry.note, notes[at]) and tells(marimba, planned[at], entry.outcome)
   }
 
+  ranks = List.filled_by(notes.size, at => notes[at].rank_at(planned[at].hit.pitch))
   by_rail = parallel.filled_by(marimba.rails.size, index => {
-    explain_rail(marimba.rails[index], u32(index), planned)
+    explain_rail(marimba.rails[index], u32(index), planned, ranks)
   })
 
   // These are the outcomes of the notes that no rail has.
@@ -264,7 +265,7 @@ fn explain(marimba: Machine, notes: [Note], planned: [Slot]) -> List<Entry> {
   List.filled_by(notes.size, at => Entry { note: notes[at], outcome: outcomes[at] })
 }
 
-fn explain_rail(rail: Rail, rail_index: u32, planned: [Slot]) -> Account {
+fn explain_rail(rail: Rail, rail_index: u32, planned: [Slot], ranks: [Rank]) -> Account {
   proved require slots.is_plan(rail, planned)
   proved require every at, slot in planned {
     if slot.status is :waiting and is_under(rail, slot.hit) {
@@ -283,7 +284,8 @@ fn explain_rail(rail: Rail, rail_index: u32, planned: [Slot]) -> Account {
   (mechanics, requests) = (Mechanics(rail), passes.requests_for(rail, chosen))
   (arms, pitches) = (chosen.map(slot => slot.arm()), chosen.map(slot => slot.hit.pitch))
   proof slots.plans_agree(rail, chosen, requests, arms)
-  played = Played(mechanics, requests, arms)
+  chosen_ranks = notes.map(note => ranks[note])
+  played = Played(mechanics, requests, arms, chosen_ranks)
   prove every at in 0..chosen.size {
     if arms[at] is none { played.has_excuse(at) }
   } by {
@@ -300,32 +302,34 @@ fn explain_rail(rail: Rail, rail_index: u32, planned: [Slot]) -> Account {
 data Miss { arm: Size, other: Size, shortfall: Int }
 
 // A rail's finished plan. `arm_sets` says the same as `arms`.
-type Played { notes: Timeline, arms: [u8?], arm_sets: List<ArmSet> }
+type Played { notes: Timeline, arms: [u8?], arm_sets: List<ArmSet>, ranks: [Rank] }
   claim is_plan(@notes.mechanics.rail, @notes.requests, @arms) and @arm_sets.size >= @arms.size
   claim every note in 0..@arms.size { mechanics.is_only(@arm_sets[note], arm_at(@arms, note)) }
 
-fn Played.new(mechanics: Mechanics, requests: [Request], arms: [u8?]) -> Played {
+fn Played.new(mechanics: Mechanics, requests: [Request], arms: [u8?], ranks: [Rank]) -> Played {
   proved require is_plan(mechanics.rail, requests, arms)
   claim identical(result.notes.mechanics, mechanics)
     and result.notes.requests == requests
     and result.arms == arms
+    and result.ranks == ranks
 
   notes = Timeline(mechanics, requests)
   arm_sets = notes.arm_sets(note => arms[note].map(arm => only(arm)) else 0)
-  Played { notes, arms, arm_sets }
+  Played { notes, arms, arm_sets, ranks }
 }
 
-// An assignment with its accompanying notes dropped.
-spec fn melody_of(requests: [Request], arms: [u8?]) -> List<u8?> {
-  range_list(0, requests.size)
-    .map(note => if requests.get(note)?.part == :melody { arms.get(note) else none } else { none })
+// The played notes that can be blamed for omitting one. A note of a later rank is no excuse.
+spec fn rivals_among(ranks: [Rank], arms: [u8?], note: Int) -> List<u8?> {
+  range_list(0, arms.size).map(other => {
+    if Int(ranks.get(other) else :melody) <= Int(ranks.get(note) else :melody) {
+      arms[other]
+    } else {
+      none
+    }
+  })
 }
 
-// The played notes that can be blamed for omitting one. The accompaniment is no excuse for omitting
-// a melody note.
-spec fn Played.rivals(self, note: Int) -> [u8?] {
-  if @notes.requests.get(note)?.part == :melody { melody_of(@notes.requests, @arms) } else { @arms }
-}
+spec fn Played.rivals(self, note: Int) -> [u8?] { rivals_among(@ranks, @arms, note) }
 
 spec fn Played.has_excuse(self, note: Int) -> Bool {
   plans.is_blocked(@notes.mechanics.rail, @notes.requests, @rivals(note), note)
@@ -471,7 +475,7 @@ fn Played.worst_clash(self, note: Size, arm: Size, clashing: [(Size, ArmSet)]) -
     }
 
     other_arm = @arms[other] else continue
-    if requests[note].part is :melody and requests[other].part is :accompaniment { continue }
+    if Int(@ranks[other]) > Int(@ranks[note]) { continue }
     shortfall =
       @notes.mechanics.shortfall(wanted, Strike { target: requests[other].target, arm: other_arm })
     if shortfall > (worst?.shortfall else 0) { worst = Miss { arm, other, shortfall } }

@@ -10,9 +10,10 @@ test "a plan is refused if only the accompaniment is in a melody note's way" {
     Request { target: Target { tick: 1, position: 0 }, part: :accompaniment },
   ]
 
-  expect Played(mechanics, requests, [some(0), none]).nearest_miss(1)
+  ranks = [Rank.melody, each(Rank.marked, Rank.unmarked)]
+  expect Played(mechanics, requests, [some(0), none], ranks).nearest_miss(1)
     == Miss { arm: 0, other: 0, shortfall: 4 }
   expect tasks.isolated(
-    () => Played(mechanics, requests, [none, some(0)]).nearest_miss(0)
+    () => Played(mechanics, requests, [none, some(0)], ranks).nearest_miss(0)
   ) fails tasks.StopReport { .. }
 }

@@ -39,6 +39,15 @@ test "a melody note is only ever blamed on another" {
       + "front/low needs 70 ms more between this and melody C4 at 0:00.000\n"
 }
 
+test "a marked note is never blamed on an unmarked one, and only its own line shows its mark" {
+  // The C4 on tick 30 is the most in the way of the D4.
+  line = "0:00.040 accompaniment D4! (line 3, beat 40): front/low needs"
+  expect omitted("melody 0 1 C4\naccompaniment 30 10 C4 D4!")
+    == "{line} 80 ms more between this and melody C4 at 0:00.000\n"
+  expect omitted("melody 0 1 C4\naccompaniment 30 10 C4! D4!")
+    == "{line} 110 ms more between this and accompaniment C4 at 0:00.030\n"
+}
+
 test "the list says so when the search gave up on a note" {
   note = Note { tick: 0, pitch: 60, part: :melody, beat: 0.0, line: 1 }
   entry = Entry {

@@ -26,8 +26,15 @@ pub data Note {
 // Where notes want the same room, the one of the earlier rank has it.
 pub type Rank = melody | marked | unmarked
 
-pub fn Note.rank(self) -> Rank {
-  if @part is :melody { :melody } else if @is_marked { :marked } else { :unmarked }
+// A mark only counts at the written pitch.
+pub fn Note.rank_at(self, struck: SmallPitch) -> Rank {
+  if @part is :melody {
+    :melody
+  } else if @is_marked and struck == @pitch {
+    :marked
+  } else {
+    :unmarked
+  }
 }
 
 // The leading notes are planned before the rest are looked at.
@@ -94,7 +101,7 @@ pub fn parse(text: Str) -> List<Note> {
 }
 
 fn order(note: Note) -> Int {
-  (Int(note.tick) * pitch.count + note.pitch) * Rank.all.size + Int(note.rank())
+  (Int(note.tick) * pitch.count + note.pitch) * Rank.all.size + Int(note.rank_at(note.pitch))
 }
 
 spec fn is_in_order(notes: [Note]) -> Bool {

@@ -50,7 +50,7 @@ proof fn rail_has_excuse(
 
   require slots.is_blocked(rail, slots.rivals(unpinned(planned), notes[at]), chosen[at].hit)
 
-  spec rivals = if requests[at].part is :melody { melody_of(requests, arms) } else { arms }
+  spec rivals = arms
   claim plans.is_blocked(rail, requests, rivals, at)
 
   others = slots.rivals(unpinned(planned), notes[at])
