@@ -22,3 +22,11 @@ for cores in 1 4; do
 done
 test -s moved1/moved.txt
 diff -r moved1 moved4
+
+# Nor do marked ones. This marks the lowest note of each chord.
+sed '/^accompaniment/s/ \([A-G][^+]*\)+/ \1!+/g' score > marked
+for cores in 1 4; do
+  STET_CORES=$cores "$PROGRAM" "$top/examples/marimba.txt" marked "marked$cores" > summary
+done
+grep -q '^marked: ' summary
+diff -r marked1 marked4

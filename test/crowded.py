@@ -2,6 +2,7 @@
 """Plans ten minutes that are far too much for their rail, which has to take seconds."""
 import os
 import random
+import re
 import resource
 import subprocess
 import sys
@@ -40,3 +41,8 @@ assert melody_struck(20, "width 43 speed 200 delay 600", concert) == 2941
 options = ["--move-melody", "4", "--move-accompaniment", "4"]
 assert melody_struck(20, "width 43 speed 200 delay 600", concert, *options) == 2941
 assert Path("out/moved.txt").read_text()
+
+# And when the top note of each chord is marked.
+marked = re.sub(r"\+(\S+?\d)(?=\s)", r"+\1!", concert)
+assert melody_struck(20, "width 43 speed 200 delay 600", marked, *options) == 2941
+assert "!" in Path("out/omitted.txt").read_text()

@@ -57,6 +57,10 @@ def melody(notes):
     return [note for note in notes if note[1] == "melody"]
 
 
+def with_pitch(notes, pitches):
+    return [note for note in notes if note[2].rstrip("!") in pitches]
+
+
 def points(shape):
     pairs = [point.split(",") for point in shape.get("points").split()]
     return [float(x) for x, _ in pairs], [float(y) for _, y in pairs]
@@ -129,3 +133,14 @@ still_struck, moved, omitted = check(notes, *options)
 assert melody(still_struck) == melody(struck) and 0 < len(melody_moves(moved)) < len(moved)
 assert melody(omitted) == play(melody(notes), "out", *options)
 assert melody_moves(moved) == melody_moves(Path("out/moved.txt").read_text().splitlines())
+
+# Marking the low notes saves many of them. It costs no melody note, and the unmarked notes cost no
+# marked one.
+LOW = [name(pitch) for pitch in range(45, 53)]
+marked = [(tick, part, pitch + "!" * (pitch in LOW)) for tick, part, pitch in notes]
+struck_with_marks, _, omitted = check(marked)
+assert melody(struck_with_marks) == melody(struck)
+assert len(with_pitch(struck_with_marks, LOW)) > 1.1 * len(with_pitch(struck, LOW))
+assert sorted(melody(omitted) + with_pitch(omitted, LOW)) == sorted(
+    play(melody(marked) + with_pitch(marked, LOW), "out")
+)
