@@ -4,7 +4,7 @@
 // rest may change which arm plays one of them, but never whether it's played, or at what pitch. In
 // the same way, which marked notes are struck as written is settled next, without the unmarked
 // ones.
-part proofs/draft
+part proofs/draft, proofs/marks
 
 import ./arrange { Effort }
 import ./beam { Width }
@@ -43,7 +43,7 @@ pub spec fn is_well_placed(
 }
 
 // A note that's set aside is accompaniment, and the melody has its bar. One that's left waiting is
-// blocked, and if it's melody then it has no room or is undecided.
+// blocked though no note has its bar, and if it's melody then it has no room or is undecided.
 pub spec fn has_reason(marimba: Machine, slots: [Slot], at: Int) -> Bool {
   slot = slots.get(at) else return false
   others = rivals(unpinned(slots), at)
@@ -53,7 +53,7 @@ pub spec fn has_reason(marimba: Machine, slots: [Slot], at: Int) -> Bool {
     }
   }
 
-  every rail in marimba.rails {
+  not is_taken(slots, slot.hit) and every rail in marimba.rails {
     if is_under(rail, slot.hit) {
       terms.is_blocked(rail, others, slot.hit)
         and (slot.hit.part is :accompaniment
@@ -101,6 +101,41 @@ pub spec fn plays_same_melody(notes: [Note], slots: [Slot], alone: [Slot]) -> Bo
   }
 }
 
+pub spec fn is_as_written(note: Note, slot: Slot) -> Bool {
+  slot.is_struck() and slot.hit.pitch == note.pitch
+}
+
+// The slots, with only the melody struck and the marked notes that are as written.
+pub spec fn leaders(notes: [Note], slots: [Slot]) -> List<Slot> {
+  range_list(0, slots.size).map(at => {
+    slot = slots[at]
+    leads = notes.get(at) is some(note)
+      and (note.part is :melody or (note.is_marked and is_as_written(note, slot)))
+    if leads { slot } else { Slot { hit: slot.hit } }
+  })
+}
+
+// A marked note is struck as written, unless no arm would be free for that even with the rest of
+// the accompaniment gone.
+pub spec fn honors_marks(marimba: Machine, notes: [Note], slots: [Slot]) -> Bool {
+  slots.size == notes.size and every at, note in notes {
+    if note.is_marked and not is_as_written(note, slots[at]) {
+      terms.has_no_arm(marimba, leaders(notes, slots), note.hit())
+    }
+  }
+}
+
+// Each marked note is struck as written just if it is in `alone`, which is for the leading notes by
+// themselves.
+pub spec fn plays_same_marks(notes: [Note], slots: [Slot], alone: [Slot]) -> Bool {
+  slots.size == notes.size and every at, note in notes {
+    if note.is_marked {
+      alone.get(notes[..at].count(earlier => earlier.is_leading())) is some(slot)
+        and is_as_written(note, slots[at]) == slot.is_struck()
+    }
+  }
+}
+
 // Returns a slot for each note, with the written pitch unless it's moved. A note is set aside if a
 // moved melody note has its bar.
 pub fn make(
@@ -111,6 +146,7 @@ pub fn make(
   effort: Effort,
 ) -> List<Slot> {
   spec alone = notes.filter(note => note.part is :melody)
+  spec leading = notes.filter(note => note.is_leading())
   proved require marimba.has_separate_rails(), is_score(notes)
   claim is_finished(marimba, notes, leeway, result)
   claim keeps(accompanied(marimba, notes, width, leeway.melody, effort), result)
@@ -119,8 +155,15 @@ pub fn make(
   }
 
   claim plays_same_melody(notes, result, plan_melody(marimba, alone, width, leeway.melody, effort))
+  claim honors_marks(marimba, notes, unpinned(result))
+  claim plays_same_marks(
+    notes,
+    result,
+    plan_leading(marimba, leading, width, leeway.melody, effort),
+  )
 
   var slots = accompanied(marimba, notes, width, leeway.melody, effort)
+  proof settled_marks_are_honored(marimba, notes, slots)
   if leeway.accompaniment == 0 { return slots }
 
   // The melody may now change arms too, which can make room for more notes as they're written. So
@@ -128,6 +171,7 @@ pub fn make(
   spec first = slots
   tune =
     Tune(slots.filter(slot => slot.is_struck() and slot.hit.part is :melody).map(slot => slot.hit))
+  proof early_turns_need_no_tune(marimba, notes, slots, Int(has_marks(notes)), tune.given)
   for turn in Int(has_marks(notes))..2 * leeway.accompaniment + 1 {
     invariant is_draft(marimba, notes, slots)
       and grows(first, slots)
@@ -150,6 +194,8 @@ pub fn make(
   )
   proof same_tune(first, finished)
   proof all_turns_finish(marimba, notes, leeway, finished)
+  proof marks_last(marimba, notes, first, finished)
+  proof settled_marks_are_honored(marimba, notes, finished)
   finished
 }
 
@@ -161,23 +207,82 @@ pub fn accompanied(
   leeway: Octaves,
   effort: Effort,
 ) -> List<Slot> {
+  spec alone = notes.filter(note => note.part is :melody)
   proved require marimba.has_separate_rails(), is_score(notes)
+  claim is_finished(marimba, notes, Leeway { melody: leeway }, result)
+  claim have_had(marimba, notes, result, :melody, 2 * leeway + 1, [])
+  claim have_had(marimba, notes, result, :accompaniment, Int(has_marks(notes)), [])
+  claim every at, slot in result { slot.hit.part is :melody or slot.hit == notes[at].hit() }
+  claim plays_same_melody(notes, result, plan_melody(marimba, alone, width, leeway, effort))
+  claim are_marks_settled(marimba, notes, result)
+  claim plays_same_marks(
+    notes,
+    result,
+    plan_leading(marimba, notes.filter(note => note.is_leading()), width, leeway, effort),
+  )
 
   if not has_marks(notes) { return around_melody(marimba, notes, width, leeway, effort) }
 
   leading = notes.filter(note => note.is_leading())
+  proof leading_is_score(notes)
   settled = plan_leading(marimba, leading, width, leeway, effort)
   places = places_where(notes, note => note.is_leading())
   var slots = notes.map(note => Slot { hit: note.hit() })
   passes.put_back(places, settled, edit slots)
+  proof spread_keeps_turns(marimba, notes, places, leading, settled, slots, 2 * leeway + 1)
+  proof spread_settles_marks(marimba, notes, places, leading, settled, slots)
+  spec spread = slots
+  spec melody = plan_melody(marimba, alone, width, leeway, effort)
+  proof spread_plays_same_melody(notes, places, settled, slots, melody)
+  prove plays_same_marks(notes, spread, settled)
+
+  slots = add_unmarked(marimba, notes, slots, width, effort)
+  proof turns_last(marimba, notes, spread, slots, :melody, 2 * leeway + 1, [])
+  proof marks_last(marimba, notes, spread, slots)
+  proof early_turns_need_no_tune(marimba, notes, slots, 1, tune_in(slots))
+  proof all_turns_finish(marimba, notes, Leeway { melody: leeway }, slots)
+  slots
+}
+
+// Fits the unmarked accompaniment, as written, around the leading notes that are struck.
+fn add_unmarked(
+  marimba: Machine,
+  notes: [Note],
+  settled: [Slot],
+  width: Width,
+  effort: Effort,
+) -> List<Slot> {
+  proved require marimba.has_separate_rails(), is_score(notes), is_draft(marimba, notes, settled)
+  proved require is_unmoved(notes, settled)
+  claim is_draft(marimba, notes, result)
+    and grows(settled, result)
+    and is_same_for(:melody, settled, result)
+  claim have_had(marimba, notes, result, :accompaniment, 1, []) and is_unmoved(notes, result)
+  claim every at, slot in result { is_back(notes[at], slot, result) }
 
   // The marked notes that are left have no room, so the beam isn't spent on them.
-  slots = offer(slots, notes.map(note => if note.is_marked { none } else { some(note.pitch) }))
+  pitches = notes.map(note => if note.is_marked { none } else { some(note.pitch) })
+  var slots = offer(settled, pitches)
   passes.run(marimba, edit slots, :accompaniment(width, effort.accompaniment))
+  prove grows(settled, slots) and is_same_for(:melody, settled, slots)
+  prove is_draft(marimba, notes, slots) and is_unmoved(notes, slots)
 
   // A note only gives way to a marked one if it doesn't fit, even with the rest on other arms.
-  take_turn(marimba, notes, edit slots, :accompaniment, 0, Tune([]), effort.turn)
-  offer_as_written(proof_only(marimba), notes, slots)
+  retry_as_written(marimba, notes, edit slots, effort.turn)
+  finished = offer_as_written(proof_only(marimba), notes, slots)
+  proof turns_last(marimba, notes, slots, finished, :accompaniment, 1, [])
+  finished
+}
+
+// Gives the accompaniment its turn 0, in which any note that isn't pinned may change arms.
+fn retry_as_written(marimba: Machine, notes: [Note], edit slots: List<Slot>, effort: Int) {
+  proved require marimba.has_separate_rails(), is_score(notes), is_draft(marimba, notes, slots)
+  proved require is_unmoved(notes, slots)
+  claim is_draft(marimba, notes, slots) and have_had(marimba, notes, slots, :accompaniment, 1, [])
+  claim grows(old slots, slots) and is_same_for(:melody, old slots, slots)
+  claim is_unmoved(notes, slots)
+
+  take_turn(marimba, notes, edit slots, :accompaniment, 0, Tune([]), effort)
 }
 
 // Plans notes that are all melody or marked. A marked one is left out only if it has no room.
@@ -189,9 +294,19 @@ pub fn plan_leading(
   effort: Effort,
 ) -> List<Slot> {
   proved require marimba.has_separate_rails(), is_score(notes)
+  claim is_draft(marimba, notes, result) and is_unmoved(notes, result)
+  claim have_had(marimba, notes, result, :melody, 2 * leeway + 1, [])
+  claim have_had(marimba, notes, result, :accompaniment, 1, [])
+  claim plays_same_melody(
+    notes,
+    result,
+    plan_melody(marimba, notes.filter(note => note.part is :melody), width, leeway, effort),
+  )
 
   var slots = around_melody(marimba, notes, width, leeway, effort)
-  take_turn(marimba, notes, edit slots, :accompaniment, 0, Tune([]), effort.turn)
+  spec first = slots
+  retry_as_written(marimba, notes, edit slots, effort.turn)
+  proof turns_last(marimba, notes, first, slots, :melody, 2 * leeway + 1, [])
   slots
 }
 

@@ -145,6 +145,9 @@ pub fn make(
     draft.is_well_placed(marimba, leeway, note, slots_of(result), at)
   }
 
+  // The unmarked accompaniment is never all that keeps a marked note from being struck as written.
+  claim draft.honors_marks(marimba, notes, slots_of(result))
+
   // The reasons for omitting notes are true.
   claim every at in 0..notes.size { is_true(marimba, result, at) }
 
@@ -179,6 +182,31 @@ pub proof fn accompaniment_costs_no_melody(
 
   melody_place_is_right(notes, at)
   (together, apart) = (make(marimba, notes, width, leeway), make(marimba, melody, width, leeway))
+  prove slots_of(together)[at] == together[at].slot()
+    and slots_of(apart)[place] == apart[place].slot()
+}
+
+// The same marked notes are struck as written with the unmarked accompaniment as without it.
+pub proof fn unmarked_notes_cost_no_marked_one(
+  marimba: Machine,
+  notes: [Note],
+  width: Width,
+  leeway: Leeway,
+  at: Size,
+) {
+  spec leading = notes.filter(note => note.part is :melody or note.is_marked)
+  spec place = notes[..at].count(note => note.part is :melody or note.is_marked)
+
+  require marimba.has_separate_rails(), is_score(notes), at < notes.size, notes[at].is_marked
+  require make(marimba, notes, width, leeway) returns _,
+    make(marimba, leading, width, leeway) returns _
+
+  claim (make(marimba, notes, width, leeway)[at].fate() is :as_written)
+    == (make(marimba, leading, width, leeway)[place].fate() is :as_written)
+
+  draft.leading_is_score(notes)
+  leading_place_is_right(notes, at)
+  (together, apart) = (make(marimba, notes, width, leeway), make(marimba, leading, width, leeway))
   prove slots_of(together)[at] == together[at].slot()
     and slots_of(apart)[place] == apart[place].slot()
 }
@@ -236,14 +264,20 @@ data Account { notes: List<Size>, outcomes: List<Outcome> }
 fn explain(marimba: Machine, notes: [Note], planned: [Slot]) -> List<Entry> {
   proved require marimba.has_separate_rails(), draft.is_draft(marimba, notes, planned)
   proved require every at, slot in planned {
-    slot.is_struck() or draft.has_reason(marimba, planned, at)
+    slot.is_struck() or (slot.hit == notes[at].hit() and draft.has_reason(marimba, planned, at))
   }
+
+  proved require draft.honors_marks(marimba, notes, unpinned(planned))
 
   claim result.size == notes.size and every at, entry in result {
     identical(entry.note, notes[at]) and tells(marimba, planned[at], entry.outcome)
   }
 
   ranks = List.filled_by(notes.size, at => notes[at].rank_at(planned[at].hit.pitch))
+  prove every rail in marimba.rails { are_outranked(rail, planned, ranks) } by {
+    waiting_are_outranked(marimba, notes, planned, ranks, rail)
+  }
+
   by_rail = parallel.filled_by(marimba.rails.size, index => {
     explain_rail(marimba.rails[index], u32(index), planned, ranks)
   })
@@ -266,13 +300,7 @@ fn explain(marimba: Machine, notes: [Note], planned: [Slot]) -> List<Entry> {
 }
 
 fn explain_rail(rail: Rail, rail_index: u32, planned: [Slot], ranks: [Rank]) -> Account {
-  proved require slots.is_plan(rail, planned)
-  proved require every at, slot in planned {
-    if slot.status is :waiting and is_under(rail, slot.hit) {
-      slots.is_blocked(rail, slots.rivals(unpinned(planned), at), slot.hit)
-    }
-  }
-
+  proved require slots.is_plan(rail, planned), are_outranked(rail, planned, ranks)
   claim passes.are_notes_on(rail, planned, result.notes)
     and result.outcomes.size == result.notes.size
   claim every at, note in result.notes {
@@ -289,7 +317,7 @@ fn explain_rail(rail: Rail, rail_index: u32, planned: [Slot], ranks: [Rank]) -> 
   prove every at in 0..chosen.size {
     if arms[at] is none { played.has_excuse(at) }
   } by {
-    rail_has_excuse(rail, planned, notes, chosen, requests, arms, at)
+    rail_has_excuse(rail, planned, ranks, notes, chosen, chosen_ranks, requests, arms, at)
   }
 
   outcomes = parallel.filled_by(
@@ -305,9 +333,15 @@ data Miss { arm: Size, other: Size, shortfall: Int }
 type Played { notes: Timeline, arms: [u8?], arm_sets: List<ArmSet>, ranks: [Rank] }
   claim is_plan(@notes.mechanics.rail, @notes.requests, @arms) and @arm_sets.size >= @arms.size
   claim every note in 0..@arms.size { mechanics.is_only(@arm_sets[note], arm_at(@arms, note)) }
+  claim are_ranks_of(@notes.requests, @ranks)
+
+spec fn are_ranks_of(requests: [Request], ranks: [Rank]) -> Bool {
+  ranks.size == requests.size
+    and every note, request in requests { (ranks[note] is :melody) == (request.part is :melody) }
+}
 
 fn Played.new(mechanics: Mechanics, requests: [Request], arms: [u8?], ranks: [Rank]) -> Played {
-  proved require is_plan(mechanics.rail, requests, arms)
+  proved require is_plan(mechanics.rail, requests, arms), are_ranks_of(requests, ranks)
   claim identical(result.notes.mechanics, mechanics)
     and result.notes.requests == requests
     and result.arms == arms
@@ -320,13 +354,12 @@ fn Played.new(mechanics: Mechanics, requests: [Request], arms: [u8?], ranks: [Ra
 
 // The played notes that can be blamed for omitting one. A note of a later rank is no excuse.
 spec fn rivals_among(ranks: [Rank], arms: [u8?], note: Int) -> List<u8?> {
-  range_list(0, arms.size).map(other => {
-    if Int(ranks.get(other) else :melody) <= Int(ranks.get(note) else :melody) {
-      arms[other]
-    } else {
-      none
-    }
-  })
+  range_list(0, arms.size)
+    .map(other => if is_rival(ranks, note, other) { arms[other] } else { none })
+}
+
+spec fn is_rival(ranks: [Rank], note: Int, other: Int) -> Bool {
+  ranks.get(note) is some(own) and ranks.get(other) is some(rank) and Int(rank) <= Int(own)
 }
 
 spec fn Played.rivals(self, note: Int) -> [u8?] { rivals_among(@ranks, @arms, note) }

@@ -252,7 +252,7 @@ proof fn spread_keeps_turns(
   slots: [Slot],
   turns: Int,
 ) {
-  require is_choice(notes, places, alone), is_all_melody(alone), is_draft(marimba, alone, melody)
+  require is_choice(notes, places, alone), is_draft(marimba, alone, melody)
   require have_had(marimba, alone, melody, :melody, turns, []), slots.size == notes.size
   require every at, place in places { slots[place] == melody[at] }
   require every at, note in notes {
@@ -262,7 +262,9 @@ proof fn spread_keeps_turns(
   claim is_draft(marimba, notes, slots) and have_had(marimba, notes, slots, :melody, turns, [])
 
   prove every at, place in places {
-    has_had(marimba, notes[place], slots[place], rivals(slots, place), turns, [])
+    if notes[place].part is :melody {
+      has_had(marimba, notes[place], slots[place], rivals(slots, place), turns, [])
+    }
   } by {
     prove every other, slot in rivals(melody, at) {
       not slot.is_struck() or rivals(slots, place)[places[other]] == slot
@@ -370,7 +372,7 @@ proof fn accompaniment_finishes(
 
   require is_draft(marimba, notes, slots), offered.size == slots.size, terms.are_apart(offered)
   require every at, slot in offered {
-    pass.can_begin_with(slot)
+    (slot.hit.part is :melody or not slot.is_struck())
       and is_back(notes[at], slot, offered)
       and pass.may_change(slot, slots[at])
   }

@@ -33,28 +33,106 @@ spec fn are_told(marimba: Machine, notes: [Note], planned: [Slot], entries: [Ent
   }
 }
 
+// Each arm that can get to a waiting note's bar would clash with a note of no later rank.
+spec fn are_outranked(rail: Rail, planned: [Slot], ranks: [Rank]) -> Bool {
+  ranks.size == planned.size and every at, slot in planned {
+    (ranks[at] is :melody) == (slot.hit.part is :melody)
+      and if slot.status is :waiting and is_under(rail, slot.hit) {
+        is_outranked(rail, planned, ranks, at, slot.hit)
+      }
+  }
+}
+
+spec fn is_outranked(rail: Rail, planned: [Slot], ranks: [Rank], at: Int, hit: Hit) -> Bool {
+  every arm in 0..max_arms {
+    if slots.can_reach(rail, hit, arm) {
+      any note, other in planned {
+        is_rival(ranks, at, note) and slots.clash(rail, hit, arm, other)
+      }
+    }
+  }
+}
+
+proof fn rivals_outrank(
+  rail: Rail,
+  planned: [Slot],
+  ranks: [Rank],
+  at: Int,
+  hit: Hit,
+  others: [Slot],
+) {
+  require slots.is_blocked(rail, others, hit), others.size == planned.size
+  require every note, other in others {
+    if other.is_struck() {
+      other == planned[note].unpinned() and is_rival(ranks, at, note)
+    }
+  }
+
+  claim is_outranked(rail, planned, ranks, at, hit)
+}
+
+proof fn waiting_are_outranked(
+  marimba: Machine,
+  notes: [Note],
+  planned: [Slot],
+  ranks: [Rank],
+  rail: Rail,
+) {
+  require draft.is_draft(marimba, notes, planned),
+    any known in marimba.rails { identical(known, rail) }
+  require draft.honors_marks(marimba, notes, unpinned(planned)), ranks.size == notes.size
+  require every at, slot in planned {
+    ranks[at] == notes[at].rank_at(slot.hit.pitch)
+      and (slot.is_struck()
+        or (slot.hit == notes[at].hit() and draft.has_reason(marimba, planned, at)))
+  }
+
+  claim are_outranked(rail, planned, ranks)
+
+  prove every at, slot in planned {
+    if slot.status is :waiting and is_under(rail, slot.hit) {
+      is_outranked(rail, planned, ranks, at, slot.hit)
+    }
+  } by {
+    if notes[at].is_marked {
+      others = draft.leaders(notes, unpinned(planned))
+      prove every note, other in others {
+        not other.is_struck() or other == planned[note].unpinned()
+      }
+
+      prove not slots.is_taken(others, slot.hit)
+      prove not draft.is_as_written(notes[at], unpinned(planned)[at])
+      rivals_outrank(rail, planned, ranks, at, slot.hit, others)
+    } else {
+      rivals_outrank(rail, planned, ranks, at, slot.hit, slots.rivals(unpinned(planned), at))
+    }
+  }
+}
+
 proof fn rail_has_excuse(
   rail: Rail,
   planned: [Slot],
+  ranks: [Rank],
   notes: [Size],
   chosen: [Slot],
+  chosen_ranks: [Rank],
   requests: [Request],
   arms: [u8?],
   at: Int,
 ) {
   require passes.are_notes_on(rail, planned, notes), chosen.size == notes.size, 0 <= at < notes.size
   require slots.stand_for(rail, chosen, requests, arms), is_plan(rail, requests, arms)
+  require ranks.size == planned.size, chosen_ranks.size == notes.size
   require every i, note in notes {
-    chosen[i] == planned[note] and requests[i].part == chosen[i].hit.part
+    chosen[i] == planned[note] and chosen_ranks[i] == ranks[note]
   }
 
-  require slots.is_blocked(rail, slots.rivals(unpinned(planned), notes[at]), chosen[at].hit)
+  require arms[at] is none, is_outranked(rail, planned, ranks, notes[at], chosen[at].hit)
 
-  spec rivals = arms
+  spec rivals = rivals_among(chosen_ranks, arms, at)
   claim plans.is_blocked(rail, requests, rivals, at)
 
-  others = slots.rivals(unpinned(planned), notes[at])
-  prove every note, other in others {
+  prove every note, other in planned {
     if other.is_struck() and is_under(rail, other.hit) { notes.has(note) }
   }
 
@@ -62,7 +140,8 @@ proof fn rail_has_excuse(
     if plans.can_reach(rail, requests, at, arm) { plans.has_clash(rail, requests, rivals, at, arm) }
   } by {
     prove every i, note in notes {
-      if slots.clash(rail, chosen[at].hit, arm, others[note]) {
+      if is_rival(ranks, notes[at], note)
+          and slots.clash(rail, chosen[at].hit, arm, planned[note]) {
         i != at and plans.clash(rail, requests, at, arm, i, arm_at(rivals, i))
       }
     }
@@ -116,4 +195,15 @@ proof fn melody_place_is_right(notes: [Note], at: Int) {
   claim place < melody.size and identical(melody[place], notes[at])
   claim identical(melody.filter(note => note.part is :melody), melody)
   claim melody[..place].count(note => note.part is :melody) == place
+}
+
+proof fn leading_place_is_right(notes: [Note], at: Int) {
+  spec leading = notes.filter(note => note.is_leading())
+  spec place = notes[..at].count(note => note.is_leading())
+
+  require 0 <= at < notes.size, notes[at].is_leading()
+
+  claim place < leading.size and identical(leading[place], notes[at])
+  claim identical(leading.filter(note => note.is_leading()), leading)
+  claim leading[..place].count(note => note.is_leading()) == place
 }

@@ -1,0 +1,177 @@
+// Why a marked note that had no room beside the leading notes never gets any.
+part of draft
+
+// The accompaniment that's struck is as written.
+pub spec fn is_unmoved(notes: [Note], slots: [Slot]) -> Bool {
+  slots.size == notes.size and every at, note in notes {
+    note.part is :melody or not slots[at].is_struck() or slots[at].hit.pitch == note.pitch
+  }
+}
+
+// Each marked note is struck as written, or the leading notes alone rule that out.
+pub spec fn are_marks_settled(marimba: Machine, notes: [Note], slots: [Slot]) -> Bool {
+  slots.size == notes.size and every at, note in notes {
+    if note.is_marked and not is_as_written(note, slots[at]) {
+      is_ruled_out(marimba, note, leaders(notes, slots), note.pitch)
+    }
+  }
+}
+
+// Turn 0 is for the written pitch, which is allowed whatever the tune is.
+proof fn early_turns_need_no_tune(
+  marimba: Machine,
+  notes: [Note],
+  slots: [Slot],
+  turns: Int,
+  tune: [Hit],
+) {
+  require turns <= 1, have_had(marimba, notes, slots, :accompaniment, turns, [])
+  claim have_had(marimba, notes, slots, :accompaniment, turns, tune)
+}
+
+pub proof fn leading_is_score(notes: [Note]) {
+  spec leading = notes.filter(note => note.is_leading())
+
+  require is_score(notes)
+
+  claim is_score(leading)
+  claim identical(
+    leading.filter(note => note.part is :melody),
+    notes.filter(note => note.part is :melody),
+  )
+}
+
+proof fn melody_keeps_its_place(notes: [Note], at: Int) {
+  spec leading = notes.filter(note => note.is_leading())
+  spec place = notes[..at].count(note => note.is_leading())
+
+  require 0 <= at <= notes.size
+
+  claim place <= leading.size
+    and leading[..place].count(note => note.part is :melody)
+      == notes[..at].count(note => note.part is :melody)
+}
+
+proof fn spread_plays_same_melody(
+  notes: [Note],
+  places: [Size],
+  settled: [Slot],
+  slots: [Slot],
+  melody: [Slot],
+) {
+  spec leading = notes.filter(note => note.is_leading())
+
+  require is_choice(notes, places, leading), plays_same_melody(leading, settled, melody)
+  require slots.size == notes.size, every at, place in places { slots[place] == settled[at] }
+  require every at, note in notes {
+    if note.is_leading() {
+      places.get(notes[..at].count(earlier => earlier.is_leading())) == at
+    }
+  }
+
+  claim plays_same_melody(notes, slots, melody)
+
+  prove every at, note in notes {
+    if note.part is :melody {
+      melody.get(notes[..at].count(earlier => earlier.part is :melody)) is some(slot)
+        and slots[at].is_struck() == slot.is_struck()
+        and (not slot.is_struck() or slots[at].hit == slot.hit)
+    }
+  } by {
+    melody_keeps_its_place(notes, at)
+  }
+}
+
+proof fn spread_settles_marks(
+  marimba: Machine,
+  notes: [Note],
+  places: [Size],
+  leading: [Note],
+  settled: [Slot],
+  slots: [Slot],
+) {
+  require is_choice(notes, places, leading), every note in leading { note.is_leading() }
+  require have_had(marimba, leading, settled, :accompaniment, 1, []), is_unmoved(leading, settled)
+  require slots.size == notes.size, every at, place in places { slots[place] == settled[at] }
+  require every at, note in notes { places.has(at) or not note.is_marked }
+  claim are_marks_settled(marimba, notes, slots)
+
+  prove every at, place in places {
+    leaders(notes, slots)[place] == settled[at] or not settled[at].is_struck()
+  }
+
+  prove every at, place in places {
+    if notes[place].is_marked and not is_as_written(notes[place], slots[place]) {
+      is_ruled_out(marimba, notes[place], leaders(notes, slots), notes[place].pitch)
+    }
+  } by {
+    rulings_last(marimba, leading[at], settled[at], rivals(settled, at), leaders(notes, slots))
+  }
+}
+
+// A note isn't struck at a pitch that some of the others rule out.
+proof fn ruled_out_is_unstruck(
+  marimba: Machine,
+  notes: [Note],
+  slots: [Slot],
+  others: [Slot],
+  at: Int,
+) {
+  require is_draft(marimba, notes, slots), 0 <= at < notes.size <= 1 << 48, covers(slots, others)
+  require is_ruled_out(marimba, notes[at], others, notes[at].pitch)
+  claim not is_as_written(notes[at], slots[at])
+
+  prove every rail in marimba.rails {
+    if has_no_room(rail, others, notes[at].hit()) { not is_taken(slots, notes[at].hit()) }
+  } by {
+    terms.no_room_is_untaken(rail, others, slots, notes[at].hit())
+  }
+}
+
+proof fn marks_last(marimba: Machine, notes: [Note], slots: [Slot], later: [Slot]) {
+  require are_marks_settled(marimba, notes, slots), grows(slots, later)
+  require is_draft(marimba, notes, later), notes.size <= 1 << 48
+  claim are_marks_settled(marimba, notes, later)
+  claim every at, note in notes {
+    if note.is_marked {
+      is_as_written(note, later[at]) == is_as_written(note, slots[at])
+    }
+  }
+
+  (before, after) = (leaders(notes, slots), leaders(notes, later))
+  prove every at, slot in before {
+    not slot.is_struck() or (slot.is_kept_as(after[at]) and slot.is_kept_as(later[at]))
+  }
+
+  prove every at, note in notes {
+    if note.is_marked and not is_as_written(note, slots[at]) {
+      is_ruled_out(marimba, note, after, note.pitch) and not is_as_written(note, later[at])
+    }
+  } by {
+    rulings_last(marimba, note, slots[at], before, after)
+    ruled_out_is_unstruck(marimba, notes, later, before, at)
+  }
+}
+
+proof fn settled_marks_are_honored(marimba: Machine, notes: [Note], slots: [Slot]) {
+  require are_marks_settled(marimba, notes, slots), is_draft(marimba, notes, slots)
+  require notes.size <= 1 << 48
+  claim honors_marks(marimba, notes, unpinned(slots))
+
+  (others, freed) = (leaders(notes, slots), leaders(notes, unpinned(slots)))
+  prove every at, slot in others { not slot.is_struck() or slot == slots[at] }
+  prove every at, slot in others { freed[at] == slot.unpinned() }
+  prove every at, note in notes {
+    if note.is_marked and not is_as_written(note, slots[at]) {
+      terms.has_no_arm(marimba, freed, note.hit())
+    }
+  } by {
+    prove every rail in marimba.rails {
+      if is_under(rail, note.hit()) and has_no_room(rail, others, note.hit()) {
+        terms.is_blocked(rail, freed, note.hit())
+      }
+    } by {
+      terms.no_room_is_blocked(rail, others, note.hit(), at)
+    }
+  }
+}
