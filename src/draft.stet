@@ -264,8 +264,6 @@ fn add_unmarked(
   pitches = notes.map(note => if note.is_marked { none } else { some(note.pitch) })
   var slots = offer(settled, pitches)
   passes.run(marimba, edit slots, :accompaniment(width, effort.accompaniment))
-  prove grows(settled, slots) and is_same_for(:melody, settled, slots)
-  prove is_draft(marimba, notes, slots) and is_unmoved(notes, slots)
 
   // A note only gives way to a marked one if it doesn't fit, even with the rest on other arms.
   retry_as_written(marimba, notes, edit slots, effort.turn)

@@ -109,8 +109,6 @@ pub fn planned_hits(entries: [Entry]) -> List<Hit> {
     if entry.is_struck() { hits.push(entry.hit()) }
   }
 
-  prove hits == struck_hits(entries)
-
   // A moved note may have passed others on its tick.
   if entries.any(entry => entry.fate() is :moved) { hits.sort_by(hit => (hit.tick, hit.pitch)) }
   hits

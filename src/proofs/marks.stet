@@ -121,6 +121,7 @@ proof fn ruled_out_is_unstruck(
   require is_ruled_out(marimba, notes[at], others, notes[at].pitch)
   claim not is_as_written(notes[at], slots[at])
 
+  // If it were, these slots would be a way to fit in a note that has no room.
   prove every rail in marimba.rails {
     if has_no_room(rail, others, notes[at].hit()) { not is_taken(slots, notes[at].hit()) }
   } by {
@@ -139,9 +140,6 @@ proof fn marks_last(marimba: Machine, notes: [Note], slots: [Slot], later: [Slot
   }
 
   (before, after) = (leaders(notes, slots), leaders(notes, later))
-  prove every at, slot in before {
-    not slot.is_struck() or (slot.is_kept_as(after[at]) and slot.is_kept_as(later[at]))
-  }
 
   prove every at, note in notes {
     if note.is_marked and not is_as_written(note, slots[at]) {
@@ -159,7 +157,6 @@ proof fn settled_marks_are_honored(marimba: Machine, notes: [Note], slots: [Slot
   claim honors_marks(marimba, notes, unpinned(slots))
 
   (others, freed) = (leaders(notes, slots), leaders(notes, unpinned(slots)))
-  prove every at, slot in others { not slot.is_struck() or slot == slots[at] }
   prove every at, slot in others { freed[at] == slot.unpinned() }
   prove every at, note in notes {
     if note.is_marked and not is_as_written(note, slots[at]) {

@@ -100,8 +100,6 @@ proof fn waiting_are_outranked(
         not other.is_struck() or other == planned[note].unpinned()
       }
 
-      prove not slots.is_taken(others, slot.hit)
-      prove not draft.is_as_written(notes[at], unpinned(planned)[at])
       rivals_outrank(rail, planned, ranks, at, slot.hit, others)
     } else {
       rivals_outrank(rail, planned, ranks, at, slot.hit, slots.rivals(unpinned(planned), at))
@@ -131,10 +129,6 @@ proof fn rail_has_excuse(
 
   spec rivals = rivals_among(chosen_ranks, arms, at)
   claim plans.is_blocked(rail, requests, rivals, at)
-
-  prove every note, other in planned {
-    if other.is_struck() and is_under(rail, other.hit) { notes.has(note) }
-  }
 
   prove every arm in 0..max_arms {
     if plans.can_reach(rail, requests, at, arm) { plans.has_clash(rail, requests, rivals, at, arm) }
