@@ -56,6 +56,12 @@ any order. A tick is a millisecond, and each note goes on the one nearest its be
 60000` a beat is a tick. A decimal is rounded to nine places, and a fraction is exact. A piece can
 last up to 12 hours.
 
+In an accompaniment line, `!` straight after a pitch marks a note that matters, as in `C3!` or
+`E4+C3!`. It's struck as written in preference to any number of unmarked accompanying notes, though
+never at the melody's cost. If it still doesn't fit, it's moved or omitted like any other. It sounds
+the same, and its own line and chart label have the `!`. The summary gets a third line, such as
+`marked: 2 struck, 1 omitted`, whose notes count in the accompaniment's line too.
+
 ## How it plans
 
 A score is planned in passes, and in each one the rails work by themselves (src/passes.stet). A beam
@@ -71,6 +77,11 @@ played, and the accompaniment then goes through the same steps around them (src/
 the search gives up on a melody note or on an octave, the notes around it keep their arms from then
 on, so that no later pass leaves an arm free for it.
 
+If any notes are marked, they're fitted around the melody first, by both searches, as if they were
+the whole accompaniment. That settles which are struck as written, and the unmarked notes then go
+around both. After each of those steps, the second search tries what's left again, with the melody
+free to change arms too.
+
 ## How fast it is
 
 These are for a busy concert of 85,000 notes an hour, with all the files written, on four cores
@@ -82,12 +93,13 @@ with AVX-512. `python3 bench/run.py tmp/main` measures them, and needs GNU time.
 | Ten minutes | 512 | 0.12 s, 11 MB | 0.21 s, 12 MB |
 
 With both `--move` options at 4, the hour takes about 1 s, and ten minutes of thick piano music with
-its bass off the instrument take 0.8 s.
+its bass off the instrument take 0.8 s. With a quarter of its accompaniment marked, the hour takes
+about a quarter longer.
 
 Ten minutes with thousands of melody notes that a rail of many arms can't fit take some 10 s, or 20
-s with both options at 4. An arm that needs minutes to cross its rail is worse, since any note can
-then be in any other's way. With one of the six arms at 1 mm/s, ten minutes of the concert take 1 s,
-and an hour takes 16 s.
+s with both options at 4, and marks add up to 6 s. An arm that needs minutes to cross its rail is
+worse, since any note can then be in any other's way. With one of the six arms at 1 mm/s, ten
+minutes of the concert take 1 s, or 2.5 s with marks, and an hour with none takes 16 s.
 
 Stretches of a piece are planned and recorded on all cores, and the files are written a piece at a
 time (src/output.stet). The beam compares its plans through an index of bit sets
@@ -117,6 +129,11 @@ src/slots.stet say what a plan is, and the longer lemmas are in src/proofs/.
   the one that it took.
 - A melody note that's struck without the options is still struck as written with them.
 - A note that's struck without `--move-accompaniment` is struck at the same pitch with it.
+
+**The notes that are marked** (src/plan.stet, src/draft.stet)
+- The same marked notes are struck as written with the unmarked accompaniment as without it.
+- A marked note is moved or omitted only if no arm would be free for it as written, even with just
+  the melody left and the marked notes that are struck as written.
 
 **The notes that are omitted** (src/plan.stet, src/draft.stet)
 - The same melody notes are struck, at the same pitches, with the accompaniment as without it.
@@ -158,10 +175,13 @@ A failed check stops the program before it writes anything.
   tested that the beam keeps the right plans, and that the search gives up only when its effort is
   spent.
 - That a note moves or is omitted only when no other choice of arms has room for it at a better
-  octave, even with the later ranks gone. That's tried against every choice on tiny rails, and
-  needn't hold where the search gives up.
+  octave, even with the later ranks gone. That includes a marked note's written pitch, and those of
+  the notes that give way to it. It's tried against every choice on tiny rails, and needn't hold
+  where the search gives up.
+- That a score with no marks gives the files that it did before there were marks.
 - The time that a crowded rail takes, and the memory that a slow arm does.
-- Reading the options and the two files, putting a beat on its tick, and the summary's counts.
+- Reading the options, the two files and the marks, putting a beat on its tick, which of two notes
+  at one tick and pitch is kept, and the summary's counts.
 - The samples, the chart's shapes and a line's wording, including which arm and note it names. Each
   matches a plain version. A script also reads a ten-minute chart back, and checks that each dot
   and diamond is on its arm's path and that no ribbons overlap.
