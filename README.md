@@ -96,10 +96,11 @@ With both `--move` options at 4, the hour takes about 1 s, and ten minutes of th
 its bass off the instrument take 0.8 s. With a quarter of its accompaniment marked, the hour takes
 about a quarter longer.
 
-Ten minutes with thousands of melody notes that a rail of many arms can't fit take some 10 s, or 20
-s with both options at 4, and marks add up to 6 s. An arm that needs minutes to cross its rail is
-worse, since any note can then be in any other's way. With one of the six arms at 1 mm/s, ten
-minutes of the concert take 1 s, or 2.5 s with marks, and an hour with none takes 16 s.
+Ten minutes with thousands of notes that a rail of many arms can't fit take some 10 s, or 20 s with
+both options at 4. Thick chords on dozens of slow arms can take a minute, or two with marks. An arm
+that needs minutes to cross its rail is slow to plan for too, since any note can then be in any
+other's way. With one of the six arms at 1 mm/s, ten minutes of the concert take 1 s, or 2.5 s with
+marks, and an hour with none takes 16 s.
 
 Stretches of a piece are planned and recorded on all cores, and the files are written a piece at a
 time (src/output.stet). The beam compares its plans through an index of bit sets
@@ -110,6 +111,11 @@ time (src/output.stet). The beam compares its plans through an index of bit sets
 These hold for every machine, score and choice of options, on any run that finishes. They're claims
 on the tuned code itself. src/rules.stet says when two strikes clash, src/plans.stet and
 src/slots.stet say what a plan is, and the longer lemmas are in src/proofs/.
+
+Below, an arm is *free* for a note if it could strike it while every other note keeps the arm that
+it has. So a note that has no free arm might still fit if other notes changed arms. Only one rule
+here excludes that, and it's for omitted melody notes. Any other note may be moved or omitted
+though it would fit, and its line won't say so.
 
 **The arms** (src/motion.stet)
 - On every tick, a rail's arms are on the rail, in order, and no nearer than their widths.
@@ -132,32 +138,34 @@ src/slots.stet say what a plan is, and the longer lemmas are in src/proofs/.
 
 **The notes that are marked** (src/plan.stet, src/draft.stet)
 - The same marked notes are struck as written with the unmarked accompaniment as without it.
-- A marked note is moved or omitted only if no arm would be free for it as written, even with just
-  the melody left and the marked notes that are struck as written.
+- A marked note is moved or omitted only if no arm is free for it as written, even with the unmarked
+  and the moved accompaniment taken away.
+- Those two are all that's proved of the rule that a marked note never gives way to an unmarked one.
+  On a crowded rail, the search can miss the room for a marked note, and an unmarked one can then
+  take it. REVIEWS.md has a case.
 
 **The notes that are omitted** (src/plan.stet, src/draft.stet)
 - The same melody notes are struck, at the same pitches, with the accompaniment as without it.
 - A note is omitted only if, at each octave that it's allowed, there's no bar, or another note has
-  the bar, or no arm can get to it, or each arm that can would clash with a note that's played. For
-  a melody note, those are other melody notes. The kind of reason that it's given is true of its
-  written pitch.
-- No other choice of arms has room for an omitted melody note, as written, beside the melody notes
-  that are played, even with the accompaniment gone. That leaves out any note whose line says that
-  the search gave up, as it can on a very crowded rail.
+  the bar, or no arm is free. For a melody note, that's so even with the accompaniment gone.
+- The kind of reason that an omitted note is given is true of its written pitch.
+- An omitted melody note doesn't fit as written beside the melody notes that are played, whichever
+  arms play them. The exception is a note whose line ends "other choices of arms weren't all tried",
+  where the search gave up. That note may be reachable.
 - The rule for clashes refuses no two strikes that arms of those widths and speeds could make.
 
 **The files** (src/main.stet, src/output.stet)
 - All four come from one plan. The sound is given just the notes that are struck, each with its
   tick, its part and the pitch that's struck. They're in order of time and then of that pitch, even
   where notes are moved. The chart is given paths that play those notes.
-- The pieces of omitted.txt, joined in order, have one line for each note that isn't struck, and
-  nothing else. Those of moved.txt have one for each note that's struck at another pitch.
+- The text for omitted.txt has one line for each note that isn't struck, and nothing else. That for
+  moved.txt has one for each note that's struck at another pitch.
 - A file is saved only after it's been found not to be one of the inputs.
 - A score's notes come out in order of time, with no pitch twice on one tick. No pitch has bars
   under two rails.
 
-The proofs stop where that data becomes samples, shapes and words, and they begin after the two
-files have been read. They don't show that a run always finishes, or that it never panics.
+The proofs stop where that data becomes samples, shapes and words, and they don't show that the two
+files are read rightly. Nor do they show that a run always finishes, or that it never panics.
 
 ## What's checked on every run
 
@@ -177,7 +185,8 @@ A failed check stops the program before it writes anything.
 - That a note moves or is omitted only when no other choice of arms has room for it at a better
   octave, even with the later ranks gone. That includes a marked note's written pitch, and those of
   the notes that give way to it. It's tried against every choice on tiny rails, and needn't hold
-  where the search gives up.
+  where the search gives up. With no marks and no `--move-accompaniment`, it doesn't always hold for
+  the accompaniment, even in a short piece.
 - That a score with no marks gives the files that it did before there were marks.
 - The time that a crowded rail takes, and the memory that a slow arm does.
 - Reading the options, the two files and the marks, putting a beat on its tick, which of two notes
@@ -185,5 +194,6 @@ A failed check stops the program before it writes anything.
 - The samples, the chart's shapes and a line's wording, including which arm and note it names. Each
   matches a plain version. A script also reads a ten-minute chart back, and checks that each dot
   and diamond is on its arm's path and that no ribbons overlap.
-- A file's pieces are written once each and in order, and the file is replaced whole whatever fails.
+- Each file is saved under its own name, with all its text or sound in order, and is replaced whole
+  whatever fails.
 - The files are the same however the work is divided, and on one core as on four.
