@@ -1,5 +1,6 @@
 // These tests run the real main on a simulated machine.
 import server/scenarios { CommandResult, read_file, read_file_bytes, run_command, write_file }
+import ./pitch
 
 const small_machine = """
   rail front length 300
@@ -52,6 +53,13 @@ const one_arm = """
   bar C4 at 500
   bar E4 at 600
   bar E5 at 1000
+  """
+
+const two_bars = """
+  rail front length 1000
+  arm solo width 50 speed 1000 delay 50
+  bar C4 at 100
+  bar E4 at 600
   """
 
 // With no delay, one arm could strike one bar twice on a tick, and the strikes wouldn't clash.
@@ -162,6 +170,18 @@ test "a moved melody note pushes out an accompanying one, and never a melody not
   })
 }
 
+test "two notes that fit at no octave are omitted, with no word of giving up" with scenarios {
+  with_tool(() => {
+    expect summary_of(two_bars, "tempo 120\nmelody 0 1/2 E5 C4 E5\n", "--move-melody 1")
+      == "melody: 1 struck, 0 moved, 2 omitted\naccompaniment: 0 struck, 0 moved, 0 omitted\n"
+    expect read_file("out/omitted.txt") == """
+      0:00.000 melody E5 (line 2, beat 0): the machine has no such bar
+      0:00.500 melody E5 (line 2, beat 1): the machine has no such bar
+
+      """
+  })
+}
+
 test "a moved melody note may take an accompanying note's bar" with scenarios {
   with_tool(() => {
     piece = "tempo 60\nmelody 0 2 C6 C5+C6\naccompaniment 0 1 C5"
@@ -176,6 +196,21 @@ test "a moved melody note may take an accompanying note's bar" with scenarios {
     // That note is then moved in its turn, if it may be.
     expect summary_of(instant_arms, piece, both_by_one)
       == "melody: 1 struck, 1 moved, 1 omitted\naccompaniment: 0 struck, 1 moved, 0 omitted\n"
+  })
+}
+
+test "moving the melody leaves the accompaniment its room, on a rail of many arms" with scenarios {
+  with_tool(() => {
+    var marimba = "rail row length 2500"
+    for arm in 0..12 { marimba.add("\narm a{arm} width 50 speed 500 delay 50") }
+    for bar in 45..=93 { marimba.add("\nbar {pitch.name(bar)} at {50 * (bar - 44)}") }
+    piece = """
+      tempo 120
+      melody 0 1/4 D5 D7 E7 F7 G7 F7 E7 D7 C7 B5 A5 C7 B5 D7 E7 F7
+      accompaniment 0 1/2 A2+F3 A2+F3 A2+A3 A2+D3+A4 B2+G3+B3 B2+D3 B3+D4 B2+D3
+      """
+    expect summary_of(marimba, piece, "--move-melody 1")
+      == "melody: 4 struck, 12 moved, 0 omitted\naccompaniment: 18 struck, 0 moved, 0 omitted\n"
   })
 }
 
