@@ -5,7 +5,7 @@ import ./mechanics { Mechanics, Strike, Target, only }
 import ./model
 import ./performance { Performance }
 import ./plan { Entry }
-import ./rail { Bar }
+import ./rail { Arm, Bar }
 import ./repair
 import ./samples
 import ./score
@@ -169,6 +169,54 @@ test "with marks too, and then even a note that may not move is kept if it fits"
   notes = with_marks(edit rng, tiny_score(edit rng, 20))
   leeway = Leeway { melody: rng.below(2), accompaniment: rng.below(3) }
   if has_marks(notes) { expect_ranks_hold(marimba, notes, 1 + rng.below(3), leeway) }
+}
+
+// One rail of many like arms, with a bar for each pitch from A2 to A6.
+fn row_of_arms(edit rng: random.Rng) -> Machine {
+  speed = samples.pick(edit rng, [200, 500, 1600])
+  delay = samples.pick(edit rng, [40, 100, 300])
+  arms = List.filled_by(4 + rng.below(13), index => {
+    Arm { name: "{index}", width: 50_000, speed, delay }
+  })
+
+  bars = List.filled_by(49, index => Bar { pitch: 45 + index, position: 50_000 * (index + 1) })
+  Machine { rails: [Rail { name: "row", length: 2_500_000, arms, bars }] }
+}
+
+// A tune that wanders from E5 to A6 in sixteenths, over chords from A2 to C5.
+fn tune_over_chords(edit rng: random.Rng, count: Size) -> List<Note> {
+  var notes = List<Note>(), top = 84
+  for step in 0..count {
+    top = (top + rng.below(7) - 3).clamp(76, 93)
+    note = Note { tick: i32(125 * step), pitch: u8(top), part: :melody, beat: 0.0, line: 1 }
+    notes.push(note)
+    for _ in 0..rng.below(3) {
+      notes.push(Note { ..note, pitch: u8(45 + rng.below(28)), part: :accompaniment })
+    }
+  }
+
+  in_order(notes)
+}
+
+test "a melody that's moved into range is played just as if it were written there" (seed: u32) {
+  var rng = random.new(seed)
+  (marimba, by_hand) = (row_of_arms(edit rng), tune_over_chords(edit rng, 12))
+  leeway = Leeway { melody: 1 + rng.below(2) }
+
+  // From A#5 up, a note that's written an octave higher is off the instrument.
+  too_high = by_hand.map(note => {
+    octaves = if note.pitch >= 82 { 1 + rng.below(leeway.melody) } else { 0 }
+    Note { ..note, pitch: u8(note.pitch + 12 * octaves) }
+  })
+
+  // Where the beam has to leave melody notes out, the ones that needn't move come first.
+  melody = by_hand.filter(note => note.part is :melody).map(note => Slot { hit: note.hit() })
+  rail = marimba.rails[0]
+  if beam.search(Mechanics(rail), passes.requests_for(rail, melody), 32).has(none) { return }
+
+  effort = Effort { turn: 20_000 }
+  expect plan.make(marimba, too_high, 32, leeway, effort).map(entry => entry.outcome)
+    == plan.make(marimba, by_hand, 32, leeway, effort).map(entry => entry.outcome)
 }
 
 fn struck_hits(entries: [Entry], keep: fn(Entry) -> Bool) -> List<(Hit, Hit)> {
