@@ -8,7 +8,7 @@ import ./rules
 import ./timeline { Timeline }
 
 // How hard the repair search tries for each omitted note of a part, and for a note on one of its
-// turns at an octave. No beam has searched for those, so they get as much as the melody.
+// turns at an octave. That's its last chance at that pitch, so it gets as much as the melody.
 pub data Effort { melody: Int = 1_000_000, accompaniment: Int = 5000, turn: Int = 1_000_000 }
 
 // `undecided` has the omitted notes that the search couldn't show to be impossible. They're only
@@ -110,11 +110,26 @@ pub fn accompany(
     }
   }
 
+  var arms = search_around(mechanics, requests, melody, is_pinned, width)
+  _ = repair.add_omitted(Timeline(mechanics, requests), edit arms, :accompaniment, effort)
+  arms
+}
+
+// Does the beam's part of `accompany`, which may leave an arm free for a note that it omits.
+pub fn search_around(
+  mechanics: Mechanics,
+  requests: [Request],
+  melody: [u8?],
+  is_pinned: [Bool],
+  width: Width,
+) -> Assignment {
+  spec rail = mechanics.rail
+  proved require is_melody_plan(rail, requests, melody), is_pinned.size == requests.size
+  claim is_plan(rail, requests, result) and keeps_melody(requests, melody, is_pinned, result)
+
   if requests.all(request => request.part is :melody) { return copy melody }
   var arms = search_together(mechanics, requests, melody, width)
-  notes = Timeline(mechanics, requests)
-  restore_melody(notes, melody, is_pinned, edit arms)
-  _ = repair.add_omitted(notes, edit arms, :accompaniment, effort)
+  restore_melody(Timeline(mechanics, requests), melody, is_pinned, edit arms)
   arms
 }
 

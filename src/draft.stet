@@ -13,7 +13,7 @@ import ./octaves { Leeway, Octaves, Tune, Turn, is_allowed, most_octaves, prefer
 import ./passes
 import ./pitch { SmallPitch }
 import ./rail { Rail }
-import ./score { Hit, Note, Part, has_marks, is_score }
+import ./score { Hit, Note, Part, Rank, has_marks, is_score }
 import ./slots as terms { Slot, Status, covers, has_no_room, is_taken, is_under, rivals, unpinned }
 
 // The melody as it's struck.
@@ -178,7 +178,7 @@ pub fn make(
       and is_same_for(:melody, first, slots)
     invariant have_had(marimba, notes, slots, :accompaniment, turn, tune.given)
 
-    take_turn(marimba, notes, edit slots, :accompaniment, turn, tune, effort.turn)
+    take_turn(marimba, notes, edit slots, :unmarked, turn, tune, width, effort.turn)
   }
 
   finished = offer_as_written(proof_only(marimba), notes, slots)
@@ -266,21 +266,28 @@ fn add_unmarked(
   passes.run(marimba, edit slots, :accompaniment(width, effort.accompaniment))
 
   // A note only gives way to a marked one if it doesn't fit, even with the rest on other arms.
-  retry_as_written(marimba, notes, edit slots, effort.turn)
+  retry_as_written(marimba, notes, edit slots, :unmarked, width, effort.turn)
   finished = offer_as_written(proof_only(marimba), notes, slots)
   proof turns_last(marimba, notes, slots, finished, :accompaniment, 1, [])
   finished
 }
 
 // Gives the accompaniment its turn 0, in which any note that isn't pinned may change arms.
-fn retry_as_written(marimba: Machine, notes: [Note], edit slots: List<Slot>, effort: Int) {
+fn retry_as_written(
+  marimba: Machine,
+  notes: [Note],
+  edit slots: List<Slot>,
+  rank: Rank,
+  width: Width,
+  effort: Int,
+) {
   proved require marimba.has_separate_rails(), is_score(notes), is_draft(marimba, notes, slots)
-  proved require is_unmoved(notes, slots)
+  proved require is_unmoved(notes, slots), rank is not :melody
   claim is_draft(marimba, notes, slots) and have_had(marimba, notes, slots, :accompaniment, 1, [])
   claim grows(old slots, slots) and is_same_for(:melody, old slots, slots)
   claim is_unmoved(notes, slots)
 
-  take_turn(marimba, notes, edit slots, :accompaniment, 0, Tune([]), effort)
+  take_turn(marimba, notes, edit slots, rank, 0, Tune([]), width, effort)
 }
 
 // Plans notes that are all melody or marked. A marked one is left out only if it has no room.
@@ -303,7 +310,7 @@ pub fn plan_leading(
 
   var slots = around_melody(marimba, notes, width, leeway, effort)
   spec first = slots
-  retry_as_written(marimba, notes, edit slots, effort.turn)
+  retry_as_written(marimba, notes, edit slots, :marked, width, effort.turn)
   proof turns_last(marimba, notes, first, slots, :melody, 2 * leeway + 1, [])
   slots
 }
@@ -368,7 +375,7 @@ pub fn plan_melody(
     // A pitch that's ruled out on one turn stays so, since later turns only add notes.
     invariant have_had(marimba, notes, slots, :melody, turn, [])
 
-    take_turn(marimba, notes, edit slots, :melody, turn, Tune([]), effort.turn)
+    take_turn(marimba, notes, edit slots, :melody, turn, Tune([]), width, effort.turn)
   }
 
   slots
@@ -389,17 +396,19 @@ pub fn as_written(marimba: Machine, notes: [Note], width: Width, effort: Int) ->
   slots
 }
 
-// Tries one part's unstruck notes at one octave. They all go the same way, so no two of them can
-// want one bar on one tick.
+// Tries one part's unstruck notes at one octave, where they have this rank. They all go the same
+// way, so no two of them can want one bar on one tick.
 fn take_turn(
   marimba: Machine,
   notes: [Note],
   edit slots: List<Slot>,
-  part: Part,
+  rank: Rank,
   turn: Turn,
   tune: Tune,
+  width: Width,
   effort: Int,
 ) {
+  spec part = rank.part()
   proved require marimba.has_separate_rails(), is_score(notes), is_draft(marimba, notes, slots)
   proved require part is :accompaniment or (is_all_melody(notes) and turn > 0)
   proved require have_had(marimba, notes, slots, part, turn, tune.given)
@@ -408,19 +417,20 @@ fn take_turn(
   claim grows(old slots, slots) and (part is :melody or is_same_for(:melody, old slots, slots))
 
   pitches = notes.map(note => {
-    if note.part == part { octaves.pitch_on_turn(note, turn, tune) } else { none }
+    if note.part == rank.part() { octaves.pitch_on_turn(note, turn, tune) } else { none }
   })
 
   spec before = slots
   slots = offer(slots, pitches)
   spec offered = slots
-  passes.run(marimba, edit slots, :turn(effort))
+  pass = passes.Pass.turn(rank, width, effort)
+  passes.run(marimba, edit slots, pass)
   prove every at, note in notes {
     if note.part == part {
       has_had(marimba, note, slots[at], rivals(slots, at), turn + 1, tune.given)
     }
   } by {
-    turn_is_had(marimba, notes, before, pitches, offered, slots, part, turn, tune.given, effort, at)
+    turn_is_had(marimba, notes, before, pitches, offered, slots, part, turn, tune.given, pass, at)
   }
 }
 

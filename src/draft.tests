@@ -324,12 +324,13 @@ test "where the search gave up on an octave, the accompaniment can't change what
     bar E4 at 400
     """)
 
-  // Either C or D fits if E goes to arm b, but this effort is too little to find that for the C.
-  notes = score.parse("tempo 60000\nmelody 0 9 E4 C3\naccompaniment 0 1 D4")
+  // Either C or D fits if E goes to arm b. A beam of one only finds that for a note after the E,
+  // and this effort is too little to find it for the C.
+  notes = score.parse("tempo 60000\nmelody 0 9 C3 E4\naccompaniment 10 1 D4")
   (leeway, effort) = (Leeway { melody: 1, accompaniment: each(0, 1) }, Effort { turn: 0 })
-  expect_rules_hold(marimba, notes, 8, leeway, effort)
-  expect plan.make(marimba, notes, 8, leeway, effort).map(entry => entry.fate())
+  expect_rules_hold(marimba, notes, 1, leeway, effort)
+  expect plan.make(marimba, notes, 1, leeway, effort).map(entry => entry.fate())
     == [:omitted, :as_written, :omitted]
-  expect plan.make(marimba, notes, 8, leeway).map(entry => entry.fate())
-    == [:omitted, :as_written, :moved]
+  expect plan.make(marimba, notes, 1, leeway).map(entry => entry.fate())
+    == [:moved, :as_written, :omitted]
 }

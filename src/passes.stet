@@ -3,19 +3,20 @@ part proofs/passes
 
 import parallel
 import ./arrange { Arrangement }
-import ./beam { Request, Width }
+import ./beam { Assignment, Request, Width }
 import ./machine { Machine }
 import ./mechanics { Mechanics, Target }
 import ./octaves
 import ./plans
 import ./rail { Rail }
+import ./score { Rank }
 import ./slots as terms { Slot, are_apart, has_no_room, is_plan, is_under, stand_for, unpinned }
 
 // No pass drops a note that's struck, or changes its pitch, or the arm of one that's pinned.
 pub type Pass =
   | melody(Width, effort: Int)         // Plans melody notes from nothing.
   | accompaniment(Width, effort: Int)  // Fits the accompaniment around the notes that are struck.
-  | turn(effort: Int)                  // Adds the waiting notes that fit, at their turn's octave.
+  | turn(Rank, Width, effort: Int)     // Adds the waiting notes that fit, which all have this rank.
 
 pub spec fn Pass.can_begin_with(self, slot: Slot) -> Bool {
   self is not :melody(_, _) or (slot.hit.part is :melody and not slot.is_struck())
@@ -38,7 +39,7 @@ pub spec fn Pass.has_excuse(self, rail: Rail, slots: [Slot], slot: Slot) -> Bool
     :melody(_, _) => has_no_room(rail, slots, slot.hit)
       and (slot.is_undecided or has_no_room(rail, unpinned(slots), slot.hit))
     :accompaniment(_, _) => slot.hit.part is :melody or terms.is_blocked(rail, slots, slot.hit)
-    :turn(_) => has_no_room(rail, slots, slot.hit)
+    :turn(_, _, _) => has_no_room(rail, slots, slot.hit)
   }
 }
 
@@ -140,7 +141,7 @@ fn run_on(rail: Rail, slots: [Slot], pass: Pass) -> List<Slot> {
   match pass {
     :melody(width, effort) => plan_melody(rail, slots, width, effort)
     :accompaniment(width, effort) => accompany(rail, slots, width, effort)
-    :turn(effort) => add_waiting(rail, slots, effort)
+    :turn(rank, width, effort) => add_waiting(rail, slots, rank, width, effort)
   }
 }
 
@@ -192,9 +193,9 @@ fn accompany(rail: Rail, slots: [Slot], width: Width, effort: Int) -> List<Slot>
   planned
 }
 
-fn add_waiting(rail: Rail, slots: [Slot], effort: Int) -> List<Slot> {
+fn add_waiting(rail: Rail, slots: [Slot], rank: Rank, width: Width, effort: Int) -> List<Slot> {
   proved require are_given(rail, slots)
-  claim is_result(rail, :turn(effort), slots, result)
+  claim is_result(rail, :turn(rank, width, effort), slots, result)
 
   // The search only hands over notes of the part that it's adding, and here any note may change
   // arms unless it's pinned. So it's told that all those are melody.
@@ -204,11 +205,35 @@ fn add_waiting(rail: Rail, slots: [Slot], effort: Int) -> List<Slot> {
     part: if slots[note].is_pinned() { :accompaniment } else { :melody },
   })
 
-  (mechanics, arms) = (Mechanics(rail), slots.map(slot => slot.arm()))
+  // Adding notes one by one crowds the arms together, which leaves no room for the next note or for
+  // the accompaniment. So moved melody is given to the beam first, as it would be if written there.
+  mechanics = Mechanics(rail)
+  arms = if rank is :melody {
+    search_with_waiting(mechanics, targets, slots, width)
+  } else {
+    slots.map(slot => slot.arm())
+  }
+
   found = arrange.add_melody(mechanics, requests, arms, effort, octaves.most_turns)
   planned = with_arms(slots, found.arms, found.is_pinned)
   proof arranged_has_no_room(mechanics, planned, requests, found)
   planned
+}
+
+// The notes that are struck have to be kept, so the beam is told that only those are melody.
+fn search_with_waiting(
+  mechanics: Mechanics,
+  targets: [Request],
+  slots: [Slot],
+  width: Width,
+) -> Assignment {
+  requests = List.filled_by(slots.size, note => Request {
+    ..targets[note],
+    part: if slots[note].is_struck() { :melody } else { :accompaniment },
+  })
+
+  (struck, is_pinned) = (slots.map(slot => slot.arm()), slots.map(slot => slot.is_pinned()))
+  arrange.search_around(mechanics, requests, struck, is_pinned, width)
 }
 
 // A note that was pinned stays so.

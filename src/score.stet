@@ -26,6 +26,10 @@ pub data Note {
 // Where notes want the same room, the one of the earlier rank has it.
 pub type Rank = melody | marked | unmarked
 
+pub fn Rank.part(self) -> Part {
+  if self is :melody { :melody } else { :accompaniment }
+}
+
 // A mark only counts at the written pitch.
 pub fn Note.rank_at(self, struck: SmallPitch) -> Rank {
   if @part is :melody {

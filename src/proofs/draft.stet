@@ -204,11 +204,10 @@ proof fn turn_is_had(
   part: Part,
   turn: Int,
   tune: [Hit],
-  effort: Int,
+  pass: passes.Pass,
   at: Int,
 ) {
-  spec pass = passes.Pass.turn(effort)
-
+  require pass is :turn(_, _, _)
   require is_score(notes), is_draft(marimba, notes, before), 0 <= at < notes.size
   require notes[at].part == part,
     turn >= 0,
