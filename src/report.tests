@@ -1,3 +1,4 @@
+import ./arrange { Effort }
 import ./machine
 import ./score
 
@@ -60,4 +61,45 @@ test "the list says so when the search gave up on a note" {
   expect reason
     == ": front/high needs 7 ms more between this and melody C4 at 0:00.000 "
       + "(other choices of arms weren't all tried)"
+}
+
+const trading_arms = """
+  rail r length 1000
+  arm a width 10 speed 1000 delay 50
+  arm b width 10 speed 1000 delay 50
+  bar C4 at 0
+  bar E4 at 400
+  bar C5 at 900
+  """
+
+// Returns both lists. The C4 only fits if an E4 just after it goes to arm b, which a beam of one
+// doesn't find, and nor does the other search with little effort.
+fn lists_with_effort(phrases: Str, leeway: Leeway, effort: Int) -> Text {
+  marimba = machine.parse(trading_arms)
+  notes = score.parse("tempo 60000\n{phrases}")
+  entries = plan.make(marimba, notes, 1, leeway, Effort { accompaniment: effort, turn: effort })
+  Wording.plain(marimba).list(:omitted, entries) + Wording.plain(marimba).list(:moved, entries)
+}
+
+test "an omitted melody note's line says so if the search gave up on another octave" {
+  expect lists_with_effort("melody 0 9 C3 E4", Leeway { melody: 1 }, 0)
+    == "0:00.000 melody C3 (line 2, beat 0): the machine has no such bar "
+      + "(other choices of arms weren't all tried)\n"
+
+  // It doesn't if the note is struck at a later one.
+  expect lists_with_effort("melody 0 9 C3 E4", Leeway { melody: 2 }, 0)
+    == "0:00.000 melody C3 (line 2, beat 0): moved to C5, on r/b\n"
+}
+
+test "and so does a moved or omitted marked note's, if it gave up on the written pitch" {
+  (piece, line) = ("melody 9 1 E4\naccompaniment 0 1 C4", "0:00.000 accompaniment C4")
+  blocked = "(line 3, beat 0): r/a needs 441 ms more between this and melody E4 at 0:00.009"
+  moved = "(line 3, beat 0): moved to C5, on r/b"
+  gave_up = "(other choices of arms weren't all tried)"
+  expect lists_with_effort("{piece}!", Leeway {}, 0) == "{line}! {blocked} {gave_up}\n"
+  expect lists_with_effort("{piece}!", Leeway { accompaniment: 1 }, 0)
+    == "{line}! {moved} {gave_up}\n"
+
+  expect lists_with_effort(piece, Leeway {}, 0) == "{line} {blocked}\n"
+  expect lists_with_effort("{piece}!", Leeway {}, 99) == ""
 }
