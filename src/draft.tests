@@ -7,6 +7,7 @@ import ./performance { Performance }
 import ./plan { Entry }
 import ./rail { Arm, Bar }
 import ./repair
+import ./report { Wording }
 import ./samples
 import ./score
 
@@ -333,4 +334,50 @@ test "where the search gave up on an octave, the accompaniment can't change what
     == [:omitted, :as_written, :omitted]
   expect plan.make(marimba, notes, 1, leeway).map(entry => entry.fate())
     == [:moved, :as_written, :omitted]
+}
+
+fn says_search_gave_up(marimba: Machine, entry: Entry) -> Bool {
+  var reason = ""
+  Wording.plain(marimba).add_reason(edit reason, entry)
+  reason.ends_with(" (other choices of arms weren't all tried)")
+}
+
+// The pitches at which a note's line says that it doesn't fit, unless the search gave up.
+fn refused_pitches(entries: [Entry], entry: Entry, leeway: Leeway) -> List<Int> {
+  note = entry.note
+  if note.part is :melody and not entry.is_struck() {
+    return allowed_pitches(entries, note, leeway)
+  }
+
+  if note.is_marked and not is_kept_mark(entry) { [note.pitch] } else { [] }
+}
+
+fn is_in_range(mechanics: Mechanics, target: Target, _played: List<Strike>) -> Bool {
+  mechanics.arms_over(target.position) != 0
+}
+
+test "a melody or marked note that fits is struck, or its line says that the search gave up" (
+  seed: u32,
+) {
+  var rng = random.new(seed)
+  marimba = tiny_machine(edit rng)
+  notes = with_marks(edit rng, tiny_score(edit rng, 24))
+  leeway = any_leeway(edit rng)
+  effort = Effort { melody: rng.below(20), accompaniment: rng.below(20), turn: rng.below(100) }
+  entries = plan.make(marimba, notes, 1, leeway, effort)
+  for entry in entries {
+    note = entry.note
+    refused = refused_pitches(entries, entry, leeway)
+    rivals = entries.filter(
+      other => other.note.part is :melody or (note.is_marked and is_kept_mark(other))
+    )
+    if says_search_gave_up(marimba, entry) {
+      // There's no doubt about a bar that's missing, taken or out of range.
+      expect refused.any(wanted => could_add(marimba, rivals, note.tick, wanted, is_in_range))
+    } else {
+      expect not refused.any(wanted => could_add(marimba, rivals, note.tick, wanted, has_room))
+    }
+  }
+
+  expect not plan.make(marimba, notes, 1, leeway).any(entry => says_search_gave_up(marimba, entry))
 }
