@@ -71,9 +71,7 @@ test "the chart and the lists are those of the plain code, however they're divid
   leeway = Leeway { melody: rng.below(3), accompaniment: rng.below(3) }
   var entries = plan.make(marimba, notes, 2, leeway)
   for edit entry in entries {
-    if entry.outcome is :blocked(rail, obstacle) and rng.chance(0.3) {
-      entry.outcome = :undecided(rail, obstacle)
-    }
+    if rng.chance(0.3) { entry.is_undecided = true }
   }
 
   performance = Performance(marimba, entries)

@@ -279,7 +279,7 @@ fn expect_rules_hold(
     if entry.is_struck() { continue }
     expect (entry.outcome is :bar_taken)
       == melody.any(((_, hit)) => hit.tick == note.tick and hit.pitch == note.pitch)
-    if entry.outcome is :blocked(_, obstacle) | :undecided(_, obstacle) {
+    if entry.outcome is :blocked(_, obstacle) {
       blamed = if note.is_marked { rivals } else { others }
       expect blamed.any(other => other.is_struck() and other.hit() == obstacle.note)
     }

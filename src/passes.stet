@@ -9,8 +9,10 @@ import ./mechanics { Mechanics, Target }
 import ./octaves
 import ./plans
 import ./rail { Rail }
+import ./repair
 import ./score { Rank }
 import ./slots as terms { Slot, are_apart, has_no_room, is_plan, is_under, stand_for, unpinned }
+import ./timeline { Timeline }
 
 // No pass drops a note that's struck, or changes its pitch, or the arm of one that's pinned.
 pub type Pass =
@@ -27,7 +29,7 @@ pub spec fn Pass.may_change(self, slot: Slot, next: Slot) -> Bool {
   next.hit == slot.hit
     and (next.status is :set_aside) == (slot.status is :set_aside)
     and (not slot.is_struck() or slot.is_kept_as(next))
-    and (self is :melody(_, _) or next.is_undecided == slot.is_undecided)
+    and (self is :melody(_, _) or not slot.is_undecided or next.is_undecided)
     and if self is :accompaniment(_, _) and slot.hit.part is :melody {
       next.is_struck() == slot.is_struck()
     }
@@ -217,7 +219,34 @@ fn add_waiting(rail: Rail, slots: [Slot], rank: Rank, width: Width, effort: Int)
   found = arrange.add_melody(mechanics, requests, arms, effort, octaves.most_turns)
   planned = with_arms(slots, found.arms, found.is_pinned)
   proof arranged_has_no_room(mechanics, planned, requests, found)
-  planned
+  if rank is :unmarked { return planned }
+
+  // A note that has no room beside pinned ones might have, if those changed arms.
+  doubtful = if slots.any(slot => slot.is_pinned()) {
+    arrange.indexes_where(slots.size, note => found.arms[note] is none)
+  } else {
+    copy found.undecided
+  }
+
+  with_doubts(mechanics, targets, planned, doubtful, effort)
+}
+
+// Each of some waiting notes becomes undecided, unless it's shown to have no room whichever arms
+// play the notes that are struck.
+fn with_doubts(
+  mechanics: Mechanics,
+  targets: [Request],
+  slots: [Slot],
+  doubtful: [Size],
+  effort: Int,
+) -> List<Slot> {
+  requests = targets.map(request => Request { ..request, part: :melody })
+  (timeline, arms) = (Timeline(mechanics, requests), slots.map(slot => slot.arm()))
+  notes = doubtful.filter(note => not slots[note].is_undecided)
+  open = Set.of(repair.not_ruled_out(timeline, arms, :melody, notes, effort, octaves.most_turns))
+  List.filled_by(slots.size, note => {
+    Slot { ..slots[note], is_undecided: slots[note].is_undecided or open.has(note) }
+  })
 }
 
 // The notes that are struck have to be kept, so the beam is told that only those are melody.

@@ -27,9 +27,10 @@ pub type Outcome =
   | bar_taken                // A moved melody note has it.
   | out_of_range(rail: u32)  // An arm could only get there by pushing another off the rail.
   | blocked(rail: u32, Obstacle)
-  | undecided(rail: u32, Obstacle)  // It's blocked, but some other choice of arms might do.
 
-pub data Entry { note: Note, outcome: Outcome }
+// Some other choice of arms might have room for an undecided note. That's an omitted melody note,
+// at any octave that it's allowed, or a moved or omitted marked note, as written.
+pub data Entry { note: Note, outcome: Outcome, is_undecided: Bool = false }
 
 pub fn Entry.is_struck(self) -> Bool { @outcome is :struck(_, _, _) }
 
@@ -105,12 +106,12 @@ spec fn is_true(marimba: Machine, entries: [Entry], at: Int) -> Bool {
     :out_of_range(on) => marimba.rails.get(on) is some(rail)
       and is_under(rail, hit)
       and every arm in 0..max_arms { not slots.can_reach(rail, hit, arm) }
-    :blocked(on, obstacle) | :undecided(on, obstacle) => marimba.rails.get(on) is some(rail)
+    :blocked(on, obstacle) => marimba.rails.get(on) is some(rail)
       and is_under(rail, hit)
       and slots.is_blocked(rail, rivals, hit)
       and if hit.part is :melody {
         obstacle.note.part is :melody
-          and (entry.outcome is :undecided(_, _) or slots.has_no_room(rail, rivals, hit))
+          and (entry.is_undecided or slots.has_no_room(rail, rivals, hit))
       }
   }
 }
@@ -296,7 +297,20 @@ fn explain(marimba: Machine, notes: [Note], planned: [Slot]) -> List<Entry> {
     passes.put_back(account.notes, account.outcomes, edit outcomes)
   }
 
-  List.filled_by(notes.size, at => Entry { note: notes[at], outcome: outcomes[at] })
+  List.filled_by(notes.size, at => {
+    (note, slot) = (notes[at], planned[at])
+    Entry {
+      note,
+      outcome: outcomes[at],
+      is_undecided: slot.is_undecided and falls_short(note, slot),
+    }
+  })
+}
+
+// A melody note is omitted, or a marked one isn't struck as written.
+fn falls_short(note: Note, slot: Slot) -> Bool {
+  if note.part is :melody { return not slot.is_struck() }
+  note.is_marked and not (slot.is_struck() and slot.hit.pitch == note.pitch)
 }
 
 fn explain_rail(rail: Rail, rail_index: u32, planned: [Slot], ranks: [Rank]) -> Account {
@@ -320,10 +334,7 @@ fn explain_rail(rail: Rail, rail_index: u32, planned: [Slot], ranks: [Rank]) -> 
     rail_has_excuse(rail, planned, ranks, notes, chosen, chosen_ranks, requests, arms, at)
   }
 
-  outcomes = parallel.filled_by(
-    chosen.size,
-    at => played.outcome(at, rail_index, pitches, chosen[at].is_undecided),
-  )
+  outcomes = parallel.filled_by(chosen.size, at => played.outcome(at, rail_index, pitches))
   Account { notes, outcomes }
 }
 
@@ -368,13 +379,7 @@ spec fn Played.has_excuse(self, note: Int) -> Bool {
   plans.is_blocked(@notes.mechanics.rail, @notes.requests, @rivals(note), note)
 }
 
-fn Played.outcome(
-  self,
-  note: Size,
-  rail: u32,
-  pitches: [SmallPitch],
-  is_undecided: Bool,
-) -> Outcome {
+fn Played.outcome(self, note: Size, rail: u32, pitches: [SmallPitch]) -> Outcome {
   spec requests = @notes.requests
   proved require note < @arms.size, @arms[note] is not none or @has_excuse(note)
   claim match result {
@@ -383,9 +388,8 @@ fn Played.outcome(
     :out_of_range(on) => on == rail
       and @arms[note] is none
       and every arm in 0..max_arms { not can_reach(@notes.mechanics.rail, requests, note, arm) }
-    :blocked(on, obstacle) | :undecided(on, obstacle) => on == rail
+    :blocked(on, obstacle) => on == rail
       and @arms[note] is none
-      and (result is :undecided(_, _)) == is_undecided
       and (requests[note].part is :accompaniment or obstacle.note.part is :melody)
   }
 
@@ -398,7 +402,7 @@ fn Played.outcome(
     shortfall: u32(miss.shortfall),
   }
 
-  if is_undecided { :undecided(rail, obstacle) } else { :blocked(rail, obstacle) }
+  :blocked(rail, obstacle)
 }
 
 // Returns none if no arm can get to the note's bar at all.

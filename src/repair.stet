@@ -137,6 +137,41 @@ pub fn add_omitted(
   still_undecided
 }
 
+// Returns those of some omitted notes that the search can't show to have no room, and adds none.
+// The effort is shared out as it is for `add_omitted`.
+pub fn not_ruled_out(
+  timeline: Timeline,
+  arms: [u8?],
+  part: Part,
+  notes: [Size],
+  effort: Int,
+  calls: Size,
+) -> List<Size> {
+  share = share_of_effort(timeline, notes.size * calls, effort)
+  count = min(notes.size, most_stretches)
+  stretches = parallel.filled_by(count, index => {
+    stretch = notes[cut(notes.size, count, index)..cut(notes.size, count, index + 1)]
+    not_ruled_out_in_turn(timeline, arms, part, stretch, share)
+  })
+
+  stretches.flat_map(stretch => stretch)
+}
+
+fn not_ruled_out_in_turn(
+  timeline: Timeline,
+  arms: [u8?],
+  part: Part,
+  notes: [Size],
+  effort: Int,
+) -> List<Size> {
+  var search = Search(timeline, arms, part), open = List<Size>()
+  for note in notes {
+    if search.attempt(note, effort).verdict is not :impossible { open.push(note) }
+  }
+
+  open
+}
+
 // Returns the effort for each of so many notes, which is `most` if that can be afforded.
 fn share_of_effort(timeline: Timeline, notes: Size, most: Int) -> Int {
   claim is_affordable(timeline, notes, result)

@@ -61,11 +61,9 @@ pub fn Wording.add_reason(self, edit out: Text, entry: Entry) {
     :bar_taken => out.add(": a moved melody note has its bar")
     :out_of_range(rail) => out.add(": {@rails[rail].too_short}")
     :blocked(rail, obstacle) => add_obstacle(edit out, @rails[rail], obstacle)
-    :undecided(rail, obstacle) => {
-      add_obstacle(edit out, @rails[rail], obstacle)
-      out.add(@gave_up)
-    }
   }
+
+  if entry.is_undecided and entry.fate() is not :as_written { out.add(@gave_up) }
 }
 
 pub fn describe(edit out: Text, note: Note) {

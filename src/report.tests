@@ -53,7 +53,8 @@ test "the list says so when the search gave up on a note" {
   note = Note { tick: 0, pitch: 60, part: :melody, beat: 0.0, line: 1 }
   entry = Entry {
     note,
-    outcome: :undecided(0, Obstacle { arm: 1, note: note.hit(), shortfall: 7 }),
+    outcome: :blocked(0, Obstacle { arm: 1, note: note.hit(), shortfall: 7 }),
+    is_undecided: true,
   }
 
   var reason = ""
@@ -102,4 +103,15 @@ test "and so does a moved or omitted marked note's, if it gave up on the written
 
   expect lists_with_effort(piece, Leeway {}, 0) == "{line} {blocked}\n"
   expect lists_with_effort("{piece}!", Leeway {}, 99) == ""
+}
+
+test "beside a note that it gave up on, it's said only of the notes that might fit" {
+  // The E4 now has to keep arm a. That's all that keeps out the first C4!, but the second comes too
+  // soon after a melody note that only arm a can reach.
+  piece = "melody 0 9 C3 E4\naccompaniment 1 1 C4!\nmelody 900 1 C4\naccompaniment 910 1 C4!"
+  marimba = machine.parse(trading_arms)
+  notes = score.parse("tempo 60000\n{piece}")
+  entries = plan.make(marimba, notes, 1, Leeway { melody: 1 }, Effort { turn: 0 })
+  expect entries.filter(entry => not entry.is_struck()).map(entry => entry.is_undecided)
+    == [true, true, false]
 }

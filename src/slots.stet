@@ -15,7 +15,7 @@ pub type Status =
   | struck(arm: u8, is_pinned: Bool)  // A pinned note has to keep its arm.
 
 // The hit has the pitch that's struck, or else the one that's being tried. A note is undecided if
-// the search gave up on it as a melody note at its written pitch.
+// the search gave up on it as a melody note at any pitch, or as a marked note at its written one.
 pub data Slot { hit: Hit, status: Status = :waiting, is_undecided: Bool = false }
 
 pub fn Slot.is_struck(self) -> Bool { @status is :struck(_, _) }

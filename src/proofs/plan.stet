@@ -9,9 +9,8 @@ spec fn tells_on(rail: Rail, index: Int, slot: Slot, outcome: Outcome) -> Bool {
     :out_of_range(on) => on == index
       and slot.status is :waiting
       and every arm in 0..max_arms { not slots.can_reach(rail, slot.hit, arm) }
-    :blocked(on, obstacle) | :undecided(on, obstacle) => on == index
+    :blocked(on, obstacle) => on == index
       and slot.status is :waiting
-      and (outcome is :undecided(_, _)) == slot.is_undecided
       and (slot.hit.part is :accompaniment or obstacle.note.part is :melody)
   }
 }
@@ -20,10 +19,9 @@ spec fn tells(marimba: Machine, slot: Slot, outcome: Outcome) -> Bool {
   match outcome {
     :bar_taken => slot.status is :set_aside
     :no_bar => slot.status is :waiting and not slots.has_bar(marimba, slot.hit)
-    :struck(on, _, _) | :out_of_range(on) | :blocked(on, _) | :undecided(on, _) =>
-      marimba.rails.get(on) is some(rail)
-        and is_under(rail, slot.hit)
-        and tells_on(rail, on, slot, outcome)
+    :struck(on, _, _) | :out_of_range(on) | :blocked(on, _) => marimba.rails.get(on) is some(rail)
+      and is_under(rail, slot.hit)
+      and tells_on(rail, on, slot, outcome)
   }
 }
 
