@@ -46,6 +46,27 @@ test "a score is planned, and its omitted notes are listed" with scenarios {
   })
 }
 
+test "the melody changes arms for an accompanying note, with no marks or options" with scenarios {
+  with_tool(() => {
+    var marimba = """
+      rail naturals length 1800
+      arm bass width 90 speed 1000 delay 55
+      arm tenor width 80 speed 1300 delay 45
+      arm alto width 70 speed 1600 delay 35
+      arm treble width 70 speed 1600 delay 30
+      """
+    naturals = List.filled_by(49, at => pitch.name(45 + at)).filter(name => not name.contains("#"))
+    for at, name in naturals { marimba.add("\nbar {name} at {60 * (at + 1)}") }
+    piece = """
+      tempo 120
+      melody 0.25 1/4 D4 . A2 . . B3+G3 A5
+      accompaniment 0.5 1/4 D3 . . . D6+E4+G5 F5+A4+D6
+      """
+    expect summary_of(marimba, piece, "")
+      == "melody: 5 struck, 0 omitted\naccompaniment: 2 struck, 5 omitted\n"
+  })
+}
+
 const one_arm = """
   rail front length 1000
   arm solo width 50 speed 1000 delay 50

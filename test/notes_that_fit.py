@@ -12,6 +12,7 @@ CONCERT = Path(__file__).resolve().parent.parent / "bench" / "concert.py"
 
 TWELVE = (12, "width 50 speed 500 delay 50")
 SIXTEEN = (16, "width 60 speed 200 delay 40")
+TWENTY = (20, "width 43 speed 200 delay 600")
 
 GAVE_UP = " (other choices of arms weren't all tried)"
 
@@ -61,3 +62,6 @@ for options in [], ["--move-accompaniment", "1"]:
     assert sum(line.endswith(GAVE_UP) for line in lines) == sum(marked[1:]) <= 11
     assert all(line.endswith(GAVE_UP) == ("!" in line) for line in lines)
     assert read("motion.svg").count("all tried)</title>") == sum(marked[1:])
+
+# This many are struck if there's a marked note after the end.
+assert play(TWENTY, concert(10, 1))[1][0] >= 3352
