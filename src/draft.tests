@@ -164,6 +164,12 @@ test "a note takes the nearest octave that fits, and gives way to no later rank"
   expect_ranks_hold(marimba, notes, 1 + rng.below(3), leeway)
 }
 
+test "with no marks or options, a note is omitted only if no choice of arms has room" (seed: u32) {
+  var rng = random.new(seed)
+  (marimba, notes) = (tiny_machine(edit rng), tiny_score(edit rng, 30))
+  expect_ranks_hold(marimba, notes, 1 + rng.below(3), Leeway {})
+}
+
 test "with marks too, and then even a note that may not move is kept if it fits" (seed: u32) {
   var rng = random.new(seed)
   marimba = tiny_machine(edit rng)
@@ -218,6 +224,28 @@ test "a melody that's moved into range is played just as if it were written ther
   effort = Effort { turn: 20_000 }
   expect plan.make(marimba, too_high, 32, leeway, effort).map(entry => entry.outcome)
     == plan.make(marimba, by_hand, 32, leeway, effort).map(entry => entry.outcome)
+}
+
+test "a marked note long after the end changes nothing before it" (seed: u32) {
+  var rng = random.new(seed)
+  marimba = row_of_arms(edit rng)
+  notes = in_order(List.filled_by(40, _ => {
+    any_note(edit rng, 125 * rng.below(16), 45 + rng.below(49))
+  }))
+
+  marked = Note {
+    tick: 60_000,
+    pitch: 60,
+    part: :accompaniment,
+    is_marked: true,
+    beat: 0.0,
+    line: 1,
+  }
+
+  (width, effort) = (1 + rng.below(8), Effort { melody: 20_000, turn: 20_000 })
+  expect plan.make(marimba, notes, width, Leeway {}, effort).map(entry => entry.fate())
+    == plan.make(marimba, notes + [marked], width, Leeway {}, effort)[..notes.size]
+      .map(entry => entry.fate())
 }
 
 fn struck_hits(entries: [Entry], keep: fn(Entry) -> Bool) -> List<(Hit, Hit)> {
