@@ -13,7 +13,7 @@ import ./octaves { Leeway, Octaves, Tune, Turn, is_allowed, most_octaves, prefer
 import ./passes
 import ./pitch { SmallPitch }
 import ./rail { Rail }
-import ./score { Hit, Note, Part, Rank, has_marks, is_score }
+import ./score { Hit, Note, Part, Rank, is_score }
 import ./slots as terms { Slot, Status, covers, has_no_room, is_taken, is_under, rivals, unpinned }
 
 // The melody as it's struck.
@@ -166,13 +166,11 @@ pub fn make(
   proof settled_marks_are_honored(marimba, notes, slots)
   if leeway.accompaniment == 0 { return slots }
 
-  // The melody may now change arms too, which can make room for more notes as they're written. So
-  // this begins with turn 0, unless the marks have brought that forward.
   spec first = slots
   tune =
     Tune(slots.filter(slot => slot.is_struck() and slot.hit.part is :melody).map(slot => slot.hit))
-  proof early_turns_need_no_tune(marimba, notes, slots, Int(has_marks(notes)), tune.given)
-  for turn in Int(has_marks(notes))..2 * leeway.accompaniment + 1 {
+  proof early_turns_need_no_tune(marimba, notes, slots, 1, tune.given)
+  for turn in 1..2 * leeway.accompaniment + 1 {
     invariant is_draft(marimba, notes, slots)
       and grows(first, slots)
       and is_same_for(:melody, first, slots)
@@ -211,7 +209,7 @@ pub fn accompanied(
   proved require marimba.has_separate_rails(), is_score(notes)
   claim is_finished(marimba, notes, Leeway { melody: leeway }, result)
   claim have_had(marimba, notes, result, :melody, 2 * leeway + 1, [])
-  claim have_had(marimba, notes, result, :accompaniment, Int(has_marks(notes)), [])
+  claim have_had(marimba, notes, result, :accompaniment, 1, [])
   claim every at, slot in result { slot.hit.part is :melody or slot.hit == notes[at].hit() }
   claim plays_same_melody(notes, result, plan_melody(marimba, alone, width, leeway, effort))
   claim are_marks_settled(marimba, notes, result)
@@ -220,8 +218,6 @@ pub fn accompanied(
     result,
     plan_leading(marimba, notes.filter(note => note.is_leading()), width, leeway, effort),
   )
-
-  if not has_marks(notes) { return around_melody(marimba, notes, width, leeway, effort) }
 
   leading = notes.filter(note => note.is_leading())
   proof leading_is_score(notes)
@@ -265,7 +261,7 @@ fn add_unmarked(
   var slots = offer(settled, pitches)
   passes.run(marimba, edit slots, :accompaniment(width, effort.accompaniment))
 
-  // A note only gives way to a marked one if it doesn't fit, even with the rest on other arms.
+  // There may be room for more if the leading notes change arms.
   retry_as_written(marimba, notes, edit slots, :unmarked, width, effort.turn)
   finished = offer_as_written(proof_only(marimba), notes, slots)
   proof turns_last(marimba, notes, slots, finished, :accompaniment, 1, [])
@@ -316,7 +312,7 @@ pub fn plan_leading(
 }
 
 // Plans the melody, and then the accompaniment as written, with no regard to marks.
-pub fn around_melody(
+fn around_melody(
   marimba: Machine,
   notes: [Note],
   width: Width,
@@ -324,7 +320,7 @@ pub fn around_melody(
   effort: Effort,
 ) -> List<Slot> {
   proved require marimba.has_separate_rails(), is_score(notes)
-  claim is_finished(marimba, notes, Leeway { melody: leeway }, result)
+  claim is_draft(marimba, notes, result)
   claim have_had(marimba, notes, result, :melody, 2 * leeway + 1, [])
   claim every at, slot in result { slot.hit.part is :melody or slot.hit == notes[at].hit() }
   claim plays_same_melody(
@@ -342,12 +338,10 @@ pub fn around_melody(
 
   spec spread = slots
   slots = offer_as_written(proof_only(marimba), notes, slots)
-  spec offered = slots
   passes.run(marimba, edit slots, :accompaniment(width, effort.accompaniment))
   prove grows(spread, slots) and is_same_for(:melody, spread, slots)
   prove is_draft(marimba, notes, slots)
   proof turns_last(marimba, notes, spread, slots, :melody, 2 * leeway + 1, [])
-  proof accompaniment_finishes(marimba, notes, leeway, offered, slots)
   slots
 }
 

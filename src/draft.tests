@@ -175,7 +175,7 @@ test "with marks too, and then even a note that may not move is kept if it fits"
   marimba = tiny_machine(edit rng)
   notes = with_marks(edit rng, tiny_score(edit rng, 20))
   leeway = Leeway { melody: rng.below(2), accompaniment: rng.below(3) }
-  if has_marks(notes) { expect_ranks_hold(marimba, notes, 1 + rng.below(3), leeway) }
+  expect_ranks_hold(marimba, notes, 1 + rng.below(3), leeway)
 }
 
 // One rail of many like arms, with a bar for each pitch from A2 to A6.

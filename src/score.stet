@@ -44,8 +44,6 @@ pub fn Note.rank_at(self, struck: SmallPitch) -> Rank {
 // The leading notes are planned before the rest are looked at.
 pub fn Note.is_leading(self) -> Bool { @part is :melody or @is_marked }
 
-pub fn has_marks(notes: [Note]) -> Bool { notes.any(note => note.is_marked) }
-
 // A note as it's heard. The part only says how hard the hammer hits.
 pub data Hit { tick: SmallTick, pitch: SmallPitch, part: Part }
 

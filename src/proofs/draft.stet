@@ -358,42 +358,3 @@ proof fn all_turns_finish(marimba: Machine, notes: [Note], leeway: Leeway, slots
     turns_finish(marimba, notes, leeway, slots, at)
   }
 }
-
-// Accompaniment that may not move needs no turn, since its own pass left it blocked.
-proof fn accompaniment_finishes(
-  marimba: Machine,
-  notes: [Note],
-  leeway: Octaves,
-  offered: [Slot],
-  slots: [Slot],
-) {
-  spec pass = passes.Pass.accompaniment(1, 0)
-
-  require is_draft(marimba, notes, slots), offered.size == slots.size, terms.are_apart(offered)
-  require every at, slot in offered {
-    (slot.hit.part is :melody or not slot.is_struck())
-      and is_back(notes[at], slot, offered)
-      and pass.may_change(slot, slots[at])
-  }
-
-  require have_had(marimba, notes, slots, :melody, 2 * leeway + 1, [])
-  require every rail in marimba.rails { pass.is_done(rail, slots) }
-
-  require slots.size <= 1 << 48
-
-  claim is_finished(marimba, notes, Leeway { melody: leeway }, slots)
-
-  prove every at, note in notes {
-    is_well_placed(marimba, Leeway { melody: leeway }, note, unpinned(slots), at)
-      and (slots[at].is_struck() or has_reason(marimba, slots, at))
-  } by {
-    if note.part is :melody {
-      turns_finish(marimba, notes, Leeway { melody: leeway }, slots, at)
-    } else if not slots[at].is_struck() {
-      others = rivals(unpinned(slots), at)
-      prove every other, slot in slots { not slot.is_struck() or others[other] == slot.unpinned() }
-      prove has_reason(marimba, slots, at)
-      prove terms.has_no_arm(marimba, others, note.hit())
-    }
-  }
-}
