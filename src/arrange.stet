@@ -128,8 +128,27 @@ pub fn search_around(
   claim is_plan(rail, requests, result) and keeps_melody(requests, melody, is_pinned, result)
 
   if requests.all(request => request.part is :melody) { return copy melody }
-  var arms = search_together(mechanics, requests, melody, width)
-  restore_melody(Timeline(mechanics, requests), melody, is_pinned, edit arms)
+
+  // Searching both parts together lets the melody take the arms that the accompaniment can spare.
+  // The melody notes that were omitted stay out of it.
+  both = indexes_where(
+    requests.size,
+    note => requests[note].part is :accompaniment or melody[note] is not none,
+  )
+  var arms = search_among(mechanics, requests, both, width)
+  played = indexes_where(requests.size, note => melody[note] is not none)
+  is_kept = played.all(note => {
+    if is_pinned[note] { arms[note] == melody[note] } else { arms[note] is not none }
+  })
+
+  if is_kept { return arms }
+
+  // Repairs leave the melody on arms that are far from home, and going back to those would drop the
+  // accompaniment all around. So the beam first gives it the best arms that it can.
+  notes = Timeline(mechanics, requests)
+  var tidied = search_among(mechanics, requests, played, width)
+  restore_melody(notes, melody, is_pinned, edit tidied)
+  restore_melody(notes, tidied, is_pinned, edit arms)
   arms
 }
 
@@ -154,30 +173,23 @@ pub spec fn keeps_melody(
   }
 }
 
-// Searching both parts together lets the melody take the arms that the accompaniment can spare. The
-// melody notes that were omitted stay out of it.
-fn search_together(
+// Has the beam search for just some of the notes.
+fn search_among(
   mechanics: Mechanics,
   requests: [Request],
-  melody: [u8?],
+  notes: [Size],
   width: Width,
 ) -> Assignment {
-  proved require melody.size == requests.size
+  proved require is_ascending(notes)
   claim is_plan(mechanics.rail, requests, result)
-  claim every note, request in requests {
-    request.part is :accompaniment or result[note] is none or arm_at(melody, note) >= 0
-  }
+  claim every note, arm in result { arm is none or notes.has(note) }
 
-  notes = indexes_where(
-    requests.size,
-    note => requests[note].part is :accompaniment or melody[note] is not none,
-  )
   wanted = notes.map(note => requests[note])
   found = beam.search(mechanics, wanted, width)
   spread(found, notes, requests.size)
 }
 
-// The joint search can lose a melody note, when its beam is full of plans that have no room for it.
+// The beam can lose a melody note, when it's full of plans that have no room for it.
 // That note gets back the arm that it had in the melody's own plan. So does any melody note that's
 // pinned or is then in its way, and any accompanying note in the way is dropped.
 fn restore_melody(notes: Timeline, melody: [u8?], is_pinned: [Bool], edit arms: Assignment) {
