@@ -62,6 +62,12 @@ spec fn Search.has_seen(self, count: Int) -> Bool {
     and every at in 0..count { @lowest <= @changes[at].note <= @highest }
 }
 
+// How a round of attempts is divided up, in notes. It only affects the time and memory they take.
+pub data Split {
+  stretch: Size = 8,    // The fewest omitted notes that are worth a thread.
+  margin: Size = 2000,  // How far past them an attempt may look, without being made again.
+} where margin > 0
+
 const most_stretches = 12
 
 // A round of attempts may compare about this many pairs of strikes, for each tick of the piece.
@@ -88,14 +94,13 @@ spec fn is_affordable(timeline: Timeline, notes: Int, effort: Int) -> Bool {
 // notes for which it wasn't enough to decide. Even those are known not to fit unless another note
 // changes arms.
 //
-// `stretch` is the fewest omitted notes that are worth a thread, and doesn't affect the result.
 // `calls` is how many calls like this one have to share what can be afforded.
 pub fn add_omitted(
   timeline: Timeline,
   edit arms: Assignment,
   part: Part,
   effort: Int,
-  stretch: Size = 100,
+  split: Split = Split {},
   calls: Size = 1,
 ) -> List<Size> {
   spec rail = timeline.mechanics.rail
@@ -112,14 +117,14 @@ pub fn add_omitted(
 
   omitted = omitted_notes(timeline.requests, arms, part)
   share = share_of_effort(timeline, omitted.size * calls, effort)
-  undecided = add_each(timeline, edit arms, part, omitted, share, stretch)
+  undecided = add_each(timeline, edit arms, part, omitted, share, split)
 
   // Where most of them were quick to decide, much more can be afforded for the rest.
   larger_share = share_of_effort(timeline, undecided.size * calls, effort)
   if larger_share <= 2 * share { return undecided }
 
   spec plan = arms
-  still_undecided = add_each(timeline, edit arms, part, undecided, larger_share, stretch)
+  still_undecided = add_each(timeline, edit arms, part, undecided, larger_share, split)
 
   // The second round drops no note, so one that had no room after the first still has none.
   prove every note in omitted {
@@ -205,7 +210,7 @@ fn add_each(
   part: Part,
   omitted: [Size],
   effort: Int,
-  stretch: Size,
+  split: Split,
 ) -> List<Size> {
   spec rail = timeline.mechanics.rail
   spec requests = timeline.requests
@@ -222,10 +227,10 @@ fn add_each(
   }
 
   if omitted.is_empty() { return [] }
-  count = (omitted.size / stretch).clamp(1, most_stretches)
+  count = (omitted.size / split.stretch).clamp(1, most_stretches)
   journals = parallel.filled_by(count, index => {
     notes = omitted[cut(omitted.size, count, index)..cut(omitted.size, count, index + 1)]
-    try_apart(timeline, arms, part, notes, effort, margin: 2 * stretch)
+    try_apart(timeline, arms, part, notes, effort, split.margin)
   })
 
   var search = Search(timeline, arms, part), undecided = List<Size>(), moved_end = 0

@@ -78,7 +78,8 @@ fn expect_plain_repairs(edit rng: random.Rng, mechanics: Mechanics, requests: [R
   var plain_arms = copy arms
   for part in Part.all {
     effort = rng.below(samples.pick(edit rng, [50, 3000]))
-    expect add_omitted(Timeline(mechanics, requests), edit arms, part, effort, 1 + rng.below(4))
+    split = Split { stretch: 1 + rng.below(4), margin: 2 + rng.below(7) }
+    expect add_omitted(Timeline(mechanics, requests), edit arms, part, effort, split)
       == plain_repair.add_omitted(mechanics, requests, edit plain_arms, part, effort)
     expect arms == plain_arms
   }
