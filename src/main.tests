@@ -409,6 +409,21 @@ test "bad input is refused, with its file and line" with scenarios {
   })
 }
 
+test "a bare carriage return ends a line, and a comment, in both files" with scenarios {
+  with_tool(() => {
+    expect summary_of(two_bars, "tempo 120\r# tune\rmelody 0 2 C4 E4\r", "")
+      == "melody: 2 struck, 0 omitted\naccompaniment: 0 struck, 0 omitted\n"
+
+    marimba = "# one arm\n{two_bars}\n".replace("\n", "\r")
+    expect summary_of(marimba, "tempo 120\nmelody 0 2 C4 # tune\raccompaniment 4 1 E4\n", "")
+      == "melody: 1 struck, 0 omitted\naccompaniment: 1 struck, 0 omitted\n"
+
+    write_file("score", "tempo 120\r\n# tune\r\rmelody 0 1 C4\nmelody 4 1 H4\r")
+    expect run_command("machine score out")
+      == refusal("score:5: H4 isn't a pitch, a chord or a rest")
+  })
+}
+
 // Changes one byte of the text, or cuts the text off there.
 fn damaged(text: Str, position: u16, new_byte: u8?) -> Text {
   var bytes = copy text.bytes
