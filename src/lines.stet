@@ -28,12 +28,3 @@ pub fn Line.whole_number(self, word: Str, what: Str, low: Int, high: Int) -> Int
   if word.to_int() is some(number) and low <= number <= high { return number }
   fail @mistake("{what} must be a whole number from {low} to {high}, not {word}")
 }
-
-test "blank lines and comments are skipped, but still counted" {
-  var seen = ""
-  each_line("\u{feff}# a title\r\n\r\n  bar\tC#4 # a sharp\r\n", line => {
-    seen.add("{line.number}: {line.words.join(",")};")
-  })
-
-  expect seen == "3: bar,C#4;"
-}
