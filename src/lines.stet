@@ -5,10 +5,11 @@ pub data Mistake { line: Int?, message: Text }
 
 pub data Line { number: Int, words: List<Str> }
 
-// Visits the lines that have words. A comment begins with a word that starts with #, so that the #
-// in C#4 doesn't begin one.
+// Visits the lines that have words. A line ends with LF, CR or CR LF. A comment begins with a word
+// that starts with #, so that the # in C#4 doesn't begin one.
 pub fn each_line<E>(text: Str, visit: fn(Line) fails E) {
-  for index, line in text.trim_prefix("\u{feff}").lines() {
+  lines = text.trim_prefix("\u{feff}").lines().flat_map(piece => piece.split('\r').list())
+  for index, line in lines {
     var words = List<Str>()
     for word in line.words() {
       if word.starts_with("#") { break }
