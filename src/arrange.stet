@@ -148,6 +148,7 @@ pub fn search_around(
   notes = Timeline(mechanics, requests)
   var tidied = search_among(mechanics, requests, played, width)
   restore_melody(notes, melody, is_pinned, edit tidied)
+  prove every note, request in requests { request.part is :melody or tidied[note] is none }
   restore_melody(notes, tidied, is_pinned, edit arms)
   arms
 }
@@ -202,12 +203,19 @@ fn restore_melody(notes: Timeline, melody: [u8?], is_pinned: [Bool], edit arms: 
 
   claim is_plan(rail, notes.requests, arms)
     and keeps_melody(notes.requests, melody, is_pinned, arms)
+  claim every note, arm in arms {
+    arm is none or (old arms)[note] is not none or melody[note] is not none
+  }
 
   var waiting = indexes_where(arms.size, note => arms[note] is none or is_pinned[note])
   loop {
     invariant is_plan(rail, notes.requests, arms)
     invariant every note, request in notes.requests {
       request.part is :accompaniment or arms[note] is none or melody[note] is not none
+    }
+
+    invariant every note, arm in arms {
+      arm is none or (old arms)[note] is not none or melody[note] is not none
     }
 
     invariant every note, arm in melody {

@@ -125,6 +125,27 @@ pub spec fn honors_marks(marimba: Machine, notes: [Note], slots: [Slot]) -> Bool
   }
 }
 
+// An omitted melody note fits at no octave that it's allowed beside the melody that's struck. A
+// moved or omitted marked note doesn't fit as written beside the leading notes.
+pub spec fn is_rightly_refused(
+  marimba: Machine,
+  leeway: Leeway,
+  notes: [Note],
+  slots: [Slot],
+  at: Int,
+) -> Bool {
+  (some(note), some(slot)) = (notes.get(at), slots.get(at)) else return false
+  if note.is_marked and not is_as_written(note, slot) {
+    return terms.cannot_fit(marimba, leaders(notes, slots), note.hit())
+  }
+
+  note.part is :accompaniment or slot.is_struck() or every pitch: SmallPitch {
+    if is_allowed(note, pitch, leeway.melody, []) {
+      terms.cannot_fit(marimba, rivals(slots, at), Hit { ..note.hit(), pitch })
+    }
+  }
+}
+
 // Each marked note is struck as written just if it is in `alone`, which is for the leading notes by
 // themselves.
 pub spec fn plays_same_marks(notes: [Note], slots: [Slot], alone: [Slot]) -> Bool {
@@ -156,6 +177,10 @@ pub fn make(
 
   claim plays_same_melody(notes, result, plan_melody(marimba, alone, width, leeway.melody, effort))
   claim honors_marks(marimba, notes, unpinned(result))
+  claim every at, slot in result {
+    slot.is_undecided or is_rightly_refused(marimba, leeway, notes, unpinned(result), at)
+  }
+
   claim plays_same_marks(
     notes,
     result,
@@ -164,6 +189,7 @@ pub fn make(
 
   var slots = accompanied(marimba, notes, width, leeway.melody, effort)
   proof settled_marks_are_honored(marimba, notes, slots)
+  proof refusals_are_right(marimba, leeway, notes, slots)
   if leeway.accompaniment == 0 { return slots }
 
   spec first = slots
@@ -194,6 +220,7 @@ pub fn make(
   proof all_turns_finish(marimba, notes, leeway, finished)
   proof marks_last(marimba, notes, first, finished)
   proof settled_marks_are_honored(marimba, notes, finished)
+  proof refusals_are_right(marimba, leeway, notes, finished)
   finished
 }
 
@@ -282,6 +309,7 @@ fn retry_as_written(
   claim is_draft(marimba, notes, slots) and have_had(marimba, notes, slots, :accompaniment, 1, [])
   claim grows(old slots, slots) and is_same_for(:melody, old slots, slots)
   claim is_unmoved(notes, slots)
+  claim if rank is :marked { is_accompaniment_decided(marimba, notes, slots) }
 
   take_turn(marimba, notes, edit slots, rank, 0, Tune([]), width, effort)
 }
@@ -298,6 +326,7 @@ pub fn plan_leading(
   claim is_draft(marimba, notes, result) and is_unmoved(notes, result)
   claim have_had(marimba, notes, result, :melody, 2 * leeway + 1, [])
   claim have_had(marimba, notes, result, :accompaniment, 1, [])
+  claim is_accompaniment_decided(marimba, notes, result)
   claim plays_same_melody(
     notes,
     result,
@@ -409,6 +438,7 @@ fn take_turn(
   claim is_draft(marimba, notes, slots)
     and have_had(marimba, notes, slots, part, turn + 1, tune.given)
   claim grows(old slots, slots) and (part is :melody or is_same_for(:melody, old slots, slots))
+  claim if rank is :marked and turn == 0 { is_accompaniment_decided(marimba, notes, slots) }
 
   pitches = notes.map(note => {
     if note.part == rank.part() { octaves.pitch_on_turn(note, turn, tune) } else { none }
@@ -422,9 +452,11 @@ fn take_turn(
   prove every at, note in notes {
     if note.part == part {
       has_had(marimba, note, slots[at], rivals(slots, at), turn + 1, tune.given)
+        and (rank is :unmarked
+          or is_decided_at(marimba, note, slots[at], rivals(slots, at), pitches[at]))
     }
   } by {
-    turn_is_had(marimba, notes, before, pitches, offered, slots, part, turn, tune.given, pass, at)
+    turn_is_had(marimba, notes, before, pitches, offered, slots, rank, turn, tune.given, pass, at)
   }
 }
 

@@ -41,7 +41,8 @@ pub spec fn Pass.has_excuse(self, rail: Rail, slots: [Slot], slot: Slot) -> Bool
     :melody(_, _) => has_no_room(rail, slots, slot.hit)
       and (slot.is_undecided or has_no_room(rail, unpinned(slots), slot.hit))
     :accompaniment(_, _) => slot.hit.part is :melody or terms.is_blocked(rail, slots, slot.hit)
-    :turn(_, _, _) => has_no_room(rail, slots, slot.hit)
+    :turn(rank, _, _) => has_no_room(rail, slots, slot.hit)
+      and (rank is :unmarked or slot.is_undecided or has_no_room(rail, unpinned(slots), slot.hit))
   }
 }
 
@@ -124,10 +125,14 @@ pub fn notes_on(rail: Rail, slots: [Slot]) -> List<Size> {
   })
 }
 
-pub fn requests_for(rail: Rail, slots: [Slot]) -> List<Request> {
-  claim result.size == slots.size and every note, slot in slots {
-    result[note] == Request { target: terms.target_on(rail, slot.hit), part: slot.hit.part }
+pub spec fn are_requests_for(rail: Rail, slots: [Slot], requests: [Request]) -> Bool {
+  requests.size == slots.size and every note, slot in slots {
+    requests[note] == Request { target: terms.target_on(rail, slot.hit), part: slot.hit.part }
   }
+}
+
+pub fn requests_for(rail: Rail, slots: [Slot]) -> List<Request> {
+  claim are_requests_for(rail, slots, result)
 
   positions = rail.positions_by_pitch()
   slots.map(slot => {
@@ -228,7 +233,23 @@ fn add_waiting(rail: Rail, slots: [Slot], rank: Rank, width: Width, effort: Int)
     copy found.undecided
   }
 
-  with_doubts(mechanics, targets, planned, doubtful, effort)
+  prove every note, slot in planned {
+    if not slot.is_struck() and not doubtful.has(note) {
+      has_no_room(rail, unpinned(planned), slot.hit)
+    }
+  } by {
+    terms.no_room_agrees(rail, unpinned(planned), requests, found.arms, note)
+  }
+
+  judged = with_doubts(mechanics, targets, planned, doubtful, effort)
+  prove every slot in planned {
+    if not slot.is_struck() { has_no_room(rail, judged, slot.hit) }
+  } by {
+    terms.no_room_lasts(rail, planned, judged, slot.hit)
+  }
+
+  prove unpinned(judged) == unpinned(planned)
+  judged
 }
 
 // Each of some waiting notes becomes undecided, unless it's shown to have no room whichever arms
@@ -240,10 +261,28 @@ fn with_doubts(
   doubtful: [Size],
   effort: Int,
 ) -> List<Slot> {
+  spec rail = mechanics.rail
+  proved require are_given(rail, slots), are_requests_for(rail, slots, targets)
+  proved require every note in doubtful { note < slots.size }
+  claim result.size == slots.size and every note, slot in slots {
+    result[note] == slot or result[note] == Slot { ..slot, is_undecided: true }
+  }
+
+  claim every note in doubtful {
+    result[note].is_undecided or has_no_room(rail, unpinned(slots), slots[note].hit)
+  }
+
   requests = targets.map(request => Request { ..request, part: :melody })
   (timeline, arms) = (Timeline(mechanics, requests), slots.map(slot => slot.arm()))
   notes = doubtful.filter(note => not slots[note].is_undecided)
+  proof terms.plans_agree(rail, slots, requests, arms)
   open = Set.of(repair.not_ruled_out(timeline, arms, :melody, notes, effort, octaves.most_turns))
+  prove every note in notes {
+    if not open.has(note) { has_no_room(rail, unpinned(slots), slots[note].hit) }
+  } by {
+    terms.no_room_agrees(rail, unpinned(slots), requests, arms, note)
+  }
+
   List.filled_by(slots.size, note => {
     Slot { ..slots[note], is_undecided: slots[note].is_undecided or open.has(note) }
   })
@@ -256,12 +295,20 @@ fn search_with_waiting(
   slots: [Slot],
   width: Width,
 ) -> Assignment {
+  spec rail = mechanics.rail
+  proved require are_given(rail, slots), are_requests_for(rail, slots, targets)
+  claim plans.is_plan(rail, targets, result) and every note, slot in slots {
+    (not slot.is_struck() or result[note] is not none)
+      and (not slot.is_pinned() or result[note] == slot.arm())
+  }
+
   requests = List.filled_by(slots.size, note => Request {
     ..targets[note],
     part: if slots[note].is_struck() { :melody } else { :accompaniment },
   })
 
   (struck, is_pinned) = (slots.map(slot => slot.arm()), slots.map(slot => slot.is_pinned()))
+  proof terms.plans_agree(rail, slots, requests, struck)
   arrange.search_around(mechanics, requests, struck, is_pinned, width)
 }
 

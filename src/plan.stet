@@ -149,6 +149,22 @@ pub fn make(
   // The unmarked accompaniment is never all that keeps a marked note from being struck as written.
   claim draft.honors_marks(marimba, notes, slots_of(result))
 
+  // A melody or marked note is only refused if no choice of arms has room, or it's undecided.
+  claim every at, entry in result {
+    entry.is_undecided or draft.is_rightly_refused(marimba, leeway, notes, slots_of(result), at)
+  }
+
+  // Only an omitted melody note can be undecided, or a marked note that's moved or omitted.
+  claim every entry in result {
+    if entry.is_undecided {
+      if entry.note.is_marked {
+        entry.fate() is not :as_written
+      } else {
+        entry.note.part is :melody and entry.fate() is :omitted
+      }
+    }
+  }
+
   // The reasons for omitting notes are true.
   claim every at in 0..notes.size { is_true(marimba, result, at) }
 
@@ -271,7 +287,9 @@ fn explain(marimba: Machine, notes: [Note], planned: [Slot]) -> List<Entry> {
   proved require draft.honors_marks(marimba, notes, unpinned(planned))
 
   claim result.size == notes.size and every at, entry in result {
-    identical(entry.note, notes[at]) and tells(marimba, planned[at], entry.outcome)
+    identical(entry.note, notes[at])
+      and tells(marimba, planned[at], entry.outcome)
+      and entry.is_undecided == (planned[at].is_undecided and falls_short(notes[at], planned[at]))
   }
 
   ranks = List.filled_by(notes.size, at => notes[at].rank_at(planned[at].hit.pitch))

@@ -152,6 +152,14 @@ pub fn not_ruled_out(
   effort: Int,
   calls: Size,
 ) -> List<Size> {
+  spec piece = Piece.of(timeline, part)
+  proved require piece.is_plan(arms), every note in notes { piece.may_move(note) }
+  claim every note in notes {
+    result.has(note)
+      or plans.has_no_room(timeline.mechanics.rail, timeline.requests, part, arms, note)
+  }
+
+  if notes.is_empty() { return [] }
   share = share_of_effort(timeline, notes.size * calls, effort)
   count = min(notes.size, most_stretches)
   stretches = parallel.filled_by(count, index => {
@@ -159,7 +167,18 @@ pub fn not_ruled_out(
     not_ruled_out_in_turn(timeline, arms, part, stretch, share)
   })
 
-  stretches.flat_map(stretch => stretch)
+  var open = List<Size>()
+  for index, stretch in stretches {
+    invariant every at in 0..cut(notes.size, count, index) {
+      at < notes.size
+        and (open.has(notes[at])
+          or plans.has_no_room(piece.rail, piece.requests, part, arms, notes[at]))
+    }
+
+    open.extend(stretch)
+  }
+
+  open
 }
 
 fn not_ruled_out_in_turn(
@@ -169,9 +188,25 @@ fn not_ruled_out_in_turn(
   notes: [Size],
   effort: Int,
 ) -> List<Size> {
+  spec piece = Piece.of(timeline, part)
+  proved require piece.is_plan(arms), every note in notes { piece.may_move(note) }
+  claim every note in notes {
+    result.has(note) or plans.has_no_room(piece.rail, piece.requests, part, arms, note)
+  }
+
   var search = Search(timeline, arms, part), open = List<Size>()
-  for note in notes {
-    if search.attempt(note, effort).verdict is not :impossible { open.push(note) }
+  for at, note in notes {
+    invariant search.changes.is_empty() and identical(search.piece(), piece) and search.plan == arms
+    invariant every done in notes[..at] {
+      open.has(done) or plans.has_no_room(piece.rail, piece.requests, part, arms, done)
+    }
+
+    attempt = search.attempt(note, effort)
+    if attempt.verdict is :impossible {
+      proof attempt_answers(piece, arms, Attempt { ..attempt, moves: [] }, arms)
+    } else {
+      open.push(note)
+    }
   }
 
   open

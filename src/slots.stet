@@ -111,6 +111,13 @@ pub spec fn has_no_arm(marimba: Machine, slots: [Slot], hit: Hit) -> Bool {
   }
 }
 
+// No choice of arms has room for the hit, or another note has its bar.
+pub spec fn cannot_fit(marimba: Machine, slots: [Slot], hit: Hit) -> Bool {
+  is_taken(slots, hit) or every rail in marimba.rails {
+    if is_under(rail, hit) { has_no_room(rail, slots, hit) }
+  }
+}
+
 // No two notes want one bar on one tick, unless one is set aside.
 pub spec fn are_apart(slots: [Slot]) -> Bool {
   every i, a in slots {

@@ -15,7 +15,7 @@ spec fn is_in_time(slots: [Slot]) -> Bool {
 spec fn grows(slots: [Slot], later: [Slot]) -> Bool {
   later.size == slots.size and every at, slot in slots {
     later[at].hit.part == slot.hit.part
-      and later[at].is_undecided == slot.is_undecided
+      and (not slot.is_undecided or later[at].is_undecided)
       and (not slot.is_struck() or slot.is_kept_as(later[at]))
   }
 }
@@ -43,14 +43,25 @@ spec fn is_ruled_out(marimba: Machine, note: Note, others: [Slot], pitch: SmallP
     }
 }
 
-// A melody note that's omitted and isn't undecided has no room as written, whatever is pinned.
-spec fn is_decided(marimba: Machine, note: Note, slot: Slot, others: [Slot]) -> Bool {
-  slot.is_struck()
-    or slot.is_undecided
-    or note.part is :accompaniment
-    or every rail in marimba.rails {
-      if is_under(rail, note.hit()) { has_no_room(rail, unpinned(others), note.hit()) }
+// A note that isn't struck or undecided is ruled out at a pitch, whatever is pinned.
+spec fn is_decided_at(
+  marimba: Machine,
+  note: Note,
+  slot: Slot,
+  others: [Slot],
+  tried: SmallPitch?,
+) -> Bool {
+  pitch = tried else return true
+  slot.is_struck() or slot.is_undecided or is_ruled_out(marimba, note, unpinned(others), pitch)
+}
+
+// That's so of a melody note at the pitch of each turn that it has had.
+spec fn is_decided(marimba: Machine, note: Note, slot: Slot, others: [Slot], turns: Int) -> Bool {
+  note.part is :accompaniment or every pitch: SmallPitch {
+    if is_allowed(note, pitch, most_octaves, []) and turn_of(note, pitch) < turns {
+      is_decided_at(marimba, note, slot, others, pitch)
     }
+  }
 }
 
 // A note has had so many turns. Each pitch was ruled out, up to any at which it's struck.
@@ -65,7 +76,7 @@ spec fn has_had(
   failed = if slot.is_struck() { turn_of(note, slot.hit.pitch) } else { turns }
   (not slot.is_struck()
       or (is_allowed(note, slot.hit.pitch, most_octaves, tune) and failed < max(turns, 1)))
-    and is_decided(marimba, note, slot, others)
+    and is_decided(marimba, note, slot, others, turns)
     and every pitch: SmallPitch {
       if is_allowed(note, pitch, most_octaves, tune) and turn_of(note, pitch) < failed {
         is_ruled_out(marimba, note, others, pitch)
@@ -88,13 +99,29 @@ pub spec fn have_had(
   }
 }
 
-proof fn rulings_last(marimba: Machine, note: Note, slot: Slot, others: [Slot], later: [Slot]) {
+// That holds both with the pins and without them.
+proof fn rulings_last(marimba: Machine, note: Note, others: [Slot], later: [Slot]) {
   require covers(later, others)
   claim every pitch: SmallPitch {
     if is_ruled_out(marimba, note, others, pitch) { is_ruled_out(marimba, note, later, pitch) }
   }
 
-  claim if is_decided(marimba, note, slot, others) { is_decided(marimba, note, slot, later) }
+  claim every pitch: SmallPitch {
+    if is_ruled_out(marimba, note, unpinned(others), pitch) {
+      is_ruled_out(marimba, note, unpinned(later), pitch)
+    }
+  }
+
+  terms.unpinned_is_covered(others, later)
+  ruling_lasts(marimba, note, others, later)
+  ruling_lasts(marimba, note, unpinned(others), unpinned(later))
+}
+
+proof fn ruling_lasts(marimba: Machine, note: Note, others: [Slot], later: [Slot]) {
+  require covers(later, others)
+  claim every pitch: SmallPitch {
+    if is_ruled_out(marimba, note, others, pitch) { is_ruled_out(marimba, note, later, pitch) }
+  }
 
   prove every hit: Hit {
     every rail in marimba.rails {
@@ -103,8 +130,6 @@ proof fn rulings_last(marimba: Machine, note: Note, slot: Slot, others: [Slot], 
   } by {
     terms.no_room_lasts(rail, others, later, hit)
   }
-
-  terms.unpinned_is_covered(others, later)
 }
 
 proof fn turns_last(
@@ -126,7 +151,7 @@ proof fn turns_last(
       has_had(marimba, note, later[at], rivals(later, at), turns, tune)
     }
   } by {
-    rulings_last(marimba, note, slots[at], rivals(slots, at), rivals(later, at))
+    rulings_last(marimba, note, rivals(slots, at), rivals(later, at))
   }
 }
 
@@ -152,9 +177,7 @@ proof fn first_turn_is_had(
   require every rail in marimba.rails { pass.is_done(rail, slots) }
   claim has_had(marimba, notes[at], slots[at], rivals(slots, at), 1, [])
 
-  if not slots[at].is_struck() {
-    rulings_last(marimba, notes[at], slots[at], slots, rivals(slots, at))
-  }
+  if not slots[at].is_struck() { rulings_last(marimba, notes[at], slots, rivals(slots, at)) }
 }
 
 spec fn is_offer(slots: [Slot], pitches: [SmallPitch?], offered: [Slot]) -> Bool {
@@ -201,13 +224,15 @@ proof fn turn_is_had(
   pitches: [SmallPitch?],
   offered: [Slot],
   slots: [Slot],
-  part: Part,
+  rank: Rank,
   turn: Int,
   tune: [Hit],
   pass: passes.Pass,
   at: Int,
 ) {
-  require pass is :turn(_, _, _)
+  spec part = rank.part()
+
+  require pass is :turn(own, _, _) and own == rank
   require is_score(notes), is_draft(marimba, notes, before), 0 <= at < notes.size
   require notes[at].part == part,
     turn >= 0,
@@ -218,15 +243,18 @@ proof fn turn_is_had(
   require every rail in marimba.rails { pass.is_done(rail, slots) }
 
   claim has_had(marimba, notes[at], slots[at], rivals(slots, at), turn + 1, tune)
+  claim rank is :unmarked
+    or is_decided_at(marimba, notes[at], slots[at], rivals(slots, at), pitches[at])
 
   (note, others) = (notes[at], rivals(slots, at))
-  rulings_last(marimba, note, before[at], rivals(before, at), others)
+  rulings_last(marimba, note, rivals(before, at), others)
   if not slots[at].is_struck() and pitches[at] is some(pitch) {
     if offered[at].status is :set_aside {
       prove every other, slot in before { not slot.is_struck() or slot.is_kept_as(slots[other]) }
     }
 
     rivals_cover_all(slots, at)
+    rulings_last(marimba, note, slots, others)
   }
 }
 
@@ -269,7 +297,7 @@ proof fn spread_keeps_turns(
       not slot.is_struck() or rivals(slots, place)[places[other]] == slot
     }
 
-    rulings_last(marimba, alone[at], melody[at], rivals(melody, at), rivals(slots, place))
+    rulings_last(marimba, alone[at], rivals(melody, at), rivals(slots, place))
   }
 }
 
@@ -334,6 +362,17 @@ proof fn turns_finish(marimba: Machine, notes: [Note], leeway: Leeway, slots: [S
   }
 
   prove slots[at].is_struck() or is_ruled_out(marimba, note, rivals(slots, at), note.pitch)
+  if note.part is :melody and not slots[at].is_struck() {
+    others = unpinned(rivals(slots, at))
+    prove slots[at].is_undecided or is_ruled_out(marimba, note, others, note.pitch)
+    prove every other in others { not other.is_struck() or other.hit.part is :melody }
+    prove every rail in marimba.rails {
+      if is_under(rail, note.hit()) {
+        has_no_room(rail, rivals(slots, at), note.hit())
+          and (slots[at].is_undecided or has_no_room(rail, others, note.hit()))
+      }
+    }
+  }
 }
 
 proof fn all_turns_finish(marimba: Machine, notes: [Note], leeway: Leeway, slots: [Slot]) {
@@ -356,5 +395,31 @@ proof fn all_turns_finish(marimba: Machine, notes: [Note], leeway: Leeway, slots
       and (slots[at].is_struck() or has_reason(marimba, slots, at))
   } by {
     turns_finish(marimba, notes, leeway, slots, at)
+  }
+}
+
+// A note that has had all its turns and isn't undecided can't fit, whatever is pinned.
+proof fn refusals_are_right(marimba: Machine, leeway: Leeway, notes: [Note], slots: [Slot]) {
+  require have_had(marimba, notes, slots, :melody, 2 * leeway.melody + 1, [])
+  require are_marks_settled(marimba, notes, slots)
+  claim every at, slot in slots {
+    slot.is_undecided or is_rightly_refused(marimba, leeway, notes, unpinned(slots), at)
+  }
+
+  prove leaders(notes, unpinned(slots)) == unpinned(leaders(notes, slots))
+  prove every at, slot in slots {
+    slot.is_undecided or is_rightly_refused(marimba, leeway, notes, unpinned(slots), at)
+  } by {
+    rivals_unpinned(slots, at)
+    ruled_out_cannot_fit(marimba, notes[at], rivals(unpinned(slots), at))
+    ruled_out_cannot_fit(marimba, notes[at], leaders(notes, unpinned(slots)))
+  }
+}
+
+proof fn ruled_out_cannot_fit(marimba: Machine, note: Note, others: [Slot]) {
+  claim every pitch: SmallPitch {
+    if is_ruled_out(marimba, note, others, pitch) {
+      terms.cannot_fit(marimba, others, Hit { ..note.hit(), pitch })
+    }
   }
 }

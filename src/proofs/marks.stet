@@ -8,11 +8,21 @@ pub spec fn is_unmoved(notes: [Note], slots: [Slot]) -> Bool {
   }
 }
 
-// Each marked note is struck as written, or the leading notes alone rule that out.
+// The search gave up on each accompanying note that isn't struck, or no choice of arms has room.
+pub spec fn is_accompaniment_decided(marimba: Machine, notes: [Note], slots: [Slot]) -> Bool {
+  slots.size == notes.size and every at, note in notes {
+    note.part is :melody or is_decided_at(marimba, note, slots[at], rivals(slots, at), note.pitch)
+  }
+}
+
+// Each marked note is struck as written, or the leading notes alone rule that out. Unless it's
+// undecided, they do so whatever is pinned.
 pub spec fn are_marks_settled(marimba: Machine, notes: [Note], slots: [Slot]) -> Bool {
   slots.size == notes.size and every at, note in notes {
     if note.is_marked and not is_as_written(note, slots[at]) {
       is_ruled_out(marimba, note, leaders(notes, slots), note.pitch)
+        and (slots[at].is_undecided
+          or is_ruled_out(marimba, note, unpinned(leaders(notes, slots)), note.pitch))
     }
   }
 }
@@ -92,6 +102,7 @@ proof fn spread_settles_marks(
 ) {
   require is_choice(notes, places, leading), every note in leading { note.is_leading() }
   require have_had(marimba, leading, settled, :accompaniment, 1, []), is_unmoved(leading, settled)
+  require is_accompaniment_decided(marimba, leading, settled)
   require slots.size == notes.size, every at, place in places { slots[place] == settled[at] }
   require every at, note in notes { places.has(at) or not note.is_marked }
   claim are_marks_settled(marimba, notes, slots)
@@ -103,9 +114,16 @@ proof fn spread_settles_marks(
   prove every at, place in places {
     if notes[place].is_marked and not is_as_written(notes[place], slots[place]) {
       is_ruled_out(marimba, notes[place], leaders(notes, slots), notes[place].pitch)
+        and is_decided_at(
+          marimba,
+          notes[place],
+          slots[place],
+          leaders(notes, slots),
+          notes[place].pitch,
+        )
     }
   } by {
-    rulings_last(marimba, leading[at], settled[at], rivals(settled, at), leaders(notes, slots))
+    rulings_last(marimba, leading[at], rivals(settled, at), leaders(notes, slots))
   }
 }
 
@@ -143,10 +161,12 @@ proof fn marks_last(marimba: Machine, notes: [Note], slots: [Slot], later: [Slot
 
   prove every at, note in notes {
     if note.is_marked and not is_as_written(note, slots[at]) {
-      is_ruled_out(marimba, note, after, note.pitch) and not is_as_written(note, later[at])
+      is_ruled_out(marimba, note, after, note.pitch)
+        and not is_as_written(note, later[at])
+        and (later[at].is_undecided or is_ruled_out(marimba, note, unpinned(after), note.pitch))
     }
   } by {
-    rulings_last(marimba, note, slots[at], before, after)
+    rulings_last(marimba, note, before, after)
     ruled_out_is_unstruck(marimba, notes, later, before, at)
   }
 }

@@ -27,7 +27,9 @@ spec fn tells(marimba: Machine, slot: Slot, outcome: Outcome) -> Bool {
 
 spec fn are_told(marimba: Machine, notes: [Note], planned: [Slot], entries: [Entry]) -> Bool {
   entries.size == notes.size and planned.size == notes.size and every at, entry in entries {
-    identical(entry.note, notes[at]) and tells(marimba, planned[at], entry.outcome)
+    identical(entry.note, notes[at])
+      and tells(marimba, planned[at], entry.outcome)
+      and entry.is_undecided == (planned[at].is_undecided and falls_short(notes[at], planned[at]))
   }
 }
 
