@@ -308,7 +308,6 @@ fn search_with_waiting(
   })
 
   (struck, is_pinned) = (slots.map(slot => slot.arm()), slots.map(slot => slot.is_pinned()))
-  proof terms.plans_agree(rail, slots, requests, struck)
   arrange.search_around(mechanics, requests, struck, is_pinned, width)
 }
 

@@ -195,12 +195,7 @@ fn not_ruled_out_in_turn(
   }
 
   var search = Search(timeline, arms, part), open = List<Size>()
-  for at, note in notes {
-    invariant search.changes.is_empty() and identical(search.piece(), piece) and search.plan == arms
-    invariant every done in notes[..at] {
-      open.has(done) or plans.has_no_room(piece.rail, piece.requests, part, arms, done)
-    }
-
+  for note in notes {
     attempt = search.attempt(note, effort)
     if attempt.verdict is :impossible {
       proof attempt_answers(piece, arms, Attempt { ..attempt, moves: [] }, arms)

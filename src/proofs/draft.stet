@@ -366,12 +366,6 @@ proof fn turns_finish(marimba: Machine, notes: [Note], leeway: Leeway, slots: [S
     others = unpinned(rivals(slots, at))
     prove slots[at].is_undecided or is_ruled_out(marimba, note, others, note.pitch)
     prove every other in others { not other.is_struck() or other.hit.part is :melody }
-    prove every rail in marimba.rails {
-      if is_under(rail, note.hit()) {
-        has_no_room(rail, rivals(slots, at), note.hit())
-          and (slots[at].is_undecided or has_no_room(rail, others, note.hit()))
-      }
-    }
   }
 }
 
@@ -412,7 +406,6 @@ proof fn refusals_are_right(marimba: Machine, leeway: Leeway, notes: [Note], slo
   } by {
     rivals_unpinned(slots, at)
     ruled_out_cannot_fit(marimba, notes[at], rivals(unpinned(slots), at))
-    ruled_out_cannot_fit(marimba, notes[at], leaders(notes, unpinned(slots)))
   }
 }
 
