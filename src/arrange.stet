@@ -110,17 +110,20 @@ pub fn accompany(
     }
   }
 
-  var arms = search_around(mechanics, requests, melody, is_pinned, width)
+  every_note = List.filled(requests.size, true)
+  var arms = search_around(mechanics, requests, melody, is_pinned, every_note, width)
   _ = repair.add_omitted(Timeline(mechanics, requests), edit arms, :accompaniment, effort)
   arms
 }
 
-// Does the beam's part of `accompany`, which may leave an arm free for a note that it omits.
+// Does the beam's part of `accompany`, which may leave an arm free for a note that it omits. The
+// beam is only shown some of the notes, but the whole melody is kept.
 pub fn search_around(
   mechanics: Mechanics,
   requests: [Request],
   melody: [u8?],
   is_pinned: [Bool],
+  is_shown: [Bool],
   width: Width,
 ) -> Assignment {
   spec rail = mechanics.rail
@@ -133,7 +136,7 @@ pub fn search_around(
   // The melody notes that were omitted stay out of it.
   both = indexes_where(
     requests.size,
-    note => requests[note].part is :accompaniment or melody[note] is not none,
+    note => is_shown[note] and (requests[note].part is :accompaniment or melody[note] is not none),
   )
   var arms = search_among(mechanics, requests, both, width)
   played = indexes_where(requests.size, note => melody[note] is not none)
@@ -146,7 +149,8 @@ pub fn search_around(
   // Repairs leave the melody on arms that are far from home, and going back to those would drop the
   // accompaniment all around. So the beam first gives it the best arms that it can.
   notes = Timeline(mechanics, requests)
-  var tidied = search_among(mechanics, requests, played, width)
+  shown = indexes_where(requests.size, note => is_shown[note] and melody[note] is not none)
+  var tidied = search_among(mechanics, requests, shown, width)
   restore_melody(notes, melody, is_pinned, edit tidied)
   prove every note, request in requests { request.part is :melody or tidied[note] is none }
   restore_melody(notes, tidied, is_pinned, edit arms)

@@ -307,8 +307,15 @@ fn search_with_waiting(
     part: if slots[note].is_struck() { :melody } else { :accompaniment },
   })
 
+  // Whatever it found among pinned notes would be undone, and those stretches are its slowest.
+  var is_shown = List<Bool>(), is_among_pins = false
+  for slot in slots {
+    if slot.is_struck() { is_among_pins = slot.is_pinned() }
+    is_shown.push(not is_among_pins)
+  }
+
   (struck, is_pinned) = (slots.map(slot => slot.arm()), slots.map(slot => slot.is_pinned()))
-  arrange.search_around(mechanics, requests, struck, is_pinned, width)
+  arrange.search_around(mechanics, requests, struck, is_pinned, is_shown, width)
 }
 
 // A note that was pinned stays so.

@@ -46,3 +46,7 @@ assert Path("out/moved.txt").read_text()
 marked = re.sub(r"\+(\S+?\d)(?=\s)", r"+\1!", concert)
 assert melody_struck(20, "width 43 speed 200 delay 600", marked, *options) == 2941
 assert "!" in Path("out/omitted.txt").read_text()
+
+# slow/thickest_piece.sh adds this, where the search gives up all along the piece on every octave.
+if sys.argv[1:] == ["thickest"]:
+    assert melody_struck(24, "width 40 speed 100 delay 100", thick, "--move-melody", "4") == 23048
