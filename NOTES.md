@@ -1,7 +1,10 @@
 # Notes
 
 ## Open questions about the spec
-None.
+1. Which matters more for a plain score, its notes or its time? It should get the notes that it does
+   with a marked note after the end, and take up to twice as long as it did without that search.
+   On a crowded rail, a short piece can't always have both. It gets the notes. Ten minutes take up
+   to about twice as long, but one minute on 12 arms takes 0.24 s where it took 0.08 s.
 
 ## Rules that must always hold
 1. Arms on one rail never cross, and never come closer than their width.
@@ -16,7 +19,11 @@ None.
 7. The sound and the chart show what the arms do, and nothing that was omitted is heard.
 8. A marked note is never moved or omitted to leave room for an unmarked accompanying one. The same
    marked notes are struck as written with the unmarked accompaniment as without it.
-9. A score with no marks is planned in the same way, and as fast, as if marks didn't exist.
+9. Unless its line says that the search gave up, an omitted melody note fits at no allowed octave
+   beside the melody that's played, whichever arms play it.
+10. Unless its line says so, a moved or omitted marked note doesn't fit as written beside the melody
+    and the marked notes that are struck as written, whichever arms play them.
+11. Ten busy minutes take seconds.
 
 ## Other rules that a user would notice
 - A melody note is reachable when the arms could play it, as written or at any octave that it's
@@ -40,19 +47,20 @@ None.
 - Accompaniment that moves up stays below the highest melody pitch struck on its tick or, if there's
   none, on the latest earlier tick that has any. Before the first struck melody note it has no
   limit.
-- An omitted note's line is about its written pitch. The note in its way is named by the pitch
+- An omitted note's reason is about its written pitch. The note in its way is named by the pitch
   that's struck, with no `!`, and may be a moved one. For a marked note, it's melody or a marked
   note that's struck as written.
-- With `--move-accompaniment`, or if any note is marked, the melody may change arms to fit a few
-  more notes in as written, anywhere in the piece.
+- A score with no marks is planned in the same way as one with them, so the melody may change arms
+  to fit accompaniment in.
+- Moving the melody leaves about as much room for the accompaniment as writing those moves by hand.
 - The chart explains the mark for a moved note only if it has one.
 - The arms are put in place before the piece starts, and a hammer may be fired before tick 0. So the
   first notes are never lost to a starting position.
 - A carriage can start and stop at once. It has a top speed, and no limit on its acceleration.
 - An idle arm moves only to get to its next bar or out of another's way. It sets off as some hammer
   on its rail is fired or lands, or at tick 0, so during a long rest it glides slowly all the way.
-- The search may give up on an accompanying note, marked or not, or on another octave of any note,
-  without its line saying so.
+- A line also says that the search gave up if its note would only fit by changing the arms around
+  a melody note that the search gave up on. Those have to stay as they are, for rule 4.
 - A pitch that's written twice for one tick is one note. It's plain melody if either one is melody,
   and otherwise it's marked if either one is, and has that one's line. A mark that's lost to the
   melody doesn't bring the summary's third line.

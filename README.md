@@ -30,6 +30,24 @@ the summary reads like `melody: 7 struck, 2 moved, 1 omitted`.
 save a few notes. The exit code is 0 even if notes were omitted, 2 for bad input, and 3 if a file
 couldn't be written.
 
+## When the search gives up
+
+A search that takes seconds can't try every choice of arms, so on a crowded rail it can miss the
+room for a note. These lines and their chart labels then end "(other choices of arms weren't all
+tried)":
+
+- An omitted melody note's, if the search gave up on any octave that it's allowed. The reason before
+  those words is still about the written pitch.
+- A moved or omitted marked note's, if it gave up on the written pitch.
+
+Such a note may fit, and a note of a later rank may have its room. Before you rewrite it, try a
+wider beam, such as `--beam 1024` or `--beam 4096`. Those are much slower, so try them on the
+passage by itself, where the search also has more time for each note. Without the words, those notes
+are known not to fit.
+
+No other line ever says it. So an unmarked accompanying note may be omitted though it would fit, and
+a moved note may have missed a nearer octave. Mark an accompanying note to find out about it.
+
 ## The machine
 
     rail front length 600
@@ -43,6 +61,9 @@ Arms and bars belong to the rail above them. Distances are whole millimeters, an
 from 0 to its rail's length. Speeds are in millimeters a second. The delay is the milliseconds from
 firing a hammer to its landing, and the carriage stands still for them. A rail can be up to 8 m long
 with up to 64 arms, a speed up to 1,000,000, and a delay up to 30,000.
+
+In both input files, a line ends at a line feed, a carriage return, or a carriage return and then a
+line feed.
 
 ## The score
 
@@ -72,15 +93,17 @@ omissions that are possible. The second search has a limited effort for each not
 thousands of them are hard to decide.
 
 Both searches run on the melody alone first. The notes that are left then take turns at their other
-octaves, nearest first, by the second search (src/octaves.stet). That settles which melody notes are
-played, and the accompaniment then goes through the same steps around them (src/draft.stet). Where
-the search gives up on a melody note or on an octave, the notes around it keep their arms from then
-on, so that no later pass leaves an arm free for it.
+octaves, nearest first, by both searches again (src/octaves.stet). That settles which melody notes
+are played, and the accompaniment then goes through the same steps around them, though its other
+octaves only get the second search (src/draft.stet). Where the search gives up on a note, the notes
+around it keep their arms from then on, so that no later pass leaves an arm free for it. A melody or
+marked note that then has no room is tried once more with every arm free to change, just to find out
+what its line should say.
 
 If any notes are marked, they're fitted around the melody first, by both searches, as if they were
 the whole accompaniment. That settles which are struck as written, and the unmarked notes then go
-around both. After each of those steps, the second search tries what's left again, with the melody
-free to change arms too.
+around both. After each of those steps, whether or not there are marks, the second search tries
+what's left again, with the melody free to change arms too.
 
 ## How fast it is
 
@@ -89,18 +112,18 @@ with AVX-512. `python3 bench/run.py tmp/main` measures them, and needs GNU time.
 
 | Piece | Beam | Six arms | Twelve arms |
 |-|-|-|-|
-| An hour | 128 | 0.4 s, 20 MB | 0.5 s, 22 MB |
-| Ten minutes | 512 | 0.12 s, 11 MB | 0.21 s, 12 MB |
+| An hour | 128 | 0.5 s, 22 MB | 0.6 s, 24 MB |
+| Ten minutes | 512 | 0.15 s, 12 MB | 0.23 s, 12 MB |
 
 With both `--move` options at 4, the hour takes about 1 s, and ten minutes of thick piano music with
 its bass off the instrument take 0.8 s. With a quarter of its accompaniment marked, the hour takes
-about a quarter longer.
+about as long as with none.
 
 Ten minutes with thousands of notes that a rail of many arms can't fit take some 10 s, or 20 s with
-both options at 4. Thick chords on dozens of slow arms can take a minute, or two with marks. An arm
+both options at 4. Thick chords on dozens of slow arms can take a minute or two. An arm
 that needs minutes to cross its rail is slow to plan for too, since any note can then be in any
-other's way. With one of the six arms at 1 mm/s, ten minutes of the concert take 1 s, or 2.5 s with
-marks, and an hour with none takes 16 s.
+other's way. With one of the six arms at 1 mm/s, ten minutes of the concert take 2 s, and an hour
+takes 30 s.
 
 Stretches of a piece are planned and recorded on all cores, and the files are written a piece at a
 time (src/output.stet). The beam compares its plans through an index of bit sets
@@ -113,9 +136,8 @@ on the tuned code itself. src/rules.stet says when two strikes clash, src/plans.
 src/slots.stet say what a plan is, and the longer lemmas are in src/proofs/.
 
 Below, an arm is *free* for a note if it could strike it while every other note keeps the arm that
-it has. So a note that has no free arm might still fit if other notes changed arms. Only one rule
-here excludes that, and it's for omitted melody notes. Any other note may be moved or omitted
-though it would fit, and its line won't say so.
+it has. So a note that has no free arm might still fit if other notes changed arms. Only the
+rules under "Giving up" exclude that.
 
 **The arms** (src/motion.stet)
 - On every tick, a rail's arms are on the rail, in order, and no nearer than their widths.
@@ -140,19 +162,21 @@ though it would fit, and its line won't say so.
 - The same marked notes are struck as written with the unmarked accompaniment as without it.
 - A marked note is moved or omitted only if no arm is free for it as written, even with the unmarked
   and the moved accompaniment taken away.
-- Those two are all that's proved of the rule that a marked note never gives way to an unmarked one.
-  On a crowded rail, the search can miss the room for a marked note, and an unmarked one can then
-  take it. REVIEWS.md has a case.
 
 **The notes that are omitted** (src/plan.stet, src/draft.stet)
 - The same melody notes are struck, at the same pitches, with the accompaniment as without it.
 - A note is omitted only if, at each octave that it's allowed, there's no bar, or another note has
   the bar, or no arm is free. For a melody note, that's so even with the accompaniment gone.
 - The kind of reason that an omitted note is given is true of its written pitch.
-- An omitted melody note doesn't fit as written beside the melody notes that are played, whichever
-  arms play them. The exception is a note whose line ends "other choices of arms weren't all tried",
-  where the search gave up. That note may be reachable.
 - The rule for clashes refuses no two strikes that arms of those widths and speeds could make.
+
+**Giving up** (src/plan.stet, src/draft.stet)
+- Unless the plan records that the search gave up on it, an omitted melody note fits at no allowed
+  octave beside the melody that's played, whichever arms play it.
+- With the same exception, a moved or omitted marked note doesn't fit as written beside the melody
+  and the marked notes that are struck as written, whichever arms play them.
+- The plan records that of no other kind of note. That a line and its label then say so, and that
+  it isn't recorded of a note that's known not to fit, are only tested.
 
 **The files** (src/main.stet, src/output.stet)
 - All four come from one plan. The sound is given just the notes that are struck, each with its
@@ -182,12 +206,12 @@ A failed check stops the program before it writes anything.
   searches give the same plans as plain versions that are kept in src/plain_*.tests. So it's only
   tested that the beam keeps the right plans, and that the search gives up only when its effort is
   spent.
-- That a note moves or is omitted only when no other choice of arms has room for it at a better
-  octave, even with the later ranks gone. That includes a marked note's written pitch, and those of
-  the notes that give way to it. It's tried against every choice on tiny rails, and needn't hold
-  where the search gives up. With no marks and no `--move-accompaniment`, it doesn't always hold for
-  the accompaniment, even in a short piece.
-- That a score with no marks gives the files that it did before there were marks.
+- That any other note moves or is omitted only when no choice of arms has room for it at a better
+  octave, even with the later ranks gone. It's tried against every choice on tiny rails, and needn't
+  hold where the search gives up.
+- That a melody which is moved into range is played as if it were written there, with the same
+  accompaniment, where the beam has room for all of it.
+- That a marked note long after the end changes nothing before it.
 - The time that a crowded rail takes, and the memory that a slow arm does.
 - Reading the options, the two files and the marks, putting a beat on its tick, which of two notes
   at one tick and pitch is kept, and the summary's counts.

@@ -192,3 +192,10 @@ Take ten of these arms, end the bars at C6 and the rail at 2050, and play `conce
 
 There's no browser here, so I didn't see the chart as a picture either. Going by its coordinates,
 the arms' names can overlap on a rail of 16, where some are 13 pixels apart.
+
+## What came of those two reviews
+
+The ticket "Notes that fit are being omitted" dealt with all three bugs, the first review's question
+2 and the second's question 2. The 11 marked notes are still omitted, and their lines now say that
+the search gave up. test/notes_that_fit.py has the long inputs. The owner wants no change for the
+other questions.
