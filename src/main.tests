@@ -386,6 +386,86 @@ test "a mark on the melody, or two on one pitch, is refused with its line" with 
   })
 }
 
+const three_bars = "{two_bars}\nbar C#4 at 130"
+
+test "a note that's one tick too early is omitted, and asks for just that tick" with scenarios {
+  with_tool(() => {
+    piece = "tempo 60000\nmelody 0 5000 C4 C4\naccompaniment 550 4999 E4 E4\n"
+    expect summary_of(three_bars, piece, "")
+      == "melody: 2 struck, 0 omitted\naccompaniment: 1 struck, 1 omitted\n"
+    expect read_file("out/omitted.txt") == """
+      0:05.549 accompaniment E4 (line 3, beat 5549): front/solo needs 1 ms more between this and melody C4 at 0:05.000
+
+      """
+  })
+}
+
+test "two arms come as near as the wider one's width, and no nearer" with scenarios {
+  with_tool(() => {
+    marimba = """
+      rail front length 1000
+      arm left width 50 speed 1000 delay 50
+      arm right width 120 speed 1000 delay 50
+      bar C4 at 400
+      bar D4 at 519
+      bar E4 at 520
+      """
+    expect summary_of(marimba, "tempo 60\nmelody 0 4 C4 C4\naccompaniment 0 4 E4 D4\n", "")
+      == "melody: 2 struck, 0 omitted\naccompaniment: 1 struck, 1 omitted\n"
+    expect read_file("out/omitted.txt")?.starts_with("0:04.000 accompaniment D4 ") == true
+  })
+}
+
+test "a bar that no arm can get to is blamed on the rail's length" with scenarios {
+  with_tool(() => {
+    marimba = """
+      rail front length 300
+      arm low width 200 speed 1000 delay 20
+      arm high width 200 speed 1000 delay 20
+      bar C4 at 100
+      bar D4 at 150
+      bar E4 at 200
+      """
+    expect summary_of(marimba, "tempo 60\nmelody 0 1 C4 D4 E4\n", "--beam 1")
+      == "melody: 2 struck, 1 omitted\naccompaniment: 0 struck, 0 omitted\n"
+    expect read_file("out/omitted.txt")
+      == "0:01.000 melody D4 (line 2, beat 1): rail front is too short for any arm to get there\n"
+  })
+}
+
+test "one pitch on one tick is one note, however the two are spelled" with scenarios {
+  with_tool(() => {
+    piece = "tempo 60\nmelody 0 1/3 C#4 C#4 C#4\naccompaniment 0 0.3333333333 Db4 Db4 Db4 Db4\n"
+    expect summary_of(three_bars, piece, "")
+      == "melody: 3 struck, 0 omitted\naccompaniment: 1 struck, 0 omitted\n"
+  })
+}
+
+test "a second bar for a pitch is refused, even with another name and rail" with scenarios {
+  with_tool(() => {
+    back = "rail back length 1000\narm solo width 50 speed 1000 delay 50\nbar Db4 at 500\n"
+    write_file("machine", "{three_bars}\n{back}")
+    expect run_command("machine score out") == refusal("machine:8: there's already a bar for Db4")
+  })
+}
+
+test "a note after the twelfth hour is refused with its line" with scenarios {
+  with_tool(() => {
+    write_file("score", "tempo 60\nmelody 43200 1 C4 E4\n")
+    expect run_command("machine score out")
+      == refusal("score:2: E4 is more than 12 hours into the piece")
+  })
+}
+
+test "a score that's in the output folder under an output's name is left as it was" with scenarios {
+  with_tool(() => {
+    write_file("out/moved.txt", small_score)
+    expect run_command("machine out/moved.txt out")
+      == refusal("out/moved.txt is an input, so choose another folder")
+    expect read_file("out/moved.txt") == small_score
+  })
+}
+
 test "an input is never overwritten" with scenarios {
   with_tool(() => {
     name = each("sound.wav", "motion.svg", "omitted.txt", "moved.txt")
@@ -397,7 +477,10 @@ test "an input is never overwritten" with scenarios {
 }
 
 test "a folder that can't be made has its own exit code" with scenarios {
-  with_tool(() => { expect run_command("machine score bad").exit_code == 3 })
+  with_tool(() => {
+    ran = run_command("machine score bad")
+    expect ran.exit_code == 3 and ran.stdout == ""
+  })
 }
 
 test "bad input is refused, with its file and line" with scenarios {
