@@ -16,7 +16,7 @@ pub data Effort { melody: Int = 1_000_000, accompaniment: Int = 5000, turn: Int 
 // Otherwise one could end up with an arm free, or with nothing but the accompaniment in its way.
 pub data Arrangement { arms: Assignment, undecided: List<Size>, is_pinned: List<Bool> }
 
-// Each melody note that the plan omits is blocked. Either no choice of arms has room for it, or
+// Each note that's omitted and isn't fixed is blocked. Either no choice of arms has room for it, or
 // it's listed as undecided and the notes around it are pinned.
 pub spec fn is_arranged(mechanics: Mechanics, requests: [Request], found: Arrangement) -> Bool {
   rail = mechanics.rail
@@ -28,9 +28,9 @@ pub spec fn is_arranged(mechanics: Mechanics, requests: [Request], found: Arrang
       }
     })
     and every note, request in requests {
-      if request.part is :melody and found.arms[note] is none {
+      if not request.is_fixed and found.arms[note] is none {
         is_blocked(rail, requests, found.arms, note)
-          and (found.undecided.has(note) or has_no_room(rail, requests, :melody, found.arms, note))
+          and (found.undecided.has(note) or has_no_room(rail, requests, found.arms, note))
       }
     }
 }
@@ -44,12 +44,12 @@ pub fn arrange_alone(
 ) -> Arrangement {
   claim is_arranged(mechanics, requests, result)
 
-  add_melody(mechanics, requests, beam.search(mechanics, requests, width), effort, calls: 1)
+  add_and_pin(mechanics, requests, beam.search(mechanics, requests, width), effort, calls: 1)
 }
 
-// Adds the melody notes that fit in a plan, by handing other melody notes to different arms. It's
-// one of so many calls that share what can be afforded.
-pub fn add_melody(
+// Adds the notes that fit in a plan, by handing those that aren't fixed to other arms. It's one of
+// so many calls that share what can be afforded.
+pub fn add_and_pin(
   mechanics: Mechanics,
   requests: [Request],
   take arms: Assignment,
@@ -58,10 +58,10 @@ pub fn add_melody(
 ) -> Arrangement {
   proved require is_plan(mechanics.rail, requests, arms), calls >= 1
   claim is_arranged(mechanics, requests, result)
-  claim plans.grows(requests, :melody, old arms, result.arms)
+  claim plans.grows(requests, old arms, result.arms)
 
   notes = Timeline(mechanics, requests)
-  undecided = repair.add_omitted(notes, edit arms, :melody, effort, calls: calls)
+  undecided = repair.add_omitted(notes, edit arms, effort, calls: calls)
   Arrangement { arms, undecided, is_pinned: pin_around(notes, undecided) }
 }
 
@@ -101,6 +101,7 @@ pub fn accompany(
 ) -> Assignment {
   spec rail = mechanics.rail
   proved require is_melody_plan(rail, requests, melody), is_pinned.size == requests.size
+  proved require every request in requests { request.is_fixed == (request.part is :melody) }
   claim is_plan(rail, requests, result) and keeps_melody(requests, melody, is_pinned, result)
 
   // An accompanying note is only omitted if some note is in each arm's way.
@@ -112,7 +113,7 @@ pub fn accompany(
 
   every_note = List.filled(requests.size, true)
   var arms = search_around(mechanics, requests, melody, is_pinned, every_note, width)
-  _ = repair.add_omitted(Timeline(mechanics, requests), edit arms, :accompaniment, effort)
+  _ = repair.add_omitted(Timeline(mechanics, requests), edit arms, effort)
   arms
 }
 

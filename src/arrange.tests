@@ -18,7 +18,8 @@ pub fn arrange(
   for at, note in notes { is_pinned[note] = alone.is_pinned[at] }
 
   melody = spread(alone.arms, notes, requests.size)
-  arms = accompany(mechanics, requests, melody, is_pinned, width, effort.accompaniment)
+  fixed = requests.map(request => Request { ..request, is_fixed: request.part is :melody })
+  arms = accompany(mechanics, fixed, melody, is_pinned, width, effort.accompaniment)
   Arrangement { arms, undecided: alone.undecided.map(at => notes[at]), is_pinned }
 }
 

@@ -15,7 +15,11 @@ import ./rules
 import ./score { Part }
 import ./trail { Route, Trail, route_in }
 
-pub data Request { target: Target, part: Part }
+pub data Request {
+  target: Target,
+  part: Part,
+  is_fixed: Bool = false,  // The repair search neither adds it nor hands it to another arm.
+}
 
 // For each request, the arm that strikes it, or none if it's omitted.
 pub type Assignment = List<u8?>
@@ -202,7 +206,7 @@ fn Job.search_leg<n>(
       beam.rows,
     ) and connects(rail, @requests, index + starts.size, end, from, trails, via)
 
-    Request { target, part } = @requests[index]
+    Request { target, part, .. } = @requests[index]
     ticks_back = if index > 0 { target.tick - @requests[index - 1].target.tick } else { 0 }
     spec (shorter, fewer, parents) = (history, starts, beam.rows)
     starts.push(history.size)

@@ -183,6 +183,7 @@ fn accompany(rail: Rail, slots: [Slot], width: Width, effort: Int) -> List<Slot>
   var requests = requests_for(rail, slots)
   for note, edit request in requests {
     if slots[note].is_struck() { request.part = :melody }
+    request.is_fixed = request.part is :melody
   }
 
   (melody, is_pinned) = (slots.map(slot => slot.arm()), slots.map(slot => slot.is_pinned()))
@@ -204,12 +205,10 @@ fn add_waiting(rail: Rail, slots: [Slot], rank: Rank, width: Width, effort: Int)
   proved require are_given(rail, slots)
   claim is_result(rail, :turn(rank, width, effort), slots, result)
 
-  // The search only hands over notes of the part that it's adding, and here any note may change
-  // arms unless it's pinned. So it's told that all those are melody.
   targets = requests_for(rail, slots)
   requests = List.filled_by(slots.size, note => Request {
     ..targets[note],
-    part: if slots[note].is_pinned() { :accompaniment } else { :melody },
+    is_fixed: slots[note].is_pinned(),
   })
 
   // Adding notes one by one crowds the arms together, which leaves no room for the next note or for
@@ -221,7 +220,7 @@ fn add_waiting(rail: Rail, slots: [Slot], rank: Rank, width: Width, effort: Int)
     slots.map(slot => slot.arm())
   }
 
-  found = arrange.add_melody(mechanics, requests, arms, effort, octaves.most_turns)
+  found = arrange.add_and_pin(mechanics, requests, arms, effort, octaves.most_turns)
   planned = with_arms(slots, found.arms, found.is_pinned)
   proof arranged_has_no_room(mechanics, planned, requests, found)
   if rank is :unmarked { return planned }
@@ -256,13 +255,13 @@ fn add_waiting(rail: Rail, slots: [Slot], rank: Rank, width: Width, effort: Int)
 // play the notes that are struck.
 fn with_doubts(
   mechanics: Mechanics,
-  targets: [Request],
+  requests: [Request],
   slots: [Slot],
   doubtful: [Size],
   effort: Int,
 ) -> List<Slot> {
   spec rail = mechanics.rail
-  proved require are_given(rail, slots), are_requests_for(rail, slots, targets)
+  proved require are_given(rail, slots), are_requests_for(rail, slots, requests)
   proved require every note in doubtful { note < slots.size }
   claim result.size == slots.size and every note, slot in slots {
     result[note] == slot or result[note] == Slot { ..slot, is_undecided: true }
@@ -272,11 +271,10 @@ fn with_doubts(
     result[note].is_undecided or has_no_room(rail, unpinned(slots), slots[note].hit)
   }
 
-  requests = targets.map(request => Request { ..request, part: :melody })
   (timeline, arms) = (Timeline(mechanics, requests), slots.map(slot => slot.arm()))
   notes = doubtful.filter(note => not slots[note].is_undecided)
   proof terms.plans_agree(rail, slots, requests, arms)
-  open = Set.of(repair.not_ruled_out(timeline, arms, :melody, notes, effort, octaves.most_turns))
+  open = Set.of(repair.not_ruled_out(timeline, arms, notes, effort, octaves.most_turns))
   prove every note in notes {
     if not open.has(note) { has_no_room(rail, unpinned(slots), slots[note].hit) }
   } by {

@@ -1,7 +1,6 @@
 // The repair search, written plainly. The real one has to give just the same answers.
 import ./beam { Assignment, Request }
 import ./mechanics { ArmSet, Mechanics, Strike, Target, each_arm, only }
-import ./score { Part }
 
 type Verdict = added | impossible | undecided
 
@@ -18,26 +17,25 @@ type Search {
   effort_left: Int = 0,
 }
 
-// Adds each omitted note of one part that can be played along with all the notes that already are.
-// Notes of the other part keep their arms. `effort` is about how many pairs of notes may be
-// compared for one addition. Returns the notes for which that wasn't enough to decide. Even those
-// are known not to fit unless another note changes arms.
+// Adds each omitted note that can be played along with all the notes that already are, but leaves
+// the fixed notes as they are. `effort` is about how many pairs of notes may be compared for one
+// addition. Returns the notes for which that wasn't enough to decide. Even those are known not to
+// fit unless another note changes arms.
 pub fn add_omitted(
   mechanics: Mechanics,
   requests: [Request],
   edit arms: Assignment,
-  part: Part,
   effort: Int,
 ) -> List<Size> {
   options = List.filled_by(requests.size, note => match arms[note] {
     none => ArmSet(0)
-    some(_) if requests[note].part == part => mechanics.arms_over(requests[note].target.position)
+    some(_) if not requests[note].is_fixed => mechanics.arms_over(requests[note].target.position)
     some(arm) => only(arm)
   })
 
   var search = Search { mechanics, requests, arms, options }, undecided = List<Size>()
   for note, request in requests {
-    if request.part != part or arms[note] is not none { continue }
+    if request.is_fixed or arms[note] is not none { continue }
     if not search.add_as_is(note) and search.add_by_moving(note, effort) is :undecided {
       undecided.push(note)
     }

@@ -3,7 +3,6 @@ import ./beam { Request }
 import ./mechanics { Strike }
 import ./rail { Rail, max_arms }
 import ./rules
-import ./score { Part }
 
 // A note's arm, or -1 if it has none.
 pub spec fn arm_at(arms: [u8?], note: Int) -> Int {
@@ -96,23 +95,21 @@ pub spec fn is_in_order(requests: [Request]) -> Bool {
   }
 }
 
-// No note is dropped, and only those of one part are added or change arms.
-pub spec fn grows(requests: [Request], part: Part, arms: [u8?], next: [u8?]) -> Bool {
+// No note is dropped, and no fixed one is added or changes arms.
+pub spec fn grows(requests: [Request], arms: [u8?], next: [u8?]) -> Bool {
   every note, request in requests {
-    if request.part == part {
-      arm_at(arms, note) < 0 or arm_at(next, note) >= 0
-    } else {
+    if request.is_fixed {
       arm_at(next, note) == arm_at(arms, note)
+    } else {
+      arm_at(arms, note) < 0 or arm_at(next, note) >= 0
     }
   }
 }
 
-// Another plan has this note along with those that are played, by handing one part's notes to other
-// arms.
+// Another plan has this note along with those that are played, and the fixed ones keep their arms.
 pub spec fn has_room(
   rail: Rail,
   requests: [Request],
-  part: Part,
   arms: [u8?],
   note: Int,
   other_plan: [u8?],
@@ -122,53 +119,34 @@ pub spec fn has_room(
     and every other, request in requests {
       if arm_at(arms, other) >= 0 {
         arm_at(other_plan, other) >= 0
-          and (request.part == part or arm_at(other_plan, other) == arm_at(arms, other))
+          and (not request.is_fixed or arm_at(other_plan, other) == arm_at(arms, other))
       }
     }
 }
 
-pub spec fn has_no_room(
-  rail: Rail,
-  requests: [Request],
-  part: Part,
-  arms: [u8?],
-  note: Int,
-) -> Bool {
+pub spec fn has_no_room(rail: Rail, requests: [Request], arms: [u8?], note: Int) -> Bool {
   opaque
 
-  every other_plan: List<u8?> { not has_room(rail, requests, part, arms, note, other_plan) }
+  every other_plan: List<u8?> { not has_room(rail, requests, arms, note, other_plan) }
 }
 
-pub proof fn no_room_lasts(
-  rail: Rail,
-  requests: [Request],
-  part: Part,
-  arms: [u8?],
-  next: [u8?],
-  note: Int,
-) {
-  require grows(requests, part, arms, next), has_no_room(rail, requests, part, arms, note)
-  claim has_no_room(rail, requests, part, next, note)
+pub proof fn no_room_lasts(rail: Rail, requests: [Request], arms: [u8?], next: [u8?], note: Int) {
+  require grows(requests, arms, next), has_no_room(rail, requests, arms, note)
+  claim has_no_room(rail, requests, next, note)
 }
 
-pub proof fn no_room_is_blocked(
-  rail: Rail,
-  requests: [Request],
-  part: Part,
-  arms: [u8?],
-  note: Int,
-) {
+pub proof fn no_room_is_blocked(rail: Rail, requests: [Request], arms: [u8?], note: Int) {
   require is_plan(rail, requests, arms),
     0 <= note < requests.size <= 1 << 48,
     arm_at(arms, note) < 0
-  require has_no_room(rail, requests, part, arms, note)
+  require has_no_room(rail, requests, arms, note)
   claim is_blocked(rail, requests, arms, note)
 
   prove every arm in 0..max_arms {
     if can_reach(rail, requests, note, arm) { has_clash(rail, requests, arms, note, arm) }
   } by {
     tried = arms.with_item_at(note, some(u8(arm)))
-    prove not has_room(rail, requests, part, arms, note, tried)
+    prove not has_room(rail, requests, arms, note, tried)
   }
 }
 

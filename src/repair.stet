@@ -14,7 +14,7 @@ import ./mechanics { ArmSet, each_arm, is_only, only }
 import ./plans { arm_at, is_plan }
 import ./rail { Rail, max_arms }
 import ./rules
-import ./score { Part, ticks_per_second }
+import ./score { ticks_per_second }
 import ./timeline { Timeline }
 
 type Verdict = added | impossible | undecided
@@ -44,16 +44,15 @@ type Search {
   highest: Size = 0,
   ruled_out: List<(Size, ArmSet)> = [],
 
-  part: ProofOnly<Part>,
   plan: ProofOnly<List<u8?>>,             // The same as `arms`.
   states: ProofOnly<List<List<ArmSet>>>,  // The options before each change, and then now.
 }
-  claim Piece.of(@timeline, @part).is_plan(@plan) and @arms.size >= @plan.size
+  claim Piece.of(@timeline).is_plan(@plan) and @arms.size >= @plan.size
   claim every note in 0..@plan.size { is_only(@arms[note], arm_at(@plan, note)) }
   claim is_log(@changes, @states, @options)
-  claim Piece.of(@timeline, @part).is_start(@plan, -1, @states[0])
+  claim Piece.of(@timeline).is_start(@plan, -1, @states[0])
 
-spec fn Search.piece(self) -> Piece { Piece.of(@timeline, @part) }
+spec fn Search.piece(self) -> Piece { Piece.of(@timeline) }
 
 // The changes so far have all been followed up.
 spec fn Search.has_seen(self, count: Int) -> Bool {
@@ -88,17 +87,15 @@ spec fn is_affordable(timeline: Timeline, notes: Int, effort: Int) -> Bool {
   effort * (notes * arms * arms) <= pairs_per_tick * ticks
 }
 
-// Adds each omitted note of one part that can be played along with all the notes that already are.
-// Notes of the other part keep their arms. `effort` is about how many pairs of notes may be
-// compared for one addition, and each gets less if there are too many to afford that. Returns the
-// notes for which it wasn't enough to decide. Even those are known not to fit unless another note
-// changes arms.
+// Adds each omitted note that can be played along with all the notes that already are, but leaves
+// the fixed notes as they are. `effort` is about how many pairs of notes may be compared for one
+// addition, and each gets less if there are too many to afford that. Returns the notes for which it
+// wasn't enough to decide. Even those are known not to fit unless another note changes arms.
 //
 // `calls` is how many calls like this one have to share what can be afforded.
 pub fn add_omitted(
   timeline: Timeline,
   edit arms: Assignment,
-  part: Part,
   effort: Int,
   split: Split = Split {},
   calls: Size = 1,
@@ -106,36 +103,35 @@ pub fn add_omitted(
   spec rail = timeline.mechanics.rail
   spec requests = timeline.requests
   proved require is_plan(rail, requests, arms), calls >= 1
-  claim is_plan(rail, requests, arms) and plans.grows(requests, part, old arms, arms)
+  claim is_plan(rail, requests, arms) and plans.grows(requests, old arms, arms)
   claim every note in result { note < requests.size }
   claim every note, request in requests {
-    if request.part == part and arms[note] is none {
+    if not request.is_fixed and arms[note] is none {
       plans.is_blocked(rail, requests, arms, note)
-        and (result.has(note) or plans.has_no_room(rail, requests, part, arms, note))
+        and (result.has(note) or plans.has_no_room(rail, requests, arms, note))
     }
   }
 
-  omitted = omitted_notes(timeline.requests, arms, part)
+  omitted = omitted_notes(timeline.requests, arms)
   share = share_of_effort(timeline, omitted.size * calls, effort)
-  undecided = add_each(timeline, edit arms, part, omitted, share, split)
+  undecided = add_each(timeline, edit arms, omitted, share, split)
 
   // Where most of them were quick to decide, much more can be afforded for the rest.
   larger_share = share_of_effort(timeline, undecided.size * calls, effort)
   if larger_share <= 2 * share { return undecided }
 
   spec plan = arms
-  still_undecided = add_each(timeline, edit arms, part, undecided, larger_share, split)
+  still_undecided = add_each(timeline, edit arms, undecided, larger_share, split)
 
   // The second round drops no note, so one that had no room after the first still has none.
   prove every note in omitted {
     if arms[note] is none and not undecided.has(note) {
-      plans.is_blocked(rail, requests, arms, note)
-        and plans.has_no_room(rail, requests, part, arms, note)
+      plans.is_blocked(rail, requests, arms, note) and plans.has_no_room(rail, requests, arms, note)
     }
   } by {
     if arms[note] is none and not undecided.has(note) {
-      plans.no_room_lasts(rail, requests, part, plan, arms, note)
-      plans.no_room_is_blocked(rail, requests, part, arms, note)
+      plans.no_room_lasts(rail, requests, plan, arms, note)
+      plans.no_room_is_blocked(rail, requests, arms, note)
     }
   }
 
@@ -147,16 +143,14 @@ pub fn add_omitted(
 pub fn not_ruled_out(
   timeline: Timeline,
   arms: [u8?],
-  part: Part,
   notes: [Size],
   effort: Int,
   calls: Size,
 ) -> List<Size> {
-  spec piece = Piece.of(timeline, part)
+  spec piece = Piece.of(timeline)
   proved require piece.is_plan(arms), every note in notes { piece.may_move(note) }
   claim every note in notes {
-    result.has(note)
-      or plans.has_no_room(timeline.mechanics.rail, timeline.requests, part, arms, note)
+    result.has(note) or plans.has_no_room(timeline.mechanics.rail, timeline.requests, arms, note)
   }
 
   if notes.is_empty() { return [] }
@@ -164,15 +158,14 @@ pub fn not_ruled_out(
   count = min(notes.size, most_stretches)
   stretches = parallel.filled_by(count, index => {
     stretch = notes[cut(notes.size, count, index)..cut(notes.size, count, index + 1)]
-    not_ruled_out_in_turn(timeline, arms, part, stretch, share)
+    not_ruled_out_in_turn(timeline, arms, stretch, share)
   })
 
   var open = List<Size>()
   for index, stretch in stretches {
     invariant every at in 0..cut(notes.size, count, index) {
       at < notes.size
-        and (open.has(notes[at])
-          or plans.has_no_room(piece.rail, piece.requests, part, arms, notes[at]))
+        and (open.has(notes[at]) or plans.has_no_room(piece.rail, piece.requests, arms, notes[at]))
     }
 
     open.extend(stretch)
@@ -184,17 +177,16 @@ pub fn not_ruled_out(
 fn not_ruled_out_in_turn(
   timeline: Timeline,
   arms: [u8?],
-  part: Part,
   notes: [Size],
   effort: Int,
 ) -> List<Size> {
-  spec piece = Piece.of(timeline, part)
+  spec piece = Piece.of(timeline)
   proved require piece.is_plan(arms), every note in notes { piece.may_move(note) }
   claim every note in notes {
-    result.has(note) or plans.has_no_room(piece.rail, piece.requests, part, arms, note)
+    result.has(note) or plans.has_no_room(piece.rail, piece.requests, arms, note)
   }
 
-  var search = Search(timeline, arms, part), open = List<Size>()
+  var search = Search(timeline, arms), open = List<Size>()
   for note in notes {
     attempt = search.attempt(note, effort)
     if attempt.verdict is :impossible {
@@ -218,41 +210,40 @@ fn share_of_effort(timeline: Timeline, notes: Size, most: Int) -> Int {
   min(most, pairs_per_tick * ticks / (notes * arms * arms))
 }
 
-fn omitted_notes(requests: [Request], arms: [u8?], part: Part) -> List<Size> {
+fn omitted_notes(requests: [Request], arms: [u8?]) -> List<Size> {
   proved require arms.size == requests.size
-  claim every note in result { note < requests.size and requests[note].part == part }
+  claim every note in result { note < requests.size and not requests[note].is_fixed }
   claim every note, request in requests {
-    if request.part == part and arms[note] is none { result.has(note) }
+    if not request.is_fixed and arms[note] is none { result.has(note) }
   }
 
   var omitted = List<Size>()
   for note, request in requests {
-    if request.part == part and arms[note] is none { omitted.push(note) }
+    if not request.is_fixed and arms[note] is none { omitted.push(note) }
   }
 
   omitted
 }
 
-// Does what `add_omitted` does, for just some of the part's omitted notes.
+// Does what `add_omitted` does, for just some of the omitted notes.
 fn add_each(
   timeline: Timeline,
   edit arms: Assignment,
-  part: Part,
   omitted: [Size],
   effort: Int,
   split: Split,
 ) -> List<Size> {
   spec rail = timeline.mechanics.rail
   spec requests = timeline.requests
-  spec piece = Piece.of(timeline, part)
+  spec piece = Piece.of(timeline)
   proved require is_plan(rail, requests, arms), every note in omitted { piece.may_move(note) }
   proved require is_affordable(timeline, omitted.size, effort)
-  claim is_plan(rail, requests, arms) and plans.grows(requests, part, old arms, arms)
+  claim is_plan(rail, requests, arms) and plans.grows(requests, old arms, arms)
   claim every note in result { piece.may_move(note) }
   claim every note in omitted {
     if arms[note] is none {
       plans.is_blocked(rail, requests, arms, note)
-        and (result.has(note) or plans.has_no_room(rail, requests, part, arms, note))
+        and (result.has(note) or plans.has_no_room(rail, requests, arms, note))
     }
   }
 
@@ -260,10 +251,10 @@ fn add_each(
   count = (omitted.size / split.stretch).clamp(1, most_stretches)
   journals = parallel.filled_by(count, index => {
     notes = omitted[cut(omitted.size, count, index)..cut(omitted.size, count, index + 1)]
-    try_apart(timeline, arms, part, notes, effort, split.margin)
+    try_apart(timeline, arms, notes, effort, split.margin)
   })
 
-  var search = Search(timeline, arms, part), undecided = List<Size>(), moved_end = 0
+  var search = Search(timeline, arms), undecided = List<Size>(), moved_end = 0
   for index, journal in journals {
     invariant search.changes.is_empty()
       and identical(search.piece(), piece)
@@ -300,13 +291,13 @@ fn add_each(
   prove every note in omitted {
     if arms[note] is none {
       plans.is_blocked(rail, requests, arms, note)
-        and (undecided.has(note) or plans.has_no_room(rail, requests, part, arms, note))
+        and (undecided.has(note) or plans.has_no_room(rail, requests, arms, note))
     }
   } by {
     prove piece.is_answered(plan, listed, note)
     if not listed.has(note) {
-      plans.no_room_lasts(rail, requests, part, plan, arms, note)
-      plans.no_room_is_blocked(rail, requests, part, arms, note)
+      plans.no_room_lasts(rail, requests, plan, arms, note)
+      plans.no_room_is_blocked(rail, requests, arms, note)
     }
   }
 
@@ -316,16 +307,9 @@ fn add_each(
 // Returns where a stretch begins, among some omitted notes.
 fn cut(notes: Size, count: Size, index: Int) -> Int { notes * index / count }
 
-// Tries to add some notes of one part, in a copy of the plan that reaches a little way past them.
-fn try_apart(
-  timeline: Timeline,
-  arms: [u8?],
-  part: Part,
-  notes: [Size],
-  effort: Int,
-  margin: Size,
-) -> Journal {
-  spec piece = Piece.of(timeline, part)
+// Tries to add some notes, in a copy of the plan that reaches a little way past them.
+fn try_apart(timeline: Timeline, arms: [u8?], notes: [Size], effort: Int, margin: Size) -> Journal {
+  spec piece = Piece.of(timeline)
   proved require piece.is_plan(arms), margin > 0
   proved require every note in notes { piece.may_move(note) }
   claim piece.is_journal(arms, result) and is_about(result, notes)
@@ -334,7 +318,7 @@ fn try_apart(
   (first, end) = (max(lowest - margin, 0), min(highest + margin, arms.size))
   excerpt = Timeline(timeline.mechanics, timeline.requests[first..end])
   proof excerpt_of_plan(piece, arms, first, end)
-  var search = Search(excerpt, arms[first..end], part), attempts = List<Attempt>()
+  var search = Search(excerpt, arms[first..end]), attempts = List<Attempt>()
   spec var steps: List<List<u8?>> = [search.plan]
   for at, note in notes {
     invariant attempts.size == at and piece.excerpt(first, end).is_course(attempts, steps)
@@ -354,25 +338,18 @@ spec fn is_about(journal: Journal, notes: [Size]) -> Bool {
     and every at, note in notes { note == journal.first + journal.attempts[at].note }
 }
 
-fn Search.new(timeline: Timeline, plan: [u8?], part: Part) -> Search {
+fn Search.new(timeline: Timeline, plan: [u8?]) -> Search {
   proved require is_plan(timeline.mechanics.rail, timeline.requests, plan)
-  claim identical(result.timeline, timeline) and result.part == part and result.plan == plan
+  claim identical(result.timeline, timeline) and result.plan == plan
   claim result.changes.is_empty()
 
   arms = timeline.arm_sets(note => plan[note].map(arm => only(arm)) else 0)
   options = timeline.arm_sets(note => {
-    may_move = plan[note] is not none and timeline.requests[note].part == part
+    may_move = plan[note] is not none and not timeline.requests[note].is_fixed
     if may_move { timeline.arms_over(note) } else { arms[note] }
   })
 
-  Search {
-    timeline,
-    arms,
-    options,
-    part: proof_only(part),
-    plan: proof_only(plan),
-    states: proof_only([options]),
-  }
+  Search { timeline, arms, options, plan: proof_only(plan), states: proof_only([options]) }
 }
 
 // Has the effect of making a journal's attempts one after another. No note from `moved_end` on has
@@ -806,7 +783,7 @@ fn Search.follow_up(edit self, next: Size, new_note: ProofOnly<Size>) -> Bool {
       }
     } by {
       loss_spares_way(
-        @timeline, @part, @plan, new_note, @lowest, @highest, @options, changed, other, lost, way,
+        @timeline, @plan, new_note, @lowest, @highest, @options, changed, other, lost, way,
       )
     }
 

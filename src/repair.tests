@@ -5,6 +5,7 @@ import ./mechanics { Mechanics, Strike, Target }
 import ./model
 import ./plain_repair
 import ./samples
+import ./score { Part }
 
 // Tries every way to give the rest of the targets to arms.
 pub fn has_plan(mechanics: Mechanics, targets: [Target], chosen: List<Strike>) -> Bool {
@@ -23,6 +24,10 @@ fn as_melody(targets: [Target]) -> List<Request> {
   targets.map(target => Request { target, part: :melody })
 }
 
+fn with_fixed(requests: [Request], part: Part) -> List<Request> {
+  requests.map(request => Request { ..request, is_fixed: request.part == part })
+}
+
 test "a note stays omitted only if no choice of arms has room for it" (seed: u32) {
   var rng = random.new(seed)
   rail = model.tiny_rail(edit rng)
@@ -30,7 +35,7 @@ test "a note stays omitted only if no choice of arms has room for it" (seed: u32
   requests = as_melody(model.targets(edit rng, rail, 12, 16))
   before = beam.search(mechanics, requests, 1)
   var arms = copy before
-  expect add_omitted(Timeline(mechanics, requests), edit arms, :melody, 1_000_000).is_empty()
+  expect add_omitted(Timeline(mechanics, requests), edit arms, 1_000_000).is_empty()
 
   played = model.strikes(requests, arms)
   expect model.can_play(rail, played)
@@ -41,17 +46,17 @@ test "a note stays omitted only if no choice of arms has room for it" (seed: u32
   }
 }
 
-test "however little effort is allowed, the plan holds and the other part stays put" (seed: u32) {
+test "however little effort is allowed, the plan holds and the fixed notes stay put" (seed: u32) {
   var rng = random.new(seed)
   rail = model.tiny_rail(edit rng)
-  requests = model.requests(edit rng, rail, 20, 24)
+  requests = with_fixed(model.requests(edit rng, rail, 20, 24), :melody)
   before = beam.search(Mechanics(rail), requests, 1)
   var arms = copy before
-  _ = add_omitted(Timeline(Mechanics(rail), requests), edit arms, :accompaniment, rng.below(60))
+  _ = add_omitted(Timeline(Mechanics(rail), requests), edit arms, rng.below(60))
 
   expect model.can_play(rail, model.strikes(requests, arms))
   for note, request in requests {
-    if request.part is :melody { expect arms[note] == before[note] }
+    if request.is_fixed { expect arms[note] == before[note] }
   }
 }
 
@@ -62,9 +67,8 @@ test "a note changes hands to make room for one that only its arm can reach" {
   requests = as_melody([Target { tick: 0, position: 500_000 }, Target { tick: 9, position: 0 }])
 
   var arms: Assignment = [some(0), none]
-  expect add_omitted(Timeline(mechanics, requests), edit arms, :melody, 0) == [1]
-    and arms == [some(0), none]
-  expect add_omitted(Timeline(mechanics, requests), edit arms, :melody, 99) == []
+  expect add_omitted(Timeline(mechanics, requests), edit arms, 0) == [1] and arms == [some(0), none]
+  expect add_omitted(Timeline(mechanics, requests), edit arms, 99) == []
     and arms == [some(1), some(0)]
 }
 
@@ -76,11 +80,12 @@ fn expect_plain_repairs(edit rng: random.Rng, mechanics: Mechanics, requests: [R
   }
 
   var plain_arms = copy arms
-  for part in Part.all {
+  for fixed in [Part.accompaniment, Part.melody] {
+    asked = with_fixed(requests, fixed)
     effort = rng.below(samples.pick(edit rng, [50, 3000]))
     split = Split { stretch: 1 + rng.below(4), margin: 2 + rng.below(7) }
-    expect add_omitted(Timeline(mechanics, requests), edit arms, part, effort, split)
-      == plain_repair.add_omitted(mechanics, requests, edit plain_arms, part, effort)
+    expect add_omitted(Timeline(mechanics, asked), edit arms, effort, split)
+      == plain_repair.add_omitted(mechanics, asked, edit plain_arms, effort)
     expect arms == plain_arms
   }
 }
@@ -92,7 +97,9 @@ test "the repairs are those of the plain search, on any rail" (seed: u32) {
   expect_plain_repairs(edit rng, Mechanics(rail), requests)
 }
 
-test "and on tiny rails, where strikes often only just fit" (seed: u32) {
+test "the repairs are those of the plain search on tiny rails, where strikes only just fit" (
+  seed: u32,
+) {
   var rng = random.new(seed)
   rail = model.tiny_rail(edit rng)
   requests = model.requests(edit rng, rail, 90, 30 + rng.below(100))

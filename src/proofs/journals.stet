@@ -7,9 +7,7 @@ spec fn Piece.excerpt(self, first: Int, end: Int) -> Piece {
   Piece { ..self, requests: @requests[first..end] }
 }
 
-spec fn Piece.grows(self, plan: [u8?], next: [u8?]) -> Bool {
-  plans.grows(@requests, @part, plan, next)
-}
+spec fn Piece.grows(self, plan: [u8?], next: [u8?]) -> Bool { plans.grows(@requests, plan, next) }
 
 // Each attempt is right for the plan that the ones before it made.
 spec fn Piece.is_course(self, attempts: [Attempt], steps: [List<u8?>]) -> Bool {
@@ -53,7 +51,7 @@ spec fn is_shifted(noted: Attempt, first: Int, attempt: Attempt) -> Bool {
 spec fn Piece.is_answered(self, plan: [u8?], undecided: [Size], note: Int) -> Bool {
   arm_at(plan, note) >= 0
     or (any listed in undecided { listed == note })
-    or plans.has_no_room(@rail, @requests, @part, plan, note)
+    or plans.has_no_room(@rail, @requests, plan, note)
 }
 
 proof fn excerpt_of_plan(piece: Piece, plan: [u8?], first: Int, end: Int) {
@@ -167,7 +165,7 @@ proof fn attempt_answers(piece: Piece, plan: [u8?], attempt: Attempt, next: [u8?
   claim piece.grows(plan, next)
   claim if attempt.verdict is :added { arm_at(next, attempt.note) >= 0 }
   claim if attempt.verdict is :impossible {
-    plans.has_no_room(piece.rail, piece.requests, piece.part, next, attempt.note)
+    plans.has_no_room(piece.rail, piece.requests, next, attempt.note)
   }
 }
 

@@ -33,7 +33,7 @@ proof fn arranged_has_no_room(
   require stand_for(rail, planned, requests, found.arms), are_apart(planned)
   require every note, slot in planned {
     slot.is_pinned()
-      or (requests[note].part is :melody and not (slot.is_struck() and found.is_pinned[note]))
+      or (not requests[note].is_fixed and not (slot.is_struck() and found.is_pinned[note]))
   }
 
   claim is_plan(rail, planned)

@@ -1,20 +1,19 @@
 // Why an attempt's moves make a plan, and why a note that it calls impossible is so.
 part of repair
 
-// The notes of one rail or of an excerpt, and the part whose notes may change arms.
-spec data Piece { rail: Rail, horizon: Int, requests: List<Request>, part: Part }
+// The notes of one rail or of an excerpt.
+spec data Piece { rail: Rail, horizon: Int, requests: List<Request> }
 
-spec fn Piece.of(timeline: Timeline, part: Part) -> Piece {
+spec fn Piece.of(timeline: Timeline) -> Piece {
   Piece {
     rail: timeline.mechanics.rail,
     horizon: timeline.mechanics.horizon,
     requests: timeline.requests,
-    part,
   }
 }
 
 spec fn Piece.size(self) -> Int { @requests.size }
-spec fn Piece.may_move(self, note: Int) -> Bool { @requests.get(note)?.part == @part }
+spec fn Piece.may_move(self, note: Int) -> Bool { @requests.get(note)?.is_fixed == false }
 
 spec fn Piece.can_reach(self, note: Int, arm: Int) -> Bool {
   plans.can_reach(@rail, @requests, note, arm)
@@ -253,7 +252,6 @@ proof fn narrowing_keeps_support(
 // What one note's options rule out for another is never the arm that a way gives it.
 proof fn loss_spares_way(
   timeline: Timeline,
-  part: Part,
   plan: [u8?],
   new_note: Int,
   lowest: Int,
@@ -264,7 +262,7 @@ proof fn loss_spares_way(
   lost: ArmSet,
   way: [u8?],
 ) {
-  spec piece = Piece.of(timeline, part)
+  spec piece = Piece.of(timeline)
 
   require piece.is_narrowed(plan, new_note, options),
     piece.is_near(changed, other),

@@ -78,8 +78,8 @@ pub proof fn no_room_agrees(
   require stand_for(rail, slots, requests, arms),
     are_apart(slots),
     0 <= note < slots.size <= 1 << 48
-  require every at, slot in slots { requests[at].part is :melody or slot.is_pinned() }
-  require plans.has_no_room(rail, requests, :melody, arms, note)
+  require every at, slot in slots { not requests[at].is_fixed or slot.is_pinned() }
+  require plans.has_no_room(rail, requests, arms, note)
   claim has_no_room(rail, slots, slots[note].hit)
 
   prove every way: List<Slot> {
