@@ -1,8 +1,7 @@
-// Plans one rail's melody, and then its accompaniment, which never costs a melody note.
+// Plans one rail's notes with both searches, from nothing or around a plan that has to be kept.
 import ./beam { Assignment, Request, Width }
 import ./mechanics { Mechanics, Strike }
 import ./plans { arm_at, clash, has_no_room, is_blocked, is_plan }
-import ./rail { Rail, max_arms }
 import ./repair
 import ./rules
 import ./timeline { Timeline }
@@ -13,7 +12,8 @@ pub data Effort { melody: Int = 1_000_000, accompaniment: Int = 5000, turn: Int 
 
 // `undecided` has the omitted notes that the search couldn't show to be impossible. They're only
 // known not to fit among these arms, so the notes around them are pinned, and have to keep theirs.
-// Otherwise one could end up with an arm free, or with nothing but the accompaniment in its way.
+// Otherwise one could end up with an arm free, or with nothing but notes of a later rank in its
+// way.
 pub data Arrangement { arms: Assignment, undecided: List<Size>, is_pinned: List<Bool> }
 
 // Each note that's omitted and isn't fixed is blocked. Either no choice of arms has room for it, or
@@ -35,8 +35,8 @@ pub spec fn is_arranged(mechanics: Mechanics, requests: [Request], found: Arrang
     }
 }
 
-// Plans notes that are all melody. The requests have to be in order of time.
-pub fn arrange_alone(
+// Plans from nothing. The requests have to be in order of time.
+pub fn plan_afresh(
   mechanics: Mechanics,
   requests: [Request],
   width: Width,
@@ -90,147 +90,131 @@ fn pin_around(notes: Timeline, undecided: [Size]) -> List<Bool> {
   is_pinned
 }
 
-// Fits the accompaniment around the melody's plan.
-pub fn accompany(
+// Fits the notes that aren't fixed around a plan of fixed ones, its base. The beam may still hand
+// those to other arms, unless they're pinned.
+pub fn fit_around(
   mechanics: Mechanics,
   requests: [Request],
-  melody: [u8?],
+  base: [u8?],
   is_pinned: [Bool],
   width: Width,
   effort: Int,
 ) -> Assignment {
   spec rail = mechanics.rail
-  proved require is_melody_plan(rail, requests, melody), is_pinned.size == requests.size
-  proved require every request in requests { request.is_fixed == (request.part is :melody) }
-  claim is_plan(rail, requests, result) and keeps_melody(requests, melody, is_pinned, result)
+  proved require is_plan(rail, requests, base), is_pinned.size == requests.size
+  proved require every note, request in requests { request.is_fixed or base[note] is none }
+  claim is_plan(rail, requests, result) and keeps_base(base, is_pinned, result)
 
-  // An accompanying note is only omitted if some note is in each arm's way.
+  // No fixed note is added, and any other is only omitted if some note is in each arm's way.
   claim every note, request in requests {
-    if request.part is :accompaniment and result[note] is none {
-      is_blocked(rail, requests, result, note)
+    if request.is_fixed {
+      result[note] is none or base[note] is not none
+    } else {
+      result[note] is not none or is_blocked(rail, requests, result, note)
     }
   }
 
-  every_note = List.filled(requests.size, true)
-  var arms = search_around(mechanics, requests, melody, is_pinned, every_note, width)
+  if requests.all(request => request.is_fixed) { return copy base }
+
+  notes =
+    indexes_where(requests.size, note => base[note] is not none or not requests[note].is_fixed)
+  var arms = search_around(mechanics, requests, notes, base, is_pinned, width)
   _ = repair.add_omitted(Timeline(mechanics, requests), edit arms, effort)
   arms
 }
 
-// Does the beam's part of `accompany`, which may leave an arm free for a note that it omits. The
-// beam is only shown some of the notes, but the whole melody is kept.
+// Has the beam search some of the notes, and keeps all of a base plan whether or not they're among
+// those. It may leave an arm free for a note that it omits.
 pub fn search_around(
   mechanics: Mechanics,
   requests: [Request],
-  melody: [u8?],
+  notes: [Size],
+  base: [u8?],
   is_pinned: [Bool],
-  is_shown: [Bool],
   width: Width,
 ) -> Assignment {
   spec rail = mechanics.rail
-  proved require is_melody_plan(rail, requests, melody), is_pinned.size == requests.size
-  claim is_plan(rail, requests, result) and keeps_melody(requests, melody, is_pinned, result)
+  proved require is_plan(rail, requests, base), is_pinned.size == requests.size
+  proved require is_ascending(notes)
+  claim is_plan(rail, requests, result) and keeps_base(base, is_pinned, result)
+  claim every note, arm in result { arm is none or base[note] is not none or notes.has(note) }
 
-  if requests.all(request => request.part is :melody) { return copy melody }
-
-  // Searching both parts together lets the melody take the arms that the accompaniment can spare.
-  // The melody notes that were omitted stay out of it.
-  both = indexes_where(
-    requests.size,
-    note => is_shown[note] and (requests[note].part is :accompaniment or melody[note] is not none),
-  )
-  var arms = search_among(mechanics, requests, both, width)
-  played = indexes_where(requests.size, note => melody[note] is not none)
+  // Searching old and new notes together lets the old take the arms that the new can spare.
+  var arms = search_among(mechanics, requests, notes, base, width)
+  played = indexes_where(requests.size, note => base[note] is not none)
   is_kept = played.all(note => {
-    if is_pinned[note] { arms[note] == melody[note] } else { arms[note] is not none }
+    if is_pinned[note] { arms[note] == base[note] } else { arms[note] is not none }
   })
 
   if is_kept { return arms }
 
-  // Repairs leave the melody on arms that are far from home, and going back to those would drop the
-  // accompaniment all around. So the beam first gives it the best arms that it can.
-  notes = Timeline(mechanics, requests)
-  shown = indexes_where(requests.size, note => is_shown[note] and melody[note] is not none)
-  var tidied = search_among(mechanics, requests, shown, width)
-  restore_melody(notes, melody, is_pinned, edit tidied)
-  prove every note, request in requests { request.part is :melody or tidied[note] is none }
-  restore_melody(notes, tidied, is_pinned, edit arms)
+  // Repairs leave the base's notes on arms that are far from home, and going back to those would
+  // drop the new notes all around. So the beam first gives them the best arms that it can.
+  timeline = Timeline(mechanics, requests)
+  old_notes = notes.filter(note => base[note] is not none)
+  var tidied = search_among(mechanics, requests, old_notes, base, width)
+  restore_base(timeline, base, is_pinned, edit tidied)
+  restore_base(timeline, tidied, is_pinned, edit arms)
   arms
 }
 
-// The melody's own plan has only melody notes.
-pub spec fn is_melody_plan(rail: Rail, requests: [Request], melody: [u8?]) -> Bool {
-  is_plan(rail, requests, melody)
-    and every note, request in requests { request.part is :melody or melody[note] is none }
-}
-
-// The same melody notes are played, and those that are pinned have the same arms.
-pub spec fn keeps_melody(
-  requests: [Request],
-  melody: [u8?],
-  is_pinned: [Bool],
-  arms: [u8?],
-) -> Bool {
-  every note, request in requests {
-    if request.part is :melody {
-      (arm_at(arms, note) < 0) == (arm_at(melody, note) < 0)
-        and (is_pinned.get(note) != true or arm_at(arms, note) == arm_at(melody, note))
+// Each note that the base plays is still played, and by the same arm if it's pinned.
+pub spec fn keeps_base(base: [u8?], is_pinned: [Bool], arms: [u8?]) -> Bool {
+  every note in 0..base.size {
+    if arm_at(base, note) >= 0 {
+      arm_at(arms, note) >= 0
+        and (is_pinned.get(note) != true or arm_at(arms, note) == arm_at(base, note))
     }
   }
 }
 
-// Has the beam search for just some of the notes.
+// Has the beam search for just some of the notes, of which those that the base plays come first.
 fn search_among(
   mechanics: Mechanics,
   requests: [Request],
   notes: [Size],
+  base: [u8?],
   width: Width,
 ) -> Assignment {
   proved require is_ascending(notes)
   claim is_plan(mechanics.rail, requests, result)
   claim every note, arm in result { arm is none or notes.has(note) }
 
-  wanted = notes.map(note => requests[note])
+  wanted = notes.map(note => {
+    Request { ..requests[note], priority: if base[note] is none { :low } else { :high } }
+  })
+
   found = beam.search(mechanics, wanted, width)
   spread(found, notes, requests.size)
 }
 
-// The beam can lose a melody note, when it's full of plans that have no room for it.
-// That note gets back the arm that it had in the melody's own plan. So does any melody note that's
-// pinned or is then in its way, and any accompanying note in the way is dropped.
-fn restore_melody(notes: Timeline, melody: [u8?], is_pinned: [Bool], edit arms: Assignment) {
+// The beam can lose one of the base's notes, when it's full of plans that have no room for it. That
+// note gets back the arm that it had. So does any other of them that's pinned or is then in its
+// way, and any new note in the way is dropped.
+fn restore_base(notes: Timeline, base: [u8?], is_pinned: [Bool], edit arms: Assignment) {
   spec rail = notes.mechanics.rail
-  proved require is_melody_plan(rail, notes.requests, melody), is_plan(rail, notes.requests, arms)
+  proved require is_plan(rail, notes.requests, base), is_plan(rail, notes.requests, arms)
   proved require is_pinned.size == arms.size
-  proved require every note, request in notes.requests {
-    request.part is :accompaniment or arms[note] is none or melody[note] is not none
-  }
-
-  claim is_plan(rail, notes.requests, arms)
-    and keeps_melody(notes.requests, melody, is_pinned, arms)
+  claim is_plan(rail, notes.requests, arms) and keeps_base(base, is_pinned, arms)
   claim every note, arm in arms {
-    arm is none or (old arms)[note] is not none or melody[note] is not none
+    arm is none or (old arms)[note] is not none or base[note] is not none
   }
 
   var waiting = indexes_where(arms.size, note => arms[note] is none or is_pinned[note])
   loop {
     invariant is_plan(rail, notes.requests, arms)
-    invariant every note, request in notes.requests {
-      request.part is :accompaniment or arms[note] is none or melody[note] is not none
-    }
-
     invariant every note, arm in arms {
-      arm is none or (old arms)[note] is not none or melody[note] is not none
+      arm is none or (old arms)[note] is not none or base[note] is not none
     }
 
-    invariant every note, arm in melody {
+    invariant every note, arm in base {
       arm is none
         or waiting.has(note)
         or (arms[note] is not none and (arms[note] == arm or not is_pinned[note]))
     }
 
     note = waiting.pop() else break
-    arm = melody[note] else continue
+    arm = base[note] else continue
     if arms[note] != arm { give_arm(notes, note, arm, edit arms, edit waiting) }
   }
 }

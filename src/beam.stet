@@ -12,12 +12,15 @@ import ./plans { is_plan }
 import ./rail { Rail }
 import ./reach { Reach, is_kept_in_mind }
 import ./rules
-import ./score { Part }
 import ./trail { Route, Trail, route_in }
 
+// The beam would rather omit any number of notes of low priority than one of high.
+pub type Priority = high | low
+
+// All that the searches are told about a note. They know nothing of parts or marks.
 pub data Request {
   target: Target,
-  part: Part,
+  priority: Priority = :high,
   is_fixed: Bool = false,  // The repair search neither adds it nor hands it to another arm.
 }
 
@@ -38,8 +41,8 @@ pub data Split {
 // Enough to keep several cores busy. Each one holds on to three beams.
 const most_stretches = 16
 
-// The requests have to be in order of time. If the beam never fills, no plan omits fewer melody
-// notes than the result, or as few of those and fewer accompanying ones.
+// The requests have to be in order of time. If the beam never fills, no plan omits fewer notes of
+// high priority than the result, or as few of those and fewer of low.
 pub fn search(
   mechanics: Mechanics,
   requests: [Request],
@@ -206,11 +209,11 @@ fn Job.search_leg<n>(
       beam.rows,
     ) and connects(rail, @requests, index + starts.size, end, from, trails, via)
 
-    Request { target, part, .. } = @requests[index]
+    Request { target, priority, .. } = @requests[index]
     ticks_back = if index > 0 { target.tick - @requests[index - 1].target.tick } else { 0 }
     spec (shorter, fewer, parents) = (history, starts, beam.rows)
     starts.push(history.size)
-    brancher.advance(edit beam, target, part, ticks_back, edit history)
+    brancher.advance(edit beam, target, priority, ticks_back, edit history)
     proof history_goes_on(
       rail,
       @requests,

@@ -5,15 +5,15 @@ import ./model
 import ./plain_beam
 import ./samples
 
-// Returns how many melody notes are omitted, and how many accompanying ones.
+// Returns how many notes of high priority are omitted, and how many of low.
 fn losses(requests: [Request], arms: [u8?]) -> (Int, Int) {
-  var melody = 0, accompaniment = 0
+  var high = 0, low = 0
   for index, arm in arms {
     if arm is not none { continue }
-    if requests[index].part is :melody { melody += 1 } else { accompaniment += 1 }
+    if requests[index].priority is :high { high += 1 } else { low += 1 }
   }
 
-  (melody, accompaniment)
+  (high, low)
 }
 
 // Tries every assignment that begins with `arms`. It uses the rule for pairs, and the search
@@ -55,7 +55,7 @@ test "with time to spare, each note goes to the arm whose home is nearest" {
   text = "rail r length 1000\narm a width 50 speed 900 delay 9\narm b width 50 speed 900 delay 9"
   mechanics = Mechanics(machine.parse(text).rails[0])
   requests = [(0, 400), (5000, 600), (10_000, 300)].map(((tick, mm)) => {
-    Request { target: Target(tick, mm * 1000), part: :melody }
+    Request { target: Target(tick, mm * 1000) }
   })
 
   expect search(mechanics, requests, 8) == [some(0), some(1), some(0)]
@@ -86,7 +86,7 @@ test "a wide beam over slow arms, whose margins take many values, agrees with th
   for edit arm in rail.arms { arm.speed /= 7 }
   requests = List.filled_by(60, note => {
     position = samples.pick(edit rng, rail.bars).position
-    Request { target: Target(61 * note, position), part: :accompaniment }
+    Request { target: Target(61 * note, position), priority: :low }
   })
 
   expect search(Mechanics(rail), requests, 700) == plain_beam.search(Mechanics(rail), requests, 700)

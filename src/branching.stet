@@ -12,19 +12,20 @@ part proofs/branching
 
 import masks
 import cpu/simd512
+import ./beam { Priority }
 import ./covering { Covered, Index, PlanSet, group_size }
 import ./mechanics { ArmSet, Mechanics, Strike, Target, each_arm, only }
 import ./rail { Position, Rail, microns_per_mm }
 import ./reach { Reach }
 import ./row { Rewinder }
 import ./rules
-import ./score { Part, Tick }
+import ./score { Tick }
 
 // A strike costs its distance from the arm's home in millimeters, so that among plans that omit as
 // much, the one that leaves each arm its own part of the rail wins.
-table omission_cost(part: Part) -> Int {
-  :melody        => 1 << 40
-  :accompaniment => 1 << 24
+table omission_cost(priority: Priority) -> Int {
+  :high => 1 << 40
+  :low  => 1 << 24
 }
 
 // The partial plans, cheapest first. Costs are counted from the cheapest.
@@ -81,7 +82,7 @@ const no_key = Int.max_value()
 
 // No branch makes up for this much, so a key needn't show a larger gap between two parents. That
 // keeps the keys of the widest beam within a word.
-const widest_gap = 2 * omission_cost(:melody)
+const widest_gap = 2 * omission_cost(:high)
 
 data Candidate { key: Int, choice: Choice }
 
@@ -136,7 +137,7 @@ pub fn Brancher.advance<n>(
   edit self,
   edit beam: Beam<n>,
   target: Target,
-  part: Part,
+  priority: Priority,
   ticks_back: Tick,
   edit history: List<Choice>,
 ) {
@@ -159,7 +160,7 @@ pub fn Brancher.advance<n>(
 
   spec rail = @mechanics.rail
   spec parents = beam.rows
-  over_bar = @set_branches(target, part, ticks_back)
+  over_bar = @set_branches(target, priority, ticks_back)
   @find_able(beam.rows, over_bar)
 
   // Plans grow alike as their strikes recede, so they're compared after rewinding.
@@ -207,7 +208,7 @@ pub fn Brancher.advance<n>(
 simd fn Brancher.set_branches<n>(
   edit self,
   target: Target,
-  part: Part,
+  priority: Priority,
   ticks_back: Tick,
 ) -> [Reach; n] {
   claim every arm in 0..n {
@@ -220,7 +221,7 @@ simd fn Brancher.set_branches<n>(
   simd512.enable()
   position = Position(target.position)
   @in_range = @mechanics.arms_over(position)
-  @costs[n] = omission_cost(part)
+  @costs[n] = omission_cost(priority)
   var over_bar = [reach.anywhere; n]
   for arm in 0..n {
     invariant every done in 0..arm {

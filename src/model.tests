@@ -30,7 +30,7 @@ pub fn targets(edit rng: random.Rng, rail: Rail, count: Size, ticks: Int) -> Lis
 
 pub fn requests(edit rng: random.Rng, rail: Rail, count: Size, ticks: Int) -> List<Request> {
   targets(edit rng, rail, count, ticks).map(target => {
-    Request { target, part: if rng.chance(0.5) { :melody } else { :accompaniment } }
+    Request { target, priority: if rng.chance(0.5) { :high } else { :low } }
   })
 }
 

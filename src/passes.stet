@@ -127,7 +127,7 @@ pub fn notes_on(rail: Rail, slots: [Slot]) -> List<Size> {
 
 pub spec fn are_requests_for(rail: Rail, slots: [Slot], requests: [Request]) -> Bool {
   requests.size == slots.size and every note, slot in slots {
-    requests[note] == Request { target: terms.target_on(rail, slot.hit), part: slot.hit.part }
+    requests[note] == Request { target: terms.target_on(rail, slot.hit) }
   }
 }
 
@@ -137,13 +137,15 @@ pub fn requests_for(rail: Rail, slots: [Slot]) -> List<Request> {
   positions = rail.positions_by_pitch()
   slots.map(slot => {
     position = positions[slot.hit.pitch] else panic("a note lost its bar")
-    Request { target: Target(slot.hit.tick, position), part: slot.hit.part }
+    Request { target: Target(slot.hit.tick, position) }
   })
 }
 
 fn run_on(rail: Rail, slots: [Slot], pass: Pass) -> List<Slot> {
   proved require are_given(rail, slots), every slot in slots { pass.can_begin_with(slot) }
   claim is_result(rail, pass, slots, result)
+
+  if slots.all(slot => slot.is_struck()) { return copy slots }
 
   match pass {
     :melody(width, effort) => plan_melody(rail, slots, width, effort)
@@ -158,7 +160,7 @@ fn plan_melody(rail: Rail, slots: [Slot], width: Width, effort: Int) -> List<Slo
   claim is_result(rail, pass, slots, result)
 
   (mechanics, requests) = (Mechanics(rail), requests_for(rail, slots))
-  found = arrange.arrange_alone(mechanics, requests, width, effort)
+  found = arrange.plan_afresh(mechanics, requests, width, effort)
   (struck, undecided) = (with_arms(slots, found.arms, found.is_pinned), Set.of(found.undecided))
   planned =
     List.filled_by(slots.size, note => Slot { ..struck[note], is_undecided: undecided.has(note) })
@@ -179,15 +181,14 @@ fn accompany(rail: Rail, slots: [Slot], width: Width, effort: Int) -> List<Slot>
   proved require are_given(rail, slots), every slot in slots { pass.can_begin_with(slot) }
   claim is_result(rail, pass, slots, result)
 
-  // A marked note that's struck has to be kept, so the searches are told that it's melody.
+  // Only the waiting accompaniment is added. A melody note that's waiting has had its turns.
   var requests = requests_for(rail, slots)
   for note, edit request in requests {
-    if slots[note].is_struck() { request.part = :melody }
-    request.is_fixed = request.part is :melody
+    request.is_fixed = slots[note].is_struck() or slots[note].hit.part is :melody
   }
 
-  (melody, is_pinned) = (slots.map(slot => slot.arm()), slots.map(slot => slot.is_pinned()))
-  arms = arrange.accompany(Mechanics(rail), requests, melody, is_pinned, width, effort)
+  (struck, is_pinned) = (slots.map(slot => slot.arm()), slots.map(slot => slot.is_pinned()))
+  arms = arrange.fit_around(Mechanics(rail), requests, struck, is_pinned, width, effort)
   planned = with_arms(slots, arms, is_pinned)
   proof terms.plans_agree(rail, planned, requests, arms)
   prove every note, slot in planned {
@@ -286,34 +287,35 @@ fn with_doubts(
   })
 }
 
-// The notes that are struck have to be kept, so the beam is told that only those are melody.
 fn search_with_waiting(
   mechanics: Mechanics,
-  targets: [Request],
+  requests: [Request],
   slots: [Slot],
   width: Width,
 ) -> Assignment {
   spec rail = mechanics.rail
-  proved require are_given(rail, slots), are_requests_for(rail, slots, targets)
-  claim plans.is_plan(rail, targets, result) and every note, slot in slots {
+  proved require are_given(rail, slots), are_requests_for(rail, slots, requests)
+  claim plans.is_plan(rail, requests, result) and every note, slot in slots {
     (not slot.is_struck() or result[note] is not none)
       and (not slot.is_pinned() or result[note] == slot.arm())
   }
 
-  requests = List.filled_by(slots.size, note => Request {
-    ..targets[note],
-    part: if slots[note].is_struck() { :melody } else { :accompaniment },
-  })
+  (struck, is_pinned) = (slots.map(slot => slot.arm()), slots.map(slot => slot.is_pinned()))
+  arrange.search_around(mechanics, requests, outside_pins(slots), struck, is_pinned, width)
+}
 
-  // Whatever it found among pinned notes would be undone, and those stretches are its slowest.
-  var is_shown = List<Bool>(), is_among_pins = false
-  for slot in slots {
+// Returns the notes that aren't pinned, or waiting just after one that is. Whatever the beam found
+// among pinned notes would be undone, and those stretches are its slowest.
+fn outside_pins(slots: [Slot]) -> List<Size> {
+  claim arrange.is_ascending(result)
+
+  var notes = List<Size>(), is_among_pins = false
+  for note, slot in slots {
     if slot.is_struck() { is_among_pins = slot.is_pinned() }
-    is_shown.push(not is_among_pins)
+    if not is_among_pins { notes.push(note) }
   }
 
-  (struck, is_pinned) = (slots.map(slot => slot.arm()), slots.map(slot => slot.is_pinned()))
-  arrange.search_around(mechanics, requests, struck, is_pinned, is_shown, width)
+  notes
 }
 
 // A note that was pinned stays so.

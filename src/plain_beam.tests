@@ -1,15 +1,14 @@
 // The beam search, written plainly. The real one has to give just the same answers.
-import ./beam { Assignment, Request, Width }
+import ./beam { Assignment, Priority, Request, Width }
 import ./mechanics { Mechanics, Strike }
 import ./rail { microns_per_mm }
 import ./reach { Reach }
-import ./score { Part }
 
 // A strike costs its distance from the arm's home in millimeters, so that among plans that omit as
 // much, the one that leaves each arm its own part of the rail wins.
-table omission_cost(part: Part) -> Int {
-  :melody        => 1 << 40
-  :accompaniment => 1 << 24
+table omission_cost(priority: Priority) -> Int {
+  :high => 1 << 40
+  :low  => 1 << 24
 }
 
 // How a partial plan follows from one in the beam before.
@@ -19,8 +18,8 @@ data Candidate { cost: Int, choice: Choice }
 // The partial plans, cheapest first. Each has a run of `arms`, with a word for each arm.
 type Beam { arms: List<Reach>, costs: List<Int> }
 
-// The requests have to be in order of time. If the beam never fills, no plan omits fewer melody
-// notes than the result, or as few of those and fewer accompanying ones.
+// The requests have to be in order of time. If the beam never fills, no plan omits fewer notes of
+// high priority than the result, or as few of those and fewer of low.
 pub fn search(mechanics: Mechanics, requests: [Request], width: Width) -> Assignment {
   count = mechanics.arm_count()
   var beam = Beam { arms: List.filled(count, reach.anywhere), costs: [0] }
@@ -86,7 +85,7 @@ fn Beam.list_candidates(self, mechanics: Mechanics, request: Request, edit out: 
 
   for plan, cost in @costs {
     choice = Choice { parent: u16(plan), arm: none }
-    out.push(Candidate { cost: cost + omission_cost(request.part), choice })
+    out.push(Candidate { cost: cost + omission_cost(request.priority), choice })
   }
 
   out.sort_by(candidate => candidate.cost)

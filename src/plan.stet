@@ -362,15 +362,10 @@ data Miss { arm: Size, other: Size, shortfall: Int }
 type Played { notes: Timeline, arms: [u8?], arm_sets: List<ArmSet>, ranks: [Rank] }
   claim is_plan(@notes.mechanics.rail, @notes.requests, @arms) and @arm_sets.size >= @arms.size
   claim every note in 0..@arms.size { mechanics.is_only(@arm_sets[note], arm_at(@arms, note)) }
-  claim are_ranks_of(@notes.requests, @ranks)
-
-spec fn are_ranks_of(requests: [Request], ranks: [Rank]) -> Bool {
-  ranks.size == requests.size
-    and every note, request in requests { (ranks[note] is :melody) == (request.part is :melody) }
-}
+  claim @ranks.size == @arms.size
 
 fn Played.new(mechanics: Mechanics, requests: [Request], arms: [u8?], ranks: [Rank]) -> Played {
-  proved require is_plan(mechanics.rail, requests, arms), are_ranks_of(requests, ranks)
+  proved require is_plan(mechanics.rail, requests, arms), ranks.size == arms.size
   claim identical(result.notes.mechanics, mechanics)
     and result.notes.requests == requests
     and result.arms == arms
@@ -408,15 +403,15 @@ fn Played.outcome(self, note: Size, rail: u32, pitches: [SmallPitch]) -> Outcome
       and every arm in 0..max_arms { not can_reach(@notes.mechanics.rail, requests, note, arm) }
     :blocked(on, obstacle) => on == rail
       and @arms[note] is none
-      and (requests[note].part is :accompaniment or obstacle.note.part is :melody)
+      and (@ranks[note] is not :melody or obstacle.note.part is :melody)
   }
 
   if @arms[note] is some(arm) { return :struck(rail, arm, pitches[note]) }
   miss = @nearest_miss(note) else return :out_of_range(rail)
-  other = @notes.requests[miss.other]
+  tick = @notes.requests[miss.other].target.tick
   obstacle = Obstacle {
     arm: u8(miss.arm),
-    note: Hit { tick: other.target.tick, pitch: pitches[miss.other], part: other.part },
+    note: Hit { tick, pitch: pitches[miss.other], part: @ranks[miss.other].part() },
     shortfall: u32(miss.shortfall),
   }
 
@@ -491,8 +486,8 @@ spec fn Played.is_miss(self, note: Int, miss: Miss) -> Bool {
 
 fn Played.worst_clash(self, note: Size, arm: Size, clashing: [(Size, ArmSet)]) -> Miss? {
   proved require note < @arms.size, arm < max_arms
-  claim if result is some(miss) and @notes.requests[note].part is :melody {
-    @notes.requests[miss.other].part is :melody and @arms[miss.other] is not none
+  claim if result is some(miss) and @ranks[note] is :melody {
+    @ranks[miss.other] is :melody and @arms[miss.other] is not none
   }
 
   claim if result is some(miss) {

@@ -6,8 +6,8 @@ test "a plan is refused if only the accompaniment is in a melody note's way" {
   sim.allow_panics(1)
   mechanics = Mechanics(machine.parse("rail r length 9\narm a width 1 speed 1 delay 5").rails[0])
   requests = [
-    Request { target: Target { tick: 0, position: 0 }, part: :melody },
-    Request { target: Target { tick: 1, position: 0 }, part: :accompaniment },
+    Request { target: Target { tick: 0, position: 0 } },
+    Request { target: Target { tick: 1, position: 0 } },
   ]
 
   ranks = [Rank.melody, each(Rank.marked, Rank.unmarked)]

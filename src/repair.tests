@@ -1,11 +1,10 @@
 import random
-import ./beam { Request }
+import ./beam { Priority, Request }
 import ./machine
 import ./mechanics { Mechanics, Strike, Target }
 import ./model
 import ./plain_repair
 import ./samples
-import ./score { Part }
 
 // Tries every way to give the rest of the targets to arms.
 pub fn has_plan(mechanics: Mechanics, targets: [Target], chosen: List<Strike>) -> Bool {
@@ -20,19 +19,17 @@ pub fn has_plan(mechanics: Mechanics, targets: [Target], chosen: List<Strike>) -
   false
 }
 
-fn as_melody(targets: [Target]) -> List<Request> {
-  targets.map(target => Request { target, part: :melody })
-}
+fn requests_for(targets: [Target]) -> List<Request> { targets.map(target => Request { target }) }
 
-fn with_fixed(requests: [Request], part: Part) -> List<Request> {
-  requests.map(request => Request { ..request, is_fixed: request.part == part })
+fn with_fixed(requests: [Request], priority: Priority) -> List<Request> {
+  requests.map(request => Request { ..request, is_fixed: request.priority == priority })
 }
 
 test "a note stays omitted only if no choice of arms has room for it" (seed: u32) {
   var rng = random.new(seed)
   rail = model.tiny_rail(edit rng)
   mechanics = Mechanics(rail)
-  requests = as_melody(model.targets(edit rng, rail, 12, 16))
+  requests = requests_for(model.targets(edit rng, rail, 12, 16))
   before = beam.search(mechanics, requests, 1)
   var arms = copy before
   expect add_omitted(Timeline(mechanics, requests), edit arms, 1_000_000).is_empty()
@@ -49,7 +46,7 @@ test "a note stays omitted only if no choice of arms has room for it" (seed: u32
 test "however little effort is allowed, the plan holds and the fixed notes stay put" (seed: u32) {
   var rng = random.new(seed)
   rail = model.tiny_rail(edit rng)
-  requests = with_fixed(model.requests(edit rng, rail, 20, 24), :melody)
+  requests = with_fixed(model.requests(edit rng, rail, 20, 24), :high)
   before = beam.search(Mechanics(rail), requests, 1)
   var arms = copy before
   _ = add_omitted(Timeline(Mechanics(rail), requests), edit arms, rng.below(60))
@@ -64,7 +61,7 @@ test "a note changes hands to make room for one that only its arm can reach" {
   text =
     "rail r length 1000\narm a width 10 speed 1000 delay 50\narm b width 10 speed 1000 delay 50"
   mechanics = Mechanics(machine.parse(text).rails[0])
-  requests = as_melody([Target { tick: 0, position: 500_000 }, Target { tick: 9, position: 0 }])
+  requests = requests_for([Target { tick: 0, position: 500_000 }, Target { tick: 9, position: 0 }])
 
   var arms: Assignment = [some(0), none]
   expect add_omitted(Timeline(mechanics, requests), edit arms, 0) == [1] and arms == [some(0), none]
@@ -80,7 +77,7 @@ fn expect_plain_repairs(edit rng: random.Rng, mechanics: Mechanics, requests: [R
   }
 
   var plain_arms = copy arms
-  for fixed in [Part.accompaniment, Part.melody] {
+  for fixed in [Priority.low, Priority.high] {
     asked = with_fixed(requests, fixed)
     effort = rng.below(samples.pick(edit rng, [50, 3000]))
     split = Split { stretch: 1 + rng.below(4), margin: 2 + rng.below(7) }

@@ -36,7 +36,7 @@ pub fn requests(edit rng: random.Rng, rail: Rail, count: Size) -> List<Request> 
   var all = List<Request>(), tick = 0
   for _ in 0..count {
     target = Target(tick, pick(edit rng, rail.bars).position)
-    all.push(Request { target, part: if rng.chance(0.4) { :melody } else { :accompaniment } })
+    all.push(Request { target, priority: if rng.chance(0.4) { :high } else { :low } })
     tick += rng.below(if rng.chance(0.02) { 9000 } else { pick(edit rng, [1, 30, 200]) })
   }
 
