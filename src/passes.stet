@@ -3,7 +3,7 @@ part proofs/passes
 
 import parallel
 import ./arrange { Arrangement }
-import ./beam { Assignment, Request, Width }
+import ./beam { Request, Width }
 import ./machine { Machine }
 import ./mechanics { Mechanics, Target }
 import ./octaves
@@ -148,13 +148,16 @@ fn run_on(rail: Rail, slots: [Slot], pass: Pass) -> List<Slot> {
   if slots.all(slot => slot.is_struck()) { return copy slots }
 
   match pass {
-    :melody(width, effort) => plan_melody(rail, slots, width, effort)
+    :melody(width, effort) => begin_melody(rail, slots, width, effort)
     :accompaniment(width, effort) => accompany(rail, slots, width, effort)
-    :turn(rank, width, effort) => add_waiting(rail, slots, rank, width, effort)
+    :turn(:melody, width, effort) =>
+      add_and_decide(rail, search_with_waiting(rail, slots, width), effort)
+    :turn(:marked, _, effort) => add_and_decide(rail, slots, effort)
+    :turn(:unmarked, _, effort) => add_waiting(rail, slots, effort).slots
   }
 }
 
-fn plan_melody(rail: Rail, slots: [Slot], width: Width, effort: Int) -> List<Slot> {
+fn begin_melody(rail: Rail, slots: [Slot], width: Width, effort: Int) -> List<Slot> {
   spec pass = Pass.melody(width, effort)
   proved require are_given(rail, slots), every slot in slots { pass.can_begin_with(slot) }
   claim is_result(rail, pass, slots, result)
@@ -202,106 +205,107 @@ fn accompany(rail: Rail, slots: [Slot], width: Width, effort: Int) -> List<Slot>
   planned
 }
 
-fn add_waiting(rail: Rail, slots: [Slot], rank: Rank, width: Width, effort: Int) -> List<Slot> {
+// The slots that `add_waiting` leaves, and the waiting notes among them that aren't yet known to
+// have no room whichever arms play the rest.
+data Addition { slots: List<Slot>, undecided: List<Size> }
+
+// Adds the waiting notes that fit, one by one. Any note that isn't pinned may change arms for them.
+fn add_waiting(rail: Rail, slots: [Slot], effort: Int) -> Addition {
   proved require are_given(rail, slots)
-  claim is_result(rail, :turn(rank, width, effort), slots, result)
-
-  targets = requests_for(rail, slots)
-  requests = List.filled_by(slots.size, note => Request {
-    ..targets[note],
-    is_fixed: slots[note].is_pinned(),
-  })
-
-  // Adding notes one by one crowds the arms together, which leaves no room for the next note or for
-  // the accompaniment. So moved melody is given to the beam first, as it would be if written there.
-  mechanics = Mechanics(rail)
-  arms = if rank is :melody {
-    search_with_waiting(mechanics, targets, slots, width)
-  } else {
-    slots.map(slot => slot.arm())
+  claim adds_to(rail, slots, result.slots) and is_full(rail, result.slots)
+  claim every note in result.undecided { note < slots.size }
+  claim every note, slot in result.slots {
+    slot.is_struck()
+      or result.undecided.has(note)
+      or has_no_room(rail, unpinned(result.slots), slot.hit)
   }
 
+  var requests = requests_for(rail, slots)
+  for note, edit request in requests { request.is_fixed = slots[note].is_pinned() }
+
+  (mechanics, arms) = (Mechanics(rail), slots.map(slot => slot.arm()))
   found = arrange.add_and_pin(mechanics, requests, arms, effort, octaves.most_turns)
   planned = with_arms(slots, found.arms, found.is_pinned)
   proof arranged_has_no_room(mechanics, planned, requests, found)
-  if rank is :unmarked { return planned }
 
-  // A note that has no room beside pinned ones might have, if those changed arms.
-  doubtful = if slots.any(slot => slot.is_pinned()) {
-    arrange.indexes_where(slots.size, note => found.arms[note] is none)
-  } else {
-    copy found.undecided
-  }
-
+  undecided = left_undecided(requests, found)
   prove every note, slot in planned {
-    if not slot.is_struck() and not doubtful.has(note) {
+    if not slot.is_struck() and not undecided.has(note) {
       has_no_room(rail, unpinned(planned), slot.hit)
     }
   } by {
     terms.no_room_agrees(rail, unpinned(planned), requests, found.arms, note)
   }
 
-  judged = with_doubts(mechanics, targets, planned, doubtful, effort)
-  prove every slot in planned {
-    if not slot.is_struck() { has_no_room(rail, judged, slot.hit) }
-  } by {
-    terms.no_room_lasts(rail, planned, judged, slot.hit)
-  }
-
-  prove unpinned(judged) == unpinned(planned)
-  judged
+  Addition { slots: planned, undecided }
 }
 
-// Each of some waiting notes becomes undecided, unless it's shown to have no room whichever arms
-// play the notes that are struck.
-fn with_doubts(
-  mechanics: Mechanics,
-  requests: [Request],
-  slots: [Slot],
-  doubtful: [Size],
-  effort: Int,
-) -> List<Slot> {
-  spec rail = mechanics.rail
-  proved require are_given(rail, slots), are_requests_for(rail, slots, requests)
-  proved require every note in doubtful { note < slots.size }
+// A note that has no room beside fixed ones might have, if those changed arms. So a search that had
+// any has decided none of the notes that it omits.
+fn left_undecided(requests: [Request], found: Arrangement) -> List<Size> {
+  if requests.all(request => not request.is_fixed) { return copy found.undecided }
+  arrange.indexes_where(requests.size, note => found.arms[note] is none)
+}
+
+// Does what `add_waiting` does, and then finds out what to say of the notes that are left. Each
+// undecided one is tried once more with no note fixed, and is recorded unless that has no room.
+fn add_and_decide(rail: Rail, slots: [Slot], effort: Int) -> List<Slot> {
+  proved require are_given(rail, slots)
+  claim adds_to(rail, slots, result) and is_full(rail, result)
+  claim every slot in result {
+    slot.is_struck() or slot.is_undecided or has_no_room(rail, unpinned(result), slot.hit)
+  }
+
+  Addition { slots: planned, undecided } = add_waiting(rail, slots, effort)
+  decided = decide(rail, planned, undecided, effort)
+  prove every slot in planned {
+    if not slot.is_struck() { has_no_room(rail, decided, slot.hit) }
+  } by {
+    terms.no_room_lasts(rail, planned, decided, slot.hit)
+  }
+
+  prove unpinned(decided) == unpinned(planned)
+  decided
+}
+
+fn decide(rail: Rail, slots: [Slot], undecided: [Size], effort: Int) -> List<Slot> {
+  proved require are_given(rail, slots), every note in undecided { note < slots.size }
   claim result.size == slots.size and every note, slot in slots {
     result[note] == slot or result[note] == Slot { ..slot, is_undecided: true }
   }
 
-  claim every note in doubtful {
+  claim every note in undecided {
     result[note].is_undecided or has_no_room(rail, unpinned(slots), slots[note].hit)
   }
 
+  (mechanics, requests) = (Mechanics(rail), requests_for(rail, slots))
   (timeline, arms) = (Timeline(mechanics, requests), slots.map(slot => slot.arm()))
-  notes = doubtful.filter(note => not slots[note].is_undecided)
+  notes = undecided.filter(note => not slots[note].is_undecided)
   proof terms.plans_agree(rail, slots, requests, arms)
-  open = Set.of(repair.not_ruled_out(timeline, arms, notes, effort, octaves.most_turns))
+  still_undecided = Set.of(repair.not_ruled_out(timeline, arms, notes, effort, octaves.most_turns))
   prove every note in notes {
-    if not open.has(note) { has_no_room(rail, unpinned(slots), slots[note].hit) }
+    if not still_undecided.has(note) { has_no_room(rail, unpinned(slots), slots[note].hit) }
   } by {
     terms.no_room_agrees(rail, unpinned(slots), requests, arms, note)
   }
 
   List.filled_by(slots.size, note => {
-    Slot { ..slots[note], is_undecided: slots[note].is_undecided or open.has(note) }
+    Slot { ..slots[note], is_undecided: slots[note].is_undecided or still_undecided.has(note) }
   })
 }
 
-fn search_with_waiting(
-  mechanics: Mechanics,
-  requests: [Request],
-  slots: [Slot],
-  width: Width,
-) -> Assignment {
-  spec rail = mechanics.rail
-  proved require are_given(rail, slots), are_requests_for(rail, slots, requests)
-  claim plans.is_plan(rail, requests, result) and every note, slot in slots {
-    (not slot.is_struck() or result[note] is not none)
-      and (not slot.is_pinned() or result[note] == slot.arm())
-  }
+// Adding notes one by one crowds the arms together, which leaves no room for the next note or for
+// the accompaniment. So moved melody is given to the beam first, as it would be if written there.
+fn search_with_waiting(rail: Rail, slots: [Slot], width: Width) -> List<Slot> {
+  proved require are_given(rail, slots)
+  claim adds_to(rail, slots, result)
 
+  (mechanics, requests) = (Mechanics(rail), requests_for(rail, slots))
   (struck, is_pinned) = (slots.map(slot => slot.arm()), slots.map(slot => slot.is_pinned()))
-  arrange.search_around(mechanics, requests, outside_pins(slots), struck, is_pinned, width)
+  arms = arrange.search_around(mechanics, requests, outside_pins(slots), struck, is_pinned, width)
+  planned = with_arms(slots, arms, is_pinned)
+  proof terms.plans_agree(rail, planned, requests, arms)
+  planned
 }
 
 // Returns the notes that aren't pinned, or waiting just after one that is. Whatever the beam found

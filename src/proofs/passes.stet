@@ -8,6 +8,21 @@ spec fn are_given(rail: Rail, slots: [Slot]) -> Bool {
     and every slot in slots { is_under(rail, slot.hit) and slot.status is not :set_aside }
 }
 
+// The rail can be given these slots next. No note has been dropped or has changed its pitch, and a
+// pinned or undecided one still is.
+spec fn adds_to(rail: Rail, slots: [Slot], later: [Slot]) -> Bool {
+  are_given(rail, later) and later.size == slots.size and every note, slot in slots {
+    later[note].hit == slot.hit
+      and (not slot.is_struck() or slot.is_kept_as(later[note]))
+      and (not slot.is_undecided or later[note].is_undecided)
+  }
+}
+
+// No waiting note has room while the pinned ones keep their arms.
+spec fn is_full(rail: Rail, slots: [Slot]) -> Bool {
+  every slot in slots { slot.is_struck() or has_no_room(rail, slots, slot.hit) }
+}
+
 spec fn is_result(rail: Rail, pass: Pass, slots: [Slot], planned: [Slot]) -> Bool {
   planned.size == slots.size
     and (every note, slot in slots { pass.may_change(slot, planned[note]) })
@@ -36,8 +51,7 @@ proof fn arranged_has_no_room(
       or (not requests[note].is_fixed and not (slot.is_struck() and found.is_pinned[note]))
   }
 
-  claim is_plan(rail, planned)
-  claim every slot in planned { slot.is_struck() or has_no_room(rail, planned, slot.hit) }
+  claim is_plan(rail, planned) and is_full(rail, planned)
 
   prove every note, slot in planned {
     if not slot.is_struck() { has_no_room(rail, planned, slot.hit) }
