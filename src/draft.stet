@@ -57,7 +57,7 @@ pub spec fn has_reason(marimba: Machine, slots: [Slot], at: Int) -> Bool {
     if is_under(rail, slot.hit) {
       terms.is_blocked(rail, others, slot.hit)
         and (slot.hit.part is :accompaniment
-          or slot.is_undecided
+          or slot.was_undecided
           or has_no_room(rail, others, slot.hit))
     }
   }
@@ -178,7 +178,7 @@ pub fn make(
   claim plays_same_melody(notes, result, plan_melody(marimba, alone, width, leeway.melody, effort))
   claim honors_marks(marimba, notes, unpinned(result))
   claim every at, slot in result {
-    slot.is_undecided or is_rightly_refused(marimba, leeway, notes, unpinned(result), at)
+    slot.was_undecided or is_rightly_refused(marimba, leeway, notes, unpinned(result), at)
   }
 
   claim plays_same_marks(

@@ -364,7 +364,7 @@ test "where the search gave up on an octave, the accompaniment can't change what
     == [:moved, :as_written, :omitted]
 }
 
-fn says_search_gave_up(marimba: Machine, entry: Entry) -> Bool {
+fn is_called_undecided(marimba: Machine, entry: Entry) -> Bool {
   var reason = ""
   Wording.plain(marimba).add_reason(edit reason, entry)
   reason.ends_with(" (other choices of arms weren't all tried)")
@@ -399,13 +399,13 @@ test "a melody or marked note that fits is struck, or its line says that the sea
     rivals = entries.filter(
       other => other.note.part is :melody or (note.is_marked and is_kept_mark(other))
     )
-    if says_search_gave_up(marimba, entry) {
-      // There's no doubt about a bar that's missing, taken or out of range.
+    if is_called_undecided(marimba, entry) {
+      // A bar that's missing, taken or out of range leaves nothing to decide.
       expect refused.any(wanted => could_add(marimba, rivals, note.tick, wanted, is_in_range))
     } else {
       expect not refused.any(wanted => could_add(marimba, rivals, note.tick, wanted, has_room))
     }
   }
 
-  expect not plan.make(marimba, notes, 1, leeway).any(entry => says_search_gave_up(marimba, entry))
+  expect not plan.make(marimba, notes, 1, leeway).any(entry => is_called_undecided(marimba, entry))
 }

@@ -29,7 +29,7 @@ pub spec fn Pass.may_change(self, slot: Slot, next: Slot) -> Bool {
   next.hit == slot.hit
     and (next.status is :set_aside) == (slot.status is :set_aside)
     and (not slot.is_struck() or slot.is_kept_as(next))
-    and (self is :melody(_, _) or not slot.is_undecided or next.is_undecided)
+    and (self is :melody(_, _) or not slot.was_undecided or next.was_undecided)
     and if self is :accompaniment(_, _) and slot.hit.part is :melody {
       next.is_struck() == slot.is_struck()
     }
@@ -39,10 +39,10 @@ pub spec fn Pass.may_change(self, slot: Slot, next: Slot) -> Bool {
 pub spec fn Pass.has_excuse(self, rail: Rail, slots: [Slot], slot: Slot) -> Bool {
   match self {
     :melody(_, _) => has_no_room(rail, slots, slot.hit)
-      and (slot.is_undecided or has_no_room(rail, unpinned(slots), slot.hit))
+      and (slot.was_undecided or has_no_room(rail, unpinned(slots), slot.hit))
     :accompaniment(_, _) => slot.hit.part is :melody or terms.is_blocked(rail, slots, slot.hit)
     :turn(rank, _, _) => has_no_room(rail, slots, slot.hit)
-      and (rank is :unmarked or slot.is_undecided or has_no_room(rail, unpinned(slots), slot.hit))
+      and (rank is :unmarked or slot.was_undecided or has_no_room(rail, unpinned(slots), slot.hit))
   }
 }
 
@@ -166,10 +166,10 @@ fn begin_melody(rail: Rail, slots: [Slot], width: Width, effort: Int) -> List<Sl
   found = arrange.plan_afresh(mechanics, requests, width, effort)
   (struck, undecided) = (with_arms(slots, found.arms, found.is_pinned), Set.of(found.undecided))
   planned =
-    List.filled_by(slots.size, note => Slot { ..struck[note], is_undecided: undecided.has(note) })
+    List.filled_by(slots.size, note => Slot { ..struck[note], was_undecided: undecided.has(note) })
   proof arranged_has_no_room(mechanics, planned, requests, found)
   prove every note, slot in planned {
-    if not slot.is_struck() and not slot.is_undecided {
+    if not slot.is_struck() and not slot.was_undecided {
       has_no_room(rail, unpinned(planned), slot.hit)
     }
   } by {
@@ -247,13 +247,12 @@ fn left_undecided(requests: [Request], found: Arrangement) -> List<Size> {
   arrange.indexes_where(requests.size, note => found.arms[note] is none)
 }
 
-// Does what `add_waiting` does, and then finds out what to say of the notes that are left. Each
-// undecided one is tried once more with no note fixed, and is recorded unless that has no room.
+// Does what `add_waiting` does, and records which of the notes that are left might still fit.
 fn add_and_decide(rail: Rail, slots: [Slot], effort: Int) -> List<Slot> {
   proved require are_given(rail, slots)
   claim adds_to(rail, slots, result) and is_full(rail, result)
   claim every slot in result {
-    slot.is_struck() or slot.is_undecided or has_no_room(rail, unpinned(result), slot.hit)
+    slot.is_struck() or slot.was_undecided or has_no_room(rail, unpinned(result), slot.hit)
   }
 
   Addition { slots: planned, undecided } = add_waiting(rail, slots, effort)
@@ -268,29 +267,32 @@ fn add_and_decide(rail: Rail, slots: [Slot], effort: Int) -> List<Slot> {
   decided
 }
 
+// Tries each undecided note once more with no note fixed, and adds none. Its slot records that it
+// was undecided, unless it has no room even then.
 fn decide(rail: Rail, slots: [Slot], undecided: [Size], effort: Int) -> List<Slot> {
   proved require are_given(rail, slots), every note in undecided { note < slots.size }
   claim result.size == slots.size and every note, slot in slots {
-    result[note] == slot or result[note] == Slot { ..slot, is_undecided: true }
+    result[note] == slot or result[note] == Slot { ..slot, was_undecided: true }
   }
 
   claim every note in undecided {
-    result[note].is_undecided or has_no_room(rail, unpinned(slots), slots[note].hit)
+    result[note].was_undecided or has_no_room(rail, unpinned(slots), slots[note].hit)
   }
 
   (mechanics, requests) = (Mechanics(rail), requests_for(rail, slots))
   (timeline, arms) = (Timeline(mechanics, requests), slots.map(slot => slot.arm()))
-  notes = undecided.filter(note => not slots[note].is_undecided)
+  notes = undecided.filter(note => not slots[note].was_undecided)
   proof terms.plans_agree(rail, slots, requests, arms)
-  still_undecided = Set.of(repair.not_ruled_out(timeline, arms, notes, effort, octaves.most_turns))
+  impossible = Set.of(repair.find_impossible(timeline, arms, notes, effort, octaves.most_turns))
   prove every note in notes {
-    if not still_undecided.has(note) { has_no_room(rail, unpinned(slots), slots[note].hit) }
+    if impossible.has(note) { has_no_room(rail, unpinned(slots), slots[note].hit) }
   } by {
     terms.no_room_agrees(rail, unpinned(slots), requests, arms, note)
   }
 
+  left = Set.of(notes.filter(note => not impossible.has(note)))
   List.filled_by(slots.size, note => {
-    Slot { ..slots[note], is_undecided: slots[note].is_undecided or still_undecided.has(note) }
+    Slot { ..slots[note], was_undecided: slots[note].was_undecided or left.has(note) }
   })
 }
 

@@ -149,7 +149,7 @@ fn note_mark(marimba: Machine, panels: [Panel], entry: Entry) -> Html {
     middle = panels[rail].x(position_of(marimba.rails[rail], Note { ..note, pitch: struck }))
     half_side = radius + 0.5
     return """
-      <rect transform="translate({px(middle)} {px(y(note.tick))}) rotate(45)" x="-{half_side}" y="-{half_side}" width="{2.0 * half_side}" height="{2.0 * half_side}" fill="{color(arm)}" stroke="#000"><title>{describe(note)}: {place}{doubt(entry)}</title></rect>
+      <rect transform="translate({px(middle)} {px(y(note.tick))}) rotate(45)" x="-{half_side}" y="-{half_side}" width="{2.0 * half_side}" height="{2.0 * half_side}" fill="{color(arm)}" stroke="#000"><title>{describe(note)}: {place}{undecided_words(entry)}</title></rect>
       """
   }
 
@@ -171,7 +171,7 @@ fn note_mark(marimba: Machine, panels: [Panel], entry: Entry) -> Html {
   half = radius + 2.0  // A cross is larger than a dot, so that it's easy to find.
   side = 2.0 * half
   """
-    <path d="M{px(x - half)},{px(y(note.tick) - half)} l{side},{side} m0,-{side} l-{side},{side}" stroke="#d7191c" stroke-width="2"><title>{describe(note)}: {reason}{doubt(entry)}</title></path>
+    <path d="M{px(x - half)},{px(y(note.tick) - half)} l{side},{side} m0,-{side} l-{side},{side}" stroke="#d7191c" stroke-width="2"><title>{describe(note)}: {reason}{undecided_words(entry)}</title></path>
     """
 }
 
@@ -180,7 +180,7 @@ pub fn omitted_list(marimba: Machine, entries: [Entry]) -> Text {
   var list = ""
   for entry in entries {
     if why_omitted(marimba, entry) is some(reason) {
-      list.add("{describe(entry.note)}: {reason}{doubt(entry)}\n")
+      list.add("{describe(entry.note)}: {reason}{undecided_words(entry)}\n")
     }
   }
 
@@ -192,7 +192,7 @@ pub fn moved_list(marimba: Machine, entries: [Entry]) -> Text {
   var list = ""
   for entry in entries {
     if where_moved(marimba, entry) is some(place) {
-      list.add("{describe(entry.note)}: {place}{doubt(entry)}\n")
+      list.add("{describe(entry.note)}: {place}{undecided_words(entry)}\n")
     }
   }
 
@@ -218,7 +218,7 @@ fn why_omitted(marimba: Machine, entry: Entry) -> Text? {
   }
 }
 
-fn doubt(entry: Entry) -> Str {
+fn undecided_words(entry: Entry) -> Str {
   if entry.is_undecided { " (other choices of arms weren't all tried)" } else { "" }
 }
 

@@ -289,7 +289,7 @@ fn explain(marimba: Machine, notes: [Note], planned: [Slot]) -> List<Entry> {
   claim result.size == notes.size and every at, entry in result {
     identical(entry.note, notes[at])
       and tells(marimba, planned[at], entry.outcome)
-      and entry.is_undecided == (planned[at].is_undecided and falls_short(notes[at], planned[at]))
+      and entry.is_undecided == (planned[at].was_undecided and falls_short(notes[at], planned[at]))
   }
 
   ranks = List.filled_by(notes.size, at => notes[at].rank_at(planned[at].hit.pitch))
@@ -320,7 +320,7 @@ fn explain(marimba: Machine, notes: [Note], planned: [Slot]) -> List<Entry> {
     Entry {
       note,
       outcome: outcomes[at],
-      is_undecided: slot.is_undecided and falls_short(note, slot),
+      is_undecided: slot.was_undecided and falls_short(note, slot),
     }
   })
 }

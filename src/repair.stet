@@ -17,6 +17,7 @@ import ./rules
 import ./score { ticks_per_second }
 import ./timeline { Timeline }
 
+// A note is undecided if the search gives up on it, with its effort spent.
 type Verdict = added | impossible | undecided
 
 // A note's options before they were narrowed.
@@ -138,9 +139,9 @@ pub fn add_omitted(
   still_undecided
 }
 
-// Returns those of some omitted notes that the search can't show to have no room, and adds none.
-// The effort is shared out as it is for `add_omitted`.
-pub fn not_ruled_out(
+// Returns those of some omitted notes that the search can show to have no room, and adds none. The
+// effort is shared out as it is for `add_omitted`.
+pub fn find_impossible(
   timeline: Timeline,
   arms: [u8?],
   notes: [Size],
@@ -149,8 +150,8 @@ pub fn not_ruled_out(
 ) -> List<Size> {
   spec piece = Piece.of(timeline)
   proved require piece.is_plan(arms), every note in notes { piece.may_move(note) }
-  claim every note in notes {
-    result.has(note) or plans.has_no_room(timeline.mechanics.rail, timeline.requests, arms, note)
+  claim every note in result {
+    plans.has_no_room(timeline.mechanics.rail, timeline.requests, arms, note)
   }
 
   if notes.is_empty() { return [] }
@@ -158,23 +159,15 @@ pub fn not_ruled_out(
   count = min(notes.size, most_stretches)
   stretches = parallel.filled_by(count, index => {
     stretch = notes[cut(notes.size, count, index)..cut(notes.size, count, index + 1)]
-    not_ruled_out_in_turn(timeline, arms, stretch, share)
+    find_impossible_in_turn(timeline, arms, stretch, share)
   })
 
-  var open = List<Size>()
-  for index, stretch in stretches {
-    invariant every at in 0..cut(notes.size, count, index) {
-      at < notes.size
-        and (open.has(notes[at]) or plans.has_no_room(piece.rail, piece.requests, arms, notes[at]))
-    }
-
-    open.extend(stretch)
-  }
-
-  open
+  var impossible = List<Size>()
+  for stretch in stretches { impossible.extend(stretch) }
+  impossible
 }
 
-fn not_ruled_out_in_turn(
+fn find_impossible_in_turn(
   timeline: Timeline,
   arms: [u8?],
   notes: [Size],
@@ -182,21 +175,18 @@ fn not_ruled_out_in_turn(
 ) -> List<Size> {
   spec piece = Piece.of(timeline)
   proved require piece.is_plan(arms), every note in notes { piece.may_move(note) }
-  claim every note in notes {
-    result.has(note) or plans.has_no_room(piece.rail, piece.requests, arms, note)
-  }
+  claim every note in result { plans.has_no_room(piece.rail, piece.requests, arms, note) }
 
-  var search = Search(timeline, arms), open = List<Size>()
+  var search = Search(timeline, arms), impossible = List<Size>()
   for note in notes {
     attempt = search.attempt(note, effort)
     if attempt.verdict is :impossible {
       proof attempt_answers(piece, arms, Attempt { ..attempt, moves: [] }, arms)
-    } else {
-      open.push(note)
+      impossible.push(note)
     }
   }
 
-  open
+  impossible
 }
 
 // Returns the effort for each of so many notes, which is `most` if that can be afforded.

@@ -10,7 +10,7 @@ import ./score { Note, Part, ticks_per_second }
 data RailWords { too_short: Text, arms: List<Text> }
 
 // The words that may need escaping, which is done just once.
-pub type Wording { rails: List<RailWords>, gave_up: Text }
+pub type Wording { rails: List<RailWords>, undecided: Text }
 
 pub fn Wording.new(marimba: Machine, escape: fn(Str) -> Text) -> Wording {
   rails = marimba.rails.map(rail => RailWords {
@@ -18,7 +18,7 @@ pub fn Wording.new(marimba: Machine, escape: fn(Str) -> Text) -> Wording {
     arms: rail.arms.map(arm => escape("{rail.name}/{arm.name}")),
   })
 
-  Wording { rails, gave_up: escape(" (other choices of arms weren't all tried)") }
+  Wording { rails, undecided: escape(" (other choices of arms weren't all tried)") }
 }
 
 pub fn Wording.plain(marimba: Machine) -> Wording { Wording(marimba, words => words) }
@@ -63,7 +63,7 @@ pub fn Wording.add_reason(self, edit out: Text, entry: Entry) {
     :blocked(rail, obstacle) => add_obstacle(edit out, @rails[rail], obstacle)
   }
 
-  if entry.is_undecided and entry.fate() is not :as_written { out.add(@gave_up) }
+  if entry.is_undecided and entry.fate() is not :as_written { out.add(@undecided) }
 }
 
 pub fn describe(edit out: Text, note: Note) {

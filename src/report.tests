@@ -96,10 +96,10 @@ test "and so does a moved or omitted marked note's, if it gave up on the written
   (piece, line) = ("melody 9 1 E4\naccompaniment 0 1 C4", "0:00.000 accompaniment C4")
   blocked = "(line 3, beat 0): r/a needs 441 ms more between this and melody E4 at 0:00.009"
   moved = "(line 3, beat 0): moved to C5, on r/b"
-  gave_up = "(other choices of arms weren't all tried)"
-  expect lists_with_effort("{piece}!", Leeway {}, 0) == "{line}! {blocked} {gave_up}\n"
+  undecided = "(other choices of arms weren't all tried)"
+  expect lists_with_effort("{piece}!", Leeway {}, 0) == "{line}! {blocked} {undecided}\n"
   expect lists_with_effort("{piece}!", Leeway { accompaniment: 1 }, 0)
-    == "{line}! {moved} {gave_up}\n"
+    == "{line}! {moved} {undecided}\n"
 
   expect lists_with_effort(piece, Leeway {}, 0) == "{line} {blocked}\n"
   expect lists_with_effort("{piece}!", Leeway {}, 99) == ""

@@ -14,9 +14,10 @@ pub type Status =
   | set_aside                         // The searches aren't shown it.
   | struck(arm: u8, is_pinned: Bool)  // A pinned note has to keep its arm.
 
-// The hit has the pitch that's struck, or else the one that's being tried. A note is undecided if
+// The hit has the pitch that's struck, or else the one that's being tried. A note was undecided if
 // the search gave up on it as a melody note at any pitch, or as a marked note at its written one.
-pub data Slot { hit: Hit, status: Status = :waiting, is_undecided: Bool = false }
+// That stays on record, even once a later turn has struck it.
+pub data Slot { hit: Hit, status: Status = :waiting, was_undecided: Bool = false }
 
 pub fn Slot.is_struck(self) -> Bool { @status is :struck(_, _) }
 pub fn Slot.is_pinned(self) -> Bool { @status is :struck(_, true) }

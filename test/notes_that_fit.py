@@ -4,7 +4,7 @@ import re
 
 from rows import SIXTEEN, TWELVE, TWENTY, concert, play, read
 
-GAVE_UP = " (other choices of arms weren't all tried)"
+UNDECIDED = " (other choices of arms weren't all tried)"
 
 
 def play_too_high(machine, score):
@@ -28,8 +28,8 @@ assert len(marks) == 468
 for options in [], ["--move-accompaniment", "1"]:
     marked = play(SIXTEEN, concert(1, 6) + "".join(marks), *options)[2]
     lines = (read("omitted.txt") + read("moved.txt")).splitlines()
-    assert sum(line.endswith(GAVE_UP) for line in lines) == sum(marked[1:]) <= 11
-    assert all(line.endswith(GAVE_UP) == ("!" in line) for line in lines)
+    assert sum(line.endswith(UNDECIDED) for line in lines) == sum(marked[1:]) <= 11
+    assert all(line.endswith(UNDECIDED) == ("!" in line) for line in lines)
     assert read("motion.svg").count("all tried)</title>") == sum(marked[1:])
 
 # This many are struck if there's a marked note after the end.

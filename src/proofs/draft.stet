@@ -15,7 +15,7 @@ spec fn is_in_time(slots: [Slot]) -> Bool {
 spec fn grows(slots: [Slot], later: [Slot]) -> Bool {
   later.size == slots.size and every at, slot in slots {
     later[at].hit.part == slot.hit.part
-      and (not slot.is_undecided or later[at].is_undecided)
+      and (not slot.was_undecided or later[at].was_undecided)
       and (not slot.is_struck() or slot.is_kept_as(later[at]))
   }
 }
@@ -52,7 +52,7 @@ spec fn is_decided_at(
   tried: SmallPitch?,
 ) -> Bool {
   pitch = tried else return true
-  slot.is_struck() or slot.is_undecided or is_ruled_out(marimba, note, unpinned(others), pitch)
+  slot.is_struck() or slot.was_undecided or is_ruled_out(marimba, note, unpinned(others), pitch)
 }
 
 // That's so of a melody note at the pitch of each turn that it has had.
@@ -364,7 +364,7 @@ proof fn turns_finish(marimba: Machine, notes: [Note], leeway: Leeway, slots: [S
   prove slots[at].is_struck() or is_ruled_out(marimba, note, rivals(slots, at), note.pitch)
   if note.part is :melody and not slots[at].is_struck() {
     others = unpinned(rivals(slots, at))
-    prove slots[at].is_undecided or is_ruled_out(marimba, note, others, note.pitch)
+    prove slots[at].was_undecided or is_ruled_out(marimba, note, others, note.pitch)
     prove every other in others { not other.is_struck() or other.hit.part is :melody }
   }
 }
@@ -397,12 +397,12 @@ proof fn refusals_are_right(marimba: Machine, leeway: Leeway, notes: [Note], slo
   require have_had(marimba, notes, slots, :melody, 2 * leeway.melody + 1, [])
   require are_marks_settled(marimba, notes, slots)
   claim every at, slot in slots {
-    slot.is_undecided or is_rightly_refused(marimba, leeway, notes, unpinned(slots), at)
+    slot.was_undecided or is_rightly_refused(marimba, leeway, notes, unpinned(slots), at)
   }
 
   prove leaders(notes, unpinned(slots)) == unpinned(leaders(notes, slots))
   prove every at, slot in slots {
-    slot.is_undecided or is_rightly_refused(marimba, leeway, notes, unpinned(slots), at)
+    slot.was_undecided or is_rightly_refused(marimba, leeway, notes, unpinned(slots), at)
   } by {
     rivals_unpinned(slots, at)
     ruled_out_cannot_fit(marimba, notes[at], rivals(unpinned(slots), at))

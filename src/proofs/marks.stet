@@ -21,7 +21,7 @@ pub spec fn are_marks_settled(marimba: Machine, notes: [Note], slots: [Slot]) ->
   slots.size == notes.size and every at, note in notes {
     if note.is_marked and not is_as_written(note, slots[at]) {
       is_ruled_out(marimba, note, leaders(notes, slots), note.pitch)
-        and (slots[at].is_undecided
+        and (slots[at].was_undecided
           or is_ruled_out(marimba, note, unpinned(leaders(notes, slots)), note.pitch))
     }
   }
@@ -163,7 +163,7 @@ proof fn marks_last(marimba: Machine, notes: [Note], slots: [Slot], later: [Slot
     if note.is_marked and not is_as_written(note, slots[at]) {
       is_ruled_out(marimba, note, after, note.pitch)
         and not is_as_written(note, later[at])
-        and (later[at].is_undecided or is_ruled_out(marimba, note, unpinned(after), note.pitch))
+        and (later[at].was_undecided or is_ruled_out(marimba, note, unpinned(after), note.pitch))
     }
   } by {
     rulings_last(marimba, note, before, after)

@@ -14,7 +14,7 @@ spec fn adds_to(rail: Rail, slots: [Slot], later: [Slot]) -> Bool {
   are_given(rail, later) and later.size == slots.size and every note, slot in slots {
     later[note].hit == slot.hit
       and (not slot.is_struck() or slot.is_kept_as(later[note]))
-      and (not slot.is_undecided or later[note].is_undecided)
+      and (not slot.was_undecided or later[note].was_undecided)
   }
 }
 

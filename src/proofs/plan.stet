@@ -29,7 +29,7 @@ spec fn are_told(marimba: Machine, notes: [Note], planned: [Slot], entries: [Ent
   entries.size == notes.size and planned.size == notes.size and every at, entry in entries {
     identical(entry.note, notes[at])
       and tells(marimba, planned[at], entry.outcome)
-      and entry.is_undecided == (planned[at].is_undecided and falls_short(notes[at], planned[at]))
+      and entry.is_undecided == (planned[at].was_undecided and falls_short(notes[at], planned[at]))
   }
 }
 
