@@ -1,5 +1,6 @@
 // Plans one rail's notes with both searches, from nothing or around a plan that has to be kept.
 import ./beam { Assignment, Request, Width }
+import ./indexes { indexes_where, is_ascending, put_back }
 import ./mechanics { Mechanics, Strike }
 import ./plans { arm_at, clash, has_no_room, is_blocked, is_plan }
 import ./repair
@@ -184,8 +185,9 @@ fn search_among(
     Request { ..requests[note], priority: if base[note] is none { :low } else { :high } }
   })
 
-  found = beam.search(mechanics, wanted, width)
-  spread(found, notes, requests.size)
+  var arms: Assignment = List.filled(requests.size, none)
+  put_back(notes, beam.search(mechanics, wanted, width), edit arms)
+  arms
 }
 
 // The beam can lose one of the base's notes, when it's full of plans that have no room for it. That
@@ -261,42 +263,4 @@ fn give_arm(notes: Timeline, note: Size, arm: u8, edit arms: Assignment, edit dr
       arm_at(arms, other),
     )
   }
-}
-
-pub inline fn indexes_where(count: Size, test: fn(Size) -> Bool) -> List<Size> {
-  claim is_ascending(result)
-  claim every index in result { index < count and test(index) }
-  claim every index in 0..count {
-    if test(index) { result.has(index) }
-  }
-
-  var indexes = List<Size>()
-  for index in 0..count {
-    if test(index) { indexes.push(index) }
-  }
-
-  indexes
-}
-
-// Turns an assignment of some of the notes into one of them all.
-fn spread(arms: Assignment, notes: [Size], count: Size) -> Assignment {
-  proved require is_ascending(notes), arms.size == notes.size
-  claim result.size == count and is_spread(arms, notes, result)
-
-  var all: Assignment = List.filled(count, none)
-  for at, note in notes { all[note] = arms[at] }
-
-  all
-}
-
-pub spec fn is_ascending(notes: [Size]) -> Bool {
-  every j in 0..notes.size {
-    every i in 0..j { notes[i] < notes[j] }
-  }
-}
-
-spec fn is_spread(arms: [u8?], notes: [Size], all: [u8?]) -> Bool {
-  arms.size == notes.size
-    and (every at, note in notes { note < all.size and all[note] == arms[at] })
-    and every note, arm in all { arm is none or notes.has(note) }
 }

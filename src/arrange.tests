@@ -15,10 +15,11 @@ pub fn arrange(
 ) -> Arrangement {
   notes = indexes_where(requests.size, note => requests[note].priority is :high)
   alone = plan_afresh(mechanics, notes.map(note => requests[note]), width, effort.melody)
+  var base: Assignment = List.filled(requests.size, none)
   var is_pinned = List.filled(requests.size, false)
-  for at, note in notes { is_pinned[note] = alone.is_pinned[at] }
+  put_back(notes, alone.arms, edit base)
+  put_back(notes, alone.is_pinned, edit is_pinned)
 
-  base = spread(alone.arms, notes, requests.size)
   fixed = requests.map(request => Request { ..request, is_fixed: request.priority is :high })
   arms = fit_around(mechanics, fixed, base, is_pinned, width, effort.accompaniment)
   Arrangement { arms, undecided: alone.undecided.map(at => notes[at]), is_pinned }

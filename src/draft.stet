@@ -8,6 +8,7 @@ part proofs/draft, proofs/marks
 
 import ./arrange { Effort }
 import ./beam { Width }
+import ./indexes { indexes_where, is_ascending, put_back }
 import ./machine { Machine }
 import ./octaves { Leeway, Octaves, Tune, Turn, is_allowed, most_octaves, prefers, turn_of }
 import ./passes
@@ -249,9 +250,10 @@ pub fn accompanied(
   leading = notes.filter(note => note.is_leading())
   proof leading_is_score(notes)
   settled = plan_leading(marimba, leading, width, leeway, effort)
-  places = places_where(notes, note => note.is_leading())
+  places = indexes_where(notes.size, at => notes[at].is_leading())
+  proof places_match_filter(notes, note => note.is_leading(), places)
   var slots = notes.map(note => Slot { hit: note.hit() })
-  passes.put_back(places, settled, edit slots)
+  put_back(places, settled, edit slots)
   proof spread_keeps_turns(marimba, notes, places, leading, settled, slots, 2 * leeway + 1)
   proof spread_settles_marks(marimba, notes, places, leading, settled, slots)
   spec spread = slots
@@ -360,9 +362,10 @@ fn around_melody(
 
   alone = notes.filter(note => note.part is :melody)
   melody = plan_melody(marimba, alone, width, leeway, effort)
-  places = places_where(notes, note => note.part is :melody)
+  places = indexes_where(notes.size, at => notes[at].part is :melody)
+  proof places_match_filter(notes, note => note.part is :melody, places)
   var slots = notes.map(note => Slot { hit: note.hit() })
-  passes.put_back(places, melody, edit slots)
+  put_back(places, melody, edit slots)
   proof spread_keeps_turns(marimba, notes, places, alone, melody, slots, 2 * leeway + 1)
 
   spec spread = slots
@@ -506,18 +509,4 @@ fn is_struck_with(slots: [Slot], note: Size, pitch: SmallPitch) -> Bool {
   }
 
   slots[first..end].any(slot => slot.is_struck() and slot.hit.pitch == pitch)
-}
-
-inline fn places_where(notes: [Note], test: fn(Note) -> Bool) -> List<Size> {
-  claim is_choice(notes, result, notes.filter(test))
-  claim every at, note in notes {
-    if test(note) { result.get(notes[..at].count(test)) == at }
-  }
-
-  var places = List<Size>()
-  for at, note in notes {
-    if test(note) { places.push(at) }
-  }
-
-  places
 }

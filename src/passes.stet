@@ -4,6 +4,7 @@ part proofs/passes
 import parallel
 import ./arrange { Arrangement }
 import ./beam { Request, Width }
+import ./indexes { indexes_where, is_ascending, put_back }
 import ./machine { Machine }
 import ./mechanics { Mechanics, Target }
 import ./octaves
@@ -95,19 +96,9 @@ fn run_share(rail: Rail, slots: [Slot], pass: Pass) -> Share {
   Share { notes, planned: run_on(rail, given, pass) }
 }
 
-// Writes some items to their places in a longer list.
-pub fn put_back<T: Plain>(places: [Size], items: [T], edit all: [T]) {
-  proved require arrange.is_ascending(places), items.size == places.size
-  claim all.size == old all.size
-  claim every at, place in places { place < all.size and identical(all[place], items[at]) }
-  claim every place in 0..all.size { places.has(place) or identical(all[place], (old all)[place]) }
-
-  for at, place in places { all[place] = items[at] }
-}
-
 // These are the notes whose bars are under a rail, in order, but for any that are set aside.
 pub spec fn are_notes_on(rail: Rail, slots: [Slot], notes: [Size]) -> Bool {
-  arrange.is_ascending(notes)
+  is_ascending(notes)
     and (every note in notes {
       note < slots.size and slots[note].status is not :set_aside and is_under(rail, slots[note].hit)
     })
@@ -120,7 +111,7 @@ pub fn notes_on(rail: Rail, slots: [Slot]) -> List<Size> {
   claim are_notes_on(rail, slots, result)
 
   positions = rail.positions_by_pitch()
-  arrange.indexes_where(slots.size, note => {
+  indexes_where(slots.size, note => {
     slots[note].status is not :set_aside and positions[slots[note].hit.pitch] is not none
   })
 }
@@ -244,7 +235,7 @@ fn add_waiting(rail: Rail, slots: [Slot], effort: Int) -> Addition {
 // any has decided none of the notes that it omits.
 fn left_undecided(requests: [Request], found: Arrangement) -> List<Size> {
   if requests.all(request => not request.is_fixed) { return copy found.undecided }
-  arrange.indexes_where(requests.size, note => found.arms[note] is none)
+  indexes_where(requests.size, note => found.arms[note] is none)
 }
 
 // Does what `add_waiting` does, and records which of the notes that are left might still fit.
@@ -313,7 +304,7 @@ fn search_with_waiting(rail: Rail, slots: [Slot], width: Width) -> List<Slot> {
 // Returns the notes that aren't pinned, or waiting just after one that is. Whatever the beam found
 // among pinned notes would be undone, and those stretches are its slowest.
 fn outside_pins(slots: [Slot]) -> List<Size> {
-  claim arrange.is_ascending(result)
+  claim is_ascending(result)
 
   var notes = List<Size>(), is_among_pins = false
   for note, slot in slots {

@@ -5,6 +5,7 @@ import parallel
 import ./arrange { Effort }
 import ./beam { Assignment, Request, Width }
 import ./draft
+import ./indexes { put_back }
 import ./machine { Machine }
 import ./mechanics { ArmSet, Mechanics, Strike, Target, only }
 import ./octaves { Leeway }
@@ -312,7 +313,7 @@ fn explain(marimba: Machine, notes: [Note], planned: [Slot]) -> List<Entry> {
     }
 
     prove every at, note in account.notes { tells(marimba, planned[note], account.outcomes[at]) }
-    passes.put_back(account.notes, account.outcomes, edit outcomes)
+    put_back(account.notes, account.outcomes, edit outcomes)
   }
 
   List.filled_by(notes.size, at => {

@@ -10,6 +10,7 @@ part proofs/repair, proofs/journals
 
 import parallel
 import ./beam { Assignment, Request }
+import ./indexes { indexes_where }
 import ./mechanics { ArmSet, each_arm, is_only, only }
 import ./plans { arm_at, is_plan }
 import ./rail { Rail, max_arms }
@@ -113,7 +114,8 @@ pub fn add_omitted(
     }
   }
 
-  omitted = omitted_notes(timeline.requests, arms)
+  omitted =
+    indexes_where(arms.size, note => arms[note] is none and not timeline.requests[note].is_fixed)
   share = share_of_effort(timeline, omitted.size * calls, effort)
   undecided = add_each(timeline, edit arms, omitted, share, split)
 
@@ -198,21 +200,6 @@ fn share_of_effort(timeline: Timeline, notes: Size, most: Int) -> Int {
   arms = max(timeline.mechanics.arm_count(), fewest_arms)
   ticks = max(Int(timeline.requests.last()?.target.tick else 0), ten_minutes)
   min(most, pairs_per_tick * ticks / (notes * arms * arms))
-}
-
-fn omitted_notes(requests: [Request], arms: [u8?]) -> List<Size> {
-  proved require arms.size == requests.size
-  claim every note in result { note < requests.size and not requests[note].is_fixed }
-  claim every note, request in requests {
-    if not request.is_fixed and arms[note] is none { result.has(note) }
-  }
-
-  var omitted = List<Size>()
-  for note, request in requests {
-    if not request.is_fixed and arms[note] is none { omitted.push(note) }
-  }
-
-  omitted
 }
 
 // Does what `add_omitted` does, for just some of the omitted notes.

@@ -260,9 +260,27 @@ proof fn turn_is_had(
 
 // `chosen` has the notes that `places` picks out, in order.
 spec fn is_choice(notes: [Note], places: [Size], chosen: [Note]) -> Bool {
-  arrange.is_ascending(places)
+  is_ascending(places)
     and chosen.size == places.size
     and every at, place in places { place < notes.size and identical(chosen[at], notes[place]) }
+}
+
+// The places of the notes that pass a test pick out what filtering does.
+proof fn places_match_filter(notes: [Note], test: fn(Note) -> Bool, places: [Size]) {
+  require is_ascending(places), every place in places { place < notes.size and test(notes[place]) }
+  require every at, note in notes {
+    if test(note) { places.has(at) }
+  }
+
+  claim is_choice(notes, places, notes.filter(test))
+  claim every at, note in notes {
+    if test(note) { places.get(notes[..at].count(test)) == at }
+  }
+
+  if notes.last() is some(last) {
+    earlier = if test(last) { places[..places.size - 1] } else { places }
+    places_match_filter(notes[..notes.size - 1], test, earlier)
+  }
 }
 
 pub proof fn melody_is_score(notes: [Note]) {
