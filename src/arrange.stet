@@ -7,10 +7,6 @@ import ./repair
 import ./rules
 import ./timeline { Timeline }
 
-// How hard the repair search tries for each omitted note of a part, and for a note on one of its
-// turns at an octave. That's its last chance at that pitch, so it gets as much as the melody.
-pub data Effort { melody: Int = 1_000_000, accompaniment: Int = 5000, turn: Int = 1_000_000 }
-
 // `undecided` has the omitted notes that the search couldn't show to be impossible. They're only
 // known not to fit among these arms, so the notes around them are pinned, and have to keep theirs.
 // Otherwise one could end up with an arm free, or with nothing but notes of a later rank in its

@@ -5,13 +5,14 @@ import ./machine
 import ./mechanics { Target, each_arm }
 import ./model
 import ./samples
+import ./draft
 
 // Plans the notes of high priority by themselves, and then fits those of low around them.
 pub fn arrange(
   mechanics: Mechanics,
   requests: [Request],
   width: Width,
-  effort: Effort = Effort {},
+  effort: draft.Effort = draft.Effort {},
 ) -> Arrangement {
   notes = indexes_where(requests.size, note => requests[note].priority is :high)
   alone = plan_afresh(mechanics, notes.map(note => requests[note]), width, effort.melody)
@@ -34,8 +35,8 @@ fn high_strikes(requests: [Request], arms: Assignment) -> List<Strike> {
 }
 
 // Narrow beams and small efforts are the hard case, since the searches then lose notes.
-fn poor_effort(edit rng: random.Rng) -> Effort {
-  Effort { melody: rng.below(100), accompaniment: rng.below(100) }
+fn poor_effort(edit rng: random.Rng) -> draft.Effort {
+  draft.Effort { melody: rng.below(100), accompaniment: rng.below(100) }
 }
 
 test "the same notes of high priority are played with the rest as without them" (seed: u32) {
@@ -119,7 +120,10 @@ test "the memory doesn't grow with the square of the notes, however slow an arm 
     List.filled_by(3000, i => request(20 * i, 1000 + i % 7 * 100, if i > 0 { :high } else { :low }))
   limits = tasks.Limits { memory: 8 << 20 }
   undecided = tasks.isolated(limits: limits, () => {
-    arrange(Mechanics(rail), requests, 1, Effort { melody: 0, accompaniment: 0 }).undecided.size
+    arrange(Mechanics(rail), requests, 1, draft.Effort {
+      melody: 0,
+      accompaniment: 0,
+    }).undecided.size
   })
 
   expect undecided > 1000

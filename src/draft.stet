@@ -1,12 +1,16 @@
-// Decides which notes are struck, and at what pitch, one rank of notes after another.
+// Decides which notes are struck, and at what pitch. `make` takes one step for each rank, in order:
 //
-// Which melody notes are played is settled first, by code that isn't shown the accompaniment. The
-// rest may change which arm plays one of them, but never whether it's played, or at what pitch. In
-// the same way, which marked notes are struck as written is settled next, without the unmarked
-// ones.
+//   1. melody as written                `plan_written_melody`
+//   2. moved melody                     `add_moved_melody`
+//   3. marked notes as written          `add_marked`
+//   4. other accompaniment as written   `add_unmarked`
+//   5. moved accompaniment              `add_moved_accompaniment`
+//
+// A step isn't shown the notes that only later steps may strike. Those steps may change which arm
+// plays one of its notes, but never whether that's played, or at what pitch.
 part proofs/draft, proofs/marks
 
-import ./arrange { Effort }
+import ./arrange
 import ./beam { Width }
 import ./indexes { indexes_where, is_ascending, put_back }
 import ./machine { Machine }
@@ -16,6 +20,10 @@ import ./pitch { SmallPitch }
 import ./rail { Rail }
 import ./score { Hit, Note, Part, Rank, is_score }
 import ./slots as terms { Slot, Status, covers, has_no_room, is_taken, is_under, rivals, unpinned }
+
+// How hard the repair search tries for each omitted note of a part, and for a note on one of its
+// turns at an octave. That's its last chance at that pitch, so it gets as much as the melody.
+pub data Effort { melody: Int = 1_000_000, accompaniment: Int = 5000, turn: Int = 1_000_000 }
 
 // The melody as it's struck.
 pub spec fn tune_in(slots: [Slot]) -> List<Hit> {
@@ -167,236 +175,81 @@ pub fn make(
   leeway: Leeway,
   effort: Effort,
 ) -> List<Slot> {
-  spec alone = notes.filter(note => note.part is :melody)
-  spec leading = notes.filter(note => note.is_leading())
   proved require marimba.has_separate_rails(), is_score(notes)
   claim is_finished(marimba, notes, leeway, result)
-  claim keeps(accompanied(marimba, notes, width, leeway.melody, effort), result)
-  claim if leeway.accompaniment == 0 {
-    result == accompanied(marimba, notes, width, leeway.melody, effort)
-  }
-
-  claim plays_same_melody(notes, result, plan_melody(marimba, alone, width, leeway.melody, effort))
   claim honors_marks(marimba, notes, unpinned(result))
   claim every at, slot in result {
     slot.was_undecided or is_rightly_refused(marimba, leeway, notes, unpinned(result), at)
   }
 
-  claim plays_same_marks(
-    notes,
-    result,
-    plan_leading(marimba, leading, width, leeway.melody, effort),
-  )
+  // What a step settles depends only on what it's given, and is still so at the end.
+  spec alone = notes.filter(note => note.part is :melody)
+  spec written = plan_written_melody(marimba, alone, width, effort)
+  spec with_moved = add_moved_melody(marimba, alone, written, width, leeway.melody, effort)
+  spec with_marked =
+    add_marked(marimba, notes.filter(note => note.is_leading()), with_moved, width, effort)
+  spec with_unmarked = add_unmarked(marimba, notes, with_marked, width, effort)
+  claim plays_same_melody(notes, result, with_moved)
+  claim plays_same_marks(notes, result, with_marked)
+  claim keeps(with_unmarked, result) and (leeway.accompaniment > 0 or result == with_unmarked)
 
-  var slots = accompanied(marimba, notes, width, leeway.melody, effort)
+  melody = notes.filter(note => note.part is :melody)
+  leading = notes.filter(note => note.is_leading())
+  proof melody_is_score(notes)
+  proof leading_is_score(notes)
+
+  var slots = plan_written_melody(marimba, melody, width, effort)
+  slots = add_moved_melody(marimba, melody, slots, width, leeway.melody, effort)
+  slots = add_marked(marimba, leading, slots, width, effort)
+  slots = add_unmarked(marimba, notes, slots, width, effort)
+  slots = add_moved_accompaniment(marimba, notes, slots, width, leeway.accompaniment, effort)
+
+  proof all_turns_finish(marimba, notes, leeway, slots)
   proof settled_marks_are_honored(marimba, notes, slots)
   proof refusals_are_right(marimba, leeway, notes, slots)
-  if leeway.accompaniment == 0 { return slots }
+  slots
+}
 
-  spec first = slots
-  tune =
-    Tune(slots.filter(slot => slot.is_struck() and slot.hit.part is :melody).map(slot => slot.hit))
-  proof early_turns_need_no_tune(marimba, notes, slots, 1, tune.given)
-  for turn in 1..2 * leeway.accompaniment + 1 {
-    invariant is_draft(marimba, notes, slots)
-      and grows(first, slots)
-      and is_same_for(:melody, first, slots)
-    invariant have_had(marimba, notes, slots, :accompaniment, turn, tune.given)
+// Plans notes that are all melody, and moves none of them. That's their turn 0.
+fn plan_written_melody(
+  marimba: Machine,
+  notes: [Note],
+  width: Width,
+  effort: Effort,
+) -> List<Slot> {
+  proved require marimba.has_separate_rails(), is_score(notes), is_all_melody(notes)
+  claim is_draft(marimba, notes, result) and have_had(marimba, notes, result, :melody, 1, [])
+  claim every at, slot in result { slot.hit == notes[at].hit() }
 
-    take_turn(marimba, notes, edit slots, :unmarked, turn, tune, width, effort.turn)
+  var slots = notes.map(note => Slot { hit: note.hit() })
+  pass = passes.Pass.melody(width, effort.melody)
+  passes.run(marimba, edit slots, pass)
+  prove every at, note in notes { has_had(marimba, note, slots[at], rivals(slots, at), 1, []) } by {
+    first_turn_is_had(marimba, notes, slots, pass, at)
   }
 
-  finished = offer_as_written(proof_only(marimba), notes, slots)
-  proof turns_last(marimba, notes, first, finished, :melody, 2 * leeway.melody + 1, [])
-  proof turns_last(
-    marimba,
-    notes,
-    slots,
-    finished,
-    :accompaniment,
-    2 * leeway.accompaniment + 1,
-    tune.given,
-  )
-  proof same_tune(first, finished)
-  proof all_turns_finish(marimba, notes, leeway, finished)
-  proof marks_last(marimba, notes, first, finished)
-  proof settled_marks_are_honored(marimba, notes, finished)
-  proof refusals_are_right(marimba, leeway, notes, finished)
-  finished
-}
-
-// Plans all the notes, and moves only the melody.
-pub fn accompanied(
-  marimba: Machine,
-  notes: [Note],
-  width: Width,
-  leeway: Octaves,
-  effort: Effort,
-) -> List<Slot> {
-  spec alone = notes.filter(note => note.part is :melody)
-  proved require marimba.has_separate_rails(), is_score(notes)
-  claim is_finished(marimba, notes, Leeway { melody: leeway }, result)
-  claim have_had(marimba, notes, result, :melody, 2 * leeway + 1, [])
-  claim have_had(marimba, notes, result, :accompaniment, 1, [])
-  claim every at, slot in result { slot.hit.part is :melody or slot.hit == notes[at].hit() }
-  claim plays_same_melody(notes, result, plan_melody(marimba, alone, width, leeway, effort))
-  claim are_marks_settled(marimba, notes, result)
-  claim plays_same_marks(
-    notes,
-    result,
-    plan_leading(marimba, notes.filter(note => note.is_leading()), width, leeway, effort),
-  )
-
-  leading = notes.filter(note => note.is_leading())
-  proof leading_is_score(notes)
-  settled = plan_leading(marimba, leading, width, leeway, effort)
-  places = indexes_where(notes.size, at => notes[at].is_leading())
-  proof places_match_filter(notes, note => note.is_leading(), places)
-  var slots = notes.map(note => Slot { hit: note.hit() })
-  put_back(places, settled, edit slots)
-  proof spread_keeps_turns(marimba, notes, places, leading, settled, slots, 2 * leeway + 1)
-  proof spread_settles_marks(marimba, notes, places, leading, settled, slots)
-  spec spread = slots
-  spec melody = plan_melody(marimba, alone, width, leeway, effort)
-  proof spread_plays_same_melody(notes, places, settled, slots, melody)
-  prove plays_same_marks(notes, spread, settled)
-
-  slots = add_unmarked(marimba, notes, slots, width, effort)
-  proof turns_last(marimba, notes, spread, slots, :melody, 2 * leeway + 1, [])
-  proof marks_last(marimba, notes, spread, slots)
-  proof early_turns_need_no_tune(marimba, notes, slots, 1, tune_in(slots))
-  proof all_turns_finish(marimba, notes, Leeway { melody: leeway }, slots)
   slots
 }
 
-// Fits the unmarked accompaniment, as written, around the leading notes that are struck.
-fn add_unmarked(
+// Gives the melody notes that are left a turn at each of their other octaves, nearest first.
+fn add_moved_melody(
   marimba: Machine,
   notes: [Note],
-  settled: [Slot],
-  width: Width,
-  effort: Effort,
-) -> List<Slot> {
-  proved require marimba.has_separate_rails(), is_score(notes), is_draft(marimba, notes, settled)
-  proved require is_unmoved(notes, settled)
-  claim is_draft(marimba, notes, result)
-    and grows(settled, result)
-    and is_same_for(:melody, settled, result)
-  claim have_had(marimba, notes, result, :accompaniment, 1, []) and is_unmoved(notes, result)
-  claim every at, slot in result { is_back(notes[at], slot, result) }
-
-  // The marked notes that are left have no room, so the beam isn't spent on them.
-  pitches = notes.map(note => if note.is_marked { none } else { some(note.pitch) })
-  var slots = offer(settled, pitches)
-  passes.run(marimba, edit slots, :accompaniment(width, effort.accompaniment))
-
-  // There may be room for more if the leading notes change arms.
-  retry_as_written(marimba, notes, edit slots, :unmarked, width, effort.turn)
-  finished = offer_as_written(proof_only(marimba), notes, slots)
-  proof turns_last(marimba, notes, slots, finished, :accompaniment, 1, [])
-  finished
-}
-
-// Gives the accompaniment its turn 0, in which any note that isn't pinned may change arms.
-fn retry_as_written(
-  marimba: Machine,
-  notes: [Note],
-  edit slots: List<Slot>,
-  rank: Rank,
-  width: Width,
-  effort: Int,
-) {
-  proved require marimba.has_separate_rails(), is_score(notes), is_draft(marimba, notes, slots)
-  proved require is_unmoved(notes, slots), rank is not :melody
-  claim is_draft(marimba, notes, slots) and have_had(marimba, notes, slots, :accompaniment, 1, [])
-  claim grows(old slots, slots) and is_same_for(:melody, old slots, slots)
-  claim is_unmoved(notes, slots)
-  claim if rank is :marked { is_accompaniment_decided(marimba, notes, slots) }
-
-  take_turn(marimba, notes, edit slots, rank, 0, Tune([]), width, effort)
-}
-
-// Plans notes that are all melody or marked. A marked one is left out only if it has no room.
-pub fn plan_leading(
-  marimba: Machine,
-  notes: [Note],
-  width: Width,
-  leeway: Octaves,
-  effort: Effort,
-) -> List<Slot> {
-  proved require marimba.has_separate_rails(), is_score(notes)
-  claim is_draft(marimba, notes, result) and is_unmoved(notes, result)
-  claim have_had(marimba, notes, result, :melody, 2 * leeway + 1, [])
-  claim have_had(marimba, notes, result, :accompaniment, 1, [])
-  claim is_accompaniment_decided(marimba, notes, result)
-  claim plays_same_melody(
-    notes,
-    result,
-    plan_melody(marimba, notes.filter(note => note.part is :melody), width, leeway, effort),
-  )
-
-  var slots = around_melody(marimba, notes, width, leeway, effort)
-  spec first = slots
-  retry_as_written(marimba, notes, edit slots, :marked, width, effort.turn)
-  proof turns_last(marimba, notes, first, slots, :melody, 2 * leeway + 1, [])
-  slots
-}
-
-// Plans the melody, and then the accompaniment as written, with no regard to marks.
-fn around_melody(
-  marimba: Machine,
-  notes: [Note],
-  width: Width,
-  leeway: Octaves,
-  effort: Effort,
-) -> List<Slot> {
-  proved require marimba.has_separate_rails(), is_score(notes)
-  claim is_draft(marimba, notes, result)
-  claim have_had(marimba, notes, result, :melody, 2 * leeway + 1, [])
-  claim every at, slot in result { slot.hit.part is :melody or slot.hit == notes[at].hit() }
-  claim plays_same_melody(
-    notes,
-    result,
-    plan_melody(marimba, notes.filter(note => note.part is :melody), width, leeway, effort),
-  )
-
-  alone = notes.filter(note => note.part is :melody)
-  melody = plan_melody(marimba, alone, width, leeway, effort)
-  places = indexes_where(notes.size, at => notes[at].part is :melody)
-  proof places_match_filter(notes, note => note.part is :melody, places)
-  var slots = notes.map(note => Slot { hit: note.hit() })
-  put_back(places, melody, edit slots)
-  proof spread_keeps_turns(marimba, notes, places, alone, melody, slots, 2 * leeway + 1)
-
-  spec spread = slots
-  slots = offer_as_written(proof_only(marimba), notes, slots)
-  passes.run(marimba, edit slots, :accompaniment(width, effort.accompaniment))
-  prove grows(spread, slots) and is_same_for(:melody, spread, slots)
-  prove is_draft(marimba, notes, slots)
-  proof turns_last(marimba, notes, spread, slots, :melody, 2 * leeway + 1, [])
-  slots
-}
-
-// Plans notes that are all melody.
-pub fn plan_melody(
-  marimba: Machine,
-  notes: [Note],
+  take slots: List<Slot>,
   width: Width,
   leeway: Octaves,
   effort: Effort,
 ) -> List<Slot> {
   proved require marimba.has_separate_rails(), is_score(notes), is_all_melody(notes)
+  proved require is_draft(marimba, notes, slots), have_had(marimba, notes, slots, :melody, 1, [])
   claim is_draft(marimba, notes, result)
     and have_had(marimba, notes, result, :melody, 2 * leeway + 1, [])
-  claim keeps(as_written(marimba, notes, width, effort.melody), result)
-  claim if leeway == 0 { result == as_written(marimba, notes, width, effort.melody) }
+  claim keeps(old slots, result) and (leeway > 0 or result == old slots)
 
-  var slots = as_written(marimba, notes, width, effort.melody)
-  spec first = slots
   for turn in 1..2 * leeway + 1 {
     invariant is_draft(marimba, notes, slots)
-      and keeps(first, slots)
-      and (turn > 1 or slots == first)
+      and keeps(old slots, slots)
+      and (turn > 1 or slots == old slots)
 
     // A pitch that's ruled out on one turn stays so, since later turns only add notes.
     invariant have_had(marimba, notes, slots, :melody, turn, [])
@@ -407,18 +260,154 @@ pub fn plan_melody(
   slots
 }
 
-// Plans notes that are all melody, and moves none of them. That's their turn 0.
-pub fn as_written(marimba: Machine, notes: [Note], width: Width, effort: Int) -> List<Slot> {
-  proved require marimba.has_separate_rails(), is_score(notes), is_all_melody(notes)
-  claim is_draft(marimba, notes, result) and have_had(marimba, notes, result, :melody, 1, [])
-  claim every at, slot in result { slot.hit == notes[at].hit() }
+// Fits the marked notes, as written, around the melody's slots. The notes are just those two kinds.
+fn add_marked(
+  marimba: Machine,
+  notes: [Note],
+  melody: [Slot],
+  width: Width,
+  effort: Effort,
+) -> List<Slot> {
+  spec alone = notes.filter(note => note.part is :melody)
+  proved require marimba.has_separate_rails(), is_score(notes), is_draft(marimba, alone, melody)
+  claim is_draft(marimba, notes, result) and are_marks_fitted(marimba, notes, result)
+  claim plays_same_melody(notes, result, melody)
+  claim keeps_melody_turns(marimba, alone, melody, notes, result)
 
-  var slots = notes.map(note => Slot { hit: note.hit() })
-  passes.run(marimba, edit slots, :melody(width, effort))
-  prove every at, note in notes { has_had(marimba, note, slots[at], rivals(slots, at), 1, []) } by {
-    first_turn_is_had(marimba, notes, slots, :melody(width, effort), at)
+  places = indexes_where(notes.size, at => notes[at].part is :melody)
+  proof places_match_filter(notes, note => note.part is :melody, places)
+  spread = spread_over(notes, places, melody)
+  proof spread_keeps_turns(marimba, notes, places, alone, melody, spread)
+
+  fit_as_written(marimba, notes, spread, :marked, width, effort)
+}
+
+// Fits the rest of the accompaniment, as written, around the leading notes' slots.
+fn add_unmarked(
+  marimba: Machine,
+  notes: [Note],
+  settled: [Slot],
+  width: Width,
+  effort: Effort,
+) -> List<Slot> {
+  spec leading = notes.filter(note => note.is_leading())
+  proved require marimba.has_separate_rails(), is_score(notes)
+  proved require is_draft(marimba, leading, settled), are_marks_fitted(marimba, leading, settled)
+  claim is_draft(marimba, notes, result) and are_marks_settled(marimba, notes, result)
+  claim have_had(marimba, notes, result, :accompaniment, 1, []) and is_unmoved(notes, result)
+  claim every at, slot in result { is_back(notes[at], slot, result) }
+  claim plays_same_marks(notes, result, settled)
+  claim every melody: List<Slot> {
+    if plays_same_melody(leading, settled, melody) { plays_same_melody(notes, result, melody) }
   }
 
+  claim keeps_melody_turns(marimba, leading, settled, notes, result)
+
+  places = indexes_where(notes.size, at => notes[at].is_leading())
+  proof places_match_filter(notes, note => note.is_leading(), places)
+  spread = spread_over(notes, places, settled)
+  proof spread_keeps_turns(marimba, notes, places, leading, settled, spread)
+  proof spread_settles_marks(marimba, notes, places, leading, settled, spread)
+  proof spread_plays_same_melody(notes, places, settled, spread)
+  prove plays_same_marks(notes, spread, settled)
+
+  fitted = fit_as_written(marimba, notes, spread, :unmarked, width, effort)
+  slots = offer_as_written(proof_only(marimba), notes, fitted)
+  proof turns_last(marimba, notes, fitted, slots, :accompaniment, 1, [])
+  proof melody_turns_last(marimba, notes, spread, slots)
+  proof marks_last(marimba, notes, spread, slots)
+  slots
+}
+
+// Gives the accompanying notes that are left a turn at each of their other octaves, nearest first.
+fn add_moved_accompaniment(
+  marimba: Machine,
+  notes: [Note],
+  take slots: List<Slot>,
+  width: Width,
+  leeway: Octaves,
+  effort: Effort,
+) -> List<Slot> {
+  spec turns = 2 * leeway + 1
+  proved require marimba.has_separate_rails(), is_score(notes), is_draft(marimba, notes, slots)
+  proved require have_had(marimba, notes, slots, :accompaniment, 1, [])
+  proved require are_marks_settled(marimba, notes, slots)
+  proved require every at, slot in slots { is_back(notes[at], slot, slots) }
+  claim is_draft(marimba, notes, result) and are_marks_settled(marimba, notes, result)
+  claim have_had(marimba, notes, result, :accompaniment, turns, tune_in(result))
+  claim every at, slot in result { is_back(notes[at], slot, result) }
+  claim grows(old slots, result) and is_same_for(:melody, old slots, result)
+  claim leeway > 0 or result == old slots
+  claim keeps_melody_turns(marimba, notes, old slots, notes, result)
+  claim every at, note in notes {
+    if note.is_marked {
+      is_as_written(note, result[at]) == is_as_written(note, (old slots)[at])
+    }
+  }
+
+  proof first_turn_needs_no_tune(marimba, notes, slots, tune_in(slots))
+  if leeway == 0 { return slots }
+
+  spec first = slots
+  tune =
+    Tune(slots.filter(slot => slot.is_struck() and slot.hit.part is :melody).map(slot => slot.hit))
+  for turn in 1..2 * leeway + 1 {
+    invariant is_draft(marimba, notes, slots)
+      and grows(first, slots)
+      and is_same_for(:melody, first, slots)
+    invariant have_had(marimba, notes, slots, :accompaniment, turn, tune.given)
+
+    take_turn(marimba, notes, edit slots, :unmarked, turn, tune, width, effort.turn)
+  }
+
+  finished = offer_as_written(proof_only(marimba), notes, slots)
+  proof melody_turns_last(marimba, notes, first, finished)
+  proof turns_last(marimba, notes, slots, finished, :accompaniment, turns, tune.given)
+  proof same_tune(first, finished)
+  proof marks_last(marimba, notes, first, finished)
+  finished
+}
+
+// Returns a slot for each note. Those at some places have been planned, and the rest are waiting.
+fn spread_over(notes: [Note], places: [Size], planned: [Slot]) -> List<Slot> {
+  proved require is_ascending(places), planned.size == places.size
+  claim result.size == notes.size
+  claim every at, place in places { place < notes.size and result[place] == planned[at] }
+  claim every at, note in notes { places.has(at) or result[at] == Slot { hit: note.hit() } }
+
+  var slots = notes.map(note => Slot { hit: note.hit() })
+  put_back(places, planned, edit slots)
+  slots
+}
+
+// Fits one rank of accompaniment, as written, around the notes that are struck. That's its turn 0.
+fn fit_as_written(
+  marimba: Machine,
+  notes: [Note],
+  settled: [Slot],
+  rank: Rank,
+  width: Width,
+  effort: Effort,
+) -> List<Slot> {
+  proved require marimba.has_separate_rails(), is_score(notes), is_draft(marimba, notes, settled)
+  proved require is_unmoved(notes, settled), rank is not :melody
+  claim is_draft(marimba, notes, result) and is_unmoved(notes, result)
+  claim grows(settled, result) and is_same_for(:melody, settled, result)
+  claim keeps_melody_turns(marimba, notes, settled, notes, result)
+  claim have_had(marimba, notes, result, :accompaniment, 1, [])
+  claim if rank is :marked { are_marks_decided(marimba, notes, result) }
+
+  // A marked note that its own step left out has no room, so the beam isn't spent on it again.
+  pitches = notes.map(note => {
+    if note.is_marked and rank is :unmarked { none } else { some(note.pitch) }
+  })
+
+  var slots = offer(settled, pitches)
+  passes.run(marimba, edit slots, :accompaniment(width, effort.accompaniment))
+
+  // There may be room for more if the notes of earlier ranks change arms.
+  take_turn(marimba, notes, edit slots, rank, 0, Tune([]), width, effort.turn)
+  proof melody_turns_last(marimba, notes, settled, slots)
   slots
 }
 
@@ -441,7 +430,7 @@ fn take_turn(
   claim is_draft(marimba, notes, slots)
     and have_had(marimba, notes, slots, part, turn + 1, tune.given)
   claim grows(old slots, slots) and (part is :melody or is_same_for(:melody, old slots, slots))
-  claim if rank is :marked and turn == 0 { is_accompaniment_decided(marimba, notes, slots) }
+  claim if rank is :marked and turn == 0 { are_marks_decided(marimba, notes, slots) }
 
   pitches = notes.map(note => {
     if note.part == rank.part() { octaves.pitch_on_turn(note, turn, tune) } else { none }

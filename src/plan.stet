@@ -2,7 +2,7 @@
 part proofs/plan
 
 import parallel
-import ./arrange { Effort }
+import ./arrange
 import ./beam { Assignment, Request, Width }
 import ./draft
 import ./indexes { put_back }
@@ -123,7 +123,7 @@ pub fn make(
   notes: [Note],
   width: Width,
   leeway: Leeway = Leeway {},
-  effort: Effort = Effort {},
+  effort: draft.Effort = draft.Effort {},
 ) -> List<Entry> {
   proved require marimba.has_separate_rails(), is_score(notes)
 

@@ -1,7 +1,7 @@
 // Why a pitch that was ruled out on its turn is still ruled out at the end.
 part of draft
 
-pub spec fn is_all_melody(notes: [Note]) -> Bool {
+spec fn is_all_melody(notes: [Note]) -> Bool {
   every note in notes { note.part is :melody }
 }
 
@@ -84,7 +84,7 @@ spec fn has_had(
     }
 }
 
-pub spec fn have_had(
+spec fn have_had(
   marimba: Machine,
   notes: [Note],
   slots: [Slot],
@@ -152,6 +152,34 @@ proof fn turns_last(
     }
   } by {
     rulings_last(marimba, note, rivals(slots, at), rivals(later, at))
+  }
+}
+
+// The melody has still had each turn that it had in some earlier slots.
+spec fn keeps_melody_turns(
+  marimba: Machine,
+  earlier_notes: [Note],
+  earlier: [Slot],
+  notes: [Note],
+  slots: [Slot],
+) -> Bool {
+  every turns: Int {
+    if have_had(marimba, earlier_notes, earlier, :melody, turns, []) {
+      have_had(marimba, notes, slots, :melody, turns, [])
+    }
+  }
+}
+
+proof fn melody_turns_last(marimba: Machine, notes: [Note], slots: [Slot], later: [Slot]) {
+  require is_draft(marimba, notes, slots), grows(slots, later), is_same_for(:melody, slots, later)
+  claim keeps_melody_turns(marimba, notes, slots, notes, later)
+
+  prove every turns: Int {
+    if have_had(marimba, notes, slots, :melody, turns, []) {
+      have_had(marimba, notes, later, :melody, turns, [])
+    }
+  } by {
+    turns_last(marimba, notes, slots, later, :melody, turns, [])
   }
 }
 
@@ -292,30 +320,35 @@ proof fn spread_keeps_turns(
   marimba: Machine,
   notes: [Note],
   places: [Size],
-  alone: [Note],
-  melody: [Slot],
+  chosen: [Note],
+  planned: [Slot],
   slots: [Slot],
-  turns: Int,
 ) {
-  require is_choice(notes, places, alone), is_draft(marimba, alone, melody)
-  require have_had(marimba, alone, melody, :melody, turns, []), slots.size == notes.size
-  require every at, place in places { slots[place] == melody[at] }
+  require is_choice(notes, places, chosen), is_draft(marimba, chosen, planned)
+  require slots.size == notes.size, every at, place in places { slots[place] == planned[at] }
   require every at, note in notes {
     places.has(at) or (note.part is :accompaniment and slots[at] == Slot { hit: note.hit() })
   }
 
-  claim is_draft(marimba, notes, slots) and have_had(marimba, notes, slots, :melody, turns, [])
+  claim is_draft(marimba, notes, slots)
+  claim keeps_melody_turns(marimba, chosen, planned, notes, slots)
 
-  prove every at, place in places {
-    if notes[place].part is :melody {
-      has_had(marimba, notes[place], slots[place], rivals(slots, place), turns, [])
+  prove every turns: Int {
+    if have_had(marimba, chosen, planned, :melody, turns, []) {
+      have_had(marimba, notes, slots, :melody, turns, [])
     }
   } by {
-    prove every other, slot in rivals(melody, at) {
-      not slot.is_struck() or rivals(slots, place)[places[other]] == slot
-    }
+    prove every at, place in places {
+      if notes[place].part is :melody {
+        has_had(marimba, notes[place], slots[place], rivals(slots, place), turns, [])
+      }
+    } by {
+      prove every other, slot in rivals(planned, at) {
+        not slot.is_struck() or rivals(slots, place)[places[other]] == slot
+      }
 
-    rulings_last(marimba, alone[at], rivals(melody, at), rivals(slots, place))
+      rulings_last(marimba, chosen[at], rivals(planned, at), rivals(slots, place))
+    }
   }
 }
 

@@ -2,22 +2,29 @@
 part of draft
 
 // The accompaniment that's struck is as written.
-pub spec fn is_unmoved(notes: [Note], slots: [Slot]) -> Bool {
+spec fn is_unmoved(notes: [Note], slots: [Slot]) -> Bool {
   slots.size == notes.size and every at, note in notes {
     note.part is :melody or not slots[at].is_struck() or slots[at].hit.pitch == note.pitch
   }
 }
 
-// The search gave up on each accompanying note that isn't struck, or no choice of arms has room.
-pub spec fn is_accompaniment_decided(marimba: Machine, notes: [Note], slots: [Slot]) -> Bool {
+// Each marked note that isn't struck was undecided, or no choice of arms has room for it.
+spec fn are_marks_decided(marimba: Machine, notes: [Note], slots: [Slot]) -> Bool {
   slots.size == notes.size and every at, note in notes {
-    note.part is :melody or is_decided_at(marimba, note, slots[at], rivals(slots, at), note.pitch)
+    not note.is_marked or is_decided_at(marimba, note, slots[at], rivals(slots, at), note.pitch)
   }
+}
+
+// The marked notes have had their step, among notes that are all leading.
+spec fn are_marks_fitted(marimba: Machine, notes: [Note], slots: [Slot]) -> Bool {
+  is_unmoved(notes, slots)
+    and have_had(marimba, notes, slots, :accompaniment, 1, [])
+    and are_marks_decided(marimba, notes, slots)
 }
 
 // Each marked note is struck as written, or the leading notes alone rule that out. Unless it's
 // undecided, they do so whatever is pinned.
-pub spec fn are_marks_settled(marimba: Machine, notes: [Note], slots: [Slot]) -> Bool {
+spec fn are_marks_settled(marimba: Machine, notes: [Note], slots: [Slot]) -> Bool {
   slots.size == notes.size and every at, note in notes {
     if note.is_marked and not is_as_written(note, slots[at]) {
       is_ruled_out(marimba, note, leaders(notes, slots), note.pitch)
@@ -28,15 +35,9 @@ pub spec fn are_marks_settled(marimba: Machine, notes: [Note], slots: [Slot]) ->
 }
 
 // Turn 0 is for the written pitch, which is allowed whatever the tune is.
-proof fn early_turns_need_no_tune(
-  marimba: Machine,
-  notes: [Note],
-  slots: [Slot],
-  turns: Int,
-  tune: [Hit],
-) {
-  require turns <= 1, have_had(marimba, notes, slots, :accompaniment, turns, [])
-  claim have_had(marimba, notes, slots, :accompaniment, turns, tune)
+proof fn first_turn_needs_no_tune(marimba: Machine, notes: [Note], slots: [Slot], tune: [Hit]) {
+  require have_had(marimba, notes, slots, :accompaniment, 1, [])
+  claim have_had(marimba, notes, slots, :accompaniment, 1, tune)
 }
 
 pub proof fn leading_is_score(notes: [Note]) {
@@ -62,16 +63,10 @@ proof fn melody_keeps_its_place(notes: [Note], at: Int) {
       == notes[..at].count(note => note.part is :melody)
 }
 
-proof fn spread_plays_same_melody(
-  notes: [Note],
-  places: [Size],
-  settled: [Slot],
-  slots: [Slot],
-  melody: [Slot],
-) {
+proof fn spread_plays_same_melody(notes: [Note], places: [Size], settled: [Slot], slots: [Slot]) {
   spec leading = notes.filter(note => note.is_leading())
 
-  require is_choice(notes, places, leading), plays_same_melody(leading, settled, melody)
+  require is_choice(notes, places, leading), settled.size == places.size
   require slots.size == notes.size, every at, place in places { slots[place] == settled[at] }
   require every at, note in notes {
     if note.is_leading() {
@@ -79,14 +74,15 @@ proof fn spread_plays_same_melody(
     }
   }
 
-  claim plays_same_melody(notes, slots, melody)
+  claim every melody: List<Slot> {
+    if plays_same_melody(leading, settled, melody) { plays_same_melody(notes, slots, melody) }
+  }
 
-  prove every at, note in notes {
-    if note.part is :melody {
-      melody.get(notes[..at].count(earlier => earlier.part is :melody)) is some(slot)
-        and slots[at].is_struck() == slot.is_struck()
-        and (not slot.is_struck() or slots[at].hit == slot.hit)
-    }
+  prove every at in 0..notes.size {
+    place = notes[..at].count(earlier => earlier.is_leading())
+    place <= leading.size
+      and leading[..place].count(earlier => earlier.part is :melody)
+        == notes[..at].count(earlier => earlier.part is :melody)
   } by {
     melody_keeps_its_place(notes, at)
   }
@@ -101,8 +97,7 @@ proof fn spread_settles_marks(
   slots: [Slot],
 ) {
   require is_choice(notes, places, leading), every note in leading { note.is_leading() }
-  require have_had(marimba, leading, settled, :accompaniment, 1, []), is_unmoved(leading, settled)
-  require is_accompaniment_decided(marimba, leading, settled)
+  require are_marks_fitted(marimba, leading, settled)
   require slots.size == notes.size, every at, place in places { slots[place] == settled[at] }
   require every at, note in notes { places.has(at) or not note.is_marked }
   claim are_marks_settled(marimba, notes, slots)
