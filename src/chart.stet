@@ -5,10 +5,10 @@
 // template. Any name from the input has been escaped before it goes into one of those.
 import markup
 import ./decimals { add_one_place, add_tenths }
+import ./entry { Entry }
 import ./machine { Machine }
 import ./performance { Performance }
 import ./pitch
-import ./plan { Entry }
 import ./rail { Rail, SmallPosition }
 import ./report { Wording }
 import ./score { Note, Part, Tick, ticks_per_second }

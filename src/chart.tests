@@ -2,6 +2,7 @@ import random
 import ./machine
 import ./octaves { Leeway }
 import ./plain_text
+import ./plan
 import ./samples
 import ./score
 

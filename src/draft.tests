@@ -1,10 +1,11 @@
 // The rules for moving and marking notes, in the tickets' words, tried on whole plans.
 import random
+import ./entry { Entry }
 import ./machine
 import ./mechanics { Mechanics, Strike, Target, only }
 import ./model
 import ./performance { Performance }
-import ./plan { Entry }
+import ./plan
 import ./rail { Arm, Bar }
 import ./repair
 import ./report { Wording }

@@ -5,12 +5,13 @@ import parallel
 import system
 import ./beam
 import ./chart { Chart }
+import ./entry { Entry, can_be_played, is_in_score_order }
 import ./lines { Mistake }
 import ./machine { Machine }
 import ./octaves { Leeway, Octaves }
 import ./output
 import ./performance { Performance, planned_hits }
-import ./plan { Entry }
+import ./plan
 import ./recording { Recording }
 import ./report
 import ./score { Tick }
@@ -40,7 +41,7 @@ fn load<T: Owned>(path: Path, parse: fn(Str) -> T fails Mistake) -> T {
 }
 
 fn checked_performance(marimba: Machine, entries: [Entry]) -> Performance {
-  proved require plan.can_be_played(marimba, entries), plan.is_in_score_order(entries)
+  proved require can_be_played(marimba, entries), is_in_score_order(entries)
   claim result.plays(marimba, entries) and Performance.check returned _
 
   played = Performance(marimba, entries)
@@ -50,7 +51,7 @@ fn checked_performance(marimba: Machine, entries: [Entry]) -> Performance {
 
 // Every hit is checked here, so nothing is written for a plan that can't be played.
 fn perform(marimba: Machine, entries: [Entry], last_note: Tick) -> (Performance, Recording) {
-  proved require plan.can_be_played(marimba, entries), plan.is_in_score_order(entries)
+  proved require can_be_played(marimba, entries), is_in_score_order(entries)
   claim result.0.plays(marimba, entries) and performance.are_hits_for(result.1.hits, entries)
 
   parallel.both_complete(

@@ -2,8 +2,8 @@
 import file_changes
 import parallel { Limits, Step }
 import ./chart { Chart }
+import ./entry { Entry, Fate }
 import ./performance
-import ./plan { Entry, Fate }
 import ./recording { Recording }
 import ./report { Wording }
 

@@ -3,10 +3,10 @@
 // A hammer isn't told its note. It's fired, and after its delay it hits whichever bar is under it.
 // What it hits is then compared with the plan, so a slip in the planner can't pass for music.
 import parallel
+import ./entry { Entry, can_be_played, is_in_score_order, never_clash }
 import ./machine { Machine }
 import ./mechanics { Strike, Target }
 import ./motion { Motion }
-import ./plan { Entry }
 import ./rail { Position, Rail }
 import ./rules
 import ./score { Hit, Part }
@@ -42,7 +42,7 @@ pub spec fn Performance.plays(self, marimba: Machine, entries: [Entry]) -> Bool 
 }
 
 pub fn Performance.new(marimba: Machine, entries: [Entry]) -> Performance {
-  proved require plan.can_be_played(marimba, entries)
+  proved require can_be_played(marimba, entries)
   claim result.plays(marimba, entries)
 
   rails = marimba.rails
@@ -52,7 +52,7 @@ pub fn Performance.new(marimba: Machine, entries: [Entry]) -> Performance {
 }
 
 fn Track.new(rail: Rail, index: Size, entries: [Entry]) -> Track {
-  proved require plan.never_clash(rail, index, entries)
+  proved require never_clash(rail, index, entries)
   proved require every entry in entries {
     if entry.strike_on(rail, index) is some(strike) { rules.is_in_range(rail, strike) }
   }
@@ -98,7 +98,7 @@ pub spec fn are_hits_for(hits: [Hit], entries: [Entry]) -> Bool {
 }
 
 pub fn planned_hits(entries: [Entry]) -> List<Hit> {
-  proved require plan.is_in_score_order(entries)
+  proved require is_in_score_order(entries)
   claim are_hits_for(result, entries)
 
   var hits = List<Hit>()
@@ -116,7 +116,7 @@ pub fn planned_hits(entries: [Entry]) -> List<Hit> {
 
 // Stops the program unless the hammers hit just the notes that are planned, each on its tick.
 pub fn Performance.check(self, entries: [Entry]) {
-  proved require plan.is_in_score_order(entries)
+  proved require is_in_score_order(entries)
 
   planned = planned_hits(entries)
   var passed = 0

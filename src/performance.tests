@@ -3,10 +3,11 @@ import sim
 import tasks
 import ./machine
 import ./model
+import ./pitch
+import ./plan
 import ./rail { Bar }
 import ./samples
 import ./score { Note }
-import ./pitch
 
 fn all_hits(performance: Performance) -> List<Hit> {
   var all = List<Hit>()

@@ -1,10 +1,10 @@
 // The chart and the lists, written plainly. The real code has to give just the same text.
 import markup
+import ./entry { Entry, Obstacle }
 import ./machine { Machine }
 import ./motion { Motion }
 import ./performance { Performance }
 import ./pitch
-import ./plan { Entry, Obstacle }
 import ./rail { Rail }
 import ./score { Note, Part, Tick, ticks_per_second }
 

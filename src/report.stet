@@ -1,9 +1,9 @@
 // The lists of moved and omitted notes, and the summary of a run.
 import ./decimals { add_digit }
+import ./entry { Entry, Fate, Obstacle }
 import ./machine { Machine }
 import ./octaves { Leeway }
 import ./pitch
-import ./plan { Entry, Fate, Obstacle }
 import ./score { Note, Part, ticks_per_second }
 
 // The words of a reason that come from a rail's names.

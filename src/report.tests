@@ -1,6 +1,7 @@
-import ./machine
-import ./score
 import ./draft
+import ./machine
+import ./plan
+import ./score
 
 const two_arms = """
   rail front length 300

@@ -1,6 +1,7 @@
 import sim
 import tasks
 import ./machine
+import ./mechanics { Target }
 
 test "a plan is refused if only the accompaniment is in a melody note's way" {
   sim.allow_panics(1)
