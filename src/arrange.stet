@@ -1,8 +1,8 @@
 // Plans one rail's notes with both searches, from nothing or around a plan that has to be kept.
-import ./beam { Assignment, Request, Width }
+import ./assignment { Assignment, Request, arm_at }
+import ./beam { Width }
 import ./indexes { indexes_where, is_ascending, put_back }
 import ./mechanics { Mechanics, Strike }
-import ./plans { arm_at, clash, has_no_room, is_blocked, is_plan }
 import ./repair
 import ./rules
 import ./timeline { Timeline }
@@ -17,17 +17,18 @@ pub data Arrangement { arms: Assignment, undecided: List<Size>, is_pinned: List<
 // it's listed as undecided and the notes around it are pinned.
 pub spec fn is_arranged(mechanics: Mechanics, requests: [Request], found: Arrangement) -> Bool {
   rail = mechanics.rail
-  is_plan(rail, requests, found.arms)
+  assignment.is_plan(rail, requests, found.arms)
     and found.is_pinned.size == requests.size
     and (every note in found.undecided {
       note < requests.size and every other in 0..requests.size {
-        if plans.is_near(requests, mechanics.horizon, note, other) { found.is_pinned[other] }
+        if assignment.is_near(requests, mechanics.horizon, note, other) { found.is_pinned[other] }
       }
     })
     and every note, request in requests {
       if not request.is_fixed and found.arms[note] is none {
-        is_blocked(rail, requests, found.arms, note)
-          and (found.undecided.has(note) or has_no_room(rail, requests, found.arms, note))
+        assignment.is_blocked(rail, requests, found.arms, note)
+          and (found.undecided.has(note)
+            or assignment.has_no_room(rail, requests, found.arms, note))
       }
     }
 }
@@ -53,9 +54,9 @@ pub fn add_and_pin(
   effort: Int,
   calls: Size,
 ) -> Arrangement {
-  proved require is_plan(mechanics.rail, requests, arms), calls >= 1
+  proved require assignment.is_plan(mechanics.rail, requests, arms), calls >= 1
   claim is_arranged(mechanics, requests, result)
-  claim plans.grows(requests, old arms, result.arms)
+  claim assignment.grows(requests, old arms, result.arms)
 
   notes = Timeline(mechanics, requests)
   undecided = repair.add_omitted(notes, edit arms, effort, calls: calls)
@@ -66,7 +67,7 @@ fn pin_around(notes: Timeline, undecided: [Size]) -> List<Bool> {
   claim result.size == notes.requests.size
   claim every note in undecided {
     every other in 0..result.size {
-      if plans.is_near(notes.requests, notes.mechanics.horizon, note, other) { result[other] }
+      if assignment.is_near(notes.requests, notes.mechanics.horizon, note, other) { result[other] }
     }
   }
 
@@ -74,7 +75,7 @@ fn pin_around(notes: Timeline, undecided: [Size]) -> List<Bool> {
   for at, note in undecided {
     invariant every done in 0..at {
       every other in 0..is_pinned.size {
-        if plans.is_near(notes.requests, notes.mechanics.horizon, undecided[done], other) {
+        if assignment.is_near(notes.requests, notes.mechanics.horizon, undecided[done], other) {
           is_pinned[other]
         }
       }
@@ -98,16 +99,16 @@ pub fn fit_around(
   effort: Int,
 ) -> Assignment {
   spec rail = mechanics.rail
-  proved require is_plan(rail, requests, base), is_pinned.size == requests.size
+  proved require assignment.is_plan(rail, requests, base), is_pinned.size == requests.size
   proved require every note, request in requests { request.is_fixed or base[note] is none }
-  claim is_plan(rail, requests, result) and keeps_base(base, is_pinned, result)
+  claim assignment.is_plan(rail, requests, result) and keeps_base(base, is_pinned, result)
 
   // No fixed note is added, and any other is only omitted if some note is in each arm's way.
   claim every note, request in requests {
     if request.is_fixed {
       result[note] is none or base[note] is not none
     } else {
-      result[note] is not none or is_blocked(rail, requests, result, note)
+      result[note] is not none or assignment.is_blocked(rail, requests, result, note)
     }
   }
 
@@ -131,9 +132,9 @@ pub fn search_around(
   width: Width,
 ) -> Assignment {
   spec rail = mechanics.rail
-  proved require is_plan(rail, requests, base), is_pinned.size == requests.size
+  proved require assignment.is_plan(rail, requests, base), is_pinned.size == requests.size
   proved require is_ascending(notes)
-  claim is_plan(rail, requests, result) and keeps_base(base, is_pinned, result)
+  claim assignment.is_plan(rail, requests, result) and keeps_base(base, is_pinned, result)
   claim every note, arm in result { arm is none or base[note] is not none or notes.has(note) }
 
   // Searching old and new notes together lets the old take the arms that the new can spare.
@@ -174,7 +175,7 @@ fn search_among(
   width: Width,
 ) -> Assignment {
   proved require is_ascending(notes)
-  claim is_plan(mechanics.rail, requests, result)
+  claim assignment.is_plan(mechanics.rail, requests, result)
   claim every note, arm in result { arm is none or notes.has(note) }
 
   wanted = notes.map(note => {
@@ -191,16 +192,17 @@ fn search_among(
 // way, and any new note in the way is dropped.
 fn restore_base(notes: Timeline, base: [u8?], is_pinned: [Bool], edit arms: Assignment) {
   spec rail = notes.mechanics.rail
-  proved require is_plan(rail, notes.requests, base), is_plan(rail, notes.requests, arms)
+  proved require assignment.is_plan(rail, notes.requests, base),
+    assignment.is_plan(rail, notes.requests, arms)
   proved require is_pinned.size == arms.size
-  claim is_plan(rail, notes.requests, arms) and keeps_base(base, is_pinned, arms)
+  claim assignment.is_plan(rail, notes.requests, arms) and keeps_base(base, is_pinned, arms)
   claim every note, arm in arms {
     arm is none or (old arms)[note] is not none or base[note] is not none
   }
 
   var waiting = indexes_where(arms.size, note => arms[note] is none or is_pinned[note])
   loop {
-    invariant is_plan(rail, notes.requests, arms)
+    invariant assignment.is_plan(rail, notes.requests, arms)
     invariant every note, arm in arms {
       arm is none or (old arms)[note] is not none or base[note] is not none
     }
@@ -220,9 +222,9 @@ fn restore_base(notes: Timeline, base: [u8?], is_pinned: [Bool], edit arms: Assi
 // Gives a note an arm, and drops the notes that are then in its way, adding them to `dropped`.
 fn give_arm(notes: Timeline, note: Size, arm: u8, edit arms: Assignment, edit dropped: List<Size>) {
   spec rail = notes.mechanics.rail
-  proved require is_plan(rail, notes.requests, arms),
-    plans.can_reach(rail, notes.requests, note, arm)
-  claim is_plan(rail, notes.requests, arms)
+  proved require assignment.is_plan(rail, notes.requests, arms),
+    assignment.can_reach(rail, notes.requests, note, arm)
+  claim assignment.is_plan(rail, notes.requests, arms)
     and arms[note] == arm
     and (old dropped).is_prefix_of(dropped)
   claim every other in 0..arms.size {
@@ -246,10 +248,10 @@ fn give_arm(notes: Timeline, note: Size, arm: u8, edit arms: Assignment, edit dr
 
   prove every other in 0..arms.size {
     other == note
-      or not (clash(rail, requests, note, arm, other, arm_at(arms, other))
-        or clash(rail, requests, other, arm_at(arms, other), note, arm))
+      or not (assignment.clash(rail, requests, note, arm, other, arm_at(arms, other))
+        or assignment.clash(rail, requests, other, arm_at(arms, other), note, arm))
   } by {
-    plans.clashes_are_near(
+    assignment.clashes_are_near(
       rail,
       notes.mechanics.horizon,
       requests,

@@ -1,11 +1,11 @@
 import random
 import tasks
-import ./beam { Priority }
+import ./assignment { Priority }
+import ./draft
 import ./machine
 import ./mechanics { Target, each_arm }
 import ./model
 import ./samples
-import ./draft
 
 // Plans the notes of high priority by themselves, and then fits those of low around them.
 pub fn arrange(

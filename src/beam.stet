@@ -6,26 +6,13 @@
 part proofs/beam
 
 import parallel
+import ./assignment { Assignment, Request }
 import ./branching { Beam, Brancher, Choice }
 import ./mechanics { Mechanics, Strike, Target }
-import ./plans { is_plan }
 import ./rail { Rail }
 import ./reach { Reach, is_kept_in_mind }
 import ./rules
 import ./trail { Route, Trail, route_in }
-
-// The beam would rather omit any number of notes of low priority than one of high.
-pub type Priority = high | low
-
-// All that the searches are told about a note. They know nothing of parts or marks.
-pub data Request {
-  target: Target,
-  priority: Priority = :high,
-  is_fixed: Bool = false,  // The repair search neither adds it nor hands it to another arm.
-}
-
-// For each request, the arm that strikes it, or none if it's omitted.
-pub type Assignment = List<u8?>
 
 // How many partial plans are kept after each note.
 pub type Width = Int where 1 <= it <= 4096
@@ -49,7 +36,7 @@ pub fn search(
   width: Width,
   split: Split = Split {},
 ) -> Assignment {
-  claim is_plan(mechanics.rail, requests, result)
+  claim assignment.is_plan(mechanics.rail, requests, result)
 
   job = Job { mechanics, requests, width, split }
   match mechanics.arm_count() {
@@ -71,7 +58,7 @@ data Stretch<n> { guess: Beam<n>, legs: List<Leg<n>> }
 // Searches with rows of n arms.
 fn Job.run<n>(self) -> Assignment {
   spec rail = @mechanics.rail
-  claim is_plan(rail, @requests, result)
+  claim assignment.is_plan(rail, @requests, result)
 
   notes = @requests.size
   count = (notes / @split.stretch).clamp(1, most_stretches)

@@ -1,9 +1,8 @@
 // Finds the played note to blame for omitting another, and the arm that came nearest to playing it.
-import ./beam { Request }
+import ./assignment { Request, arm_at }
 import ./entry { Obstacle, Outcome }
 import ./mechanics { ArmSet, Mechanics, Strike, only }
 import ./pitch { SmallPitch }
-import ./plans { arm_at, can_reach, is_plan }
 import ./rail { max_arms }
 import ./score { Hit, Rank }
 import ./timeline { Timeline }
@@ -17,12 +16,13 @@ pub type Played {
   arm_sets: List<ArmSet>,
   pub readonly ranks: [Rank],
 }
-  claim is_plan(@notes.mechanics.rail, @notes.requests, @arms) and @arm_sets.size >= @arms.size
+  claim assignment.is_plan(@notes.mechanics.rail, @notes.requests, @arms)
+    and @arm_sets.size >= @arms.size
   claim every note in 0..@arms.size { mechanics.is_only(@arm_sets[note], arm_at(@arms, note)) }
   claim @ranks.size == @arms.size
 
 pub fn Played.new(mechanics: Mechanics, requests: [Request], arms: [u8?], ranks: [Rank]) -> Played {
-  proved require is_plan(mechanics.rail, requests, arms), ranks.size == arms.size
+  proved require assignment.is_plan(mechanics.rail, requests, arms), ranks.size == arms.size
   claim identical(result.notes.mechanics, mechanics)
     and result.notes.requests == requests
     and result.arms == arms
@@ -46,7 +46,7 @@ pub spec fn is_rival(ranks: [Rank], note: Int, other: Int) -> Bool {
 spec fn Played.rivals(self, note: Int) -> [u8?] { rivals_among(@ranks, @arms, note) }
 
 pub spec fn Played.has_excuse(self, note: Int) -> Bool {
-  plans.is_blocked(@notes.mechanics.rail, @notes.requests, @rivals(note), note)
+  assignment.is_blocked(@notes.mechanics.rail, @notes.requests, @rivals(note), note)
 }
 
 pub fn Played.outcome(self, note: Size, rail: u32, pitches: [SmallPitch]) -> Outcome {
@@ -55,9 +55,9 @@ pub fn Played.outcome(self, note: Size, rail: u32, pitches: [SmallPitch]) -> Out
   claim match result {
     :struck(on, arm, struck) => on == rail and @arms[note] == arm and pitches.get(note) == struck
     :no_bar | :bar_taken => false
-    :out_of_range(on) => on == rail
-      and @arms[note] is none
-      and every arm in 0..max_arms { not can_reach(@notes.mechanics.rail, requests, note, arm) }
+    :out_of_range(on) => on == rail and @arms[note] is none and every arm in 0..max_arms {
+      not assignment.can_reach(@notes.mechanics.rail, requests, note, arm)
+    }
     :blocked(on, obstacle) => on == rail
       and @arms[note] is none
       and (@ranks[note] is not :melody or obstacle.note.part is :melody)
@@ -83,7 +83,7 @@ fn Played.nearest_miss(self, note: Size) -> Miss? {
   claim if result is some(miss) {
     @is_miss(note, miss)
   } else {
-    every arm in 0..max_arms { not can_reach(rail, requests, note, arm) }
+    every arm in 0..max_arms { not assignment.can_reach(rail, requests, note, arm) }
   }
 
   var nearest: Miss? = none, clashing = List<(Size, ArmSet)>()
@@ -92,7 +92,7 @@ fn Played.nearest_miss(self, note: Size) -> Miss? {
     invariant if nearest is some(miss) {
       @is_miss(note, miss)
     } else {
-      every done in 0..arm { not can_reach(rail, requests, note, done) }
+      every done in 0..arm { not assignment.can_reach(rail, requests, note, done) }
     }
 
     if in_range & only(arm) == 0 { continue }
@@ -104,12 +104,12 @@ fn Played.nearest_miss(self, note: Size) -> Miss? {
       @notes.losses_are_clashes(note, arm, @arms, @arm_sets, clashing)
       prove every other in 0..requests.size {
         if other != note
-            and plans.clash(rail, requests, note, arm, other, arm_at(@rivals(note), other)) {
+            and assignment.clash(rail, requests, note, arm, other, arm_at(@rivals(note), other)) {
           any loss in clashing { loss.0 == other }
         }
       } by {
         prove arm_at(@rivals(note), other) == arm_at(@arms, other)
-        plans.clashes_are_near(
+        assignment.clashes_are_near(
           rail,
           @notes.mechanics.horizon,
           requests,
@@ -131,7 +131,7 @@ fn Played.nearest_miss(self, note: Size) -> Miss? {
 // The arm's strike would clash with a played note that can be blamed.
 spec fn Played.is_miss(self, note: Int, miss: Miss) -> Bool {
   miss.shortfall > 0
-    and plans.clash(
+    and assignment.clash(
       @notes.mechanics.rail,
       @notes.requests,
       note,
@@ -151,7 +151,7 @@ fn Played.worst_clash(self, note: Size, arm: Size, clashing: [(Size, ArmSet)]) -
     @is_miss(note, miss)
   } else {
     every loss in clashing {
-      not plans.clash(
+      not assignment.clash(
         @notes.mechanics.rail,
         @notes.requests,
         note,
@@ -170,7 +170,7 @@ fn Played.worst_clash(self, note: Size, arm: Size, clashing: [(Size, ArmSet)]) -
       @is_miss(note, miss)
     } else {
       every loss in clashing[..at] {
-        not plans.clash(
+        not assignment.clash(
           @notes.mechanics.rail,
           requests,
           note,

@@ -12,7 +12,7 @@ part proofs/branching
 
 import masks
 import cpu/simd512
-import ./beam { Priority }
+import ./assignment { Priority }
 import ./covering { Covered, Index, PlanSet, group_size }
 import ./mechanics { ArmSet, Mechanics, Strike, Target, each_arm, only }
 import ./rail { Position, Rail, microns_per_mm }

@@ -19,7 +19,11 @@ import ./passes
 import ./pitch { SmallPitch }
 import ./rail { Rail }
 import ./score { Hit, Note, Part, Rank, is_score }
-import ./slots as terms { Slot, Status, covers, has_no_room, is_taken, is_under, rivals, unpinned }
+import ./slots {
+  Slot, Status, are_apart, cannot_fit, covers, has_bar, has_no_arm, has_no_room, is_blocked,
+  is_plan, is_taken, is_under, is_unison, no_room_is_blocked, no_room_is_untaken, no_room_lasts,
+  rivals, unpinned, unpinned_is_covered,
+}
 
 // How hard the repair search tries for each omitted note of a part, and for a note on one of its
 // turns at an octave. That's its last chance at that pitch, so it gets as much as the melody.
@@ -46,7 +50,7 @@ pub spec fn is_well_placed(
     and every pitch: SmallPitch {
       if is_allowed(note, pitch, most, tune)
           and (not slot.is_struck() or prefers(note, pitch, slot.hit.pitch)) {
-        terms.has_no_arm(marimba, rivals(slots, at), Hit { ..note.hit(), pitch })
+        has_no_arm(marimba, rivals(slots, at), Hit { ..note.hit(), pitch })
       }
     }
 }
@@ -58,13 +62,13 @@ pub spec fn has_reason(marimba: Machine, slots: [Slot], at: Int) -> Bool {
   others = rivals(unpinned(slots), at)
   if slot.status is :set_aside {
     return slot.hit.part is :accompaniment and any other in slots {
-      other.is_struck() and other.hit.part is :melody and terms.is_unison(other.hit, slot.hit)
+      other.is_struck() and other.hit.part is :melody and is_unison(other.hit, slot.hit)
     }
   }
 
   not is_taken(slots, slot.hit) and every rail in marimba.rails {
     if is_under(rail, slot.hit) {
-      terms.is_blocked(rail, others, slot.hit)
+      is_blocked(rail, others, slot.hit)
         and (slot.hit.part is :accompaniment
           or slot.was_undecided
           or has_no_room(rail, others, slot.hit))
@@ -78,9 +82,9 @@ pub spec fn is_draft(marimba: Machine, notes: [Note], slots: [Slot]) -> Bool {
     and (every at, slot in slots {
       slot.hit.tick == notes[at].tick
         and slot.hit.part == notes[at].part
-        and (not slot.is_struck() or terms.has_bar(marimba, slot.hit))
+        and (not slot.is_struck() or has_bar(marimba, slot.hit))
     })
-    and every rail in marimba.rails { terms.is_plan(rail, slots) }
+    and every rail in marimba.rails { is_plan(rail, slots) }
 }
 
 pub spec fn is_finished(marimba: Machine, notes: [Note], leeway: Leeway, slots: [Slot]) -> Bool {
@@ -129,7 +133,7 @@ pub spec fn leaders(notes: [Note], slots: [Slot]) -> List<Slot> {
 pub spec fn honors_marks(marimba: Machine, notes: [Note], slots: [Slot]) -> Bool {
   slots.size == notes.size and every at, note in notes {
     if note.is_marked and not is_as_written(note, slots[at]) {
-      terms.has_no_arm(marimba, leaders(notes, slots), note.hit())
+      has_no_arm(marimba, leaders(notes, slots), note.hit())
     }
   }
 }
@@ -145,12 +149,12 @@ pub spec fn is_rightly_refused(
 ) -> Bool {
   (some(note), some(slot)) = (notes.get(at), slots.get(at)) else return false
   if note.is_marked and not is_as_written(note, slot) {
-    return terms.cannot_fit(marimba, leaders(notes, slots), note.hit())
+    return cannot_fit(marimba, leaders(notes, slots), note.hit())
   }
 
   note.part is :accompaniment or slot.is_struck() or every pitch: SmallPitch {
     if is_allowed(note, pitch, leeway.melody, []) {
-      terms.cannot_fit(marimba, rivals(slots, at), Hit { ..note.hit(), pitch })
+      cannot_fit(marimba, rivals(slots, at), Hit { ..note.hit(), pitch })
     }
   }
 }
@@ -469,7 +473,7 @@ fn offer(slots: [Slot], pitches: [SmallPitch?]) -> List<Slot> {
 
 fn offer_as_written(marimba: ProofOnly<Machine>, notes: [Note], slots: [Slot]) -> List<Slot> {
   proved require is_score(notes), is_draft(marimba, notes, slots)
-  claim is_draft(marimba, notes, result) and terms.are_apart(result) and grows(slots, result)
+  claim is_draft(marimba, notes, result) and are_apart(result) and grows(slots, result)
   claim every at, slot in result {
     slot.is_struck() == slots[at].is_struck() and is_back(notes[at], slot, result)
   }

@@ -1,7 +1,7 @@
 // A slow and obvious model of a rail, which calls none of the planner's code, and tiny rails to try
 // it on. Everything on those is a whole number of millimeters, even a tick's travel.
 import random
-import ./beam { Request }
+import ./assignment { Request }
 import ./mechanics { Strike, Target }
 import ./rail { Arm, Rail }
 

@@ -3,16 +3,20 @@ part proofs/passes
 
 import parallel
 import ./arrange { Arrangement }
-import ./beam { Request, Width }
+import ./assignment { Request }
+import ./beam { Width }
 import ./indexes { indexes_where, is_ascending, put_back }
 import ./machine { Machine }
 import ./mechanics { Mechanics, Target }
 import ./octaves
-import ./plans
 import ./rail { Rail }
 import ./repair
 import ./score { Rank }
-import ./slots as terms { Slot, are_apart, has_no_room, is_plan, is_under, stand_for, unpinned }
+import ./slots {
+  Slot, are_apart, blocks_agree, has_bar, has_no_room, is_blocked, is_plan, is_under,
+  no_room_agrees, no_room_lasts, pins_leave_no_room, plans_agree, stand_for, target_on, unpinned,
+  unpinned_is_covered,
+}
 import ./timeline { Timeline }
 
 // No pass drops a note that's struck, or changes its pitch, or the arm of one that's pinned.
@@ -41,7 +45,7 @@ pub spec fn Pass.has_excuse(self, rail: Rail, slots: [Slot], slot: Slot) -> Bool
   match self {
     :melody(_, _) => has_no_room(rail, slots, slot.hit)
       and (slot.was_undecided or has_no_room(rail, unpinned(slots), slot.hit))
-    :accompaniment(_, _) => slot.hit.part is :melody or terms.is_blocked(rail, slots, slot.hit)
+    :accompaniment(_, _) => slot.hit.part is :melody or is_blocked(rail, slots, slot.hit)
     :turn(rank, _, _) => has_no_room(rail, slots, slot.hit)
       and (rank is :unmarked or slot.was_undecided or has_no_room(rail, unpinned(slots), slot.hit))
   }
@@ -60,7 +64,7 @@ pub fn run(marimba: Machine, edit slots: List<Slot>, pass: Pass) {
   proved require every slot in slots { pass.can_begin_with(slot) }
   claim slots.size == old slots.size and every note, slot in slots {
     pass.may_change((old slots)[note], slot)
-      and (slot == (old slots)[note] or terms.has_bar(marimba, slot.hit))
+      and (slot == (old slots)[note] or has_bar(marimba, slot.hit))
   }
 
   claim every rail in marimba.rails { pass.is_done(rail, slots) }
@@ -118,7 +122,7 @@ pub fn notes_on(rail: Rail, slots: [Slot]) -> List<Size> {
 
 pub spec fn are_requests_for(rail: Rail, slots: [Slot], requests: [Request]) -> Bool {
   requests.size == slots.size and every note, slot in slots {
-    requests[note] == Request { target: terms.target_on(rail, slot.hit) }
+    requests[note] == Request { target: target_on(rail, slot.hit) }
   }
 }
 
@@ -164,7 +168,7 @@ fn begin_melody(rail: Rail, slots: [Slot], width: Width, effort: Int) -> List<Sl
       has_no_room(rail, unpinned(planned), slot.hit)
     }
   } by {
-    terms.no_room_agrees(rail, unpinned(planned), requests, found.arms, note)
+    no_room_agrees(rail, unpinned(planned), requests, found.arms, note)
   }
 
   planned
@@ -184,13 +188,13 @@ fn accompany(rail: Rail, slots: [Slot], width: Width, effort: Int) -> List<Slot>
   (struck, is_pinned) = (slots.map(slot => slot.arm()), slots.map(slot => slot.is_pinned()))
   arms = arrange.fit_around(Mechanics(rail), requests, struck, is_pinned, width, effort)
   planned = with_arms(slots, arms, is_pinned)
-  proof terms.plans_agree(rail, planned, requests, arms)
+  proof plans_agree(rail, planned, requests, arms)
   prove every note, slot in planned {
     if slot.hit.part is :accompaniment and not slot.is_struck() {
-      terms.is_blocked(rail, planned, slot.hit)
+      is_blocked(rail, planned, slot.hit)
     }
   } by {
-    terms.blocks_agree(rail, planned, requests, arms, note)
+    blocks_agree(rail, planned, requests, arms, note)
   }
 
   planned
@@ -225,7 +229,7 @@ fn add_waiting(rail: Rail, slots: [Slot], effort: Int) -> Addition {
       has_no_room(rail, unpinned(planned), slot.hit)
     }
   } by {
-    terms.no_room_agrees(rail, unpinned(planned), requests, found.arms, note)
+    no_room_agrees(rail, unpinned(planned), requests, found.arms, note)
   }
 
   Addition { slots: planned, undecided }
@@ -251,7 +255,7 @@ fn add_and_decide(rail: Rail, slots: [Slot], effort: Int) -> List<Slot> {
   prove every slot in planned {
     if not slot.is_struck() { has_no_room(rail, decided, slot.hit) }
   } by {
-    terms.no_room_lasts(rail, planned, decided, slot.hit)
+    no_room_lasts(rail, planned, decided, slot.hit)
   }
 
   prove unpinned(decided) == unpinned(planned)
@@ -273,12 +277,12 @@ fn decide(rail: Rail, slots: [Slot], undecided: [Size], effort: Int) -> List<Slo
   (mechanics, requests) = (Mechanics(rail), requests_for(rail, slots))
   (timeline, arms) = (Timeline(mechanics, requests), slots.map(slot => slot.arm()))
   notes = undecided.filter(note => not slots[note].was_undecided)
-  proof terms.plans_agree(rail, slots, requests, arms)
+  proof plans_agree(rail, slots, requests, arms)
   impossible = Set.of(repair.find_impossible(timeline, arms, notes, effort, octaves.most_turns))
   prove every note in notes {
     if impossible.has(note) { has_no_room(rail, unpinned(slots), slots[note].hit) }
   } by {
-    terms.no_room_agrees(rail, unpinned(slots), requests, arms, note)
+    no_room_agrees(rail, unpinned(slots), requests, arms, note)
   }
 
   left = Set.of(notes.filter(note => not impossible.has(note)))
@@ -297,7 +301,7 @@ fn search_with_waiting(rail: Rail, slots: [Slot], width: Width) -> List<Slot> {
   (struck, is_pinned) = (slots.map(slot => slot.arm()), slots.map(slot => slot.is_pinned()))
   arms = arrange.search_around(mechanics, requests, outside_pins(slots), struck, is_pinned, width)
   planned = with_arms(slots, arms, is_pinned)
-  proof terms.plans_agree(rail, planned, requests, arms)
+  proof plans_agree(rail, planned, requests, arms)
   planned
 }
 

@@ -1,5 +1,6 @@
 // The beam search, written plainly. The real one has to give just the same answers.
-import ./beam { Assignment, Priority, Request, Width }
+import ./assignment { Assignment, Priority, Request }
+import ./beam { Width }
 import ./mechanics { Mechanics, Strike }
 import ./rail { microns_per_mm }
 import ./reach { Reach }

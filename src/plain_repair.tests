@@ -1,5 +1,5 @@
 // The repair search, written plainly. The real one has to give just the same answers.
-import ./beam { Assignment, Request }
+import ./assignment { Assignment, Request }
 import ./mechanics { ArmSet, Mechanics, Strike, Target, each_arm, only }
 
 type Verdict = added | impossible | undecided

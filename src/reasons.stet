@@ -2,7 +2,7 @@
 part proofs/reasons
 
 import parallel
-import ./beam { Request }
+import ./assignment { Request, arm_at }
 import ./blame { Played, is_rival, rivals_among }
 import ./draft
 import ./entry { Entry, Outcome }
@@ -10,7 +10,6 @@ import ./indexes { put_back }
 import ./machine { Machine }
 import ./mechanics { Mechanics }
 import ./passes
-import ./plans { arm_at, is_plan }
 import ./rail { Rail, max_arms }
 import ./score { Hit, Note, Rank }
 import ./slots { Slot, is_under, unpinned }

@@ -9,10 +9,9 @@
 part proofs/repair, proofs/journals
 
 import parallel
-import ./beam { Assignment, Request }
+import ./assignment { Assignment, Request, arm_at }
 import ./indexes { indexes_where }
 import ./mechanics { ArmSet, each_arm, is_only, only }
-import ./plans { arm_at, is_plan }
 import ./rail { Rail, max_arms }
 import ./rules
 import ./score { ticks_per_second }
@@ -104,13 +103,13 @@ pub fn add_omitted(
 ) -> List<Size> {
   spec rail = timeline.mechanics.rail
   spec requests = timeline.requests
-  proved require is_plan(rail, requests, arms), calls >= 1
-  claim is_plan(rail, requests, arms) and plans.grows(requests, old arms, arms)
+  proved require assignment.is_plan(rail, requests, arms), calls >= 1
+  claim assignment.is_plan(rail, requests, arms) and assignment.grows(requests, old arms, arms)
   claim every note in result { note < requests.size }
   claim every note, request in requests {
     if not request.is_fixed and arms[note] is none {
-      plans.is_blocked(rail, requests, arms, note)
-        and (result.has(note) or plans.has_no_room(rail, requests, arms, note))
+      assignment.is_blocked(rail, requests, arms, note)
+        and (result.has(note) or assignment.has_no_room(rail, requests, arms, note))
     }
   }
 
@@ -129,12 +128,13 @@ pub fn add_omitted(
   // The second round drops no note, so one that had no room after the first still has none.
   prove every note in omitted {
     if arms[note] is none and not undecided.has(note) {
-      plans.is_blocked(rail, requests, arms, note) and plans.has_no_room(rail, requests, arms, note)
+      assignment.is_blocked(rail, requests, arms, note)
+        and assignment.has_no_room(rail, requests, arms, note)
     }
   } by {
     if arms[note] is none and not undecided.has(note) {
-      plans.no_room_lasts(rail, requests, plan, arms, note)
-      plans.no_room_is_blocked(rail, requests, arms, note)
+      assignment.no_room_lasts(rail, requests, plan, arms, note)
+      assignment.no_room_is_blocked(rail, requests, arms, note)
     }
   }
 
@@ -153,7 +153,7 @@ pub fn find_impossible(
   spec piece = Piece.of(timeline)
   proved require piece.is_plan(arms), every note in notes { piece.may_move(note) }
   claim every note in result {
-    plans.has_no_room(timeline.mechanics.rail, timeline.requests, arms, note)
+    assignment.has_no_room(timeline.mechanics.rail, timeline.requests, arms, note)
   }
 
   if notes.is_empty() { return [] }
@@ -177,7 +177,9 @@ fn find_impossible_in_turn(
 ) -> List<Size> {
   spec piece = Piece.of(timeline)
   proved require piece.is_plan(arms), every note in notes { piece.may_move(note) }
-  claim every note in result { plans.has_no_room(piece.rail, piece.requests, arms, note) }
+  claim every note in result {
+    assignment.has_no_room(piece.rail, piece.requests, arms, note)
+  }
 
   var search = Search(timeline, arms), impossible = List<Size>()
   for note in notes {
@@ -213,14 +215,15 @@ fn add_each(
   spec rail = timeline.mechanics.rail
   spec requests = timeline.requests
   spec piece = Piece.of(timeline)
-  proved require is_plan(rail, requests, arms), every note in omitted { piece.may_move(note) }
+  proved require assignment.is_plan(rail, requests, arms),
+    every note in omitted { piece.may_move(note) }
   proved require is_affordable(timeline, omitted.size, effort)
-  claim is_plan(rail, requests, arms) and plans.grows(requests, old arms, arms)
+  claim assignment.is_plan(rail, requests, arms) and assignment.grows(requests, old arms, arms)
   claim every note in result { piece.may_move(note) }
   claim every note in omitted {
     if arms[note] is none {
-      plans.is_blocked(rail, requests, arms, note)
-        and (result.has(note) or plans.has_no_room(rail, requests, arms, note))
+      assignment.is_blocked(rail, requests, arms, note)
+        and (result.has(note) or assignment.has_no_room(rail, requests, arms, note))
     }
   }
 
@@ -267,14 +270,14 @@ fn add_each(
   prove arms == search.plan
   prove every note in omitted {
     if arms[note] is none {
-      plans.is_blocked(rail, requests, arms, note)
-        and (undecided.has(note) or plans.has_no_room(rail, requests, arms, note))
+      assignment.is_blocked(rail, requests, arms, note)
+        and (undecided.has(note) or assignment.has_no_room(rail, requests, arms, note))
     }
   } by {
     prove piece.is_answered(plan, listed, note)
     if not listed.has(note) {
-      plans.no_room_lasts(rail, requests, plan, arms, note)
-      plans.no_room_is_blocked(rail, requests, arms, note)
+      assignment.no_room_lasts(rail, requests, plan, arms, note)
+      assignment.no_room_is_blocked(rail, requests, arms, note)
     }
   }
 
@@ -316,7 +319,7 @@ spec fn is_about(journal: Journal, notes: [Size]) -> Bool {
 }
 
 fn Search.new(timeline: Timeline, plan: [u8?]) -> Search {
-  proved require is_plan(timeline.mechanics.rail, timeline.requests, plan)
+  proved require assignment.is_plan(timeline.mechanics.rail, timeline.requests, plan)
   claim identical(result.timeline, timeline) and result.plan == plan
   claim result.changes.is_empty()
 
@@ -416,7 +419,7 @@ fn Search.add_free(edit self, notes: [Size]) -> List<Size> {
   claim piece.grows(old @plan, @plan) and every note in result { piece.may_move(note) }
   claim every note in notes {
     arm_at(@plan, note) >= 0
-      or (result.has(note) and plans.is_blocked(piece.rail, piece.requests, @plan, note))
+      or (result.has(note) and assignment.is_blocked(piece.rail, piece.requests, @plan, note))
   }
 
   var blocked = List<Size>()
@@ -429,7 +432,7 @@ fn Search.add_free(edit self, notes: [Size]) -> List<Size> {
     spec plan = @plan
     if @free_arm(note) is some(arm) {
       @apply([Move { note, arm }])
-      proof plans.blocks_last(piece.rail, piece.requests, plan, @plan)
+      proof assignment.blocks_last(piece.rail, piece.requests, plan, @plan)
     } else {
       blocked.push(note)
     }
@@ -507,7 +510,9 @@ fn Search.free_arm(edit self, note: Size) -> u8? {
     piece.can_reach(note, arm) and piece.is_clear(@plan, [Move { note, arm }], Move { note, arm })
   }
 
-  claim if result is none { plans.is_blocked(piece.rail, piece.requests, @plan, note) }
+  claim if result is none {
+    assignment.is_blocked(piece.rail, piece.requests, @plan, note)
+  }
 
   var untried = @timeline.arms_over(note)
   while untried != 0 {
@@ -516,7 +521,7 @@ fn Search.free_arm(edit self, note: Size) -> u8? {
         piece.can_reach(note, arm)
       } else {
         not piece.can_reach(note, arm)
-          or plans.has_clash(piece.rail, piece.requests, @plan, note, arm)
+          or assignment.has_clash(piece.rail, piece.requests, @plan, note, arm)
       }
     }
 

@@ -1,10 +1,11 @@
 import random
-import ./beam { Priority, Request }
+import ./assignment { Priority, Request }
 import ./machine
 import ./mechanics { Mechanics, Strike, Target }
 import ./model
 import ./plain_repair
 import ./samples
+import ./beam
 
 // Tries every way to give the rest of the targets to arms.
 pub fn has_plan(mechanics: Mechanics, targets: [Target], chosen: List<Strike>) -> Bool {

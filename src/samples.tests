@@ -1,6 +1,6 @@
 // Inputs of a realistic size, for comparing the tuned code with its plain versions.
 import random
-import ./beam { Request }
+import ./assignment { Request }
 import ./machine { Machine }
 import ./mechanics { Target }
 import ./rail { Arm, Bar, Rail, max_delay, max_length_mm, max_speed, microns_per_mm }

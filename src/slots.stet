@@ -1,10 +1,13 @@
-// Where each note of a score stands while it's planned, and the terms for claims about that.
+// Where each note of a score stands while it's planned, and the terms for claims about that. A slot
+// has a pitch, so the terms can speak of any rail, and of a note at an octave that it didn't take.
+//
+// The searches see just one rail's positions, and their claims use the like terms of
+// src/assignment.stet. src/proofs/slots.stet shows that the two agree.
 part proofs/slots
 
-import ./beam { Request }
+import ./assignment { Request, arm_at }
 import ./machine { Machine }
 import ./mechanics { Strike, Target }
-import ./plans { arm_at }
 import ./rail { Rail, max_arms }
 import ./rules
 import ./score { Hit }

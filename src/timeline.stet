@@ -2,11 +2,10 @@
 part proofs/timeline
 
 import cpu/simd512
-import ./beam { Request }
+import ./assignment { Request, arm_at, is_near }
 import ./mechanics {
   ArmSet, Mechanics, Strike, is_only, is_patience, lowest_bit_is_cleared, only, patience_at,
 }
-import ./plans { arm_at, can_reach, clash, is_near }
 import ./rail { Rail, SmallPosition, max_arms, max_delay }
 import ./rules
 import ./score { SmallTick, max_tick }
@@ -31,7 +30,7 @@ pub type Timeline {
   claim every note, request in @requests {
     @ticks[note] == request.target.tick and @positions[note] == request.target.position
   }
-  claim plans.is_in_order(@requests) and @nearby.size == @requests.size
+  claim assignment.is_in_order(@requests) and @nearby.size == @requests.size
   claim every note, near in @nearby {
     spans_horizon(@requests, @mechanics.horizon, note, note - near.before, note + near.after)
   }
@@ -135,7 +134,7 @@ spec fn Timeline.is_near(self, note: Int, other: Int) -> Bool {
 pub fn Timeline.arms_over(self, note: Size) -> ArmSet {
   claim note < @requests.size
   claim every arm in 0..max_arms {
-    has_bit(result, arm) == can_reach(@mechanics.rail, @requests, note, arm)
+    has_bit(result, arm) == assignment.can_reach(@mechanics.rail, @requests, note, arm)
   }
 
   @mechanics.arms_over(@requests[note].target.position)
@@ -144,7 +143,9 @@ pub fn Timeline.arms_over(self, note: Size) -> ArmSet {
 // Another note's option clashes with each of `arms` striking this one.
 pub spec fn Timeline.rules_out(self, note: Int, arms: ArmSet, other: Int, option: Int) -> Bool {
   every arm in 0..max_arms {
-    if has_bit(arms, arm) { clash(@mechanics.rail, @requests, note, arm, other, option) }
+    if has_bit(arms, arm) {
+      assignment.clash(@mechanics.rail, @requests, note, arm, other, option)
+    }
   }
 }
 
@@ -291,7 +292,7 @@ inline fn Timeline.rule_out(
       prove every option in 0..max_arms {
         has_bit(ruled_out[k], option)
           == (has_bit(before[k], option)
-            and clash(@mechanics.rail, @requests, note, arm, start + k, option))
+            and assignment.clash(@mechanics.rail, @requests, note, arm, start + k, option))
       } by {
         if has_bit(before[k], option) {
           prove has_bit(in_question, option)

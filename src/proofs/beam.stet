@@ -267,11 +267,19 @@ proof fn branches_make_a_plan<n>(
   }
 
   require n <= 64
-  claim is_plan(rail, requests, arms)
+  claim assignment.is_plan(rail, requests, arms)
 
   prove every i in 0..arms.size {
     every j in 0..arms.size {
-      i == j or not plans.clash(rail, requests, i, plans.arm_at(arms, i), j, plans.arm_at(arms, j))
+      i == j
+        or not assignment.clash(
+          rail,
+          requests,
+          i,
+          assignment.arm_at(arms, i),
+          j,
+          assignment.arm_at(arms, j),
+        )
     }
   }
 }

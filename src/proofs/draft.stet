@@ -38,7 +38,7 @@ spec fn is_ruled_out(marimba: Machine, note: Note, others: [Slot], pitch: SmallP
   })
     or any other in others {
       other.is_struck()
-        and terms.is_unison(other.hit, hit)
+        and is_unison(other.hit, hit)
         and (pitch != note.pitch or other.hit.part != note.part)
     }
 }
@@ -112,7 +112,7 @@ proof fn rulings_last(marimba: Machine, note: Note, others: [Slot], later: [Slot
     }
   }
 
-  terms.unpinned_is_covered(others, later)
+  unpinned_is_covered(others, later)
   ruling_lasts(marimba, note, others, later)
   ruling_lasts(marimba, note, unpinned(others), unpinned(later))
 }
@@ -128,7 +128,7 @@ proof fn ruling_lasts(marimba: Machine, note: Note, others: [Slot], later: [Slot
       if has_no_room(rail, others, hit) { has_no_room(rail, later, hit) }
     }
   } by {
-    terms.no_room_lasts(rail, others, later, hit)
+    no_room_lasts(rail, others, later, hit)
   }
 }
 
@@ -376,12 +376,12 @@ proof fn rivals_unpinned(slots: [Slot], at: Int) {
 
 proof fn no_room_blocks(rail: Rail, slots: [Slot], at: Int, hit: Hit) {
   require 0 <= at < slots.size <= 1 << 48
-  require terms.is_plan(rail, slots), is_under(rail, hit), has_no_room(rail, rivals(slots, at), hit)
-  claim terms.is_blocked(rail, rivals(unpinned(slots), at), hit) and not is_taken(slots, hit)
+  require is_plan(rail, slots), is_under(rail, hit), has_no_room(rail, rivals(slots, at), hit)
+  claim is_blocked(rail, rivals(unpinned(slots), at), hit) and not is_taken(slots, hit)
 
   others = rivals(slots, at)
   prove every other, slot in others { not slot.is_struck() or slot == slots[other] }
-  terms.no_room_is_blocked(rail, others, hit, at)
+  no_room_is_blocked(rail, others, hit, at)
   prove every other, slot in others { rivals(unpinned(slots), at)[other] == slot.unpinned() }
 }
 
@@ -405,7 +405,7 @@ proof fn turns_finish(marimba: Machine, notes: [Note], leeway: Leeway, slots: [S
   prove every hit: Hit {
     every rail in marimba.rails {
       if is_under(rail, hit) and has_no_room(rail, rivals(slots, at), hit) {
-        terms.is_blocked(rail, rivals(unpinned(slots), at), hit) and not is_taken(slots, hit)
+        is_blocked(rail, rivals(unpinned(slots), at), hit) and not is_taken(slots, hit)
       }
     }
   } by {
@@ -463,7 +463,7 @@ proof fn refusals_are_right(marimba: Machine, leeway: Leeway, notes: [Note], slo
 proof fn ruled_out_cannot_fit(marimba: Machine, note: Note, others: [Slot]) {
   claim every pitch: SmallPitch {
     if is_ruled_out(marimba, note, others, pitch) {
-      terms.cannot_fit(marimba, others, Hit { ..note.hit(), pitch })
+      cannot_fit(marimba, others, Hit { ..note.hit(), pitch })
     }
   }
 }

@@ -7,7 +7,9 @@ spec fn Piece.excerpt(self, first: Int, end: Int) -> Piece {
   Piece { ..self, requests: @requests[first..end] }
 }
 
-spec fn Piece.grows(self, plan: [u8?], next: [u8?]) -> Bool { plans.grows(@requests, plan, next) }
+spec fn Piece.grows(self, plan: [u8?], next: [u8?]) -> Bool {
+  assignment.grows(@requests, plan, next)
+}
 
 // Each attempt is right for the plan that the ones before it made.
 spec fn Piece.is_course(self, attempts: [Attempt], steps: [List<u8?>]) -> Bool {
@@ -51,7 +53,7 @@ spec fn is_shifted(noted: Attempt, first: Int, attempt: Attempt) -> Bool {
 spec fn Piece.is_answered(self, plan: [u8?], undecided: [Size], note: Int) -> Bool {
   arm_at(plan, note) >= 0
     or (any listed in undecided { listed == note })
-    or plans.has_no_room(@rail, @requests, plan, note)
+    or assignment.has_no_room(@rail, @requests, plan, note)
 }
 
 proof fn excerpt_of_plan(piece: Piece, plan: [u8?], first: Int, end: Int) {
@@ -74,7 +76,7 @@ proof fn view_is_between(
   b: Int,
   end_seen: Int,
 ) {
-  require plans.is_in_order(piece.requests)
+  require assignment.is_in_order(piece.requests)
   require timeline.spans_horizon(piece.requests, piece.horizon, attempt.lowest, first_seen, a)
   require timeline.spans_horizon(piece.requests, piece.horizon, attempt.highest, b, end_seen)
   claim piece.sees_within(attempt, first_seen, end_seen)
@@ -165,7 +167,7 @@ proof fn attempt_answers(piece: Piece, plan: [u8?], attempt: Attempt, next: [u8?
   claim piece.grows(plan, next)
   claim if attempt.verdict is :added { arm_at(next, attempt.note) >= 0 }
   claim if attempt.verdict is :impossible {
-    plans.has_no_room(piece.rail, piece.requests, next, attempt.note)
+    assignment.has_no_room(piece.rail, piece.requests, next, attempt.note)
   }
 }
 

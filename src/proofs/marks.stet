@@ -138,7 +138,7 @@ proof fn ruled_out_is_unstruck(
   prove every rail in marimba.rails {
     if has_no_room(rail, others, notes[at].hit()) { not is_taken(slots, notes[at].hit()) }
   } by {
-    terms.no_room_is_untaken(rail, others, slots, notes[at].hit())
+    no_room_is_untaken(rail, others, slots, notes[at].hit())
   }
 }
 
@@ -175,15 +175,15 @@ proof fn settled_marks_are_honored(marimba: Machine, notes: [Note], slots: [Slot
   prove every at, slot in others { freed[at] == slot.unpinned() }
   prove every at, note in notes {
     if note.is_marked and not is_as_written(note, slots[at]) {
-      terms.has_no_arm(marimba, freed, note.hit())
+      has_no_arm(marimba, freed, note.hit())
     }
   } by {
     prove every rail in marimba.rails {
       if is_under(rail, note.hit()) and has_no_room(rail, others, note.hit()) {
-        terms.is_blocked(rail, freed, note.hit())
+        is_blocked(rail, freed, note.hit())
       }
     } by {
-      terms.no_room_is_blocked(rail, others, note.hit(), at)
+      no_room_is_blocked(rail, others, note.hit(), at)
     }
   }
 }

@@ -57,9 +57,9 @@ proof fn arranged_has_no_room(
     if not slot.is_struck() { has_no_room(rail, planned, slot.hit) }
   } by {
     if found.undecided.has(note) {
-      terms.pins_leave_no_room(rail, mechanics.horizon, planned, requests, found.arms, note)
+      pins_leave_no_room(rail, mechanics.horizon, planned, requests, found.arms, note)
     } else {
-      terms.no_room_agrees(rail, planned, requests, found.arms, note)
+      no_room_agrees(rail, planned, requests, found.arms, note)
     }
   }
 }
@@ -110,8 +110,7 @@ proof fn merged_is_done(
   require are_apart(before), are_shares(marimba, pass, before, shares)
   require is_merged(before, shares, shares.size, slots)
   claim every note, slot in slots {
-    pass.may_change(before[note], slot)
-      and (slot == before[note] or terms.has_bar(marimba, slot.hit))
+    pass.may_change(before[note], slot) and (slot == before[note] or has_bar(marimba, slot.hit))
   }
 
   claim every rail in marimba.rails { pass.is_done(rail, slots) }
@@ -128,10 +127,10 @@ proof fn choice_is_done(rail: Rail, pass: Pass, slots: [Slot], notes: [Size], ch
   require pass.is_done(rail, chosen)
   claim pass.is_done(rail, slots)
 
-  terms.unpinned_is_covered(chosen, slots)
+  unpinned_is_covered(chosen, slots)
   prove every slot in chosen {
     if pass.has_excuse(rail, chosen, slot) { pass.has_excuse(rail, slots, slot) }
   } by {
-    if has_no_room(rail, chosen, slot.hit) { terms.no_room_lasts(rail, chosen, slots, slot.hit) }
+    if has_no_room(rail, chosen, slot.hit) { no_room_lasts(rail, chosen, slots, slot.hit) }
   }
 }

@@ -87,7 +87,7 @@ proof fn rail_has_excuse(
   at: Int,
 ) {
   require passes.are_notes_on(rail, planned, notes), chosen.size == notes.size, 0 <= at < notes.size
-  require slots.stand_for(rail, chosen, requests, arms), is_plan(rail, requests, arms)
+  require slots.stand_for(rail, chosen, requests, arms), assignment.is_plan(rail, requests, arms)
   require ranks.size == planned.size, chosen_ranks.size == notes.size
   require every i, note in notes {
     chosen[i] == planned[note] and chosen_ranks[i] == ranks[note]
@@ -96,15 +96,17 @@ proof fn rail_has_excuse(
   require arms[at] is none, is_outranked(rail, planned, ranks, notes[at], chosen[at].hit)
 
   spec rivals = rivals_among(chosen_ranks, arms, at)
-  claim plans.is_blocked(rail, requests, rivals, at)
+  claim assignment.is_blocked(rail, requests, rivals, at)
 
   prove every arm in 0..max_arms {
-    if plans.can_reach(rail, requests, at, arm) { plans.has_clash(rail, requests, rivals, at, arm) }
+    if assignment.can_reach(rail, requests, at, arm) {
+      assignment.has_clash(rail, requests, rivals, at, arm)
+    }
   } by {
     prove every i, note in notes {
       if is_rival(ranks, notes[at], note)
           and slots.clash(rail, chosen[at].hit, arm, planned[note]) {
-        i != at and plans.clash(rail, requests, at, arm, i, arm_at(rivals, i))
+        i != at and assignment.clash(rail, requests, at, arm, i, arm_at(rivals, i))
       }
     }
   }

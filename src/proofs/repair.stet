@@ -16,18 +16,18 @@ spec fn Piece.size(self) -> Int { @requests.size }
 spec fn Piece.may_move(self, note: Int) -> Bool { @requests.get(note)?.is_fixed == false }
 
 spec fn Piece.can_reach(self, note: Int, arm: Int) -> Bool {
-  plans.can_reach(@rail, @requests, note, arm)
+  assignment.can_reach(@rail, @requests, note, arm)
 }
 
 spec fn Piece.is_near(self, note: Int, other: Int) -> Bool {
-  plans.is_near(@requests, @horizon, note, other)
+  assignment.is_near(@requests, @horizon, note, other)
 }
 
 spec fn Piece.clash(self, note: Int, arm: Int, other: Int, other_arm: Int) -> Bool {
-  plans.clash(@rail, @requests, note, arm, other, other_arm)
+  assignment.clash(@rail, @requests, note, arm, other, other_arm)
 }
 
-spec fn Piece.is_plan(self, plan: [u8?]) -> Bool { is_plan(@rail, @requests, plan) }
+spec fn Piece.is_plan(self, plan: [u8?]) -> Bool { assignment.is_plan(@rail, @requests, plan) }
 
 // The arms that a note may have, while a place is sought for `new_note`.
 spec fn Piece.may_have(self, plan: [u8?], new_note: Int, note: Int, arm: Int) -> Bool {
@@ -122,7 +122,7 @@ proof fn safe_moves_make_a_plan(piece: Piece, plan: [u8?], moves: [Move], next: 
       i == j or not piece.clash(i, arm_at(next, i), j, arm_at(next, j))
     }
   } by {
-    plans.clashes_are_near(
+    assignment.clashes_are_near(
       piece.rail,
       piece.horizon,
       piece.requests,

@@ -46,13 +46,13 @@ pub spec fn stand_for(rail: Rail, slots: [Slot], requests: [Request], arms: [u8?
 
 pub proof fn plans_agree(rail: Rail, slots: [Slot], requests: [Request], arms: [u8?]) {
   require stand_for(rail, slots, requests, arms)
-  claim if is_plan(rail, slots) { plans.is_plan(rail, requests, arms) }
-  claim if plans.is_plan(rail, requests, arms) and are_apart(slots) { is_plan(rail, slots) }
+  claim if is_plan(rail, slots) { assignment.is_plan(rail, requests, arms) }
+  claim if assignment.is_plan(rail, requests, arms) and are_apart(slots) { is_plan(rail, slots) }
 }
 
 pub proof fn blocks_agree(rail: Rail, slots: [Slot], requests: [Request], arms: [u8?], note: Int) {
   require stand_for(rail, slots, requests, arms), 0 <= note < slots.size
-  require plans.is_blocked(rail, requests, arms, note)
+  require assignment.is_blocked(rail, requests, arms, note)
   claim is_blocked(rail, slots, slots[note].hit)
 }
 
@@ -79,7 +79,7 @@ pub proof fn no_room_agrees(
     are_apart(slots),
     0 <= note < slots.size <= 1 << 48
   require every at, slot in slots { not requests[at].is_fixed or slot.is_pinned() }
-  require plans.has_no_room(rail, requests, arms, note)
+  require assignment.has_no_room(rail, requests, arms, note)
   claim has_no_room(rail, slots, slots[note].hit)
 
   prove every way: List<Slot> {
@@ -108,7 +108,7 @@ proof fn way_is_plan(
   require stand_for(rail, slots, requests, arms), are_apart(slots), is_plan(rail, way)
   require picked.size == slots.size,
     every at, slot in slots { picked[at] == arm_for(way, slot.hit) }
-  claim plans.is_plan(rail, requests, picked)
+  claim assignment.is_plan(rail, requests, picked)
 }
 
 // The search gave up on a note, and the notes in its way were pinned.
@@ -121,10 +121,10 @@ pub proof fn pins_leave_no_room(
   note: Int,
 ) {
   require stand_for(rail, slots, requests, arms), are_apart(slots), 0 <= note < slots.size
-  require rules.is_horizon(rail, horizon), plans.is_plan(rail, requests, arms)
-  require plans.is_blocked(rail, requests, arms, note)
+  require rules.is_horizon(rail, horizon), assignment.is_plan(rail, requests, arms)
+  require assignment.is_blocked(rail, requests, arms, note)
   require every other, slot in slots {
-    if slot.is_struck() and plans.is_near(requests, horizon, note, other) { slot.is_pinned() }
+    if slot.is_struck() and assignment.is_near(requests, horizon, note, other) { slot.is_pinned() }
   }
 
   spec hit = slots[note].hit
@@ -137,6 +137,6 @@ pub proof fn pins_leave_no_room(
       }
     }
   } by {
-    prove plans.has_clash(rail, requests, arms, note, arm)
+    prove assignment.has_clash(rail, requests, arms, note, arm)
   }
 }

@@ -46,12 +46,13 @@ pub proof fn Timeline.losses_are_clashes(
   require every other in 0..plan.size { is_only(arms[other], arm_at(plan, other)) }
   require @lists_losses(note, only(arm), arms, @requests.size, found)
   claim every loss in found {
-    loss.0 != note and clash(@mechanics.rail, @requests, note, arm, loss.0, arm_at(plan, loss.0))
+    loss.0 != note
+      and assignment.clash(@mechanics.rail, @requests, note, arm, loss.0, arm_at(plan, loss.0))
   }
 
   claim every other in 0..plan.size {
     if @is_near(note, other)
-        and clash(@mechanics.rail, @requests, note, arm, other, arm_at(plan, other)) {
+        and assignment.clash(@mechanics.rail, @requests, note, arm, other, arm_at(plan, other)) {
       any loss in found { loss.0 == other }
     }
   }

@@ -1,8 +1,26 @@
-// What it means for an assignment of arms to be a plan. This is only for claims, and is never run.
-import ./beam { Request }
-import ./mechanics { Strike }
+// A plan as the searches see it: one rail's requests, and an arm or none for each. A note is its
+// index, and has a position but no pitch.
+//
+// src/slots.stet has the same terms for a whole score, where notes move between pitches and rails,
+// and those are the ones that the main claims use. To tell the two apart, other modules always
+// write `assignment.` before this one's `is_plan`, `clash`, `can_reach`, `is_blocked` and
+// `has_no_room`.
+import ./mechanics { Strike, Target }
 import ./rail { Rail, max_arms }
 import ./rules
+
+// The beam would rather omit any number of notes of low priority than one of high.
+pub type Priority = high | low
+
+// All that the searches are told about a note. They know nothing of parts or marks.
+pub data Request {
+  target: Target,
+  priority: Priority = :high,
+  is_fixed: Bool = false,  // The repair search neither adds it nor hands it to another arm.
+}
+
+// For each request, the arm that strikes it, or none if it's omitted.
+pub type Assignment = List<u8?>
 
 // A note's arm, or -1 if it has none.
 pub spec fn arm_at(arms: [u8?], note: Int) -> Int {
