@@ -23,13 +23,14 @@ const top_margin = 130.0
 const seconds_between_bar_names = 4
 const arm_colors: List<Text> = ["#2a6fbb", "#d98a00", "#1d9a6c", "#8b5cc7", "#0e9cb0", "#8a6642"]
 
-// A cross is larger than a dot, so that it's easy to find. `corner` is in tenths of a pixel.
-// A diamond is a square that's turned, and `half_side` is in pixels.
-data Mark { radius: Str, cross: Str, corner: Int, half_side: Size }
+// The sizes of a note's symbols. A cross is larger than a dot, so that it's easy to find, and
+// `corner` is in tenths of a pixel. A diamond is a square that's turned, and `half` is half of its
+// side in pixels.
+data Symbol { radius: Str, cross: Str, corner: Int, half: Size }
 
-table mark(part: Part) -> Mark {
-  :melody        => Mark { radius: "4.5", cross: "l13,13 m0,-13 l-13,13", corner: 65, half_side: 5 }
-  :accompaniment => Mark { radius: "2.5", cross: "l9,9 m0,-9 l-9,9", corner: 45, half_side: 3 }
+table symbol(part: Part) -> Symbol {
+  :melody        => Symbol { radius: "4.5", cross: "l13,13 m0,-13 l-13,13", corner: 65, half: 5 }
+  :accompaniment => Symbol { radius: "2.5", cross: "l9,9 m0,-9 l-9,9", corner: 45, half: 3 }
 }
 
 // Where a rail's position 0 is on the page, and the pixels for each micrometer from there.
@@ -77,7 +78,7 @@ type Piece =
   | bar_names(rail: Size, bar: Size, labels: Run)
   | points(rail: Size, arm: Size, edge: Edge, keys: Run)
   | seconds(Run)
-  | marks(Run)
+  | symbols(Run)
 
 pub type Chart {
   pub readonly marimba: read Machine,
@@ -138,7 +139,7 @@ pub fn Chart.new(
   }
 
   for run in runs(seconds + 1, shapes_per_piece) { chart.pieces.push(:seconds(run)) }
-  for run in runs(entries.size, shapes_per_piece) { chart.pieces.push(:marks(run)) }
+  for run in runs(entries.size, shapes_per_piece) { chart.pieces.push(:symbols(run)) }
   chart.add_fixed("\n</svg>")
   chart
 }
@@ -217,7 +218,7 @@ pub fn Chart.piece(self, index: Size) -> Text {
     :bar_names(rail, bar, labels) => @draw_bar_names(edit out, rail, bar, labels)
     :points(rail, arm, edge, keys) => @draw_points(edit out, rail, arm, edge, keys)
     :seconds(run) => @draw_seconds(edit out, run)
-    :marks(run) => @draw_marks(edit out, run)
+    :symbols(run) => @draw_symbols(edit out, run)
   }
 
   out
@@ -271,8 +272,8 @@ fn Chart.draw_seconds(self, edit out: Text, run: Run) {
   }
 }
 
-fn Chart.draw_marks(self, edit out: Text, run: Run) {
-  // A note that has no bar is marked in the margin.
+fn Chart.draw_symbols(self, edit out: Text, run: Run) {
+  // A note that has no bar is drawn in the margin.
   var x_by_pitch = [left_margin - 14.0; pitch.count]
   for index, rail in @marimba.rails {
     for bar in rail.bars { x_by_pitch[bar.pitch] = @panels[index].x(bar.position) }
@@ -293,13 +294,13 @@ fn draw_dot(edit out: Text, note: Note, x: F64, arm: Size) {
   add_one_place(edit out, x)
   out.add(`" cy="`)
   add_tenths(edit out, tenths_down(note.tick))
-  out.add("\" r=\"{mark(note.part).radius}\" fill=\"{color(arm)}\"><title>")
+  out.add("\" r=\"{symbol(note.part).radius}\" fill=\"{color(arm)}\"><title>")
   report.describe(edit out, note)
   out.add("</title></circle>")
 }
 
 fn Chart.draw_diamond(self, edit out: Text, entry: Entry, x: F64, arm: Size) {
-  half = mark(entry.note.part).half_side
+  half = symbol(entry.note.part).half
   out.add(`<rect transform="translate(`)
   add_one_place(edit out, x)
   out.push(' ')
@@ -313,7 +314,7 @@ fn Chart.draw_diamond(self, edit out: Text, entry: Entry, x: F64, arm: Size) {
 }
 
 fn Chart.draw_cross(self, edit out: Text, entry: Entry, x: F64) {
-  shape = mark(entry.note.part)
+  shape = symbol(entry.note.part)
   out.add(`<path d="M`)
   add_one_place(edit out, x - F64(shape.corner) / 10.0)
   out.push(',')

@@ -83,8 +83,8 @@ fn Machine.add_bar(edit self, line: Line, name: Str, at: Str) {
   claim if (old self).has_separate_rails() { @has_separate_rails() }
 
   if @rails.is_empty() { fail line.mistake("a bar must come after its rail") }
-  tuning = pitch.parse(name) else fail line.mistake("{name} isn't a pitch from C0 to G9")
-  if @rails.any(rail => rail.position_of(tuning) is not none) {
+  bar_pitch = pitch.parse(name) else fail line.mistake("{name} isn't a pitch from C0 to G9")
+  if @rails.any(rail => rail.position_of(bar_pitch) is not none) {
     fail line.mistake("there's already a bar for {name}")
   }
 
@@ -94,5 +94,5 @@ fn Machine.add_bar(edit self, line: Line, name: Str, at: Str) {
     fail line.mistake("rail {rail.name} already has a bar at {at}")
   }
 
-  rail.bars.push(Bar { pitch: tuning, position })
+  rail.bars.push(Bar { pitch: bar_pitch, position })
 }

@@ -144,7 +144,7 @@ fn key_ticks(mechanics: Mechanics, strikes: [Strike]) -> List<i32> {
 
   // This has a bit for each tick, from the earliest on which a hammer can be fired.
   var bits = List.filled(((strikes.last()?.target.tick else 0) + max_delay) / 64 + 1, u64(0))
-  mark(edit bits, max_delay)
+  set_bit(edit bits, max_delay)
   for at, strike in strikes {
     invariant is_marked(bits, max_delay)
     invariant every done in strikes[..at] {
@@ -152,14 +152,14 @@ fn key_ticks(mechanics: Mechanics, strikes: [Strike]) -> List<i32> {
         and is_marked(bits, max_delay + done.target.tick)
     }
 
-    mark(edit bits, max_delay + strike.target.tick - mechanics.carriages[strike.arm].delay)
-    mark(edit bits, max_delay + strike.target.tick)
+    set_bit(edit bits, max_delay + strike.target.tick - mechanics.carriages[strike.arm].delay)
+    set_bit(edit bits, max_delay + strike.target.tick)
   }
 
   marked_ticks(bits)
 }
 
-fn mark(edit bits: [u64], at: Size) {
+fn set_bit(edit bits: [u64], at: Size) {
   claim is_marked(bits, at)
   claim every other in 0..64 * bits.size {
     if is_marked(old bits, other) { is_marked(bits, other) }

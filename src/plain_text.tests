@@ -72,7 +72,7 @@ pub fn draw(marimba: Machine, entries: [Entry], performance: Performance, last_n
       """)
   }
 
-  for entry in entries { shapes.push(note_mark(marimba, panels, entry)) }
+  for entry in entries { shapes.push(note_symbol(marimba, panels, entry)) }
 
   picture: Html = """
     <svg xmlns="http://www.w3.org/2000/svg" width="{px(width)}" height="{px(height)}" font-family="sans-serif" font-size="12" fill="#333">
@@ -142,7 +142,7 @@ fn position_of(rail: Rail, note: Note) -> Int {
   rail.position_of(note.pitch) else panic("a note lost its bar")
 }
 
-fn note_mark(marimba: Machine, panels: [Panel], entry: Entry) -> Html {
+fn note_symbol(marimba: Machine, panels: [Panel], entry: Entry) -> Html {
   note = entry.note
   radius = dot_radius(note.part)
   if entry.outcome is :struck(rail, arm, struck) and where_moved(marimba, entry) is some(place) {

@@ -46,13 +46,13 @@ pub fn Rail.crowded_span(self) -> Int {
 }
 
 // Where the bar for a pitch is, if it's under this rail.
-pub spec fn Rail.bar_for(self, tuning: Int) -> Position? {
-  claim (result is none) == every bar in @bars { bar.pitch != tuning }
+pub spec fn Rail.bar_for(self, pitch: Int) -> Position? {
+  claim (result is none) == every bar in @bars { bar.pitch != pitch }
   claim if result is some(position) {
-    any bar in @bars { bar.pitch == tuning and bar.position == position }
+    any bar in @bars { bar.pitch == pitch and bar.position == position }
   }
 
-  @bars.first_where(bar => bar.pitch == tuning)?.position
+  @bars.first_where(bar => bar.pitch == pitch)?.position
 }
 
 pub fn Rail.position_of(self, pitch: Pitch) -> Position? {
@@ -64,7 +64,7 @@ pub fn Rail.position_of(self, pitch: Pitch) -> Position? {
 // Returns `position_of` as a table.
 pub fn Rail.positions_by_pitch(self) -> List<Position?> {
   claim result.size == pitch.count
-    and every tuning, position in result { position == @bar_for(tuning) }
+    and every bar_pitch, position in result { position == @bar_for(bar_pitch) }
 
-  List.filled_by(pitch.count, tuning => @position_of(try Pitch.of(tuning)))
+  List.filled_by(pitch.count, bar_pitch => @position_of(try Pitch.of(bar_pitch)))
 }

@@ -160,7 +160,7 @@ fn add_phrase(edit notes: List<Note>, line: Line, part: Part, tempo: Int) {
     for written in chord.split('+') {
       invariant notes.size == first or notes[first].tick <= nearest
 
-      bar = pitch.parse(written.strip_suffix("!") else written)
+      note_pitch = pitch.parse(written.strip_suffix("!") else written)
         else fail line.mistake("{chord} isn't a pitch, a chord or a rest")
       is_marked = written.ends_with("!")
       if is_marked and part is :melody {
@@ -169,7 +169,7 @@ fn add_phrase(edit notes: List<Note>, line: Line, part: Part, tempo: Int) {
 
       notes.push(Note {
         tick: i32(nearest),
-        pitch: u8(bar),
+        pitch: u8(note_pitch),
         part,
         is_marked,
         beat,

@@ -72,7 +72,7 @@ def x_at(xs, ys, y):
     return xs[at - 1] + (xs[at] - xs[at - 1]) * (y - ys[at - 1]) / (ys[at] - ys[at - 1])
 
 
-def marks(chart):
+def symbols(chart):
     """Yields the place, the color and the label of each dot and each diamond."""
     for dot in chart.iter(SVG + "circle"):
         yield float(dot.get("cx")), float(dot.get("cy")), dot.get("fill"), dot[0].text
@@ -91,15 +91,15 @@ def check(notes, *options):
     struck = [note_of(dot[0].text) for dot in chart.iter(SVG + "circle")]
     assert sorted(struck + [note_of(line) for line in moved] + omitted) == sorted(notes)
     assert len(struck) > len(notes) / 2
-    assert [label for *_, label in marks(chart)][len(struck):] == moved
+    assert [label for *_, label in symbols(chart)][len(struck):] == moved
 
-    # Each mark lies on the path of its own arm, and no two ribbons on a rail overlap. The chart is
+    # Each symbol lies on the path of its own arm, and no two ribbons on a rail overlap. The chart is
     # drawn to a tenth of a pixel. Both rails use the same colors.
     paths = []
     for ribbon, line in zip(chart.iter(SVG + "polygon"), chart.iter(SVG + "polyline")):
         xs, ys = points(line)
         paths.append((line.get("stroke"), xs, ys, xs[0] - points(ribbon)[0][0]))
-    for x, y, fill, label in marks(chart):
+    for x, y, fill, label in symbols(chart):
         assert abs(y - (130 + 0.18 * note_of(label)[0])) < 0.06
         assert any(color == fill and abs(x_at(xs, ys, y) - x) < 0.01 for color, xs, ys, _ in paths)
     for (_, xs, ys, half), (_, next_xs, next_ys, next_half) in zip(paths, paths[1:]):
