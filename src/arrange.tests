@@ -34,17 +34,12 @@ fn high_strikes(requests: [Request], arms: Assignment) -> List<Strike> {
   model.strikes(requests, high_arms)
 }
 
-// Narrow beams and small efforts are the hard case, since the searches then lose notes.
-fn poor_effort(edit rng: random.Rng) -> draft.Effort {
-  draft.Effort { melody: rng.below(100), accompaniment: rng.below(100) }
-}
-
 test "the same notes of high priority are played with the rest as without them" (seed: u32) {
   var rng = random.new(seed)
   rail = model.tiny_rail(edit rng)
   requests = model.requests(edit rng, rail, 30, 30)
   alone = requests.filter(request => request.priority is :high)
-  (width, effort) = (1 + rng.below(3), poor_effort(edit rng))
+  (width, effort) = (1 + rng.below(3), samples.poor_effort(edit rng))
 
   together = arrange(Mechanics(rail), requests, width, effort).arms
   apart = arrange(Mechanics(rail), alone, width, effort).arms
@@ -59,7 +54,7 @@ test "on any rail, a note of high priority is only lost to others of high priori
   mechanics = Mechanics(rail)
   requests = samples.requests(edit rng, rail, 60)
   alone = requests.filter(request => request.priority is :high)
-  (width, effort) = (1 + rng.below(3), poor_effort(edit rng))
+  (width, effort) = (1 + rng.below(3), samples.poor_effort(edit rng))
 
   together = arrange(mechanics, requests, width, effort).arms
   high = high_strikes(requests, together)
@@ -78,7 +73,7 @@ test "no omitted note would fit, even one of high priority with the rest gone" (
   var rng = random.new(seed)
   rail = model.tiny_rail(edit rng)
   requests = model.requests(edit rng, rail, 12, 10)
-  arms = arrange(Mechanics(rail), requests, 1 + rng.below(3), poor_effort(edit rng)).arms
+  arms = arrange(Mechanics(rail), requests, 1 + rng.below(3), samples.poor_effort(edit rng)).arms
 
   for note, request in requests {
     if arms[note] is not none { continue }
@@ -142,7 +137,7 @@ test "the memory is under a kilobyte a note, whatever the arms' speeds and delay
     if rng.chance(0.9) { request.priority = :high }
   }
 
-  effort = poor_effort(edit rng)
+  effort = samples.poor_effort(edit rng)
   limits = tasks.Limits { memory: 1024 * requests.size }
   _ = tasks.isolated(limits: limits, () => arrange(Mechanics(rail), requests, 1, effort))
 }

@@ -58,7 +58,7 @@ test "names are escaped, and an empty score still has a chart" {
 
 test "the chart and the lists are those of the plain code, however they're divided up" (seed: u32) {
   var rng = random.new(seed)
-  marimba = Machine { rails: [samples.any_rail(edit rng, 60), samples.any_rail(edit rng, 80)] }
+  marimba = samples.any_machine(edit rng)
   var text = "tempo {20 + rng.below(400)}"
   for part in Part.all {
     text.add("\n{part.name} {rng.below(4)} 1/{1 + rng.below(16)}")

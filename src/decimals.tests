@@ -8,6 +8,6 @@ fn expect_as_to_fixed(x: F64) {
 
 test "any float is written as to_fixed writes it" (x: F64) { expect_as_to_fixed(x) }
 
-test "so are those that are at or near a tie" (count: u32) {
+test "a float at or near a tie is written as to_fixed writes it" (count: u32) {
   for parts in [16.0, 20.0, 2000.0, 3.0] { expect_as_to_fixed(F64(count) / parts) }
 }

@@ -1,4 +1,4 @@
-// The rules for moving and marking notes, in the tickets' words, tried on whole plans.
+// The rules for moving and marking notes, in plain words, tried on whole plans.
 import random
 import ./entry { Entry }
 import ./machine
@@ -13,19 +13,10 @@ import ./samples
 import ./score
 
 // Two tiny rails, which share out the Cs and Ds of five octaves at random, and leave some out.
-fn tiny_machine(edit rng: random.Rng) -> Machine {
+fn octave_machine(edit rng: random.Rng) -> Machine {
   var pitches = List.filled_by(10, at => 48 + 12 * (at / 2) + 2 * (at % 2))
   rng.shuffle(edit pitches)
-  rails = List.filled_by(2, index => {
-    var rail = model.tiny_rail(edit rng)
-    for mm in 0..4 {
-      rail.bars.push(Bar { pitch: pitches[4 * index + mm], position: mm * 1000 })
-    }
-
-    rail
-  })
-
-  Machine { rails }
+  model.tiny_machine(edit rng, [copy pitches[..4], copy pitches[4..8]])
 }
 
 fn in_order(take notes: List<Note>) -> List<Note> {
@@ -160,20 +151,20 @@ fn expect_ranks_hold(marimba: Machine, notes: [Note], width: Width, leeway: Leew
 
 test "a note takes the nearest octave that fits, and gives way to no later rank" (seed: u32) {
   var rng = random.new(seed)
-  (marimba, notes) = (tiny_machine(edit rng), tiny_score(edit rng, 14))
+  (marimba, notes) = (octave_machine(edit rng), tiny_score(edit rng, 14))
   leeway = Leeway { melody: rng.below(5), accompaniment: 1 + rng.below(4) }
   expect_ranks_hold(marimba, notes, 1 + rng.below(3), leeway)
 }
 
 test "with no marks or options, a note is omitted only if no choice of arms has room" (seed: u32) {
   var rng = random.new(seed)
-  (marimba, notes) = (tiny_machine(edit rng), tiny_score(edit rng, 30))
+  (marimba, notes) = (octave_machine(edit rng), tiny_score(edit rng, 30))
   expect_ranks_hold(marimba, notes, 1 + rng.below(3), Leeway {})
 }
 
-test "with marks too, and then even a note that may not move is kept if it fits" (seed: u32) {
+test "in a score with marks, a note is refused only if no choice of arms has room" (seed: u32) {
   var rng = random.new(seed)
-  marimba = tiny_machine(edit rng)
+  marimba = octave_machine(edit rng)
   notes = with_marks(edit rng, tiny_score(edit rng, 20))
   leeway = Leeway { melody: rng.below(2), accompaniment: rng.below(3) }
   expect_ranks_hold(marimba, notes, 1 + rng.below(3), leeway)
@@ -255,11 +246,6 @@ fn struck_hits(entries: [Entry], keep: fn(Entry) -> Bool) -> List<(Hit, Hit)> {
     .map(entry => (entry.note.hit(), entry.hit()))
 }
 
-// Narrow beams and small efforts are the hard case, since the searches then give up on notes.
-fn poor_effort(edit rng: random.Rng) -> Effort {
-  Effort { melody: rng.below(100), accompaniment: rng.below(100), turn: rng.below(300) }
-}
-
 fn is_kept_mark(entry: Entry) -> Bool { entry.note.is_marked and entry.fate() is :as_written }
 
 fn expect_rules_hold(
@@ -315,33 +301,18 @@ fn expect_rules_hold(
   }
 }
 
-test "moving costs no note, and leaves no arm free for one that's omitted" (seed: u32) {
-  var rng = random.new(seed)
-  (marimba, notes) = (tiny_machine(edit rng), tiny_score(edit rng, 50))
-  expect_rules_hold(marimba, notes, 1 + rng.below(3), any_leeway(edit rng), poor_effort(edit rng))
-}
+type Rails = tiny | crawling_to_instant
 
-test "and that's so on any rails, from the crawling to the instant" (seed: u32) {
+test "no note gives way to a later rank, or is moved or omitted while an arm is free" (seed: u32) {
   var rng = random.new(seed)
-  marimba = Machine { rails: [samples.any_rail(edit rng, 60), samples.any_rail(edit rng, 80)] }
-  notes = wide_score(edit rng, 40)
-  expect_rules_hold(marimba, notes, 1 + rng.below(3), any_leeway(edit rng), poor_effort(edit rng))
-}
+  (marimba, plain) = match each(Rails.all) {
+    :tiny => (octave_machine(edit rng), tiny_score(edit rng, 50))
+    :crawling_to_instant => (samples.any_machine(edit rng), wide_score(edit rng, 40))
+  }
 
-test "marks break none of those rules, and no marked note gives way to an unmarked one" (
-  seed: u32,
-) {
-  var rng = random.new(seed)
-  marimba = tiny_machine(edit rng)
-  notes = with_marks(edit rng, tiny_score(edit rng, 50))
-  expect_rules_hold(marimba, notes, 1 + rng.below(3), any_leeway(edit rng), poor_effort(edit rng))
-}
-
-test "and that's so with marks on any rails" (seed: u32) {
-  var rng = random.new(seed)
-  marimba = Machine { rails: [samples.any_rail(edit rng, 60), samples.any_rail(edit rng, 80)] }
-  notes = with_marks(edit rng, wide_score(edit rng, 40))
-  expect_rules_hold(marimba, notes, 1 + rng.below(3), any_leeway(edit rng), poor_effort(edit rng))
+  notes = if each(false, true) { with_marks(edit rng, plain) } else { plain }
+  (width, leeway) = (1 + rng.below(3), any_leeway(edit rng))
+  expect_rules_hold(marimba, notes, width, leeway, samples.poor_effort(edit rng))
 }
 
 test "where the search gave up on an octave, the accompaniment can't change what's in the way" {
@@ -389,7 +360,7 @@ test "a melody or marked note that fits is struck, or its line says that the sea
   seed: u32,
 ) {
   var rng = random.new(seed)
-  marimba = tiny_machine(edit rng)
+  marimba = octave_machine(edit rng)
   notes = with_marks(edit rng, tiny_score(edit rng, 24))
   leeway = any_leeway(edit rng)
   effort = Effort { melody: rng.below(20), accompaniment: rng.below(20), turn: rng.below(100) }

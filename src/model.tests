@@ -2,8 +2,9 @@
 // it on. Everything on those is a whole number of millimeters, even a tick's travel.
 import random
 import ./assignment { Request }
+import ./machine { Machine }
 import ./mechanics { Strike, Target }
-import ./rail { Arm, Rail }
+import ./rail { Arm, Bar, Rail }
 
 const mm = 1000
 
@@ -16,6 +17,21 @@ pub fn tiny_rail(edit rng: random.Rng) -> Rail {
   })
 
   Rail { name: "tiny", length: (4 + rng.below(4)) * mm, arms }
+}
+
+// A tiny rail for each list of pitches. Their bars are a millimeter apart from its left end, and
+// any that it has no room for are left out.
+pub fn tiny_machine(edit rng: random.Rng, pitches_by_rail: [List<Int>]) -> Machine {
+  rails = pitches_by_rail.map(pitches => {
+    var rail = tiny_rail(edit rng)
+    for at, pitch in pitches.first_items(rail.length / mm + 1) {
+      rail.bars.push(Bar { pitch, position: at * mm })
+    }
+
+    rail
+  })
+
+  Machine { rails }
 }
 
 // Returns up to `count` different targets, in order of time.

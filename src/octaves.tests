@@ -18,6 +18,6 @@ test "accompaniment that moves up stays below the top of the tune's latest tick"
   expect turns_of(:accompaniment, each(5, 8), 48, tune) == [48, 36, 60, 24, 0, 12, 0, 0, 0]
 }
 
-test "it may be above the tune as it's written, or when it moves down" {
+test "accompaniment may be above the tune as it's written, or when it moves down" {
   expect turns_of(:accompaniment, 0, 84, [(0, 40)]) == [84, 72, 0, 60, 0, 48, 0, 36, 0]
 }

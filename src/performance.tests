@@ -5,7 +5,6 @@ import ./machine
 import ./model
 import ./pitch
 import ./plan
-import ./rail { Bar }
 import ./samples
 import ./score { Note }
 
@@ -15,23 +14,10 @@ fn all_hits(performance: Performance) -> List<Hit> {
   all
 }
 
-// Two tiny rails with a bar at each millimeter, one in each octave from C4.
-fn tiny_machine(edit rng: random.Rng) -> Machine {
-  rails = List.filled_by(2, octave => {
-    var rail = model.tiny_rail(edit rng)
-    for mm in 0..=rail.length / 1000 {
-      rail.bars.push(Bar { pitch: 60 + 12 * octave + mm, position: mm * 1000 })
-    }
-
-    rail
-  })
-
-  Machine { rails }
-}
-
 test "each note is heard on its tick or is omitted, and nothing else is heard" (seed: u32) {
   var rng = random.new(seed)
-  marimba = tiny_machine(edit rng)
+  from_c4_and_c5 = [60, 72].map(lowest => List.filled_by(8, at => lowest + at))
+  marimba = model.tiny_machine(edit rng, from_c4_and_c5)
   var notes = List<Note>()
   for tick in 0..30 {
     for pitch in 60..81 {
@@ -56,7 +42,7 @@ test "each note is heard on its tick or is omitted, and nothing else is heard" (
 
 test "the hammers play the plan on any rails, from the crawling to the instant" (seed: u32) {
   var rng = random.new(seed)
-  marimba = Machine { rails: [samples.any_rail(edit rng, 60), samples.any_rail(edit rng, 80)] }
+  marimba = samples.any_machine(edit rng)
   var text = "tempo 60000", tick = samples.pick(edit rng, [0, 0, 0, 200_000])
   for _ in 0..40 {
     part = samples.pick(edit rng, Part.all)
@@ -102,7 +88,7 @@ test "a hammer that's fired a tick early or late stops the performance" {
   expect tasks.isolated(() => performance.check(entries)) fails tasks.StopReport { .. }
 }
 
-test "so does a hammer that's never fired, or a hit that isn't in the plan" {
+test "a hammer that's never fired, or a hit that isn't in the plan, stops the performance" {
   sim.allow_panics(1)
   var (performance, entries) = two_notes()
   note = each(0, 1)

@@ -65,12 +65,12 @@ test "the samples are those of the plain code, however the file is divided up" (
   expect_plain_samples(any_hits(edit rng, 30, 900), 1 + rng.below(60))
 }
 
-test "so are those of a piece with rests in which the lowest bars fall silent" {
+test "the samples are the plain code's across rests in which the lowest bars fall silent" {
   var rng = random.new(each(0..3))
   expect_plain_samples(any_hits(edit rng, 60, 12_000), 50)
 }
 
-test "so are those of every bar at once, and of a roll with a hit on every tick" {
+test "the samples are the plain code's for every bar at once, and for a roll on every tick" {
   every_bar = List.filled_by(116, at => Hit { tick: 0, pitch: u8(12 + at), part: :melody })
   roll = List.filled_by(900, at => Hit { tick: i32(1 + at), pitch: 12, part: :melody })
   expect_plain_samples(every_bar + roll + [Hit { tick: 11_000, pitch: 12, part: :melody }], 19)

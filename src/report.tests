@@ -21,7 +21,7 @@ fn omitted(phrases: Str) -> Text {
     .list(:omitted, plan.make(marimba, score.parse("tempo 60000\n{phrases}"), 8))
 }
 
-test "a note that no arm can ever play" {
+test "a note that no arm can ever play is blamed on the machine" {
   expect omitted("melody 5.25 1 A4")
     == "0:00.005 melody A4 (line 2, beat 5.25): the machine has no such bar\n"
   expect omitted("melody 10 1 E4")
@@ -94,7 +94,7 @@ test "an omitted melody note's line says so if the search gave up on another oct
     == "0:00.000 melody C3 (line 2, beat 0): moved to C5, on r/b\n"
 }
 
-test "and so does a moved or omitted marked note's, if it gave up on the written pitch" {
+test "a moved or omitted marked note's line says if the search gave up on its written pitch" {
   (piece, line) = ("melody 9 1 E4\naccompaniment 0 1 C4", "0:00.000 accompaniment C4")
   blocked = "(line 3, beat 0): r/a needs 441 ms more between this and melody E4 at 0:00.009"
   moved = "(line 3, beat 0): moved to C5, on r/b"
@@ -107,7 +107,7 @@ test "and so does a moved or omitted marked note's, if it gave up on the written
   expect lists_with_effort("{piece}!", Leeway {}, 99) == ""
 }
 
-test "beside a note that it gave up on, it's said only of the notes that might fit" {
+test "beside a note that the search gave up on, only the notes that might fit are undecided" {
   // The E4 now has to keep arm a. That's all that keeps out the first C4!, but the second comes too
   // soon after a melody note that only arm a can reach.
   piece = "melody 0 9 C3 E4\naccompaniment 1 1 C4!\nmelody 900 1 C4\naccompaniment 910 1 C4!"

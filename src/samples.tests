@@ -1,6 +1,7 @@
 // Inputs of a realistic size, for comparing the tuned code with its plain versions.
 import random
 import ./assignment { Request }
+import ./draft { Effort }
 import ./machine { Machine }
 import ./mechanics { Target }
 import ./rail { Arm, Bar, Rail, max_delay, max_length_mm, max_speed, microns_per_mm }
@@ -29,6 +30,16 @@ pub fn any_rail(edit rng: random.Rng, lowest_pitch: Int = 60) -> Rail {
   })
 
   Rail { name: "R&{lowest_pitch}'", length: length_mm * microns_per_mm, arms, bars }
+}
+
+// Two such rails, with the pitches from C4 to D#7.
+pub fn any_machine(edit rng: random.Rng) -> Machine {
+  Machine { rails: [any_rail(edit rng, 60), any_rail(edit rng, 80)] }
+}
+
+// Narrow beams and small efforts are the hard case, since the searches then give up on notes.
+pub fn poor_effort(edit rng: random.Rng) -> Effort {
+  Effort { melody: rng.below(100), accompaniment: rng.below(100), turn: rng.below(300) }
 }
 
 // Returns up to `count` notes in order of time, with chords, quick runs and long rests.
