@@ -4,7 +4,6 @@ import ./beam { Width }
 import ./indexes { indexes_where, is_ascending, put_back }
 import ./mechanics { Mechanics, Strike }
 import ./repair
-import ./rules
 import ./timeline { Timeline }
 
 // `undecided` has the omitted notes that the search couldn't show to be impossible. They're only
@@ -72,15 +71,7 @@ fn pin_around(notes: Timeline, undecided: [Size]) -> List<Bool> {
   }
 
   var is_pinned = List.filled(notes.requests.size, false)
-  for at, note in undecided {
-    invariant every done in 0..at {
-      every other in 0..is_pinned.size {
-        if assignment.is_near(notes.requests, notes.mechanics.horizon, undecided[done], other) {
-          is_pinned[other]
-        }
-      }
-    }
-
+  for note in undecided {
     (first, end) = notes.neighbors(note)
     is_pinned[first..end].fill(true)
   }

@@ -1,7 +1,7 @@
 import random
 import tasks
 import ./assignment { Priority }
-import ./draft
+import ./draft { Effort }
 import ./machine
 import ./mechanics { Target, each_arm }
 import ./model
@@ -12,7 +12,7 @@ pub fn arrange(
   mechanics: Mechanics,
   requests: [Request],
   width: Width,
-  effort: draft.Effort = draft.Effort {},
+  effort: Effort = Effort {},
 ) -> Arrangement {
   notes = indexes_where(requests.size, note => requests[note].priority is :high)
   alone = plan_afresh(mechanics, notes.map(note => requests[note]), width, effort.melody)
@@ -115,10 +115,7 @@ test "the memory doesn't grow with the square of the notes, however slow an arm 
     List.filled_by(3000, i => request(20 * i, 1000 + i % 7 * 100, if i > 0 { :high } else { :low }))
   limits = tasks.Limits { memory: 8 << 20 }
   undecided = tasks.isolated(limits: limits, () => {
-    arrange(Mechanics(rail), requests, 1, draft.Effort {
-      melody: 0,
-      accompaniment: 0,
-    }).undecided.size
+    arrange(Mechanics(rail), requests, 1, Effort { melody: 0, accompaniment: 0 }).undecided.size
   })
 
   expect undecided > 1000

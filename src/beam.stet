@@ -8,7 +8,7 @@ part proofs/beam
 import parallel
 import ./assignment { Assignment, Request }
 import ./branching { Beam, Brancher, Choice }
-import ./mechanics { Mechanics, Strike, Target }
+import ./mechanics { Mechanics, Strike }
 import ./rail { Rail }
 import ./reach { Reach, is_kept_in_mind }
 import ./rules
@@ -179,10 +179,8 @@ fn Job.search_leg<n>(
 
   spec from = beam.rows
   spec var via = beam.rows
-  proof no_notes_lead(rail, @requests, end, via)
   for index in reverse first..end {
     invariant if index == first { starts.is_empty() }
-    invariant if starts.is_empty() { via == beam.rows }
 
     // Each plan goes back to `via` through the history, and from there to the start by the trails.
     invariant is_history(

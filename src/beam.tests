@@ -1,6 +1,6 @@
 import random
 import ./machine
-import ./mechanics { Strike, only }
+import ./mechanics { Strike, Target, only }
 import ./model
 import ./plain_beam
 import ./samples

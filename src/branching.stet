@@ -269,13 +269,6 @@ simd fn Brancher.find_able<n>(edit self, rows: [[Reach; n]], over_bar: [Reach; n
   @able.clear()
   var arms_by_plan = [ArmSet(0); group_size]
   for index in 0..rows.size.ceil_div(group_size) {
-    invariant @able.size == index
-    invariant every plan in 0..rows.size {
-      every arm in 0..n {
-        if is_able(@able, plan, arm) { reach.is_as_free(rows[plan][arm], over_bar[arm]) }
-      }
-    }
-
     group = rows.chunk_up_to(index, group_size)
     for plan, arms in group { arms_by_plan[plan] = row.arms_as_free(arms, over_bar) }
 

@@ -10,7 +10,6 @@
 // plays one of its notes, but never whether that's played, or at what pitch.
 part proofs/draft, proofs/marks
 
-import ./arrange
 import ./beam { Width }
 import ./indexes { indexes_where, is_ascending, put_back }
 import ./machine { Machine }
@@ -21,8 +20,7 @@ import ./rail { Rail }
 import ./score { Hit, Note, Part, Rank, is_score }
 import ./slots {
   Slot, Status, are_apart, cannot_fit, covers, has_bar, has_no_arm, has_no_room, is_blocked,
-  is_plan, is_taken, is_under, is_unison, no_room_is_blocked, no_room_is_untaken, no_room_lasts,
-  rivals, unpinned, unpinned_is_covered,
+  is_plan, is_taken, is_under, is_unison, no_room_is_blocked, rivals, unpinned, unpinned_is_covered,
 }
 
 // How hard the repair search tries for each omitted note of a part, and for a note on one of its
@@ -251,10 +249,6 @@ fn add_moved_melody(
   claim keeps(old slots, result) and (leeway > 0 or result == old slots)
 
   for turn in 1..2 * leeway + 1 {
-    invariant is_draft(marimba, notes, slots)
-      and keeps(old slots, slots)
-      and (turn > 1 or slots == old slots)
-
     // A pitch that's ruled out on one turn stays so, since later turns only add notes.
     invariant have_had(marimba, notes, slots, :melody, turn, [])
 
@@ -313,7 +307,6 @@ fn add_unmarked(
   proof spread_keeps_turns(marimba, notes, places, leading, settled, spread)
   proof spread_settles_marks(marimba, notes, places, leading, settled, spread)
   proof spread_plays_same_melody(notes, places, settled, spread)
-  prove plays_same_marks(notes, spread, settled)
 
   fitted = fit_as_written(marimba, notes, spread, :unmarked, width, effort)
   slots = offer_as_written(proof_only(marimba), notes, fitted)
@@ -349,7 +342,6 @@ fn add_moved_accompaniment(
     }
   }
 
-  proof first_turn_needs_no_tune(marimba, notes, slots, tune_in(slots))
   if leeway == 0 { return slots }
 
   spec first = slots
@@ -359,6 +351,8 @@ fn add_moved_accompaniment(
     invariant is_draft(marimba, notes, slots)
       and grows(first, slots)
       and is_same_for(:melody, first, slots)
+
+    // As for the melody, a pitch that's ruled out on one turn stays so.
     invariant have_had(marimba, notes, slots, :accompaniment, turn, tune.given)
 
     take_turn(marimba, notes, edit slots, :unmarked, turn, tune, width, effort.turn)

@@ -63,7 +63,6 @@ pub fn Mechanics.new(rail: Rail) -> Mechanics {
   slack = Position(rail.length - offset)
   var slowest = List<List<Speed>>(), horizon = 0
   for first, carriage in carriages {
-    invariant slowest.size == first and horizon >= 0
     invariant every done in 0..first { rules.has_time_to_clear(rail, done, horizon) }
 
     speeds = List.filled_by(carriages.size, second => lowest_speed(rail, first, second))

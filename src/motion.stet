@@ -1,7 +1,7 @@
 // The paths that a rail's carriages take between their strikes.
 part proofs/motion
 
-import ./mechanics { Mechanics, Strike, lowest_bit_is_cleared }
+import ./mechanics { Mechanics, Strike }
 import ./rail { Position, Rail, SmallPosition, Speed, max_delay }
 import ./reach { Future, Reach }
 import ./rules { Side, is_playable, needed_depth, pushes }
@@ -102,6 +102,7 @@ fn lay_paths(
   // batch has to look ahead as far as the horizon, so it lasts at least that long.
   var reaches = List<Reach>(), first = 0
   while first < keys.size {
+    // Each arm's path is right for the keys before this batch.
     invariant every arm, path in paths { is_laid(rail, strikes, keys, arm, path, first) }
 
     beyond = keys.partition_point(tick => tick <= keys[first] + mechanics.horizon)
@@ -146,32 +147,32 @@ fn key_ticks(mechanics: Mechanics, strikes: [Strike]) -> List<i32> {
   var bits = List.filled(((strikes.last()?.target.tick else 0) + max_delay) / 64 + 1, u64(0))
   set_bit(edit bits, max_delay)
   for at, strike in strikes {
-    invariant is_marked(bits, max_delay)
+    invariant is_set(bits, max_delay)
     invariant every done in strikes[..at] {
-      is_marked(bits, max_delay + rules.fired_at(mechanics.rail, done))
-        and is_marked(bits, max_delay + done.target.tick)
+      is_set(bits, max_delay + rules.fired_at(mechanics.rail, done))
+        and is_set(bits, max_delay + done.target.tick)
     }
 
     set_bit(edit bits, max_delay + strike.target.tick - mechanics.carriages[strike.arm].delay)
     set_bit(edit bits, max_delay + strike.target.tick)
   }
 
-  marked_ticks(bits)
+  ticks_of_bits(bits)
 }
 
 fn set_bit(edit bits: [u64], at: Size) {
-  claim is_marked(bits, at)
+  claim is_set(bits, at)
   claim every other in 0..64 * bits.size {
-    if is_marked(old bits, other) { is_marked(bits, other) }
+    if is_set(old bits, other) { is_set(bits, other) }
   }
 
   bits[at / 64] |= u64(1) << (at % 64)
 }
 
-fn marked_ticks(bits: [u64]) -> List<i32> {
+fn ticks_of_bits(bits: [u64]) -> List<i32> {
   claim is_ascending(result)
   claim every at in 0..64 * bits.size {
-    if is_marked(bits, at) { is_key(result, at - max_delay) }
+    if is_set(bits, at) { is_key(result, at - max_delay) }
   }
 
   var ticks = List<i32>()
@@ -182,12 +183,11 @@ fn marked_ticks(bits: [u64]) -> List<i32> {
       invariant is_ascending(ticks)
         and every tick in ticks { tick + max_delay < 64 * index + left.trailing_zeros() }
       invariant every at in 0..64 * (index + 1) {
-        if is_marked(bits, at) {
+        if is_set(bits, at) {
           is_key(ticks, at - max_delay) or (at >= 64 * index and has_bit(left, at % 64))
         }
       }
 
-      proof lowest_bit_is_cleared(left)
       ticks.push(i32(64 * index + left.trailing_zeros() - max_delay))
       left &= left - 1
     }

@@ -305,8 +305,8 @@ fn search_with_waiting(rail: Rail, slots: [Slot], width: Width) -> List<Slot> {
   planned
 }
 
-// Returns the notes that aren't pinned, or waiting just after one that is. Whatever the beam found
-// among pinned notes would be undone, and those stretches are its slowest.
+// Leaves out each pinned note, and the waiting ones from there to the next that's struck. Whatever
+// the beam found among those would be undone, and such stretches are its slowest.
 fn outside_pins(slots: [Slot]) -> List<Size> {
   claim is_ascending(result)
 

@@ -40,7 +40,7 @@ pub fn make(
   notes: [Note],
   width: Width,
   leeway: Leeway = Leeway {},
-  effort: draft.Effort = draft.Effort {},
+  effort: Effort = Effort {},
 ) -> List<Entry> {
   proved require marimba.has_separate_rails(), is_score(notes)
 

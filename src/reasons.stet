@@ -111,7 +111,6 @@ fn explain_rail(rail: Rail, rail_index: u32, planned: [Slot], ranks: [Rank]) -> 
   chosen = notes.map(note => planned[note])
   (mechanics, requests) = (Mechanics(rail), passes.requests_for(rail, chosen))
   (arms, pitches) = (chosen.map(slot => slot.arm()), chosen.map(slot => slot.hit.pitch))
-  proof slots.plans_agree(rail, chosen, requests, arms)
   chosen_ranks = notes.map(note => ranks[note])
   played = Played(mechanics, requests, arms, chosen_ranks)
   prove every at in 0..chosen.size {

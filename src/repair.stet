@@ -122,7 +122,6 @@ pub fn add_omitted(
   larger_share = share_of_effort(timeline, undecided.size * calls, effort)
   if larger_share <= 2 * share { return undecided }
 
-  spec plan = arms
   still_undecided = add_each(timeline, edit arms, undecided, larger_share, split)
 
   // The second round drops no note, so one that had no room after the first still has none.
@@ -133,7 +132,6 @@ pub fn add_omitted(
     }
   } by {
     if arms[note] is none and not undecided.has(note) {
-      assignment.no_room_lasts(rail, requests, plan, arms, note)
       assignment.no_room_is_blocked(rail, requests, arms, note)
     }
   }
@@ -679,7 +677,6 @@ fn Search.narrow(edit self, note: Size, options: ArmSet, new_note: ProofOnly<Siz
   var next = @changes.size
   @set_options(note, options)
   spec start = @options
-  prove is_changed(@changes, next, note)
   while next < @changes.size and @effort_left >= 0 {
     invariant @is_narrowing(new_note, next)
     invariant every way: List<u8?> {
@@ -692,15 +689,6 @@ fn Search.narrow(edit self, note: Size, options: ArmSet, new_note: ProofOnly<Siz
     changed = @changes[next].note
     (first, end) = @timeline.neighbors(changed)
     @effort_left -= end - first
-    proof ways_need_less_view(
-      piece,
-      @plan,
-      new_note,
-      @lowest,
-      @highest,
-      min(@lowest, changed),
-      max(@highest, changed),
-    )
     (@lowest, @highest) = (min(@lowest, changed), max(@highest, changed))
     if not @follow_up(next, new_note) { return false }
     next += 1

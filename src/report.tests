@@ -1,4 +1,4 @@
-import ./draft
+import ./draft { Effort }
 import ./machine
 import ./plan
 import ./score
@@ -79,8 +79,7 @@ const trading_arms = """
 fn lists_with_effort(phrases: Str, leeway: Leeway, effort: Int) -> Text {
   marimba = machine.parse(trading_arms)
   notes = score.parse("tempo 60000\n{phrases}")
-  entries =
-    plan.make(marimba, notes, 1, leeway, draft.Effort { accompaniment: effort, turn: effort })
+  entries = plan.make(marimba, notes, 1, leeway, Effort { accompaniment: effort, turn: effort })
   Wording.plain(marimba).list(:omitted, entries) + Wording.plain(marimba).list(:moved, entries)
 }
 
@@ -113,7 +112,7 @@ test "beside a note that the search gave up on, only the notes that might fit ar
   piece = "melody 0 9 C3 E4\naccompaniment 1 1 C4!\nmelody 900 1 C4\naccompaniment 910 1 C4!"
   marimba = machine.parse(trading_arms)
   notes = score.parse("tempo 60000\n{piece}")
-  entries = plan.make(marimba, notes, 1, Leeway { melody: 1 }, draft.Effort { turn: 0 })
+  entries = plan.make(marimba, notes, 1, Leeway { melody: 1 }, Effort { turn: 0 })
   expect entries.filter(entry => not entry.is_struck()).map(entry => entry.is_undecided)
     == [true, true, false]
 }

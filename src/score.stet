@@ -145,8 +145,6 @@ fn add_phrase(edit notes: List<Note>, line: Line, part: Part, tempo: Int) {
   if step.top == 0 { fail line.mistake("the step must be more than 0") }
 
   for index, chord in line.words[3..] {
-    invariant starts_at(notes, first) and identical(notes[..first], old notes)
-
     if chord == "." { continue }
     top = i128(start.top) * step.bottom + i128(index) * step.top * start.bottom
     bottom = i128(start.bottom) * step.bottom

@@ -228,14 +228,11 @@ pub simd fn Timeline.find_ruled_out(
       }
 
       k = affected.trailing_zeros()
-      prove has_bit32(affected, k) and every lane in 0..k { not has_bit32(affected, lane) }
-      prove every other in start + done..start + k { ruled_out[other - start] == 0 }
       affected &= affected - 1
       if start + k != note and start + k < end { found.push((start + k, ruled_out[k])) }
       spec done = k + 1
     }
 
-    prove every other in start + done..start + lanes { ruled_out[other - start] == 0 }
     start += lanes
   }
 }

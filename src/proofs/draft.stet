@@ -127,8 +127,6 @@ proof fn ruling_lasts(marimba: Machine, note: Note, others: [Slot], later: [Slot
     every rail in marimba.rails {
       if has_no_room(rail, others, hit) { has_no_room(rail, later, hit) }
     }
-  } by {
-    no_room_lasts(rail, others, later, hit)
   }
 }
 
@@ -382,7 +380,6 @@ proof fn no_room_blocks(rail: Rail, slots: [Slot], at: Int, hit: Hit) {
   others = rivals(slots, at)
   prove every other, slot in others { not slot.is_struck() or slot == slots[other] }
   no_room_is_blocked(rail, others, hit, at)
-  prove every other, slot in others { rivals(unpinned(slots), at)[other] == slot.unpinned() }
 }
 
 // A note that has had all its turns is well placed, or has a reason to be omitted.

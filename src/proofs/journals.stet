@@ -99,8 +99,6 @@ proof fn attempt_holds_in_whole(
   require agree(plan, part, first, from), piece.sees_within(attempt, from, end)
   claim piece.is_right(plan, attempt)
 
-  prove every at in 0..attempt.moves.size { piece.is_clear(plan, attempt.moves, attempt.moves[at]) }
-
   if attempt.verdict is :impossible {
     prove every way: List<u8?> {
       not piece.is_way(plan, attempt.note, attempt.lowest, attempt.highest, way)

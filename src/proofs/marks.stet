@@ -34,12 +34,6 @@ spec fn are_marks_settled(marimba: Machine, notes: [Note], slots: [Slot]) -> Boo
   }
 }
 
-// Turn 0 is for the written pitch, which is allowed whatever the tune is.
-proof fn first_turn_needs_no_tune(marimba: Machine, notes: [Note], slots: [Slot], tune: [Hit]) {
-  require have_had(marimba, notes, slots, :accompaniment, 1, [])
-  claim have_had(marimba, notes, slots, :accompaniment, 1, tune)
-}
-
 pub proof fn leading_is_score(notes: [Note]) {
   spec leading = notes.filter(note => note.is_leading())
 
@@ -50,17 +44,6 @@ pub proof fn leading_is_score(notes: [Note]) {
     leading.filter(note => note.part is :melody),
     notes.filter(note => note.part is :melody),
   )
-}
-
-proof fn melody_keeps_its_place(notes: [Note], at: Int) {
-  spec leading = notes.filter(note => note.is_leading())
-  spec place = notes[..at].count(note => note.is_leading())
-
-  require 0 <= at <= notes.size
-
-  claim place <= leading.size
-    and leading[..place].count(note => note.part is :melody)
-      == notes[..at].count(note => note.part is :melody)
 }
 
 proof fn spread_plays_same_melody(notes: [Note], places: [Size], settled: [Slot], slots: [Slot]) {
@@ -83,8 +66,6 @@ proof fn spread_plays_same_melody(notes: [Note], places: [Size], settled: [Slot]
     place <= leading.size
       and leading[..place].count(earlier => earlier.part is :melody)
         == notes[..at].count(earlier => earlier.part is :melody)
-  } by {
-    melody_keeps_its_place(notes, at)
   }
 }
 
@@ -137,8 +118,6 @@ proof fn ruled_out_is_unstruck(
   // If it were, these slots would be a way to fit in a note that has no room.
   prove every rail in marimba.rails {
     if has_no_room(rail, others, notes[at].hit()) { not is_taken(slots, notes[at].hit()) }
-  } by {
-    no_room_is_untaken(rail, others, slots, notes[at].hit())
   }
 }
 

@@ -244,6 +244,6 @@ spec fn has_keys_for(rail: Rail, keys: [i32], strike: Strike) -> Bool {
   is_key(keys, rules.fired_at(rail, strike)) and is_key(keys, strike.target.tick)
 }
 
-spec fn is_marked(bits: [u64], at: Int) -> Bool {
+spec fn is_set(bits: [u64], at: Int) -> Bool {
   0 <= at < 64 * bits.size and has_bit(bits[at / 64], at % 64)
 }

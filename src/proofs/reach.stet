@@ -205,12 +205,6 @@ proof fn wearing_explains(
   }
 }
 
-// What a strike needs of one arm, it needs of those that this arm pushes.
-proof fn need_passes_on(rail: Rail, side: Side, value: Int, pusher: Int, arm: Int, future: Future) {
-  require pushes(side, pusher, arm), is_needed(rail, side, value, pusher, future)
-  claim is_needed(rail, side, value, arm, future)
-}
-
 proof fn step_explains_hold(
   rail: Rail,
   before: [Reach],
@@ -290,10 +284,6 @@ proof fn commit_explains_margin(
     if pushes(side, pusher, arm) {
       is_needed(rail, side, margin(side, fixed[pusher]), arm, next)
     }
-  } by {
-    if pusher == strike.arm {} else {
-      need_passes_on(rail, side, margin(side, before[pusher]), pusher, arm, future)
-    }
   }
 }
 
@@ -318,9 +308,6 @@ proof fn commit_explains_hold(
       if hold_of(before[arm]) > 0 and is_held_for(rail, before[arm], arm, later, future.now) {
         is_held_for(rail, after[arm], arm, later, future.now)
       }
-    } by {
-      prove has_room(rail, :left, before[strike.arm], strike.arm, later, future.now)
-      prove margin(:right, after[arm]) <= depth(rail, :right, later)
     }
   }
 }

@@ -276,7 +276,6 @@ proof fn loss_spares_way(
   claim lost != options[other]
   claim piece.is_open(plan, new_note, options.with_item_at(other, options[other] & ~lost), way)
 
-  mechanics.lowest_bit_is_cleared(options[changed])
   prove has_bit(options[other], lost.trailing_zeros())
   prove piece.may_have(plan, new_note, changed, arm_at(way, changed))
     and piece.may_have(plan, new_note, other, arm_at(way, other))

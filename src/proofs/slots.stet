@@ -11,11 +11,6 @@ pub proof fn unpinned_is_covered(slots: [Slot], later: [Slot]) {
   claim covers(unpinned(later), unpinned(slots))
 }
 
-pub proof fn no_room_is_untaken(rail: Rail, slots: [Slot], later: [Slot], hit: Hit) {
-  require has_no_room(rail, slots, hit), later.size <= 1 << 48
-  claim not (is_plan(rail, later) and covers(later, slots) and is_taken(later, hit))
-}
-
 // If an arm were free, the hit could go in the spare slot.
 pub proof fn no_room_is_blocked(rail: Rail, slots: [Slot], hit: Hit, spare: Int) {
   require is_plan(rail, slots), is_under(rail, hit), has_no_room(rail, slots, hit)
@@ -29,8 +24,6 @@ pub proof fn no_room_is_blocked(rail: Rail, slots: [Slot], hit: Hit, spare: Int)
   } by {
     way = slots.with_item_at(spare, Slot { hit, status: :struck(u8(arm), false) })
     prove way[spare].is_struck() and is_taken(way, hit)
-    no_room_is_untaken(rail, slots, way, hit)
-    prove not is_plan(rail, way)
   }
 }
 
