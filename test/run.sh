@@ -1,11 +1,20 @@
 #!/bin/sh
-# Runs the built program, $PROGRAM, on the example that README.md shows. It starts in an empty folder.
+# Runs the built program, $PROGRAM, on README.md's examples. It starts in an empty folder.
 set -eu
 examples=$(dirname "$0")/../examples
+
+is_in_readme() { grep -qxF "    $1" "$examples/../README.md" && test -n "$1"; }
 
 "$PROGRAM" "$examples/marimba.txt" "$examples/rondo.txt" rondo > summary
 printf 'melody: 116 struck, 0 omitted\naccompaniment: 145 struck, 4 omitted\n' | diff - summary
 test "$(wc -l < rondo/omitted.txt)" -eq 4
+is_in_readme "$(head -n 1 rondo/omitted.txt)"
+
+"$PROGRAM" "$examples/marimba.txt" "$examples/rondo.txt" moved --move-accompaniment 1 > summary
+printf 'melody: 116 struck, 0 moved, 0 omitted\n' > expected
+echo 'accompaniment: 145 struck, 4 moved, 0 omitted' >> expected
+diff expected summary
+is_in_readme "$(head -n 1 moved/moved.txt)"
 
 # With a mark, the bass on beat 11 is struck, and just the B3 on either side gives way.
 grep -q 'E3 (line 10, beat 11)' rondo/omitted.txt
