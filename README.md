@@ -168,8 +168,8 @@ a note doesn't fit at all" exclude that.
 - From one tick to the next, no arm moves further than its speed allows.
 - A hammer is fired once for each struck note, its arm's delay before the note's tick, and at no
   other time. It's never fired again before it lands, and until then its arm stands over the bar.
-- The planner never takes two strikes to be in each other's way if real arms of those widths and
-  speeds could make both.
+- The rule for when two strikes are in each other's way is no stricter than it has to be. It allows
+  any two that arms of those widths and speeds could make.
 
 **Every note**
 - Each note that was read is struck as written, moved or omitted, and just one of those.
