@@ -43,7 +43,7 @@ def thick_chords():
 
 @functools.cache
 def optimized_program():
-    """Returns $PROGRAM if that's optimized, as it is for the gate, and otherwise builds one that is.
+    """Returns $PROGRAM if that's optimized, as it is for the gate, or else builds one that is.
 
     Without --thorough, `stet test` gives scripts a development build, which has no .needs file.
     It's some 25 times slower, so these pieces would take many minutes.
